@@ -1,0 +1,55 @@
+// Row fingerprints, and the lane-wise sums that they're folded into.
+import xxh
+
+pub const lane_count = 4
+
+// A 128-bit hash of a normalized row. It detects accidents, and is no defense against forgery.
+pub data Fingerprint { lanes: [u32; lane_count] }
+
+// Each lane is the sum of that lane of the rows' fingerprints, so the rows' order doesn't matter.
+// Unlike in an XOR, two copies of a row don't cancel out. The sums are twice as wide as what they
+// add up, so they don't wrap before 2^32 rows.
+pub data Checksum { rows: Size = 0, lanes: [u64; lane_count] = [0; lane_count] }
+
+// What's kept of a row while checksums are compared. `block` and `row` say where the rest is.
+pub data Entry {
+  fingerprint: Fingerprint,
+  window: u64,  // eight bytes of the row's key, as a number that sorts as they do
+  block: u32,
+  row: u32,
+}
+
+pub fn fingerprint(row: [u8]) -> Fingerprint {
+  low = xxh.xxh64(row, 0)
+  high = xxh.xxh64(row, 0x9e37_79b9_7f4a_7c15)
+  Fingerprint { lanes: [u32.wrap(low), u32.wrap(low >> 32), u32.wrap(high), u32.wrap(high >> 32)] }
+}
+
+// The plain definition of a checksum's lane.
+pub spec fn plain_lane(entries: [Entry], lane: Int) -> Int {
+  require 0 <= lane < lane_count
+
+  entries.sum(entry => Int(entry.fingerprint.lanes[lane])) % (1 << 64)
+}
+
+// Adds up all the lanes of each fingerprint with one vector addition.
+pub simd fn fold(entries: [Entry]) -> Checksum {
+  claim result.rows == entries.size
+  claim every lane in 0..lane_count { result.lanes[lane] == plain_lane(entries, lane) }
+
+  var lanes = [u64(0); lane_count]
+  for at, entry in entries {
+    invariant every lane in 0..lane_count { lanes[lane] == plain_lane(entries[..at], lane) }
+
+    for k in 0..lane_count { lanes[k] = lanes[k] +% u64(entry.fingerprint.lanes[k]) }
+  }
+
+  Checksum { rows: entries.size, lanes }
+}
+
+pub proof fn order_is_ignored(a: [Entry], b: [Entry]) {
+  require is_permutation(a, b)
+  claim fold(a) == fold(b)
+}
+
+pub fn Checksum.hex(self) -> Text { @lanes.map(lane => lane.hex(16)).join("-") }

@@ -1,0 +1,33 @@
+fn entries_of(rows: [Str]) -> List<Entry> {
+  rows.map(row => Entry { fingerprint: fingerprint(row), window: 0, block: 0, row: 0 })
+}
+
+test "a checksum is the plain sum of each lane" (entries: List<Entry>) {
+  var expected = Checksum { rows: entries.size }
+  for lane in 0..lane_count {
+    for entry in entries { expected.lanes[lane] += entry.fingerprint.lanes[lane] }
+  }
+
+  expect fold(entries) == expected
+  expect fold(entries.reversed()) == expected
+}
+
+test "doubled rows don't cancel out" {
+  expect fold(entries_of(["a", "a", "c"])) != fold(entries_of(["b", "b", "c"]))
+}
+
+test "changing any one bit of a row, or its size, changes every lane" {
+  size = each(1..70)
+  row = List.filled(size, u8(0))
+  before = fingerprint(row).lanes
+  var others: List<Fingerprint> = [fingerprint(row[1..])]
+  for bit in 0..size * 8 {
+    var changed = copy row
+    changed[bit / 8] ^= u8(1) << (bit % 8)
+    others.push(fingerprint(changed))
+  }
+
+  for other in others {
+    for lane in 0..lane_count { expect other.lanes[lane] != before[lane] }
+  }
+}
