@@ -52,4 +52,9 @@ pub proof fn order_is_ignored(a: [Entry], b: [Entry]) {
   claim fold(a) == fold(b)
 }
 
+pub fn Checksum.merge(edit self, other: Checksum) {
+  @rows += other.rows
+  for k in 0..lane_count { @lanes[k] = @lanes[k] +% other.lanes[k] }
+}
+
 pub fn Checksum.hex(self) -> Text { @lanes.map(lane => lane.hex(16)).join("-") }

@@ -1,0 +1,63 @@
+import csv
+import random
+import ./samples
+
+// The plain version: the library's CSV reader, a cell at a time, and ordinary sums. It's for an
+// export whose missing values are empty cells.
+fn plain_checksum(export: Export, rules: Rules) -> Checksum {
+  var reader = csv.named_reader(export.text.utf8() else panic("not UTF-8"), ',')
+  var total = Checksum {}, nulls = List<Bool>()
+  while reader.next_with_nulls(edit nulls) {
+    var form = List<u8>()
+    for column in rules.columns {
+      at = reader.names.find(column.name) else panic("no such column")
+      form.append(
+        values.normalize(if nulls[at] { none } else { reader.row[at].bytes }, column.kind)
+      )
+    }
+
+    total.rows += 1
+    for lane, value in checksum.fingerprint(form).lanes { total.lanes[lane] += value }
+  }
+
+  total
+}
+
+test "the checksum is the plain one, in any order, spelling and size of block" (
+  seed: Int,
+  count: u8,
+  block_size: u8,
+) {
+  rules = samples.order_rules()
+  var rng = random.new(seed), orders = List<samples.Order>()
+  for _ in 0..count % 40 { orders.push(samples.any_order(edit rng, 20)) }
+  (source, _) = samples.write(edit rng, orders, rules.source)
+  rng.shuffle(edit orders)
+  (warehouse, _) = samples.write(edit rng, orders, rules.warehouse)
+
+  expected = plain_checksum(source, rules)
+  expect expected.rows == orders.size
+  expect Digest.new(source, rules).checksum() == expected
+  expect Digest.new(warehouse, rules, 1 + Int(block_size)).checksum() == expected
+}
+
+fn digest_of(rows: Str, block_size: Size = usual_block_size) -> Digest {
+  rules = samples.order_rules()
+  export = Export.new("shop,id,total,note,at\n{rows}".bytes, rules.columns, rules.source)
+  Digest.new(export, rules, block_size)
+}
+
+test "moving a value to another row or column changes the checksum" {
+  expect digest_of("a,1,5,,\na,2,6,,\n").checksum() != digest_of("a,1,6,,\na,2,5,,\n").checksum()
+  expect digest_of("a,1,23,,\n").checksum() != digest_of("a,12,3,,\n").checksum()
+}
+
+test "cells that aren't of their column's kind are counted" {
+  digest = digest_of("a,1,n/a,,\na,2,\"\",,never\na,3,,,\n", each(1, 1000))
+  expect List.filled_by(5, column => digest.unreadable_cells(column)) == [0, 0, 2, 0, 1]
+}
+
+test "a flaw is given its line, whichever block it's in" {
+  rows = "a,1,,\"x\ny\",\na,2,,,\n{each("a,3,,", "a,3,,b\"c,", "a,3,,\"b,")}\na,4,,,\n"
+  expect digest_of(rows, each(1..40)) fails exports.Unreadable { line: 5, .. }
+}

@@ -1,0 +1,88 @@
+// Made-up orders for the tests, and exports that spell them in every way that the rules allow.
+import random
+import time
+import ./exports { Export }
+import ./rules { Dialect, Rules }
+
+pub const rules_text = """
+  \{
+    "key": ["shop", "id"],
+    "cutoff_column": "at",
+    "columns": [
+      \{"name": "id", "kind": "decimal"},
+      \{"name": "shop", "kind": "text", "trim": true, "fold_case": true},
+      \{"name": "total", "kind": "decimal", "places": 2},
+      \{"name": "note", "kind": "text"},
+      \{"name": "at", "kind": "time"}
+    ],
+    "warehouse": \{"separator": "|", "missing": ["NULL"]}
+  }
+  """
+
+pub fn order_rules() -> Rules {
+  rules.parse(rules_text) catch e { panic("{e.message}") }
+}
+
+// `at` counts hours from the start of 1970.
+pub data Order { shop: Text, id: Int, cents: Int?, note: Text?, at: Int? }
+
+// Some of the keys differ only after their first eight or sixteen bytes.
+const shops: List<Text> = ["", "a", "north", "north side market 1", "north side market 2", "école"]
+const notes: List<Text?> = [none, "", "0", "NULL", "a,b|c", "say \"hi\"\r\n", "\u{0}", "ok", "OK "]
+const amounts: List<Int?> = [none, 0, 1, -1, 1000, 123_456_789_012]
+
+pub fn any_order(edit rng: random.Rng, ids: Int) -> Order {
+  Order {
+    shop: shops[rng.below(shops.size)],
+    id: (rng.below(ids) - ids / 2) + if rng.chance(0.3) { 1_000_000_000_000 } else { 0 },
+    cents: amounts[rng.below(amounts.size)],
+    note: notes[rng.below(notes.size)],
+    at: if rng.chance(0.1) { none } else { rng.below(100) },
+  }
+}
+
+fn spell_number(edit rng: random.Rng, units: Int, places: Int) -> Text {
+  sign = if units < 0 { "-" } else if rng.chance(0.1) { "+0" } else { "" }
+  (whole, fraction) = (units.abs() / 10.pow(places), units.abs() % 10.pow(places))
+  match rng.below(3) {
+    0 => "{sign}{units.abs()}0e-{places + 1}"
+    1 if places > 0 => "{sign}{whole}.{fraction.zero_pad(places)}49"
+    else => if places > 0 { "{sign}{whole}.{fraction.zero_pad(places)}" } else { "{sign}{whole}" }
+  }
+}
+
+fn spell_time(edit rng: random.Rng, hours: Int) -> Text {
+  if rng.chance(0.5) { return time.format(Moment.from_seconds(hours * 3600)) }
+  time.format(Moment.from_seconds((hours - 2) * 3600)).replace("T", " ").replace("Z", "-02")
+}
+
+fn spell_cell(edit rng: random.Rng, value: Text?, dialect: Dialect) -> Text {
+  text = value else return dialect.missing[0]
+  is_special = text.bytes.any(byte => byte == dialect.separator or byte is '"' | '\r' | '\n')
+  needs_quotes = is_special or dialect.missing.has(text)
+  if needs_quotes or rng.chance(0.2) { "\"{text.replace("\"", "\"\"")}\"" } else { text }
+}
+
+// Returns the export, and the line on which each order starts.
+pub fn write(edit rng: random.Rng, orders: [Order], dialect: Dialect) -> (Export, List<Int>) {
+  separator = "{Char(dialect.separator)}"
+  var text = ["at", "id", "note", "shop", "total"].join(separator), lines = List<Int>(), line = 2
+  for order in orders {
+    written: List<Text?> = [
+      if order.at is some(hours) { spell_time(edit rng, hours) } else { none },
+      spell_number(edit rng, order.id, 0),
+      order.note,
+      if rng.chance(0.5) { order.shop } else { " {order.shop.upper_ascii().replace("é", "É")} " },
+      if order.cents is some(cents) { spell_number(edit rng, cents, 2) } else { none },
+    ]
+
+    var row = List<Text>()
+    for value in written { row.push(spell_cell(edit rng, value, dialect)) }
+    text.add(if rng.chance(0.5) { "\n" } else { "\r\n" })
+    text.add(row.join(separator))
+    lines.push(line)
+    line += 1 + row.sum(cell => cell.count("\n"))
+  }
+
+  (Export.new(text.into_bytes(), order_rules().columns, dialect), lines)
+}
