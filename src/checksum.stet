@@ -52,6 +52,19 @@ pub proof fn order_is_ignored(a: [Entry], b: [Entry]) {
   claim fold(a) == fold(b)
 }
 
+// Folds each entry into the checksum of its own part.
+pub simd fn fold_parts(entries: [Entry], parts: [u8], edit sums: [Checksum]) {
+  require parts.size == entries.size
+
+  for at, entry in entries {
+    edit sum = sums[parts[at]]
+    sum.rows += 1
+    for k in 0..lane_count {
+      sum.lanes[k] = sum.lanes[k] +% u64(entry.fingerprint.lanes[k])
+    }
+  }
+}
+
 pub fn Checksum.merge(edit self, other: Checksum) {
   @rows += other.rows
   for k in 0..lane_count { @lanes[k] = @lanes[k] +% other.lanes[k] }

@@ -12,6 +12,17 @@ test "a checksum is the plain sum of each lane" (entries: List<Entry>) {
   expect fold(entries.reversed()) == expected
 }
 
+test "each part gets its own entries' checksum, and the parts add up" (entries: List<Entry>) {
+  var sums = List.filled(4, Checksum {}), total = Checksum {}
+  fold_parts(entries, entries.map(entry => u8(entry.row % 4)), edit sums)
+  for part, sum in sums {
+    expect sum == fold(entries.filter(entry => entry.row % 4 == part))
+    total.merge(sum)
+  }
+
+  expect total == fold(entries)
+}
+
 test "doubled rows don't cancel out" {
   expect fold(entries_of(["a", "a", "c"])) != fold(entries_of(["b", "b", "c"]))
 }

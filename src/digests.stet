@@ -79,6 +79,18 @@ pub fn Digest.checksum(self) -> Checksum {
   total
 }
 
+pub fn Digest.entries(self) -> List<Entry> {
+  var entries = List<Entry>()
+  entries.reserve(@blocks.sum(block => block.entries.size))
+  for block in @blocks { entries.extend(block.entries) }
+  entries
+}
+
+pub fn Digest.key(self, entry: Entry) -> [u8] { @blocks[entry.block].key(entry.row) }
+
+// Returns the offset of an entry's row in the export.
+pub fn Digest.start(self, entry: Entry) -> Size { @blocks[entry.block].rows[entry.row].start }
+
 pub fn Digest.unreadable_cells(self, column: Size) -> Int {
   @blocks.sum(block => block.unreadable[column])
 }
