@@ -1,0 +1,28 @@
+// Each letter is a row. The source's rows start at 0, 1, 2 and so on, and the warehouse's at 10.
+fn verdict(source: Str, warehouse: Str) -> List<Difference> {
+  judge(
+    List.filled_by(source.size, at => Row { start: at, form: [source[at]] }),
+    List.filled_by(warehouse.size, at => Row { start: 10 + at, form: [warehouse[at]] }),
+  )
+}
+
+expect verdict("a", "") == [:missing(0)]
+expect verdict("a", "aaa") == [:doubled(0, 11), :doubled(0, 12)]
+expect verdict("a", "b") == [:altered(0, 10)]
+expect verdict("", "aa") == [:extra(10), :extra(11)]
+
+test "a stale version beside the right one is doubled, and the right one isn't blamed" {
+  expect verdict("b", "ab") == [:doubled(0, 10)]
+  expect verdict("b", "bc") == [:doubled(0, 11)]
+}
+
+test "a wrong row that was loaded twice is both altered and doubled" {
+  expect verdict("a", "bb") == [:altered(0, 10), :doubled(0, 11)]
+}
+
+test "a key that the source itself repeats is compared copy for copy" {
+  expect verdict("aab", "aab").is_empty()
+  expect verdict("aab", "ab") == [:missing(1)]
+  expect verdict("abc", "abbc") == [:doubled(1, 12)]
+  expect verdict("abc", "acd") == [:altered(1, 12)]
+}
