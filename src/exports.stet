@@ -88,13 +88,16 @@ pub fn Export.row_at(self, start: Size) -> Row {
   Row { start, written: @positions.map(at => grid.written(text, grid.rows[0], at)) }
 }
 
-// Returns a cell's text, or none if its value is missing. No marker has a quote in it, so a quoted
-// cell is never missing.
+// No marker has a quote in it, so a quoted cell is never missing.
+pub inline fn Export.is_missing(self, written: [u8]) -> Bool {
+  @dialect.missing.any(marker => marker.bytes == written)
+}
+
+// Returns a cell's text, or none if its value is missing.
 pub fn Export.value(self, written: [u8]) -> List<u8>? {
   claim (result is none) == @dialect.missing.any(marker => marker.bytes == written)
 
-  if @dialect.missing.any(marker => marker.bytes == written) { return none }
-  cells.unquoted(written)
+  if @is_missing(written) { none } else { cells.unquoted(written) }
 }
 
 pub fn Export.normal_form(self, written: [u8], column: Size) -> List<u8> {

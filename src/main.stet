@@ -1,49 +1,62 @@
-// program [FILE]
+// reconcile SOURCE WAREHOUSE --rules FILE
 //
-// Reads the named file, or standard input if there's none, passes the bytes to the rules module,
-// and writes the result to standard output.
+// Exits as diff does: with 0 if the copies agree, 1 if they differ, and 2 if it couldn't tell.
 import cli
 import io
 import system
-import ./sample
+import ./comparison { BadExport, Side }
+import ./exports { Export }
+import ./report { Report }
+import ./rules
 
-// Reads a file, and writes the result.
-data Options { file: cli.File? }
-
-Options is cli.Cli { file as "FILE" }
-
-// The ways that a run can fail. Each one holds the message for the user.
-type Failure = read_failed(Text) | write_failed(Text)
-
-// This keeps the whole input in memory. If it may be large, use the reader's `each_line` instead.
-fn read_input(file: cli.File?) -> List<u8> {
-  reader = if file is some(named) { io.reader(named.path()) } else { io.stdin() }
-  reader.read_all()
+// Checks whether two CSV exports of a table have the same rows, in any order.
+data Options {
+  source: cli.File,     // the export that's taken to be right
+  warehouse: cli.File,  // the export of the copy
+  rules: cli.File,      // declares the key, the columns and how to compare them
+  max_rows: Size?,      // list at most N differences of each kind
 }
 
-// If you add commands that change saved data, have them all save through one function, and check
-// your rules about that data there (`stet doc PROVE-MORE.change`).
-fn run(options: Options) {
-  input = read_input(options.file) catch e { fail Failure.read_failed("{e}") }
-  output = sample.process(input)
-  io.with_stdout(printer => printer(output)) catch e {
-    fail Failure.write_failed("the output is incomplete: {e.text()}")
+Options is cli.Cli {
+  source as "SOURCE"
+  warehouse as "WAREHOUSE"
+  rules as "-r --rules FILE"
+  max_rows as "-n --max-rows N"
+}
+
+fn open(side: Side, file: Path, columns: [rules.Column], dialect: rules.Dialect) -> Export {
+  Export.new(io.read(file), columns, dialect) catch exports.Unreadable(reason) {
+    fail BadExport { side, reason }
   }
 }
 
-// Prints the message on standard error, with any control characters escaped, and returns the code.
-fn report_error(exit_code: u8, message: Str) -> u8 {
-  io.report(exit_code, "program: {system.unquoted_line(message)}")
+// Returns whether the copies agree.
+fn run(options: Options) -> Bool {
+  declared = rules.parse(io.read(options.rules.path()))
+  source = open(:source, options.source.path(), declared.columns, declared.source)
+  warehouse = open(:warehouse, options.warehouse.path(), declared.columns, declared.warehouse)
+  outcome = comparison.compare(source, warehouse, declared)
+  io.with_stdout(add => {
+    Report { rules: declared, source, warehouse, comparison: outcome }.write(options.max_rows, add)
+  })
+
+  outcome.differences.is_empty()
 }
 
 fn main() -> u8 {
-  options = cli.read<Options>("program") catch e { return cli.report(e) }
-  run(options) catch failure {
-    return match failure {
-      :read_failed(message) => report_error(2, message)
-      :write_failed(message) => report_error(3, message)
+  options = cli.read<Options>("reconcile") catch e { return cli.report(e) }
+  do_agree = run(options) catch failure {
+    message: Text = match failure {
+      io.Error(e) => "{e.unquoted()}"
+      rules.Invalid(e) => "{options.rules.text()}: {e.message}"
+      BadExport(e) => {
+        file = if e.side is :source { options.source } else { options.warehouse }
+        "{file.text()}: line {e.reason.line}: {e.reason.message}"
+      }
     }
+
+    return io.report(2, "reconcile: {system.unquoted_line(message)}")
   }
 
-  0
+  if do_agree { 0 } else { 1 }
 }

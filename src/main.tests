@@ -1,81 +1,144 @@
-// These tests run the real main on a simulated machine. Add your spec's examples here.
+// These tests run the real main on a simulated machine.
 import tasks
-import server/scenarios { CommandResult, check_concurrent, run_command, start_command }
+import server/scenarios { CommandResult, run_command, start_command, write_file }
+import ./samples
 
-// Runs a test's commands on a machine that starts with these files.
+const source = """
+  id,shop,total,note,at
+  1,North,19.90,,2027-01-05 08:00:00
+  2,North,,"",2027-01-05 09:00:00
+  3,South,5,"two
+  lines",2027-01-06 10:00:00
+  10,South,7.5,ok,2027-01-06 11:00:00
+  """
+
+const faithful = """
+  shop|id|at|total|note
+  south|10|2027-01-06T12:00:00+01:00|7.50|ok
+  north |2|2027-01-05T09:00:00Z|NULL|
+  SOUTH|3.0|2027-01-06T10:00:00Z|5.00|"two
+  lines"
+  north|1|2027-01-05T08:00:00Z|19.899999999|NULL
+  """
+
 fn with_tool(scene: fn()) {
-  scenarios.run(main, autostart: false, files: [("in", "a\nb\n")], scene)
+  files = [("rules", samples.rules_text), ("source", source)]
+  scenarios.run(main, autostart: false, files: files.map(x => (x.0, x.1.bytes)), scene)
 }
 
-// Commands that may run at the same time on the same files. List every command that writes, and one
-// that reads. The test pauses one command at each of its file operations in turn, and runs the
-// other meanwhile. If two runs never share a file, delete this table and its test.
-table Concurrent | arguments: Str {
-  read           | "in"
+fn reconcile(warehouse: Str, options: Str = "") -> CommandResult {
+  write_file("warehouse", warehouse)
+  run_command("source warehouse --rules rules {options}".trim())
 }
 
-test "two commands at once act as if one ran after the other" (
-  first: Concurrent,
-  second: Concurrent,
-) with scenarios {
-  // `busy` lists the messages with which a command refuses to run beside another on purpose.
-  with_tool(() => check_concurrent(first.arguments, second.arguments, busy: ["it's busy"]))
+// Other tests cover the checksums' values.
+fn expect_report(result: CommandResult, exit_code: Int, report: Str) {
+  expect result.stdout.lines().filter(line => not line.starts_with("  checksum ")).join("\n")
+    == report
+  expect result.exit_code == exit_code and result.stderr == ""
 }
 
-// A test like this one suits a command that writes files. It tries a kill, a power loss and a
-// failing disk at each of the command's file operations, and then runs the command again. `reads`
-// are commands that print the state. Without them, it compares the files.
-//
-//   test "whatever fails, the state is the old one or the new one" with scenarios {
-//     with_tool(() => check_all_or_nothing("append in c", reads: ["show c"]))
-//   }
-
-// The generated input uses only a few words, so that the same word often appears more than once.
-table Word | text: Str {
-  a        | "a"
-  b        | "b"
-  blank    | ""
-}
-
-// Replace this with a model of your spec: work out the answer in a slow and obvious way, and
-// compare the whole output.
-test "matches a simple model" (words: List<Word>, ends_with_newline: Bool) with scenarios {
-  var input = words.map(word => word.text).join("\n")
-  if ends_with_newline { input += "\n" }
-  expected = input  // Compute this from `words`, as the spec describes.
+test "copies that differ only in order and spelling agree" with scenarios {
   with_tool(() => {
-    expect run_command("", input: input) == CommandResult { stdout: expected }
+    result = reconcile(faithful)
+    expect_report(result, 0, """
+      The copies agree.
+
+      The source: 4 rows compared
+      The warehouse: 4 rows compared
+      """)
+
+    expect result.stdout.lines()[3] == result.stdout.lines()[5]
   })
 }
 
-// Changes one byte of a valid input, or truncates the input there. A loop that stops making
-// progress runs into the limits and fails this test.
-test "damaged input doesn't hang the program" (position: u16, new_byte: u8?) {
-  var input = copy "a\nb\n".bytes  // Use an input that has every part of your format in it.
-  index = Int(position) % input.size
-  if new_byte is some(byte) { input[index] = byte } else { input.truncate(index) }
-  _ = tasks.isolated(
-    limits: tasks.Limits { cpu: :total(1s), memory: 1 << 28 },
-    () => sample.process(input).size,
-  )
+test "each kind of difference is listed with its key and its lines" with scenarios {
+  warehouse = """
+    shop|id|at|total|note
+    west|4|2027-01-06|n/a|
+    south|10|2027-01-06T11:00:00Z|7.50|ok
+    north|2|2027-01-05T09:00:00Z|0|NULL
+    south|10|2027-01-06T11:00:00Z|7.50|ok
+    north|1|2027-01-05T08:00:00Z|19.90|
+    """
+
+  with_tool(() => expect_report(reconcile(warehouse), 1, """
+    The copies differ: 1 missing, 1 doubled, 2 altered, 1 extra.
+
+    The source: 4 rows compared
+    The warehouse: 5 rows compared
+      total can't be read in 1 row, and is taken as it's written
+
+    Missing
+      shop="South" id=3: source line 4
+
+    Doubled
+      shop="South" id=10: source line 6, warehouse line 5
+
+    Altered
+      shop="North" id=1: source line 2, warehouse line 6
+        note: (missing) -> ""
+      shop="North" id=2: source line 3, warehouse line 4
+        total: (missing) -> 0
+        note: "" -> (missing)
+
+    Extra
+      shop="west" id=4: warehouse line 2
+    """))
 }
 
-// Write one line for each case. Keep long output in a file:
-// `const expected: [u8] = embed "../test/a.out"`.
-test "the spec's examples, and each exit code" with scenarios {
+test "--max-rows shortens the lists, but not the counts" with scenarios {
   with_tool(() => {
-    expect run_command("in") == CommandResult { stdout: "a\nb\n" }
-    expect run_command("x")
-      == CommandResult { exit_code: 2, stderr: "program: \"x\": no such file or folder\n" }
-    expect run_command("--help").stdout.contains("usage")
+    report = reconcile("shop|id|at|total|note", "--max-rows 1").stdout
+    expect report.starts_with("The copies differ: 4 missing,")
+    expect report.ends_with(
+      "Missing\n  shop=\"North\" id=1: source line 2\n  (3 rows not listed)\n"
+    )
   })
 }
 
-// To choose another code, print with `io.write_stdout`.
+fn trouble(message: Str) -> CommandResult {
+  CommandResult { exit_code: 2, stderr: "reconcile: {message}\n" }
+}
+
+test "what can't be read gives an error, and no verdict" with scenarios {
+  with_tool(() => {
+    expect run_command("source absent -r rules") == trouble("absent: no such file or folder")
+    expect reconcile("") == trouble("warehouse: line 1: there's no header")
+    expect reconcile("{faithful}\nwest|4")
+      == trouble("warehouse: line 7: the row has fewer cells than the header")
+    write_file("source", "{source}\n5,\"West")
+    expect reconcile(faithful) == trouble("source: line 7: a quoted cell is never closed")
+    write_file("rules", `{"key": [], "columns": []}`)
+    expect reconcile(faithful) == trouble("rules: the key needs at least one column")
+    expect run_command("source warehouse").exit_code == 2
+  })
+}
+
 test "a reader that goes away ends the tool with 141" with scenarios {
   with_tool(() => {
-    process = start_command("in")
+    write_file("warehouse", faithful)
+    process = start_command("source warehouse -r rules")
     process.close_output()
     expect process.wait_for_exit(1m) == 141
+  })
+}
+
+test "a damaged export is refused or reported, with no panic or hang" (
+  position: u16,
+  new_byte: u8?,
+) {
+  var text = copy faithful.bytes
+  at = Int(position) % text.size
+  if new_byte is some(byte) { text[at] = byte } else { text.truncate(at) }
+  _ = tasks.isolated(limits: tasks.Limits { cpu: :total(5s), memory: 1 << 28 }, () => {
+    declared = samples.order_rules()
+    ours = Export.new(source.bytes, declared.columns, declared.source)
+    theirs = Export.new(text, declared.columns, declared.warehouse) catch _ { return }
+    outcome = comparison.compare(ours, theirs, declared) catch _ { return }
+    Report { rules: declared, source: ours, warehouse: theirs, comparison: outcome }.write(
+      none,
+      _ => {},
+    )
   })
 }
