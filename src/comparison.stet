@@ -1,5 +1,6 @@
 // Compares two exports: by checksum first, and then row by row for the keys that disagree.
 import ./checksum { Checksum, Entry }
+import ./cutoffs { Cutoff }
 import ./digests { Digest }
 import ./exports { Export }
 import ./narrowing
@@ -17,7 +18,7 @@ pub data Tuning {
 }
 
 // `unreadable` has, for each column, the number of cells that aren't of its kind.
-pub data Summary { checksum: Checksum, unreadable: List<Int> }
+pub data Summary { checksum: Checksum, rows_set_aside: Int, unreadable: List<Int> }
 
 // The differences are in the order of their keys.
 pub data Comparison { source: Summary, warehouse: Summary, differences: List<Difference> }
@@ -26,16 +27,18 @@ pub fn compare(
   source: Export,
   warehouse: Export,
   rules: Rules,
+  cutoff: Cutoff? = none,
   tuning: Tuning = Tuning {},
 ) -> Comparison {
-  ours = Digest.new(source, rules, tuning.block_size) catch reason {
+  var ours = Digest.new(source, rules, cutoff, tuning.block_size) catch reason {
     fail BadExport { side: :source, reason }
   }
 
-  theirs = Digest.new(warehouse, rules, tuning.block_size) catch reason {
+  var theirs = Digest.new(warehouse, rules, cutoff, tuning.block_size) catch reason {
     fail BadExport { side: :warehouse, reason }
   }
 
+  digests.set_aside_newer_keys(edit ours, edit theirs)
   var comparison = Comparison {
     source: summarize(ours, rules),
     warehouse: summarize(theirs, rules),
@@ -47,8 +50,8 @@ pub fn compare(
   search = narrowing.Search { source: ours, warehouse: theirs, batch_size: tuning.batch_size }
   found = search.run<Difference>((source_entries, warehouse_entries, edit differences) => {
     confirmed = verdicts.judge(
-      actual_rows(source, ours, source_entries),
-      actual_rows(warehouse, theirs, warehouse_entries),
+      actual_rows(source, ours, source_entries, cutoff),
+      actual_rows(warehouse, theirs, warehouse_entries, cutoff),
     )
 
     if confirmed.is_empty() { panic("a key's checksums differ, but its rows don't") }
@@ -62,16 +65,27 @@ pub fn compare(
 fn summarize(digest: Digest, rules: Rules) -> Summary {
   Summary {
     checksum: digest.checksum(),
+    rows_set_aside: digest.rows_set_aside(),
     unreadable: List.filled_by(rules.columns.size, column => digest.unreadable_cells(column)),
   }
 }
 
 // Reads the rows from the export again, so that no verdict rests on a fingerprint.
-fn actual_rows(export: Export, digest: Digest, entries: [Entry]) -> List<verdicts.Row> {
+fn actual_rows(
+  export: Export,
+  digest: Digest,
+  entries: [Entry],
+  cutoff: Cutoff?,
+) -> List<verdicts.Row> {
   var rows = entries.map(entry => {
     row = export.row_at(digest.start(entry))
     form = export.normal_row(row)
     if not form.starts_with(digest.key(entry)) { panic("a row was filed under another key") }
+    if cutoff is some(agreed)
+        and agreed.protects(export.value(row.written[agreed.column])) != false {
+      panic("a row that's newer than the cutoff wasn't set aside")
+    }
+
     verdicts.Row { start: row.start, form }
   })
 

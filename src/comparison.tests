@@ -1,5 +1,6 @@
 import random
 import ./samples { Order }
+import ./times
 
 type Damage = lose | double | change | change_copy | invent
 
@@ -75,6 +76,7 @@ test "the differences are the model's, and mending the rows that are named mends
   seed: Int,
   count: u8,
   damage: List<Damage>,
+  cutoff_hour: u8?,
   block_size: u8,
   batch_size: u8,
 ) {
@@ -86,8 +88,12 @@ test "the differences are the model's, and mending the rows that are named mends
   warehouse = write(edit rng, loaded, declared.warehouse)
   tuning = Tuning { block_size: 1 + Int(block_size), batch_size: 1 + Int(batch_size) }
 
+  hour = cutoff_hour.map(n => 99 - Int(n % 100))
+  cutoff = hour.map(h => Cutoff { column: 4, at: times.Instant { seconds: h * 3600 } })
+  outcome = compare(source.export, warehouse.export, declared, cutoff, tuning)
+
   var kinds = List<((Text, Int), verdicts.Kind)>(), lacking = List<Order>(), surplus = List<Order>()
-  for difference in compare(source.export, warehouse.export, declared, tuning).differences {
+  for difference in outcome.differences {
     if difference is :missing(start) | :altered(start, _) { lacking.push(source.order_at(start)) }
     if difference is :extra(start) | :altered(_, start) | :doubled(_, start) {
       surplus.push(warehouse.order_at(start))
@@ -97,7 +103,14 @@ test "the differences are the model's, and mending the rows that are named mends
     kinds.push((key(named), difference.kind()))
   }
 
-  expect kinds == expected_kinds(orders, loaded)
-  mended = without(loaded, surplus) + lacking
-  expect mended.size == orders.size and without(orders, mended).is_empty()
+  newer_keys =
+    (orders + loaded).filter(order => hour is some(h) and order.at is some(at) and at > h).map(key)
+  due = orders.filter(order => not newer_keys.has(key(order)))
+  due_loaded = loaded.filter(order => not newer_keys.has(key(order)))
+  expect kinds == expected_kinds(due, due_loaded)
+  expect outcome.source.rows_set_aside == orders.size - due.size
+  expect outcome.warehouse.rows_set_aside == loaded.size - due_loaded.size
+
+  mended = without(due_loaded, surplus) + lacking
+  expect mended.size == due.size and without(due, mended).is_empty()
 }

@@ -3,6 +3,7 @@ import parallel
 import csv/split
 import ./cells
 import ./checksum { Checksum, Entry }
+import ./cutoffs { Cutoff }
 import ./exports { Export }
 import ./rules { Rules }
 import ./values
@@ -17,12 +18,18 @@ type Block {
   entries: List<Entry> = [],
   rows: List<RowFacts> = [],
   keys: List<u8> = [],
+  newer_rows: List<Size> = [],
   unreadable: List<Size>,  // for each column, the number of cells that aren't of its kind
 }
 
 pub type Digest { blocks: List<Block> }
 
-pub fn Digest.new(export: Export, rules: Rules, block_size: Size = usual_block_size) -> Digest {
+pub fn Digest.new(
+  export: Export,
+  rules: Rules,
+  cutoff: Cutoff? = none,
+  block_size: Size = usual_block_size,
+) -> Digest {
   var bounds: List<Size> = [export.body_start]
   for offset in split.split_offsets(export.text[export.body_start..], block_size) {
     bounds.push(export.body_start + offset)
@@ -31,12 +38,19 @@ pub fn Digest.new(export: Export, rules: Rules, block_size: Size = usual_block_s
   bounds.push(export.text.size)
   Digest {
     blocks: parallel.filled_by(bounds.size - 1, number => {
-      read_block(export, rules, u32(number), bounds[number], bounds[number + 1])
+      read_block(export, rules, cutoff, u32(number), bounds[number], bounds[number + 1])
     }),
   }
 }
 
-fn read_block(export: Export, rules: Rules, number: u32, start: Size, end: Size) -> Block {
+fn read_block(
+  export: Export,
+  rules: Rules,
+  cutoff: Cutoff?,
+  number: u32,
+  start: Size,
+  end: Size,
+) -> Block {
   text = export.text[start..end]
   grid = cells.scan_table(text, export.dialect.separator, export.width) catch e {
     fail export.flaw(start, e)
@@ -52,6 +66,13 @@ fn read_block(export: Export, rules: Rules, number: u32, start: Size, end: Size)
       if column < rules.key_width { block.keys.extend(cell) }
     }
 
+    if cutoff is some(agreed) {
+      is_newer = agreed.protects(
+        export.value(grid.written(text, row, export.positions[agreed.column]))
+      ) else fail unreadable_time(export, agreed, start + row.start)
+      if is_newer { block.newer_rows.push(index) }
+    }
+
     block.rows.push(RowFacts { start: start + row.start, key_end: block.keys.size })
     block.entries.push(Entry {
       fingerprint: checksum.fingerprint(form),
@@ -64,6 +85,14 @@ fn read_block(export: Export, rules: Rules, number: u32, start: Size, end: Size)
   block
 }
 
+fn unreadable_time(export: Export, cutoff: Cutoff, row_start: Size) -> exports.Unreadable {
+  name = export.dialect.names[cutoff.column]
+  exports.Unreadable {
+    line: export.line_at(row_start),
+    message: "{name} isn't a time, so the row can't be compared with the cutoff",
+  }
+}
+
 fn Block.key(self, row: Size) -> [u8] {
   @keys[if row == 0 { 0 } else { @rows[row - 1].key_end }..@rows[row].key_end]
 }
@@ -71,6 +100,36 @@ fn Block.key(self, row: Size) -> [u8] {
 // Returns the eight bytes of a key from `depth` on, padded with zeros.
 pub fn window(key: [u8], depth: Size) -> u64 {
   key[depth..].first_items(8).load_le64_padded().swap_bytes()
+}
+
+// Leaves out every row, on both sides, whose key has a row that's newer than the cutoff on either.
+// Leaving out only the newer rows would get their older versions blamed.
+pub fn set_aside_newer_keys(edit source: Digest, edit warehouse: Digest) {
+  var keys = Set<List<u8>>()
+  source.add_newer_keys(edit keys)
+  warehouse.add_newer_keys(edit keys)
+  if keys.is_empty() { return }
+
+  source.leave_out(keys)
+  warehouse.leave_out(keys)
+}
+
+fn Digest.add_newer_keys(self, edit keys: Set<List<u8>>) {
+  for block in @blocks {
+    for row in block.newer_rows { keys.add(block.key(row)) }
+  }
+}
+
+fn Digest.leave_out(edit self, keys: Set<List<u8>>) {
+  @blocks.parallel_each((_, edit block) => {
+    var entries = replace(edit block.entries, [])
+    entries.retain(entry => not keys.has(block.key(entry.row)))
+    block.entries = entries
+  })
+}
+
+pub fn Digest.rows_set_aside(self) -> Int {
+  @blocks.sum(block => block.rows.size - block.entries.size)
 }
 
 pub fn Digest.checksum(self) -> Checksum {

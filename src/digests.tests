@@ -38,13 +38,13 @@ test "the checksum is the plain one, in any order, spelling and size of block" (
   expected = plain_checksum(source, rules)
   expect expected.rows == orders.size
   expect Digest.new(source, rules).checksum() == expected
-  expect Digest.new(warehouse, rules, 1 + Int(block_size)).checksum() == expected
+  expect Digest.new(warehouse, rules, none, 1 + Int(block_size)).checksum() == expected
 }
 
 fn digest_of(rows: Str, block_size: Size = usual_block_size) -> Digest {
   rules = samples.order_rules()
   export = Export.new("shop,id,total,note,at\n{rows}".bytes, rules.columns, rules.source)
-  Digest.new(export, rules, block_size)
+  Digest.new(export, rules, none, block_size)
 }
 
 test "moving a value to another row or column changes the checksum" {

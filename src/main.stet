@@ -1,19 +1,22 @@
-// reconcile SOURCE WAREHOUSE --rules FILE
+// reconcile SOURCE WAREHOUSE --rules FILE [--cutoff TIME]
 //
 // Exits as diff does: with 0 if the copies agree, 1 if they differ, and 2 if it couldn't tell.
 import cli
 import io
 import system
 import ./comparison { BadExport, Side }
+import ./cutoffs { Cutoff }
 import ./exports { Export }
 import ./report { Report }
 import ./rules
+import ./times
 
 // Checks whether two CSV exports of a table have the same rows, in any order.
 data Options {
   source: cli.File,     // the export that's taken to be right
   warehouse: cli.File,  // the export of the copy
   rules: cli.File,      // declares the key, the columns and how to compare them
+  cutoff: Text?,        // leave out rows that changed after this, such as 2027-01-06T02:00:00Z
   max_rows: Size?,      // list at most N differences of each kind
 }
 
@@ -21,7 +24,22 @@ Options is cli.Cli {
   source as "SOURCE"
   warehouse as "WAREHOUSE"
   rules as "-r --rules FILE"
+  cutoff as "-c --cutoff TIME"
   max_rows as "-n --max-rows N"
+}
+
+type BadCutoff { message: Text }
+
+// A bare date is refused, since it could mean either end of that day.
+fn read_cutoff(option: Text?, declared: rules.Rules) -> Cutoff? {
+  text = try option
+  column = declared.cutoff_column
+    else fail BadCutoff { message: "needs a cutoff_column in the rules" }
+  if times.parse(text) is some(time) and not time.is_whole_day {
+    return Cutoff { column, at: time.start }
+  }
+
+  fail BadCutoff { message: "needs a date and a time, such as 2027-01-06T02:00:00Z" }
 }
 
 fn open(side: Side, file: Path, columns: [rules.Column], dialect: rules.Dialect) -> Export {
@@ -33,9 +51,10 @@ fn open(side: Side, file: Path, columns: [rules.Column], dialect: rules.Dialect)
 // Returns whether the copies agree.
 fn run(options: Options) -> Bool {
   declared = rules.parse(io.read(options.rules.path()))
+  cutoff = read_cutoff(options.cutoff, declared)
   source = open(:source, options.source.path(), declared.columns, declared.source)
   warehouse = open(:warehouse, options.warehouse.path(), declared.columns, declared.warehouse)
-  outcome = comparison.compare(source, warehouse, declared)
+  outcome = comparison.compare(source, warehouse, declared, cutoff)
   io.with_stdout(add => {
     Report { rules: declared, source, warehouse, comparison: outcome }.write(options.max_rows, add)
   })
@@ -49,6 +68,7 @@ fn main() -> u8 {
     message: Text = match failure {
       io.Error(e) => "{e.unquoted()}"
       rules.Invalid(e) => "{options.rules.text()}: {e.message}"
+      BadCutoff(e) => "--cutoff {e.message}"
       BadExport(e) => {
         file = if e.side is :source { options.source } else { options.warehouse }
         "{file.text()}: line {e.reason.line}: {e.reason.message}"

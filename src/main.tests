@@ -115,6 +115,40 @@ test "what can't be read gives an error, and no verdict" with scenarios {
   })
 }
 
+test "neither a newer row nor its older version is blamed" with scenarios {
+  // Since the load, order 3 has been changed, and order 10 has been placed.
+  stale = faithful
+    .replace("2027-01-06T10:00:00Z|5.00", "2027-01-04T10:00:00Z|4.00")
+    .replace("south|10|2027-01-06T12:00:00+01:00|7.50|ok\n", "")
+
+  with_tool(() => {
+    expect_report(reconcile(stale, "--cutoff 2027-01-06T02:00:00Z"), 0, """
+      The copies agree.
+
+      The source: 2 rows compared
+        2 rows set aside, whose key changed after the cutoff
+      The warehouse: 2 rows compared
+        1 row set aside, whose key changed after the cutoff
+      """)
+
+    expect reconcile(stale, "-c 2027-01-06T10:00:00Z").stdout
+      .contains("0 missing, 0 doubled, 1 altered")
+    expect reconcile(stale).stdout.contains("1 missing, 0 doubled, 1 altered")
+  })
+}
+
+test "a cutoff that can't be applied gives an error" with scenarios {
+  with_tool(() => {
+    expect reconcile(faithful, "--cutoff {each("2027-01-06", "yesterday")}")
+      == trouble("--cutoff needs a date and a time, such as 2027-01-06T02:00:00Z")
+    expect reconcile("{faithful}\nwest|4|soon|1|", "--cutoff 2027-01-06T02:00:00Z")
+      == trouble("warehouse: line 7: at isn't a time, so the row can't be compared with the cutoff")
+    write_file("rules", samples.rules_text.replace("cutoff_column", "day_column"))
+    expect reconcile(faithful, "--cutoff 2027-01-06T02:00:00Z")
+      == trouble("--cutoff needs a cutoff_column in the rules")
+  })
+}
+
 test "a reader that goes away ends the tool with 141" with scenarios {
   with_tool(() => {
     write_file("warehouse", faithful)

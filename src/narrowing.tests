@@ -7,7 +7,7 @@ data Suspect { key: List<u8>, source_rows: Size, warehouse_rows: Size }
 
 fn search(source: Export, warehouse: Export, batch_size: Size) -> Found<Suspect> {
   rules = samples.order_rules()
-  (left, right) = (Digest.new(source, rules, 300), Digest.new(warehouse, rules, 300))
+  (left, right) = (Digest.new(source, rules, none, 300), Digest.new(warehouse, rules, none, 300))
   Search { source: left, warehouse: right, batch_size }.run((ours, theirs, edit suspects) => {
     key = if ours.is_empty() { right.key(theirs[0]) } else { left.key(ours[0]) }
     suspects.push(Suspect { key, source_rows: ours.size, warehouse_rows: theirs.size })

@@ -56,6 +56,10 @@ fn Report.heading(self) -> Text {
 fn Report.summary(self, side: Side, summary: Summary) -> Text {
   var text = "The {side.name}: {rows(summary.checksum.rows)} compared\n"
   text.add("  checksum {summary.checksum.hex()}\n")
+  if summary.rows_set_aside > 0 {
+    text.add("  {rows(summary.rows_set_aside)} set aside, whose key changed after the cutoff\n")
+  }
+
   for column, count in summary.unreadable {
     if count == 0 { continue }
     text.add("  {@name(column)} can't be read in {rows(count)}, and is taken as it's written\n")

@@ -1,10 +1,10 @@
 // Dates and timestamps, as databases export them.
 import time
 
-// Seconds are counted from the start of 1970, in UTC.
-pub data Instant { seconds: Int, nanos: u32 = 0 }
+pub type Nanos = u32 where it < 1_000_000_000
 
-Instant is Ordered
+// Seconds are counted from the start of 1970, in UTC.
+pub data Instant { seconds: Int, nanos: Nanos = 0 }
 
 // A date with no time of day is `is_whole_day`, and starts at midnight.
 pub data Time { start: Instant, is_whole_day: Bool }
@@ -36,7 +36,7 @@ fn parse_offset(text: [u8]) -> Int? {
 }
 
 // Reads what follows the seconds: up to nine digits after a point, if any, and then the offset.
-fn parse_tail(text: [u8]) -> (u32, Int)? {
+fn parse_tail(text: [u8]) -> (Nanos, Int)? {
   if not text.starts_with(".") { return (0, try parse_offset(text)) }
 
   end = text.skip(1, digit_set)

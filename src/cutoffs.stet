@@ -1,0 +1,47 @@
+// The agreed cutoff, after which the warehouse isn't expected to have caught up.
+import ./times { Instant, Time }
+
+// `column` is the one that says when a row was last changed.
+pub data Cutoff { column: Size, at: Instant }
+
+const last_second_of_day = 86_399
+const last_nano = 999_999_999
+
+// A date with no time counts as newer if any moment of that day is, since the row may be.
+pub fn Cutoff.is_before(self, time: Time) -> Bool {
+  claim if not time.is_whole_day { result == (nanos_of(time.start) > nanos_of(@at)) }
+  claim if time.is_whole_day {
+    result == ((time.start.seconds + 86_400) * 1_000_000_000 - 1 > nanos_of(@at))
+  }
+
+  seconds = time.start.seconds + if time.is_whole_day { last_second_of_day } else { 0 }
+  nanos = if time.is_whole_day { last_nano } else { time.start.nanos }
+  seconds > @at.seconds or (seconds == @at.seconds and nanos > @at.nanos)
+}
+
+spec fn nanos_of(instant: Instant) -> Int { instant.seconds * 1_000_000_000 + instant.nanos }
+
+// Says whether a row with this cell in the cutoff's column is newer, or returns none if the cell
+// can't be read. A row with a missing time isn't newer.
+pub fn Cutoff.protects(self, cell: [u8]?) -> Bool? {
+  written = cell else return false
+  @is_before(try times.parse(written))
+}
+
+test "a row at the cutoff itself isn't newer, and a day that has any later moment is" {
+  cutoff = Cutoff { column: 0, at: (try times.parse("2027-01-06 02:00:00")).start }
+  for text in ["2027-01-06 02:00:00", "2027-01-06 03:00:00+01", "2027-01-05", "0001-01-01"] {
+    expect cutoff.protects(text.bytes) == false
+  }
+
+  for text in [
+    "2027-01-06 02:00:00.000000001",
+    "2027-01-05 23:00:00-04",
+    "2027-01-06",
+    "9999-12-31",
+  ] {
+    expect cutoff.protects(text.bytes) == true
+  }
+
+  expect cutoff.protects(none) == false and cutoff.protects("soon".bytes) is none
+}
