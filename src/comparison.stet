@@ -1,4 +1,5 @@
 // Compares two exports: by checksum first, and then row by row for the keys that disagree.
+import time { DayNumber }
 import ./checksum { Checksum, Entry }
 import ./cutoffs { Cutoff }
 import ./digests { Digest }
@@ -20,8 +21,12 @@ pub data Tuning {
 // `unreadable` has, for each column, the number of cells that aren't of its kind.
 pub data Summary { checksum: Checksum, rows_set_aside: Int, unreadable: List<Int> }
 
-// The differences are in the order of their keys.
-pub data Comparison { source: Summary, warehouse: Summary, differences: List<Difference> }
+pub data Comparison {
+  source: Summary,
+  warehouse: Summary,
+  differences: List<Difference> = [],               // in the order of their keys
+  source_rows_by_day: Map<DayNumber, Int> = Map(),  // only counted if there are differences
+}
 
 pub fn compare(
   source: Export,
@@ -42,7 +47,6 @@ pub fn compare(
   var comparison = Comparison {
     source: summarize(ours, rules),
     warehouse: summarize(theirs, rules),
-    differences: [],
   }
 
   if comparison.source.checksum == comparison.warehouse.checksum { return comparison }
@@ -59,6 +63,7 @@ pub fn compare(
   })
 
   comparison.differences = take found.items
+  comparison.source_rows_by_day = ours.rows_by_day()
   comparison
 }
 

@@ -1,18 +1,20 @@
 // Reduces each row of an export to its key and its fingerprint, a block of rows on each core.
 import parallel
+import time { DayNumber }
 import csv/split
 import ./cells
 import ./checksum { Checksum, Entry }
 import ./cutoffs { Cutoff }
 import ./exports { Export }
 import ./rules { Rules }
+import ./times
 import ./values
 
 // Large enough to be worth a core's while, and small enough to stay in its cache.
 pub const usual_block_size = 1 << 17
 
 // `start` is an offset in the export, and `key_end` one in the block's `keys`.
-data RowFacts { start: Size, key_end: Size }
+data RowFacts { start: Size, key_end: Size, day: DayNumber? }
 
 type Block {
   entries: List<Entry> = [],
@@ -73,7 +75,13 @@ fn read_block(
       if is_newer { block.newer_rows.push(index) }
     }
 
-    block.rows.push(RowFacts { start: start + row.start, key_end: block.keys.size })
+    var day: DayNumber? = none
+    if rules.day_column is some(column)
+        and export.value(grid.written(text, row, export.positions[column])) is some(cell) {
+      day = times.parse(cell)?.day()
+    }
+
+    block.rows.push(RowFacts { start: start + row.start, key_end: block.keys.size, day })
     block.entries.push(Entry {
       fingerprint: checksum.fingerprint(form),
       window: window(block.key(index), 0),
@@ -136,6 +144,24 @@ pub fn Digest.checksum(self) -> Checksum {
   var total = Checksum {}
   for part in parallel.map(@blocks, block => checksum.fold(block.entries)) { total.merge(part) }
   total
+}
+
+// Counts the rows of each day, apart from those that were set aside.
+pub fn Digest.rows_by_day(self) -> Map<DayNumber, Int> {
+  parallel.fold(
+    @blocks.size,
+    16,
+    Map<DayNumber, Int>(),
+    (edit counts, number) => {
+      block = @blocks[number]
+      for entry in block.entries {
+        if block.rows[entry.row].day is some(day) { counts.increment(day) }
+      }
+    },
+    (edit counts, take part) => {
+      for day, count in part { counts.get_or_insert(day, 0) += count }
+    },
+  )
 }
 
 pub fn Digest.entries(self) -> List<Entry> {

@@ -87,6 +87,21 @@ test "each kind of difference is listed with its key and its lines" with scenari
     """))
 }
 
+test "patterns come before the rows" with scenarios {
+  lines = faithful.lines()
+  with_tool(() => {
+    report = reconcile([lines[0], lines[2], lines[5], lines[2], lines[5]].join("\n")).stdout
+    expect report.contains("""
+
+      Patterns
+        2027-01-06 is absent: the warehouse has none of its 2 rows
+        2027-01-05 was loaded twice: each of its 2 rows is doubled
+
+      Missing
+      """)
+  })
+}
+
 test "--max-rows shortens the lists, but not the counts" with scenarios {
   with_tool(() => {
     report = reconcile("shop|id|at|total|note", "--max-rows 1").stdout

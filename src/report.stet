@@ -1,7 +1,9 @@
-// Writes the report: the verdict, the checksums, and then each difference.
+// Writes the report: the verdict, the checksums, any patterns, and then each difference.
 import parallel
+import time
 import ./comparison { Comparison, Side, Summary }
 import ./exports { Export }
+import ./patterns { Days, Pattern }
 import ./rules { Rules }
 import ./verdicts { Difference }
 
@@ -18,6 +20,10 @@ pub data Report {
 // Lists at most `max_rows` differences of each kind.
 pub fn Report.write<E>(self, max_rows: Size?, add: fn([u8]) fails E) {
   add(@heading())
+  found = patterns.find(@rules, @source, @warehouse, @comparison)
+  if not found.is_empty() { add("\nPatterns\n") }
+  for pattern in found { add("  {@describe_pattern(pattern)}\n") }
+
   for kind in verdicts.Kind.all {
     all = @comparison.differences.filter(difference => difference.kind() == kind)
     if all.is_empty() { continue }
@@ -69,6 +75,19 @@ fn Report.summary(self, side: Side, summary: Summary) -> Text {
 }
 
 fn Report.name(self, column: Size) -> Text { escaped(@rules.columns[column].name) }
+
+fn dates(days: Days) -> Text {
+  (first, last) = (time.Date.from_day_number(days.first), time.Date.from_day_number(days.last))
+  if first == last { "{first}" } else { "{first} to {last}" }
+}
+
+fn Report.describe_pattern(self, pattern: Pattern) -> Text {
+  match pattern {
+    :absent(days) => "{dates(days)} is absent: the warehouse has none of its {rows(days.rows)}"
+    :loaded_twice(days) =>
+      "{dates(days)} was loaded twice: each of its {rows(days.rows)} is doubled"
+  }
+}
 
 fn Report.describe_all(self, differences: [Difference]) -> Text {
   var text = ""

@@ -1,0 +1,105 @@
+// Looks for one cause behind many differences. Each pattern is counted from the actual rows.
+import parallel
+import time { DayNumber }
+import ./comparison { Comparison }
+import ./exports { Export }
+import ./rules { Rules }
+import ./times
+import ./verdicts { Difference }
+
+// One row is a difference, and not yet a pattern.
+const fewest_rows = 2
+const part_count = 16
+
+pub data Days { first: DayNumber, last: DayNumber, rows: Int }
+
+pub type Pattern = absent(Days) | loaded_twice(Days)
+
+// What can be seen in one difference. A day is the source row's.
+type Sign =
+  | missing_on(DayNumber)
+  | moved_from(DayNumber)  // the warehouse's version is from another day
+  | doubled_on(DayNumber)
+
+type Signs { counts: Map<Sign, Int> = Map() }
+
+fn Signs.count(self, sign: Sign) -> Int { @counts.get(sign) else 0 }
+
+type Survey { rules: read Rules, source: read Export, warehouse: read Export }
+
+pub fn find(rules: Rules, source: Export, warehouse: Export, outcome: Comparison) -> List<Pattern> {
+  survey = Survey { rules, source, warehouse }
+  differences = outcome.differences
+  signs = parallel.fold(
+    differences.size,
+    part_count,
+    Signs {},
+    (edit signs, at) => {
+      if at == 0 or not doubles_same_row(differences[at - 1], differences[at]) {
+        survey.observe(differences[at], edit signs)
+      }
+    },
+    (edit signs, take part) => {
+      for sign, count in part.counts { signs.counts.get_or_insert(sign, 0) += count }
+    },
+  )
+
+  // If a day's load never ran, its new rows are missing, and the rows that it changed are stale.
+  absent = runs_of_days(outcome.source_rows_by_day, (day, rows) => {
+    missing = signs.count(:missing_on(day))
+    missing > 0 and missing + signs.count(:moved_from(day)) == rows
+  })
+
+  doubled =
+    runs_of_days(outcome.source_rows_by_day, (day, rows) => signs.count(:doubled_on(day)) == rows)
+  absent.map(days => Pattern.absent(days)) + doubled.map(days => Pattern.loaded_twice(days))
+}
+
+// A row that's there three times mustn't make up for one that's there once.
+fn doubles_same_row(a: Difference, b: Difference) -> Bool {
+  a is :doubled(first, _) and b is :doubled(second, _) and first == second
+}
+
+fn Survey.observe(self, difference: Difference, edit signs: Signs) {
+  match difference {
+    :missing(start) => if @day_at(start) is some(day) { signs.counts.increment(:missing_on(day)) }
+    :doubled(start, _) => if @day_at(start) is some(day) {
+      signs.counts.increment(:doubled_on(day))
+    }
+    :altered(source_start, warehouse_start) => {
+      (ours, theirs) = (@source.row_at(source_start), @warehouse.row_at(warehouse_start))
+      if @day(@source, ours) is some(day) and @day(@warehouse, theirs) != day {
+        signs.counts.increment(:moved_from(day))
+      }
+    }
+    :extra(_) => {}
+  }
+}
+
+fn Survey.day(self, export: Export, row: exports.Row) -> DayNumber? {
+  times.parse(try export.value(row.written[try @rules.day_column]))?.day()
+}
+
+fn Survey.day_at(self, source_start: Size) -> DayNumber? {
+  @day(@source, @source.row_at(source_start))
+}
+
+// Returns the days that pass the test, with consecutive ones joined.
+fn runs_of_days(
+  rows_by_day: Map<DayNumber, Int>,
+  passes: fn(DayNumber, Int) -> Bool,
+) -> List<Days> {
+  var runs = List<Days>()
+  for day in rows_by_day.keys().sorted() {
+    rows = rows_by_day.get(day) else panic("the day is one of the keys")
+    if not passes(day, rows) { continue }
+
+    if runs.last() is some(run) and run.last + 1 == day {
+      runs[runs.size - 1] = Days { first: run.first, last: day, rows: run.rows + rows }
+    } else {
+      runs.push(Days { first: day, last: day, rows })
+    }
+  }
+
+  runs.filter(run => run.rows >= fewest_rows)
+}
