@@ -102,6 +102,33 @@ test "patterns come before the rows" with scenarios {
   })
 }
 
+test "each kind of damage to a column is described" with scenarios {
+  with_tool(() => {
+    write_file(
+      "source",
+      "id,shop,total,note,at\n1,a,,Annabel,2027-01-05\n2,a,,Roberta,2027-01-05\n3,a,1,,\n4,a,2,,",
+    )
+    warehouse = """
+      id|shop|total|note|at
+      1|a|0|Anna|2027-01-05 05:30:00
+      2|a|0|Robe|2027-01-05 05:30:00
+      3|a|NULL||NULL
+      4|a|NULL||NULL
+      """
+
+    expect reconcile(warehouse).stdout.contains("""
+      Patterns
+        total is zero instead of missing, in 2 of the 4 rows where it differs
+        total has lost its value, in 2 of the 4 rows where it differs
+        note is truncated to 4 characters, in 2 of the 4 rows where it differs
+        note is empty instead of missing, in 2 of the 4 rows where it differs
+        at is 5:30 hours late, in 2 of the 2 rows where it differs
+
+      Altered
+      """)
+  })
+}
+
 test "--max-rows shortens the lists, but not the counts" with scenarios {
   with_tool(() => {
     report = reconcile("shop|id|at|total|note", "--max-rows 1").stdout

@@ -4,6 +4,7 @@ import time { DayNumber }
 import ./comparison { Comparison }
 import ./exports { Export }
 import ./rules { Rules }
+import ./symptoms { Symptom }
 import ./times
 import ./verdicts { Difference }
 
@@ -13,13 +14,18 @@ const part_count = 16
 
 pub data Days { first: DayNumber, last: DayNumber, rows: Int }
 
-pub type Pattern = absent(Days) | loaded_twice(Days)
+// `rows` of the `changed_rows` in which the column differs have the symptom.
+pub data Damage { column: Size, symptom: Symptom, rows: Int, changed_rows: Int }
+
+pub type Pattern = absent(Days) | loaded_twice(Days) | damaged(Damage)
 
 // What can be seen in one difference. A day is the source row's.
 type Sign =
   | missing_on(DayNumber)
   | moved_from(DayNumber)  // the warehouse's version is from another day
   | doubled_on(DayNumber)
+  | changed(column: Size)
+  | shows(column: Size, Symptom)
 
 type Signs { counts: Map<Sign, Int> = Map() }
 
@@ -52,7 +58,48 @@ pub fn find(rules: Rules, source: Export, warehouse: Export, outcome: Comparison
 
   doubled =
     runs_of_days(outcome.source_rows_by_day, (day, rows) => signs.count(:doubled_on(day)) == rows)
-  absent.map(days => Pattern.absent(days)) + doubled.map(days => Pattern.loaded_twice(days))
+  var found =
+    absent.map(days => Pattern.absent(days)) + doubled.map(days => Pattern.loaded_twice(days))
+  for column in 0..rules.columns.size {
+    for damage in signs.damage_in(column) { found.push(:damaged(damage)) }
+  }
+
+  found
+}
+
+// Of the symptoms in one family, only the likeliest is reported. That's the one in the most rows,
+// and after that the lowest in this order.
+fn family_and_order(symptom: Symptom) -> (Int, Int, Int) {
+  match symptom {
+    :cut(unit, width) => (0, Int(unit is :bytes), width)
+    :missing_became_zero => (1, 0, 0)
+    :missing_became_empty => (2, 0, 0)
+    :became_missing => (3, 0, 0)
+    :shifted(seconds) => (4, 0, seconds)
+  }
+}
+
+fn Signs.damage_in(self, column: Size) -> List<Damage> {
+  changed_rows = @count(:changed(column))
+  var found = List<Damage>()
+  for sign, rows in @counts {
+    :shows(shown_in, symptom) = sign else continue
+    if shown_in != column { continue }
+
+    // Stale rows are shifted by all sorts of amounts, and some of those coincide.
+    is_chance = symptom is :shifted(_) and rows * 2 < changed_rows
+    if rows >= fewest_rows and not is_chance {
+      found.push(Damage { column, symptom, rows, changed_rows })
+    }
+  }
+
+  found.sort_by(damage => {
+    (family, unit, amount) = family_and_order(damage.symptom)
+    (family, -damage.rows, unit, amount)
+  })
+
+  found.dedup_by(damage => family_and_order(damage.symptom).0)
+  found
 }
 
 // A row that's there three times mustn't make up for one that's there once.
@@ -70,6 +117,15 @@ fn Survey.observe(self, difference: Difference, edit signs: Signs) {
       (ours, theirs) = (@source.row_at(source_start), @warehouse.row_at(warehouse_start))
       if @day(@source, ours) is some(day) and @day(@warehouse, theirs) != day {
         signs.counts.increment(:moved_from(day))
+      }
+
+      for column in comparison.changed_columns(@source, ours, @warehouse, theirs) {
+        signs.counts.increment(:changed(column))
+        (original, loaded) =
+          (@source.value(ours.written[column]), @warehouse.value(theirs.written[column]))
+        for symptom in symptoms.explain(original, loaded, @rules.columns[column].kind) {
+          signs.counts.increment(:shows(column, symptom))
+        }
       }
     }
     :extra(_) => {}

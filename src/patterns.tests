@@ -50,3 +50,27 @@ test "a day was loaded twice only if each of its rows is doubled" {
     == [:loaded_twice(Days { first: 1, last: 1, rows: 3 })]
   expect patterns_in(rows, rows + rows[3..5] + rows[3..4]).is_empty()
 }
+
+fn with_notes(notes: [Str]) -> List<Text> {
+  List.filled_by(notes.size, id => "{id},1,{notes[id]},")
+}
+
+test "a truncated field gets the one width that explains the most rows" {
+  source = with_notes(["Annabel", "Zoë Lee", "Zoë Kim", "Robert", "Al", "Eve"])
+  expect patterns_in(source, with_notes(["Anna", "Zoë ", "Zoë ", "Robe", "Al", "Eva"]))
+    == [:damaged(Damage { column: 3, symptom: :cut(:characters, 4), rows: 4, changed_rows: 5 })]
+  expect patterns_in(source, with_notes(["Ann", "Zo", "Zo", "Rob", "Al", "Eve"]))
+    == [:damaged(Damage { column: 3, symptom: :cut(:bytes, 3), rows: 4, changed_rows: 4 })]
+}
+
+test "values that are cut to different widths aren't a pattern" {
+  expect patterns_in(with_notes(["Annabel", "Robert"]), with_notes(["Anna", "Rob"])).is_empty()
+}
+
+test "a shift is a pattern only if it explains at least half of a column's differences" {
+  source = List.filled_by(5, id => "{id},1,,1970-01-01 00:00:00")
+  warehouse = List.filled_by(5, id => "{id},1,,1970-01-01 0{max(id, 1)}:00:00")
+  expect patterns_in(source, warehouse).is_empty()
+  expect patterns_in(source[..4], warehouse[..4])
+    == [:damaged(Damage { column: 4, symptom: :shifted(3600), rows: 2, changed_rows: 4 })]
+}

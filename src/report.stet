@@ -5,6 +5,7 @@ import ./comparison { Comparison, Side, Summary }
 import ./exports { Export }
 import ./patterns { Days, Pattern }
 import ./rules { Rules }
+import ./symptoms { Symptom }
 import ./verdicts { Difference }
 
 const rows_per_piece = 512
@@ -86,6 +87,24 @@ fn Report.describe_pattern(self, pattern: Pattern) -> Text {
     :absent(days) => "{dates(days)} is absent: the warehouse has none of its {rows(days.rows)}"
     :loaded_twice(days) =>
       "{dates(days)} was loaded twice: each of its {rows(days.rows)} is doubled"
+    :damaged(damage) => {
+      share = "{damage.rows.with_commas()} of the {rows(damage.changed_rows)} where it differs"
+      "{@name(damage.column)} {describe_symptom(damage.symptom)}, in {share}"
+    }
+  }
+}
+
+fn describe_symptom(symptom: Symptom) -> Text {
+  match symptom {
+    :cut(:characters, width) => "is truncated to {width.with_noun("character", "characters")}"
+    :cut(:bytes, width) => "is truncated to {width.with_noun("byte", "bytes")}"
+    :missing_became_zero => "is zero instead of missing"
+    :missing_became_empty => "is empty instead of missing"
+    :became_missing => "has lost its value"
+    :shifted(seconds) => {
+      minutes = seconds.abs() / 60
+      "is {minutes / 60}:{(minutes % 60).zero_pad(2)} hours {if seconds < 0 { "early" } else { "late" }}"
+    }
   }
 }
 

@@ -1,0 +1,73 @@
+// Ways in which a load commonly damages a value.
+import ./times
+import ./values { Kind, Tag }
+
+pub type Unit = characters | bytes
+
+pub type Symptom =
+  | cut(Unit, width: Size)
+  | missing_became_zero
+  | missing_became_empty
+  | became_missing
+  | shifted(seconds: Int)
+
+// Time zones are whole quarters of an hour apart, and less than a day.
+const zone_step = 900
+const seconds_per_day = 86_400
+
+// Returns every explanation that fits two values that differ.
+pub fn explain(source: [u8]?, warehouse: [u8]?, kind: Kind) -> List<Symptom> {
+  loaded = warehouse else return [:became_missing]
+  original = source else {
+    if values.normalize(loaded, kind) == [Tag.zero.byte] { return [:missing_became_zero] }
+    return if loaded.trim().is_empty() { [:missing_became_empty] } else { [] }
+  }
+
+  match kind {
+    :text(rules) => cuts(original, loaded, rules)
+    :time => if shift(original, loaded) is some(seconds) { [:shifted(seconds)] } else { [] }
+    :decimal(_) => []
+  }
+}
+
+fn shift(original: [u8], loaded: [u8]) -> Int? {
+  (before, after) = ((try times.parse(original)).start, (try times.parse(loaded)).start)
+  seconds = after.seconds - before.seconds
+  is_zone =
+    before.nanos == after.nanos and seconds % zone_step == 0 and seconds.abs() < seconds_per_day
+  if is_zone { seconds } else { none }
+}
+
+fn starts_character(byte: u8) -> Bool { (byte & 0xc0) != 0x80 }
+
+// Returns the size of the first `count` characters.
+fn size_of_characters(text: [u8], count: Size) -> Size {
+  var seen = 0
+  for at, byte in text {
+    if not starts_character(byte) { continue }
+    if seen == count { return at }
+    seen += 1
+  }
+
+  text.size
+}
+
+// A value can be shorter than its field: a cut may back up to the start of a character, and spaces
+// before it may have been trimmed. So several widths can fit.
+fn cuts(original: [u8], loaded: [u8], rules: values.TextRules) -> List<Symptom> {
+  var found = List<Symptom>()
+  if loaded.is_empty() { return found }
+
+  form = values.normalize(loaded, :text(rules))
+  for unit in Unit.all {
+    width = if unit is :bytes { loaded.size } else { loaded.count(starts_character) }
+    end = if unit is :bytes { width } else { size_of_characters(original, width) }
+    if end >= original.size or values.normalize(original[..end], :text(rules)) != form { continue }
+
+    var slack = if rules.trim { original.skip(end, " ") - end } else { 0 }
+    if unit is :bytes and original.decode_char(end + slack) is some((_, size)) { slack += size - 1 }
+    for wider in width..=width + slack { found.push(:cut(unit, wider)) }
+  }
+
+  found
+}

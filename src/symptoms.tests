@@ -1,0 +1,34 @@
+const exact = Kind.text(values.TextRules {})
+const loose = Kind.text(values.TextRules { trim: true, fold_case: true })
+
+fn changed(source: [u8], warehouse: [u8], kind: Kind) -> List<Symptom> {
+  explain(source, warehouse, kind)
+}
+
+test "a cut fits each width that would give the warehouse's value" {
+  expect changed("Annabel", "Anna", exact) == [:cut(:characters, 4), :cut(:bytes, 4)]
+  expect changed("Zoë Lee", "ZOË", Kind.text(values.TextRules { fold_case: true }))
+    == [:cut(:characters, 3), :cut(:bytes, 4)]
+  expect changed("Zoë", "Zo", exact) == [:cut(:characters, 2), :cut(:bytes, 2), :cut(:bytes, 3)]
+  expect changed("Zoë", ['Z', 'o', 0xc3], exact) == [:cut(:bytes, 3)]
+  expect changed("Ann Lee", "ann", loose).has(:cut(:characters, 4))
+  expect not changed("Ann Lee", "Ann", exact).has(:cut(:characters, 4))
+}
+
+test "other changes to a text aren't cuts" {
+  expect changed("Annabel", each("", "Anne", "anna", "Annabelle"), exact).is_empty()
+}
+
+test "missing values that were filled in, and values that were dropped" {
+  expect explain(none, "0.00".bytes, :decimal(none)) == [:missing_became_zero]
+  expect explain(none, "".bytes, exact) == [:missing_became_empty]
+  expect explain("".bytes, none, exact) == [:became_missing]
+  expect explain(none, "1".bytes, :decimal(none)).is_empty()
+}
+
+test "only a shift that a time zone could cause counts" {
+  noon = "2027-01-06 12:00:00"
+  expect changed(noon, "2027-01-06 06:30:00", :time) == [:shifted(-19_800)]
+  expect changed(noon, each("2027-01-06 12:01:00", "2027-01-07 12:00:00", "never"), :time)
+    .is_empty()
+}
