@@ -6,9 +6,9 @@ import ./cells
 import ./checksum { Checksum, Entry }
 import ./cutoffs { Cutoff }
 import ./exports { Export }
+import ./form_writer { FormWriter }
 import ./rules { Rules }
-import ./times
-import ./values
+import ./values { Tag }
 
 // Large enough to be worth a core's while, and small enough to stay in its cache.
 pub const usual_block_size = 1 << 17
@@ -45,7 +45,7 @@ pub fn Digest.new(
   }
 }
 
-fn read_block(
+simd fn read_block(
   export: Export,
   rules: Rules,
   cutoff: Cutoff?,
@@ -58,33 +58,36 @@ fn read_block(
     fail export.flaw(start, e)
   }
 
-  var block = Block { unreadable: List.filled(rules.columns.size, 0) }, form = List<u8>()
+  var block = Block { unreadable: List.filled(rules.columns.size, 0) }, writer = FormWriter()
+  block.rows.reserve(grid.rows.size)
+  block.entries.reserve(grid.rows.size)
   for index, row in grid.rows {
-    form.clear()
+    writer.clear()
+    var key_size = 0, day: DayNumber? = none
     for column, position in export.positions {
-      cell = export.normal_form(grid.written(text, row, position), column)
-      if cell[0] == values.Tag.unreadable.byte { block.unreadable[column] += 1 }
-      form.extend(cell)
-      if column < rules.key_width { block.keys.extend(cell) }
+      (from, to) = grid.span(row, position)
+      if export.is_missing(text[from..to]) {
+        writer.add_missing()
+      } else {
+        form_start = writer.size
+        time = writer.add(export.text[start..], from, to, rules.columns[column].kind)
+        if writer.forms()[form_start] == Tag.unreadable.byte { block.unreadable[column] += 1 }
+        if rules.day_column == column { day = time?.day() }
+        if cutoff is some(agreed) and agreed.column == column {
+          changed_at = time else fail unreadable_time(export, agreed, start + row.start)
+          if agreed.is_before(changed_at) { block.newer_rows.push(index) }
+        }
+      }
+
+      if column < rules.key_width { key_size = writer.size }
     }
 
-    if cutoff is some(agreed) {
-      is_newer = agreed.protects(
-        export.value(grid.written(text, row, export.positions[agreed.column]))
-      ) else fail unreadable_time(export, agreed, start + row.start)
-      if is_newer { block.newer_rows.push(index) }
-    }
-
-    var day: DayNumber? = none
-    if rules.day_column is some(column)
-        and export.value(grid.written(text, row, export.positions[column])) is some(cell) {
-      day = times.parse(cell)?.day()
-    }
-
+    key = writer.forms()[..key_size]
+    block.keys.extend(key)
     block.rows.push(RowFacts { start: start + row.start, key_end: block.keys.size, day })
     block.entries.push(Entry {
-      fingerprint: checksum.fingerprint(form),
-      window: window(block.key(index), 0),
+      fingerprint: checksum.fingerprint(writer.forms()),
+      window: window(key, 0),
       block: number,
       row: u32(index),
     })

@@ -1,6 +1,7 @@
 import csv
 import random
 import ./samples
+import ./values
 
 // The plain version: the library's CSV reader, a cell at a time, and ordinary sums. It's for an
 // export whose missing values are empty cells.
