@@ -1,5 +1,4 @@
 // Row fingerprints, and the lane-wise sums that they're folded into.
-import xxh
 
 pub const lane_count = 4
 
@@ -19,9 +18,36 @@ pub data Entry {
   row: u32,
 }
 
-pub fn fingerprint(row: [u8]) -> Fingerprint {
-  low = xxh.xxh64(row, 0)
-  high = xxh.xxh64(row, 0x9e37_79b9_7f4a_7c15)
+// Arbitrary odd numbers, taken from the fractions of pi, e, and the square roots of 2 and 3.
+const salts: [u64; 4] = [
+  0x243f_6a88_85a3_08d3, 0xb7e1_5162_8aed_2a6b, 0x6a09_e667_f3bc_c909, 0xbb67_ae85_84ca_a73b,
+]
+
+// Spreads every bit of both numbers over the result, by folding their 128-bit product in two.
+inline fn mix(a: u64, b: u64) -> u64 { (a *% b) ^ a.mul_high(b) }
+
+// Two chains that each take in every word, so a change has to get past both.
+type Chains { low: u64, high: u64 }
+
+inline fn Chains.add(edit self, x: u64, y: u64) {
+  self = Chains { low: mix(x ^ salts[0], y ^ @low), high: mix(y ^ salts[1], x ^ @high) }
+}
+
+pub inline fn fingerprint(row: [u8]) -> Fingerprint {
+  var chains = Chains { low: salts[2], high: salts[3] }
+  if row.size >= 16 {
+    // The last 16 bytes may overlap the ones before them.
+    last = row.size - 16
+    for at in 0..last by 16 { chains.add(row.load_le64(at), row.load_le64(at + 8)) }
+    chains.add(row.load_le64(last), row.load_le64(last + 8))
+  } else {
+    chains.add(row.first_items(8).load_le64_padded(), row.last_items(8).load_le64_padded())
+  }
+
+  // Sums of fingerprints collide easily if similar rows get similar ones, so mix twice more.
+  size = u64(row.size)
+  low = mix(mix(chains.low ^ salts[1], size ^ salts[3]), salts[0])
+  high = mix(mix(chains.high ^ salts[0], size ^ salts[2]), salts[1])
   Fingerprint { lanes: [u32.wrap(low), u32.wrap(low >> 32), u32.wrap(high), u32.wrap(high >> 32)] }
 }
 

@@ -42,3 +42,14 @@ test "changing any one bit of a row, or its size, changes every lane" {
     for lane in 0..lane_count { expect other.lanes[lane] != before[lane] }
   }
 }
+
+test "swapping a value between two rows changes every lane's sum" {
+  padding = "x".repeat(each(0, 5, 13, 14, 30))
+  for a in 0..30 {
+    for b in a + 1..30 {
+      before = fold(entries_of(["1{padding},{a}", "2{padding},{b}"]))
+      after = fold(entries_of(["1{padding},{b}", "2{padding},{a}"]))
+      for lane in 0..lane_count { expect before.lanes[lane] != after.lanes[lane] }
+    }
+  }
+}
