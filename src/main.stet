@@ -2,6 +2,7 @@
 //
 // Exits as diff does: with 0 if the copies agree, 1 if they differ, and 2 if it couldn't tell.
 import cli
+import cores
 import io
 import system
 import ./comparison { BadExport, Side }
@@ -42,8 +43,13 @@ fn read_cutoff(option: Text?, declared: rules.Rules) -> Cutoff? {
   fail BadCutoff { message: "needs a date and a time, such as 2027-01-06T02:00:00Z" }
 }
 
-fn open(side: Side, file: Path, columns: [rules.Column], dialect: rules.Dialect) -> Export {
-  Export.new(io.read(file), columns, dialect) catch exports.Unreadable(reason) {
+fn open(
+  side: Side,
+  take text: List<u8>,
+  columns: [rules.Column],
+  dialect: rules.Dialect,
+) -> Export {
+  Export.new(text, columns, dialect) catch exports.Unreadable(reason) {
     fail BadExport { side, reason }
   }
 }
@@ -52,8 +58,9 @@ fn open(side: Side, file: Path, columns: [rules.Column], dialect: rules.Dialect)
 fn run(options: Options) -> Bool {
   declared = rules.parse(io.read(options.rules.path()))
   cutoff = read_cutoff(options.cutoff, declared)
-  source = open(:source, options.source.path(), declared.columns, declared.source)
-  warehouse = open(:warehouse, options.warehouse.path(), declared.columns, declared.warehouse)
+  var texts = cores.map([options.source.path(), options.warehouse.path()], file => io.read(file))
+  source = open(:source, texts.remove(0), declared.columns, declared.source)
+  warehouse = open(:warehouse, texts.remove(0), declared.columns, declared.warehouse)
   outcome = comparison.compare(source, warehouse, declared, cutoff)
   io.with_stdout(add => {
     Report { rules: declared, source, warehouse, comparison: outcome }.write(options.max_rows, add)
@@ -63,6 +70,7 @@ fn run(options: Options) -> Bool {
 }
 
 fn main() -> u8 {
+  cores.use_huge_pages()
   options = cli.read<Options>("reconcile") catch e { return cli.report(e) }
   do_agree = run(options) catch failure {
     message: Text = match failure {

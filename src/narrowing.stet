@@ -173,8 +173,14 @@ fn disagreeing_parts(range: Range, batch_size: Size) -> List<Range> {
   source = divide(range.source, limits, batch_size)
   warehouse = divide(range.warehouse, limits, batch_size)
   disagrees = List.filled_by(limits.size + 1, part => source.sums[part] != warehouse.sums[part])
-  var source_lists = source.gather(range.source, disagrees)
-  var warehouse_lists = warehouse.gather(range.warehouse, disagrees)
+  var (source_lists, warehouse_lists) = if range.size() > batch_size {
+    parallel.both_complete(
+      () => source.gather(range.source, disagrees),
+      () => warehouse.gather(range.warehouse, disagrees),
+    )
+  } else {
+    (source.gather(range.source, disagrees), warehouse.gather(range.warehouse, disagrees))
+  }
 
   var parts = List<Range>()
   for part in 0..disagrees.size {
