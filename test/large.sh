@@ -1,0 +1,78 @@
+#!/bin/sh
+# Reconciles two million rows with the built program, which takes the vector code and all the cores.
+set -eu
+
+cat > rules.json <<'END'
+{
+  "key": ["id"],
+  "cutoff_column": "at",
+  "columns": [
+    {"name": "id", "kind": "decimal"},
+    {"name": "name", "kind": "text", "trim": true, "fold_case": true},
+    {"name": "total", "kind": "decimal", "places": 2},
+    {"name": "at", "kind": "time"}
+  ]
+}
+END
+
+# Writes 100,000 rows for each of 20 days. The style is "source", "respelled" or "damaged". The
+# respelled copy is shuffled, and its numbers have exponents, which only the plain version reads.
+export_table() {
+  awk -v style="$1" 'BEGIN {
+    print "id,name,total,at"
+    for (n = 0; n < 2000000; n++) {
+      id = style == "source" ? n : (n * 1234567) % 2000000
+      day = 1 + int(id / 100000)
+      name = id % 100000 == 7 ? "Wolfeschlegelsteinhausenbergerdorff, Senior" : "Customer " id % 977
+      cents = (id * 37) % 100000 - 500
+      total = id % 5 == 0 ? "" : sprintf("%.2f", cents / 100)
+      if (style == "respelled") {
+        name = " " toupper(name) (id % 2 ? "" : "\n")
+        if (total != "") total = cents "e-2"
+      }
+      if (style == "damaged") {
+        if (day == 5 || id == 1234) continue
+        name = substr(name, 1, 20)
+        if (id == 10 || id == 1500000) total = "0"
+        if (day == 20) { total = "1"; day = 19 }
+      }
+      row = sprintf("%d,\"%s\",%s,2027-01-%02d 12:00:00", id, name, total, day)
+      print row
+      if (style == "damaged" && id == 999999) print row
+    }
+  }' > "$1.csv"
+}
+
+for style in source respelled damaged; do export_table $style; done
+
+"$PROGRAM" source.csv respelled.csv --rules rules.json > agreed
+grep -qx 'The source: 2,000,000 rows compared' agreed
+[ "$(grep checksum agreed | uniq | wc -l)" -eq 1 ]
+
+code=0
+"$PROGRAM" source.csv damaged.csv --rules rules.json --cutoff 2027-01-20T00:00:00Z > report || code=$?
+[ "$code" -eq 1 ]
+
+cat > expected <<'END'
+The copies differ: 100,001 missing, 1 doubled, 20 altered, 0 extra.
+
+The source: 1,900,000 rows compared
+  100,000 rows set aside, whose key changed after the cutoff
+The warehouse: 1,800,000 rows compared
+  100,000 rows set aside, whose key changed after the cutoff
+
+Patterns
+  2027-01-05 is absent: the warehouse has none of its 100,000 rows
+  name is truncated to 20 characters, in 18 of the 18 rows where it differs
+  total is zero instead of missing, in 2 of the 2 rows where it differs
+
+Missing
+  id=1234: source line 1236
+  id=400000: source line 400002
+END
+grep -v checksum report | head -n 15 | diff expected -
+[ "$(grep -c '^  id=' report)" -eq 100022 ]
+grep -q '^  id=999999: source line 1000001, warehouse line' report
+
+# The report is the same on one core.
+STET_CORES=1 "$PROGRAM" source.csv damaged.csv --rules rules.json --cutoff 2027-01-20T00:00:00Z | cmp - report
