@@ -165,7 +165,7 @@ test "neither a newer row nor its older version is blamed" with scenarios {
 
   with_tool(() => {
     expect_report(reconcile(stale, "--cutoff 2027-01-06T02:00:00Z"), 0, """
-      The copies agree.
+      The copies agree up to the cutoff.
 
       The source: 2 rows compared
         2 rows set aside, whose key changed after the cutoff
@@ -175,6 +175,7 @@ test "neither a newer row nor its older version is blamed" with scenarios {
 
     expect reconcile(stale, "-c 2027-01-06T10:00:00Z").stdout
       .contains("0 missing, 0 doubled, 1 altered")
+    expect reconcile(stale, "-c 2020-01-01T00:00:00Z").stdout.starts_with("Nothing was compared")
     expect reconcile(stale).stdout.contains("1 missing, 0 doubled, 1 altered")
   })
 }

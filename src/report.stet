@@ -49,15 +49,27 @@ fn rows(count: Int) -> Text {
 }
 
 fn Report.heading(self) -> Text {
-  differences = @comparison.differences
-  counts = verdicts.Kind.all.map(kind => {
-    "{differences.count(difference => difference.kind() == kind).with_commas()} {kind.name}"
-  })
+  summaries = @summary(:source, @comparison.source) + @summary(:warehouse, @comparison.warehouse)
+  "{@verdict()}\n\n{summaries}"
+}
 
-  verdict = if differences.is_empty() { "agree" } else { "differ: {counts.join(", ")}" }
-  "The copies {verdict}.\n\n"
-    + @summary(:source, @comparison.source)
-    + @summary(:warehouse, @comparison.warehouse)
+fn Report.verdict(self) -> Text {
+  differences = @comparison.differences
+  if not differences.is_empty() {
+    counts = verdicts.Kind.all.map(kind => {
+      "{differences.count(difference => difference.kind() == kind).with_commas()} {kind.name}"
+    })
+
+    return "The copies differ: {counts.join(", ")}."
+  }
+
+  if @comparison.source.rows_set_aside + @comparison.warehouse.rows_set_aside == 0 {
+    "The copies agree."
+  } else if @comparison.source.checksum.rows == 0 {
+    "Nothing was compared, since every key changed after the cutoff."
+  } else {
+    "The copies agree up to the cutoff."
+  }
 }
 
 fn Report.summary(self, side: Side, summary: Summary) -> Text {
