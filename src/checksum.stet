@@ -92,8 +92,18 @@ pub simd fn fold_parts(entries: [Entry], parts: [u8], edit sums: [Checksum]) {
 }
 
 pub fn Checksum.merge(edit self, other: Checksum) {
+  claim @rows == old @rows + other.rows
+  claim every k in 0..lane_count { @lanes[k] == ((old @lanes)[k] + other.lanes[k]) % (1 << 64) }
+
   @rows += other.rows
   for k in 0..lane_count { @lanes[k] = @lanes[k] +% other.lanes[k] }
+}
+
+// So merging the checksums of blocks gives the checksum of the whole, wherever it was cut.
+pub proof fn blocks_add_up(a: [Entry], b: [Entry]) {
+  claim every k in 0..lane_count {
+    (fold(a).lanes[k] + fold(b).lanes[k]) % (1 << 64) == plain_lane(a + b, k)
+  }
 }
 
 pub fn Checksum.hex(self) -> Text { @lanes.map(lane => lane.hex(16)).join("-") }
