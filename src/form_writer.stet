@@ -1,6 +1,5 @@
 // Writes the same normal forms as `values.normalize`, but with vectors and without allocating.
 // Each shortcut takes the usual spellings, and leaves any other to the plain version.
-import hint
 import masks
 import ./cells
 import ./decimals
@@ -49,7 +48,6 @@ pub inline fn FormWriter.add(edit self, text: [u8], start: Size, end: Size, kind
 }
 
 fn FormWriter.add_plainly(edit self, written: [u8], kind: Kind) -> Time? {
-  hint.no_inline()
   cell = cells.unquoted(written)
   form = values.normalize(cell[..], kind)
   @make_room(form.size)
