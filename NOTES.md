@@ -18,3 +18,27 @@
 4. A row that's newer than the cutoff is never blamed, and nor is its older version.
 5. No difference is passed over: we're told that the copies agree only if they do, under our rules.
 6. An export that can't be read in full gives an error, and never a verdict.
+
+## Other rules
+- A heading that the rules neither declare nor ignore is an error, and so is a rule that would do
+  nothing, such as `places` on text.
+- CSV has to follow RFC 4180, with LF or CR LF. A byte-order mark is skipped. So is a blank line,
+  unless the export has one column, where it's a row.
+- A decimal or a time that can't be read, such as `n/a` or ` 5`, equals only the same bytes, and the
+  report counts such cells. But with `--cutoff`, one in the cutoff's column is an error.
+- A decimal's exponent has to fit in 32 bits. A time has at most nine digits after its point, and no
+  leap second.
+- Text that isn't UTF-8 is compared by its bytes, and only its ASCII letters are folded.
+- A bare date equals its midnight. For the cutoff it counts as its last moment, since the row may be
+  that new. `--cutoff` itself needs a time of day, and a row at exactly that time is compared.
+- The checksums cover the rows that were compared, and not those that were set aside. If every row is
+  set aside, the verdict says so, and the exit code is 0.
+- A key may have missing values, and the source may repeat one. Equal rows are matched first, the
+  rest are paired as altered, and those left over are missing, doubled or extra. So a stale version
+  that's beside the right one is "doubled", and is shown with the columns that differ.
+- Each kind of difference is listed in the order of the keys, with values as the exports spell them.
+- A pattern needs at least two rows. A day is absent if each of its source rows is missing, or is in
+  the warehouse only with another day, and at least one is missing.
+- A column gets at most one width of truncation and one shift, the ones that explain the most rows. A
+  shift is whole quarters of an hour, under a day, and explains at least half of that column's
+  differences.
