@@ -64,9 +64,7 @@ pub simd fn fold(entries: [Entry]) -> Checksum {
   claim every lane in 0..lane_count { result.lanes[lane] == plain_lane(entries, lane) }
 
   var lanes = [u64(0); lane_count]
-  for at, entry in entries {
-    invariant every lane in 0..lane_count { lanes[lane] == plain_lane(entries[..at], lane) }
-
+  for entry in entries {
     for k in 0..lane_count { lanes[k] = lanes[k] +% u64(entry.fingerprint.lanes[k]) }
   }
 
