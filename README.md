@@ -74,8 +74,8 @@ two runs peak at 3.1 GB and 4.5 GB.
 - In the plain normalizer, a missing value differs from zero, empty text and every other value. That
   the vector normalizer gives the same forms is only tested.
 - Given a key's rows, each row that's blamed has more copies in its own export than in the other, and
-  nothing is blamed only if both have the same rows. Finding the keys and their rows, telling the
-  kinds of difference apart and printing them are only tested.
+  if the two sides differ at all, at least one row is blamed. Finding the keys and their rows, listing
+  every difference under the right kind, and printing them are only tested.
 - A time is newer than the cutoff exactly if it's later, to the nanosecond, and a bare date is if any
   moment of it is. Reading times and setting keys aside are only tested.
 
