@@ -136,13 +136,18 @@ pub fn scan_table(text: [u8], separator: u8, width: Size) -> Grid {
 
 const quote_or_feed = ascii_set("\"\n")
 
-// Returns the first row of the text, with its line ending.
-pub fn first_row(text: [u8]) -> [u8] {
-  var at = 0, in_quotes = false
+simd fn count_quotes(text: [u8]) -> Size { text.count(byte => byte == '"') }
+
+// Returns the offset after the first line feed from `least` on that isn't in quotes.
+pub fn row_end(text: [u8], least: Size) -> Size? {
+  var at = min(least, text.size), in_quotes = count_quotes(text[..at]) % 2 == 1
   while text[at..].find_in(quote_or_feed) is some(distance) {
     at += distance + 1
-    if text[at - 1] == '"' { in_quotes = not in_quotes } else if not in_quotes { return text[..at] }
+    if text[at - 1] == '"' { in_quotes = not in_quotes } else if not in_quotes { return at }
   }
 
-  text
+  none
 }
+
+// Returns the first row of the text, with its line ending.
+pub fn first_row(text: [u8]) -> [u8] { text[..row_end(text, 0) else text.size] }

@@ -19,6 +19,15 @@ pub fn Cutoff.is_before(self, time: Time) -> Bool {
   seconds > @at.seconds or (seconds == @at.seconds and nanos > @at.nanos)
 }
 
+// No time from an earlier day, in UTC, is newer.
+pub fn Cutoff.day(self) -> Int { @at.seconds.floor_div(86_400) }
+
+claim every cutoff: Cutoff, time: Time {
+  if cutoff.is_before(time) and (not time.is_whole_day or time.start.seconds % 86_400 == 0) {
+    time.start.seconds.floor_div(86_400) >= cutoff.day()
+  }
+}
+
 spec fn nanos_of(instant: Instant) -> Int { instant.seconds * 1_000_000_000 + instant.nanos }
 
 // Says whether a row with this cell in the cutoff's column is newer, or returns none if the cell

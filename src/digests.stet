@@ -2,16 +2,18 @@
 import parallel
 import time { DayNumber }
 import csv/split
-import ./cells
+import ./batches { Batch }
 import ./checksum { Checksum, Entry }
 import ./cutoffs { Cutoff }
 import ./exports { Export }
-import ./form_writer { FormWriter }
 import ./rules { Rules }
-import ./values { Tag }
+import ./sheets { Sheet }
 
 // Large enough to be worth a core's while, and small enough to stay in its cache.
 pub const usual_block_size = 1 << 17
+
+// A core reads this many blocks in a row, with the same buffers.
+const blocks_per_run = 32
 
 // `start` is an offset in the export, and `key_end` one in the block's `keys`.
 data RowFacts { start: Size, key_end: Size, day: DayNumber? }
@@ -38,11 +40,22 @@ pub fn Digest.new(
   }
 
   bounds.push(export.text.size)
-  Digest {
-    blocks: parallel.filled_by(bounds.size - 1, number => {
-      read_block(export, rules, cutoff, u32(number), bounds[number], bounds[number + 1])
-    }),
-  }
+  count = bounds.size - 1
+  runs = parallel.filled_by(count.ceil_div(blocks_per_run), run => {
+    var sheet = Sheet(), batch = Batch(rules.columns.size), blocks = List<Block>()
+    for number in run * blocks_per_run..min((run + 1) * blocks_per_run, count) {
+      (start, end) = (bounds[number], bounds[number + 1])
+      blocks.push(
+        read_block(export, rules, cutoff, u32(number), start, end, edit sheet, edit batch)
+      )
+    }
+
+    blocks
+  })
+
+  var blocks = List<Block>()
+  for run in take runs { blocks.append(run) }
+  Digest { blocks }
 }
 
 simd fn read_block(
@@ -52,48 +65,58 @@ simd fn read_block(
   number: u32,
   start: Size,
   end: Size,
+  edit sheet: Sheet,
+  edit batch: Batch,
 ) -> Block {
   text = export.text[start..end]
-  grid = cells.scan_table(text, export.dialect.separator, export.width) catch e {
+  size = text.size + Int(not text.is_empty() and not text.ends_with("\n"))
+  sheet.write(0, size, (edit room) => {
+    room[..text.size].copy_from(text)
+    room[text.size..].fill('\n')
+  })
+
+  _ = sheet.scan(size, max(size - 1, 0), true, export.dialect.separator, export.width) catch e {
     fail export.flaw(start, e)
   }
 
-  var block = Block { unreadable: List.filled(rules.columns.size, 0) }, writer = FormWriter()
-  block.rows.reserve(grid.rows.size)
-  block.entries.reserve(grid.rows.size)
-  for index, row in grid.rows {
-    writer.clear()
-    var key_size = 0, day: DayNumber? = none
-    for column, position in export.positions {
-      (from, to) = grid.span(row, position)
-      if export.is_missing(text[from..to]) {
-        writer.add_missing()
-      } else {
-        form_start = writer.size
-        time = writer.add(export.text[start..], from, to, rules.columns[column].kind)
-        if writer.forms()[form_start] == Tag.unreadable.byte { block.unreadable[column] += 1 }
-        if rules.day_column == column { day = time?.day() }
-        if cutoff is some(agreed) and agreed.column == column {
-          changed_at = time else fail unreadable_time(export, agreed, start + row.start)
-          if agreed.is_before(changed_at) { block.newer_rows.push(index) }
-        }
+  var block = Block { unreadable: List.filled(rules.columns.size, 0) }
+  block.rows.reserve(sheet.rows)
+  block.entries.reserve(sheet.rows)
+  for first in 0..sheet.rows by sheets.batch_rows {
+    batch.fill(sheet, first, export)
+    for column, mask in batch.unreadable { block.unreadable[column] += mask.count_ones() }
+    for row in 0..batch.count {
+      row_start = start + sheet.start(first + row)
+      if cutoff is some(agreed) and might_protect(agreed, batch, row) {
+        cell = export.value(sheet.written(first + row, export.positions[agreed.column]))
+        is_newer = agreed.protects(cell) else fail unreadable_time(export, agreed, row_start)
+        if is_newer { block.newer_rows.push(first + row) }
       }
 
-      if column < rules.key_width { key_size = writer.size }
-    }
+      key = batch.forms(row, 0, rules.key_width)
+      day = if rules.day_column is some(column) {
+        DayNumber.of(batch.days[column][row])
+      } else {
+        none
+      }
 
-    key = writer.forms()[..key_size]
-    block.keys.extend(key)
-    block.rows.push(RowFacts { start: start + row.start, key_end: block.keys.size, day })
-    block.entries.push(Entry {
-      fingerprint: checksum.fingerprint(writer.forms()),
-      window: window(key, 0),
-      block: number,
-      row: u32(index),
-    })
+      block.keys.extend(key)
+      block.rows.push(RowFacts { start: row_start, key_end: block.keys.size, day })
+      block.entries.push(Entry {
+        fingerprint: checksum.fingerprint(batch.forms(row, 0, rules.columns.size)),
+        window: window(key, 0),
+        block: number,
+        row: u32(first + row),
+      })
+    }
   }
 
   block
+}
+
+inline fn might_protect(cutoff: Cutoff, batch: Batch, row: Size) -> Bool {
+  batch.days[cutoff.column][row] >= cutoff.day()
+    or ((batch.unreadable[cutoff.column] >> row) & 1) == 1
 }
 
 fn unreadable_time(export: Export, cutoff: Cutoff, row_start: Size) -> exports.Unreadable {

@@ -1,0 +1,96 @@
+import random
+import ./rules { Column, Dialect }
+import ./times
+import ./values { TextRules }
+
+// Puts the cells in a column between two others, quoted or not, and compares each row's forms, day
+// and mask with the plain version's.
+fn expect_plain_forms(edit rng: random.Rng, cells: [List<u8>], kind: Kind) {
+  columns =
+    [Kind.text(TextRules {}), kind, Kind.decimal(none)].map(of => Column { name: "", kind: of })
+  missing: List<Text> = if rng.chance(0.5) { [""] } else { ["NULL", "-9", "1970-01-01 00:00:00"] }
+  dialect = Dialect { separator: ',', missing, ignore: [], names: ["a", "b", "c"] }
+  export = Export.new("c,b,a".bytes, columns, dialect)
+
+  var text = List<u8>(), sheet = Sheet(), batch = Batch(3)
+  quoted_share = [0.0, 0.5, 1.0][rng.below(3)]
+  for cell in cells {
+    is_quoted = rng.chance(quoted_share) or cell.any(byte => byte is '"' | ',' | '\r' | '\n')
+    written = if is_quoted { concat(["\"", cell.replace("\"", "\"\""), "\""]) } else { cell }
+    text.append(concat(["{rng.below(200)},", written, ",9.5é\n"]))
+  }
+
+  sheet.write(0, text.size, (edit room) => room.copy_from(text))
+  expect sheet.scan(text.size, max(text.size - 1, 0), true, ',', 3) and sheet.rows == cells.size
+  for index in 0..sheet.rows {
+    row = index % batch_rows
+    if row == 0 { batch.fill(sheet, index, export) }
+    for column, position in export.positions {
+      expect batch.forms(row, column, column + 1)
+        == export.normal_form(sheet.written(index, position), column)
+    }
+
+    is_unreadable = batch.forms(row, 1, 2)[0] == Tag.unreadable.byte
+    expect ((batch.unreadable[1] >> row) & 1) == u64(Int(is_unreadable))
+    if kind is :time {
+      time = if export.value(sheet.written(index, 1)) is some(cell) {
+        times.parse(cell)
+      } else {
+        none
+      }
+
+      expect batch.days[1][row] == (time.map(known => i32(known.day())) else no_day)
+    }
+  }
+}
+
+fn spelled(edit rng: random.Rng, pieces: [Str], most: Int) -> List<u8> {
+  var text = List<u8>()
+  for _ in 0..rng.below(most) { text.extend(pieces[rng.below(pieces.size)]) }
+  text
+}
+
+test "any bytes get the plain version's forms" (seed: Int, cells: List<List<u8>>, kind: Kind) {
+  var rng = random.new(seed)
+  expect_plain_forms(edit rng, cells, kind)
+}
+
+test "texts get the plain version's forms" (seed: Int, rules: TextRules) {
+  var rng = random.new(seed), cells = List<List<u8>>()
+  usual = ["a", "Z", "@[`\{", " ", " ", "NULL", "É", "ß", "Ł", "Σ", "Seventeen letters"]
+  rare = ["\t", "İ", "ΐ", "ẞ", "\u{301}", "\u{b}", "\u{7f}", "\u{a0}", "\"", "\u{0}", "\u{1}"]
+  kinds = 1 + rng.below(rare.size)
+  for _ in 0..rng.below(80) {
+    var cell = spelled(edit rng, usual, 2 + rng.below(20))
+    if rng.chance(0.2) {
+      cell += spelled(edit rng, rare[..kinds], 3) + spelled(edit rng, usual, 3)
+    }
+
+    if rng.chance(0.1) { cell.truncate(rng.below(cell.size + 1)) }
+    cells.push(cell)
+  }
+
+  expect_plain_forms(edit rng, cells, :text(rules))
+}
+
+test "texts about as long as a vector, and forms that outgrow their cells" {
+  var rng = random.new(1), cells = List<List<u8>>()
+  for size in 60..68 {
+    for end in ["", " ", "É", "\"", "\t"] { cells.push(concat(["X".repeat(size), end])) }
+    cells.append([" ".repeat(size).bytes, "ΐ".repeat(size).bytes, "\u{0}".repeat(size).bytes])
+  }
+
+  rules = TextRules { trim: each(false, true), fold_case: each(false, true) }
+  expect_plain_forms(edit rng, cells, :text(rules))
+}
+
+test "each character of two bytes gets the plain version's form, whatever is beside it" {
+  var rng = random.new(1), cells = List<List<u8>>()
+  for code in 0x80..0x800 {
+    letter = "{try Char.of(u32(code))}"
+    if code < 0x300 or code % 3 == 0 { cells.push("A{letter}{letter}Å{letter}e".bytes) }
+  }
+
+  rules = TextRules { trim: true, fold_case: each(false, true), nfc: each(false, true) }
+  expect_plain_forms(edit rng, cells, :text(rules))
+}

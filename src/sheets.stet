@@ -1,0 +1,244 @@
+// A buffer of CSV text, and where its cells are. It's reused from one block of rows to the next.
+//
+// Well-formed rows that all end the same way are scanned with vectors, 4 KB at a time. Anything
+// else is left to `cells.scan_table`, which also says what's wrong with it.
+import masks
+import ./cells
+
+// Vectors are read whole, so the buffer goes on for this many bytes after the text.
+pub const margin = 128
+
+// The words of 64 bytes that are scanned together.
+const group = 64
+
+// Row r has `stride` marks, from `marks[r * stride]` on. Each of the first is where a cell starts,
+// and a cell ends one byte before the next mark. The mark after the last row is where the text
+// ends.
+pub type Sheet {
+  pub readonly bytes: List<u8> = [],
+  pub readonly marks: List<Size> = [0],
+  pub readonly stride: Size = 0,
+  pub readonly rows: Size = 0,
+  pub readonly has_escapes: Bool = false,      // a cell may hold a quote, or the byte 0 or 1
+  pub readonly has_extra_lines: Bool = false,  // there may be blank lines, or quoted line feeds
+}
+
+pub fn Sheet.new() -> Sheet { Sheet {} }
+
+// Has `fill` write `size` bytes of the text, from `at` on.
+pub inline fn Sheet.write<E>(edit self, at: Size, size: Size, fill: fn(edit [u8]) fails E) {
+  @bytes.grow_to(at + size + margin, 0)
+  fill(edit @bytes[at..at + size])
+}
+
+pub inline fn Sheet.start(self, row: Size) -> Size { @marks[row * @stride] }
+
+// Returns a cell with its quotes.
+pub inline fn Sheet.written(self, row: Size, position: Size) -> [u8] {
+  @bytes[@marks[row * @stride + position]..@marks[row * @stride + position + 1] - 1]
+}
+
+// The most rows whose cells are handled together. A u64 has a bit for each.
+pub const batch_rows = 64
+
+// One column's cells in `count` rows, whose marks are `stride` apart.
+pub data Strip {
+  text: [u8],
+  marks: [Size],
+  stride: Size,
+  count: Int where 0 <= it <= batch_rows,
+  has_escapes: Bool,
+}
+
+pub inline fn Sheet.strip(self, first: Size, count: Size, position: Size) -> Strip {
+  marks = @marks[first * @stride + position..]
+  Strip { text: @bytes, marks, stride: @stride, count, has_escapes: @has_escapes }
+}
+
+// Returns a mask of the first `count` bits, or of all 64.
+pub inline fn low_bits(count: Size) -> u64 {
+  if count < 64 { (u64(1) << count) - 1 } else { u64.max_value() }
+}
+
+pub inline fn Strip.all(self) -> u64 { low_bits(@count) }
+
+// Returns where a cell starts and ends, with its quotes.
+pub inline fn Strip.span(self, row: Size) -> (Size, Size) {
+  pair = @marks[row * @stride..row * @stride + 2]
+  (pair[0], pair[1] - 1)
+}
+
+// Returns the start and the size of what's inside a cell's quotes, if it has any.
+pub inline fn Strip.contents(self, row: Size) -> (Size, Size) {
+  (start, end) = @span(row)
+  quote = Int(@text[start] == '"')
+  (start + quote, end - start - 2 * quote)
+}
+
+// Finds the rows in the first `size` bytes, up to the first one that ends beyond `least`. If none
+// does, it takes them all if `is_last`, and otherwise returns false. An export's last row has to be
+// given its line feed.
+pub fn Sheet.scan(
+  edit self,
+  size: Size,
+  least: Size,
+  is_last: Bool,
+  separator: u8,
+  width: Size,
+) -> Bool {
+  padded = size.round_up(64)
+  @bytes[size..padded].fill(separator)
+  if @take_rows(find_marks(@bytes[..padded], separator, edit @marks), least, width) { return true }
+
+  end = cells.row_end(@bytes[..size], least) else if is_last { size } else { return false }
+  grid = cells.scan_table(@bytes[..end], separator, width)
+  @marks.clear()
+  for row in grid.rows {
+    @marks.push(row.start)
+    for position in 0..width { @marks.push(grid.span(row, position).1 + 1) }
+  }
+
+  @marks.push(end)
+  (@stride, @rows, @has_escapes, @has_extra_lines) = (width + 1, grid.rows.size, true, true)
+  true
+}
+
+// Returns false unless each row has `width` cells, and one of them ends beyond `least`.
+fn Sheet.take_rows(edit self, seen: Seen, least: Size, width: Size) -> Bool {
+  stride = width + Int(seen.has_returns)
+  if seen.has_flaws or seen.feeds * stride > seen.ends { return false }
+
+  // If every feed is at the end of a row, then none is inside one.
+  var short_rows = 0
+  for row in 1..=seen.feeds {
+    end = @marks[row * stride]
+    if @bytes[end - 1] != '\n' or (seen.has_returns and @bytes[end - 2] != '\r') { return false }
+    short_rows += Int(end <= least)
+  }
+
+  if short_rows == seen.feeds { return false }
+
+  (@stride, @rows) = (stride, short_rows + 1)
+  (@has_escapes, @has_extra_lines) = (seen.has_escapes, seen.has_quoted_feeds)
+  true
+}
+
+// `ends` counts the separators, carriage returns and line feeds that aren't in quotes.
+data Seen {
+  ends: Size,
+  feeds: Size,
+  has_flaws: Bool,
+  has_returns: Bool,
+  has_escapes: Bool,
+  has_quoted_feeds: Bool,
+}
+
+// Sets each bit that has an odd number of set bits at or below it.
+inline fn running_parity(bits: u64) -> u64 {
+  a = bits ^ (bits <<% 1)
+  b = a ^ (a <<% 2)
+  c = b ^ (b <<% 4)
+  d = c ^ (c <<% 8)
+  e = d ^ (d <<% 16)
+  e ^ (e <<% 32)
+}
+
+// Sets `marks[1..]` to the offset after each end. Masks have a bit for each byte of a word, and
+// most of the work is done on eight words' masks at once.
+simd fn find_marks(text: [u8], separator: u8, edit marks: List<Size>) -> Seen {
+  var quotes = [u64(0); group], feeds = [u64(0); group], returns = [u64(0); group]
+  var separators = [u64(0); group], quotes_before = [u64(0); group], eights = [u64(0); group]
+  var counts = [u64(0); group], rests = [u64(0); group]
+
+  // These begin with the mask of the word before the group.
+  var ends = [u64(0); group + 1], closes = [u64(0); group + 1], breaks = [u64(0); group + 1]
+  ends[group] = 1 << 63
+
+  var lowest = [u8(255); 64], quote_count: u64 = 0, end_count: Size = 0, feed_count: u64 = 0
+  var flaws: u64 = 0, any_returns: u64 = 0, doubled: u64 = 0, quoted_feeds: u64 = 0
+  marks[0] = 0
+  for start in 0..text.size by group * 64 {
+    words = min((text.size - start) / 64, group)
+    for word in 0..words {
+      bytes = text[start + word * 64..][..64]
+      found = masks.bitmask_x64(k => bytes[k] == '"')
+      quotes[word] = found
+      quotes_before[word] = quote_count
+      quote_count = quote_count +% u64(found.count_ones())  // Only its last bit matters.
+      feeds[word] = masks.bitmask_x64(k => bytes[k] == '\n')
+      returns[word] = masks.bitmask_x64(k => bytes[k] == '\r')
+      separators[word] = masks.bitmask_x64(k => bytes[k] == separator)
+      for k in 0..64 { lowest[k] = min(lowest[k], bytes[k]) }
+    }
+
+    for word in words..group {
+      (quotes[word], feeds[word], returns[word], separators[word]) = (0, 0, 0, 1)
+      quotes_before[word] = 0
+    }
+
+    (ends[0], closes[0], breaks[0]) = (ends[group], closes[group], breaks[group])
+    var group_feeds: u64 = 0
+    for k in 0..group {
+      in_quotes = running_parity(quotes[k]) ^ (0 -% (quotes_before[k] & 1))
+      quoted_feeds |= feeds[k] & in_quotes
+      feeds[k] &= ~in_quotes
+      breaks[k + 1] = returns[k] & ~in_quotes
+      ends[k + 1] = feeds[k] | ((separators[k] | returns[k]) & ~in_quotes)
+      closes[k + 1] = quotes[k] & ~in_quotes
+      group_feeds = group_feeds +% u64(feeds[k].count_ones())
+    }
+
+    feed_count += group_feeds
+    for k in 0..group {
+      // A doubled quote counts as closing the cell and opening it again.
+      opens = quotes[k] & ~closes[k + 1]
+      after_end = (ends[k + 1] <<% 1) | (ends[k] >> 63)
+      after_close = (closes[k + 1] <<% 1) | (closes[k] >> 63)
+      after_return = (breaks[k + 1] <<% 1) | (breaks[k] >> 63)
+      flaws |= (opens & ~(after_end | after_close)) | (after_close & ~(ends[k + 1] | opens))
+      flaws |= after_return & ~feeds[k]
+      doubled |= opens & after_close
+      any_returns |= breaks[k + 1]
+    }
+
+    // The positions of each word's first eight ends, a byte for each.
+    for first in 0..group by 8 {
+      var rest = [u64(0); 8], packed = [u64(0); 8]
+      for k in 0..8 { rest[k] = ends[first + k + 1] }
+      for k in 0..8 { counts[first + k] = u64(rest[k].count_ones()) }
+      for place in 0..8 {
+        for k in 0..8 {
+          packed[k] |= u64((rest[k] ^ (rest[k] -% 1)).count_ones()) <<% (place * 8)
+          rest[k] &= rest[k] -% 1
+        }
+      }
+
+      for k in 0..8 { (eights[first + k], rests[first + k]) = (packed[k], rest[k]) }
+    }
+
+    marks.grow_to(end_count + 1 + words * 64 + 8, 0)
+    for word in 0..words {
+      at = start + word * 64
+      edit next = marks[end_count + 1..][..8]
+      for k in 0..8 { next[k] = at + Int((eights[word] >> (k * 8)) & 0xff) }
+
+      var rest = rests[word], slot = end_count + 9
+      while rest != 0 {
+        marks[slot] = at + masks.first_set_bit(rest) + 1
+        slot += 1
+        rest = masks.clear_first_set_bit(rest)
+      }
+
+      end_count += Int(counts[word])
+    }
+  }
+
+  Seen {
+    ends: end_count,
+    feeds: Int(feed_count),
+    has_flaws: flaws != 0,
+    has_returns: any_returns != 0,
+    has_escapes: doubled != 0 or masks.bitmask_x64(k => lowest[k] <= 1) != 0,
+    has_quoted_feeds: quoted_feeds != 0,
+  }
+}
