@@ -1,9 +1,10 @@
 // Writes the normal forms of 64 rows at once, a column at a time. Each kind of column has vector
 // code for its usual spellings, which leaves any other cell to a FormWriter.
 import masks
+import ./decimal_forms
 import ./exports { Export }
 import ./form_writer { FormWriter }
-import ./sheets { Sheet, Strip, batch_rows }
+import ./sheets { Sheet, ShortSizes, Strip, batch_rows }
 import ./text_forms
 import ./values { Kind, Tag }
 
@@ -24,8 +25,9 @@ pub type Batch {
   pub readonly days: List<[i32; batch_rows]>,  // for each column of times
   pub readonly unreadable: List<u64>,          // for each column, a mask of cells of another kind
   pub readonly count: Int where 0 <= it <= batch_rows = 0,
-  sizes: [Size; batch_rows] = [0; batch_rows],  // of the cells in the latest column, without quotes
-  spread: Size = 1,                             // how many times its usual room a form may take
+  sizes: ShortSizes = [0; batch_rows],  // of the cells in the latest column
+  has_quotes: List<Bool>,  // for each column, whether one of its unusual cells was quoted
+  spread: Size = 1,  // how many times its usual room a form may take
   writer: FormWriter = FormWriter(),
 }
 
@@ -34,6 +36,7 @@ pub fn Batch.new(columns: Size) -> Batch {
     starts: List.filled(columns + 1, [0; batch_rows]),
     days: List.filled(columns, [no_day; batch_rows]),
     unreadable: List.filled(columns, 0),
+    has_quotes: List.filled(columns, false),
   }
 }
 
@@ -86,9 +89,21 @@ inline fn Batch.write_usual(edit self, strip: Strip, column: Size, kind: Kind) -
     )
   }
 
+  if kind is :decimal(precision) {
+    return decimal_forms.write(
+      strip,
+      precision,
+      @has_quotes[column],
+      edit @bytes,
+      @starts[column],
+      edit @starts[column + 1],
+      edit @sizes,
+    )
+  }
+
   for row in 0..strip.count {
     (start, end) = strip.span(row)
-    @sizes[row] = end - start
+    @sizes[row] = u8(min(end - start, 255))
   }
 
   strip.all()
@@ -98,7 +113,7 @@ inline fn Batch.write_usual(edit self, strip: Strip, column: Size, kind: Kind) -
 simd fn Batch.write_missing(edit self, strip: Strip, column: Size, export: Export) -> u64 {
   var missing: u64 = 0
   for marker in export.dialect.missing {
-    size = marker.size
+    size = u8(min(marker.size, 255))
     var left = strip.all() & masks.bitmask_x64(row => @sizes[row] == size)
     while left != 0 {
       row = masks.first_set_bit(left)
@@ -121,6 +136,7 @@ simd fn Batch.write_missing(edit self, strip: Strip, column: Size, export: Expor
 // Returns false if the form didn't have room.
 simd fn Batch.write_unusual(edit self, strip: Strip, column: Size, row: Size, kind: Kind) -> Bool {
   (start, end) = strip.span(row)
+  @has_quotes[column] |= strip.text[start] == '"'
   @writer.clear()
   time = @writer.add(strip.text, start, end, kind)
   form = @writer.forms()

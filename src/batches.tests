@@ -1,7 +1,8 @@
 import random
+import ./decimals
 import ./rules { Column, Dialect }
 import ./times
-import ./values { TextRules }
+import ./values { Precision, TextRules }
 
 // Puts the cells in a column between two others, quoted or not, and compares each row's forms, day
 // and mask with the plain version's.
@@ -93,4 +94,50 @@ test "each character of two bytes gets the plain version's form, whatever is bes
 
   rules = TextRules { trim: true, fold_case: each(false, true), nfc: each(false, true) }
   expect_plain_forms(edit rng, cells, :text(rules))
+}
+
+test "decimals get the plain version's forms" (
+  seed: Int,
+  places: u8?,
+  rounding: decimals.Rounding,
+) {
+  var rng = random.new(seed), cells = List<List<u8>>()
+  digits = ["0", "0", "9", "5", "4", "6", "1", "999", "000"]
+  for _ in 0..rng.below(200) {
+    sign = spelled(edit rng, ["-", "-", "-", "+"], 2 + rng.below(2))
+    point = if rng.chance(0.7) {
+      ".".bytes
+    } else {
+      spelled(edit rng, [".", "e", ":", "/", "-"], 3)
+    }
+
+    most = 2 + rng.below(9)
+    cells.push(concat([
+      sign,
+      spelled(edit rng, digits, most),
+      point,
+      spelled(edit rng, digits, most),
+    ]))
+  }
+
+  kind =
+    Kind.decimal(places.map(n => Precision { places: if n < 240 { n % 5 } else { n }, rounding }))
+  expect_plain_forms(edit rng, cells, kind)
+}
+
+test "decimals about as long as a vector" {
+  var rng = random.new(1), cells = List<List<u8>>()
+  for size in 14..=17 {
+    for digits in ["7".repeat(size), "0".repeat(size - 1) + "7", "7" + "0".repeat(size - 1)] {
+      for point in 0..=size {
+        var cell = copy digits.bytes
+        if point < size { cell[point] = '.' }
+        cells.append([concat(["-", cell]), cell])
+      }
+    }
+  }
+
+  precision = each(none, 0, 1, 14, 15, 16)
+    .map(places => Precision { places: u32(places), rounding: :half_up })
+  expect_plain_forms(edit rng, cells, :decimal(precision))
 }

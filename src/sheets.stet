@@ -60,6 +60,14 @@ pub inline fn low_bits(count: Size) -> u64 {
   if count < 64 { (u64(1) << count) - 1 } else { u64.max_value() }
 }
 
+pub inline fn for_each_row<E>(mask: u64, visit: fn(masks.Lane64) fails E) {
+  var left = mask
+  while left != 0 {
+    visit(masks.first_set_bit(left))
+    left = masks.clear_first_set_bit(left)
+  }
+}
+
 pub inline fn Strip.all(self) -> u64 { low_bits(@count) }
 
 // Returns where a cell starts and ends, with its quotes.
@@ -73,6 +81,41 @@ pub inline fn Strip.contents(self, row: Size) -> (Size, Size) {
   (start, end) = @span(row)
   quote = Int(@text[start] == '"')
   (start + quote, end - start - 2 * quote)
+}
+
+// A cell's size without its quotes, or 255 if it's at least that.
+pub type ShortSizes = [u8; batch_rows]
+
+pub inline fn shortened(sizes: [Int; batch_rows]) -> ShortSizes {
+  var short = [u8(0); batch_rows]
+  for row in 0..batch_rows { short[row] = u8(sizes[row].clamp(0, 255)) }
+  short
+}
+
+// Copies the first n bytes of each cell, side by side, and returns the cells' sizes. It only looks
+// inside quotes if `may_be_quoted`.
+pub inline fn Strip.gather<n>(self, may_be_quoted: Bool, edit heads: [u8]) -> ShortSizes {
+  require heads.size == n * batch_rows
+
+  var sizes = [0; batch_rows]
+  if may_be_quoted {
+    for row in 0..@count {
+      pair = @marks[row * @stride..row * @stride + 2]
+      bytes = @text[pair[0]..pair[0] + n + 1]
+      quote = Int(bytes[0] == '"')
+      for k in 0..n { heads[row * n + k] = bytes[quote + k] }
+      sizes[row] = pair[1] - pair[0] - 1 - 2 * quote
+    }
+  } else {
+    for row in 0..@count {
+      pair = @marks[row * @stride..row * @stride + 2]
+      bytes = @text[pair[0]..pair[0] + n]
+      for k in 0..n { heads[row * n + k] = bytes[k] }
+      sizes[row] = pair[1] - pair[0] - 1
+    }
+  }
+
+  shortened(sizes)
 }
 
 // Finds the rows in the first `size` bytes, up to the first one that ends beyond `least`. If none

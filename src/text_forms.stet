@@ -1,6 +1,6 @@
 // Writes the normal forms of a strip of text cells, with one vector for each.
 import masks
-import ./sheets { Strip, batch_rows, low_bits }
+import ./sheets { ShortSizes, Strip, batch_rows, low_bits }
 import ./values { Tag, TextRules }
 
 // Writes each cell's form at its offset in `starts`, and sets `ends`, and the cells' `sizes`
@@ -11,11 +11,13 @@ pub simd fn write(
   edit forms: [u8],
   starts: [Size; batch_rows],
   edit ends: [Size; batch_rows],
-  edit sizes: [Size; batch_rows],
+  edit short_sizes: ShortSizes,
 ) -> u64 {
+  var sizes = [0; batch_rows]
   if rules == (TextRules {}) {
     write_exact(strip, edit forms, starts, edit ends, edit sizes)
-    return masks.bitmask_x64(row => sizes[row] > 64) | needing_escapes(strip, sizes)
+    short_sizes = sheets.shortened(sizes)
+    return too_long_or_escaped(strip, short_sizes)
   }
 
   var odd_bytes = [u64(0); batch_rows]
@@ -26,7 +28,8 @@ pub simd fn write(
       write_loose(strip.text, start, size, rules, edit forms, starts[row], edit ends[row])
   }
 
-  unusual = masks.bitmask_x64(row => sizes[row] > 64) | needing_escapes(strip, sizes)
+  short_sizes = sheets.shortened(sizes)
+  unusual = too_long_or_escaped(strip, short_sizes)
   var left = masks.bitmask_x64(row => odd_bytes[row] != 0) & ~unusual, unknown: u64 = 0
   letters = two_byte_letters[Int(rules.fold_case) * 2 + Int(rules.nfc)]
   while left != 0 {
@@ -44,7 +47,7 @@ inline fn write_exact(
   edit forms: [u8],
   starts: [Size; batch_rows],
   edit ends: [Size; batch_rows],
-  edit sizes: [Size; batch_rows],
+  edit sizes: [Int; batch_rows],
 ) {
   for row in 0..strip.count {
     (start, size) = strip.contents(row)
@@ -93,11 +96,11 @@ inline fn write_loose(
   odd
 }
 
-// Returns a mask of the cells that have a quote in them, or the byte 0 or 1.
-inline fn needing_escapes(strip: Strip, sizes: [Size; batch_rows]) -> u64 {
-  if not strip.has_escapes { return 0 }
+// Returns a mask of the cells that are longer than a vector, or hold a quote or the byte 0 or 1.
+inline fn too_long_or_escaped(strip: Strip, sizes: ShortSizes) -> u64 {
+  var found = masks.bitmask_x64(row => sizes[row] > 64)
+  if not strip.has_escapes { return found }
 
-  var found: u64 = 0
   for row in 0..strip.count {
     bytes = strip.text[strip.contents(row).0..][..64]
     escapes = masks.bitmask_x64(k => (bytes[k] <= 1) | (bytes[k] == '"')) & low_bits(sizes[row])
