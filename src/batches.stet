@@ -6,6 +6,7 @@ import ./exports { Export }
 import ./form_writer { FormWriter }
 import ./sheets { Sheet, ShortSizes, Strip, batch_rows }
 import ./text_forms
+import ./time_forms
 import ./values { Kind, Tag }
 
 // Stands for the day of a cell that isn't a time.
@@ -78,8 +79,8 @@ fn Batch.try_to_fill(edit self, sheet: Sheet, first: Size, export: Export) -> Bo
 
 // Returns a mask of the cells that are still to be written.
 inline fn Batch.write_usual(edit self, strip: Strip, column: Size, kind: Kind) -> u64 {
-  if kind is :text(rules) {
-    return text_forms.write(
+  match kind {
+    :text(rules) => text_forms.write(
       strip,
       rules,
       edit @bytes,
@@ -87,10 +88,7 @@ inline fn Batch.write_usual(edit self, strip: Strip, column: Size, kind: Kind) -
       edit @starts[column + 1],
       edit @sizes,
     )
-  }
-
-  if kind is :decimal(precision) {
-    return decimal_forms.write(
+    :decimal(precision) => decimal_forms.write(
       strip,
       precision,
       @has_quotes[column],
@@ -99,14 +97,16 @@ inline fn Batch.write_usual(edit self, strip: Strip, column: Size, kind: Kind) -
       edit @starts[column + 1],
       edit @sizes,
     )
+    :time => time_forms.write(
+      strip,
+      @has_quotes[column],
+      edit @bytes,
+      @starts[column],
+      edit @starts[column + 1],
+      edit @sizes,
+      edit @days[column],
+    )
   }
-
-  for row in 0..strip.count {
-    (start, end) = strip.span(row)
-    @sizes[row] = u8(min(end - start, 255))
-  }
-
-  strip.all()
 }
 
 // Writes over the forms of the missing cells, and returns a mask of them.

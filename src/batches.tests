@@ -34,13 +34,13 @@ fn expect_plain_forms(edit rng: random.Rng, cells: [List<u8>], kind: Kind) {
     is_unreadable = batch.forms(row, 1, 2)[0] == Tag.unreadable.byte
     expect ((batch.unreadable[1] >> row) & 1) == u64(Int(is_unreadable))
     if kind is :time {
-      time = if export.value(sheet.written(index, 1)) is some(cell) {
+      parsed = if export.value(sheet.written(index, 1)) is some(cell) {
         times.parse(cell)
       } else {
         none
       }
 
-      expect batch.days[1][row] == (time.map(known => i32(known.day())) else no_day)
+      expect batch.days[1][row] == (parsed.map(known => i32(known.day())) else no_day)
     }
   }
 }
@@ -140,4 +140,51 @@ test "decimals about as long as a vector" {
   precision = each(none, 0, 1, 14, 15, 16)
     .map(places => Precision { places: u32(places), rounding: :half_up })
   expect_plain_forms(edit rng, cells, :decimal(precision))
+}
+
+test "times get the plain version's forms" (seed: Int) {
+  var rng = random.new(seed), cells = List<List<u8>>()
+  tails = ["", "", "Z", "z", ".5", ".123456789Z", ".25+05:30", "-23:59", "+01", " "]
+  for _ in 0..rng.below(200) {
+    year = if rng.chance(0.5) {
+      rng.below(10_000)
+    } else {
+      [0, 1900, 1970, 2000, 9999][rng.below(5)]
+    }
+
+    date = "{year.zero_pad(4)}-{rng.below(14).zero_pad(2)}-{rng.below(33).zero_pad(2)}"
+    clock = [25, 61, 61].map(limit => rng.below(limit).zero_pad(2)).join(":")
+    var cell =
+      concat([date, if rng.chance(0.5) { "T" } else { " " }, clock, tails[rng.below(tails.size)]])
+    if rng.chance(0.2) { cell[rng.below(cell.size)] = u8(rng.below(256)) }
+    if rng.chance(0.2) {
+      cell.truncate(if rng.chance(0.5) { 10 } else { rng.below(22) })
+    }
+
+    cells.push(cell)
+  }
+
+  expect_plain_forms(edit rng, cells, :time)
+}
+
+test "the ends of months and of the calendar, and each byte of a time changed" {
+  var rng = random.new(1), cells: List<List<u8>> = ["1970-01-01 00:00:00".bytes]
+  for year in ["0000", "0001", "1900", "2000", "2023", "2024", "2100", "9999"] {
+    for month in 1..=12 {
+      for day in ["01", "28", "29", "30", "31"] {
+        cells.push("{year}-{month.zero_pad(2)}-{day}".bytes)
+      }
+    }
+  }
+
+  cells.append(["0000-01-01 00:00:00+01".bytes, "9999-12-31 23:00:00-02".bytes])
+  for at in 0..20 {
+    for byte in "/09:-TZ t\u{0}°".bytes {
+      var cell = copy "2024-11-23T19:59:50Z".bytes
+      cell[at] = byte
+      cells.push(cell)
+    }
+  }
+
+  expect_plain_forms(edit rng, cells, :time)
 }

@@ -36,7 +36,7 @@ fn parse_offset(text: [u8]) -> Int? {
 }
 
 // Reads what follows the seconds: up to nine digits after a point, if any, and then the offset.
-fn parse_tail(text: [u8]) -> (Nanos, Int)? {
+pub fn parse_tail(text: [u8]) -> (Nanos, Int)? {
   if not text.starts_with(".") { return (0, try parse_offset(text)) }
 
   end = text.skip(1, digit_set)
