@@ -1,9 +1,11 @@
 // Writes the normal forms of 64 rows at once, a column at a time. Each kind of column has vector
 // code for its usual spellings, which leaves any other cell to a FormWriter.
 import masks
+import ./checksum { Fingerprint }
 import ./decimal_forms
 import ./exports { Export }
 import ./form_writer { FormWriter }
+import ./ranks
 import ./sheets { Sheet, ShortSizes, Strip, batch_rows }
 import ./text_forms
 import ./time_forms
@@ -44,6 +46,29 @@ pub fn Batch.new(columns: Size) -> Batch {
 // Returns the forms of a row's cells, from column `first` up to column `end`.
 pub inline fn Batch.forms(self, row: Size, first: Size, end: Size) -> [u8] {
   @bytes[@starts[first][row]..@starts[end][row]]
+}
+
+pub simd fn Batch.find_fingerprints(self, edit fingerprints: [Fingerprint; batch_rows]) {
+  (starts, ends) = (@starts[0], @starts[@starts.size - 1])
+  for row in 0..@count {
+    fingerprints[row] = checksum.fingerprint(@bytes[starts[row]..ends[row]])
+  }
+}
+
+// The key is the first `key_width` columns.
+pub simd fn Batch.find_ranks(self, key_width: Size, edit found: [u64]) {
+  require found.size == @count
+
+  (starts, ends) = (@starts[0], @starts[key_width])
+  if key_width == 1 {
+    for row in 0..@count {
+      found[row] = ranks.rank_of_cell(@bytes, starts[row], ends[row])
+    }
+  } else {
+    for row in 0..@count {
+      found[row] = ranks.plain_rank(@bytes[starts[row]..ends[row]])
+    }
+  }
 }
 
 // Takes the sheet's rows from `first` on, or as many of them as fit.

@@ -1,5 +1,7 @@
 import random
 import ./decimals
+import ./inputs { Input }
+import ./plain
 import ./rules { Column, Dialect }
 import ./times
 import ./values { Precision, TextRules }
@@ -11,7 +13,7 @@ fn expect_plain_forms(edit rng: random.Rng, cells: [List<u8>], kind: Kind) {
     [Kind.text(TextRules {}), kind, Kind.decimal(none)].map(of => Column { name: "", kind: of })
   missing: List<Text> = if rng.chance(0.5) { [""] } else { ["NULL", "-9", "1970-01-01 00:00:00"] }
   dialect = Dialect { separator: ',', missing, ignore: [], names: ["a", "b", "c"] }
-  export = Export.new("c,b,a".bytes, columns, dialect)
+  export = Export.new(Input.of("c,b,a".bytes), columns, dialect)
 
   var text = List<u8>(), sheet = Sheet(), batch = Batch(3)
   quoted_share = [0.0, 0.5, 1.0][rng.below(3)]
@@ -28,7 +30,7 @@ fn expect_plain_forms(edit rng: random.Rng, cells: [List<u8>], kind: Kind) {
     if row == 0 { batch.fill(sheet, index, export) }
     for column, position in export.positions {
       expect batch.forms(row, column, column + 1)
-        == export.normal_form(sheet.written(index, position), column)
+        == plain.normal_form(export, sheet.written(index, position), column)
     }
 
     is_unreadable = batch.forms(row, 1, 2)[0] == Tag.unreadable.byte

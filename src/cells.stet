@@ -148,6 +148,3 @@ pub fn row_end(text: [u8], least: Size) -> Size? {
 
   none
 }
-
-// Returns the first row of the text, with its line ending.
-pub fn first_row(text: [u8]) -> [u8] { text[..row_end(text, 0) else text.size] }

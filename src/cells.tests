@@ -34,8 +34,9 @@ test "each flaw is found, at every alignment" {
 }
 
 test "a row ends at the first line feed that isn't quoted" {
-  expect first_row("a,\"b\n\"\"\"\nc\n") == "a,\"b\n\"\"\"\n"
-  expect first_row("a,b") == "a,b"
+  text = "a,\"b\n\"\"\"\nc\n"
+  expect row_end(text, each(0..9)) == 9 and row_end(text, 9) == 11
+  expect row_end("a,b", 0) is none
 }
 
 table Piece | text: Str {

@@ -10,14 +10,6 @@ pub data Fingerprint { lanes: [u32; lane_count] }
 // add up, so they don't wrap before 2^32 rows.
 pub data Checksum { rows: Size = 0, lanes: [u64; lane_count] = [0; lane_count] }
 
-// What's kept of a row while checksums are compared. `block` and `row` say where the rest is.
-pub data Entry {
-  fingerprint: Fingerprint,
-  window: u64,  // eight bytes of the row's key, as a number that sorts as they do
-  block: u32,
-  row: u32,
-}
-
 // Arbitrary odd numbers, taken from the fractions of pi, e, and the square roots of 2 and 3.
 const salts: [u64; 4] = [
   0x243f_6a88_85a3_08d3, 0xb7e1_5162_8aed_2a6b, 0x6a09_e667_f3bc_c909, 0xbb67_ae85_84ca_a73b,
@@ -52,41 +44,28 @@ pub inline fn fingerprint(row: [u8]) -> Fingerprint {
 }
 
 // The plain definition of a checksum's lane.
-pub spec fn plain_lane(entries: [Entry], lane: Int) -> Int {
+pub spec fn plain_lane(rows: [Fingerprint], lane: Int) -> Int {
   require 0 <= lane < lane_count
 
-  entries.sum(entry => Int(entry.fingerprint.lanes[lane])) % (1 << 64)
+  rows.sum(row => Int(row.lanes[lane])) % (1 << 64)
 }
 
 // Adds up all the lanes of each fingerprint with one vector addition.
-pub simd fn fold(entries: [Entry]) -> Checksum {
-  claim result.rows == entries.size
-  claim every lane in 0..lane_count { result.lanes[lane] == plain_lane(entries, lane) }
+pub simd fn fold(rows: [Fingerprint]) -> Checksum {
+  claim result.rows == rows.size
+  claim every lane in 0..lane_count { result.lanes[lane] == plain_lane(rows, lane) }
 
   var lanes = [u64(0); lane_count]
-  for entry in entries {
-    for k in 0..lane_count { lanes[k] = lanes[k] +% u64(entry.fingerprint.lanes[k]) }
+  for row in rows {
+    for k in 0..lane_count { lanes[k] = lanes[k] +% u64(row.lanes[k]) }
   }
 
-  Checksum { rows: entries.size, lanes }
+  Checksum { rows: rows.size, lanes }
 }
 
-pub proof fn order_is_ignored(a: [Entry], b: [Entry]) {
+pub proof fn order_is_ignored(a: [Fingerprint], b: [Fingerprint]) {
   require is_permutation(a, b)
   claim fold(a) == fold(b)
-}
-
-// Folds each entry into the checksum of its own part.
-pub simd fn fold_parts(entries: [Entry], parts: [u8], edit sums: [Checksum]) {
-  require parts.size == entries.size
-
-  for at, entry in entries {
-    edit sum = sums[parts[at]]
-    sum.rows += 1
-    for k in 0..lane_count {
-      sum.lanes[k] = sum.lanes[k] +% u64(entry.fingerprint.lanes[k])
-    }
-  }
 }
 
 pub fn Checksum.merge(edit self, other: Checksum) {
@@ -97,8 +76,18 @@ pub fn Checksum.merge(edit self, other: Checksum) {
   for k in 0..lane_count { @lanes[k] = @lanes[k] +% other.lanes[k] }
 }
 
+// Undoes a merge.
+pub fn Checksum.remove(edit self, other: Checksum) {
+  require other.rows <= @rows
+  claim @rows + other.rows == old @rows
+  claim every k in 0..lane_count { (@lanes[k] + other.lanes[k]) % (1 << 64) == (old @lanes)[k] }
+
+  @rows -= other.rows
+  for k in 0..lane_count { @lanes[k] = @lanes[k] -% other.lanes[k] }
+}
+
 // So merging the checksums of blocks gives the checksum of the whole, wherever it was cut.
-pub proof fn blocks_add_up(a: [Entry], b: [Entry]) {
+pub proof fn blocks_add_up(a: [Fingerprint], b: [Fingerprint]) {
   claim every k in 0..lane_count {
     (fold(a).lanes[k] + fold(b).lanes[k]) % (1 << 64) == plain_lane(a + b, k)
   }

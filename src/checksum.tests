@@ -1,30 +1,27 @@
-fn entries_of(rows: [Str]) -> List<Entry> {
-  rows.map(row => Entry { fingerprint: fingerprint(row), window: 0, block: 0, row: 0 })
-}
+fn fingerprints_of(rows: [Str]) -> List<Fingerprint> { rows.map(row => fingerprint(row)) }
 
-test "a checksum is the plain sum of each lane" (entries: List<Entry>) {
-  var expected = Checksum { rows: entries.size }
+test "a checksum is the plain sum of each lane" (rows: List<Fingerprint>) {
+  var expected = Checksum { rows: rows.size }
   for lane in 0..lane_count {
-    for entry in entries { expected.lanes[lane] += entry.fingerprint.lanes[lane] }
+    for row in rows { expected.lanes[lane] += row.lanes[lane] }
   }
 
-  expect fold(entries) == expected
-  expect fold(entries.reversed()) == expected
+  expect fold(rows) == expected
+  expect fold(rows.reversed()) == expected
 }
 
-test "each part gets its own entries' checksum, and the parts add up" (entries: List<Entry>) {
-  var sums = List.filled(4, Checksum {}), total = Checksum {}
-  fold_parts(entries, entries.map(entry => u8(entry.row % 4)), edit sums)
-  for part, sum in sums {
-    expect sum == fold(entries.filter(entry => entry.row % 4 == part))
-    total.merge(sum)
-  }
+test "the checksums of parts add up, and can be taken away again" (rows: List<Fingerprint>) {
+  var total = Checksum {}
+  parts = List.filled_by(4, part => fold(rows.filter(row => row.lanes[0] % 4 == part)))
+  for part in parts { total.merge(part) }
+  expect total == fold(rows)
 
-  expect total == fold(entries)
+  total.remove(parts[0])
+  expect total == fold(rows.filter(row => row.lanes[0] % 4 != 0))
 }
 
 test "doubled rows don't cancel out" {
-  expect fold(entries_of(["a", "a", "c"])) != fold(entries_of(["b", "b", "c"]))
+  expect fold(fingerprints_of(["a", "a", "c"])) != fold(fingerprints_of(["b", "b", "c"]))
 }
 
 test "changing any one bit of a row, or its size, changes every lane" {
@@ -47,8 +44,8 @@ test "swapping a value between two rows changes every lane's sum" {
   padding = "x".repeat(each(0, 5, 13, 14, 30))
   for a in 0..30 {
     for b in a + 1..30 {
-      before = fold(entries_of(["1{padding},{a}", "2{padding},{b}"]))
-      after = fold(entries_of(["1{padding},{b}", "2{padding},{a}"]))
+      before = fold(fingerprints_of(["1{padding},{a}", "2{padding},{b}"]))
+      after = fold(fingerprints_of(["1{padding},{b}", "2{padding},{a}"]))
       for lane in 0..lane_count { expect before.lanes[lane] != after.lanes[lane] }
     }
   }

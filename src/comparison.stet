@@ -1,11 +1,16 @@
 // Compares two exports: by checksum first, and then row by row for the keys that disagree.
+import cores
+import parallel
 import time { DayNumber }
-import ./checksum { Checksum, Entry }
+import ./checksum { Checksum }
 import ./cutoffs { Cutoff }
-import ./digests { Digest }
+import ./digests { Digest, Reader, Summary }
 import ./exports { Export }
 import ./narrowing
+import ./ranks { KeyList, KeySet }
+import ./rereading { Rows, Spot, Stash }
 import ./rules { Rules }
+import ./runs
 import ./verdicts { Difference }
 
 pub type Side = source | warehouse
@@ -14,107 +19,262 @@ pub data BadExport { side: Side, reason: exports.Unreadable }
 
 // These only affect speed. Tests make them small, so that small tables take every path.
 pub data Tuning {
-  block_size: Size = digests.usual_block_size,
-  batch_size: Size = narrowing.usual_batch_size,
+  sizes: runs.Sizes = runs.Sizes {},
+  limits: narrowing.Limits = narrowing.Limits {},
+  check_mask: u32 = u32.max_value(),
+  page_rows: Size where it > 0 = 1024,  // about how many rows of an export are judged together
 }
 
-// `unreadable` has, for each column, the number of cells that aren't of its kind.
-pub data Summary { checksum: Checksum, rows_set_aside: Int, unreadable: List<Int> }
+// The differences in one range of keys, in the keys' order. They refer to rows by their numbers.
+pub data Page { source: Rows, warehouse: Rows, differences: List<Difference> }
 
-pub data Comparison {
+// `pages` has what the caller made of each page, in order.
+pub data Comparison<T> {
   source: Summary,
   warehouse: Summary,
-  differences: List<Difference> = [],               // in the order of their keys
+  pages: List<T> = [],
   source_rows_by_day: Map<DayNumber, Int> = Map(),  // only counted if there are differences
 }
 
-pub fn compare(
-  source: Export,
-  warehouse: Export,
-  rules: Rules,
+pub data Task {
+  source: read Export,
+  warehouse: read Export,
+  rules: read Rules,
   cutoff: Cutoff? = none,
   tuning: Tuning = Tuning {},
-) -> Comparison {
-  var ours = Digest.new(source, rules, cutoff, tuning.block_size) catch reason {
-    fail BadExport { side: :source, reason }
+}
+
+pub fn Task.compare<T: Copy + Owned>(self, inspect: concurrent fn(Page) -> T) -> Comparison<T> {
+  // Narrowing goes by 32 bits of each fingerprint, so about one difference in four billion escapes
+  // it. The whole checksums show that, and then every row is judged.
+  for is_narrowed in [true, false] {
+    (ours, theirs) = @digests()
+    var comparison = Comparison<T> { source: ours.summary, warehouse: theirs.summary }
+    if comparison.source.checksum == comparison.warehouse.checksum { return comparison }
+
+    comparison.source_rows_by_day = ours.rows_by_day()
+    var (source, warehouse) = @suspects(ours, theirs, is_narrowed)
+    @put_in_order(edit source, edit warehouse)
+    judged = cores.map(page_bounds(source.spots, warehouse.spots, @tuning.page_rows), bounds => {
+      page =
+        @judge(source.rows(@source, bounds.source), warehouse.rows(@warehouse, bounds.warehouse))
+      (inspect(page), page.source.checksum(), page.warehouse.checksum())
+    })
+
+    var source_rest = copy comparison.source.checksum
+    var warehouse_rest = copy comparison.warehouse.checksum
+    for (made, source_share, warehouse_share) in take judged {
+      comparison.pages.push(made)
+      source_rest.remove(source_share)
+      warehouse_rest.remove(warehouse_share)
+    }
+
+    if source_rest == warehouse_rest { return comparison }
   }
 
-  var theirs = Digest.new(warehouse, rules, cutoff, tuning.block_size) catch reason {
-    fail BadExport { side: :warehouse, reason }
+  panic("the rows don't add up to their checksums")
+}
+
+// Sets aside every row, on both sides, whose key has a row that's newer than the cutoff on either.
+fn Task.digests(self) -> (Digest, Digest) {
+  var newer = KeySet()
+  var (ours, source_keys) = @digest(:source, newer)
+  newer.add(source_keys)
+  var (theirs, warehouse_keys) = @digest(:warehouse, newer)
+  known = newer.size()
+  newer.add(warehouse_keys)
+  if newer.size() > 0 { @reader(:source, newer).set_aside_known_keys(edit ours) }
+  if newer.size() > known { @reader(:warehouse, newer).set_aside_known_keys(edit theirs) }
+  (ours, theirs)
+}
+
+fn Task.reader(self, side: Side, newer: KeySet) -> Reader {
+  Reader {
+    export: if side is :source { @source } else { @warehouse },
+    rules: @rules,
+    cutoff: @cutoff,
+    newer,
+    counts_days: side is :source,
+    check_mask: @tuning.check_mask,
+  }
+}
+
+fn Task.digest(self, side: Side, newer: KeySet) -> (Digest, List<KeyList>) {
+  @reader(side, newer).digest(@tuning.sizes) catch exports.Unreadable(reason) {
+    fail BadExport { side, reason }
+  }
+}
+
+// The rows of one export that have to be judged. Without a stash, they're in the export's order.
+type Suspects { spots: List<Spot>, stash: Stash? = none }
+
+// Takes the digests, so that their memory is free before any row is read again.
+fn Task.suspects(
+  self,
+  take ours: Digest,
+  take theirs: Digest,
+  is_narrowed: Bool,
+) -> (Suspects, Suspects) {
+  found = if is_narrowed {
+    narrowing.search(ours.parts, theirs.parts, @tuning.limits)
+  } else {
+    narrowing.everything(ours.parts, theirs.parts)
   }
 
-  digests.set_aside_newer_keys(edit ours, edit theirs)
-  var comparison = Comparison {
-    source: summarize(ours, rules),
-    warehouse: summarize(theirs, rules),
-  }
+  source = suspects_in(ours, found.source)
+  (source, suspects_in(theirs, found.warehouse))
+}
 
-  if comparison.source.checksum == comparison.warehouse.checksum { return comparison }
-
-  search = narrowing.Search { source: ours, warehouse: theirs, batch_size: tuning.batch_size }
-  found = search.run<Difference>((source_entries, warehouse_entries, edit differences) => {
-    confirmed = verdicts.judge(
-      actual_rows(source, ours, source_entries, cutoff),
-      actual_rows(warehouse, theirs, warehouse_entries, cutoff),
-    )
-
-    if confirmed.is_empty() { panic("a key's checksums differ, but its rows don't") }
-    differences.extend(confirmed)
+fn suspects_in(take digest: Digest, rows: [List<u32>]) -> Suspects {
+  var spots = List.filled(rows.sum(list => list.size), Spot { rank: 0, start: 0, size: 0, line: 0 })
+  var bounds: List<Int> = [0]
+  for number, some_rows in rows { bounds.push(bounds[number] + some_rows.size) }
+  parallel.parts(edit spots, bounds, (number, edit share) => {
+    share.copy_from(digest.parts[number].spots(rows[number]))
   })
 
-  comparison.differences = take found.items
-  comparison.source_rows_by_day = ours.rows_by_day()
-  comparison
+  Suspects { spots }
 }
 
-fn summarize(digest: Digest, rules: Rules) -> Summary {
-  Summary {
-    checksum: digest.checksum(),
-    rows_set_aside: digest.rows_set_aside(),
-    unreadable: List.filled_by(rules.columns.size, column => digest.unreadable_cells(column)),
+fn Suspects.rows(self, export: Export, span: Span) -> Rows {
+  from export
+
+  spots = @spots[span.first..span.end]
+  if @stash is some(stash) { stash.rows(export, spots) } else { Rows.read(export, spots) }
+}
+
+// Leaves both lists in the order of their keys, with one rank for each key.
+fn Task.put_in_order(self, edit source: Suspects, edit warehouse: Suspects) {
+  if not [source.spots[..], warehouse.spots[..]].all(
+    spots => spots.all(spot => ranks.is_exact(spot.rank))
+  ) {
+    @rank_by_keys(edit source, edit warehouse)
+  }
+
+  @sort(@source, edit source)
+  @sort(@warehouse, edit warehouse)
+}
+
+fn Task.sort(self, export: Export, edit suspects: Suspects) {
+  if suspects.spots.is_sorted_by(spot => spot.rank) { return }
+
+  suspects.stash = Stash.of(export, edit suspects.spots, 4 * @tuning.page_rows)
+  parallel.sort_by_int(edit suspects.spots, spot => Int(spot.rank))
+}
+
+// Reads the suspects' keys, and ranks each by how many of the others are below it.
+fn Task.rank_by_keys(self, edit source: Suspects, edit warehouse: Suspects) {
+  pieces = @keys(@source, source.spots) + @keys(@warehouse, warehouse.spots)
+  var keys = List<([u8], Size)>(), rank: u64 = 0
+  for (bytes, ends) in pieces {
+    for at in 1..ends.size { keys.push((bytes[ends[at - 1]..ends[at]], keys.size)) }
+  }
+
+  parallel.sort_owned(edit keys, (a, b) => a.0 < b.0)
+  for at, (key, number) in keys {
+    if at > 0 and key != keys[at - 1].0 { rank += 1 }
+    if number < source.spots.size {
+      source.spots[number].rank = rank
+    } else {
+      warehouse.spots[number - source.spots.size].rank = rank
+    }
   }
 }
 
-// Reads the rows from the export again, so that no verdict rests on a fingerprint.
-fn actual_rows(
-  export: Export,
-  digest: Digest,
-  entries: [Entry],
-  cutoff: Cutoff?,
-) -> List<verdicts.Row> {
-  var rows = entries.map(entry => {
-    row = export.row_at(digest.start(entry))
-    form = export.normal_row(row)
-    if not form.starts_with(digest.key(entry)) { panic("a row was filed under another key") }
-    if cutoff is some(agreed)
-        and agreed.protects(export.value(row.written[agreed.column])) != false {
+// Returns the rows' keys in pieces, each with the keys end to end and the offsets between them.
+fn Task.keys(self, export: Export, spots: [Spot]) -> List<(List<u8>, List<Size>)> {
+  cores.map(spots.chunks(@tuning.page_rows).list(), some_spots => {
+    rows = Rows.read(export, some_spots)
+    var bytes = List<u8>(), ends: List<Size> = [0]
+    for row in 0..some_spots.size {
+      bytes.extend(rows.forms(row, 0, @rules.key_width))
+      ends.push(bytes.size)
+    }
+
+    (bytes, ends)
+  })
+}
+
+data Span { first: Size, end: Size }
+data Bounds { source: Span, warehouse: Span }
+
+// Cuts two sorted lists at the same ranks.
+fn page_bounds(source: [Spot], warehouse: [Spot], page_rows: Size) -> List<Bounds> {
+  var pages = List<Bounds>(), ours: Size = 0, theirs: Size = 0
+  while ours < source.size or theirs < warehouse.size {
+    last = min(
+      source.get(ours + page_rows - 1)?.rank else u64.max_value(),
+      warehouse.get(theirs + page_rows - 1)?.rank else u64.max_value(),
+    )
+
+    bounds = Bounds {
+      source: Span { first: ours, end: source.partition_point(spot => spot.rank <= last) },
+      warehouse: Span { first: theirs, end: warehouse.partition_point(spot => spot.rank <= last) },
+    }
+
+    pages.push(bounds)
+    (ours, theirs) = (bounds.source.end, bounds.warehouse.end)
+  }
+
+  pages
+}
+
+// Judges the rows of each key in turn.
+fn Task.judge(self, take source: Rows, take warehouse: Rows) -> Page {
+  from source, warehouse
+
+  var differences = List<Difference>(), ours = List<verdicts.Row>(), theirs = List<verdicts.Row>()
+  var next_ours: Size = 0, next_theirs: Size = 0
+  while next_ours < source.spots.size or next_theirs < warehouse.spots.size {
+    is_ours = next_theirs == warehouse.spots.size
+      or (next_ours < source.spots.size
+        and source.spots[next_ours].rank <= warehouse.spots[next_theirs].rank)
+    (rank, key) = if is_ours {
+      (source.spots[next_ours].rank, source.forms(next_ours, 0, @rules.key_width))
+    } else {
+      (warehouse.spots[next_theirs].rank, warehouse.forms(next_theirs, 0, @rules.key_width))
+    }
+
+    @take_rows(source, rank, key, edit next_ours, edit ours)
+    @take_rows(warehouse, rank, key, edit next_theirs, edit theirs)
+    differences.append(verdicts.judge(ours, theirs))
+  }
+
+  Page { source, warehouse, differences }
+}
+
+// Sets `taken` to the rows from `next` on that have the rank, in the order of their forms.
+inline fn Task.take_rows(
+  self,
+  rows: Rows,
+  rank: u64,
+  key: [u8],
+  edit next: Size,
+  edit taken: List<verdicts.Row>,
+) {
+  from rows
+
+  taken.clear()
+  while next < rows.spots.size and rows.spots[next].rank == rank {
+    form = rows.form(next)
+    if not form.starts_with(key) { panic("a row was filed under another key") }
+    if @cutoff is some(cutoff) and is_protected(cutoff, rows, next) {
       panic("a row that's newer than the cutoff wasn't set aside")
     }
 
-    verdicts.Row { start: row.start, form }
-  })
-
-  rows.sort_with((a, b) => a.form < b.form)
-  rows
-}
-
-// Returns the columns in which two rows differ under the rules.
-pub fn changed_columns(
-  source: Export,
-  ours: exports.Row,
-  warehouse: Export,
-  theirs: exports.Row,
-) -> List<Size> {
-  var changed = List<Size>()
-  for column, written in ours.written {
-    other = theirs.written[column]
-    is_spelled_alike =
-      written == other and source.is_missing(written) == warehouse.is_missing(other)
-    if not is_spelled_alike
-        and source.normal_form(written, column) != warehouse.normal_form(other, column) {
-      changed.push(column)
-    }
+    taken.push(verdicts.Row { number: next, form })
+    next += 1
   }
 
-  changed
+  if taken.size > 1 { taken.sort_with((a, b) => a.form < b.form) }
+}
+
+fn is_protected(cutoff: Cutoff, rows: Rows, row: Size) -> Bool {
+  if rows.day(row, cutoff.column) is some(day) and day < cutoff.day() { return false }
+  cutoff.protects(rows.export.value(rows.written(row, cutoff.column))) != false
+}
+
+// Says whether two rows differ in a column, under the rules.
+pub inline fn Page.differs(self, ours: Size, theirs: Size, column: Size) -> Bool {
+  @source.forms(ours, column, column + 1) != @warehouse.forms(theirs, column, column + 1)
 }

@@ -1,5 +1,5 @@
 import random
-import ./samples { Order }
+import ./samples { Order, key }
 import ./times
 
 type Damage = lose | double | change | change_copy | invent
@@ -32,8 +32,6 @@ fn damaged(edit rng: random.Rng, orders: [Order], damage: [Damage]) -> List<Orde
   loaded
 }
 
-fn key(order: Order) -> (Text, Int) { (order.shop, order.id) }
-
 fn without(orders: [Order], others: [Order]) -> List<Order> {
   var left = copy orders
   for other in others {
@@ -44,12 +42,17 @@ fn without(orders: [Order], others: [Order]) -> List<Order> {
 }
 
 // The model works on the orders themselves, and never sees how they're spelled.
-fn expected_kinds(source: [Order], warehouse: [Order]) -> List<((Text, Int), verdicts.Kind)> {
-  var keys = (source + warehouse).map(key).sorted(), kinds = List<((Text, Int), verdicts.Kind)>()
+fn expected_kinds(
+  source: [Order],
+  warehouse: [Order],
+  width: Size,
+) -> List<((Text, Int), verdicts.Kind)> {
+  var keys = (source + warehouse).map(order => key(order, width)).sorted()
+  var kinds = List<((Text, Int), verdicts.Kind)>()
   keys.dedup()
   for wanted in keys {
-    ours = source.filter(order => key(order) == wanted)
-    theirs = warehouse.filter(order => key(order) == wanted)
+    ours = source.filter(order => key(order, width) == wanted)
+    theirs = warehouse.filter(order => key(order, width) == wanted)
     kinds.grow_by(min(without(ours, theirs).size, without(theirs, ours).size), (wanted, :altered))
     kinds.grow_by(ours.size - theirs.size, (wanted, :missing))
     kinds.grow_by(
@@ -63,13 +66,29 @@ fn expected_kinds(source: [Order], warehouse: [Order]) -> List<((Text, Int), ver
 
 data Written { orders: List<Order>, export: Export, lines: List<Int> }
 
-fn write(edit rng: random.Rng, orders: [Order], dialect: rules.Dialect) -> Written {
-  (export, lines) = samples.write(edit rng, orders, dialect)
+fn write(
+  edit rng: random.Rng,
+  orders: [Order],
+  declared: Rules,
+  dialect: rules.Dialect,
+) -> Written {
+  (export, lines) = samples.write(edit rng, orders, declared, dialect)
   Written { orders, export, lines }
 }
 
-fn Written.order_at(self, start: Size) -> Order {
-  @orders[@lines.find(@export.line_at(start)) else panic("no row starts on that line")]
+fn Written.order_at(self, line: Size) -> Order {
+  @orders[@lines.find(line) else panic("no row starts on that line")]
+}
+
+// Returns the page's differences, with each row as its line.
+fn by_lines(page: Page) -> List<Difference> {
+  (ours, theirs) = (page.source.spots, page.warehouse.spots)
+  page.differences.map(difference => match difference {
+    :missing(row) => Difference.missing(ours[row].line)
+    :extra(row) => Difference.extra(theirs[row].line)
+    :doubled(a, b) => Difference.doubled(ours[a].line, theirs[b].line)
+    :altered(a, b) => Difference.altered(ours[a].line, theirs[b].line)
+  })
 }
 
 test "the differences are the model's, and mending the rows that are named mends the copy" (
@@ -77,40 +96,55 @@ test "the differences are the model's, and mending the rows that are named mends
   count: u8,
   damage: List<Damage>,
   cutoff_hour: u8?,
-  block_size: u8,
-  batch_size: u8,
+  is_by_id: Bool,
 ) {
-  declared = samples.order_rules()
+  width = if is_by_id { 1 } else { 2 }
+  declared = samples.order_rules(width)
   var rng = random.new(seed), orders = List<Order>()
   for _ in 0..count % 30 { orders.push(samples.any_order(edit rng, 20)) }
-  source = write(edit rng, orders, declared.source)
+  source = write(edit rng, orders, declared, declared.source)
   loaded = damaged(edit rng, orders, damage)
-  warehouse = write(edit rng, loaded, declared.warehouse)
-  tuning = Tuning { block_size: 1 + Int(block_size), batch_size: 1 + Int(batch_size) }
+  warehouse = write(edit rng, loaded, declared, declared.warehouse)
+  tuning = samples.any_tuning(edit rng)
 
   hour = cutoff_hour.map(n => 99 - Int(n % 100))
   cutoff = hour.map(h => Cutoff { column: 4, at: times.Instant { seconds: h * 3600 } })
-  outcome = compare(source.export, warehouse.export, declared, cutoff, tuning)
+  outcome = Task {
+    source: source.export,
+    warehouse: warehouse.export,
+    rules: declared,
+    cutoff,
+    tuning,
+  }.compare(page => by_lines(page))
 
   var kinds = List<((Text, Int), verdicts.Kind)>(), lacking = List<Order>(), surplus = List<Order>()
-  for difference in outcome.differences {
-    if difference is :missing(start) | :altered(start, _) { lacking.push(source.order_at(start)) }
-    if difference is :extra(start) | :altered(_, start) | :doubled(_, start) {
-      surplus.push(warehouse.order_at(start))
+  for difference in outcome.pages.flatten() {
+    if difference is :missing(line) | :altered(line, _) { lacking.push(source.order_at(line)) }
+    if difference is :extra(line) | :altered(_, line) | :doubled(_, line) {
+      surplus.push(warehouse.order_at(line))
     }
 
     named = try if difference is :missing(_) { lacking.last() } else { surplus.last() }
-    kinds.push((key(named), difference.kind()))
+    kinds.push((key(named, width), difference.kind()))
   }
 
-  newer_keys =
-    (orders + loaded).filter(order => hour is some(h) and order.at is some(at) and at > h).map(key)
-  due = orders.filter(order => not newer_keys.has(key(order)))
-  due_loaded = loaded.filter(order => not newer_keys.has(key(order)))
-  expect kinds == expected_kinds(due, due_loaded)
+  newer_keys = (orders + loaded)
+    .filter(order => hour is some(h) and order.at is some(at) and at > h)
+    .map(order => key(order, width))
+  due = orders.filter(order => not newer_keys.has(key(order, width)))
+  due_loaded = loaded.filter(order => not newer_keys.has(key(order, width)))
+  expect kinds == expected_kinds(due, due_loaded, width)
   expect outcome.source.rows_set_aside == orders.size - due.size
   expect outcome.warehouse.rows_set_aside == loaded.size - due_loaded.size
 
   mended = without(due_loaded, surplus) + lacking
   expect mended.size == due.size and without(due, mended).is_empty()
+}
+
+test "a difference that the checks miss is still found" {
+  declared = samples.order_rules(1)
+  source = samples.export_of("shop,id,total,note,at\na,1,1,,\na,2,1,,\na,3,1,,", declared)
+  warehouse = samples.export_of("shop,id,total,note,at\na,1,2,,\na,2,1,,", declared)
+  task = Task { source, warehouse, rules: declared, tuning: Tuning { check_mask: 0 } }
+  expect task.compare(page => by_lines(page)).pages.flatten() == [:altered(2, 2), :missing(4)]
 }

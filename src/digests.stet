@@ -1,207 +1,281 @@
-// Reduces each row of an export to its key and its fingerprint, a block of rows on each core.
-import parallel
+// Reduces an export to its checksum, and to a few bytes for each row, with which a mismatch can be
+// narrowed down and the row found again.
+import cores
+import masks
 import time { DayNumber }
-import csv/split
 import ./batches { Batch }
-import ./checksum { Checksum, Entry }
+import ./checksum { Checksum, Fingerprint }
 import ./cutoffs { Cutoff }
+import ./day_counts { DayCounts }
 import ./exports { Export }
+import ./inputs
+import ./packed { Packed }
+import ./ranks { KeyList, KeySet }
+import ./rereading { Rows, Spot }
 import ./rules { Rules }
-import ./sheets { Sheet }
+import ./runs { Flaw, Run }
+import ./sheets { Sheet, batch_rows, for_each_row }
 
-// Large enough to be worth a core's while, and small enough to stay in its cache.
-pub const usual_block_size = 1 << 17
-
-// A core reads this many blocks in a row, with the same buffers.
-const blocks_per_run = 32
-
-// `start` is an offset in the export, and `key_end` one in the block's `keys`.
-data RowFacts { start: Size, key_end: Size, day: DayNumber? }
-
-type Block {
-  entries: List<Entry> = [],
-  rows: List<RowFacts> = [],
-  keys: List<u8> = [],
-  newer_rows: List<Size> = [],
-  unreadable: List<Size>,  // for each column, the number of cells that aren't of its kind
-}
-
-pub type Digest { blocks: List<Block> }
-
-pub fn Digest.new(
-  export: Export,
-  rules: Rules,
-  cutoff: Cutoff? = none,
-  block_size: Size = usual_block_size,
-) -> Digest {
-  var bounds: List<Size> = [export.body_start]
-  for offset in split.split_offsets(export.text[export.body_start..], block_size) {
-    bounds.push(export.body_start + offset)
-  }
-
-  bounds.push(export.text.size)
-  count = bounds.size - 1
-  runs = parallel.filled_by(count.ceil_div(blocks_per_run), run => {
-    var sheet = Sheet(), batch = Batch(rules.columns.size), blocks = List<Block>()
-    for number in run * blocks_per_run..min((run + 1) * blocks_per_run, count) {
-      (start, end) = (bounds[number], bounds[number + 1])
-      blocks.push(
-        read_block(export, rules, cutoff, u32(number), start, end, edit sheet, edit batch)
-      )
-    }
-
-    blocks
-  })
-
-  var blocks = List<Block>()
-  for run in take runs { blocks.append(run) }
-  Digest { blocks }
-}
-
-simd fn read_block(
-  export: Export,
-  rules: Rules,
-  cutoff: Cutoff?,
-  number: u32,
+// What's kept of one run's rows. A row's check is 32 bits of its fingerprint, and is 0 only if the
+// row is set aside.
+pub data Part {
+  ranks: Packed,
+  checks: List<u32>,
   start: Size,
-  end: Size,
-  edit sheet: Sheet,
-  edit batch: Batch,
-) -> Block {
-  text = export.text[start..end]
-  size = text.size + Int(not text.is_empty() and not text.ends_with("\n"))
-  sheet.write(0, size, (edit room) => {
-    room[..text.size].copy_from(text)
-    room[text.size..].fill('\n')
-  })
+  sizes: Packed,  // in bytes, with any blank lines after the row
+  first_line: Size,
+  extra_lines: Packed,  // how many more lines than rows come before each row in the run
+}
 
-  _ = sheet.scan(size, max(size - 1, 0), true, export.dialect.separator, export.width) catch e {
-    fail export.flaw(start, e)
+// `unreadable` has, for each column, the number of cells that aren't of its kind.
+pub data Summary {
+  checksum: Checksum = Checksum {},
+  rows_set_aside: Int = 0,
+  unreadable: List<Int>,
+}
+
+// `days` has counts of the rows that are compared. A day may be listed several times.
+pub data Digest { summary: Summary, parts: List<Part> = [], days: List<(DayNumber, Int)> = [] }
+
+// `newer` has the keys that are already known to have a row that's newer than the cutoff.
+pub data Reader {
+  export: read Export,
+  rules: read Rules,
+  cutoff: Cutoff?,
+  newer: read KeySet,
+  counts_days: Bool = false,
+  check_mask: u32 = u32.max_value(),
+}
+
+// Sets aside the rows that are newer than the cutoff or have one of the known keys. Also returns
+// the other keys that it found newer rows for.
+pub fn Reader.digest(self, sizes: runs.Sizes) -> (Digest, List<KeyList>) {
+  body = @export.body()
+  readings = body.map(sizes, run => @read_run(body, run)) catch Flaw(flaw) {
+    fail @export.unreadable(flaw)
   }
 
-  var block = Block { unreadable: List.filled(rules.columns.size, 0) }
-  block.rows.reserve(sheet.rows)
-  block.entries.reserve(sheet.rows)
-  for first in 0..sheet.rows by sheets.batch_rows {
-    batch.fill(sheet, first, export)
-    for column, mask in batch.unreadable { block.unreadable[column] += mask.count_ones() }
-    for row in 0..batch.count {
-      row_start = start + sheet.start(first + row)
-      if cutoff is some(agreed) and might_protect(agreed, batch, row) {
-        cell = export.value(sheet.written(first + row, export.positions[agreed.column]))
-        is_newer = agreed.protects(cell) else fail unreadable_time(export, agreed, row_start)
-        if is_newer { block.newer_rows.push(first + row) }
-      }
+  @export.input.check_unchanged()
+  var digest = Digest { summary: @empty_summary() }, newer = List<KeyList>()
+  var line = @export.input.line_at(body.start)
+  for reading in take readings {
+    Reading { part, summary, days, keys, lines } = take reading
+    digest.parts.push(Part { ..part, first_line: line })
+    digest.summary.merge(summary)
+    digest.days.append(days)
+    newer.push(keys)
+    line += lines
+  }
 
-      key = batch.forms(row, 0, rules.key_width)
-      day = if rules.day_column is some(column) {
-        DayNumber.of(batch.days[column][row])
-      } else {
-        none
-      }
+  (digest, newer)
+}
 
-      block.keys.extend(key)
-      block.rows.push(RowFacts { start: row_start, key_end: block.keys.size, day })
-      block.entries.push(Entry {
-        fingerprint: checksum.fingerprint(batch.forms(row, 0, rules.columns.size)),
-        window: window(key, 0),
-        block: number,
-        row: u32(first + row),
-      })
+fn Reader.empty_summary(self) -> Summary {
+  Summary { unreadable: List.filled(@rules.columns.size, 0) }
+}
+
+fn Summary.merge(edit self, other: Summary) {
+  @checksum.merge(other.checksum)
+  @rows_set_aside += other.rows_set_aside
+  for column, count in other.unreadable { @unreadable[column] += count }
+}
+
+data Reading {
+  part: Part,
+  summary: Summary,
+  days: List<(DayNumber, Int)>,
+  keys: KeyList,
+  lines: Size,
+}
+
+// A run that's being read. The lists have an item for each row so far.
+type Progress {
+  batch: Batch,
+  summary: Summary,
+  days: DayCounts = DayCounts(),
+  keys: KeyList = KeyList(),
+  lines: Size = 0,
+  ranks: List<u64> = [],
+  checks: List<u32> = [],
+  starts: List<u64> = [],
+  extra_lines: List<u64> = [],
+}
+
+fn Reader.read_run(self, body: runs.Body, run: Run) -> (Reading, Size) {
+  var progress = Progress { batch: Batch(@rules.columns.size), summary: @empty_summary() }
+  end = body.each_block(run, (sheet, at) => {
+    progress.add_places(sheet, at)
+    for first in 0..sheet.rows by batch_rows {
+      progress.batch.fill(sheet, first, @export)
+      @add_batch(edit progress, @newer_rows(progress.batch, sheet, first, at))
+    }
+  })
+
+  Progress { summary, days, keys, lines, ranks, checks, starts, extra_lines, .. } = take progress
+  part = Part {
+    ranks: Packed.of(ranks),
+    checks: copy checks,
+    start: Int(starts.first() else u64(end)),
+    sizes: Packed.of(sizes_between(starts, end)),
+    first_line: 0,
+    extra_lines: Packed.of(extra_lines),
+  }
+
+  (Reading { part, summary, days: days.list(), keys, lines }, end)
+}
+
+simd fn sizes_between(take starts: List<u64>, end: Size) -> List<u64> {
+  var sizes = starts
+  sizes.push(u64(end))
+  for row in 0..sizes.size - 1 { sizes[row] = sizes[row + 1] - sizes[row] }
+  _ = sizes.pop()
+  sizes
+}
+
+// Notes where the rows of a block are. `at` is the block's offset.
+fn Progress.add_places(edit self, sheet: Sheet, at: Size) {
+  before = @starts.size
+  @starts.grow_by(sheet.rows, 0)
+  for row, edit start in @starts[before..] { start = u64(at + sheet.start(row)) }
+  if not sheet.has_extra_lines {
+    @extra_lines.grow_by(sheet.rows, u64(@lines - before))
+    @lines += sheet.rows
+    return
+  }
+
+  @lines += inputs.count_feeds(sheet.bytes[..sheet.start(0)])
+  for row in 0..sheet.rows {
+    @extra_lines.push(u64(@lines - before - row))
+    @lines += inputs.count_feeds(sheet.bytes[sheet.start(row)..sheet.start(row + 1)])
+  }
+}
+
+// Returns a mask of the batch's rows that are newer than the cutoff.
+simd fn Reader.newer_rows(self, batch: Batch, sheet: Sheet, first: Size, at: Size) -> u64 {
+  cutoff = @cutoff else return 0
+  (days, cutoff_day) = (batch.days[cutoff.column], i32(cutoff.day()))
+  var newer = sheets.low_bits(batch.count) & masks.bitmask_x64(row => days[row] > cutoff_day)
+  unsure = masks.bitmask_x64(row => days[row] == cutoff_day) | batch.unreadable[cutoff.column]
+  for_each_row(sheets.low_bits(batch.count) & unsure, row => {
+    cell = @export.value(sheet.written(first + row, @export.positions[cutoff.column]))
+    is_newer = cutoff.protects(cell) else {
+      name = @export.dialect.names[cutoff.column]
+      message = "{name} isn't a time, so the row can't be compared with the cutoff"
+      fail Flaw { at: at + sheet.start(first + row), message }
+    }
+
+    newer |= u64(Int(is_newer)) << row
+  })
+
+  newer
+}
+
+simd fn Reader.add_batch(self, edit progress: Progress, newer: u64) {
+  (count, key_width, before) = (progress.batch.count, @rules.key_width, progress.ranks.size)
+  progress.ranks.grow_by(count, 0)
+  progress.batch.find_ranks(key_width, edit progress.ranks[before..])
+
+  var known: u64 = 0
+  if @newer.size() > 0 {
+    for row, rank in progress.ranks[before..] {
+      if @newer.has_rank(rank) and @newer.has(rank, progress.batch.forms(row, 0, key_width)) {
+        known |= u64(1) << row
+      }
     }
   }
 
-  block
-}
-
-inline fn might_protect(cutoff: Cutoff, batch: Batch, row: Size) -> Bool {
-  batch.days[cutoff.column][row] >= cutoff.day()
-    or ((batch.unreadable[cutoff.column] >> row) & 1) == 1
-}
-
-fn unreadable_time(export: Export, cutoff: Cutoff, row_start: Size) -> exports.Unreadable {
-  name = export.dialect.names[cutoff.column]
-  exports.Unreadable {
-    line: export.line_at(row_start),
-    message: "{name} isn't a time, so the row can't be compared with the cutoff",
-  }
-}
-
-fn Block.key(self, row: Size) -> [u8] {
-  @keys[if row == 0 { 0 } else { @rows[row - 1].key_end }..@rows[row].key_end]
-}
-
-// Returns the eight bytes of a key from `depth` on, padded with zeros.
-pub fn window(key: [u8], depth: Size) -> u64 {
-  key[depth..].first_items(8).load_le64_padded().swap_bytes()
-}
-
-// Leaves out every row, on both sides, whose key has a row that's newer than the cutoff on either.
-// Leaving out only the newer rows would get their older versions blamed.
-pub fn set_aside_newer_keys(edit source: Digest, edit warehouse: Digest) {
-  var keys = Set<List<u8>>()
-  source.add_newer_keys(edit keys)
-  warehouse.add_newer_keys(edit keys)
-  if keys.is_empty() { return }
-
-  source.leave_out(keys)
-  warehouse.leave_out(keys)
-}
-
-fn Digest.add_newer_keys(self, edit keys: Set<List<u8>>) {
-  for block in @blocks {
-    for row in block.newer_rows { keys.add(block.key(row)) }
-  }
-}
-
-fn Digest.leave_out(edit self, keys: Set<List<u8>>) {
-  @blocks.parallel_each((_, edit block) => {
-    var entries = replace(edit block.entries, [])
-    entries.retain(entry => not keys.has(block.key(entry.row)))
-    block.entries = entries
+  for_each_row(newer & ~known, row => {
+    progress.keys.push(progress.ranks[before + row], progress.batch.forms(row, 0, key_width))
   })
+
+  var fingerprints = [Fingerprint { lanes: [0; checksum.lane_count] }; batch_rows]
+  progress.batch.find_fingerprints(edit fingerprints)
+  var checks = [u32(0); batch_rows]
+  for row in 0..batch_rows {
+    checks[row] = max(fingerprints[row].lanes[0] & @check_mask, 1)
+  }
+
+  aside = newer | known
+  for_each_row(aside, row => {
+    (fingerprints[row], checks[row]) = (Fingerprint { lanes: [0; checksum.lane_count] }, 0)
+  })
+
+  progress.checks.extend(checks[..count])
+  edit summary = progress.summary
+  summary.checksum.merge(Checksum {
+    ..checksum.fold(fingerprints[..count]),
+    rows: count - aside.count_ones(),
+  })
+
+  summary.rows_set_aside += aside.count_ones()
+  for column, mask in progress.batch.unreadable { summary.unreadable[column] += mask.count_ones() }
+  if @counts_days and @rules.day_column is some(column) {
+    progress.days.add(progress.batch.days[column], sheets.low_bits(count) & ~aside)
+  }
 }
 
-pub fn Digest.rows_set_aside(self) -> Int {
-  @blocks.sum(block => block.rows.size - block.entries.size)
+// Returns where some of the part's rows are. They have to be in order.
+pub fn Part.spots(self, rows: [u32]) -> List<Spot> {
+  var spots = List<Spot>(), start = @start, previous: Size = 0
+  spots.reserve_exact(rows.size)
+  for row in rows {
+    start += Int(@sizes.sum(previous, row))
+    previous = row
+    line = @first_line + row + Int(@extra_lines.at(row))
+    spots.push(Spot { rank: @ranks.at(row), start, size: Int(@sizes.at(row)), line })
+  }
+
+  spots
 }
 
-pub fn Digest.checksum(self) -> Checksum {
-  var total = Checksum {}
-  for part in parallel.map(@blocks, block => checksum.fold(block.entries)) { total.merge(part) }
-  total
+// What some rows of a part had added to their digest.
+data Share {
+  rows: List<u32> = [],
+  checksum: Checksum = Checksum {},
+  days: List<(DayNumber, Int)> = [],
 }
 
-// Counts the rows of each day, apart from those that were set aside.
+// Sets aside the rows whose keys turned out, after they were read, to have a newer row. Leaving out
+// only the newer rows would get their older versions blamed.
+pub fn Reader.set_aside_known_keys(self, edit digest: Digest) {
+  shares = cores.map(digest.parts, part => @share_of_known_keys(part))
+  for number, share in shares {
+    for row in share.rows { digest.parts[number].checks[row] = 0 }
+    digest.summary.checksum.remove(share.checksum)
+    digest.summary.rows_set_aside += share.rows.size
+    for (day, count) in share.days { digest.days.push((day, -count)) }
+  }
+}
+
+fn Reader.share_of_known_keys(self, part: Part) -> Share {
+  suspects = rows_with_ranks(part, @newer)
+  var share = Share {}
+  if suspects.is_empty() { return share }
+
+  rows = Rows.read(@export, part.spots(suspects))
+  for at, row in suspects {
+    if not @newer.has(rows.spots[at].rank, rows.forms(at, 0, @rules.key_width)) { continue }
+
+    share.rows.push(row)
+    share.checksum.merge(checksum.fold([checksum.fingerprint(rows.form(at))]))
+    if @counts_days and rows.day(at, @rules.day_column) is some(day) { share.days.push((day, 1)) }
+  }
+
+  share
+}
+
+simd fn rows_with_ranks(part: Part, keys: KeySet) -> List<u32> {
+  var rows = List<u32>()
+  for row in 0..part.ranks.size {
+    if keys.has_rank(part.ranks.at(row)) and part.checks[row] != 0 { rows.push(u32(row)) }
+  }
+
+  rows
+}
+
 pub fn Digest.rows_by_day(self) -> Map<DayNumber, Int> {
-  parallel.fold(
-    @blocks.size,
-    16,
-    Map<DayNumber, Int>(),
-    (edit counts, number) => {
-      block = @blocks[number]
-      for entry in block.entries {
-        if block.rows[entry.row].day is some(day) { counts.increment(day) }
-      }
-    },
-    (edit counts, take part) => {
-      for day, count in part { counts.get_or_insert(day, 0) += count }
-    },
-  )
-}
-
-pub fn Digest.entries(self) -> List<Entry> {
-  var entries = List<Entry>()
-  entries.reserve(@blocks.sum(block => block.entries.size))
-  for block in @blocks { entries.extend(block.entries) }
-  entries
-}
-
-pub fn Digest.key(self, entry: Entry) -> [u8] { @blocks[entry.block].key(entry.row) }
-
-// Returns the offset of an entry's row in the export.
-pub fn Digest.start(self, entry: Entry) -> Size { @blocks[entry.block].rows[entry.row].start }
-
-pub fn Digest.unreadable_cells(self, column: Size) -> Int {
-  @blocks.sum(block => block.unreadable[column])
+  var counts = Map<DayNumber, Int>()
+  for (day, count) in @days { counts.get_or_insert(day, 0) += count }
+  counts.retain((_, count) => count > 0)
+  counts
 }

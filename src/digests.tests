@@ -6,7 +6,8 @@ import ./values
 // The plain version: the library's CSV reader, a cell at a time, and ordinary sums. It's for an
 // export whose missing values are empty cells.
 fn plain_checksum(export: Export, rules: Rules) -> Checksum {
-  var reader = csv.named_reader(export.text.utf8() else panic("not UTF-8"), ',')
+  text = export.input.bytes(0, export.input.stored_size)
+  var reader = csv.named_reader(text.utf8() else panic("not UTF-8"), ',')
   var total = Checksum {}, nulls = List<Bool>()
   while reader.next_with_nulls(edit nulls) {
     var form = List<u8>()
@@ -32,30 +33,33 @@ test "the checksum is the plain one, in any order, spelling and size of block" (
   rules = samples.order_rules()
   var rng = random.new(seed), orders = List<samples.Order>()
   for _ in 0..count % 40 { orders.push(samples.any_order(edit rng, 20)) }
-  (source, _) = samples.write(edit rng, orders, rules.source)
+  (source, _) = samples.write(edit rng, orders, rules, rules.source)
   rng.shuffle(edit orders)
-  (warehouse, _) = samples.write(edit rng, orders, rules.warehouse)
+  (warehouse, _) = samples.write(edit rng, orders, rules, rules.warehouse)
 
   expected = plain_checksum(source, rules)
   expect expected.rows == orders.size
-  expect Digest.new(source, rules).checksum() == expected
-  expect Digest.new(warehouse, rules, none, 1 + Int(block_size)).checksum() == expected
+  expect summary_of(source, 1 << 17).checksum == expected
+  expect summary_of(warehouse, 1 + Int(block_size)).checksum == expected
 }
 
-fn digest_of(rows: Str, block_size: Size = usual_block_size) -> Digest {
-  rules = samples.order_rules()
-  export = Export.new("shop,id,total,note,at\n{rows}".bytes, rules.columns, rules.source)
-  Digest.new(export, rules, none, block_size)
+fn summary_of(export: Export, block_size: Size) -> Summary {
+  reader = Reader { export, rules: samples.order_rules(), cutoff: none, newer: KeySet() }
+  reader.digest(runs.Sizes { block: block_size, blocks_per_run: 3 }).0.summary
+}
+
+fn digest_of(rows: Str, block_size: Size = 1 << 17) -> Summary {
+  summary_of(samples.export_of("shop,id,total,note,at\n{rows}", samples.order_rules()), block_size)
 }
 
 test "moving a value to another row or column changes the checksum" {
-  expect digest_of("a,1,5,,\na,2,6,,\n").checksum() != digest_of("a,1,6,,\na,2,5,,\n").checksum()
-  expect digest_of("a,1,23,,\n").checksum() != digest_of("a,12,3,,\n").checksum()
+  expect digest_of("a,1,5,,\na,2,6,,\n").checksum != digest_of("a,1,6,,\na,2,5,,\n").checksum
+  expect digest_of("a,1,23,,\n").checksum != digest_of("a,12,3,,\n").checksum
 }
 
 test "cells that aren't of their column's kind are counted" {
   digest = digest_of("a,1,n/a,,\na,2,\"\",,never\na,3,,,\n", each(1, 1000))
-  expect List.filled_by(5, column => digest.unreadable_cells(column)) == [0, 0, 2, 0, 1]
+  expect digest.unreadable == [0, 0, 2, 0, 1]
 }
 
 test "a flaw is given its line, whichever block it's in" {

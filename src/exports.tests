@@ -1,3 +1,6 @@
+import ./plain
+import ./values
+
 const columns: List<Column> = [
   Column { name: "id", kind: :decimal(none) },
   Column { name: "note", kind: :text(values.TextRules {}) },
@@ -5,17 +8,17 @@ const columns: List<Column> = [
 
 fn open(text: Str, missing: List<Text> = [""]) -> Export {
   dialect = Dialect { separator: ',', missing, ignore: ["loaded"], names: ["id", "note"] }
-  Export.new(text.bytes, columns, dialect)
+  Export.new(Input.of(text.bytes), columns, dialect)
 }
 
 test "a row's cells come in the rules' order, whatever the header's" {
   export = open("{each("", "\u{feff}")}note,loaded,\"id\"\r\n\"a\nb\",x,7\r\nc,y,8")
-  row = export.row_at(export.body_start)
-  expect row.written.size == 2 and row.written[0] == "7" and row.written[1] == "\"a\nb\""
+  row = plain.rows_of(export)[0]
+  expect row.values.size == 2 and row.values[0] == "7".bytes and row.values[1] == "a\nb".bytes
 }
 
 test "a header that doesn't match the rules is refused" {
-  expect open("") fails Unreadable { line: 1, message: "there's no header" }
+  expect open(each("", "\u{feff}")) fails Unreadable { line: 1, message: "there's no header" }
   expect open("id\n") fails Unreadable { line: 1, message: `there's no column "note"` }
   expect open("id,note,id\n") fails Unreadable {
     line: 1,
@@ -40,7 +43,19 @@ test "only an unquoted marker is a missing value" {
   expect marked.value("") == "".bytes
 }
 
-test "lines are counted across pages" {
+test "lines are counted up to any offset" {
   export = open("id,note\n" + "1,abcde\n".repeat(1023))
-  for offset in 0..=export.text.size by 4 { expect export.line_at(offset) == 1 + offset / 8 }
+  for offset in 0..=export.input.size by 4 { expect export.input.line_at(offset) == 1 + offset / 8 }
+}
+
+test "a header may be longer than the first read" {
+  dialect = Dialect {
+    separator: ',',
+    missing: [""],
+    ignore: ["x".repeat(9000)],
+    names: ["id", "note"],
+  }
+
+  text = "id,{dialect.ignore[0]},note{each("", "\n1,2,3")}"
+  expect Export.new(Input.of(text.bytes), columns, dialect).positions == [0, 2]
 }

@@ -1,11 +1,12 @@
 // The bytes of an export. A file is read in pieces, as they're needed. A pipe can only be read
 // once, so it's held in memory.
+import cores
 import io
 
 type Place = memory(List<u8>) | file(io.File, io.Stat)
 
 // A last line with no line feed is given one, which `size` counts.
-pub type Input { place: Place, pub readonly size: Size, stored_size: Size }
+pub type Input { place: Place, pub readonly size: Size, pub readonly stored_size: Size }
 
 // Up to this size a file is read whole, which also covers those that report no size.
 const small_size = 1 << 16
@@ -15,10 +16,21 @@ pub fn Input.of(take text: List<u8>) -> Input {
   Input { size, stored_size: text.size, place: :memory(text) }
 }
 
-pub fn open(path: Path) -> Input {
-  is_large = io.stat(path) is some(found) and found.kind is :file and found.size > small_size
-  if not is_large { return Input.of(io.read(path)) }
+// Pipes are read side by side, since one program may be writing to several.
+pub fn open_all(paths: [Path]) -> List<Input> {
+  var texts = cores.map(paths, path => if is_large_file(path) { none } else { io.read(path) })
+  paths.map(path => if take texts.remove(0) is some(text) {
+    Input.of(text)
+  } else {
+    open_file(path)
+  })
+}
 
+fn is_large_file(path: Path) -> Bool {
+  io.stat(path) is some(found) and found.kind is :file and io.open(path).size() > small_size
+}
+
+fn open_file(path: Path) -> Input {
   file = io.open(path)
   stat = file.stat()
   last = file.read_exact(max(stat.size - 1, 0), 1) else fail file.error(:changed)

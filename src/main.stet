@@ -5,9 +5,10 @@ import cli
 import cores
 import io
 import system
-import ./comparison { BadExport, Side }
+import ./comparison { BadExport, Side, Task }
 import ./cutoffs { Cutoff }
 import ./exports { Export }
+import ./inputs { Input }
 import ./report { Report }
 import ./rules
 import ./times
@@ -43,13 +44,8 @@ fn read_cutoff(option: Text?, declared: rules.Rules) -> Cutoff? {
   fail BadCutoff { message: "needs a date and a time, such as 2027-01-06T02:00:00Z" }
 }
 
-fn open(
-  side: Side,
-  take text: List<u8>,
-  columns: [rules.Column],
-  dialect: rules.Dialect,
-) -> Export {
-  Export.new(text, columns, dialect) catch exports.Unreadable(reason) {
+fn open(side: Side, take input: Input, columns: [rules.Column], dialect: rules.Dialect) -> Export {
+  Export.new(input, columns, dialect) catch exports.Unreadable(reason) {
     fail BadExport { side, reason }
   }
 }
@@ -58,15 +54,12 @@ fn open(
 fn run(options: Options) -> Bool {
   declared = rules.parse(io.read(options.rules.path()))
   cutoff = read_cutoff(options.cutoff, declared)
-  var texts = cores.map([options.source.path(), options.warehouse.path()], file => io.read(file))
-  source = open(:source, texts.remove(0), declared.columns, declared.source)
-  warehouse = open(:warehouse, texts.remove(0), declared.columns, declared.warehouse)
-  outcome = comparison.compare(source, warehouse, declared, cutoff)
-  io.with_stdout(add => {
-    Report { rules: declared, source, warehouse, comparison: outcome }.write(options.max_rows, add)
-  })
-
-  outcome.differences.is_empty()
+  var opened = inputs.open_all([options.source.path(), options.warehouse.path()])
+  source = open(:source, opened.remove(0), declared.columns, declared.source)
+  warehouse = open(:warehouse, opened.remove(0), declared.columns, declared.warehouse)
+  outcome = Report.of(Task { source, warehouse, rules: declared, cutoff }, options.max_rows)
+  io.with_stdout(add => outcome.write(add))
+  outcome.do_agree()
 }
 
 fn main() -> u8 {

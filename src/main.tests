@@ -210,12 +210,9 @@ test "a damaged export is refused or reported, with no panic or hang" (
   if new_byte is some(byte) { text[at] = byte } else { text.truncate(at) }
   _ = tasks.isolated(limits: tasks.Limits { cpu: :total(5s), memory: 1 << 28 }, () => {
     declared = samples.order_rules()
-    ours = Export.new(source.bytes, declared.columns, declared.source)
-    theirs = Export.new(text, declared.columns, declared.warehouse) catch _ { return }
-    outcome = comparison.compare(ours, theirs, declared) catch _ { return }
-    Report { rules: declared, source: ours, warehouse: theirs, comparison: outcome }.write(
-      none,
-      _ => {},
-    )
+    ours = samples.export_of(source, declared)
+    theirs = Export.new(Input.of(text), declared.columns, declared.warehouse) catch _ { return }
+    task = Task { source: ours, warehouse: theirs, rules: declared }
+    (Report.of(task, none) catch _ { return }).write(_ => {})
   })
 }

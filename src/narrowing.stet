@@ -1,196 +1,212 @@
-// Narrows a mismatch down to single keys. A range of keys is cut into up to 256 parts, each part
-// gets a checksum on both sides, and only the parts whose checksums differ are cut again.
+// Narrows a mismatch down to a few rows. The whole range of keys is cut into parts, each part gets
+// the sum of its source rows' checks less that of its warehouse rows', and only the parts whose
+// sums aren't 0 are cut again.
+import masks
 import parallel
-import ./checksum { Checksum, Entry }
-import ./digests { Digest }
+import ./digests { Part }
+import ./sheets
 
-const max_parts = 256
-
-// A range with more rows than this is shared among the cores, and a smaller one gets one core.
-pub const usual_batch_size = 1 << 17
-
-// The rows of both exports whose keys are in one range. Their keys agree in the first `depth`
-// bytes, and their windows hold the next eight.
-type Range { depth: Size, source: List<Entry> = [], warehouse: List<Entry> = [] }
-
-fn Range.size(self) -> Size { @source.size + @warehouse.size }
-
-fn Range.window(self, at: Size) -> u64 {
-  if at < @source.size { @source[at].window } else { @warehouse[at - @source.size].window }
+// These only affect speed. Tests make them small, so that small tables take every path.
+pub data Limits {
+  most_bits: Int where 1 <= it <= 16 = 16,  // a range is cut into at most 2^most_bits parts
+  small_table: Size = 1 << 18,              // each core can have its own copy of this many sums
 }
 
-pub data Search { source: read Digest, warehouse: read Digest, batch_size: Size = usual_batch_size }
+// How many shares the cores divide a table of sums into.
+const share_count = 4
 
-// `subdivided_rows` counts a row once for each range that it's in that was cut.
-pub data Found<T> { items: List<T> = [], subdivided_rows: Int = 0 }
+// One round of cutting, into parts of 2^shift ranks. `wanted` has a bit for each part that
+// disagrees, and `before` has the number of such parts before each of its words.
+type Level { bits: Int, shift: Int, wanted: List<u64>, before: List<Size> }
 
-// Calls `inspect` with both sides' rows for each key whose checksums differ, and joins what it adds
-// to the list, in the keys' order. It's for exports whose whole checksums differ.
-pub fn Search.run<T: Owned>(self, inspect: pure fn([Entry], [Entry], edit List<T>)) -> Found<T> {
-  (source, warehouse) = parallel.both_complete(() => @source.entries(), () => @warehouse.entries())
-  var batches = List<Range>(), found = Found<T> {}
-  found.subdivided_rows = @descend(
-    Range { depth: 0, source, warehouse },
-    @batch_size,
-    (take range) => batches.push(range),
-  )
+// The ranges that disagree. Each has the 2^shift ranks from one of `starts` on.
+type Ranges { lowest: u64, starts: List<u64>, shift: Int, levels: List<Level> = [] }
 
-  var results = List.filled_by(batches.size, _ => Found<T> {})
-  parallel.each_index(batches.size, at => {
-    edit result = results[at]
-    var items = List<T>()
-    batch = replace(edit batches[at], Range { depth: 0 })
-    result.subdivided_rows =
-      @descend(batch, 1, (take key) => inspect(key.source, key.warehouse, edit items))
-    result.items = items
-  })
+// Returns the number of the range that a rank is in.
+inline fn Ranges.find(self, rank: u64) -> Size? {
+  var range: Size = 0
+  for level in @levels {
+    part = part_number(range, rank - @lowest, level.bits, level.shift)
+    upward = level.wanted[part / 64] >> (part % 64)
+    if (upward & 1) == 0 { return none }
 
-  for result in take results {
-    found.subdivided_rows += result.subdivided_rows
-    found.items.append(result.items)
+    range = level.before[part / 64 + 1] - upward.count_ones()
   }
 
-  found
+  range
 }
 
-// Visits, in order, the disagreeing ranges that have one key or at most `small_size` rows. Returns
-// the number of rows that it subdivided.
-fn Search.descend(self, take whole: Range, small_size: Size, visit: fn(take Range)) -> Int {
-  var pending: List<Range> = [whole], subdivided_rows = 0
-  while pending.pop() is some(next) {
-    var range = next
-    if range.size() <= small_size or not @skip_shared_bytes(edit range) {
-      visit(range)
-      continue
+inline fn part_number(range: Size, offset: u64, bits: Int, shift: Int) -> Size {
+  require 0 <= bits <= 16, 0 <= shift < 64
+
+  (range << bits) | Int((offset >> shift) & ((u64(1) << bits) - 1))
+}
+
+// Cuts each range into 2^bits parts, and keeps those whose sums aren't 0.
+fn Ranges.keep_parts(edit self, bits: Int, sums: [u32]) {
+  var level = Level { bits, shift: @shift - bits, wanted: [], before: [0] }, starts = List<u64>()
+  for first in 0..sums.size by 64 {
+    word = nonzero_mask(sums[first..].first_items(64))
+    sheets.for_each_row(word, bit => {
+      part = first + bit
+      starts.push(@starts[part >> bits] + (u64(part % (1 << bits)) << level.shift))
+    })
+
+    level.wanted.push(word)
+    level.before.push(starts.size)
+  }
+
+  (@starts, @shift) = (starts, level.shift)
+  @levels.push(level)
+}
+
+simd fn nonzero_mask(sums: [u32]) -> u64 {
+  if sums.size == 64 { return masks.bitmask_x64(k => sums[k] != 0) }
+  masks.bitmask_x64(k => k < sums.size and sums[k] != 0)
+}
+
+// The rows of one part of a digest that may be in the ranges. While those are many, `rows` is none,
+// which stands for all of them, and `count` is an estimate.
+type Suspects { part: read Part, is_source: Bool, rows: List<u32>? = none, count: Size }
+
+// Visits the suspects whose ranks are from `lowest` to `highest`.
+inline fn Suspects.each(self, lowest: u64, highest: u64, visit: fn(u32, u64)) {
+  ranks = @part.ranks
+  if ranks.highest < lowest or ranks.lowest > highest { return }
+
+  if @rows is some(rows) {
+    for row in rows {
+      if lowest <= ranks.at(row) <= highest { visit(row, ranks.at(row)) }
     }
-
-    subdivided_rows += range.size()
-    var parts = disagreeing_parts(range, @batch_size)
-    parts.reverse()
-    pending.append(parts)
-  }
-
-  subdivided_rows
-}
-
-// Slides the windows along the keys until they differ. Returns false if the range has only one key.
-fn Search.skip_shared_bytes(self, edit range: Range) -> Bool {
-  loop {
-    first = range.window(0)
-    if range.source.any(entry => entry.window != first)
-        or range.warehouse.any(entry => entry.window != first) {
-      return true
-    }
-
-    // No key is the start of another, so if one ends inside the window, they all do.
-    key = if range.source.first() is some(entry) {
-      @source.key(entry)
-    } else {
-      @warehouse.key(range.warehouse[0])
-    }
-
-    if key.size <= range.depth + 8 { return false }
-
-    range.depth += 8
-    load_windows(edit range.source, @source, range.depth, @batch_size)
-    load_windows(edit range.warehouse, @warehouse, range.depth, @batch_size)
-  }
-}
-
-fn load_windows(edit entries: [Entry], digest: Digest, depth: Size, batch_size: Size) {
-  entries.parallel_chunks(batch_size, (_, edit batch) => {
-    for edit entry in batch { entry.window = digests.window(digest.key(entry), depth) }
-  })
-}
-
-// Returns the highest window of each part but the last. They're sampled from the rows, so the parts
-// are about equal however the keys are spread. A window that's sampled twice gets a part to itself,
-// so a range whose windows differ is always divided.
-fn choose_limits(range: Range) -> List<u64> {
-  part_count = (1 << (range.size() / 4).bit_width()).clamp(4, max_parts)
-  var limits =
-    List.filled_by(part_count - 1, at => range.window((at + 1) * range.size() / part_count))
-  limits.sort()
-  for at in 1..limits.size {
-    if limits[at - 1] == limits[at] and limits[at] > 0 { limits[at - 1] -= 1 }
-  }
-
-  limits
-}
-
-// Counts the limits that are below the window, by a binary search that has no branch to mispredict.
-inline fn part_of(window: u64, limits: [u64]) -> u8 {
-  var part = 0, step = (limits.size + 1) / 2
-  while step > 0 {
-    part += step * Int(limits[part + step - 1] < window)
-    step /= 2
-  }
-
-  u8(part)
-}
-
-// One side of a range: the part that each entry is in, and each part's checksum.
-type Division { parts: List<u8>, sums: List<Checksum> }
-
-fn divide(entries: [Entry], limits: [u64], batch_size: Size) -> Division {
-  if entries.size <= batch_size { return divide_batch(entries, limits) }
-
-  var whole = divide_batch([], limits)
-  for batch in parallel.map(
-    entries.chunks(batch_size).list(),
-    batch => divide_batch(batch, limits),
-  ) {
-    whole.parts.extend(batch.parts)
-    for part, sum in batch.sums { whole.sums[part].merge(sum) }
-  }
-
-  whole
-}
-
-fn divide_batch(entries: [Entry], limits: [u64]) -> Division {
-  parts = entries.map(entry => part_of(entry.window, limits))
-  var sums = List.filled(limits.size + 1, Checksum {})
-  checksum.fold_parts(entries, parts, edit sums)
-  Division { parts, sums }
-}
-
-// Returns a list for each part, which is empty unless the part is wanted.
-fn Division.gather(self, entries: [Entry], is_wanted: [Bool]) -> List<List<Entry>> {
-  var lists = List.filled(is_wanted.size, List<Entry>())
-  for part, sum in @sums {
-    if is_wanted[part] { lists[part].reserve(sum.rows) }
-  }
-
-  for at, part in @parts {
-    if is_wanted[part] { lists[part].push(entries[at]) }
-  }
-
-  lists
-}
-
-fn disagreeing_parts(range: Range, batch_size: Size) -> List<Range> {
-  limits = choose_limits(range)
-  source = divide(range.source, limits, batch_size)
-  warehouse = divide(range.warehouse, limits, batch_size)
-  disagrees = List.filled_by(limits.size + 1, part => source.sums[part] != warehouse.sums[part])
-  var (source_lists, warehouse_lists) = if range.size() > batch_size {
-    parallel.both_complete(
-      () => source.gather(range.source, disagrees),
-      () => warehouse.gather(range.warehouse, disagrees),
-    )
+  } else if lowest <= ranks.lowest and ranks.highest <= highest {
+    for row in 0..ranks.size { visit(u32(row), ranks.at(row)) }
   } else {
-    (source.gather(range.source, disagrees), warehouse.gather(range.warehouse, disagrees))
+    // Rows are chosen without a branch, which would be mispredicted in a shuffled export.
+    var chosen = [u32(0); 256]
+    for first in 0..ranks.size by 256 {
+      var count = 0
+      for row in first..min(first + 256, ranks.size) {
+        chosen[count] = u32(row)
+        count += Int(ranks.at(row) -% lowest <= highest - lowest)
+      }
+
+      for row in chosen[..count] { visit(row, ranks.at(row)) }
+    }
+  }
+}
+
+// Returns the lowest and the highest rank of the ranges from `first` up to `end`.
+fn Ranges.extent(self, first: Size, end: Size) -> (u64, u64) {
+  width = if @shift == 64 { u64.max_value() } else { (u64(1) << @shift) - 1 }
+  (@starts[first], @starts[end - 1].saturating_add(width))
+}
+
+// Adds the checks to `sums`, which has 2^bits parts for each of the ranges from `first` on.
+simd fn Suspects.add_checks(self, ranges: Ranges, bits: Int, first: Size, edit sums: [u32]) {
+  (lowest, highest) = ranges.extent(first, first + (sums.size >> bits))
+  (sign, shift, checks) =
+    (if @is_source { u32(1) } else { u32.max_value() }, ranges.shift - bits, @part.checks[..])
+  @each(lowest, highest, (row, rank) => {
+    if ranges.find(rank) is some(range) {
+      edit sum = sums[part_number(range - first, rank - ranges.lowest, bits, shift)]
+      sum = sum +% checks[row] *% sign
+    }
+  })
+}
+
+fn sums_of_parts(all: [Suspects], ranges: Ranges, bits: Int, limits: Limits) -> List<u32> {
+  var sums = List.filled(ranges.starts.size << bits, u32(0))
+  if sums.size > limits.small_table {
+    sums.parallel_chunks(ranges.starts.size.ceil_div(share_count) << bits, (start, edit share) => {
+      for suspects in all { suspects.add_checks(ranges, bits, start >> bits, edit share) }
+    })
+
+    return sums
   }
 
-  var parts = List<Range>()
-  for part in 0..disagrees.size {
-    if not disagrees[part] { continue }
-    parts.push(Range {
-      depth: range.depth,
-      source: replace(edit source_lists[part], []),
-      warehouse: replace(edit warehouse_lists[part], []),
+  parallel.fold(
+    all.size,
+    16,
+    sums,
+    (edit own, at) => all[at].add_checks(ranges, bits, 0, edit own),
+    (edit total, take own) => {
+      for part, sum in own { total[part] = total[part] +% sum }
+    },
+  )
+}
+
+const sample_size = 32
+
+// Drops the rows that aren't in the ranges, or are set aside. Unless `must_list`, it only estimates
+// how many are left if a sample says that it's more than a quarter.
+simd fn Suspects.narrow(edit self, ranges: Ranges, must_list: Bool) {
+  size = @part.ranks.size
+  if @rows is none and not must_list and size > 0 {
+    var hits = 0
+    for k in 0..sample_size {
+      hits += Int(ranges.find(@part.ranks.at(k * size / sample_size)) is not none)
+    }
+
+    @count = size * hits / sample_size
+    if hits * 4 > sample_size { return }
+  }
+
+  var rows = List<u32>()
+  if not ranges.starts.is_empty() {
+    (lowest, highest) = ranges.extent(0, ranges.starts.size)
+    @each(lowest, highest, (row, rank) => {
+      if ranges.find(rank) is not none and @part.checks[row] != 0 { rows.push(row) }
     })
   }
 
-  parts
+  @count = rows.size
+  @rows = rows
+}
+
+// For each part of a digest, the rows that have to be looked at. `subdivided_rows` counts a row
+// once for each range that it's in that was cut.
+pub data Found { source: List<List<u32>>, warehouse: List<List<u32>>, subdivided_rows: Int = 0 }
+
+// Finds the rows of each rank whose checks have different sums in the two exports. It stops when it
+// would be quicker to read the rows than to cut again, so it may find some others too.
+pub fn search(source: [Part], warehouse: [Part], limits: Limits = Limits {}) -> Found {
+  var all = source.map(part => Suspects { part, is_source: true, count: part.ranks.size })
+    + warehouse.map(part => Suspects { part, is_source: false, count: part.ranks.size })
+  var ranges = whole_range(all), rows = all.sum(suspects => suspects.count), subdivided_rows = 0
+  while ranges.shift > 0 and rows > 4 * ranges.starts.size > 0 {
+    (ranges_before, rows_before) = (ranges.starts.size, rows)
+    bits = min(min(ranges.shift, limits.most_bits), (rows / ranges_before).bit_width() - 1)
+    ranges.keep_parts(bits, sums_of_parts(all, ranges, bits, limits))
+    subdivided_rows += rows
+    if ranges.shift == 0 { break }
+
+    all.parallel_each((_, edit suspects) => suspects.narrow(ranges, false))
+    rows = all.sum(suspects => suspects.count)
+
+    // If there was room for a part for each row, and that didn't help, the rows share their keys.
+    if bits < limits.most_bits and ranges.starts.size <= ranges_before and rows * 2 > rows_before {
+      break
+    }
+  }
+
+  all.parallel_each((_, edit suspects) => suspects.narrow(ranges, true))
+  var lists = all.map(suspects => suspects.rows else panic("the rows were just listed"))
+  warehouse_lists = lists.split_off(source.size)
+  Found { source: lists, warehouse: warehouse_lists, subdivided_rows }
+}
+
+fn whole_range(all: [Suspects]) -> Ranges {
+  lowest =
+    all.filter_map(one => if one.count > 0 { one.part.ranks.lowest } else { none }).min() else 0
+  highest = all.map(one => one.part.ranks.highest).max() else 0
+  Ranges { lowest, starts: [lowest], shift: (highest - lowest).bit_width() }
+}
+
+// Finds every row that isn't set aside.
+pub fn everything(source: [Part], warehouse: [Part]) -> Found {
+  Found { source: source.map(compared_rows), warehouse: warehouse.map(compared_rows) }
+}
+
+fn compared_rows(part: Part) -> List<u32> {
+  List.filled_by(part.checks.size, row => u32(row)).filter(row => part.checks[row] != 0)
 }

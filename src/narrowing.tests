@@ -1,62 +1,81 @@
 import random
+import ./digests { Reader }
 import ./exports { Export }
+import ./ranks { KeySet }
+import ./runs
 import ./samples { Order }
-import ./values
 
-data Suspect { key: List<u8>, source_rows: Size, warehouse_rows: Size }
+// The lines of the rows that were found.
+data Lines { source: List<Size>, warehouse: List<Size>, subdivided_rows: Int }
 
-fn search(source: Export, warehouse: Export, batch_size: Size) -> Found<Suspect> {
-  rules = samples.order_rules()
-  (left, right) = (Digest.new(source, rules, none, 300), Digest.new(warehouse, rules, none, 300))
-  Search { source: left, warehouse: right, batch_size }.run((ours, theirs, edit suspects) => {
-    key = if ours.is_empty() { right.key(theirs[0]) } else { left.key(ours[0]) }
-    suspects.push(Suspect { key, source_rows: ours.size, warehouse_rows: theirs.size })
-  })
+fn lines_found(source: Export, warehouse: Export, limits: Limits, key_width: Size = 2) -> Lines {
+  (ours, theirs) = (parts_of(source, key_width), parts_of(warehouse, key_width))
+  found = search(ours, theirs, limits)
+  Lines {
+    source: lines_of(ours, found.source),
+    warehouse: lines_of(theirs, found.warehouse),
+    subdivided_rows: found.subdivided_rows,
+  }
 }
 
-fn export_of(rows: [Text]) -> Export {
-  rules = samples.order_rules()
-  Export.new("shop,id,total,note,at\n{rows.join("\n")}".bytes, rules.columns, rules.source)
+fn parts_of(export: Export, key_width: Size) -> List<Part> {
+  reader = Reader { export, rules: samples.order_rules(key_width), cutoff: none, newer: KeySet() }
+  reader.digest(runs.Sizes { block: 300, blocks_per_run: 20 }).0.parts
 }
 
-fn key_of(shop: Str, id: Int) -> List<u8> {
-  columns = samples.order_rules().columns
-  values.normalize(shop.bytes, columns[0].kind) + values.normalize("{id}".bytes, columns[1].kind)
+fn lines_of(parts: [Part], rows: [List<u32>]) -> List<Size> {
+  List.filled_by(parts.size, at => parts[at].spots(rows[at]).map(spot => spot.line)).flatten()
+}
+
+fn export_of(rows: [Text], key_width: Size = 2) -> Export {
+  samples.export_of("shop,id,total,note,at\n{rows.join("\n")}", samples.order_rules(key_width))
 }
 
 test "only the ranges that disagree are subdivided" {
-  shop = each("a", "a shop whose name fills several windows")
+  shop = each("a", "a shop whose name is longer than a rank")
+  width = each(1, 2)
   rows = List.filled_by(1000, id => "{shop},{id},1,,")
   var changed = rows.reversed()
   changed[300] = "{shop},699,2,,"
 
-  found = search(export_of(rows), export_of(changed), each(64, usual_batch_size))
-  expect found.items == [Suspect { key: key_of(shop, 699), source_rows: 1, warehouse_rows: 1 }]
+  limits = Limits { most_bits: 6, small_table: each(0, 1000) }
+  found = lines_found(export_of(rows, width), export_of(changed, width), limits, width)
+  expect found.source.has(701) and found.warehouse.has(302)
+  expect found.source.size + found.warehouse.size <= 4
   expect 2000 <= found.subdivided_rows < 2100
 }
 
 test "a key that most rows share doesn't slow the search" {
   rows = List.filled_by(903, at => "a,{if at < 900 { 50 } else { at - 900 }},1,,")
-  found = search(export_of(rows), export_of([]), usual_batch_size)
-  expect found.items.map(suspect => suspect.source_rows) == [1, 1, 1, 900]
-  expect found.subdivided_rows < 1000
+  found = lines_found(export_of(rows, 1), export_of([], 1), Limits {}, 1)
+  expect found.source.size == 903 and found.subdivided_rows < 1000
+
+  // Hashed ranks take a second round, to see that cutting again doesn't help.
+  hashed = lines_found(export_of(rows), export_of([]), Limits {})
+  expect hashed.source.size == 903 and hashed.subdivided_rows <= 2 * 903
 }
 
-test "it finds just the keys whose rows differ, in order" (seed: Int, count: u8, batch_size: u8) {
-  rules = samples.order_rules()
+test "it finds all the rows of each key whose rows differ, and whole keys only" (
+  seed: Int,
+  count: u8,
+  limits: Limits,
+  is_by_id: Bool,
+) {
+  width = if is_by_id { 1 } else { 2 }
+  rules = samples.order_rules(width)
   var rng = random.new(seed), shared = List<Order>(), lost = List<Order>()
   for _ in 0..count % 60 { shared.push(samples.any_order(edit rng, 30)) }
   for _ in 0..=rng.below(8) { lost.push(samples.any_order(edit rng, 30)) }
-  (source, _) = samples.write(edit rng, lost + shared, rules.source)
-  (warehouse, _) = samples.write(edit rng, shared.reversed(), rules.warehouse)
+  (source, source_lines) = samples.write(edit rng, lost + shared, rules, rules.source)
+  (warehouse, warehouse_lines) = samples.write(edit rng, shared.reversed(), rules, rules.warehouse)
+  found = lines_found(source, warehouse, limits, width)
 
-  var keys = lost.map(order => (order.shop, order.id)).sorted()
-  keys.dedup()
-  expected = keys.map(((shop, id)) => Suspect {
-    key: key_of(shop, id),
-    source_rows: (lost + shared).count(order => order.shop == shop and order.id == id),
-    warehouse_rows: shared.count(order => order.shop == shop and order.id == id),
-  })
-
-  expect search(source, warehouse, 1 + Int(batch_size)).items == expected
+  ours = (lost + shared).map(order => samples.key(order, width))
+  theirs = shared.reversed().map(order => samples.key(order, width))
+  keys = found.source.map(line => ours[source_lines.find(line) else panic("no row starts there")])
+  expect ours[..lost.size].all(key => keys.has(key))
+  expect found.source.size == ours.count(key => keys.has(key))
+  for at, key in theirs {
+    expect found.warehouse.has(warehouse_lines[at]) == keys.has(key)
+  }
 }

@@ -1,16 +1,12 @@
 // Looks for one cause behind many differences. Each pattern is counted from the actual rows.
-import parallel
 import time { DayNumber }
-import ./comparison { Comparison }
-import ./exports { Export }
+import ./comparison { Page }
 import ./rules { Rules }
 import ./symptoms { Symptom }
-import ./times
 import ./verdicts { Difference }
 
 // One row is a difference, and not yet a pattern.
 const fewest_rows = 2
-const part_count = 16
 
 pub data Days { first: DayNumber, last: DayNumber, rows: Int }
 
@@ -27,37 +23,38 @@ type Sign =
   | changed(column: Size)
   | shows(column: Size, Symptom)
 
-type Signs { counts: Map<Sign, Int> = Map() }
+pub type Signs { counts: Map<Sign, Int> = Map() }
 
 fn Signs.count(self, sign: Sign) -> Int { @counts.get(sign) else 0 }
 
-type Survey { rules: read Rules, source: read Export, warehouse: read Export }
+pub fn Signs.of(rules: Rules, page: Page) -> Signs {
+  var signs = Signs {}
+  for at, difference in page.differences {
+    if at == 0 or not doubles_same_row(page.differences[at - 1], difference) {
+      signs.observe(rules, page, difference)
+    }
+  }
 
-pub fn find(rules: Rules, source: Export, warehouse: Export, outcome: Comparison) -> List<Pattern> {
-  survey = Survey { rules, source, warehouse }
-  differences = outcome.differences
-  signs = parallel.fold(
-    differences.size,
-    part_count,
-    Signs {},
-    (edit signs, at) => {
-      if at == 0 or not doubles_same_row(differences[at - 1], differences[at]) {
-        survey.observe(differences[at], edit signs)
-      }
-    },
-    (edit signs, take part) => {
-      for sign, count in part.counts { signs.counts.get_or_insert(sign, 0) += count }
-    },
-  )
+  signs
+}
+
+pub fn find(
+  rules: Rules,
+  pages: [Signs],
+  source_rows_by_day: Map<DayNumber, Int>,
+) -> List<Pattern> {
+  var signs = Signs {}
+  for page in pages {
+    for sign, count in page.counts { signs.counts.get_or_insert(sign, 0) += count }
+  }
 
   // If a day's load never ran, its new rows are missing, and the rows that it changed are stale.
-  absent = runs_of_days(outcome.source_rows_by_day, (day, rows) => {
+  absent = runs_of_days(source_rows_by_day, (day, rows) => {
     missing = signs.count(:missing_on(day))
     missing > 0 and missing + signs.count(:moved_from(day)) == rows
   })
 
-  doubled =
-    runs_of_days(outcome.source_rows_by_day, (day, rows) => signs.count(:doubled_on(day)) == rows)
+  doubled = runs_of_days(source_rows_by_day, (day, rows) => signs.count(:doubled_on(day)) == rows)
   var found =
     absent.map(days => Pattern.absent(days)) + doubled.map(days => Pattern.loaded_twice(days))
   for column in 0..rules.columns.size {
@@ -107,37 +104,33 @@ fn doubles_same_row(a: Difference, b: Difference) -> Bool {
   a is :doubled(first, _) and b is :doubled(second, _) and first == second
 }
 
-fn Survey.observe(self, difference: Difference, edit signs: Signs) {
+fn Signs.observe(edit self, rules: Rules, page: Page, difference: Difference) {
   match difference {
-    :missing(start) => if @day_at(start) is some(day) { signs.counts.increment(:missing_on(day)) }
-    :doubled(start, _) => if @day_at(start) is some(day) {
-      signs.counts.increment(:doubled_on(day))
+    :missing(row) => if page.source.day(row, rules.day_column) is some(day) {
+      @counts.increment(:missing_on(day))
     }
-    :altered(source_start, warehouse_start) => {
-      (ours, theirs) = (@source.row_at(source_start), @warehouse.row_at(warehouse_start))
-      if @day(@source, ours) is some(day) and @day(@warehouse, theirs) != day {
-        signs.counts.increment(:moved_from(day))
+    :doubled(row, _) => if page.source.day(row, rules.day_column) is some(day) {
+      @counts.increment(:doubled_on(day))
+    }
+    :altered(ours, theirs) => {
+      if page.source.day(ours, rules.day_column) is some(day)
+          and page.warehouse.day(theirs, rules.day_column) != day {
+        @counts.increment(:moved_from(day))
       }
 
-      for column in comparison.changed_columns(@source, ours, @warehouse, theirs) {
-        signs.counts.increment(:changed(column))
-        (original, loaded) =
-          (@source.value(ours.written[column]), @warehouse.value(theirs.written[column]))
-        for symptom in symptoms.explain(original, loaded, @rules.columns[column].kind) {
-          signs.counts.increment(:shows(column, symptom))
+      for column, declared in rules.columns {
+        if not page.differs(ours, theirs, column) { continue }
+
+        @counts.increment(:changed(column))
+        original = page.source.export.value(page.source.written(ours, column))
+        loaded = page.warehouse.export.value(page.warehouse.written(theirs, column))
+        for symptom in symptoms.explain(original, loaded, declared.kind) {
+          @counts.increment(:shows(column, symptom))
         }
       }
     }
     :extra(_) => {}
   }
-}
-
-fn Survey.day(self, export: Export, row: exports.Row) -> DayNumber? {
-  times.parse(try export.value(row.written[try @rules.day_column]))?.day()
-}
-
-fn Survey.day_at(self, source_start: Size) -> DayNumber? {
-  @day(@source, @source.row_at(source_start))
 }
 
 // Returns the days that pass the test, with consecutive ones joined.

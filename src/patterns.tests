@@ -1,16 +1,20 @@
 import ./cutoffs { Cutoff }
+import ./exports { Export }
 import ./samples
+import ./times
 
 // Each row is "id,total,note,at".
 fn patterns_in(source: [Text], warehouse: [Text], cutoff: Cutoff? = none) -> List<Pattern> {
   declared = samples.order_rules()
   (ours, theirs) = (export_of(source, declared), export_of(warehouse, declared))
-  find(declared, ours, theirs, comparison.compare(ours, theirs, declared, cutoff))
+  task = comparison.Task { source: ours, warehouse: theirs, rules: declared, cutoff }
+  outcome = task.compare(page => Signs.of(declared, page))
+  find(declared, outcome.pages, outcome.source_rows_by_day)
 }
 
 fn export_of(rows: [Text], declared: Rules) -> Export {
   text = "shop,id,total,note,at\n" + rows.map(row => "a,{row}\n").join("")
-  Export.new(text.bytes, declared.columns, declared.source)
+  samples.export_of(text, declared)
 }
 
 // Three rows for each of the days 0 to 5, so that the ids 3 to 5 are those of day 1.

@@ -1,46 +1,54 @@
 // Writes the report: the verdict, the checksums, any patterns, and then each difference.
-import parallel
 import time
-import ./comparison { Comparison, Side, Summary }
-import ./exports { Export }
-import ./patterns { Days, Pattern }
+import ./comparison { Comparison, Side, Task }
+import ./digests { Summary }
+import ./listings { Listing, escaped }
+import ./patterns { Days, Pattern, Signs }
 import ./rules { Rules }
 import ./symptoms { Symptom }
-import ./verdicts { Difference }
+import ./verdicts
 
-const rows_per_piece = 512
-const pieces_at_once = 64
+// What's kept of a page of differences, once its rows are gone.
+data Section { signs: Signs, listing: Listing }
 
-pub data Report {
-  rules: read Rules,
-  source: read Export,
-  warehouse: read Export,
-  comparison: read Comparison,
+pub type Report { rules: read Rules, comparison: Comparison<Section>, max_rows: Size? }
+
+// The report will list at most `max_rows` differences of each kind.
+pub fn Report.of(task: Task, max_rows: Size?) -> Report {
+  comparison = task.compare(page => Section {
+    signs: Signs.of(task.rules, page),
+    listing: Listing.of(task.rules, page, max_rows),
+  })
+
+  Report { rules: task.rules, comparison, max_rows }
 }
 
-// Lists at most `max_rows` differences of each kind.
-pub fn Report.write<E>(self, max_rows: Size?, add: fn([u8]) fails E) {
+fn Report.count(self, kind: verdicts.Kind) -> Int {
+  @comparison.pages.sum(section => section.listing.count(kind))
+}
+
+pub fn Report.do_agree(self) -> Bool { verdicts.Kind.all.all(kind => @count(kind) == 0) }
+
+pub fn Report.write<E>(self, add: fn([u8]) fails E) {
   add(@heading())
-  found = patterns.find(@rules, @source, @warehouse, @comparison)
+  signs = @comparison.pages.map(section => section.signs)
+  found = patterns.find(@rules, signs, @comparison.source_rows_by_day)
   if not found.is_empty() { add("\nPatterns\n") }
   for pattern in found { add("  {@describe_pattern(pattern)}\n") }
 
   for kind in verdicts.Kind.all {
-    all = @comparison.differences.filter(difference => difference.kind() == kind)
-    if all.is_empty() { continue }
+    count = @count(kind)
+    if count == 0 { continue }
 
     add("\n{kind.title}\n")
-    listed = all.first_items(max_rows else all.size)
-    for batch in listed.chunks(rows_per_piece * pieces_at_once) {
-      for piece in parallel.map(
-        batch.chunks(rows_per_piece).list(),
-        some_rows => @describe_all(some_rows),
-      ) {
-        add(piece)
-      }
+    var listed = 0
+    for section in @comparison.pages {
+      more = min(section.listing.count(kind), (@max_rows else count) - listed)
+      add(section.listing.text(kind, more))
+      listed += more
     }
 
-    if listed.size < all.size { add("  ({rows(all.size - listed.size)} not listed)\n") }
+    if listed < count { add("  ({rows(count - listed)} not listed)\n") }
   }
 }
 
@@ -54,12 +62,8 @@ fn Report.heading(self) -> Text {
 }
 
 fn Report.verdict(self) -> Text {
-  differences = @comparison.differences
-  if not differences.is_empty() {
-    counts = verdicts.Kind.all.map(kind => {
-      "{differences.count(difference => difference.kind() == kind).with_commas()} {kind.name}"
-    })
-
+  if not @do_agree() {
+    counts = verdicts.Kind.all.map(kind => "{@count(kind).with_commas()} {kind.name}")
     return "The copies differ: {counts.join(", ")}."
   }
 
@@ -119,80 +123,3 @@ fn describe_symptom(symptom: Symptom) -> Text {
     }
   }
 }
-
-fn Report.describe_all(self, differences: [Difference]) -> Text {
-  var text = ""
-  for difference in differences {
-    match difference {
-      :missing(start) => @describe_row(edit text, :source, @source, start)
-      :extra(start) => @describe_row(edit text, :warehouse, @warehouse, start)
-      :doubled(ours, theirs) | :altered(ours, theirs) => @describe_pair(edit text, ours, theirs)
-    }
-  }
-
-  text
-}
-
-fn Report.describe_row(self, edit text: Text, side: Side, export: Export, start: Size) {
-  text.add("  {@key(export, export.row_at(start))}: {side.name} line {export.line_at(start)}\n")
-}
-
-fn Report.describe_pair(self, edit text: Text, source_start: Size, warehouse_start: Size) {
-  (ours, theirs) = (@source.row_at(source_start), @warehouse.row_at(warehouse_start))
-  text.add("  {@key(@source, ours)}: source line {@source.line_at(source_start)}")
-  text.add(", warehouse line {@warehouse.line_at(warehouse_start)}\n")
-  for column in comparison.changed_columns(@source, ours, @warehouse, theirs) {
-    text.add(
-      "    {@name(column)}: {shown(@source, ours, column)} -> {shown(@warehouse, theirs, column)}\n"
-    )
-  }
-}
-
-fn Report.key(self, export: Export, row: exports.Row) -> Text {
-  List
-    .filled_by(@rules.key_width, column => "{@name(column)}={shown(export, row, column)}")
-    .join(" ")
-}
-
-const bare_bytes = ascii_set("0123456789+-.:eETZ")
-
-// Shows a cell as its export has it. Text is always in quotes, so none of it can pass for
-// (missing).
-fn shown(export: Export, row: exports.Row, column: Size) -> Text {
-  value = export.value(row.written[column]) else return "(missing)"
-  is_bare = export.columns[column].kind is not :text(_)
-    and not value.is_empty()
-    and value.skip(0, bare_bytes) == value.size
-  if is_bare { escaped(value) } else { "\"{escaped(value)}\"" }
-}
-
-// Keeps an export's bytes from breaking a line of the report or controlling the terminal.
-fn escaped(bytes: [u8]) -> Text {
-  var text = "", at = 0
-  while at < bytes.size {
-    (char, size) = bytes.decode_char(at) else {
-      text.add("\\x{Int(bytes[at]).hex(2)}")
-      at += 1
-      continue
-    }
-
-    match char {
-      '"' | '\\' => text.add("\\{char}")
-      '\n' => text.add("\\n")
-      '\r' => text.add("\\r")
-      '\t' => text.add("\\t")
-      else => if char.is_unsafe_to_print() {
-        text.add("\\u\{{Int(char).hex(1)}}")
-      } else {
-        text.push_char(char)
-      }
-    }
-
-    at += size
-  }
-
-  text
-}
-
-expect escaped("a\"b\\\r\n\t\u{1b}[2Jé") == `a\"b\\\r\n\t\u{1b}[2Jé`
-expect escaped(['Z', 'o', 0xc3]) == `Zo\xc3`

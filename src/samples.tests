@@ -1,8 +1,12 @@
 // Made-up orders for the tests, and exports that spell them in every way that the rules allow.
 import random
 import time
+import ./comparison { Tuning }
 import ./exports { Export }
+import ./inputs { Input }
+import ./narrowing
 import ./rules { Dialect, Rules }
+import ./runs
 
 pub const rules_text = """
   \{
@@ -19,8 +23,29 @@ pub const rules_text = """
   }
   """
 
-pub fn order_rules() -> Rules {
-  rules.parse(rules_text) catch e { panic("{e.message}") }
+// With a `key_width` of 1, the key is just the id.
+pub fn order_rules(key_width: Size = 2) -> Rules {
+  text = if key_width == 1 { rules_text.replace(`["shop", "id"]`, `["id"]`) } else { rules_text }
+  rules.parse(text) catch e { panic("{e.message}") }
+}
+
+pub fn key(order: Order, key_width: Size) -> (Text, Int) {
+  (if key_width == 1 { "" } else { order.shop }, order.id)
+}
+
+// The text is spelled as the source is.
+pub fn export_of(text: Str, declared: Rules) -> Export {
+  Export.new(Input.of(text.bytes), declared.columns, declared.source)
+}
+
+// Small sizes, which make a small table take every path.
+pub fn any_tuning(edit rng: random.Rng) -> Tuning {
+  Tuning {
+    sizes: runs.Sizes { block: 1 + rng.below(256), blocks_per_run: 1 + rng.below(20) },
+    limits: narrowing.Limits { most_bits: 1 + rng.below(16), small_table: rng.below(16) },
+    check_mask: if rng.chance(0.3) { 3 } else { u32.max_value() },
+    page_rows: 1 + rng.below(100),
+  }
 }
 
 // `at` counts hours from the start of 1970.
@@ -64,7 +89,12 @@ fn spell_cell(edit rng: random.Rng, value: Text?, dialect: Dialect) -> Text {
 }
 
 // Returns the export, and the line on which each order starts.
-pub fn write(edit rng: random.Rng, orders: [Order], dialect: Dialect) -> (Export, List<Int>) {
+pub fn write(
+  edit rng: random.Rng,
+  orders: [Order],
+  declared: Rules,
+  dialect: Dialect,
+) -> (Export, List<Int>) {
   separator = "{Char(dialect.separator)}"
   var text = ["at", "id", "note", "shop", "total"].join(separator), lines = List<Int>(), line = 2
   for order in orders {
@@ -84,5 +114,5 @@ pub fn write(edit rng: random.Rng, orders: [Order], dialect: Dialect) -> (Export
     line += 1 + row.sum(cell => cell.count("\n"))
   }
 
-  (Export.new(text.into_bytes(), order_rules().columns, dialect), lines)
+  (Export.new(Input.of(text.into_bytes()), declared.columns, dialect), lines)
 }

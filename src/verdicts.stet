@@ -1,9 +1,9 @@
 // Decides what's wrong with one key, from the rows that each export really has for it.
 
-// A row's normal form, and its offset in its export.
-pub data Row { start: Size, form: List<u8> }
+// A row's normal form, and a number that says which row it is.
+pub data Row { number: Size, form: [u8] }
 
-// Each number is the offset of a row.
+// Each case holds the numbers of its rows.
 pub type Difference =
   | missing(source: Size)
   | doubled(source: Size, warehouse: Size)  // the warehouse has more rows with this key
@@ -28,10 +28,10 @@ pub fn Difference.kind(self) -> Kind {
 
 spec fn copies(rows: [Row], form: [u8]) -> Int { rows.count(row => row.form == form) }
 
-// Says that `rows` has a row at `start`, and has more copies of it than `others` does.
-spec fn is_surplus(start: Size, rows: [Row], others: [Row]) -> Bool {
+// Says that `rows` has a row with that number, and has more copies of it than `others` does.
+spec fn is_surplus(number: Size, rows: [Row], others: [Row]) -> Bool {
   any row in rows {
-    row.start == start and copies(rows, row.form) > copies(others, row.form)
+    row.number == number and copies(rows, row.form) > copies(others, row.form)
   }
 }
 
@@ -93,16 +93,27 @@ pub fn judge(source: [Row], warehouse: [Row]) -> List<Difference> {
     every form: [u8] { copies(source, form) == copies(warehouse, form) }
   }
 
+  // Most keys have at most one row on each side, which needs no counting.
+  if source.size <= 1 and warehouse.size <= 1 {
+    if source.is_empty() { return warehouse.map(row => Difference.extra(row.number)) }
+    if warehouse.is_empty() { return [:missing(source[0].number)] }
+    if source[0].form == warehouse[0].form { return [] }
+    return [:altered(source[0].number, warehouse[0].number)]
+  }
+
   ours = unmatched(source, warehouse)
   theirs = unmatched(warehouse, source)
   List.filled_by(max(ours.size, theirs.size), at => {
-    if at >= theirs.size { return Difference.missing(source[ours[at]].start) }
+    if at >= theirs.size { return Difference.missing(source[ours[at]].number) }
 
     row = warehouse[theirs[at]]
-    if at < ours.size { return Difference.altered(source[ours[at]].start, row.start) }
-    if source.is_empty() { return Difference.extra(row.start) }
+    if at < ours.size {
+      return Difference.altered(source[ours[at]].number, row.number)
+    }
+
+    if source.is_empty() { return Difference.extra(row.number) }
 
     nearest = min(source.partition_point(original => original.form < row.form), source.size - 1)
-    Difference.doubled(source[nearest].start, row.start)
+    Difference.doubled(source[nearest].number, row.number)
   })
 }

@@ -1,8 +1,12 @@
-// Each letter is a row. The source's rows start at 0, 1, 2 and so on, and the warehouse's at 10.
+// Each letter is a row. The source's rows are numbered 0, 1, 2 and so on, and the warehouse's
+// from 10.
 fn verdict(source: Str, warehouse: Str) -> List<Difference> {
   judge(
-    List.filled_by(source.size, at => Row { start: at, form: [source[at]] }),
-    List.filled_by(warehouse.size, at => Row { start: 10 + at, form: [warehouse[at]] }),
+    List.filled_by(source.size, at => Row { number: at, form: source.bytes[at..at + 1] }),
+    List.filled_by(warehouse.size, at => Row {
+      number: 10 + at,
+      form: warehouse.bytes[at..at + 1],
+    }),
   )
 }
 

@@ -1,0 +1,77 @@
+// The plain version of the whole comparison, for the tests to compare the real one with. It holds
+// both exports in memory, normalizes a cell at a time, and judges every key.
+import ./cells
+import ./checksum { Checksum }
+import ./cutoffs { Cutoff }
+import ./exports { Export }
+import ./rules { Rules }
+import ./values
+import ./verdicts { Difference }
+
+// `values` and `forms` are in the order of the rules' columns.
+pub data Row { line: Size, values: List<List<u8>?>, forms: List<List<u8>> }
+
+pub fn normal_form(export: Export, written: [u8], column: Size) -> List<u8> {
+  values.normalize(export.value(written), export.columns[column].kind)
+}
+
+pub fn rows_of(export: Export) -> List<Row> {
+  whole = export.input.bytes(0, export.input.stored_size)
+  text = whole[min(export.body_start, whole.size)..]
+  grid = cells.scan_table(text, export.dialect.separator, export.width)
+  grid.rows.map(row => {
+    written = export.positions.map(position => grid.written(text, row, position))
+    Row {
+      line: 1 + whole[..export.body_start + row.start].count(byte => byte == '\n'),
+      values: written.map(cell => export.value(cell)),
+      forms: List.filled_by(written.size, column => normal_form(export, written[column], column)),
+    }
+  })
+}
+
+pub fn checksum_of(rows: [Row]) -> Checksum {
+  var total = Checksum { rows: rows.size }
+  for row in rows {
+    for lane, value in checksum.fingerprint(row.forms.flatten()).lanes {
+      total.lanes[lane] += value
+    }
+  }
+
+  total
+}
+
+// The rows that are compared, and their differences, which refer to them by their positions.
+pub data Outcome { source: List<Row>, warehouse: List<Row>, differences: List<Difference> }
+
+pub fn compare(source: Export, warehouse: Export, rules: Rules, cutoff: Cutoff?) -> Outcome {
+  var ours = rows_of(source), theirs = rows_of(warehouse), newer = Set<List<u8>>()
+  for row in ours + theirs {
+    if cutoff is some(agreed) and agreed.protects(row.values[agreed.column]) == true {
+      newer.add(row.key(rules))
+    }
+  }
+
+  ours.retain(row => not newer.has(row.key(rules)))
+  theirs.retain(row => not newer.has(row.key(rules)))
+  our_forms = ours.map(row => row.forms.flatten())
+  their_forms = theirs.map(row => row.forms.flatten())
+  differences = Set.of((ours + theirs).map(row => row.key(rules))).keys().sorted().flat_map(key => {
+    verdicts.judge(with_key(our_forms, key), with_key(their_forms, key))
+  })
+
+  Outcome { source: ours, warehouse: theirs, differences }
+}
+
+fn Row.key(self, rules: Rules) -> List<u8> { @forms[..rules.key_width].flatten() }
+
+fn with_key(forms: [List<u8>], key: [u8]) -> List<verdicts.Row> {
+  from forms
+
+  var rows = List<verdicts.Row>()
+  for number, form in forms {
+    if form.starts_with(key) { rows.push(verdicts.Row { number, form }) }
+  }
+
+  rows.sort_with((a, b) => a.form < b.form)
+  rows
+}

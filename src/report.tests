@@ -1,0 +1,148 @@
+import random
+import ./cutoffs { Cutoff }
+import ./exports { Export }
+import ./inputs { Input }
+import ./plain { Outcome, Row }
+import ./samples { Order }
+import ./times
+
+fn plain_escaped(bytes: [u8]) -> Text {
+  var text = "", at = 0
+  while at < bytes.size {
+    (char, size) = bytes.decode_char(at) else {
+      text.add("\\x{Int(bytes[at]).hex(2)}")
+      at += 1
+      continue
+    }
+
+    text.add(match char {
+      '"' | '\\' => "\\{char}"
+      '\n' => "\\n"
+      '\r' => "\\r"
+      '\t' => "\\t"
+      else => if char.is_unsafe_to_print() { "\\u\{{Int(char).hex(1)}}" } else { "{char}" }
+    })
+
+    at += size
+  }
+
+  text
+}
+
+fn plain_cell(rules: Rules, row: Row, column: Size) -> Text {
+  value = row.values[column] else return "(missing)"
+  is_bare = rules.columns[column].kind is not :text(_)
+    and not value.is_empty()
+    and value.all(byte => "0123456789+-.:eETZ".bytes.has(byte))
+  if is_bare { plain_escaped(value) } else { "\"{plain_escaped(value)}\"" }
+}
+
+fn plain_place(rules: Rules, row: Row, side: Side) -> Text {
+  key = List.filled_by(
+    rules.key_width,
+    at => "{rules.columns[at].name}={plain_cell(rules, row, at)}",
+  )
+  "  {key.join(" ")}: {side.name} line {row.line}"
+}
+
+fn plain_lines(rules: Rules, outcome: Outcome, difference: verdicts.Difference) -> Text {
+  match difference {
+    :missing(row) => "{plain_place(rules, outcome.source[row], :source)}\n"
+    :extra(row) => "{plain_place(rules, outcome.warehouse[row], :warehouse)}\n"
+    :doubled(a, b) | :altered(a, b) => {
+      (ours, theirs) = (outcome.source[a], outcome.warehouse[b])
+      var text = "{plain_place(rules, ours, :source)}, warehouse line {theirs.line}\n"
+      for at, column in rules.columns {
+        if ours.forms[at] == theirs.forms[at] { continue }
+        text.add(
+          "    {column.name}: {plain_cell(rules, ours, at)} -> {plain_cell(rules, theirs, at)}\n"
+        )
+      }
+
+      text
+    }
+  }
+}
+
+fn plain_lists(rules: Rules, outcome: Outcome, max_rows: Size?) -> Text {
+  var text = ""
+  for kind in verdicts.Kind.all {
+    all = outcome.differences.filter(difference => difference.kind() == kind)
+    listed = all.first_items(max_rows else all.size)
+    if not all.is_empty() { text.add("\n{kind.title}\n") }
+    for difference in listed { text.add(plain_lines(rules, outcome, difference)) }
+    if listed.size < all.size { text.add("  ({rows(all.size - listed.size)} not listed)\n") }
+  }
+
+  text
+}
+
+fn expect_plain_report(task: Task, max_rows: Size?) {
+  expected = plain.compare(task.source, task.warehouse, task.rules, task.cutoff)
+  report = Report.of(task, max_rows)
+  var text = List<u8>()
+  report.write(bytes => text.extend(bytes))
+  expect text.ends_with(plain_lists(task.rules, expected, max_rows))
+  expect verdicts.Kind.all.sum(kind => report.count(kind)) == expected.differences.size
+  expect report.comparison.source.checksum == plain.checksum_of(expected.source)
+  expect report.comparison.warehouse.checksum == plain.checksum_of(expected.warehouse)
+
+  var days = Map<time.DayNumber, Int>()
+  for row in if report.do_agree() { [] } else { expected.source } {
+    cell = row.values[task.rules.day_column else continue] else continue
+    days.increment((times.parse(cell) else continue).day())
+  }
+
+  expect report.comparison.source_rows_by_day == days
+}
+
+test "generated tables get the plain version's report" (
+  seed: Int,
+  is_by_id: Bool,
+  cutoff_hour: u8?,
+  max_rows: u8?,
+) {
+  declared = samples.order_rules(if is_by_id { 1 } else { 2 })
+  var rng = random.new(seed), orders = List<Order>(), loaded = List<Order>()
+  (ids, is_signed) = (1 + rng.below(200), rng.chance(0.5))
+  for _ in 0..rng.below(100) {
+    made = samples.any_order(edit rng, ids)
+    order = Order { ..made, id: if is_signed { made.id } else { made.id.abs() } }
+    other = Order { ..samples.any_order(edit rng, ids), shop: order.shop, id: order.id }
+    if rng.chance(0.9) { orders.push(order) }
+    if rng.chance(0.8) { loaded.push(order) }
+    if rng.chance(0.2) { loaded.push(other) }
+  }
+
+  if rng.chance(0.5) { orders.sort_by(order => order.id) }
+  rng.shuffle(edit loaded)
+  (source, _) = samples.write(edit rng, orders, declared, declared.source)
+  (warehouse, _) = samples.write(edit rng, loaded, declared, declared.warehouse)
+  cutoff = cutoff_hour.map(n => Cutoff {
+    column: 4,
+    at: times.Instant { seconds: (99 - Int(n % 100)) * 3600 },
+  })
+
+  task = Task { source, warehouse, rules: declared, cutoff, tuning: samples.any_tuning(edit rng) }
+  expect_plain_report(task, max_rows.map(n => n % 20))
+}
+
+const example_rules: [u8] = embed "../example/rules.json"
+const example_source: [u8] = embed "../example/source.csv"
+const example_warehouse: [u8] = embed "../example/warehouse.csv"
+
+test "the example gets the plain version's report, and the checksums that README.md shows" {
+  declared = rules.parse(example_rules)
+  source = Export.new(Input.of(example_source), declared.columns, declared.source)
+  warehouse = Export.new(Input.of(example_warehouse), declared.columns, declared.warehouse)
+  task = Task {
+    source,
+    warehouse,
+    rules: declared,
+    cutoff: Cutoff { column: 4, at: (try times.parse("2027-01-06T02:00:00Z")).start },
+  }
+
+  expect_plain_report(task, none)
+  expect Report.of(task, none).comparison.source.checksum.hex()
+    == "0000000262f1d99d-000000051178541a-0000000362914050-00000002e2b9ef6a"
+}
