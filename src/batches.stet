@@ -6,7 +6,7 @@ import ./decimal_forms
 import ./exports { Export }
 import ./form_writer { FormWriter }
 import ./ranks
-import ./sheets { Sheet, ShortSizes, Strip, batch_rows }
+import ./sheets { RowCount, Sheet, ShortSizes, Strip, batch_rows, for_each_row }
 import ./text_forms
 import ./time_forms
 import ./values { Kind, Tag }
@@ -27,7 +27,7 @@ pub type Batch {
   pub readonly starts: List<[Size; batch_rows]>,
   pub readonly days: List<[i32; batch_rows]>,  // for each column of times
   pub readonly unreadable: List<u64>,          // for each column, a mask of cells of another kind
-  pub readonly count: Int where 0 <= it <= batch_rows = 0,
+  pub readonly count: RowCount = 0,
   sizes: ShortSizes = [0; batch_rows],  // of the cells in the latest column
   has_quotes: List<Bool>,  // for each column, whether one of its unusual cells was quoted
   spread: Size = 1,  // how many times its usual room a form may take
@@ -49,26 +49,19 @@ pub inline fn Batch.forms(self, row: Size, first: Size, end: Size) -> [u8] {
 }
 
 pub simd fn Batch.find_fingerprints(self, edit fingerprints: [Fingerprint; batch_rows]) {
-  (starts, ends) = (@starts[0], @starts[@starts.size - 1])
+  (bytes, starts, ends) = (@bytes[..], @starts[0], @starts[@starts.size - 1])
   for row in 0..@count {
-    fingerprints[row] = checksum.fingerprint(@bytes[starts[row]..ends[row]])
+    fingerprints[row] = checksum.fingerprint(bytes[starts[row]..ends[row]])
   }
 }
 
 // The key is the first `key_width` columns.
-pub simd fn Batch.find_ranks(self, key_width: Size, edit found: [u64]) {
-  require found.size == @count
-
-  (starts, ends) = (@starts[0], @starts[key_width])
+pub simd fn Batch.find_ranks(self, key_width: Size, edit found: [u64; batch_rows]) {
   if key_width == 1 {
-    for row in 0..@count {
-      found[row] = ranks.rank_of_cell(@bytes, starts[row], ends[row])
-    }
-  } else {
-    for row in 0..@count {
-      found[row] = ranks.plain_rank(@bytes[starts[row]..ends[row]])
-    }
+    return ranks.rank_cells(@bytes, @starts[0], @starts[1], @count, edit found)
   }
+
+  for row in 0..@count { found[row] = ranks.plain_rank(@forms(row, 0, key_width)) }
 }
 
 // Takes the sheet's rows from `first` on, or as many of them as fit.
@@ -79,12 +72,13 @@ pub fn Batch.fill(edit self, sheet: Sheet, first: Size, export: Export) {
 
 // Returns false if a form didn't have room.
 fn Batch.try_to_fill(edit self, sheet: Sheet, first: Size, export: Export) -> Bool {
-  (origin, spread) = (sheet.start(first), @spread)
-  gap = usual_growth * export.columns.size * spread + margin
-  @bytes.grow_to((sheet.start(first + @count) - origin) * spread + gap * @count, 0)
-  edit row_starts = @starts[0]
-  for row in 0..@count {
-    row_starts[row] = (sheet.start(first + row) - origin) * spread + gap * row
+  gap = usual_growth * export.columns.size * @spread + margin
+  @bytes.grow_to((sheet.start(first + @count) - sheet.start(first)) * @spread + gap * @count, 0)
+  edit starts = @starts[0]
+  var shift = -sheet.start(first) * @spread
+  for row, start in sheet.starts[first..first + @count] {
+    starts[row] = start * @spread + shift
+    shift += gap
   }
 
   for column, position in export.positions {
@@ -139,20 +133,22 @@ simd fn Batch.write_missing(edit self, strip: Strip, column: Size, export: Expor
   var missing: u64 = 0
   for marker in export.dialect.missing {
     size = u8(min(marker.size, 255))
-    var left = strip.all() & masks.bitmask_x64(row => @sizes[row] == size)
-    while left != 0 {
-      row = masks.first_set_bit(left)
-      (start, end) = strip.span(row)
-      if strip.text[start..end] == marker.bytes {
-        at = @starts[column][row]
-        @bytes[at] = Tag.missing.byte
-        @starts[column + 1][row] = at + 1
-        @days[column][row] = no_day
-        missing |= u64(1) << row
-      }
+    likely = strip.all() & masks.bitmask_x64(row => @sizes[row] == size)
+    if likely != 0 { missing |= strip.cells_equal_to(marker, likely) }
+  }
 
-      left = masks.clear_first_set_bit(left)
-    }
+  if missing == 0 { return 0 }
+
+  edit bytes = @bytes[..]
+  starts = copy @starts[column]
+  edit ends = @starts[column + 1]
+  for_each_row(missing, row => {
+    bytes[starts[row]] = Tag.missing.byte
+    ends[row] = starts[row] + 1
+  })
+
+  if export.columns[column].kind is :time {
+    for_each_row(missing, row => { @days[column][row] = no_day })
   }
 
   missing

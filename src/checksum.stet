@@ -22,7 +22,8 @@ inline fn mix(a: u64, b: u64) -> u64 { (a *% b) ^ a.mul_high(b) }
 type Chains { low: u64, high: u64 }
 
 inline fn Chains.add(edit self, x: u64, y: u64) {
-  self = Chains { low: mix(x ^ salts[0], y ^ @low), high: mix(y ^ salts[1], x ^ @high) }
+  (low, high) = (y ^ @low, x ^ @high)
+  self = Chains { low: mix(low, x ^ salts[0]), high: mix(high, y ^ salts[1]) }
 }
 
 pub inline fn fingerprint(row: [u8]) -> Fingerprint {

@@ -1,7 +1,7 @@
 // Writes the normal forms of a strip of decimals. Each cell of up to 16 bytes is reduced to masks
 // with a bit for each byte, so that 32 cells at once can be checked, trimmed and rounded.
 import masks
-import ./sheets { ShortSizes, Strip, batch_rows, for_each_row }
+import ./sheets { ShortSizes, Strip, batch_rows, for_each_row, for_rows }
 import ./values { Precision, Tag }
 
 type Heads = [u8; 16 * batch_rows]
@@ -77,14 +77,13 @@ pub simd fn write(
   }
 
   keep_digits(edit heads, firsts, splits, counts)
-  for row in 0..strip.count {
-    at = starts[row]
-    edit form = forms[at..at + 18]
+  for_rows(strip.count, row => {
+    edit form = forms[starts[row]..starts[row] + 18]
     form.store_le16(0, headers[row])
     for k in 0..16 { form[2 + k] = heads[row * 16 + k] }
-    ends[row] = at + Int(form_sizes[row])
-  }
+  })
 
+  for row in 0..batch_rows { ends[row] = starts[row] + Int(form_sizes[row]) }
   unusual = masks.bitmask_x64(row => flaws[row] != 0)
     | masks.bitmask_x64(row => (sizes[row] > 16) | (counts[row] > most_digits))
   nonzero = strip.all() & ~unusual & masks.bitmask_x64(row => counts[row] != 0)

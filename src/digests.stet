@@ -2,6 +2,7 @@
 // narrowed down and the row found again.
 import cores
 import masks
+import parallel
 import time { DayNumber }
 import ./batches { Batch }
 import ./checksum { Checksum, Fingerprint }
@@ -16,15 +17,15 @@ import ./rules { Rules }
 import ./runs { Flaw, Run }
 import ./sheets { Sheet, batch_rows, for_each_row }
 
-// What's kept of one run's rows. A row's check is 32 bits of its fingerprint, and is 0 only if the
-// row is set aside.
+// What's kept of one block's rows. A row's check is 32 bits of its fingerprint, and is 0 only if
+// the row is set aside.
 pub data Part {
   ranks: Packed,
   checks: List<u32>,
   start: Size,
   sizes: Packed,  // in bytes, with any blank lines after the row
   first_line: Size,
-  extra_lines: Packed,  // how many more lines than rows come before each row in the run
+  extra_lines: Packed,  // how many more lines than rows come before each row in the block
 }
 
 // `unreadable` has, for each column, the number of cells that aren't of its kind.
@@ -59,8 +60,11 @@ pub fn Reader.digest(self, sizes: runs.Sizes) -> (Digest, List<KeyList>) {
   var digest = Digest { summary: @empty_summary() }, newer = List<KeyList>()
   var line = @export.input.line_at(body.start)
   for reading in take readings {
-    Reading { part, summary, days, keys, lines } = take reading
-    digest.parts.push(Part { ..part, first_line: line })
+    Reading { parts, summary, days, keys, lines } = take reading
+    for part in take parts {
+      digest.parts.push(Part { ..part, first_line: line + part.first_line })
+    }
+
     digest.summary.merge(summary)
     digest.days.append(days)
     newer.push(keys)
@@ -80,74 +84,82 @@ fn Summary.merge(edit self, other: Summary) {
   for column, count in other.unreadable { @unreadable[column] += count }
 }
 
+// What a run's rows come to. Its parts count their lines from the start of the run.
 data Reading {
-  part: Part,
+  parts: List<Part> = [],
   summary: Summary,
-  days: List<(DayNumber, Int)>,
-  keys: KeyList,
-  lines: Size,
-}
-
-// A run that's being read. The lists have an item for each row so far.
-type Progress {
-  batch: Batch,
-  summary: Summary,
-  days: DayCounts = DayCounts(),
+  days: List<(DayNumber, Int)> = [],
   keys: KeyList = KeyList(),
   lines: Size = 0,
-  ranks: List<u64> = [],
-  checks: List<u32> = [],
-  starts: List<u64> = [],
-  extra_lines: List<u64> = [],
 }
 
+// A run that's being read. `ranks` and `checks` are those of its latest block.
+type Progress {
+  reading: Reading,
+  batch: Batch,
+  days: DayCounts = DayCounts(),
+  ranks: List<u64> = [],
+  checks: List<u32> = [],
+  fingerprints: [Fingerprint; batch_rows] = [blank; batch_rows],
+}
+
+const blank = Fingerprint { lanes: [0; checksum.lane_count] }
+
 fn Reader.read_run(self, body: runs.Body, run: Run) -> (Reading, Size) {
-  var progress = Progress { batch: Batch(@rules.columns.size), summary: @empty_summary() }
+  var progress = Progress {
+    reading: Reading { summary: @empty_summary() },
+    batch: Batch(@rules.columns.size),
+  }
+
   end = body.each_block(run, (sheet, at) => {
-    progress.add_places(sheet, at)
+    progress.ranks.grow_to(sheet.rows + batch_rows, 0)
+    progress.checks.reserve_exact(sheet.rows)
     for first in 0..sheet.rows by batch_rows {
       progress.batch.fill(sheet, first, @export)
       @add_batch(edit progress, @newer_rows(progress.batch, sheet, first, at))
     }
+
+    progress.end_block(sheet, at)
   })
 
-  Progress { summary, days, keys, lines, ranks, checks, starts, extra_lines, .. } = take progress
-  part = Part {
-    ranks: Packed.of(ranks),
-    checks: copy checks,
-    start: Int(starts.first() else u64(end)),
-    sizes: Packed.of(sizes_between(starts, end)),
-    first_line: 0,
-    extra_lines: Packed.of(extra_lines),
-  }
-
-  (Reading { part, summary, days: days.list(), keys, lines }, end)
+  progress.reading.days = progress.days.list()
+  (take progress.reading, end)
 }
 
-simd fn sizes_between(take starts: List<u64>, end: Size) -> List<u64> {
-  var sizes = starts
-  sizes.push(u64(end))
-  for row in 0..sizes.size - 1 { sizes[row] = sizes[row + 1] - sizes[row] }
-  _ = sizes.pop()
-  sizes
+// `at` is the block's offset.
+fn Progress.end_block(edit self, sheet: Sheet, at: Size) {
+  edit numbers = @ranks[..sheet.rows]
+  packed_ranks = Packed.of(numbers)
+  find_sizes(sheet.starts[..sheet.rows + 1], edit numbers)
+  sizes = Packed.of(numbers)
+
+  var lines = sheet.rows, extra_lines = Packed.zeros(sheet.rows)
+  if sheet.has_extra_lines {
+    lines = inputs.count_feeds(sheet.bytes[..sheet.start(0)])
+    for row in 0..sheet.rows {
+      numbers[row] = u64(lines - row)
+      lines += inputs.count_feeds(sheet.bytes[sheet.start(row)..sheet.start(row + 1)])
+    }
+
+    extra_lines = Packed.of(numbers)
+  }
+
+  @reading.parts.push(Part {
+    ranks: packed_ranks,
+    checks: replace(edit @checks, []),
+    start: at + sheet.start(0),
+    sizes,
+    first_line: @reading.lines,
+    extra_lines,
+  })
+
+  @reading.lines += lines
 }
 
-// Notes where the rows of a block are. `at` is the block's offset.
-fn Progress.add_places(edit self, sheet: Sheet, at: Size) {
-  before = @starts.size
-  @starts.grow_by(sheet.rows, 0)
-  for row, edit start in @starts[before..] { start = u64(at + sheet.start(row)) }
-  if not sheet.has_extra_lines {
-    @extra_lines.grow_by(sheet.rows, u64(@lines - before))
-    @lines += sheet.rows
-    return
-  }
+simd fn find_sizes(starts: [Size], edit sizes: [u64]) {
+  require starts.size == sizes.size + 1
 
-  @lines += inputs.count_feeds(sheet.bytes[..sheet.start(0)])
-  for row in 0..sheet.rows {
-    @extra_lines.push(u64(@lines - before - row))
-    @lines += inputs.count_feeds(sheet.bytes[sheet.start(row)..sheet.start(row + 1)])
-  }
+  for row in 0..sizes.size { sizes[row] = u64(starts[row + 1] - starts[row]) }
 }
 
 // Returns a mask of the batch's rows that are newer than the cutoff.
@@ -171,46 +183,44 @@ simd fn Reader.newer_rows(self, batch: Batch, sheet: Sheet, first: Size, at: Siz
 }
 
 simd fn Reader.add_batch(self, edit progress: Progress, newer: u64) {
-  (count, key_width, before) = (progress.batch.count, @rules.key_width, progress.ranks.size)
-  progress.ranks.grow_by(count, 0)
-  progress.batch.find_ranks(key_width, edit progress.ranks[before..])
+  edit reading = progress.reading
+  batch = progress.batch
+  (count, key_width, all) = (batch.count, @rules.key_width, sheets.low_bits(batch.count))
+  var found = [u64(0); batch_rows], known: u64 = 0
+  batch.find_ranks(key_width, edit found)
+  edit stored = progress.ranks[progress.checks.size..][..batch_rows]
+  for row in 0..batch_rows { stored[row] = found[row] }
 
-  var known: u64 = 0
-  if @newer.size() > 0 {
-    for row, rank in progress.ranks[before..] {
-      if @newer.has_rank(rank) and @newer.has(rank, progress.batch.forms(row, 0, key_width)) {
-        known |= u64(1) << row
-      }
-    }
-  }
-
-  for_each_row(newer & ~known, row => {
-    progress.keys.push(progress.ranks[before + row], progress.batch.forms(row, 0, key_width))
+  for_each_row(all & @newer.likely(found), row => {
+    known |= u64(Int(@newer.has(found[row], batch.forms(row, 0, key_width)))) << row
   })
 
-  var fingerprints = [Fingerprint { lanes: [0; checksum.lane_count] }; batch_rows]
-  progress.batch.find_fingerprints(edit fingerprints)
+  for_each_row(newer & ~known, row => reading.keys.push(found[row], batch.forms(row, 0, key_width)))
+
+  edit fingerprints = progress.fingerprints
+  batch.find_fingerprints(edit fingerprints)
   var checks = [u32(0); batch_rows]
   for row in 0..batch_rows {
     checks[row] = max(fingerprints[row].lanes[0] & @check_mask, 1)
   }
 
   aside = newer | known
-  for_each_row(aside, row => {
-    (fingerprints[row], checks[row]) = (Fingerprint { lanes: [0; checksum.lane_count] }, 0)
-  })
-
+  for_each_row(aside, row => { (fingerprints[row], checks[row]) = (blank, 0) })
   progress.checks.extend(checks[..count])
-  edit summary = progress.summary
+
+  edit summary = reading.summary
   summary.checksum.merge(Checksum {
     ..checksum.fold(fingerprints[..count]),
     rows: count - aside.count_ones(),
   })
 
   summary.rows_set_aside += aside.count_ones()
-  for column, mask in progress.batch.unreadable { summary.unreadable[column] += mask.count_ones() }
+  for column, mask in batch.unreadable {
+    if mask != 0 { summary.unreadable[column] += mask.count_ones() }
+  }
+
   if @counts_days and @rules.day_column is some(column) {
-    progress.days.add(progress.batch.days[column], sheets.low_bits(count) & ~aside)
+    progress.days.add(batch.days[column], all & ~aside)
   }
 }
 
@@ -238,8 +248,14 @@ data Share {
 // Sets aside the rows whose keys turned out, after they were read, to have a newer row. Leaving out
 // only the newer rows would get their older versions blamed.
 pub fn Reader.set_aside_known_keys(self, edit digest: Digest) {
-  shares = cores.map(digest.parts, part => @share_of_known_keys(part))
-  for number, share in shares {
+  likely = parallel.map(digest.parts, part => rows_with_ranks(part, @newer))
+  numbers =
+    List.filled_by(likely.size, number => number).filter(number => not likely[number].is_empty())
+  shares = cores.map(
+    numbers,
+    number => (number, @share_of_known_keys(digest.parts[number], likely[number])),
+  )
+  for (number, share) in shares {
     for row in share.rows { digest.parts[number].checks[row] = 0 }
     digest.summary.checksum.remove(share.checksum)
     digest.summary.rows_set_aside += share.rows.size
@@ -247,11 +263,8 @@ pub fn Reader.set_aside_known_keys(self, edit digest: Digest) {
   }
 }
 
-fn Reader.share_of_known_keys(self, part: Part) -> Share {
-  suspects = rows_with_ranks(part, @newer)
+fn Reader.share_of_known_keys(self, part: Part, suspects: [u32]) -> Share {
   var share = Share {}
-  if suspects.is_empty() { return share }
-
   rows = Rows.read(@export, part.spots(suspects))
   for at, row in suspects {
     if not @newer.has(rows.spots[at].rank, rows.forms(at, 0, @rules.key_width)) { continue }
@@ -265,9 +278,13 @@ fn Reader.share_of_known_keys(self, part: Part) -> Share {
 }
 
 simd fn rows_with_ranks(part: Part, keys: KeySet) -> List<u32> {
-  var rows = List<u32>()
-  for row in 0..part.ranks.size {
-    if keys.has_rank(part.ranks.at(row)) and part.checks[row] != 0 { rows.push(u32(row)) }
+  var rows = List<u32>(), found = [u64(0); batch_rows]
+  for first in 0..part.ranks.size by batch_rows {
+    count = min(part.ranks.size - first, batch_rows)
+    part.ranks.unpack(first, edit found[..count])
+    for_each_row(sheets.low_bits(count) & keys.likely(found), row => {
+      if part.checks[first + row] != 0 and keys.has_rank(found[row]) { rows.push(u32(first + row)) }
+    })
   }
 
   rows

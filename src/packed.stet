@@ -12,8 +12,20 @@ pub type Packed {
 }
 
 pub simd fn Packed.of(numbers: [u64]) -> Packed {
-  var lowest = numbers.first() else 0, highest = numbers.first() else 0
-  for number in numbers {
+  var lows = [numbers.first() else 0; 8], highs = [numbers.first() else 0; 8]
+  for start in 0..numbers.size - 7 by 8 {
+    eight = numbers[start..start + 8]
+    for k in 0..8 {
+      (lows[k], highs[k]) = (min(lows[k], eight[k]), max(highs[k], eight[k]))
+    }
+  }
+
+  var lowest = lows[0], highest = highs[0]
+  for k in 1..8 {
+    (lowest, highest) = (min(lowest, lows[k]), max(highest, highs[k]))
+  }
+
+  for number in numbers.last_items(7) {
     (lowest, highest) = (min(lowest, number), max(highest, number))
   }
 
@@ -22,12 +34,28 @@ pub simd fn Packed.of(numbers: [u64]) -> Packed {
   if width == 1 {
     edit narrow = bytes[..numbers.size]
     for at, number in numbers { narrow[at] = u8.wrap(number -% lowest) }
-  } else if width > 1 {
+  } else if width == 2 {
+    edit narrow = bytes[..numbers.size * 2]
+    for at, number in numbers { narrow.store_le16(at * 2, u16.wrap(number -% lowest)) }
+  } else if width > 2 {
     for at, number in numbers { bytes.store_le64(at * width, number - lowest) }
   }
 
   mask = if width == 8 { u64.max_value() } else { (u64(1) << (8 * width)) - 1 }
   Packed { size: numbers.size, lowest, highest, width, mask, bytes }
+}
+
+pub fn Packed.zeros(size: Size) -> Packed {
+  Packed { size, lowest: 0, highest: 0, width: 0, mask: 0, bytes: List.filled(8, 0) }
+}
+
+// Fills `numbers` with those from `start` on.
+pub inline fn Packed.unpack(self, start: Size, edit numbers: [u64]) {
+  require start + numbers.size <= @size
+
+  (bytes, width) = (@bytes[start * @width..], @width)
+  for at in 0..numbers.size { numbers[at] = bytes.load_le64(at * width) }
+  for edit number in numbers { number = @lowest +% (number & @mask) }
 }
 
 pub inline fn Packed.at(self, index: Size) -> u64 {
@@ -51,6 +79,9 @@ test "it gives back its numbers, and their sums" (base: u32, steps: List<u64>, s
   numbers = steps.map(step => (step >> (shift % 64)).saturating_add(base))
   packed = Packed.of(numbers)
   expect List.filled_by(packed.size, at => packed.at(at)) == numbers
+  var rest = List.filled(numbers.size / 2, u64(0))
+  packed.unpack(numbers.size - rest.size, edit rest)
+  expect rest == numbers.last_items(rest.size)
   if shift % 64 >= 16 {
     expect packed.sum(numbers.size / 2, numbers.size) == numbers[numbers.size / 2..].sum()
   }

@@ -2,7 +2,9 @@
 //
 // A key that's one whole number, from 0 up to 10^18, is its own rank, and that rank is "exact". Any
 // other key is ranked by its first three bytes and then by a hash, and may share its rank.
+import masks
 import ./checksum
+import ./sheets { RowCount, batch_rows, for_each_row }
 import ./values { Tag }
 
 const inexact: u64 = 1 << 63
@@ -26,8 +28,39 @@ pub fn plain_rank(key: [u8]) -> u64 {
   inexact | (start >> 1) | (u64(lanes[0] & 0x7f) << 32) | u64(lanes[1])
 }
 
+// Ranks the first `count` keys of one column. Whole numbers of up to eight digits get a lane each.
+pub simd fn rank_cells(
+  forms: [u8],
+  starts: [Size; batch_rows],
+  ends: [Size; batch_rows],
+  count: RowCount,
+  edit ranks: [u64; batch_rows],
+) {
+  var headers = [u16(0); batch_rows], are_short = [u8(0); batch_rows]
+  for row in 0..count {
+    form = forms[starts[row]..starts[row] + 10]
+    (headers[row], ranks[row]) = (form.load_le16(0), form.load_le64(2))
+  }
+
+  for row in 0..batch_rows {
+    // A size that's out of range wraps to a large one.
+    (places, size) = (u64(headers[row] >> 8) -% 128, u64.wrap(ends[row] - starts[row] - 3))
+    is_short = ((headers[row] & 0xff) == Tag.positive.byte) & (size -% 1 < places) & (places <= 8)
+    are_short[row] = if is_short { 1 } else { 0 }
+    ranks[row] = number_of(
+      ((ranks[row] & digit_bits) <<% ((0 -% (size <<% 3)) & 63)) >> (((places -% size) <<% 3) & 63)
+    )
+  }
+
+  for_each_row(sheets.low_bits(count) & masks.bitmask_x64(row => are_short[row] == 0), row => {
+    ranks[row] = rank_of_cell(forms, starts[row], ends[row])
+  })
+}
+
+const digit_bits: u64 = 0x0f0f_0f0f_0f0f_0f0f
+
 // Returns the rank of a key of one column, which is at `forms[start..end]` with 16 bytes after it.
-pub inline fn rank_of_cell(forms: [u8], start: Size, end: Size) -> u64 {
+inline fn rank_of_cell(forms: [u8], start: Size, end: Size) -> u64 {
   form = forms[start..start + 18]
   (places, count) = (Int(form[1]) - 128, end - start - 3)
   if form[0] != Tag.positive.byte or not (1 <= count <= places <= 16) {
@@ -46,7 +79,11 @@ inline fn eight_digits(word: u64, count: Int, places: Int) -> u64 {
 
   if count == 0 { return 0 }
 
-  digits = ((word & 0x0f0f_0f0f_0f0f_0f0f) <<% (64 - 8 * count)) >> (8 * (places - count))
+  number_of(((word & digit_bits) <<% (64 - 8 * count)) >> (8 * (places - count)))
+}
+
+// Each byte is the value of a digit, and the low byte has the first.
+inline fn number_of(digits: u64) -> u64 {
   twos = ((digits *% 2561) >> 8) & 0x00ff_00ff_00ff_00ff
   fours = ((twos *% 6_553_601) >> 16) & 0x0000_ffff_0000_ffff
   (fours *% 42_949_672_960_001) >> 32
@@ -62,15 +99,16 @@ pub fn KeyList.push(edit self, rank: u64, key: [u8]) {
   if not is_exact(rank) { @inexact_keys.push(key) }
 }
 
-// A set of keys, with a bit for each hash of a rank, which rules out most other keys quickly.
+// A set of keys. Each rank also sets three bits in one word of a filter, which rules out all but a
+// few in a thousand of the other ranks.
 pub type KeySet {
-  bits: List<u64> = [0],
-  shift: Int where 0 <= it < 64 = 58,
+  filter: List<u64> = [0, 0],
+  shift: Int where 0 < it < 64 = 63,
   ranks: Set<u64> = Set(),
   inexact_keys: Set<List<u8>> = Set(),
 }
 
-const bits_per_key = 32
+const keys_per_word = 4
 
 pub fn KeySet.new() -> KeySet { KeySet {} }
 
@@ -85,19 +123,40 @@ pub fn KeySet.add(edit self, lists: [KeyList]) {
 
   if @ranks.size == before { return }
 
-  @shift = 64 - max((@ranks.size * bits_per_key).bit_width(), 6)
-  var bits = List.filled(1 << (58 - @shift), u64(0))
-  for rank in @ranks { bits[@bit_of(rank) / 64] |= u64(1) << (@bit_of(rank) % 64) }
-  @bits = bits
+  @shift = 64 - max((@ranks.size / keys_per_word).bit_width(), 1)
+  var filter = List.filled(1 << (64 - @shift), u64(0))
+  for rank in @ranks {
+    filter[scrambled(rank) >> @shift] |= three_bits(scrambled(rank))
+  }
+
+  @filter = filter
 }
 
-inline fn KeySet.bit_of(self, rank: u64) -> u64 { (rank *% 0x9e37_79b9_7f4a_7c15) >> @shift }
+inline fn scrambled(rank: u64) -> u64 { (rank ^ (rank >> 32)) *% 0x9e37_79b9_7f4a_7c15 }
+
+inline fn three_bits(hash: u64) -> u64 {
+  (u64(1) << ((hash >> 20) & 63))
+    | (u64(1) << ((hash >> 26) & 63))
+    | (u64(1) << ((hash >> 32) & 63))
+}
+
+// Returns a mask that has every one of the ranks that's in the set, and seldom any other.
+pub simd fn KeySet.likely(self, ranks: [u64; batch_rows]) -> u64 {
+  if @ranks.size == 0 { return 0 }
+
+  var words = [u64(0); batch_rows], wanted = [u64(0); batch_rows]
+  for row in 0..batch_rows {
+    (words[row], wanted[row]) = (scrambled(ranks[row]) >> @shift, three_bits(scrambled(ranks[row])))
+  }
+
+  for row in 0..batch_rows { words[row] = @filter[words[row]] }
+  var lacking = [u8(0); batch_rows]
+  for row in 0..batch_rows { lacking[row] = u8((wanted[row] & ~words[row]).count_ones()) }
+  masks.bitmask_x64(row => lacking[row] == 0)
+}
 
 // Says whether one of the keys has this rank.
-pub inline fn KeySet.has_rank(self, rank: u64) -> Bool {
-  bit = @bit_of(rank)
-  ((@bits[bit / 64] >> (bit % 64)) & 1) == 1 and @ranks.has(rank)
-}
+pub fn KeySet.has_rank(self, rank: u64) -> Bool { @ranks.has(rank) }
 
 pub fn KeySet.has(self, rank: u64, key: [u8]) -> Bool {
   if is_exact(rank) { @has_rank(rank) } else { @inexact_keys.has(key) }

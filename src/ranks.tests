@@ -3,7 +3,15 @@ import ./values { Kind }
 fn number(text: Str) -> List<u8> { values.normalize(text.bytes, :decimal(none)) }
 
 fn rank_in_place(form: [u8]) -> u64 {
-  rank_of_cell(concat(["x", form, "7".repeat(20)]), 1, 1 + form.size)
+  var found = [u64(0); batch_rows]
+  rank_cells(
+    concat(["x", form, "7".repeat(20)]),
+    [1; batch_rows],
+    [1 + form.size; batch_rows],
+    1,
+    edit found,
+  )
+  found[0]
 }
 
 test "a whole number is its own rank" (digits: u64, size: u8, zeros: u8) {
@@ -34,6 +42,7 @@ test "a set has just the keys that were added" (first: List<i8>, second: List<i8
   for n in -128..128 {
     (key, is_there) = (number("{n}"), (first + second).has(i8(n)))
     expect set.has(plain_rank(key), key) == is_there and set.has_rank(plain_rank(key)) == is_there
+    expect not is_there or set.likely([plain_rank(key); batch_rows]) == u64.max_value()
   }
 }
 

@@ -6,19 +6,20 @@ import masks
 import ./cells
 
 // Vectors are read whole, so the buffer goes on for this many bytes after the text.
-pub const margin = 128
+pub const margin = 136
 
 // The words of 64 bytes that are scanned together.
 const group = 64
 
 // Row r has `stride` marks, from `marks[r * stride]` on. Each of the first is where a cell starts,
-// and a cell ends one byte before the next mark. The mark after the last row is where the text
-// ends.
+// and a cell ends one byte before the next mark.
 pub type Sheet {
   pub readonly bytes: List<u8> = [],
   pub readonly marks: List<Size> = [0],
+  pub readonly starts: List<Size> = [0],  // of each row, and then the end of the text
   pub readonly stride: Size = 0,
   pub readonly rows: Size = 0,
+  pub readonly has_quotes: Bool = false,
   pub readonly has_escapes: Bool = false,      // a cell may hold a quote, or the byte 0 or 1
   pub readonly has_extra_lines: Bool = false,  // there may be blank lines, or quoted line feeds
 }
@@ -31,7 +32,7 @@ pub inline fn Sheet.write<E>(edit self, at: Size, size: Size, fill: fn(edit [u8]
   fill(edit @bytes[at..at + size])
 }
 
-pub inline fn Sheet.start(self, row: Size) -> Size { @marks[row * @stride] }
+pub inline fn Sheet.start(self, row: Size) -> Size { @starts[row] }
 
 // Returns a cell with its quotes.
 pub inline fn Sheet.written(self, row: Size, position: Size) -> [u8] {
@@ -41,23 +42,45 @@ pub inline fn Sheet.written(self, row: Size, position: Size) -> [u8] {
 // The most rows whose cells are handled together. A u64 has a bit for each.
 pub const batch_rows = 64
 
+pub type RowCount = Int where 0 <= it <= batch_rows
+
 // One column's cells in `count` rows, whose marks are `stride` apart.
 pub data Strip {
   text: [u8],
   marks: [Size],
   stride: Size,
-  count: Int where 0 <= it <= batch_rows,
+  count: RowCount,
+  has_quotes: Bool,
   has_escapes: Bool,
 }
 
 pub inline fn Sheet.strip(self, first: Size, count: Size, position: Size) -> Strip {
   marks = @marks[first * @stride + position..]
-  Strip { text: @bytes, marks, stride: @stride, count, has_escapes: @has_escapes }
+  Strip {
+    text: @bytes,
+    marks,
+    stride: @stride,
+    count,
+    has_quotes: @has_quotes,
+    has_escapes: @has_escapes,
+  }
 }
 
 // Returns a mask of the first `count` bits, or of all 64.
 pub inline fn low_bits(count: Size) -> u64 {
   if count < 64 { (u64(1) << count) - 1 } else { u64.max_value() }
+}
+
+// Visits the first `count` rows, four in each pass of its loop.
+pub inline fn for_rows(count: RowCount, visit: fn(masks.Lane64)) {
+  for four in 0..count / 4 {
+    visit(four * 4)
+    visit(four * 4 + 1)
+    visit(four * 4 + 2)
+    visit(four * 4 + 3)
+  }
+
+  for row in count / 4 * 4..count { visit(row) }
 }
 
 pub inline fn for_each_row<E>(mask: u64, visit: fn(masks.Lane64) fails E) {
@@ -83,6 +106,26 @@ pub inline fn Strip.contents(self, row: Size) -> (Size, Size) {
   (start + quote, end - start - 2 * quote)
 }
 
+// Returns a mask of the cells, among those in `likely`, that are written just as `wanted` is.
+pub inline fn Strip.cells_equal_to(self, wanted: [u8], likely: u64) -> u64 {
+  var equal: u64 = 0
+  (head, mask) = (wanted.first_items(8).load_le64_padded(), low_bits(8 * min(wanted.size, 8)))
+  for_each_row(likely, row => {
+    pair = @marks[row * @stride..row * @stride + 2]
+    unlike =
+      ((@text.load_le64(pair[0]) & mask) ^ head) | u64.wrap((pair[1] - pair[0]) ^ (wanted.size + 1))
+    equal |= u64(Int(unlike == 0)) << row
+  })
+
+  if wanted.size > 8 {
+    for_each_row(equal, row => {
+      if not @text[@span(row).0..].starts_with(wanted) { equal &= ~(u64(1) << row) }
+    })
+  }
+
+  equal
+}
+
 // A cell's size without its quotes, or 255 if it's at least that.
 pub type ShortSizes = [u8; batch_rows]
 
@@ -98,23 +141,28 @@ pub inline fn Strip.gather<n>(self, may_be_quoted: Bool, edit heads: [u8]) -> Sh
   require heads.size == n * batch_rows
 
   var sizes = [0; batch_rows]
+  (text, marks, stride) = (@text, @marks, @stride)
+  var cell: Int = 0
   if may_be_quoted {
-    for row in 0..@count {
-      pair = @marks[row * @stride..row * @stride + 2]
-      bytes = @text[pair[0]..pair[0] + n + 1]
+    for_rows(@count, row => {
+      pair = marks[cell..cell + 2]
+      bytes = text[pair[0]..pair[0] + n + 1]
       quote = Int(bytes[0] == '"')
+      sizes[row] = pair[1] - pair[0] - 2 * quote
       for k in 0..n { heads[row * n + k] = bytes[quote + k] }
-      sizes[row] = pair[1] - pair[0] - 1 - 2 * quote
-    }
+      cell += stride
+    })
   } else {
-    for row in 0..@count {
-      pair = @marks[row * @stride..row * @stride + 2]
-      bytes = @text[pair[0]..pair[0] + n]
+    for_rows(@count, row => {
+      pair = marks[cell..cell + 2]
+      bytes = text[pair[0]..pair[0] + n]
+      sizes[row] = pair[1] - pair[0]
       for k in 0..n { heads[row * n + k] = bytes[k] }
-      sizes[row] = pair[1] - pair[0] - 1
-    }
+      cell += stride
+    })
   }
 
+  for row in 0..batch_rows { sizes[row] -= 1 }
   shortened(sizes)
 }
 
@@ -141,8 +189,9 @@ pub fn Sheet.scan(
     for position in 0..width { @marks.push(grid.span(row, position).1 + 1) }
   }
 
-  @marks.push(end)
-  (@stride, @rows, @has_escapes, @has_extra_lines) = (width + 1, grid.rows.size, true, true)
+  @starts = grid.rows.map(row => row.start) + [end]
+  (@stride, @rows) = (width + 1, grid.rows.size)
+  (@has_quotes, @has_escapes, @has_extra_lines) = (true, true, true)
   true
 }
 
@@ -152,16 +201,21 @@ fn Sheet.take_rows(edit self, seen: Seen, least: Size, width: Size) -> Bool {
   if seen.has_flaws or seen.feeds * stride > seen.ends { return false }
 
   // If every feed is at the end of a row, then none is inside one.
-  var short_rows = 0
+  @starts.grow_to(seen.feeds + 1, 0)
+  edit starts = @starts[..seen.feeds + 1]
+  starts[0] = 0
   for row in 1..=seen.feeds {
-    end = @marks[row * stride]
-    if @bytes[end - 1] != '\n' or (seen.has_returns and @bytes[end - 2] != '\r') { return false }
-    short_rows += Int(end <= least)
+    starts[row] = @marks[row * stride]
+    if @bytes[starts[row] - 1] != '\n' { return false }
   }
 
-  if short_rows == seen.feeds { return false }
+  if seen.has_returns and starts[1..].any(end => @bytes[end - 2] != '\r') { return false }
 
-  (@stride, @rows) = (stride, short_rows + 1)
+  rows = starts.partition_point(end => end <= least)
+  if rows > seen.feeds { return false }
+
+  (@stride, @rows) = (stride, rows)
+  @has_quotes = seen.has_quotes
   (@has_escapes, @has_extra_lines) = (seen.has_escapes, seen.has_quoted_feeds)
   true
 }
@@ -172,6 +226,7 @@ data Seen {
   feeds: Size,
   has_flaws: Bool,
   has_returns: Bool,
+  has_quotes: Bool,
   has_escapes: Bool,
   has_quoted_feeds: Bool,
 }
@@ -199,6 +254,7 @@ simd fn find_marks(text: [u8], separator: u8, edit marks: List<Size>) -> Seen {
 
   var lowest = [u8(255); 64], quote_count: u64 = 0, end_count: Size = 0, feed_count: u64 = 0
   var flaws: u64 = 0, any_returns: u64 = 0, doubled: u64 = 0, quoted_feeds: u64 = 0
+  marks.grow_to(1, 0)
   marks[0] = 0
   for start in 0..text.size by group * 64 {
     words = min((text.size - start) / 64, group)
@@ -207,7 +263,7 @@ simd fn find_marks(text: [u8], separator: u8, edit marks: List<Size>) -> Seen {
       found = masks.bitmask_x64(k => bytes[k] == '"')
       quotes[word] = found
       quotes_before[word] = quote_count
-      quote_count = quote_count +% u64(found.count_ones())  // Only its last bit matters.
+      quote_count = quote_count +% u64(found.count_ones())
       feeds[word] = masks.bitmask_x64(k => bytes[k] == '\n')
       returns[word] = masks.bitmask_x64(k => bytes[k] == '\r')
       separators[word] = masks.bitmask_x64(k => bytes[k] == separator)
@@ -281,6 +337,7 @@ simd fn find_marks(text: [u8], separator: u8, edit marks: List<Size>) -> Seen {
     feeds: Int(feed_count),
     has_flaws: flaws != 0,
     has_returns: any_returns != 0,
+    has_quotes: quote_count != 0,
     has_escapes: doubled != 0 or masks.bitmask_x64(k => lowest[k] <= 1) != 0,
     has_quoted_feeds: quoted_feeds != 0,
   }

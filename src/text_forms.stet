@@ -1,6 +1,6 @@
 // Writes the normal forms of a strip of text cells, with one vector for each.
-import masks
-import ./sheets { ShortSizes, Strip, batch_rows, low_bits }
+import masks { Lane64 }
+import ./sheets { ShortSizes, Strip, batch_rows, for_rows, low_bits }
 import ./values { Tag, TextRules }
 
 // Writes each cell's form at its offset in `starts`, and sets `ends`, and the cells' `sizes`
@@ -13,22 +13,29 @@ pub simd fn write(
   edit ends: [Size; batch_rows],
   edit short_sizes: ShortSizes,
 ) -> u64 {
-  var sizes = [0; batch_rows]
+  var sizes = [0; batch_rows], odd_bytes = [u64(0); batch_rows]
   if rules == (TextRules {}) {
-    write_exact(strip, edit forms, starts, edit ends, edit sizes)
+    each_cell(strip, edit sizes, (row, start, size) => {
+      write_exact(strip.text[start..start + 64], size, edit forms[starts[row]..starts[row] + 65])
+    })
+
     short_sizes = sheets.shortened(sizes)
+    for row in 0..batch_rows { ends[row] = starts[row] + Int(short_sizes[row]) + 2 }
     return too_long_or_escaped(strip, short_sizes)
   }
 
-  var odd_bytes = [u64(0); batch_rows]
-  for row in 0..strip.count {
-    (start, size) = strip.contents(row)
-    sizes[row] = size
-    odd_bytes[row] =
-      write_loose(strip.text, start, size, rules, edit forms, starts[row], edit ends[row])
-  }
+  var kept = [u8(0); batch_rows]
+  each_cell(strip, edit sizes, (row, start, size) => {
+    (kept[row], odd_bytes[row]) = write_loose(
+      strip.text[start..start + 128],
+      size,
+      rules,
+      edit forms[starts[row]..starts[row] + 66],
+    )
+  })
 
   short_sizes = sheets.shortened(sizes)
+  for row in 0..batch_rows { ends[row] = starts[row] + Int(kept[row]) + 2 }
   unusual = too_long_or_escaped(strip, short_sizes)
   var left = masks.bitmask_x64(row => odd_bytes[row] != 0) & ~unusual, unknown: u64 = 0
   letters = two_byte_letters[Int(rules.fold_case) * 2 + Int(rules.nfc)]
@@ -42,63 +49,64 @@ pub simd fn write(
   unusual | unknown
 }
 
-inline fn write_exact(
-  strip: Strip,
-  edit forms: [u8],
-  starts: [Size; batch_rows],
-  edit ends: [Size; batch_rows],
-  edit sizes: [Int; batch_rows],
-) {
-  for row in 0..strip.count {
-    (start, size) = strip.contents(row)
-    at = starts[row]
-    bytes = strip.text[start..start + 64]
-    edit form = forms[at..at + 65]
-    form[0] = Tag.text.byte
-    for k in 0..64 { form[1 + k] = bytes[k] }
-    forms[at + 1 + size] = 0
-    (ends[row], sizes[row]) = (at + size + 2, size)
+// Visits each cell with the start and the size of what's inside its quotes. A cell that's too long
+// is visited with some smaller size, since it will be written again.
+inline fn each_cell(strip: Strip, edit sizes: [Int; batch_rows], visit: fn(Lane64, Size, Lane64)) {
+  (text, marks, stride) = (strip.text, strip.marks, strip.stride)
+  var cell: Int = 0
+  if strip.has_quotes {
+    for_rows(strip.count, row => {
+      pair = marks[cell..cell + 2]
+      quote = Int(text[pair[0]] == '"')
+      sizes[row] = pair[1] - 1 - quote - (pair[0] + quote)
+      visit(row, pair[0] + quote, sizes[row] & 63)
+      cell += stride
+    })
+  } else {
+    for_rows(strip.count, row => {
+      pair = marks[cell..cell + 2]
+      sizes[row] = pair[1] - 1 - pair[0]
+      visit(row, pair[0], sizes[row] & 63)
+      cell += stride
+    })
   }
 }
 
-// Trims spaces and folds ASCII. Returns a mask of the form's letters that are control characters or
-// aren't ASCII.
-inline fn write_loose(
-  text: [u8],
-  start: Size,
-  size: Size,
-  rules: TextRules,
-  edit forms: [u8],
-  at: Size,
-  edit end: Size,
-) -> u64 {
+inline fn write_exact(bytes: [u8], size: Lane64, edit form: [u8]) {
+  require bytes.size == 64, form.size == 65
+
+  form[0] = Tag.text.byte
+  for k in 0..64 { form[1 + k] = bytes[k] }
+  form[1 + size] = 0
+}
+
+// Trims spaces and folds ASCII. Returns how many bytes it kept, and a mask of those that are
+// control characters or aren't ASCII.
+inline fn write_loose(text: [u8], size: Lane64, rules: TextRules, edit form: [u8]) -> (u8, u64) {
+  require text.size == 128, form.size == 66
+
   // A cell with a 0 in it is written again anyway, so that byte stands for trimming nothing.
   blank: u8 = if rules.trim { ' ' } else { 0 }
-  whole = text[start..start + 64]
-  solid = masks.bitmask_x64(k => whole[k] != blank) & low_bits(size)
-  kept = solid.bit_width()
-  first = min(solid.trailing_zeros(), kept)
+  solid = masks.bitmask_x64(k => text[k] != blank) & ((u64(1) << size) - 1)
+  first = solid.trailing_zeros() & 63
+  kept = (solid >> first).bit_width()
 
   case_bit: u8 = if rules.fold_case { 0x20 } else { 0 }
-  bytes = text[start + first..start + first + 64]
-  var folded = [u8(0); 64]
+  bytes = text[first..first + 64]
+  odd = masks.bitmask_x64(k => i8.wrap(bytes[k]) < 0x20) & ((u64(1) << (kept & 63)) - 1)
+  form[0] = Tag.text.byte
   for k in 0..64 {
-    folded[k] = if bytes[k] -% 'A' < 26 { bytes[k] | case_bit } else { bytes[k] }
+    form[1 + k] = if bytes[k] -% 'A' < 26 { bytes[k] | case_bit } else { bytes[k] }
   }
 
-  odd = masks.bitmask_x64(k => i8.wrap(bytes[k]) < 0x20) & low_bits(kept - first)
-
-  edit form = forms[at..at + 66]
-  form[0] = Tag.text.byte
-  for k in 0..64 { form[1 + k] = folded[k] }
-  form[1 + kept - first] = 0
-  end = at + kept - first + 2
-  odd
+  form[1 + kept] = 0
+  (u8(kept), odd)
 }
 
-// Returns a mask of the cells that are longer than a vector, or hold a quote or the byte 0 or 1.
+// Returns a mask of the cells that don't fit in a vector with a byte to spare, or hold a quote or
+// the byte 0 or 1.
 inline fn too_long_or_escaped(strip: Strip, sizes: ShortSizes) -> u64 {
-  var found = masks.bitmask_x64(row => sizes[row] > 64)
+  var found = masks.bitmask_x64(row => sizes[row] >= 64)
   if not strip.has_escapes { return found }
 
   for row in 0..strip.count {

@@ -2,7 +2,7 @@
 // day are checked and added up four bytes at a time.
 import masks
 import time { DayNumber }
-import ./sheets { ShortSizes, Strip, batch_rows, for_each_row }
+import ./sheets { ShortSizes, Strip, batch_rows, for_each_row, for_rows }
 import ./times
 import ./values { Tag }
 
@@ -26,7 +26,9 @@ pub simd fn write(
   var heads = [u8(0); 32 * batch_rows]
   sizes = strip.gather<32>(may_be_quoted, edit heads)
 
-  var clocks = [u32(0); batch_rows], flaws = [u32(0); batch_rows], tails = [u32(0); batch_rows]
+  // Each field becomes a number from 0 to 99, in a byte of its own.
+  var dates = [u32(0); batch_rows], clocks = [u32(0); batch_rows], flaws = [u32(0); batch_rows]
+  var endings = [u8(0); batch_rows]
   for row in 0..batch_rows {
     // The first twenty bytes, with each digit as its value and each other byte as 0.
     year = heads.load_le32(row * 32) ^ word("0000")
@@ -35,34 +37,35 @@ pub simd fn write(
     minute = heads.load_le32(row * 32 + 12) ^ word("0:00")
     second = heads.load_le32(row * 32 + 16) ^ word(":00Z")
 
-    size = u32(sizes[row])
-    (number, is_date) = day_number(pairs(year), pairs(((month >> 8) & 0xffff) | (day <<% 16)))
-    date_flaws =
-      too_high(year, 0xffff_ffff) | too_high(month, 0x00ff_ff00) | too_high(day & 0xffff, 0xffff)
-
+    date = ((month >> 8) & 0xffff) | (day <<% 16)
     clock = (day >> 24) | ((minute & 0xff) <<% 8) | (minute & 0xffff_0000)
-    (hours, minutes) = (pairs(clock) & 0xff, pairs(clock) >> 16)
-    seconds = pairs(second >> 8) & 0xff
-    between = (day >> 16) & 0xff
-    is_clock = (hours < 24)
-      & (minutes < 60)
-      & (seconds < 60)
-      & (size >= plain_size)
-      & ((between == 0) | (between == u32('T') ^ u32(' ')))
-    clock_flaws =
-      too_high(clock, 0xffff_ffff) | (minute & 0xff00) | too_high(second & 0xff_ffff, 0xff_ff00)
+    seconds = (second >> 8) & 0xffff
+    between = if (day & 0xff_0000) == u32('T' ^ ' ') << 16 { 0 } else { day & 0xff_0000 }
+    date_flaws = ((over_nine(year) | over_nine(date)) & high_bits) | (month & 0xff00_00ff)
+    clock_flaws = ((over_nine(clock) | over_nine(seconds)) & high_bits)
+      | between
+      | (minute & 0xff00)
+      | (second & 0xff)
 
+    has_clock = sizes[row] != date_size
+    dates[row] = pairs(year) | (pairs(date) <<% 8)
+    clocks[row] = if has_clock { pairs(clock) | (pairs(seconds) <<% 8) } else { 0 }
+    flaws[row] = if has_clock { date_flaws | clock_flaws } else { date_flaws }
+    endings[row] = u8(second >> 24)
+  }
+
+  var wrong = [u16(0); batch_rows]
+  for row in 0..batch_rows {
+    (low, high) = (u16.wrap(dates[row]), u16(dates[row] >> 16))
+    (number, exists) = day_number(low & 0xff, high & 0xff, low >> 8, high >> 8)
+    (hours, seconds, minutes) =
+      (clocks[row] & 0xff, (clocks[row] >> 8) & 0xff, (clocks[row] >> 16) & 0xff)
+
+    // This finds 24 hours, or 60 of the others.
+    flaws[row] |= (clocks[row] +% 0x0044_4468) & high_bits
+    wrong[row] = if exists & (flaws[row] == 0) { 0 } else { 1 }
     days[row] = number
-    clocks[row] = if size == date_size { 0 } else { (hours * 60 + minutes) * 60 + seconds }
-    flaws[row] = (if is_date { date_flaws } else { 1 })
-      | (if size == date_size { 0 } else if is_clock { clock_flaws } else { 1 })
-    tails[row] = if size == plain_size + 1 {
-      second >> 24
-    } else if size > plain_size {
-      1
-    } else {
-      0
-    }
+    clocks[row] = hours * 3600 + minutes * 60 + seconds
   }
 
   var instants = [u64(0); batch_rows]
@@ -71,17 +74,20 @@ pub simd fn write(
       values.sortable(Int(days[row]) * seconds_per_day + Int(clocks[row])).swap_bytes()
   }
 
-  for row in 0..strip.count {
-    at = starts[row]
-    edit form = forms[at..at + 13]
+  for_rows(strip.count, row => {
+    edit form = forms[starts[row]..starts[row] + 13]
     form[0] = Tag.time.byte
     form.store_le64(1, instants[row])
     form.store_le32(9, 0)
-    ends[row] = at + 13
-  }
+  })
 
-  var unusual = masks.bitmask_x64(row => flaws[row] != 0)
-  for_each_row(strip.all() & ~unusual & masks.bitmask_x64(row => tails[row] != 0), row => {
+  for row in 0..batch_rows { ends[row] = starts[row] + 13 }
+  var unusual = masks.bitmask_x64(row => wrong[row] != 0)
+    | masks.bitmask_x64(row => (sizes[row] < plain_size) & (sizes[row] != date_size))
+  has_tail = masks.bitmask_x64(
+    row => (sizes[row] > plain_size + 1) | ((sizes[row] == plain_size + 1) & (endings[row] != 0))
+  )
+  for_each_row(strip.all() & ~unusual & has_tail, row => {
     (start, size) = strip.contents(row)
     tail = strip.text[start + plain_size..start + size]
     if not add_tail(tail, clocks[row], edit days[row], edit forms[starts[row]..]) {
@@ -104,29 +110,29 @@ fn add_tail(tail: [u8], clock: u32, edit day: i32, edit form: [u8]) -> Bool {
 
 inline fn word(text: [u8]) -> u32 { text.load_le32(0) }
 
-// Returns 0 if the bytes that `digits` covers are at most 9, and the others are 0.
-inline fn too_high(bytes: u32, digits: u32) -> u32 {
-  (bytes | (bytes +% (0x7f7f_7f7f ^ (digits & 0x0909_0909)))) & 0x8080_8080
-}
+const high_bits: u32 = 0x8080_8080
+
+// Sets the high bit of some byte, unless they're all at most 9.
+inline fn over_nine(bytes: u32) -> u32 { bytes | (bytes +% 0x7676_7676) }
 
 // Turns four digits into two numbers, in the first and third bytes.
 inline fn pairs(digits: u32) -> u32 {
   (((digits <<% 3) +% (digits <<% 1)) +% (digits >> 8)) & 0x00ff_00ff
 }
 
-// Two bits for each month, from month 0 on, with how many days it has beyond 28.
-const extra_days: u32 = 0x3bb_eecc
+// Bit m is set if month m has 31 days.
+const long_months: u16 = 0b1_0101_1010_1010
 
 // Counts days in years that begin in March, so that a leap day comes last. Those years are counted
 // from 400 BC, so that none is negative. Also says whether the date exists in every year.
-inline fn day_number(year_pairs: u32, date_pairs: u32) -> (i32, Bool) {
-  (month, day) = (date_pairs & 0xff, date_pairs >> 16)
-  exists = (month -% 1 < 12) & (day -% 1 < 28 + ((extra_days >> Int((month * 2) & 31)) & 3))
+inline fn day_number(century: u16, year: u16, month: u16, day: u16) -> (i32, Bool) {
+  length = if month == 2 { 28 } else { 30 + ((long_months >> Int(month & 15)) & 1) }
+  exists = (month -% 1 < 12) & (day -% 1 < length)
 
   is_early = month <= 2
-  year = (year_pairs & 0xff) * 100 + (year_pairs >> 16) + if is_early { 399 } else { 400 }
-  centuries = (year * 5243) >> 19  // This divides by 100.
-  before_month = ((if is_early { month + 12 } else { month }) * 979 - 2919) >> 5
-  count = year * 365 + (year >> 2) + (centuries >> 2) + before_month + day
-  (i32.wrap(count -% centuries -% 865_566), exists)
+  years = century * 100 + year + if is_early { 399 } else { 400 }
+  centuries = century + if is_early & (year == 0) { 3 } else { 4 }
+  before_month = (((if is_early { month + 12 } else { month }) *% 979) -% 2919) >> 5
+  rest = ((years >> 2) +% (centuries >> 2) +% before_month +% day) -% centuries
+  (i32(years) * 365 + i32(rest) - 865_566, exists)
 }
