@@ -15,36 +15,78 @@ pub data Limits {
 // How many shares the cores divide a table of sums into.
 const share_count = 4
 
+type Bits = Int where 0 <= it <= 16
+type Shift = Int where 0 <= it < 64
+
 // One round of cutting, into parts of 2^shift ranks. `wanted` has a bit for each part that
-// disagrees, and `before` has the number of such parts before each of its words.
-type Level { bits: Int, shift: Int, wanted: List<u64>, before: List<Size> }
+// disagrees, and `through` has the number of such parts up to the end of each of its words.
+type Level { bits: Bits, shift: Shift, wanted: List<u64> = [], through: List<u64> = [] }
 
 // The ranges that disagree. Each has the 2^shift ranks from one of `starts` on.
 type Ranges { lowest: u64, starts: List<u64>, shift: Int, levels: List<Level> = [] }
 
-// Returns the number of the range that a rank is in.
-inline fn Ranges.find(self, rank: u64) -> Size? {
-  var range: Size = 0
-  for level in @levels {
-    part = part_number(range, rank - @lowest, level.bits, level.shift)
-    upward = level.wanted[part / 64] >> (part % 64)
-    if (upward & 1) == 0 { return none }
-
-    range = level.before[part / 64 + 1] - upward.count_ones()
-  }
-
-  range
+// Returns the number of the part that an offset is in, given the number of its range.
+inline fn part_number(range: u32, offset: u64, bits: Bits, shift: Shift) -> u64 {
+  (u64(range) << bits) | ((offset >> shift) & ((u64(1) << bits) - 1))
 }
 
-inline fn part_number(range: Size, offset: u64, bits: Int, shift: Int) -> Size {
-  require 0 <= bits <= 16, 0 <= shift < 64
+// The most rows that are sifted together. Each step takes them all in a loop with no branch to
+// mispredict, so that many of its reads from a large table can be under way at once.
+const sieve_size = 512
 
-  (range << bits) | Int((offset >> shift) & ((u64(1) << bits) - 1))
+// The first `count` rows are still in. Each has its rank's offset from the lowest, and the number
+// of the range that it's in.
+type Sieve {
+  count: Int where 0 <= it <= sieve_size = 0,
+  rows: [u32; sieve_size] = [0; sieve_size],
+  offsets: [u64; sieve_size] = [0; sieve_size],
+  ranges: [u32; sieve_size] = [0; sieve_size],
+}
+
+inline fn Sieve.keep_between(edit self, lowest: u64, highest: u64) {
+  var kept = 0
+  for at in 0..@count {
+    invariant kept <= at
+
+    (row, offset) = (@rows[at], @offsets[at])
+    (@rows[kept], @offsets[kept]) = (row, offset)
+    kept += Int(offset -% lowest <= highest -% lowest)
+  }
+
+  @count = kept
+}
+
+// Keeps the rows that are in one of the ranges, and sets the ranges' numbers if they can be cut.
+inline fn Sieve.keep_in(edit self, ranges: Ranges) {
+  @ranges[..@count].fill(0)
+  for level in ranges.levels {
+    (wanted, through) = (level.wanted[..], level.through[..level.wanted.size])
+    var parts = [u64(0); sieve_size], kept = 0
+    for at in 0..@count {
+      parts[at] = part_number(@ranges[at], @offsets[at], level.bits, level.shift)
+    }
+
+    for at in 0..@count {
+      invariant kept <= at
+
+      (part, row, offset) = (parts[at], @rows[at], @offsets[at])
+      (parts[kept], @rows[kept], @offsets[kept]) = (part, row, offset)
+      kept += Int((wanted[part / 64] >> (part % 64)) & 1)
+    }
+
+    @count = kept
+    if level.shift == 0 { return }
+
+    for at in 0..kept {
+      part = parts[at]
+      @ranges[at] = u32(through[part / 64] - u64((wanted[part / 64] >> (part % 64)).count_ones()))
+    }
+  }
 }
 
 // Cuts each range into 2^bits parts, and keeps those whose sums aren't 0.
 fn Ranges.keep_parts(edit self, bits: Int, sums: [u32]) {
-  var level = Level { bits, shift: @shift - bits, wanted: [], before: [0] }, starts = List<u64>()
+  var level = Level { bits, shift: @shift - bits }, starts = List<u64>()
   for first in 0..sums.size by 64 {
     word = nonzero_mask(sums[first..].first_items(64))
     sheets.for_each_row(word, bit => {
@@ -53,7 +95,7 @@ fn Ranges.keep_parts(edit self, bits: Int, sums: [u32]) {
     })
 
     level.wanted.push(word)
-    level.before.push(starts.size)
+    level.through.push(u64(starts.size))
   }
 
   (@starts, @shift) = (starts, level.shift)
@@ -69,47 +111,50 @@ simd fn nonzero_mask(sums: [u32]) -> u64 {
 // which stands for all of them, and `count` is an estimate.
 type Suspects { part: read Part, is_source: Bool, rows: List<u32>? = none, count: Size }
 
-// Visits the suspects whose ranks are from `lowest` to `highest`.
-inline fn Suspects.each(self, lowest: u64, highest: u64, visit: fn(u32, u64)) {
+// Visits the suspects that are in the ranges from `first` up to `end`, some at a time.
+inline fn Suspects.sift(self, ranges: Ranges, first: Size, end: Size, visit: fn(Sieve)) {
   ranks = @part.ranks
-  if ranks.highest < lowest or ranks.lowest > highest { return }
+  starts = ranges.starts[first..end]
+  width = if ranges.shift == 64 { u64.max_value() } else { (u64(1) << ranges.shift) - 1 }
 
-  if @rows is some(rows) {
-    for row in rows {
-      if lowest <= ranks.at(row) <= highest { visit(row, ranks.at(row)) }
-    }
-  } else if lowest <= ranks.lowest and ranks.highest <= highest {
-    for row in 0..ranks.size { visit(u32(row), ranks.at(row)) }
-  } else {
-    // Rows are chosen without a branch, which would be mispredicted in a shuffled export.
-    var chosen = [u32(0); 256]
-    for first in 0..ranks.size by 256 {
-      var count = 0
-      for row in first..min(first + 256, ranks.size) {
-        chosen[count] = u32(row)
-        count += Int(ranks.at(row) -% lowest <= highest - lowest)
-      }
+  // In an export that's in order, most blocks are far from any range.
+  nearest = starts.partition_point(start => start.saturating_add(width) < ranks.lowest)
+  if nearest == starts.size or starts[nearest] > ranks.highest { return }
 
-      for row in chosen[..count] { visit(row, ranks.at(row)) }
+  (lowest, highest) = (starts[0], starts[starts.size - 1].saturating_add(width))
+  size = if @rows is some(rows) { rows.size } else { ranks.size }
+  var sieve = Sieve {}
+  for from in 0..size by sieve_size {
+    count = min(size - from, sieve_size)
+    sieve.count = count
+    if @rows is some(rows) {
+      sieve.rows[..count].copy_from(rows[from..from + count])
+      for at in 0..count { sieve.offsets[at] = ranks.at(sieve.rows[at]) }
+    } else {
+      first_row = u32(from + count) - u32(count)
+      for at in 0..count { sieve.rows[at] = first_row +% u32(at) }
+      ranks.unpack(from, edit sieve.offsets[..count])
     }
+
+    if ranks.lowest < lowest or highest < ranks.highest { sieve.keep_between(lowest, highest) }
+    for edit offset in sieve.offsets[..sieve.count] { offset = offset -% ranges.lowest }
+    sieve.keep_in(ranges)
+    visit(sieve)
   }
 }
 
-// Returns the lowest and the highest rank of the ranges from `first` up to `end`.
-fn Ranges.extent(self, first: Size, end: Size) -> (u64, u64) {
-  width = if @shift == 64 { u64.max_value() } else { (u64(1) << @shift) - 1 }
-  (@starts[first], @starts[end - 1].saturating_add(width))
-}
-
 // Adds the checks to `sums`, which has 2^bits parts for each of the ranges from `first` on.
-simd fn Suspects.add_checks(self, ranges: Ranges, bits: Int, first: Size, edit sums: [u32]) {
-  (lowest, highest) = ranges.extent(first, first + (sums.size >> bits))
-  (sign, shift, checks) =
-    (if @is_source { u32(1) } else { u32.max_value() }, ranges.shift - bits, @part.checks[..])
-  @each(lowest, highest, (row, rank) => {
-    if ranges.find(rank) is some(range) {
-      edit sum = sums[part_number(range - first, rank - ranges.lowest, bits, shift)]
-      sum = sum +% checks[row] *% sign
+simd fn Suspects.add_checks(self, ranges: Ranges, bits: Bits, first: Size, edit sums: [u32]) {
+  (checks, sign) = (@part.checks[..], if @is_source { u32(1) } else { u32.max_value() })
+  shift: Shift = ranges.shift - bits
+  @sift(ranges, first, first + (sums.size >> bits), sieve => {
+    var parts = [u64(0); sieve_size]
+    for at in 0..sieve.count {
+      parts[at] = part_number(sieve.ranges[at] -% u32(first), sieve.offsets[at], bits, shift)
+    }
+
+    for at in 0..sieve.count {
+      sums[parts[at]] = sums[parts[at]] +% checks[sieve.rows[at]] *% sign
     }
   })
 }
@@ -135,29 +180,29 @@ fn sums_of_parts(all: [Suspects], ranges: Ranges, bits: Int, limits: Limits) -> 
   )
 }
 
-const sample_size = 32
+const sample_size = 16
 
 // Drops the rows that aren't in the ranges, or are set aside. Unless `must_list`, it only estimates
 // how many are left if a sample says that it's more than a quarter.
 simd fn Suspects.narrow(edit self, ranges: Ranges, must_list: Bool) {
   size = @part.ranks.size
   if @rows is none and not must_list and size > 0 {
-    var hits = 0
-    for k in 0..sample_size {
-      hits += Int(ranges.find(@part.ranks.at(k * size / sample_size)) is not none)
+    var sample = Sieve { count: sample_size }
+    for at in 0..sample_size {
+      sample.offsets[at] = @part.ranks.at(at * size / sample_size) - ranges.lowest
     }
 
-    @count = size * hits / sample_size
-    if hits * 4 > sample_size { return }
+    sample.keep_in(ranges)
+    @count = size * sample.count / sample_size
+    if sample.count * 4 > sample_size { return }
   }
 
   var rows = List<u32>()
-  if not ranges.starts.is_empty() {
-    (lowest, highest) = ranges.extent(0, ranges.starts.size)
-    @each(lowest, highest, (row, rank) => {
-      if ranges.find(rank) is not none and @part.checks[row] != 0 { rows.push(row) }
-    })
-  }
+  @sift(ranges, 0, ranges.starts.size, sieve => {
+    for row in sieve.rows[..sieve.count] {
+      if @part.checks[row] != 0 { rows.push(row) }
+    }
+  })
 
   @count = rows.size
   @rows = rows
