@@ -22,11 +22,14 @@ pub data Tuning {
   sizes: runs.Sizes = runs.Sizes {},
   limits: narrowing.Limits = narrowing.Limits {},
   check_mask: u32 = u32.max_value(),
-  page_rows: Size where it > 0 = 1024,  // about how many rows of an export are judged together
+  page_rows: Size where it > 0 = 256,  // about how many rows of an export are judged together
 }
 
+// A core takes this many pages at once, and uses the same buffers for them.
+const pages_per_job = 16
+
 // The differences in one range of keys, in the keys' order. They refer to rows by their numbers.
-pub data Page { source: Rows, warehouse: Rows, differences: List<Difference> }
+pub data Page { source: read Rows, warehouse: read Rows, differences: List<Difference> }
 
 // `pages` has what the caller made of each page, in order.
 pub data Comparison<T> {
@@ -55,18 +58,28 @@ pub fn Task.compare<T: Copy + Owned>(self, inspect: concurrent fn(Page) -> T) ->
     comparison.source_rows_by_day = ours.rows_by_day()
     var (source, warehouse) = @suspects(ours, theirs, is_narrowed)
     @put_in_order(edit source, edit warehouse)
-    judged = cores.map(page_bounds(source.spots, warehouse.spots, @tuning.page_rows), bounds => {
-      page =
-        @judge(source.rows(@source, bounds.source), warehouse.rows(@warehouse, bounds.warehouse))
-      (inspect(page), page.source.checksum(), page.warehouse.checksum())
+    bounds = page_bounds(source.spots, warehouse.spots, @tuning.page_rows)
+    judged = cores.map(bounds.chunks(pages_per_job).list(), job => {
+      var source_rows = Rows(@source), warehouse_rows = Rows(@warehouse)
+      job.map(spans => {
+        source.read(spans.source, edit source_rows)
+        warehouse.read(spans.warehouse, edit warehouse_rows)
+        (
+          inspect(@judge(source_rows, warehouse_rows)),
+          source_rows.checksum(),
+          warehouse_rows.checksum(),
+        )
+      })
     })
 
     var source_rest = copy comparison.source.checksum
     var warehouse_rest = copy comparison.warehouse.checksum
-    for (made, source_share, warehouse_share) in take judged {
-      comparison.pages.push(made)
-      source_rest.remove(source_share)
-      warehouse_rest.remove(warehouse_share)
+    for job in take judged {
+      for (made, source_share, warehouse_share) in take job {
+        comparison.pages.push(made)
+        source_rest.remove(source_share)
+        warehouse_rest.remove(warehouse_share)
+      }
     }
 
     if source_rest == warehouse_rest { return comparison }
@@ -136,11 +149,8 @@ fn suspects_in(take digest: Digest, rows: [List<u32>]) -> Suspects {
   Suspects { spots }
 }
 
-fn Suspects.rows(self, export: Export, span: Span) -> Rows {
-  from export
-
-  spots = @spots[span.first..span.end]
-  if @stash is some(stash) { stash.rows(export, spots) } else { Rows.read(export, spots) }
+fn Suspects.read(self, span: Span, edit rows: Rows) {
+  rows.read(@spots[span.first..span.end], @stash)
 }
 
 // Leaves both lists in the order of their keys, with one rank for each key.
@@ -158,7 +168,7 @@ fn Task.put_in_order(self, edit source: Suspects, edit warehouse: Suspects) {
 fn Task.sort(self, export: Export, edit suspects: Suspects) {
   if suspects.spots.is_sorted_by(spot => spot.rank) { return }
 
-  suspects.stash = Stash.of(export, edit suspects.spots, 4 * @tuning.page_rows)
+  suspects.stash = Stash.of(export, edit suspects.spots, pages_per_job * @tuning.page_rows)
   parallel.sort_by_int(edit suspects.spots, spot => Int(spot.rank))
 }
 
@@ -183,9 +193,9 @@ fn Task.rank_by_keys(self, edit source: Suspects, edit warehouse: Suspects) {
 
 // Returns the rows' keys in pieces, each with the keys end to end and the offsets between them.
 fn Task.keys(self, export: Export, spots: [Spot]) -> List<(List<u8>, List<Size>)> {
-  cores.map(spots.chunks(@tuning.page_rows).list(), some_spots => {
-    rows = Rows.read(export, some_spots)
-    var bytes = List<u8>(), ends: List<Size> = [0]
+  cores.map(spots.chunks(pages_per_job * @tuning.page_rows).list(), some_spots => {
+    var rows = Rows(export), bytes = List<u8>(), ends: List<Size> = [0]
+    rows.read(some_spots)
     for row in 0..some_spots.size {
       bytes.extend(rows.forms(row, 0, @rules.key_width))
       ends.push(bytes.size)
@@ -220,7 +230,7 @@ fn page_bounds(source: [Spot], warehouse: [Spot], page_rows: Size) -> List<Bound
 }
 
 // Judges the rows of each key in turn.
-fn Task.judge(self, take source: Rows, take warehouse: Rows) -> Page {
+fn Task.judge(self, source: Rows, warehouse: Rows) -> Page {
   from source, warehouse
 
   var differences = List<Difference>(), ours = List<verdicts.Row>(), theirs = List<verdicts.Row>()
@@ -271,10 +281,22 @@ inline fn Task.take_rows(
 
 fn is_protected(cutoff: Cutoff, rows: Rows, row: Size) -> Bool {
   if rows.day(row, cutoff.column) is some(day) and day < cutoff.day() { return false }
-  cutoff.protects(rows.export.value(rows.written(row, cutoff.column))) != false
+  rows.with_value(row, cutoff.column, cell => cutoff.protects(cell) != false)
 }
 
-// Says whether two rows differ in a column, under the rules.
-pub inline fn Page.differs(self, ours: Size, theirs: Size, column: Size) -> Bool {
-  @source.forms(ours, column, column + 1) != @warehouse.forms(theirs, column, column + 1)
+// Visits the columns in which two rows differ under the rules.
+pub inline fn Page.each_changed_column(self, ours: Size, theirs: Size, visit: fn(Size)) {
+  (a, b) = (@source.form(ours), @warehouse.form(theirs))
+  (same, count) = (a.common_prefix(b).size, @source.export.columns.size)
+  var end: Size = 0
+  for column in 0..count {
+    form = @source.forms(ours, column, column + 1)
+    end += form.size
+    if end <= same or form == @warehouse.forms(theirs, column, column + 1) { continue }
+
+    visit(column)
+    if @source.forms(ours, column + 1, count) == @warehouse.forms(theirs, column + 1, count) {
+      return
+    }
+  }
 }

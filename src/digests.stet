@@ -265,7 +265,8 @@ pub fn Reader.set_aside_known_keys(self, edit digest: Digest) {
 
 fn Reader.share_of_known_keys(self, part: Part, suspects: [u32]) -> Share {
   var share = Share {}
-  rows = Rows.read(@export, part.spots(suspects))
+  var rows = Rows(@export)
+  rows.read(part.spots(suspects))
   for at, row in suspects {
     if not @newer.has(rows.spots[at].rank, rows.forms(at, 0, @rules.key_width)) { continue }
 

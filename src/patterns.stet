@@ -118,16 +118,18 @@ fn Signs.observe(edit self, rules: Rules, page: Page, difference: Difference) {
         @counts.increment(:moved_from(day))
       }
 
-      for column, declared in rules.columns {
-        if not page.differs(ours, theirs, column) { continue }
-
+      page.each_changed_column(ours, theirs, column => {
         @counts.increment(:changed(column))
-        original = page.source.export.value(page.source.written(ours, column))
-        loaded = page.warehouse.export.value(page.warehouse.written(theirs, column))
-        for symptom in symptoms.explain(original, loaded, declared.kind) {
-          @counts.increment(:shows(column, symptom))
-        }
-      }
+        found = page.source.with_value(ours, column, original => {
+          page.warehouse.with_value(
+            theirs,
+            column,
+            loaded => symptoms.explain(original, loaded, rules.columns[column].kind),
+          )
+        })
+
+        for symptom in found { @counts.increment(:shows(column, symptom)) }
+      })
     }
     :extra(_) => {}
   }

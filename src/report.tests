@@ -29,6 +29,10 @@ fn plain_escaped(bytes: [u8]) -> Text {
   text
 }
 
+test "any bytes are escaped as the plain version escapes them" (bytes: List<u8>, text: Text) {
+  expect escaped(concat([text, bytes, text])) == plain_escaped(concat([text, bytes, text]))
+}
+
 fn plain_cell(rules: Rules, row: Row, column: Size) -> Text {
   value = row.values[column] else return "(missing)"
   is_bare = rules.columns[column].kind is not :text(_)

@@ -2,21 +2,23 @@
 import cores
 import time { DayNumber }
 import ./batches { Batch }
+import ./cells
 import ./checksum { Checksum, Fingerprint }
 import ./exports { Export }
 import ./inputs { Input }
 import ./sheets { Sheet, batch_rows }
+import ./values { Tag }
 
 // Where a row is. `start` is an offset in the export, or in one piece of a stash.
 pub data Spot { rank: u64, start: Size, size: Size, line: Size, piece: Size = 0 }
 
 // Rows are read together unless this many bytes are between them, which cost as much as a new read.
-const widest_gap = 1536
+const widest_gap = 3072
 const longest_read = 1 << 16
 
 // Copies the rows end to end. They have to be in the export's order.
-fn copy_rows(input: Input, spots: [Spot], edit into: [u8]) {
-  var buffer = List<u8>(), first = 0, size = 0
+fn copy_rows(input: Input, spots: [Spot], edit into: [u8], edit buffer: List<u8>) {
+  var first = 0, size = 0
   while first < spots.size {
     start = spots[first].start
     var next = first + 1, end = start + spots[first].size
@@ -46,8 +48,8 @@ pub type Stash { pieces: List<List<u8>> }
 // Copies the rows, which have to be in the export's order, and points the spots at the copies.
 pub fn Stash.of(export: Export, edit spots: [Spot], piece_rows: Size) -> Stash {
   pieces = cores.map(spots.chunks(piece_rows).list(), some_spots => {
-    var text = List.filled(some_spots.sum(spot => spot.size), u8(0))
-    copy_rows(export.input, some_spots, edit text)
+    var text = List.filled(some_spots.sum(spot => spot.size), u8(0)), buffer = List<u8>()
+    copy_rows(export.input, some_spots, edit text, edit buffer)
     text
   })
 
@@ -62,68 +64,67 @@ pub fn Stash.of(export: Export, edit spots: [Spot], piece_rows: Size) -> Stash {
   Stash { pieces }
 }
 
-// Some rows of an export, as they're written and as normal forms.
+fn Stash.copy_rows(self, spots: [Spot], edit into: [u8]) {
+  var at = 0
+  for number, spot in spots {
+    if spots.get(number + 8) is some(soon) {
+      for offset in [0, soon.size / 2, soon.size - 1] {
+        @pieces[soon.piece].prefetch(soon.start + offset)
+      }
+    }
+
+    into[at..at + spot.size].copy_from(@pieces[spot.piece][spot.start..][..spot.size])
+    at += spot.size
+  }
+}
+
+// Some rows of an export, as they're written and as normal forms. Its buffers can be used again.
 pub type Rows {
   pub readonly export: read Export,
-  pub readonly spots: List<Spot>,
-  sheet: Sheet,
-  batches: List<Batch>,
+  pub readonly spots: List<Spot> = [],
+  sheet: Sheet = Sheet(),
+  batches: List<Batch> = [],
+  buffer: List<u8> = [],
 }
 
-// The spots have to be in the export's order.
-pub fn Rows.read(export: Export, spots: [Spot]) -> Rows {
-  from export
+pub fn Rows.new(export: Export) -> Rows { Rows { export } }
 
-  var sheet = Sheet()
+// Without a stash, the spots have to be in the export's order.
+pub fn Rows.read(edit self, spots: [Spot], stash: read Stash? = none) {
   size = spots.sum(spot => spot.size)
-  sheet.write(0, size, (edit room) => copy_rows(export.input, spots, edit room))
-  Rows.scanned(export, spots, sheet, size)
-}
-
-pub fn Stash.rows(self, export: Export, spots: [Spot]) -> Rows {
-  from export
-
-  var sheet = Sheet()
-  size = spots.sum(spot => spot.size)
-  sheet.write(0, size, (edit room) => {
-    var at = 0
-    for number, spot in spots {
-      if spots.get(number + 8) is some(soon) {
-        @pieces[soon.piece].prefetch(soon.start)
-        @pieces[soon.piece].prefetch(soon.start + soon.size / 2)
-        @pieces[soon.piece].prefetch(soon.start + soon.size - 1)
-      }
-
-      room[at..at + spot.size].copy_from(@pieces[spot.piece][spot.start..][..spot.size])
-      at += spot.size
+  edit buffer = @buffer
+  input = @export.input
+  @sheet.write(0, size, (edit room) => {
+    if stash is some(copies) {
+      copies.copy_rows(spots, edit room)
+    } else {
+      copy_rows(input, spots, edit room, edit buffer)
     }
   })
 
-  Rows.scanned(export, spots, sheet, size)
-}
-
-fn Rows.scanned(export: Export, spots: [Spot], take text: Sheet, size: Size) -> Rows {
-  from export
-
-  var sheet = text
-  _ = sheet.scan(size, max(size - 1, 0), true, export.dialect.separator, export.width) catch _ {
+  _ = @sheet.scan(size, max(size - 1, 0), true, @export.dialect.separator, @export.width) catch _ {
     panic("the rows were scanned before")
   }
 
-  if sheet.rows != spots.size { panic("the rows aren't where they were") }
+  if @sheet.rows != spots.size { panic("the rows aren't where they were") }
 
-  batches = List.filled_by(sheet.rows.ceil_div(batch_rows), number => {
-    var batch = Batch(export.columns.size)
-    batch.fill(sheet, number * batch_rows, export)
-    batch
-  })
-
-  Rows { export, spots, sheet, batches }
+  @spots.clear()
+  @spots.extend(spots)
+  for number in 0..spots.size.ceil_div(batch_rows) {
+    if number == @batches.size { @batches.push(Batch(@export.columns.size)) }
+    @batches[number].fill(@sheet, number * batch_rows, @export)
+  }
 }
 
-// Returns a cell with its quotes.
-pub inline fn Rows.written(self, row: Size, column: Size) -> [u8] {
-  @sheet.written(row, @export.positions[column])
+// Calls `use` with a cell's text, or with none if its value is missing. The text is only copied if
+// it has a quote in it.
+pub inline fn Rows.with_value<T: Owned>(self, row: Size, column: Size, use: fn([u8]?) -> T) -> T {
+  written = @sheet.written(row, @export.positions[column])
+  inside = if written.starts_with("\"") { written[1..written.size - 1] } else { written }
+  has_quote = @sheet.has_escapes and inside.has('"')
+  unescaped = if has_quote { cells.unquoted(written) } else { List<u8>() }
+  is_missing = @forms(row, column, column + 1)[0] == Tag.missing.byte
+  use(if is_missing { none } else if has_quote { unescaped[..] } else { inside })
 }
 
 // Returns the forms of a row's cells, from column `first` up to column `end`.
@@ -141,7 +142,7 @@ pub inline fn Rows.day(self, row: Size, column: Size?) -> DayNumber? {
 pub fn Rows.checksum(self) -> Checksum {
   var total = Checksum {}
   var fingerprints = [Fingerprint { lanes: [0; checksum.lane_count] }; batch_rows]
-  for batch in @batches {
+  for batch in @batches[..@spots.size.ceil_div(batch_rows)] {
     batch.find_fingerprints(edit fingerprints)
     total.merge(checksum.fold(fingerprints[..batch.count]))
   }

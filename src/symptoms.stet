@@ -58,11 +58,19 @@ fn cuts(original: [u8], loaded: [u8], rules: values.TextRules) -> List<Symptom> 
   var found = List<Symptom>()
   if loaded.is_empty() { return found }
 
-  form = values.normalize(loaded, :text(rules))
+  is_ascii = original.is_ascii() and loaded.is_ascii()
+  var tried: Size? = none, does_fit = false
   for unit in Unit.all {
-    width = if unit is :bytes { loaded.size } else { loaded.count(starts_character) }
-    end = if unit is :bytes { width } else { size_of_characters(original, width) }
-    if end >= original.size or values.normalize(original[..end], :text(rules)) != form { continue }
+    is_bytes = is_ascii or unit is :bytes
+    width = if is_bytes { loaded.size } else { loaded.count(starts_character) }
+    end = if is_bytes { width } else { size_of_characters(original, width) }
+    if end >= original.size { continue }
+
+    if tried != end {
+      (tried, does_fit) = (end, are_same(original[..end], loaded, rules))
+    }
+
+    if not does_fit { continue }
 
     var slack = if rules.trim { original.skip(end, " ") - end } else { 0 }
     if unit is :bytes and original.decode_char(end + slack) is some((_, size)) { slack += size - 1 }
@@ -70,4 +78,13 @@ fn cuts(original: [u8], loaded: [u8], rules: values.TextRules) -> List<Symptom> 
   }
 
   found
+}
+
+fn are_same(a: [u8], b: [u8], rules: values.TextRules) -> Bool {
+  if not a.is_ascii() or not b.is_ascii() {
+    return values.normalize(a, :text(rules)) == values.normalize(b, :text(rules))
+  }
+
+  (left, right) = if rules.trim { (a.trim(), b.trim()) } else { (a, b) }
+  if rules.fold_case { left.equals_no_case_ascii(right) } else { left == right }
 }

@@ -1,3 +1,5 @@
+import random
+
 const exact = Kind.text(values.TextRules {})
 const loose = Kind.text(values.TextRules { trim: true, fold_case: true })
 
@@ -31,4 +33,44 @@ test "only a shift that a time zone could cause counts" {
   expect changed(noon, "2027-01-06 06:30:00", :time) == [:shifted(-19_800)]
   expect changed(noon, each("2027-01-06 12:01:00", "2027-01-07 12:00:00", "never"), :time)
     .is_empty()
+}
+
+fn plain_cuts(original: [u8], loaded: [u8], rules: values.TextRules) -> List<Symptom> {
+  var found = List<Symptom>()
+  if loaded.is_empty() { return found }
+
+  form = values.normalize(loaded, :text(rules))
+  for unit in Unit.all {
+    width = if unit is :bytes { loaded.size } else { loaded.count(starts_character) }
+    end = if unit is :bytes { width } else { size_of_characters(original, width) }
+    if end >= original.size or values.normalize(original[..end], :text(rules)) != form { continue }
+
+    var slack = if rules.trim { original.skip(end, " ") - end } else { 0 }
+    if unit is :bytes and original.decode_char(end + slack) is some((_, size)) { slack += size - 1 }
+    for wider in width..=width + slack { found.push(:cut(unit, wider)) }
+  }
+
+  found
+}
+
+test "cuts are those of the plain version, which normalizes every text" (
+  seed: Int,
+  rules: values.TextRules,
+) {
+  var rng = random.new(seed), original = ""
+  pieces = ["a", "B", " ", " ", "\t", "\u{0}", "é", "ß", "\u{212a}", "\u{301}"]
+  kinds = 1 + rng.below(pieces.size)
+  for _ in 0..rng.below(12) { original.add(pieces[rng.below(kinds)]) }
+  for size in 0..=original.size {
+    cut = original.bytes[..size]
+    for loaded in [
+      copy cut,
+      cut.upper_ascii(),
+      copy cut.trim(),
+      concat([cut, " "]),
+      concat([cut, "k"]),
+    ] {
+      expect cuts(original, loaded, rules) == plain_cuts(original, loaded, rules)
+    }
+  }
 }
