@@ -22,6 +22,7 @@ pub data Tuning {
   sizes: runs.Sizes = runs.Sizes {},
   limits: narrowing.Limits = narrowing.Limits {},
   check_mask: u32 = u32.max_value(),
+  part_rows: Size where it > 0 = digests.usual_part_rows,
   page_rows: Size where it > 0 = 256,  // about how many rows of an export are judged together
 }
 
@@ -109,6 +110,7 @@ fn Task.reader(self, side: Side, newer: KeySet) -> Reader {
     newer,
     counts_days: side is :source,
     check_mask: @tuning.check_mask,
+    part_rows: @tuning.part_rows,
   }
 }
 

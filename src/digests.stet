@@ -17,15 +17,18 @@ import ./rules { Rules }
 import ./runs { Flaw, Run }
 import ./sheets { Sheet, batch_rows, for_each_row }
 
-// What's kept of one block's rows. A row's check is 32 bits of its fingerprint, and is 0 only if
-// the row is set aside.
+// With the padding of a Packed, this many rows just fill the sizes that memory is handed out in.
+pub const usual_part_rows = 4088
+
+// What's kept of some consecutive rows. A row's check is 32 bits of its fingerprint, and is 0 only
+// if the row is set aside.
 pub data Part {
   ranks: Packed,
   checks: List<u32>,
   start: Size,
   sizes: Packed,  // in bytes, with any blank lines after the row
   first_line: Size,
-  extra_lines: Packed,  // how many more lines than rows come before each row in the block
+  extra_lines: Packed,  // how many lines each row has beyond one, counted in the same way
 }
 
 // `unreadable` has, for each column, the number of cells that aren't of its kind.
@@ -46,6 +49,7 @@ pub data Reader {
   newer: read KeySet,
   counts_days: Bool = false,
   check_mask: u32 = u32.max_value(),
+  part_rows: Size where it > 0 = usual_part_rows,
 }
 
 // Sets aside the rows that are newer than the cutoff or have one of the known keys. Also returns
@@ -93,13 +97,17 @@ data Reading {
   lines: Size = 0,
 }
 
-// A run that's being read. `ranks` and `checks` are those of its latest block.
+// A run that's being read. The lists have the rows that aren't in a part yet, the first of
+// which is at `start`, on the line `reading.lines`. Zeros are left off the end of `extra_lines`.
 type Progress {
   reading: Reading,
   batch: Batch,
   days: DayCounts = DayCounts(),
   ranks: List<u64> = [],
   checks: List<u32> = [],
+  start: Size,
+  sizes: List<u64> = [],
+  extra_lines: List<u64> = [],
   fingerprints: [Fingerprint; batch_rows] = [blank; batch_rows],
 }
 
@@ -109,57 +117,71 @@ fn Reader.read_run(self, body: runs.Body, run: Run) -> (Reading, Size) {
   var progress = Progress {
     reading: Reading { summary: @empty_summary() },
     batch: Batch(@rules.columns.size),
+    start: run.start,
   }
 
   end = body.each_block(run, (sheet, at) => {
-    progress.ranks.grow_to(sheet.rows + batch_rows, 0)
-    progress.checks.reserve_exact(sheet.rows)
+    progress.add_sizes(sheet)
     for first in 0..sheet.rows by batch_rows {
       progress.batch.fill(sheet, first, @export)
       @add_batch(edit progress, @newer_rows(progress.batch, sheet, first, at))
     }
 
-    progress.end_block(sheet, at)
+    while progress.ranks.size > @part_rows { progress.end_part(@part_rows) }
   })
 
+  if not progress.ranks.is_empty() { progress.end_part(progress.ranks.size) }
   progress.reading.days = progress.days.list()
   (take progress.reading, end)
 }
 
-// `at` is the block's offset.
-fn Progress.end_block(edit self, sheet: Sheet, at: Size) {
-  edit numbers = @ranks[..sheet.rows]
-  packed_ranks = Packed.of(numbers)
-  find_sizes(sheet.starts[..sheet.rows + 1], edit numbers)
-  sizes = Packed.of(numbers)
+simd fn Progress.add_sizes(edit self, sheet: Sheet) {
+  (before, count) = (@sizes.size, sheet.rows)
+  @sizes.grow_by(count, 0)
+  (starts, ends) = (sheet.starts[..count], sheet.starts[1..count + 1])
+  for row, edit size in @sizes[before..][..count] { size = u64(ends[row] - starts[row]) }
+  if not sheet.has_extra_lines { return }
 
-  var lines = sheet.rows, extra_lines = Packed.zeros(sheet.rows)
-  if sheet.has_extra_lines {
-    lines = inputs.count_feeds(sheet.bytes[..sheet.start(0)])
-    for row in 0..sheet.rows {
-      numbers[row] = u64(lines - row)
-      lines += inputs.count_feeds(sheet.bytes[sheet.start(row)..sheet.start(row + 1)])
-    }
-
-    extra_lines = Packed.of(numbers)
+  @extra_lines.grow_to(before, 0)
+  for row in 0..count {
+    @extra_lines.push(u64(inputs.count_feeds(sheet.bytes[starts[row]..ends[row]]) - 1))
   }
 
-  @reading.parts.push(Part {
-    ranks: packed_ranks,
-    checks: replace(edit @checks, []),
-    start: at + sheet.start(0),
-    sizes,
-    first_line: @reading.lines,
-    extra_lines,
-  })
-
-  @reading.lines += lines
+  // Blank lines at the start of the block go with the row before them, if the run has one.
+  (size, lines) = (sheet.start(0), inputs.count_feeds(sheet.bytes[..sheet.start(0)]))
+  if before == 0 {
+    @start += size
+    @reading.lines += lines
+  } else {
+    @sizes[before - 1] += u64(size)
+    @extra_lines[before - 1] += u64(lines)
+  }
 }
 
-simd fn find_sizes(starts: [Size], edit sizes: [u64]) {
-  require starts.size == sizes.size + 1
+// Moves the first `count` rows into a part.
+fn Progress.end_part(edit self, count: Size) {
+  var extra_lines = Packed.zeros(count)
+  if not @extra_lines.is_empty() {
+    @extra_lines.grow_to(count, 0)
+    extra_lines = Packed.of(@extra_lines[..count])
+    @extra_lines.remove_range(0, count)
+  }
 
-  for row in 0..sizes.size { sizes[row] = u64(starts[row + 1] - starts[row]) }
+  part = Part {
+    ranks: Packed.of(@ranks[..count]),
+    checks: copy @checks[..count],
+    start: @start,
+    sizes: Packed.of(@sizes[..count]),
+    first_line: @reading.lines,
+    extra_lines,
+  }
+
+  @start += Int(part.sizes.sum(0, count))
+  @reading.lines += count + Int(part.extra_lines.sum(0, count))
+  @reading.parts.push(part)
+  @ranks.remove_range(0, count)
+  @checks.remove_range(0, count)
+  @sizes.remove_range(0, count)
 }
 
 // Returns a mask of the batch's rows that are newer than the cutoff.
@@ -188,8 +210,7 @@ simd fn Reader.add_batch(self, edit progress: Progress, newer: u64) {
   (count, key_width, all) = (batch.count, @rules.key_width, sheets.low_bits(batch.count))
   var found = [u64(0); batch_rows], known: u64 = 0
   batch.find_ranks(key_width, edit found)
-  edit stored = progress.ranks[progress.checks.size..][..batch_rows]
-  for row in 0..batch_rows { stored[row] = found[row] }
+  progress.ranks.extend(found[..count])
 
   for_each_row(all & @newer.likely(found), row => {
     known |= u64(Int(@newer.has(found[row], batch.forms(row, 0, key_width)))) << row
@@ -226,12 +247,12 @@ simd fn Reader.add_batch(self, edit progress: Progress, newer: u64) {
 
 // Returns where some of the part's rows are. They have to be in order.
 pub fn Part.spots(self, rows: [u32]) -> List<Spot> {
-  var spots = List<Spot>(), start = @start, previous: Size = 0
+  var spots = List<Spot>(), start = @start, line = @first_line, previous: Size = 0
   spots.reserve_exact(rows.size)
   for row in rows {
     start += Int(@sizes.sum(previous, row))
+    line += row - previous + Int(@extra_lines.sum(previous, row))
     previous = row
-    line = @first_line + row + Int(@extra_lines.at(row))
     spots.push(Spot { rank: @ranks.at(row), start, size: Int(@sizes.at(row)), line })
   }
 

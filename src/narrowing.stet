@@ -117,7 +117,7 @@ inline fn Suspects.sift(self, ranges: Ranges, first: Size, end: Size, visit: fn(
   starts = ranges.starts[first..end]
   width = if ranges.shift == 64 { u64.max_value() } else { (u64(1) << ranges.shift) - 1 }
 
-  // In an export that's in order, most blocks are far from any range.
+  // In an export that's in order, most parts of a digest are far from any range.
   nearest = starts.partition_point(start => start.saturating_add(width) < ranks.lowest)
   if nearest == starts.size or starts[nearest] > ranks.highest { return }
 

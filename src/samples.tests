@@ -44,6 +44,7 @@ pub fn any_tuning(edit rng: random.Rng) -> Tuning {
     sizes: runs.Sizes { block: 1 + rng.below(256), blocks_per_run: 1 + rng.below(20) },
     limits: narrowing.Limits { most_bits: 1 + rng.below(16), small_table: rng.below(16) },
     check_mask: if rng.chance(0.3) { 3 } else { u32.max_value() },
+    part_rows: 1 + rng.below(40),
     page_rows: 1 + rng.below(100),
   }
 }
@@ -108,7 +109,9 @@ pub fn write(
 
     var row = List<Text>()
     for value in written { row.push(spell_cell(edit rng, value, dialect)) }
-    text.add(if rng.chance(0.5) { "\n" } else { "\r\n" })
+    blank_lines = if rng.chance(0.9) { 0 } else { rng.below(4) }
+    text.add((if rng.chance(0.5) { "\n" } else { "\r\n" }).repeat(1 + blank_lines))
+    line += blank_lines
     text.add(row.join(separator))
     lines.push(line)
     line += 1 + row.sum(cell => cell.count("\n"))
