@@ -2,7 +2,6 @@
 //
 // Exits as diff does: with 0 if the copies agree, 1 if they differ, and 2 if it couldn't tell.
 import cli
-import cores
 import io
 import system
 import ./comparison { BadExport, Side, Task }
@@ -63,7 +62,6 @@ fn run(options: Options) -> Bool {
 }
 
 fn main() -> u8 {
-  cores.use_huge_pages()
   options = cli.read<Options>("reconcile") catch e { return cli.report(e) }
   do_agree = run(options) catch failure {
     message: Text = match failure {
