@@ -1,4 +1,5 @@
 // The agreed cutoff, after which the warehouse isn't expected to have caught up.
+import time { DayNumber }
 import ./times { Instant, Time }
 
 // `column` is the one that says when a row was last changed.
@@ -19,13 +20,15 @@ pub fn Cutoff.is_before(self, time: Time) -> Bool {
   seconds > @at.seconds or (seconds == @at.seconds and nanos > @at.nanos)
 }
 
-// No time from an earlier day, in UTC, is newer.
+// Every time from a later day is newer, and none from an earlier one is, so only the cells from
+// this day have to be looked at closely. Days are in UTC.
 pub fn Cutoff.day(self) -> Int { @at.seconds.floor_div(86_400) }
 
 claim every cutoff: Cutoff, time: Time {
-  if cutoff.is_before(time) and (not time.is_whole_day or time.start.seconds % 86_400 == 0) {
-    time.start.seconds.floor_div(86_400) >= cutoff.day()
-  }
+  day = time.start.seconds.floor_div(86_400)
+  is_possible =
+    DayNumber.of(day) is not none and (not time.is_whole_day or time.start.seconds % 86_400 == 0)
+  if is_possible and day != cutoff.day() { cutoff.is_before(time) == (day > cutoff.day()) }
 }
 
 spec fn nanos_of(instant: Instant) -> Int { instant.seconds * 1_000_000_000 + instant.nanos }
