@@ -76,3 +76,15 @@ grep -q '^  id=999999: source line 1000001, warehouse line' report
 
 # The report is the same on one core.
 STET_CORES=1 "$PROGRAM" source.csv damaged.csv --rules rules.json --cutoff 2027-01-20T00:00:00Z | cmp - report
+
+# So it is if an export comes through a pipe, and is held in memory.
+mkfifo pipe
+timeout 60 sh -c 'cat damaged.csv > pipe' &
+"$PROGRAM" source.csv pipe --rules rules.json --cutoff 2027-01-20T00:00:00Z | cmp - report
+wait
+
+# A key that isn't a whole number is ranked by a hash, and the same rows are found.
+sed 's/"id", "kind": "decimal"/"id", "kind": "text"/' rules.json > text.json
+"$PROGRAM" source.csv damaged.csv --rules text.json --cutoff 2027-01-20T00:00:00Z |
+  sed 's/^  id="\([0-9]*\)"/  id=\1/' | grep -v checksum | sort > by_text
+grep -v checksum report | sort | cmp - by_text
