@@ -24,6 +24,8 @@
   nothing, such as `places` on text.
 - CSV has to follow RFC 4180, with LF or CR LF. A byte-order mark is skipped. So is a blank line,
   unless the export has one column, where it's a row.
+- An export has to stay as it is during a run, since its suspect rows are read twice. If a file's size
+  or time changes while it's still needed, that's an error.
 - A decimal or a time that can't be read, such as `n/a` or ` 5`, equals only the same bytes, and the
   report counts such cells. But with `--cutoff`, one in the cutoff's column is an error.
 - A decimal's exponent has to fit in 32 bits. A time has at most nine digits after its point, and no

@@ -64,29 +64,51 @@ It's JSON, as in [example/rules.json](example/rules.json). Only `key` and `colum
 A quoted cell is never missing, so by default `""` is empty text and an empty cell is a missing value.
 
 ## Speed and memory
-On four cores, two exports of ten million rows and 750 MB each take about 1 s if they agree, 2 s with
-a thousand scattered differences, and 17 s if every row is altered. Both are held in memory: the first
-two runs peak at 3.1 GB and 4.5 GB.
+`bench/nights.py` writes two exports of ten million orders, about 1.15 GB each, for four kinds of
+night. These are the times on four cores with AVX-512, with the files in the system's cache and the
+whole report written. Without AVX-512, add about half a second.
+
+| Night | Time | Peak memory |
+|-|-|-|
+| The copies agree | 0.6 s | 155 MB |
+| 1,000 scattered differences | 0.7 s | 170 MB |
+| A day of 27,000 rows is absent | 0.7 s | 155 MB |
+| A name is truncated in 670,000 rows | 1.3 s | 245 MB |
+
+Each export is streamed through all the cores, 64 rows and one column at a time. Only about seven
+bytes are kept for a row: its key's rank, 32 bits of its fingerprint, and its size. Narrowing works
+on those, and then just the suspect rows are read again. A key that's a whole number is its own
+rank. Any other is ranked by its first bytes and a hash, which takes a few more bytes for each row.
+A pipe can't be read twice, so it's held in memory.
 
 ## What's proved
 - The vector fold gives the plain sum of each lane, for any order of the fingerprints, and the sums of
-  blocks add up to that of the whole. Getting from the text to the fingerprints is only tested.
+  blocks add up to that of the whole. Getting from the text to the fingerprints, and folding each row
+  just once, are only tested.
 - In the plain normalizer, a missing value differs from zero, empty text and every other value. That
   the vector normalizer gives the same forms is only tested.
 - Given a key's rows, each row that's blamed has more copies in its own export than in the other, and
   if the two sides differ at all, at least one row is blamed. Finding the keys and their rows, listing
   every difference under the right kind, and printing them are only tested.
 - A time is newer than the cutoff exactly if it's later, to the nanosecond, and a bare date is if any
-  moment of it is. Reading times and setting keys aside are only tested.
+  moment of it is. On any day but the cutoff's own, comparing the days gives that same answer.
+  Reading times, finding their days, and setting keys aside are only tested.
 
 ## What's checked on every run
-Each row that's reported is read from its export again, by the plain normalizer. The run stops with a
-panic if that row is newer than the cutoff, or was filed under another key.
+Each row that's reported is read from its export again, and judged by its normalized values, never by
+its fingerprint. The run stops with a panic if that row is newer than the cutoff, or was filed under
+another key. The second reading uses the same vector scanner and normalizer as the first.
+
+The rows that were read again have to account for the whole difference between the two checksums. If
+they don't, narrowing missed something, and every row is judged instead.
 
 ## What's only tested
-Generated tables, in random orders and spellings, are compared with a plain checksum and with a model
-of the differences and the cutoff. The CSV scanner, rounding and times are compared with the standard
-library's. Patterns and messages are tested by examples, and test/large.sh runs two million rows.
+Generated tables, in random orders and spellings, are compared with a plain checksum, with a model of
+the differences and the cutoff, and with the report of a plain version of the whole comparison
+(src/plain.tests). The vector scanner, the vector normalizers, the ranks, and the cutting of a
+file among the cores are each compared with a plain version too. The plain CSV scanner, rounding and
+times are compared with the standard library's. Patterns and messages are tested by examples, and
+test/large.sh runs two million rows.
 
 Equal checksums are taken to mean equal rows. They're sums of a 128-bit hash that's made to catch
 accidents, so someone who crafts rows to collide could hide a difference.
