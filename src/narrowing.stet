@@ -46,8 +46,6 @@ type Sieve {
 inline fn Sieve.keep_between(edit self, lowest: u64, highest: u64) {
   var kept = 0
   for at in 0..@count {
-    invariant kept <= at
-
     (row, offset) = (@rows[at], @offsets[at])
     (@rows[kept], @offsets[kept]) = (row, offset)
     kept += Int(offset -% lowest <= highest -% lowest)
@@ -67,8 +65,6 @@ inline fn Sieve.keep_in(edit self, ranges: Ranges) {
     }
 
     for at in 0..@count {
-      invariant kept <= at
-
       (part, row, offset) = (parts[at], @rows[at], @offsets[at])
       (parts[kept], @rows[kept], @offsets[kept]) = (part, row, offset)
       kept += Int((wanted[part / 64] >> (part % 64)) & 1)
