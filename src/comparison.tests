@@ -1,6 +1,7 @@
 import random
 import ./samples { Order, key }
 import ./times
+import ./values
 
 type Damage = lose | double | change | change_copy | invent
 
@@ -91,23 +92,12 @@ fn by_lines(page: Page) -> List<Difference> {
   })
 }
 
-test "the differences are the model's, and mending the rows that are named mends the copy" (
-  seed: Int,
-  count: u8,
-  damage: List<Damage>,
-  cutoff_hour: u8?,
-  is_by_id: Bool,
-) {
-  width = if is_by_id { 1 } else { 2 }
+// `hour` is the cutoff, and `width` is the key's.
+fn expect_model(edit rng: random.Rng, orders: [Order], loaded: [Order], hour: Int?, width: Size) {
   declared = samples.order_rules(width)
-  var rng = random.new(seed), orders = List<Order>()
-  for _ in 0..count % 30 { orders.push(samples.any_order(edit rng, 20)) }
   source = write(edit rng, orders, declared, declared.source)
-  loaded = damaged(edit rng, orders, damage)
   warehouse = write(edit rng, loaded, declared, declared.warehouse)
   tuning = samples.any_tuning(edit rng)
-
-  hour = cutoff_hour.map(n => 99 - Int(n % 100))
   cutoff = hour.map(h => Cutoff { column: 4, at: times.Instant { seconds: h * 3600 } })
   outcome = Task {
     source: source.export,
@@ -124,8 +114,8 @@ test "the differences are the model's, and mending the rows that are named mends
       surplus.push(warehouse.order_at(line))
     }
 
-    named = try if difference is :missing(_) { lacking.last() } else { surplus.last() }
-    kinds.push((key(named, width), difference.kind()))
+    named = if difference is :missing(_) { lacking } else { surplus }
+    kinds.push((key(named[named.size - 1], width), difference.kind()))
   }
 
   newer_keys = (orders + loaded)
@@ -139,6 +129,49 @@ test "the differences are the model's, and mending the rows that are named mends
 
   mended = without(due_loaded, surplus) + lacking
   expect mended.size == due.size and without(due, mended).is_empty()
+}
+
+test "the differences are the model's, and mending the rows that are named mends the copy" (
+  seed: Int,
+  count: u8,
+  damage: List<Damage>,
+  cutoff_hour: u8?,
+  is_by_id: Bool,
+) {
+  var rng = random.new(seed), orders = List<Order>()
+  for _ in 0..count % 30 { orders.push(samples.any_order(edit rng, 20)) }
+  loaded = damaged(edit rng, orders, damage)
+  hour = cutoff_hour.map(n => 99 - Int(n % 100))
+  expect_model(edit rng, orders, loaded, hour, if is_by_id { 1 } else { 2 })
+}
+
+// In the shop "ab", these ids have the same rank. If the hash changes, a search of the first few
+// million ids will find another such pair.
+const twins = [245_997, 475_885]
+
+fn rank_of_twin(id: Int) -> u64 {
+  shop = values.normalize("ab".bytes, :text(values.TextRules {}))
+  ranks.plain_rank(shop + values.normalize("{id}".bytes, :decimal(none)))
+}
+
+// What an export may have for one key, if the cutoff is at hour 50.
+fn versions(id: Int) -> List<List<Order>> {
+  due = Order { shop: "ab", id, cents: 1, note: none, at: 10 }
+  (changed, newer) = (Order { ..due, cents: 2 }, Order { ..due, at: 90 })
+  [[], [due], [changed], [newer]]
+}
+
+test "a key that shares its rank with another is set aside and judged by itself" {
+  expect rank_of_twin(twins[0]) == rank_of_twin(twins[1])
+
+  var rng = random.new(1)
+  (firsts, seconds) = (versions(twins[0]), versions(twins[1]))
+  (ours, theirs) = (firsts[each(0..firsts.size)], firsts[each(0..firsts.size)])
+  for more_of_ours in seconds {
+    for more_of_theirs in seconds {
+      expect_model(edit rng, ours + more_of_ours, more_of_theirs + theirs, 50, 2)
+    }
+  }
 }
 
 test "a difference that the checks miss is still found" {
