@@ -49,6 +49,9 @@ pub data Task {
 }
 
 pub fn Task.compare<T: Copy + Owned>(self, inspect: concurrent fn(Page) -> T) -> Comparison<T> {
+  // Every row is judged only after narrowing has been tried.
+  claim before narrowing.everything(_, _) { narrowing.search called }
+
   // Narrowing goes by 32 bits of each fingerprint, so about one difference in four billion escapes
   // it. The whole checksums show that, and then every row is judged.
   for is_narrowed in [true, false] {

@@ -181,3 +181,26 @@ test "a difference that the checks miss is still found" {
   task = Task { source, warehouse, rules: declared, tuning: Tuning { check_mask: 0 } }
   expect task.compare(page => by_lines(page)).pages.flatten() == [:altered(2, 2), :missing(4)]
 }
+
+// A slip in the narrowing changes no report, since every row is then judged. It only shows here.
+test "only a few rows are read again for each key that differs" (seed: Int, is_by_id: Bool) {
+  declared = samples.order_rules(if is_by_id { 1 } else { 2 })
+  var rng = random.new(seed)
+  orders =
+    List.filled_by(200, id => Order { shop: "north", id, cents: 1, note: none, at: id % 100 })
+  var loaded = copy orders
+  rng.shuffle(edit loaded)
+  for at in 0..rng.below(4) { loaded[at].cents = 2 }
+  loaded.truncate(loaded.size - rng.below(3))
+
+  (source, _) = samples.write(edit rng, orders, declared, declared.source)
+  (warehouse, _) = samples.write(edit rng, loaded, declared, declared.warehouse)
+  cutoff = Cutoff { column: 4, at: times.Instant { seconds: 80 * 3600 } }
+  tuning = Tuning { ..samples.any_tuning(edit rng), check_mask: u32.max_value() }
+  pages = Task { source, warehouse, rules: declared, cutoff, tuning }.compare(
+    page => (page.source.spots.size + page.warehouse.spots.size, page.differences.size)
+  ).pages
+
+  // The search aims for four rows, but it also stops if by chance a cut doesn't halve them.
+  expect pages.sum(((rows, _)) => rows) <= 16 * pages.sum(((_, differences)) => differences)
+}

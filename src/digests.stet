@@ -55,6 +55,12 @@ pub data Reader {
 // Sets aside the rows that are newer than the cutoff or have one of the known keys. Also returns
 // the other keys that it found newer rows for.
 pub fn Reader.digest(self, sizes: runs.Sizes) -> (Digest, List<KeyList>) {
+  // There's no digest unless the file was found to be unchanged once its rows had been read.
+  claim if succeeds { runs.Body.map returned _ }
+  claim if succeeds {
+    after runs.Body.map returned _ { inputs.Input.check_unchanged returned _ }
+  }
+
   body = @export.body()
   readings = body.map(sizes, run => @read_run(body, run)) catch Flaw(flaw) {
     fail @export.unreadable(flaw)

@@ -1,4 +1,5 @@
 // These tests run the real main on a simulated machine.
+import sim
 import tasks
 import server/scenarios { CommandResult, run_command, start_command, write_file }
 import ./samples
@@ -189,6 +190,51 @@ test "a cutoff that can't be applied gives an error" with scenarios {
     write_file("rules", samples.rules_text.replace("cutoff_column", "day_column"))
     expect reconcile(faithful, "--cutoff 2027-01-06T02:00:00Z")
       == trouble("--cutoff needs a cutoff_column in the rules")
+  })
+}
+
+// Three rows that are too long for one block. `shift` moves the last two, and keeps the size.
+fn long_export(separator: Str, totals: [Int; 3], shift: Int) -> Text {
+  notes = [70_000 + shift, 70_000, 10_000 - shift].map(size => "x".repeat(size))
+  rows = List.filled_by(3, id => "{id},a,{totals[id]},{notes[id]},2027-01-05\n")
+  "id,shop,total,note,at\n{rows.join("")}".replace(",", separator)
+}
+
+test "an export that's rewritten during a run gets an error or one version's report"
+    with scenarios {
+  (name, separator) = each(("source", ","), ("warehouse", "|"))
+
+  // The start of the first version and the end of the second would agree with the other export.
+  (first, second) =
+    (long_export(separator, [1, 1, 2], 0), long_export(separator, [2, 1, 1], each(0, 9)))
+  with_tool(() => {
+    write_file("source", long_export(",", [1, 1, 1], 0))
+    write_file("warehouse", long_export("|", [1, 1, 1], 0))
+    refusal = trouble("{name}: it has changed since it was read")
+    var allowed: List<CommandResult> = [refusal], refusals = 0
+    for version in [first, second] {
+      write_file(name, version)
+      allowed.push(run_command("source warehouse -r rules"))
+    }
+
+    for operation in 1..1000 {
+      write_file(name, first)
+      (result, rewrite) = sim.pause_at_file_operation(
+        operation,
+        1m,
+        () => run_command("source warehouse -r rules"),
+        _ => {
+          _ = tasks.sleep(1s)
+          write_file(name, second)
+        },
+      )
+
+      if rewrite is none { break }
+      expect allowed.has(result)
+      refusals += Int(result == refusal)
+    }
+
+    expect refusals > 0
   })
 }
 

@@ -106,6 +106,12 @@ simd fn nonzero_mask(sums: [u32]) -> u64 {
 // The rows of one part of a digest that may be in the ranges. While those are many, `rows` is none,
 // which stands for all of them, and `count` is an estimate.
 type Suspects { part: read Part, is_source: Bool, rows: List<u32>? = none, count: Size }
+  claim if @rows is some(rows) { are_compared(@part, rows) }
+
+// Says that the part has these rows, and none of them is set aside.
+spec fn are_compared(part: Part, rows: [u32]) -> Bool {
+  every row in rows { row < part.checks.size and part.checks[row] != 0 }
+}
 
 // Visits the suspects that are in the ranges from `first` up to `end`, some at a time.
 inline fn Suspects.sift(self, ranges: Ranges, first: Size, end: Size, visit: fn(Sieve)) {
@@ -249,5 +255,10 @@ pub fn everything(source: [Part], warehouse: [Part]) -> Found {
 }
 
 fn compared_rows(part: Part) -> List<u32> {
+  claim are_compared(part, result)
+  claim every row, check in part.checks {
+    check == 0 or any found in result { found == row }
+  }
+
   List.filled_by(part.checks.size, row => u32(row)).filter(row => part.checks[row] != 0)
 }

@@ -1,6 +1,7 @@
 import random
 import ./digests { Reader }
 import ./exports { Export }
+import ./packed { Packed }
 import ./ranks { KeySet }
 import ./runs
 import ./samples { Order }
@@ -77,5 +78,62 @@ test "it finds all the rows of each key whose rows differ, and whole keys only" 
   expect found.source.size == ours.count(key => keys.has(key))
   for at, key in theirs {
     expect found.warehouse.has(warehouse_lines[at]) == keys.has(key)
+  }
+}
+
+// What a digest keeps of a row.
+data Row { rank: u64, check: u32 }
+
+// The ranks are in clusters of any width, which may be at either end of the whole range.
+fn any_rows(edit rng: random.Rng, count: Size) -> List<Row> {
+  centers = [0, u64.max_value(), 1 << 63, rng.next()][rng.below(4)..]
+  spread = u64.max_value() >> rng.below(64)
+  var rows = List<Row>()
+  for _ in 0..count {
+    rank = centers[rng.below(centers.size)] ^ (rng.next() & spread)
+    rows.push(Row { rank, check: if rng.chance(0.1) { 0 } else { u32.wrap(rng.next()) } })
+  }
+
+  rows
+}
+
+fn part_of(rows: [Row]) -> Part {
+  Part {
+    ranks: Packed.of(rows.map(row => row.rank)),
+    checks: rows.map(row => row.check),
+    start: 0,
+    sizes: Packed.zeros(rows.size),
+    first_line: 0,
+    extra_lines: Packed.zeros(rows.size),
+  }
+}
+
+test "whatever the ranks are, it finds each that differs, whole, and no row that's set aside" (
+  seed: Int,
+  limits: Limits,
+) {
+  var rng = random.new(seed)
+  var ours = any_rows(edit rng, rng.below(3 * sieve_size)), theirs = List<Row>()
+  var differing = Set<u64>()
+  damage = [0.002, 0.05, 0.9][rng.below(3)]
+  for row in ours {
+    copies = if rng.chance(damage) { 2 * rng.below(2) } else { 1 }
+    theirs.grow_by(copies, row)
+    if copies != 1 and row.check != 0 { differing.add(row.rank) }
+  }
+
+  if rng.chance(0.5) { ours.sort_by(row => row.rank) }
+  size = 1 + rng.below(2 * sieve_size)
+  found = search(ours.chunks(size).map(part_of), theirs.chunks(size).map(part_of), limits)
+
+  (parts, lists) =
+    (ours.chunks(size).list() + theirs.chunks(size).list(), found.source + found.warehouse)
+  var suspected = Set<u64>()
+  for number, rows in parts { suspected.extend(lists[number].map(at => rows[at].rank)) }
+  expect suspected.has_all(differing)
+  for number, rows in parts {
+    expect lists[number] == List
+      .filled_by(rows.size, at => u32(at))
+      .filter(at => rows[at].check != 0 and suspected.has(rows[at].rank))
   }
 }

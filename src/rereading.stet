@@ -18,6 +18,11 @@ const longest_read = 1 << 16
 
 // Copies the rows end to end. They have to be in the export's order.
 fn copy_rows(input: Input, spots: [Spot], edit into: [u8], edit buffer: List<u8>) {
+  // Nothing that it read is used unless the file was then found to be unchanged.
+  claim if succeeds {
+    after Input.read returned _ { Input.check_unchanged returned _ }
+  }
+
   var first = 0, size = 0
   while first < spots.size {
     start = spots[first].start
