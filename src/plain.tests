@@ -53,10 +53,9 @@ pub fn compare(source: Export, warehouse: Export, rules: Rules, cutoff: Cutoff?)
 
   ours.retain(row => not newer.has(row.key(rules)))
   theirs.retain(row => not newer.has(row.key(rules)))
-  our_forms = ours.map(row => row.forms.flatten())
-  their_forms = theirs.map(row => row.forms.flatten())
-  differences = Set.of((ours + theirs).map(row => row.key(rules))).keys().sorted().flat_map(key => {
-    verdicts.judge(with_key(our_forms, key), with_key(their_forms, key))
+  (our_keys, their_keys) = (by_key(ours, rules), by_key(theirs, rules))
+  differences = Set.of(our_keys.keys() + their_keys.keys()).keys().sorted().flat_map(key => {
+    judge((our_keys.get(key) else []).sorted(), (their_keys.get(key) else []).sorted())
   })
 
   Outcome { source: ours, warehouse: theirs, differences }
@@ -64,14 +63,40 @@ pub fn compare(source: Export, warehouse: Export, rules: Rules, cutoff: Cutoff?)
 
 fn Row.key(self, rules: Rules) -> List<u8> { @forms[..rules.key_width].flatten() }
 
-fn with_key(forms: [List<u8>], key: [u8]) -> List<verdicts.Row> {
-  from forms
+// A row's form and its position.
+pub type Entry = (List<u8>, Size)
 
-  var rows = List<verdicts.Row>()
-  for number, form in forms {
-    if form.starts_with(key) { rows.push(verdicts.Row { number, form }) }
+fn by_key(rows: [Row], rules: Rules) -> Map<List<u8>, List<Entry>> {
+  var entries = Map<List<u8>, List<Entry>>()
+  for number, row in rows {
+    entries.get_or_insert(row.key(rules), []).push((row.forms.flatten(), number))
   }
 
-  rows.sort_with((a, b) => a.form < b.form)
-  rows
+  entries
+}
+
+// Crosses off one equal row for each of the others.
+fn without(rows: [Entry], others: [Entry]) -> List<Entry> {
+  var left = copy rows
+  for (form, _) in others {
+    if left.find_where(row => row.0 == form) is some(at) { _ = left.remove(at) }
+  }
+
+  left
+}
+
+// Takes one key's rows, in order.
+pub fn judge(source: [Entry], warehouse: [Entry]) -> List<Difference> {
+  var lacking = without(source, warehouse), differences = List<Difference>()
+  for (form, theirs) in without(warehouse, source) {
+    if not lacking.is_empty() {
+      differences.push(:altered(lacking.remove(0).1, theirs))
+    } else if (source.first_where(row => row.0 >= form) else source.last()) is some((_, ours)) {
+      differences.push(:doubled(ours, theirs))
+    } else {
+      differences.push(:extra(theirs))
+    }
+  }
+
+  differences + lacking.map(((_, ours)) => Difference.missing(ours))
 }

@@ -38,11 +38,37 @@ spec fn is_surplus(number: Size, rows: [Row], others: [Row]) -> Bool {
 spec fn is_real(difference: Difference, source: [Row], warehouse: [Row]) -> Bool {
   match difference {
     :missing(ours) => is_surplus(ours, source, warehouse)
-    :doubled(_, theirs) => is_surplus(theirs, warehouse, source) and source.size > 0
+    :doubled(ours, theirs) => is_surplus(theirs, warehouse, source)
+      and any row in source { row.number == ours }
     :altered(ours, theirs) =>
       is_surplus(ours, source, warehouse) and is_surplus(theirs, warehouse, source)
     :extra(theirs) => is_surplus(theirs, warehouse, source) and source.size == 0
   }
+}
+
+// The rows that are left once as many as can be are matched with an equal row of `others`.
+spec fn surplus(rows: [Row], others: [Row]) -> [Row] {
+  claim every form: [u8] {
+    copies(result, form) == max(copies(rows, form) - copies(others, form), 0)
+  }
+
+  // None is made up, and none is there twice.
+  claim every row: Row { result.count_of(row) <= rows.count_of(row) }
+
+  last = rows.last() else return []
+  before = rows[..rows.size - 1]
+  is_left = copies(before, last.form) >= copies(others, last.form)
+  if is_left { surplus(before, others) + [last] } else { surplus(before, others) }
+}
+
+// The source row that the warehouse is said to lack.
+spec fn Difference.lacking(self) -> Size? {
+  if self is :missing(ours) | :altered(ours, _) { ours } else { none }
+}
+
+// The warehouse row that's said not to belong there.
+spec fn Difference.unwanted(self) -> Size? {
+  if self is :doubled(_, theirs) | :altered(_, theirs) | :extra(theirs) { theirs } else { none }
 }
 
 // Returns the positions of the rows that are left once each has been matched with an equal row of
@@ -55,6 +81,9 @@ fn unmatched(rows: [Row], others: [Row]) -> List<Size> {
   claim if result.is_empty() {
     every form: [u8] { copies(rows, form) <= copies(others, form) }
   }
+
+  claim result.size == surplus(rows, others).size
+  claim every i, at in result { rows.get(at) == surplus(rows, others).get(i) }
 
   var spare = Map<List<u8>, Int>(), left = List<Size>()
   for at, other in others {
@@ -76,6 +105,9 @@ fn unmatched(rows: [Row], others: [Row]) -> List<Size> {
       every form: [u8] { copies(rows[..at], form) <= copies(others, form) }
     }
 
+    invariant left.size == surplus(rows[..at], others).size
+    invariant every i, found in left { rows.get(found) == surplus(rows[..at], others).get(i) }
+
     edit count = spare.get_or_insert(row.form, 0)
     count -= 1
     if count < 0 { left.push(at) }
@@ -91,6 +123,21 @@ pub fn judge(source: [Row], warehouse: [Row]) -> List<Difference> {
   claim every difference in result { is_real(difference, source, warehouse) }
   claim if result.is_empty() {
     every form: [u8] { copies(source, form) == copies(warehouse, form) }
+  }
+
+  // Each surplus row of either side is blamed once, and no other row is. A row is only missing,
+  // doubled or extra if no surplus row of the other side is left to pair it with.
+  spec lacking = surplus(source, warehouse)
+  spec unwanted = surplus(warehouse, source)
+  claim result.size == max(lacking.size, unwanted.size)
+  claim every at, difference in result {
+    difference.lacking() == lacking.get(at)?.number
+      and difference.unwanted() == unwanted.get(at)?.number
+  }
+
+  // Two sides that have the same rows get no blame.
+  claim if every form: [u8] { copies(source, form) == copies(warehouse, form) } {
+    result.is_empty()
   }
 
   // Most keys have at most one row on each side, which needs no counting.

@@ -1,3 +1,5 @@
+import ./plain
+
 // Each letter is a row. The source's rows are numbered 0, 1, 2 and so on, and the warehouse's
 // from 10.
 fn verdict(source: Str, warehouse: Str) -> List<Difference> {
@@ -29,4 +31,25 @@ test "a key that the source itself repeats is compared copy for copy" {
   expect verdict("aab", "ab") == [:missing(1)]
   expect verdict("abc", "abbc") == [:doubled(1, 12)]
   expect verdict("abc", "acd") == [:altered(1, 12)]
+}
+
+// Up to two copies of each of three rows.
+fn small_sides() -> List<Text> {
+  List.filled_by(27, n => "a".repeat(n % 3) + "b".repeat(n / 3 % 3) + "c".repeat(n / 9))
+}
+
+fn entries(letters: Str, first: Size) -> List<plain.Entry> {
+  List.filled_by(letters.size, at => (copy letters.bytes[at..at + 1], first + at))
+}
+
+test "each small key gets the plain version's verdict, which accounts for its sizes" {
+  for source in small_sides() {
+    for warehouse in small_sides() {
+      found = verdict(source, warehouse)
+      expect found == plain.judge(entries(source, 0), entries(warehouse, 10))
+      expect found.count(one => one is :missing(_)) == max(source.size - warehouse.size, 0)
+      expect found.count(one => one is :doubled(_, _) | :extra(_))
+        == max(warehouse.size - source.size, 0)
+    }
+  }
 }
