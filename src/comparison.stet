@@ -12,6 +12,7 @@ import ./rereading { Rows, Spot, Stash }
 import ./rules { Rules }
 import ./runs
 import ./verdicts { Difference }
+import ./witnesses { Witness }
 
 pub type Side = source | warehouse
 
@@ -238,6 +239,12 @@ fn page_bounds(source: [Spot], warehouse: [Spot], page_rows: Size) -> List<Bound
 fn Task.judge(self, source: Rows, warehouse: Rows) -> Page {
   from source, warehouse
 
+  // No verdict is given on rows that haven't just been confirmed.
+  claim before verdicts.judge(judged_ours, judged_theirs) {
+    last Task.confirm(_, _, judged_ours, _, judged_theirs) returned _
+  }
+
+  (our_witness, their_witness) = (Witness.of(source), Witness.of(warehouse))
   var differences = List<Difference>(), ours = List<verdicts.Row>(), theirs = List<verdicts.Row>()
   var next_ours: Size = 0, next_theirs: Size = 0
   while next_ours < source.spots.size or next_theirs < warehouse.spots.size {
@@ -250,8 +257,9 @@ fn Task.judge(self, source: Rows, warehouse: Rows) -> Page {
       (warehouse.spots[next_theirs].rank, warehouse.forms(next_theirs, 0, @rules.key_width))
     }
 
-    @take_rows(source, rank, key, edit next_ours, edit ours)
-    @take_rows(warehouse, rank, key, edit next_theirs, edit theirs)
+    take_rows(source, rank, key, edit next_ours, edit ours)
+    take_rows(warehouse, rank, key, edit next_theirs, edit theirs)
+    @confirm(our_witness, ours, their_witness, theirs)
     differences.append(verdicts.judge(ours, theirs))
   }
 
@@ -259,8 +267,7 @@ fn Task.judge(self, source: Rows, warehouse: Rows) -> Page {
 }
 
 // Sets `taken` to the rows from `next` on that have the rank, in the order of their forms.
-inline fn Task.take_rows(
-  self,
+inline fn take_rows(
   rows: Rows,
   rank: u64,
   key: [u8],
@@ -273,9 +280,6 @@ inline fn Task.take_rows(
   while next < rows.spots.size and rows.spots[next].rank == rank {
     form = rows.form(next)
     if not form.starts_with(key) { panic("a row was filed under another key") }
-    if @cutoff is some(cutoff) and is_protected(cutoff, rows, next) {
-      panic("a row that's newer than the cutoff wasn't set aside")
-    }
 
     taken.push(verdicts.Row { number: next, form })
     next += 1
@@ -284,24 +288,30 @@ inline fn Task.take_rows(
   if taken.size > 1 { taken.sort_with((a, b) => a.form < b.form) }
 }
 
-fn is_protected(cutoff: Cutoff, rows: Rows, row: Size) -> Bool {
-  if rows.day(row, cutoff.column) is some(day) and day < cutoff.day() { return false }
-  rows.with_value(row, cutoff.column, cell => cutoff.protects(cell) != false)
+// Checks what the verdict on one key's rows will rest on. Unless a side repeats the key, a column
+// in which the rows are alike has no part in it.
+fn Task.confirm(
+  self,
+  source: Witness,
+  ours: [verdicts.Row],
+  warehouse: Witness,
+  theirs: [verdicts.Row],
+) {
+  width = if ours.size > 1 or theirs.size > 1 { @rules.columns.size } else { @rules.key_width }
+  @confirm_rows(source, ours, width)
+  @confirm_rows(warehouse, theirs, width)
+  if ours is [original] and theirs is [loaded] {
+    source.rows.each_changed_column(original.number, warehouse.rows, loaded.number, column => {
+      source.confirm_form(original.number, column)
+      warehouse.confirm_form(loaded.number, column)
+    })
+  }
 }
 
-// Visits the columns in which two rows differ under the rules.
-pub inline fn Page.each_changed_column(self, ours: Size, theirs: Size, visit: fn(Size)) {
-  (a, b) = (@source.form(ours), @warehouse.form(theirs))
-  (same, count) = (a.common_prefix(b).size, @source.export.columns.size)
-  var end: Size = 0
-  for column in 0..count {
-    form = @source.forms(ours, column, column + 1)
-    end += form.size
-    if end <= same or form == @warehouse.forms(theirs, column, column + 1) { continue }
-
-    visit(column)
-    if @source.forms(ours, column + 1, count) == @warehouse.forms(theirs, column + 1, count) {
-      return
-    }
+// Checks the rows' times, and their first `width` columns.
+fn Task.confirm_rows(self, witness: Witness, rows: [verdicts.Row], width: Size) {
+  for row in rows {
+    if @cutoff is some(cutoff) { witness.confirm_is_due(row.number, cutoff) }
+    for column in 0..width { witness.confirm_form(row.number, column) }
   }
 }

@@ -48,7 +48,7 @@ fn Writer.describe(self, edit text: List<u8>, difference: Difference) {
       @add_place(edit text, page.source, ours, ": source line ")
       text.extend(", warehouse line ")
       text.extend_number(page.warehouse.spots[theirs].line, 10)
-      page.each_changed_column(ours, theirs, column => {
+      page.source.each_changed_column(ours, page.warehouse, theirs, column => {
         text.extend("\n    ")
         text.extend(@names[column])
         text.extend(": ")

@@ -118,7 +118,7 @@ fn Signs.observe(edit self, rules: Rules, page: Page, difference: Difference) {
         @counts.increment(:moved_from(day))
       }
 
-      page.each_changed_column(ours, theirs, column => {
+      page.source.each_changed_column(ours, page.warehouse, theirs, column => {
         @counts.increment(:changed(column))
         found = page.source.with_value(ours, column, original => {
           page.warehouse.with_value(

@@ -121,6 +121,9 @@ pub fn Rows.read(edit self, spots: [Spot], stash: read Stash? = none) {
   }
 }
 
+// The rows end to end, as the export has them.
+pub inline fn Rows.text(self) -> [u8] { @sheet.bytes[..@sheet.start(@sheet.rows)] }
+
 // Calls `use` with a cell's text, or with none if its value is missing. The text is only copied if
 // it has a quote in it.
 pub inline fn Rows.with_value<T: Owned>(self, row: Size, column: Size, use: fn([u8]?) -> T) -> T {
@@ -138,6 +141,26 @@ pub inline fn Rows.forms(self, row: Size, first: Size, end: Size) -> [u8] {
 }
 
 pub inline fn Rows.form(self, row: Size) -> [u8] { @forms(row, 0, @export.columns.size) }
+
+// Visits the columns in which a row differs, under the rules, from one of `others`.
+pub inline fn Rows.each_changed_column(
+  self,
+  row: Size,
+  others: Rows,
+  other: Size,
+  visit: fn(Size),
+) {
+  (same, count) = (@form(row).common_prefix(others.form(other)).size, @export.columns.size)
+  var end: Size = 0
+  for column in 0..count {
+    form = @forms(row, column, column + 1)
+    end += form.size
+    if end <= same or form == others.forms(other, column, column + 1) { continue }
+
+    visit(column)
+    if @forms(row, column + 1, count) == others.forms(other, column + 1, count) { return }
+  }
+}
 
 // Returns the day of a cell in a column of times.
 pub inline fn Rows.day(self, row: Size, column: Size?) -> DayNumber? {

@@ -1,0 +1,52 @@
+import runtime
+import sim
+import tasks
+import ./comparison { Task }
+import ./rereading { Spot }
+import ./samples
+import ./times
+
+fn expect_panic(message: Str, work: concurrent fn()) {
+  sim.allow_panics(1)
+  tasks.isolated(() => work()) catch tasks.StopReport(_) {
+    expect runtime.last_stop() is some(stop) and stop.message.contains(message)
+    return
+  }
+
+  panic("it didn't panic")
+}
+
+const header = "shop,id,total,note,at\n"
+
+// This plants a slip. No rules file may have a marker in quotes, and the vector code overlooks one
+// where the plain code doesn't, so the two disagree about the cell "slip".
+fn count_differences(ours: Str, theirs: Str) -> Int {
+  var declared = samples.order_rules()
+  declared.source.missing.push(`"slip"`)
+  source = samples.export_of(header + ours.replace(" ", "\n"), declared)
+  warehouse = samples.export_of(header + theirs.replace(" ", "\n"), declared)
+  Task { source, warehouse, rules: declared }.compare(page => page.differences.size).pages.sum()
+}
+
+test "a difference that rests on a slip of the vector code is never reported" {
+  (faulty, other) = each(
+    (`"slip",1,1,,`, `,1,1,,`),                    // The key seems to be on one side only.
+    (`a,1,1,"slip",`, `a,1,1,,`),                  // A column seems to be altered.
+    (`a,1,1,"slip",`, `a,1,2,,`),                  // So does one after a column that really is.
+    (`a,1,1,"slip", a,1,1,slip,`, `a,1,1,slip,`),  // The wrong row of a key seems to be left over.
+  )
+
+  (ours, theirs) = each((faulty, other), (other, faulty))
+  expect count_differences(ours.replace(`"`, ""), theirs.replace(`"`, "")) > 0
+  expect_panic("different forms", () => { _ = count_differences(ours, theirs) })
+}
+
+test "a row that's newer than the cutoff, or has no readable time, isn't confirmed" {
+  row = "a,1,1,,{each("1970-01-01 00:00:01", "soon")}\n"
+  expect_panic("newer than the cutoff", () => {
+    export = samples.export_of(header + row, samples.order_rules())
+    var rows = Rows(export)
+    rows.read([Spot { rank: 0, start: header.size, size: row.size, line: 2 }])
+    Witness.of(rows).confirm_is_due(0, Cutoff { column: 4, at: times.Instant { seconds: 0 } })
+  })
+}
