@@ -4,6 +4,15 @@
 // has one form. Zero has no digits.
 pub data Number { is_negative: Bool = false, digits: List<u8> = [], exponent: Int = 0 }
 
+pub spec fn are_digits(text: [u8]) -> Bool {
+  every byte in text { '0' <= byte <= '9' }
+}
+
+// Says that these are digits, with no 0 at either end.
+pub spec fn are_significant(text: [u8]) -> Bool {
+  are_digits(text) and (text.size == 0 or (text[0] != '0' and text[text.size - 1] != '0'))
+}
+
 pub type Rounding = half_up | half_even | down
 
 const digit_set = ascii_set("0123456789")
@@ -13,6 +22,8 @@ fn is_all_digits(text: [u8]) -> Bool { text.skip(0, digit_set) == text.size }
 
 // Reads a number such as 12, -0.50, +.5, 7. or 1.2E+3. An exponent has to fit in 32 bits.
 pub fn parse(text: [u8]) -> Number? {
+  claim if result is some(number) { are_significant(number.digits) }
+
   is_negative = text.starts_with("-")
   unsigned = if is_negative or text.starts_with("+") { text[1..] } else { text }
   (mantissa, power_text) = unsigned.cut_in(exponent_marks)
@@ -26,6 +37,8 @@ pub fn parse(text: [u8]) -> Number? {
 }
 
 fn normalized(is_negative: Bool, digits: [u8], exponent: Int) -> Number {
+  claim if are_digits(digits) { are_significant(result.digits) }
+
   leading_zeros = digits.skip(0, "0")
   if leading_zeros == digits.size { return Number {} }
 
@@ -47,6 +60,8 @@ pub fn rounds_up(digits: [u8], keep: Size, rounding: Rounding) -> Bool {
 }
 
 pub fn Number.rounded(take self, places: u32, rounding: Rounding) -> Number {
+  claim if are_significant(old @digits) { are_significant(result.digits) }
+
   keep = @exponent + Int(places)
   if keep >= @digits.size { return self }
   if keep < 0 { return Number {} }

@@ -4,21 +4,65 @@
 // other key is ranked by its first three bytes and then by a hash, and may share its rank.
 import masks
 import ./checksum
+import ./decimals
 import ./sheets { RowCount, batch_rows, for_each_row }
 import ./values { Tag }
+
+part proofs/ranks
 
 const inexact: u64 = 1 << 63
 const most_digits = 18
 
 pub inline fn is_exact(rank: u64) -> Bool { rank < inexact }
 
+// Says that the key is the normal form of one whole number, from 0 up to 10^18.
+spec fn is_whole(key: [u8]) -> Bool {
+  if key.size <= 3 { return key == [Tag.zero.byte] }
+
+  key[0] == Tag.positive.byte
+    and key.size - 3 <= key[1] - 128 <= most_digits
+    and decimals.are_significant(key[2..key.size - 1])
+    and key[key.size - 1] == 0
+}
+
+// A digit of that number, counting from its first. There are zeros before and after them.
+spec fn digit_at(key: [u8], place: Int) -> Int {
+  if 0 <= place < key.size - 3 { key[2 + place] - '0' } else { 0 }
+}
+
+// The number that its first digits spell.
+spec fn leading(key: [u8], places: Int) -> Int {
+  if places <= 0 { 0 } else { 10 * leading(key, places - 1) + digit_at(key, places - 1) }
+}
+
+spec fn whole_number(key: [u8]) -> Int {
+  if key.size <= 3 { 0 } else { leading(key, key[1] - 128) }
+}
+
+// An exact rank belongs to one key alone, and exact ranks are in the order of their keys.
+pub proof fn exact_ranks_stand_for_keys(a: [u8], b: [u8]) {
+  require a.size > 0, b.size > 0
+  claim if plain_rank(a) returns first and plain_rank(b) returns second and is_exact(first) {
+    (first == second) == (a == b) and (not is_exact(second) or (first < second) == (a < b))
+  }
+
+  if is_whole(a) and is_whole(b) { numbers_compare_as_keys(a, b) }
+}
+
 // The plain version. A key is its cells' normal forms.
 pub fn plain_rank(key: [u8]) -> u64 {
+  claim is_exact(result) == is_whole(key)
+  claim if is_whole(key) { result == whole_number(key) }
+
   if key == [Tag.zero.byte] { return 0 }
 
-  if key.size > 3 and key[0] == Tag.positive.byte {
+  if key.size > 3 and key[0] == Tag.positive.byte and key[key.size - 1] == 0 {
     (places, digits) = (Int(key[1]) - 128, key[2..key.size - 1])
-    if digits.size <= places <= most_digits and digits.parse_digits(10) is some(number) {
+    proof if is_whole(key) { digits_give_whole_number(key) }
+    if digits.size <= places <= most_digits
+        and digits[0] != '0'
+        and digits[digits.size - 1] != '0'
+        and digits.parse_digits(10) is some(number) {
       return u64(number * 10.pow(places - digits.size))
     }
   }

@@ -23,10 +23,22 @@ pub table Tag | byte: u8 {
 
 pub const largest_short_exponent = 126
 
+// Says that if this is the form of a positive number with a short exponent, it has significant
+// digits and then a 0. Ranks rely on that.
+pub spec fn is_well_formed(form: [u8]) -> Bool {
+  if form.size == 0 { return false }
+  if form[0] != Tag.positive.byte { return true }
+
+  form.size > 3
+    and (form[1] is 0 | 255
+      or (decimals.are_significant(form[2..form.size - 1]) and form[form.size - 1] == 0))
+}
+
 // Returns the normal form of a cell, which is none if its value is missing.
 pub fn normalize(cell: [u8]?, kind: Kind) -> List<u8> {
   // A missing value differs from zero, empty text and every other value in its first byte.
   claim result.size > 0 and (result[0] == Tag.missing.byte) == (cell is none)
+  claim is_well_formed(result)
 
   written = cell else return [Tag.missing.byte]
   match kind {
@@ -80,6 +92,7 @@ fn terminated(tag: Tag, text: [u8]) -> List<u8> {
 // after its tag flipped, which reverses the order.
 fn number_form(number: decimals.Number) -> List<u8> {
   claim result.size > 0 and result[0] != Tag.missing.byte
+  claim if decimals.are_significant(number.digits) { is_well_formed(result) }
 
   if number.digits.is_empty() { return [Tag.zero.byte] }
 
