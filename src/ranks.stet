@@ -51,6 +51,8 @@ pub proof fn exact_ranks_stand_for_keys(a: [u8], b: [u8]) {
 
 // The plain version. A key is its cells' normal forms.
 pub fn plain_rank(key: [u8]) -> u64 {
+  require key.size > 0
+  claim never panics
   claim is_exact(result) == is_whole(key)
   claim if is_whole(key) { result == whole_number(key) }
 
@@ -72,6 +74,14 @@ pub fn plain_rank(key: [u8]) -> u64 {
   inexact | (start >> 1) | (u64(lanes[0] & 0x7f) << 32) | u64(lanes[1])
 }
 
+// Says that if `forms[start..end]` is a cell's normal form, this is the plain version's rank for
+// it.
+spec fn is_rank(rank: u64, forms: [u8], start: Size, end: Size) -> Bool {
+  if start > end or end > forms.size or not values.is_well_formed(forms[start..end]) { return true }
+
+  rank == plain_rank(forms[start..end])
+}
+
 // Ranks the first `count` keys of one column. Whole numbers of up to eight digits get a lane each.
 pub simd fn rank_cells(
   forms: [u8],
@@ -80,54 +90,114 @@ pub simd fn rank_cells(
   count: RowCount,
   edit ranks: [u64; batch_rows],
 ) {
+  claim every row in 0..count { is_rank(ranks[row], forms, starts[row], ends[row]) }
+
+  short = rank_short_cells(forms, starts, ends, count, edit ranks)
+  var left = sheets.low_bits(count) & ~short
+  while left != 0 {
+    invariant every done in 0..count {
+      has_bit(left, done) or is_rank(ranks[done], forms, starts[done], ends[done])
+    }
+
+    row = masks.first_set_bit(left)
+    ranks[row] = rank_of_cell(forms, starts[row], ends[row])
+    left = masks.clear_first_set_bit(left)
+  }
+}
+
+// Returns a mask of the cells that it could rank.
+inline fn rank_short_cells(
+  forms: [u8],
+  starts: [Size; batch_rows],
+  ends: [Size; batch_rows],
+  count: RowCount,
+  edit ranks: [u64; batch_rows],
+) -> u64 {
+  claim every row in 0..count {
+    if has_bit(result, row) { is_rank(ranks[row], forms, starts[row], ends[row]) }
+  }
+
   var headers = [u16(0); batch_rows], are_short = [u8(0); batch_rows]
   for row in 0..count {
+    invariant every done in 0..row { is_loaded(headers[done], ranks[done], forms, starts[done]) }
+
     form = forms[starts[row]..starts[row] + 10]
     (headers[row], ranks[row]) = (form.load_le16(0), form.load_le64(2))
   }
 
   for row in 0..batch_rows {
-    // A size that's out of range wraps to a large one.
-    (places, size) = (u64(headers[row] >> 8) -% 128, u64.wrap(ends[row] - starts[row] - 3))
-    is_short = ((headers[row] & 0xff) == Tag.positive.byte) & (size -% 1 < places) & (places <= 8)
+    invariant every later in row..count {
+      is_loaded(headers[later], ranks[later], forms, starts[later])
+    }
+
+    invariant every done in 0..min(row, count) {
+      are_short[done] == 0 or is_rank(ranks[done], forms, starts[done], ends[done])
+    }
+
+    proof if row < count {
+      short_rank_is_right(headers[row], ranks[row], forms, starts[row], ends[row])
+    }
+
+    (is_short, rank) = short_rank(headers[row], ranks[row], ends[row] - starts[row] - 3)
     are_short[row] = if is_short { 1 } else { 0 }
-    ranks[row] = number_of(
-      ((ranks[row] & digit_bits) <<% ((0 -% (size <<% 3)) & 63)) >> (((places -% size) <<% 3) & 63)
-    )
+    ranks[row] = rank
   }
 
-  for_each_row(sheets.low_bits(count) & masks.bitmask_x64(row => are_short[row] == 0), row => {
-    ranks[row] = rank_of_cell(forms, starts[row], ends[row])
-  })
+  masks.bitmask_x64(row => are_short[row] != 0)
+}
+
+// Takes a form's first two bytes, its next eight, and how many digits it would have. Says whether
+// it's a whole number of up to eight digits, and if so which.
+inline fn short_rank(header: u16, word: u64, count: Int) -> (Bool, u64) {
+  claim result.0 == (header % 256 == Tag.positive.byte and 1 <= count <= header / 256 - 128 <= 8)
+  claim if result.0 {
+    result.1 == number_of(aligned(word, count, header / 256 - 128))
+  }
+
+  // A size that's out of range wraps to a large one.
+  (places, size) = (u64(header >> 8) -% 128, u64.wrap(count))
+  is_short = ((header & 0xff) == Tag.positive.byte) & (size -% 1 < places) & (places <= 8)
+  digits = ((word & digit_bits) <<% ((0 -% (size <<% 3)) & 63)) >> (((places -% size) <<% 3) & 63)
+  prove if is_short { digits == aligned(word, count, header / 256 - 128) }
+  (is_short, number_of(digits))
 }
 
 const digit_bits: u64 = 0x0f0f_0f0f_0f0f_0f0f
 
 // Returns the rank of a key of one column, which is at `forms[start..end]` with 16 bytes after it.
 inline fn rank_of_cell(forms: [u8], start: Size, end: Size) -> u64 {
+  claim is_rank(result, forms, start, end)
+
   form = forms[start..start + 18]
   (places, count) = (Int(form[1]) - 128, end - start - 3)
   if form[0] != Tag.positive.byte or not (1 <= count <= places <= 16) {
     return plain_rank(forms[start..end])
   }
 
-  if places <= 8 { return eight_digits(form.load_le64(2), count, places) }
+  proof if end <= forms.size and values.is_well_formed(forms[start..end]) {
+    words_give_whole_number(forms[start..end], form)
+  }
 
-  high = eight_digits(form.load_le64(2), min(count, places - 8), places - 8)
-  high * 100_000_000 + eight_digits(form.load_le64(places - 6), max(count - places + 8, 0), 8)
+  if places <= 8 { return number_of(aligned(form.load_le64(2), count, places)) }
+
+  high = number_of(aligned(form.load_le64(2), min(count, places - 8), places - 8))
+  high * 100_000_000 + number_of(aligned(form.load_le64(places - 6), max(count - places + 8, 0), 8))
 }
 
-// Reads a number of `places` digits, of which the first `count` are in the word and the rest are 0.
-inline fn eight_digits(word: u64, count: Int, places: Int) -> u64 {
+// Takes a number of `places` digits, of which the first `count` are in the word and the rest are 0.
+// Returns its digits' values, with zeros before them to make eight.
+inline fn aligned(word: u64, count: Int, places: Int) -> u64 {
   require 0 <= count <= places, 1 <= places <= 8
 
   if count == 0 { return 0 }
 
-  number_of(((word & digit_bits) <<% (64 - 8 * count)) >> (8 * (places - count)))
+  ((word & digit_bits) <<% (64 - 8 * count)) >> (8 * (places - count))
 }
 
 // Each byte is the value of a digit, and the low byte has the first.
 inline fn number_of(digits: u64) -> u64 {
+  claim if every k in 0..8 { byte_of(digits, k) <= 9 } { result == spelled_by(digits) }
+
   twos = ((digits *% 2561) >> 8) & 0x00ff_00ff_00ff_00ff
   fours = ((twos *% 6_553_601) >> 16) & 0x0000_ffff_0000_ffff
   (fours *% 42_949_672_960_001) >> 32

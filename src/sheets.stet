@@ -68,6 +68,8 @@ pub inline fn Sheet.strip(self, first: Size, count: Size, position: Size) -> Str
 
 // Returns a mask of the first `count` bits, or of all 64.
 pub inline fn low_bits(count: Size) -> u64 {
+  claim every bit in 0..64 { has_bit(result, bit) == (bit < count) }
+
   if count < 64 { (u64(1) << count) - 1 } else { u64.max_value() }
 }
 
