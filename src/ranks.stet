@@ -206,21 +206,50 @@ inline fn number_of(digits: u64) -> u64 {
 // Keys, each as its rank, and also as its bytes if that rank isn't exact.
 pub type KeyList { ranks: List<u64> = [], inexact_keys: List<List<u8>> = [] }
 
+spec fn KeyList.holds(self, rank: u64, key: [u8]) -> Bool {
+  if is_exact(rank) {
+    @ranks.has(rank)
+  } else {
+    any known in @inexact_keys { known == key }
+  }
+}
+
 pub fn KeyList.new() -> KeyList { KeyList {} }
 
 pub fn KeyList.push(edit self, rank: u64, key: [u8]) {
+  claim @ranks == old @ranks + [rank]
+  claim every other_rank: u64, other: [u8] {
+    is_same = if is_exact(other_rank) {
+      other_rank == rank
+    } else {
+      not is_exact(rank) and other == key
+    }
+
+    @holds(other_rank, other) == (is_same or (old self).holds(other_rank, other))
+  }
+
   @ranks.push(rank)
   if not is_exact(rank) { @inexact_keys.push(key) }
 }
+
+type Shift = Int where 0 < it < 64
 
 // A set of keys. Each rank also sets three bits in one word of a filter, which rules out all but a
 // few in a thousand of the other ranks.
 pub type KeySet {
   filter: List<u64> = [0, 0],
-  shift: Int where 0 < it < 64 = 63,
+  shift: Shift = 63,
   ranks: Set<u64> = Set(),
   inexact_keys: Set<List<u8>> = Set(),
 }
+  // The filter never rules out a rank that's in the set.
+  claim every rank in @ranks { passes(@filter, @shift, rank) }
+
+spec fn passes(filter: [u64], shift: Shift, rank: u64) -> Bool {
+  filter.get(scrambled(rank) >> shift) is some(word) and has_all(word, three_bits(scrambled(rank)))
+}
+
+spec fn has_all(word: u64, bits: u64) -> Bool { (bits & ~word) == 0 }
 
 const keys_per_word = 4
 
@@ -229,8 +258,29 @@ pub fn KeySet.new() -> KeySet { KeySet {} }
 pub fn KeySet.size(self) -> Size { @ranks.size + @inexact_keys.size }
 
 pub fn KeySet.add(edit self, lists: [KeyList]) {
+  // It gains just the keys that are listed, and loses none.
+  claim every rank: u64 {
+    @has_rank(rank) == ((old self).has_rank(rank) or any list in lists { list.ranks.has(rank) })
+  }
+
+  claim every rank: u64, key: [u8] {
+    @has(rank, key) == ((old self).has(rank, key) or any list in lists { list.holds(rank, key) })
+  }
+
   before = @ranks.size
-  for list in lists {
+  for at, list in lists {
+    invariant @ranks.size >= before
+    invariant if @ranks.size == before { identical(@ranks, old @ranks) }
+    invariant every rank: u64 {
+      @ranks.has(rank)
+        == ((old @ranks).has(rank) or any done in 0..at { lists[done].ranks.has(rank) })
+    }
+
+    invariant every key: [u8] {
+      @inexact_keys.has(key)
+        == ((old @inexact_keys).has(key) or any done in 0..at { lists[done].holds(inexact, key) })
+    }
+
     @ranks.extend(list.ranks)
     @inexact_keys.extend(list.inexact_keys)
   }
@@ -238,12 +288,27 @@ pub fn KeySet.add(edit self, lists: [KeyList]) {
   if @ranks.size == before { return }
 
   @shift = 64 - max((@ranks.size / keys_per_word).bit_width(), 1)
-  var filter = List.filled(1 << (64 - @shift), u64(0))
-  for rank in @ranks {
-    filter[scrambled(rank) >> @shift] |= three_bits(scrambled(rank))
+  @filter = filter_of(@ranks, @shift)
+}
+
+fn filter_of(ranks: Set<u64>, shift: Shift) -> List<u64> {
+  claim every rank in ranks { passes(result, shift, rank) }
+
+  var filter = List.filled(1 << (64 - shift), u64(0))
+  for rank in ranks {
+    invariant every done in ranks { _rest.has(done) or passes(filter, shift, done) }
+
+    (word, bits) = (scrambled(rank) >> shift, three_bits(scrambled(rank)))
+    prove every wanted: u64 {
+      if wanted == bits or has_all(filter[word], wanted) { has_all(filter[word] | bits, wanted) }
+    } by {
+      setting_keeps_bits(filter[word], bits, wanted)
+    }
+
+    filter[word] |= bits
   }
 
-  @filter = filter
+  filter
 }
 
 inline fn scrambled(rank: u64) -> u64 { (rank ^ (rank >> 32)) *% 0x9e37_79b9_7f4a_7c15 }
@@ -256,6 +321,10 @@ inline fn three_bits(hash: u64) -> u64 {
 
 // Returns a mask that has every one of the ranks that's in the set, and seldom any other.
 pub simd fn KeySet.likely(self, ranks: [u64; batch_rows]) -> u64 {
+  claim every row in 0..batch_rows {
+    if @has_rank(ranks[row]) { has_bit(result, row) }
+  }
+
   if @ranks.size == 0 { return 0 }
 
   var words = [u64(0); batch_rows], wanted = [u64(0); batch_rows]

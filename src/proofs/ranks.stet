@@ -186,3 +186,7 @@ proof fn short_rank_is_right(header: u16, word: u64, forms: [u8], start: Size, e
     word_gives_digits(forms[start..end], word, 0, header / 256 - 128)
   }
 }
+
+proof fn setting_keeps_bits(word: u64, bits: u64, wanted: u64) {
+  claim if wanted == bits or has_all(word, wanted) { has_all(word | bits, wanted) }
+}
