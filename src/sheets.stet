@@ -108,30 +108,105 @@ pub inline fn Strip.contents(self, row: Size) -> (Size, Size) {
   (start + quote, end - start - 2 * quote)
 }
 
+// Where a cell starts in the text, and its size with any quotes.
+pub spec fn Strip.start_of(self, row: Int) -> Int { @marks.get(row * @stride) else 0 }
+
+pub spec fn Strip.size_of(self, row: Int) -> Int {
+  (@marks.get(row * @stride + 1) else 0) - 1 - @start_of(row)
+}
+
+pub spec fn Strip.is_quoted(self, row: Int) -> Bool { @text.get(@start_of(row)) == '"' }
+
+pub spec fn Strip.is_written_as(self, row: Int, wanted: [u8]) -> Bool {
+  @size_of(row) == wanted.size and appears_at(@text, wanted, @start_of(row))
+}
+
 // Returns a mask of the cells, among those in `likely`, that are written just as `wanted` is.
 pub inline fn Strip.cells_equal_to(self, wanted: [u8], likely: u64) -> u64 {
-  var equal: u64 = 0
-  (head, mask) = (wanted.first_items(8).load_le64_padded(), low_bits(8 * min(wanted.size, 8)))
-  for_each_row(likely, row => {
-    pair = @marks[row * @stride..row * @stride + 2]
-    unlike =
-      ((@text.load_le64(pair[0]) & mask) ^ head) | u64.wrap((pair[1] - pair[0]) ^ (wanted.size + 1))
-    equal |= u64(Int(unlike == 0)) << row
-  })
+  claim every row in 0..batch_rows {
+    has_bit(result, row) == (has_bit(likely, row) and @is_written_as(row, wanted))
+  }
 
-  if wanted.size > 8 {
-    for_each_row(equal, row => {
-      if not @text[@span(row).0..].starts_with(wanted) { equal &= ~(u64(1) << row) }
-    })
+  var equal: u64 = 0, left = likely
+  start = wanted.first_items(8)
+  (head, mask) = (start.load_le64_padded(), low_bits(8 * start.size))
+  while left != 0 {
+    invariant every row in 0..batch_rows {
+      begins_well = @size_of(row) == wanted.size and appears_at(@text, start, @start_of(row))
+      has_bit(equal, row) == (has_bit(likely, row) and not has_bit(left, row) and begins_well)
+        and (has_bit(likely, row) or not has_bit(left, row))
+    }
+
+    row = masks.first_set_bit(left)
+    pair = @marks[row * @stride..row * @stride + 2]
+    is_equal = are_alike(@text.load_le64(pair[0]) & mask, head, pair[1] - pair[0], wanted.size + 1)
+    proof masked_word_has_bytes(@text, pair[0], start)
+    equal = with_bit(equal, row, is_equal)
+    left = masks.clear_first_set_bit(left)
+  }
+
+  if wanted.size <= 8 { return equal }
+
+  (left, equal) = (equal, 0)
+  while left != 0 {
+    invariant every row in 0..batch_rows {
+      has_bit(equal, row)
+          == (has_bit(likely, row) and not has_bit(left, row) and @is_written_as(row, wanted))
+        and (not has_bit(left, row) or (has_bit(likely, row) and @size_of(row) == wanted.size))
+    }
+
+    row = masks.first_set_bit(left)
+    equal = with_bit(equal, row, @text[@span(row).0..].starts_with(wanted))
+    left = masks.clear_first_set_bit(left)
   }
 
   equal
 }
 
+// Makes two comparisons without a branch.
+inline fn are_alike(word: u64, other_word: u64, size: Int, other_size: Int) -> Bool {
+  claim result == (word == other_word and size == other_size)
+
+  ((word ^ other_word) | (u64.wrap(size) ^ u64.wrap(other_size))) == 0
+}
+
+inline fn with_bit(mask: u64, bit: masks.Lane64, is_set: Bool) -> u64 {
+  claim every k in 0..64 {
+    has_bit(result, k) == (has_bit(mask, k) or (is_set and k == bit))
+  }
+
+  mask | (u64(Int(is_set)) << bit)
+}
+
+proof fn masked_word_has_bytes(text: [u8], at: Int, wanted: [u8]) {
+  require 0 <= at <= text.size - 8, wanted.size <= 8
+
+  spec word = text.load_le64(at) & low_bits(8 * wanted.size)
+  claim (word == wanted.load_le64_padded()) == appears_at(text, wanted, at)
+
+  spec head = wanted.load_le64_padded()
+  loaded_word_has_bytes(text, at)
+  prove every k in 0..8 {
+    byte_of(word, k) == if k < wanted.size { byte_of(text.load_le64(at), k) } else { 0 }
+  }
+
+  prove every k in 0..8 { byte_of(head, k) == (wanted.get(k) else 0) }
+  prove (word == head) == every k in 0..8 { byte_of(word, k) == byte_of(head, k) }
+}
+
 // A cell's size without its quotes, or 255 if it's at least that.
 pub type ShortSizes = [u8; batch_rows]
 
+// Says that the sizes are right for the cells that aren't quoted.
+pub spec fn Strip.has_sizes(self, sizes: ShortSizes) -> Bool {
+  every row in 0..@count {
+    @is_quoted(row) or sizes[row] == min(max(@size_of(row), 0), 255)
+  }
+}
+
 pub inline fn shortened(sizes: [Int; batch_rows]) -> ShortSizes {
+  claim every row in 0..batch_rows { result[row] == sizes[row].clamp(0, 255) }
+
   var short = [u8(0); batch_rows]
   for row in 0..batch_rows { short[row] = u8(sizes[row].clamp(0, 255)) }
   short
@@ -141,26 +216,40 @@ pub inline fn shortened(sizes: [Int; batch_rows]) -> ShortSizes {
 // inside quotes if `may_be_quoted`.
 pub inline fn Strip.gather<n>(self, may_be_quoted: Bool, edit heads: [u8]) -> ShortSizes {
   require heads.size == n * batch_rows
+  claim @has_sizes(result)
 
   var sizes = [0; batch_rows]
   (text, marks, stride) = (@text, @marks, @stride)
   var cell: Int = 0
+  spec var done = 0
   if may_be_quoted {
     for_rows(@count, row => {
+      invariant cell == done * stride
+      invariant every at in 0..min(done, batch_rows) {
+        @is_quoted(at) or sizes[at] == @size_of(at) + 1
+      }
+
       pair = marks[cell..cell + 2]
       bytes = text[pair[0]..pair[0] + n + 1]
       quote = Int(bytes[0] == '"')
       sizes[row] = pair[1] - pair[0] - 2 * quote
       for k in 0..n { heads[row * n + k] = bytes[quote + k] }
       cell += stride
+      spec done += 1
     })
   } else {
     for_rows(@count, row => {
+      invariant cell == done * stride
+      invariant every at in 0..min(done, batch_rows) {
+        @is_quoted(at) or sizes[at] == @size_of(at) + 1
+      }
+
       pair = marks[cell..cell + 2]
       bytes = text[pair[0]..pair[0] + n]
       sizes[row] = pair[1] - pair[0]
       for k in 0..n { heads[row * n + k] = bytes[k] }
       cell += stride
+      spec done += 1
     })
   }
 
