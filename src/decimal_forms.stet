@@ -2,6 +2,7 @@
 // with a bit for each byte, so that 32 cells at once can be checked, trimmed and rounded.
 import masks
 import ./sheets { ShortSizes, Strip, batch_rows, for_each_row, for_rows }
+import ./stretches { ValueTag, has_values }
 import ./values { Precision, Tag }
 
 type Heads = [u8; 16 * batch_rows]
@@ -22,6 +23,11 @@ pub simd fn write(
   edit ends: [Size; batch_rows],
   edit sizes: ShortSizes,
 ) -> u64 {
+  // No cell gets a missing value's form, and no other form is written over.
+  claim has_values(forms, old forms, starts, strip.count)
+  claim every row in 0..strip.count { has_bit(result, row) or starts[row] < ends[row] }
+  claim strip.has_sizes(sizes)
+
   var heads: Heads = [0; 16 * batch_rows]
   sizes = strip.gather<16>(may_be_quoted, edit heads)
   fours = strip.count.ceil_div(4)
@@ -59,8 +65,11 @@ pub simd fn write(
 
   // The form has `counts` digits from `firsts` on, and skips the point after `splits` of them.
   var firsts = [u8(0); batch_rows], splits = [u8(0); batch_rows], counts = [u8(0); batch_rows]
-  var headers: Masks = [0; batch_rows], form_sizes = [u8(0); batch_rows]
+  var tags: [ValueTag; batch_rows] = [Tag.zero.byte; batch_rows]
+  var exponents = [u8(0); batch_rows], form_sizes = [u8(0); batch_rows]
   for row in 0..batch_rows {
+    invariant every at in 0..row { counts[at] > most_digits or form_sizes[at] > 0 }
+
     (first, end, point) = (lowest(significant[row]), u16(significant[row].bit_width()), points[row])
     count = (end -% first) -% if (first < point) & (point < end) { 1 } else { 0 }
     exponent = ((128 +% point) -% first) +% if point < first { 1 } else { 0 }
@@ -69,29 +78,29 @@ pub simd fn write(
     splits[row] = u8.wrap(point -% first)  // This wraps to a large number if the point comes first.
     counts[row] = if is_zero { 0 } else { u8.wrap(count) }
     form_sizes[row] = if is_zero { 1 } else { u8.wrap(count +% 3) }
-    headers[row] = if is_zero {
-      u16(Tag.zero.byte)
-    } else {
-      (exponent <<% 8) | u16(Tag.positive.byte)
-    }
+    tags[row] = if is_zero { Tag.zero.byte } else { Tag.positive.byte }
+    exponents[row] = u8.wrap(exponent)
   }
 
   keep_digits(edit heads, firsts, splits, counts)
-  for_rows(strip.count, row => {
-    edit form = forms[starts[row]..starts[row] + 18]
-    form.store_le16(0, headers[row])
-    for k in 0..16 { form[2 + k] = heads[row * 16 + k] }
-  })
-
   for row in 0..batch_rows { ends[row] = starts[row] + Int(form_sizes[row]) }
   unusual = masks.bitmask_x64(row => flaws[row] != 0)
     | masks.bitmask_x64(row => (sizes[row] > 16) | (counts[row] > most_digits))
   nonzero = strip.all() & ~unusual & masks.bitmask_x64(row => counts[row] != 0)
-  for_each_row(raised & nonzero, row => { forms[ends[row] - 2] += 1 })
-  for_each_row(negative & nonzero, row => {
-    edit form = forms[starts[row]..][..18]
-    form[0] = Tag.negative.byte
-    for k in 1..18 { form[k] = ~form[k] }
+  stretches.write_each<17>(edit forms, starts, strip.count, (row, edit rest) => {
+    rest[0] = exponents[row]
+    for k in 0..16 { rest[1 + k] = heads[row * 16 + k] }
+    tags[row]
+  })
+
+  stretches.amend<17>(edit forms, starts, strip.count, raised & nonzero, (row, edit rest) => {
+    rest[counts[row]] += 1
+    Tag.positive.byte
+  })
+
+  stretches.amend<17>(edit forms, starts, strip.count, negative & nonzero, (_, edit rest) => {
+    for k in 0..17 { rest[k] = ~rest[k] }
+    Tag.negative.byte
   })
 
   unusual

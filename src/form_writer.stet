@@ -30,6 +30,9 @@ pub inline fn FormWriter.add_missing(edit self) {
 
 // Adds the cell that's written at `text[start..end]`. Returns its time, if its column has times.
 pub inline fn FormWriter.add(edit self, text: [u8], start: Size, end: Size, kind: Kind) -> Time? {
+  // No cell gets a missing value's form.
+  claim old @size < @size and @bytes.get(old @size) is some(tag) and tag != Tag.missing.byte
+
   if end + margin > text.size { return @add_plainly(text[start..end], kind) }
 
   @make_room(end - start)

@@ -1,6 +1,7 @@
 // Writes the normal forms of a strip of text cells, with one vector for each.
 import masks { Lane64 }
 import ./sheets { ShortSizes, Strip, batch_rows, for_rows, low_bits }
+import ./stretches { has_values }
 import ./values { Tag, TextRules }
 
 // Writes each cell's form at its offset in `starts`, and sets `ends`, and the cells' `sizes`
@@ -13,77 +14,99 @@ pub simd fn write(
   edit ends: [Size; batch_rows],
   edit short_sizes: ShortSizes,
 ) -> u64 {
-  var sizes = [0; batch_rows], odd_bytes = [u64(0); batch_rows]
+  // No cell gets a missing value's form, and no other form is written over.
+  claim has_values(forms, old forms, starts, strip.count)
+  claim every row in 0..strip.count { has_bit(result, row) or starts[row] < ends[row] }
+  claim strip.has_sizes(short_sizes)
+
   if rules == (TextRules {}) {
-    each_cell(strip, edit sizes, (row, start, size) => {
-      write_exact(strip.text[start..start + 64], size, edit forms[starts[row]..starts[row] + 65])
+    short_sizes = write_each(strip, edit forms, starts, (_, start, size, edit text) => {
+      write_exact(strip.text[start..start + 64], size, edit text)
     })
 
-    short_sizes = sheets.shortened(sizes)
     for row in 0..batch_rows { ends[row] = starts[row] + Int(short_sizes[row]) + 2 }
     return too_long_or_escaped(strip, short_sizes)
   }
 
-  var kept = [u8(0); batch_rows]
-  each_cell(strip, edit sizes, (row, start, size) => {
-    (kept[row], odd_bytes[row]) = write_loose(
-      strip.text[start..start + 128],
-      size,
-      rules,
-      edit forms[starts[row]..starts[row] + 66],
-    )
+  var kept = [u8(0); batch_rows], odd_bytes = [u64(0); batch_rows]
+  short_sizes = write_each(strip, edit forms, starts, (row, start, size, edit text) => {
+    (kept[row], odd_bytes[row]) =
+      write_loose(strip.text[start..start + 128], size, rules, edit text)
   })
 
-  short_sizes = sheets.shortened(sizes)
   for row in 0..batch_rows { ends[row] = starts[row] + Int(kept[row]) + 2 }
-  unusual = too_long_or_escaped(strip, short_sizes)
-  var left = masks.bitmask_x64(row => odd_bytes[row] != 0) & ~unusual, unknown: u64 = 0
+  var unusual = too_long_or_escaped(strip, short_sizes)
+  odd = masks.bitmask_x64(row => odd_bytes[row] != 0) & ~unusual
   letters = two_byte_letters[Int(rules.fold_case) * 2 + Int(rules.nfc)]
-  while left != 0 {
-    row = masks.first_set_bit(left)
-    are_known = replace_letters(edit forms[starts[row] + 1..], odd_bytes[row], letters)
-    unknown |= u64(Int(not are_known)) << row
-    left = masks.clear_first_set_bit(left)
-  }
+  stretches.amend<65>(edit forms, starts, strip.count, odd, (row, edit text) => {
+    are_known = replace_letters(edit text, odd_bytes[row], letters)
+    unusual |= u64(Int(not are_known)) << row
+    Tag.text.byte
+  })
 
-  unusual | unknown
+  unusual
 }
 
-// Visits each cell with the start and the size of what's inside its quotes. A cell that's too long
-// is visited with some smaller size, since it will be written again.
-inline fn each_cell(strip: Strip, edit sizes: [Int; batch_rows], visit: fn(Lane64, Size, Lane64)) {
+// `write_text` is given each row, the start and the size of what's inside its cell's quotes, and
+// the 65 bytes after its form's tag. A cell that's too long is given some smaller size, since it
+// will be written again. Returns the cells' sizes.
+inline fn write_each(
+  strip: Strip,
+  edit forms: [u8],
+  starts: [Size; batch_rows],
+  write_text: fn(Lane64, Size, Lane64, edit [u8]),
+) -> ShortSizes {
+  claim has_values(forms, old forms, starts, strip.count)
+  claim strip.has_sizes(result)
+
   (text, marks, stride) = (strip.text, strip.marks, strip.stride)
-  var cell: Int = 0
+  var sizes = [0; batch_rows], cell: Int = 0
+  spec var done = 0
   if strip.has_quotes {
-    for_rows(strip.count, row => {
+    stretches.write_each<65>(edit forms, starts, strip.count, (row, edit into) => {
+      invariant cell == done * stride
+      invariant every at in 0..min(done, batch_rows) {
+        strip.is_quoted(at) or sizes[at] == strip.size_of(at)
+      }
+
+      prove row == done
       pair = marks[cell..cell + 2]
       quote = Int(text[pair[0]] == '"')
       sizes[row] = pair[1] - 1 - quote - (pair[0] + quote)
-      visit(row, pair[0] + quote, sizes[row] & 63)
+      write_text(row, pair[0] + quote, sizes[row] & 63, edit into)
       cell += stride
+      spec done += 1
+      Tag.text.byte
     })
   } else {
-    for_rows(strip.count, row => {
+    stretches.write_each<65>(edit forms, starts, strip.count, (row, edit into) => {
+      invariant cell == done * stride
+      invariant every at in 0..min(done, batch_rows) { sizes[at] == strip.size_of(at) }
+
+      prove row == done
       pair = marks[cell..cell + 2]
       sizes[row] = pair[1] - 1 - pair[0]
-      visit(row, pair[0], sizes[row] & 63)
+      write_text(row, pair[0], sizes[row] & 63, edit into)
       cell += stride
+      spec done += 1
+      Tag.text.byte
     })
   }
+
+  sheets.shortened(sizes)
 }
 
-inline fn write_exact(bytes: [u8], size: Lane64, edit form: [u8]) {
-  require bytes.size == 64, form.size == 65
+inline fn write_exact(bytes: [u8], size: Lane64, edit into: [u8]) {
+  require bytes.size == 64, into.size == 65
 
-  form[0] = Tag.text.byte
-  for k in 0..64 { form[1 + k] = bytes[k] }
-  form[1 + size] = 0
+  for k in 0..64 { into[k] = bytes[k] }
+  into[size] = 0
 }
 
 // Trims spaces and folds ASCII. Returns how many bytes it kept, and a mask of those that are
 // control characters or aren't ASCII.
-inline fn write_loose(text: [u8], size: Lane64, rules: TextRules, edit form: [u8]) -> (u8, u64) {
-  require text.size == 128, form.size == 66
+inline fn write_loose(text: [u8], size: Lane64, rules: TextRules, edit into: [u8]) -> (u8, u64) {
+  require text.size == 128, into.size == 65
 
   // A cell with a 0 in it is written again anyway, so that byte stands for trimming nothing.
   blank: u8 = if rules.trim { ' ' } else { 0 }
@@ -94,12 +117,11 @@ inline fn write_loose(text: [u8], size: Lane64, rules: TextRules, edit form: [u8
   case_bit: u8 = if rules.fold_case { 0x20 } else { 0 }
   bytes = text[first..first + 64]
   odd = masks.bitmask_x64(k => i8.wrap(bytes[k]) < 0x20) & ((u64(1) << (kept & 63)) - 1)
-  form[0] = Tag.text.byte
   for k in 0..64 {
-    form[1 + k] = if bytes[k] -% 'A' < 26 { bytes[k] | case_bit } else { bytes[k] }
+    into[k] = if bytes[k] -% 'A' < 26 { bytes[k] | case_bit } else { bytes[k] }
   }
 
-  form[1 + kept] = 0
+  into[kept] = 0
   (u8(kept), odd)
 }
 

@@ -3,6 +3,7 @@
 import masks
 import time { DayNumber }
 import ./sheets { ShortSizes, Strip, batch_rows, for_each_row, for_rows }
+import ./stretches { has_values }
 import ./times
 import ./values { Tag }
 
@@ -23,6 +24,11 @@ pub simd fn write(
   edit sizes: ShortSizes,
   edit days: [i32; batch_rows],
 ) -> u64 {
+  // No cell gets a missing value's form, and no other form is written over.
+  claim has_values(forms, old forms, starts, strip.count)
+  claim every row in 0..strip.count { has_bit(result, row) or starts[row] < ends[row] }
+  claim strip.has_sizes(sizes)
+
   var heads = [u8(0); 32 * batch_rows]
   sizes = strip.gather<32>(may_be_quoted, edit heads)
 
@@ -74,11 +80,10 @@ pub simd fn write(
       values.sortable(Int(days[row]) * seconds_per_day + Int(clocks[row])).swap_bytes()
   }
 
-  for_rows(strip.count, row => {
-    edit form = forms[starts[row]..starts[row] + 13]
-    form[0] = Tag.time.byte
-    form.store_le64(1, instants[row])
-    form.store_le32(9, 0)
+  stretches.write_each<12>(edit forms, starts, strip.count, (row, edit instant) => {
+    instant.store_le64(0, instants[row])
+    instant.store_le32(8, 0)
+    Tag.time.byte
   })
 
   for row in 0..batch_rows { ends[row] = starts[row] + 13 }
@@ -87,24 +92,23 @@ pub simd fn write(
   has_tail = masks.bitmask_x64(
     row => (sizes[row] > plain_size + 1) | ((sizes[row] == plain_size + 1) & (endings[row] != 0))
   )
-  for_each_row(strip.all() & ~unusual & has_tail, row => {
+  stretches.amend<12>(edit forms, starts, strip.count, has_tail & ~unusual, (row, edit instant) => {
     (start, size) = strip.contents(row)
     tail = strip.text[start + plain_size..start + size]
-    if not add_tail(tail, clocks[row], edit days[row], edit forms[starts[row]..]) {
-      unusual |= u64(1) << row
-    }
+    if not add_tail(tail, clocks[row], edit days[row], edit instant) { unusual |= u64(1) << row }
+    Tag.time.byte
   })
 
   unusual
 }
 
 // Applies a fraction of a second and an offset. Returns false if the time then isn't valid.
-fn add_tail(tail: [u8], clock: u32, edit day: i32, edit form: [u8]) -> Bool {
+fn add_tail(tail: [u8], clock: u32, edit day: i32, edit instant: [u8]) -> Bool {
   (nanos, offset) = times.parse_tail(tail) else return false
   seconds = Int(day) * seconds_per_day + Int(clock) - offset
   day = i32(DayNumber.of(seconds.floor_div(seconds_per_day)) else return false)
-  form.store_be64(1, values.sortable(seconds))
-  form.store_be32(9, nanos)
+  instant.store_be64(0, values.sortable(seconds))
+  instant.store_be32(8, nanos)
   true
 }
 
