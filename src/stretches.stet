@@ -8,6 +8,58 @@ import ./values { Tag }
 // Vectors are written whole, so writing a form can change this many bytes from its start on.
 pub const reach = 72
 
+// Says that what's left of the stretches is in order, and that each has room for a vector.
+pub spec fn are_separate(
+  starts: [Size; batch_rows],
+  limits: [Size; batch_rows],
+  count: RowCount,
+) -> Bool {
+  every later in 0..count {
+    starts[later] + reach <= limits[later]
+      and every row in 0..later { limits[row] <= starts[later] }
+  }
+}
+
+// Says that only what's left of the stretches has changed.
+pub spec fn keeps_earlier_forms(
+  forms: [u8],
+  before: [u8],
+  starts: [Size; batch_rows],
+  limits: [Size; batch_rows],
+  count: RowCount,
+) -> Bool {
+  forms.size == before.size and every at in 0..forms.size {
+    forms[at] == before[at] or any row in 0..count { starts[row] <= at < limits[row] }
+  }
+}
+
+// Each stretch ends where the next starts, and the last at `end`.
+pub inline fn limits_of(
+  starts: [Size; batch_rows],
+  count: RowCount,
+  end: Size,
+) -> [Size; batch_rows] {
+  claim are_separate(starts, result, count)
+
+  var limits = [end; batch_rows]
+  for row in 0..count - 1 { limits[row] = starts[row + 1] }
+  check_room(starts, limits, count)
+  prove every later in 0..count {
+    every row in 0..later { limits[row] <= starts[later] }
+  }
+
+  limits
+}
+
+// That the stretches are long enough isn't proved, so it's checked before each column is written.
+pub simd fn check_room(starts: [Size; batch_rows], limits: [Size; batch_rows], count: RowCount) {
+  claim every row in 0..count { starts[row] + reach <= limits[row] }
+
+  var least = reach
+  for row in 0..count { least = min(least, limits[row] - starts[row]) }
+  if least < reach { panic("a row's forms have outgrown its stretch") }
+}
+
 // Says that no row's form can be reached from another's.
 pub spec fn are_apart(starts: [Size; batch_rows], count: RowCount) -> Bool {
   every later in 0..count {
