@@ -55,9 +55,9 @@ pub inline fn limits_of(
 pub simd fn check_room(starts: [Size; batch_rows], limits: [Size; batch_rows], count: RowCount) {
   claim every row in 0..count { starts[row] + reach <= limits[row] }
 
-  var least = reach
-  for row in 0..count { least = min(least, limits[row] - starts[row]) }
-  if least < reach { panic("a row's forms have outgrown its stretch") }
+  for row in 0..count {
+    if starts[row] + reach > limits[row] { panic("a row's forms have outgrown its stretch") }
+  }
 }
 
 // Says that no row's form can be reached from another's.
