@@ -37,10 +37,12 @@
   set aside, the verdict says so, and the exit code is 0.
 - A key may have missing values, and the source may repeat one. Equal rows are matched first, the
   rest are paired as altered, and those left over are missing, doubled or extra. So a stale version
-  that's beside the right one is "doubled", and is shown with the columns that differ.
+  that's beside the right one is "doubled", and is shown with the columns that differ. If the
+  source repeats a whole row, its doubles are shown beside each of those source rows in turn.
 - Each kind of difference is listed in the order of the keys, with values as the exports spell them.
 - A pattern needs at least two rows. A day is absent if each of its source rows is missing, or is in
-  the warehouse only with another day, and at least one is missing.
+  the warehouse only with another day, and at least one is missing. It was loaded twice if each of
+  its source rows is doubled.
 - A column gets at most one width of truncation and one shift, the ones that explain the most rows. A
   shift is whole quarters of an hour, under a day, and explains at least half of that column's
   differences.

@@ -1,6 +1,7 @@
+import random
 import ./cutoffs { Cutoff }
 import ./exports { Export }
-import ./samples
+import ./samples { Order }
 import ./times
 
 // Each row is "id,total,note,at".
@@ -55,6 +56,14 @@ test "a day was loaded twice only if each of its rows is doubled" {
   expect patterns_in(rows, rows + rows[3..5] + rows[3..4]).is_empty()
 }
 
+test "a day was loaded twice even if the source repeats one of its rows" {
+  rows = week() + week()[3..4]
+  expect patterns_in(rows, rows + rows[3..6] + rows[3..4])
+    == [:loaded_twice(Days { first: 1, last: 1, rows: 4 })]
+  expect patterns_in(rows, rows + rows[3..6]).is_empty()
+  expect patterns_in(rows, rows + rows[3..5] + rows[3..4] + rows[3..4]).is_empty()
+}
+
 fn with_notes(notes: [Str]) -> List<Text> {
   List.filled_by(notes.size, id => "{id},1,{notes[id]},")
 }
@@ -77,4 +86,163 @@ test "a shift is a pattern only if it explains at least half of a column's diffe
   expect patterns_in(source, warehouse).is_empty()
   expect patterns_in(source[..4], warehouse[..4])
     == [:damaged(Damage { column: 4, symptom: :shifted(3600), rows: 2, changed_rows: 4 })]
+}
+
+// The warehouse has `copies` of the `loaded` version of an order.
+data Load { original: Order, loaded: Order, copies: Size = 1 }
+
+type Fault =
+  | lose
+  | double
+  | cut_characters
+  | cut_bytes
+  | rewrite_note
+  | fill_in
+  | drop_values
+  | shift
+  | go_stale
+
+// `amount` is from 1 to 5.
+fn Load.suffer(edit self, fault: Fault, amount: Int) {
+  edit order = @loaded
+  match fault {
+    :lose => @copies = 0
+    :double => @copies += 1
+    :cut_characters => order.note = order.note.map(note => first_characters(note, amount))
+    :cut_bytes => order.note = order.note.map(note => "{note.first_bytes(amount)}")
+    :rewrite_note => order.note = "Other"
+    :fill_in => (order.cents, order.note) = (order.cents else 0, order.note else "")
+    :drop_values => (order.cents, order.at) = (none, if amount == 1 { none } else { order.at })
+    :shift => order.at = order.at.map(hours => hours + [-24, -23, -1, 1, 23][amount - 1])
+    :go_stale => order.at = order.at.map(hours => hours - 30 * amount)
+  }
+}
+
+fn first_characters(text: Str, count: Size) -> Text {
+  text.char_list().first_items(count).map(char => "{char}").join("")
+}
+
+fn day_of(order: Order) -> Int? { order.at?.floor_div(24) }
+
+// The model follows NOTES.md. It works on the orders, and tries every width and shift.
+fn expected_days(loads: [Load], is_pattern: fn([Load]) -> Bool) -> List<Days> {
+  var runs = List<Days>(), first = -2, rows = 0
+  for day in -2..=3 {
+    of_day = loads.filter(load => day_of(load.original) == day)
+    if not of_day.is_empty() and is_pattern(of_day) {
+      rows += of_day.size
+      continue
+    }
+
+    if rows >= 2 { runs.push(Days { first, last: day - 1, rows }) }
+    (first, rows) = (day + 1, 0)
+  }
+
+  runs
+}
+
+fn has_symptom(load: Load, column: Size, symptom: Symptom) -> Bool {
+  (ours, theirs) = (load.original, load.loaded)
+  match (column, symptom) {
+    (2, :missing_became_zero) => ours.cents is none and theirs.cents == 0
+    (2, :became_missing) => theirs.cents is none
+    (3, :cut(:characters, width)) =>
+      ours.note is some(note) and theirs.note == first_characters(note, width)
+    (3, :cut(:bytes, width)) => ours.note is some(note) and theirs.note == note.first_bytes(width)
+    (3, :missing_became_empty) => ours.note is none and theirs.note == ""
+    (4, :became_missing) => theirs.at is none
+    (4, :shifted(seconds)) => ours.at is some(hours) and theirs.at == hours + seconds / 3600
+    else => false
+  }
+}
+
+fn expected_damage(
+  loads: [Load],
+  column: Size,
+  differs: fn(Order, Order) -> Bool,
+) -> List<Pattern> {
+  changed = loads.filter(load => load.copies > 0 and differs(load.original, load.loaded))
+  families: List<List<Symptom>> = [
+    symptoms.Unit.all.flat_map(unit => List.filled_by(12, at => Symptom.cut(unit, at + 1))),
+    [:missing_became_zero],
+    [:missing_became_empty],
+    [:became_missing],
+    List.filled_by(47, at => Symptom.shifted((at - 23) * 3600)),
+  ]
+
+  families.filter_map(family => {
+    symptom = try family.min_by(one => -changed.count(load => has_symptom(load, column, one)))
+    rows = changed.count(load => has_symptom(load, column, symptom))
+    if rows < 2 or (symptom is :shifted(_) and rows < changed.size - rows) { return none }
+    Pattern.damaged(Damage { column, symptom, rows, changed_rows: changed.size })
+  })
+}
+
+fn expected_patterns(loads: [Load]) -> List<Pattern> {
+  absent = expected_days(loads, of_day => {
+    of_day.any(load => load.copies == 0)
+      and of_day.all(load => load.copies == 0 or day_of(load.loaded) != day_of(load.original))
+  })
+
+  doubled = expected_days(loads, of_day => of_day.all(load => load.copies > 1))
+  absent.map(days => Pattern.absent(days))
+    + doubled.map(days => Pattern.loaded_twice(days))
+    + expected_damage(loads, 2, (a, b) => a.cents != b.cents)
+    + expected_damage(loads, 3, (a, b) => a.note != b.note)
+    + expected_damage(loads, 4, (a, b) => a.at != b.at)
+}
+
+const names: List<Text?> = [none, none, "Al", "Annabel", "Ann Lee", "Zoë Kim", "Zoé", "Li 李明"]
+
+// Orders from the days -2 to 2, after faults that each strike one day, or rows at random.
+fn any_loads(edit rng: random.Rng) -> List<Load> {
+  var loads = List<Load>()
+  for id in 0..rng.below(25) {
+    order = Order {
+      shop: "a",
+      id,
+      cents: if rng.chance(0.4) { none } else { rng.below(3) },
+      note: names[rng.below(names.size)],
+      at: if rng.chance(0.1) { none } else { rng.below(120) - 48 },
+    }
+
+    loads.push(Load { original: order, loaded: order })
+  }
+
+  for _ in 0..rng.below(8) {
+    fault = Fault.all[rng.below(if rng.chance(0.3) { 2 } else { Fault.all.size })]
+    (amount, day, share) = (1 + rng.below(5), rng.below(5) - 2, [0.0, 0.0, 0.2, 0.8][rng.below(4)])
+    for edit load in loads {
+      is_struck = if share == 0.0 { day_of(load.original) == day } else { rng.chance(share) }
+      if is_struck { load.suffer(fault, amount) }
+    }
+  }
+
+  loads
+}
+
+test "the patterns are the model's, however the rows are spelled, ordered and paged" (seed: Int) {
+  declared = samples.order_rules()
+  var rng = random.new(seed)
+  loads = any_loads(edit rng)
+  var loaded = loads.flat_map(load => List.filled(load.copies, load.loaded))
+  rng.shuffle(edit loaded)
+  (source, _) = samples.write(edit rng, loads.map(load => load.original), declared, declared.source)
+  (warehouse, _) = samples.write(edit rng, loaded, declared, declared.warehouse)
+
+  hour = 30 + rng.below(100)
+  cutoff = Cutoff { column: 4, at: times.Instant { seconds: hour * 3600 } }
+  outcome = comparison.Task {
+    source,
+    warehouse,
+    rules: declared,
+    cutoff,
+    tuning: samples.any_tuning(edit rng),
+  }.compare(page => Signs.of(declared, page))
+
+  due = loads.filter(load => {
+    (load.original.at else 0) <= hour and (load.copies == 0 or (load.loaded.at else 0) <= hour)
+  })
+
+  expect find(declared, outcome.pages, outcome.source_rows_by_day) == expected_patterns(due)
 }

@@ -88,9 +88,15 @@ fn without(rows: [Entry], others: [Entry]) -> List<Entry> {
 // Takes one key's rows, in order.
 pub fn judge(source: [Entry], warehouse: [Entry]) -> List<Difference> {
   var lacking = without(source, warehouse), differences = List<Difference>()
+  var not_doubled = copy source
   for (form, theirs) in without(warehouse, source) {
+    original = not_doubled.find_where(row => row.0 == form).map(at => not_doubled.remove(at).1)
     if not lacking.is_empty() {
       differences.push(:altered(lacking.remove(0).1, theirs))
+    } else if original is some(ours) {
+      differences.push(:doubled(ours, theirs))
+    } else if source.last_where(row => row.0 == form) is some((_, ours)) {
+      differences.push(:doubled(ours, theirs))
     } else if (source.first_where(row => row.0 >= form) else source.last()) is some((_, ours)) {
       differences.push(:doubled(ours, theirs))
     } else {

@@ -160,7 +160,18 @@ pub fn judge(source: [Row], warehouse: [Row]) -> List<Difference> {
 
     if source.is_empty() { return Difference.extra(row.number) }
 
-    nearest = min(source.partition_point(original => original.form < row.form), source.size - 1)
-    Difference.doubled(source[nearest].number, row.number)
+    Difference.doubled(source[original_of(theirs[at], source, warehouse)].number, row.number)
   })
+}
+
+// Returns the position of the source row that a surplus row of the warehouse doubles. That's the
+// nearest one, or if several are equal to it, each of those in turn and then the last again.
+fn original_of(at: Size, source: [Row], warehouse: [Row]) -> Size {
+  form = warehouse[at].form
+  first = source.partition_point(row => row.form < form)
+  count = source[first..].partition_point(row => row.form == form)
+  if count == 0 { return min(first, source.size - 1) }
+
+  turn = at - warehouse.partition_point(row => row.form < form) - count
+  first + turn.clamp(0, count - 1)
 }

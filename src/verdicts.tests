@@ -30,12 +30,13 @@ test "a key that the source itself repeats is compared copy for copy" {
   expect verdict("aab", "aab").is_empty()
   expect verdict("aab", "ab") == [:missing(1)]
   expect verdict("abc", "abbc") == [:doubled(1, 12)]
+  expect verdict("aa", "aaaaa") == [:doubled(0, 12), :doubled(1, 13), :doubled(1, 14)]
   expect verdict("abc", "acd") == [:altered(1, 12)]
 }
 
-// Up to two copies of each of three rows.
+// A few copies of each of three rows.
 fn small_sides() -> List<Text> {
-  List.filled_by(27, n => "a".repeat(n % 3) + "b".repeat(n / 3 % 3) + "c".repeat(n / 9))
+  List.filled_by(54, n => "a".repeat(n % 3) + "b".repeat(n / 9) + "c".repeat(n / 3 % 3))
 }
 
 fn entries(letters: Str, first: Size) -> List<plain.Entry> {
