@@ -214,10 +214,48 @@ fn Task.keys(self, export: Export, spots: [Spot]) -> List<(List<u8>, List<Size>)
 data Span { first: Size, end: Size }
 data Bounds { source: Span, warehouse: Span }
 
+spec fn is_in_order(spots: [Spot]) -> Bool {
+  every later in 0..spots.size {
+    every at in 0..later { spots[at].rank <= spots[later].rank }
+  }
+}
+
+// Says that the spots before `end` are those whose ranks are at most `last`.
+spec fn is_cut_at(spots: [Spot], end: Size, last: u64) -> Bool {
+  every at, spot in spots { (at < end) == (spot.rank <= last) }
+}
+
+spec fn ends_between_ranks(page: Bounds, source: [Spot], warehouse: [Spot]) -> Bool {
+  any last: u64 {
+    is_cut_at(source, page.source.end, last) and is_cut_at(warehouse, page.warehouse.end, last)
+  }
+}
+
+// Says that the pages go from the start of both lists up to these positions, with no gap.
+spec fn are_end_to_end(pages: [Bounds], ours: Int, theirs: Int) -> Bool {
+  last = pages.last() else return ours == 0 and theirs == 0
+  last.source.end == ours
+    and last.warehouse.end == theirs
+    and are_end_to_end(pages[..pages.size - 1], last.source.first, last.warehouse.first)
+}
+
 // Cuts two sorted lists at the same ranks.
 fn page_bounds(source: [Spot], warehouse: [Spot], page_rows: Size) -> List<Bounds> {
+  // No row is left off the pages, and rows of the same rank are on the same page.
+  claim are_end_to_end(result, source.size, warehouse.size)
+  claim if is_in_order(source) and is_in_order(warehouse) {
+    every page in result { ends_between_ranks(page, source, warehouse) }
+  }
+
   var pages = List<Bounds>(), ours: Size = 0, theirs: Size = 0
   while ours < source.size or theirs < warehouse.size {
+    invariant ours <= source.size
+      and theirs <= warehouse.size
+      and are_end_to_end(pages, ours, theirs)
+    invariant if is_in_order(source) and is_in_order(warehouse) {
+      every page in pages { ends_between_ranks(page, source, warehouse) }
+    }
+
     last = min(
       source.get(ours + page_rows - 1)?.rank else u64.max_value(),
       warehouse.get(theirs + page_rows - 1)?.rank else u64.max_value(),
@@ -228,6 +266,8 @@ fn page_bounds(source: [Spot], warehouse: [Spot], page_rows: Size) -> List<Bound
       warehouse: Span { first: theirs, end: warehouse.partition_point(spot => spot.rank <= last) },
     }
 
+    prove if is_in_order(source) { is_cut_at(source, bounds.source.end, last) }
+    prove if is_in_order(warehouse) { is_cut_at(warehouse, bounds.warehouse.end, last) }
     pages.push(bounds)
     (ours, theirs) = (bounds.source.end, bounds.warehouse.end)
   }
