@@ -77,6 +77,14 @@ fn family_and_order(symptom: Symptom) -> (Int, Int, Int) {
 }
 
 fn Signs.damage_in(self, column: Size) -> List<Damage> {
+  // The numbers that are reported are the ones that were counted.
+  claim every damage in result {
+    damage.column == column
+      and fewest_rows <= damage.rows
+      and damage.rows == @count(:shows(column, damage.symptom))
+      and damage.changed_rows == @count(:changed(column))
+  }
+
   changed_rows = @count(:changed(column))
   var found = List<Damage>()
   for sign, rows in @counts {
@@ -140,6 +148,13 @@ fn runs_of_days(
   rows_by_day: Map<DayNumber, Int>,
   passes: fn(DayNumber, Int) -> Bool,
 ) -> List<Days> {
+  // A run never takes in a day that has no rows, or doesn't pass.
+  claim every found in result {
+    every covered in found.first..found.last + 1 {
+      rows_by_day.get(covered) is some(count) and passes(covered, count)
+    }
+  }
+
   var runs = List<Days>()
   for day in rows_by_day.keys().sorted() {
     rows = rows_by_day.get(day) else panic("the day is one of the keys")
