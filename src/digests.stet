@@ -210,29 +210,85 @@ simd fn Reader.newer_rows(self, batch: Batch, sheet: Sheet, first: Size, at: Siz
   newer
 }
 
+// Returns a mask of the rows that have one of the keys. `found` has their ranks.
+inline fn rows_with_keys(
+  batch: Batch,
+  key_width: Size,
+  found: [u64; batch_rows],
+  keys: KeySet,
+) -> u64 {
+  // A row that only shares its rank with one of the keys isn't taken for it.
+  claim every at in 0..batch.count {
+    if batch.forms(at, 0, key_width) returns key { has_bit(result, at) == keys.has(found[at], key) }
+  }
+
+  var known: u64 = 0, left = sheets.low_bits(batch.count) & keys.likely(found)
+  while left != 0 {
+    invariant every at in 0..batch.count {
+      if batch.forms(at, 0, key_width) returns key {
+        has_bit(known, at) == (not has_bit(left, at) and keys.has(found[at], key))
+      }
+    }
+
+    row = masks.first_set_bit(left)
+    known = sheets.with_bit(known, row, keys.has(found[row], batch.forms(row, 0, key_width)))
+    left = masks.clear_first_set_bit(left)
+  }
+
+  known
+}
+
+// Returns the rows' checks, and blanks the fingerprints of those that are set aside.
+inline fn checks_of(
+  edit fingerprints: [Fingerprint; batch_rows],
+  aside: u64,
+  mask: u32,
+) -> [u32; batch_rows] {
+  // Those rows count for nothing in the checksum or the narrowing, and no other row is lost.
+  claim every at in 0..batch_rows {
+    (result[at] == 0) == has_bit(aside, at)
+      and fingerprints[at] == if has_bit(aside, at) { blank } else { (old fingerprints)[at] }
+  }
+
+  var checks = [u32(0); batch_rows], left = aside
+  for row in 0..batch_rows { checks[row] = max(fingerprints[row].lanes[0] & mask, 1) }
+  while left != 0 {
+    invariant every at in 0..batch_rows {
+      is_done = has_bit(aside, at) and not has_bit(left, at)
+      (has_bit(aside, at) or not has_bit(left, at))
+        and (checks[at] == 0) == is_done
+        and fingerprints[at] == if is_done { blank } else { (old fingerprints)[at] }
+    }
+
+    row = masks.first_set_bit(left)
+    (fingerprints[row], checks[row]) = (blank, 0)
+    left = masks.clear_first_set_bit(left)
+  }
+
+  checks
+}
+
 simd fn Reader.add_batch(self, edit progress: Progress, newer: u64) {
+  // Each row that's newer is marked as set aside.
+  claim progress.checks.size == old progress.checks.size + progress.batch.count
+  claim every at in 0..progress.batch.count {
+    if has_bit(newer, at) { progress.checks[old progress.checks.size + at] == 0 }
+  }
+
   edit reading = progress.reading
   batch = progress.batch
   (count, key_width, all) = (batch.count, @rules.key_width, sheets.low_bits(batch.count))
-  var found = [u64(0); batch_rows], known: u64 = 0
+  var found = [u64(0); batch_rows]
   batch.find_ranks(key_width, edit found)
   progress.ranks.extend(found[..count])
 
-  for_each_row(all & @newer.likely(found), row => {
-    known |= u64(Int(@newer.has(found[row], batch.forms(row, 0, key_width)))) << row
-  })
-
+  known = rows_with_keys(batch, key_width, found, @newer)
   for_each_row(newer & ~known, row => reading.keys.push(found[row], batch.forms(row, 0, key_width)))
 
   edit fingerprints = progress.fingerprints
   batch.find_fingerprints(edit fingerprints)
-  var checks = [u32(0); batch_rows]
-  for row in 0..batch_rows {
-    checks[row] = max(fingerprints[row].lanes[0] & @check_mask, 1)
-  }
-
   aside = newer | known
-  for_each_row(aside, row => { (fingerprints[row], checks[row]) = (blank, 0) })
+  checks = checks_of(edit fingerprints, aside, @check_mask)
   progress.checks.extend(checks[..count])
 
   edit summary = reading.summary
@@ -305,14 +361,36 @@ fn Reader.share_of_known_keys(self, part: Part, suspects: [u32]) -> Share {
   share
 }
 
+spec fn Part.may_have_key(self, row: Int, keys: KeySet) -> Bool {
+  @checks.get(row) != 0 and @ranks.numbers.get(row) is some(rank) and keys.has_rank(rank)
+}
+
 simd fn rows_with_ranks(part: Part, keys: KeySet) -> List<u32> {
+  // It finds each row that has one of the keys' ranks and is still compared, and no other.
+  claim every at: u32 {
+    result.has(at) == (at < part.ranks.size and part.may_have_key(at, keys))
+  }
+
   var rows = List<u32>(), found = [u64(0); batch_rows]
   for first in 0..part.ranks.size by batch_rows {
+    invariant every at: u32 {
+      rows.has(at) == (at < min(first, part.ranks.size) and part.may_have_key(at, keys))
+    }
+
     count = min(part.ranks.size - first, batch_rows)
     part.ranks.unpack(first, edit found[..count])
-    for_each_row(sheets.low_bits(count) & keys.likely(found), row => {
+    var left = sheets.low_bits(count) & keys.likely(found)
+    while left != 0 {
+      invariant every later in count..batch_rows { not has_bit(left, later) }
+      invariant every at: u32 {
+        rows.has(at)
+          == (at < first + count and not has_bit(left, at - first) and part.may_have_key(at, keys))
+      }
+
+      row = masks.first_set_bit(left)
       if part.checks[first + row] != 0 and keys.has_rank(found[row]) { rows.push(u32(first + row)) }
-    })
+      left = masks.clear_first_set_bit(left)
+    }
   }
 
   rows

@@ -217,6 +217,11 @@ pub data Found { source: List<List<u32>>, warehouse: List<List<u32>>, subdivided
 // Finds the rows of each rank whose checks have different sums in the two exports. It stops when it
 // would be quicker to read the rows than to cut again, so it may find some others too.
 pub fn search(source: [Part], warehouse: [Part], limits: Limits = Limits {}) -> Found {
+  // It never finds a row that's set aside.
+  claim result.source.size == source.size and result.warehouse.size == warehouse.size
+  claim every at, found in result.source { are_compared(source[at], found) }
+  claim every at, found in result.warehouse { are_compared(warehouse[at], found) }
+
   var all = source.map(part => Suspects { part, is_source: true, count: part.ranks.size })
     + warehouse.map(part => Suspects { part, is_source: false, count: part.ranks.size })
   var ranges = whole_range(all), rows = all.sum(suspects => suspects.count), subdivided_rows = 0

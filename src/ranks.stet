@@ -206,26 +206,16 @@ inline fn number_of(digits: u64) -> u64 {
 // Keys, each as its rank, and also as its bytes if that rank isn't exact.
 pub type KeyList { ranks: List<u64> = [], inexact_keys: List<List<u8>> = [] }
 
-spec fn KeyList.holds(self, rank: u64, key: [u8]) -> Bool {
-  if is_exact(rank) {
-    @ranks.has(rank)
-  } else {
-    any known in @inexact_keys { known == key }
-  }
+spec fn KeyList.has_inexact(self, key: [u8]) -> Bool {
+  any known in @inexact_keys { known == key }
 }
 
 pub fn KeyList.new() -> KeyList { KeyList {} }
 
 pub fn KeyList.push(edit self, rank: u64, key: [u8]) {
   claim @ranks == old @ranks + [rank]
-  claim every other_rank: u64, other: [u8] {
-    is_same = if is_exact(other_rank) {
-      other_rank == rank
-    } else {
-      not is_exact(rank) and other == key
-    }
-
-    @holds(other_rank, other) == (is_same or (old self).holds(other_rank, other))
+  claim every other: [u8] {
+    @has_inexact(other) == ((old self).has_inexact(other) or (other == key and not is_exact(rank)))
   }
 
   @ranks.push(rank)
@@ -263,8 +253,9 @@ pub fn KeySet.add(edit self, lists: [KeyList]) {
     @has_rank(rank) == ((old self).has_rank(rank) or any list in lists { list.ranks.has(rank) })
   }
 
-  claim every rank: u64, key: [u8] {
-    @has(rank, key) == ((old self).has(rank, key) or any list in lists { list.holds(rank, key) })
+  claim every key: [u8] {
+    @inexact_keys.has(key)
+      == ((old @inexact_keys).has(key) or any list in lists { list.has_inexact(key) })
   }
 
   before = @ranks.size
@@ -278,7 +269,7 @@ pub fn KeySet.add(edit self, lists: [KeyList]) {
 
     invariant every key: [u8] {
       @inexact_keys.has(key)
-        == ((old @inexact_keys).has(key) or any done in 0..at { lists[done].holds(inexact, key) })
+        == ((old @inexact_keys).has(key) or any done in 0..at { lists[done].has_inexact(key) })
     }
 
     @ranks.extend(list.ranks)
@@ -342,5 +333,8 @@ pub simd fn KeySet.likely(self, ranks: [u64; batch_rows]) -> u64 {
 pub fn KeySet.has_rank(self, rank: u64) -> Bool { @ranks.has(rank) }
 
 pub fn KeySet.has(self, rank: u64, key: [u8]) -> Bool {
-  if is_exact(rank) { @has_rank(rank) } else { @inexact_keys.has(key) }
+  // A rank that keys can share is never enough.
+  claim if result and not is_exact(rank) { @inexact_keys.has(key) }
+
+  @has_rank(rank) and (is_exact(rank) or @inexact_keys.has(key))
 }

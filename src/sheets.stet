@@ -170,7 +170,7 @@ inline fn are_alike(word: u64, other_word: u64, size: Int, other_size: Int) -> B
   ((word ^ other_word) | (u64.wrap(size) ^ u64.wrap(other_size))) == 0
 }
 
-inline fn with_bit(mask: u64, bit: masks.Lane64, is_set: Bool) -> u64 {
+pub inline fn with_bit(mask: u64, bit: masks.Lane64, is_set: Bool) -> u64 {
   claim every k in 0..64 {
     has_bit(result, k) == (has_bit(mask, k) or (is_set and k == bit))
   }
