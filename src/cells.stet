@@ -44,6 +44,10 @@ type Carry { in_quotes: u64 = 0, ends: u64 = 1, closes: u64 = 0, returns: u64 = 
 
 // Sets each bit that has an odd number of set bits at or below it.
 inline fn running_parity(bits: u64) -> u64 {
+  claim every k in 0..64 {
+    has_bit(result, k) == (has_bit(result, k - 1) != has_bit(bits, k))
+  }
+
   var parity = bits
   for step in 0..6 { parity ^= parity <<% (1 << step) }
   parity

@@ -324,6 +324,10 @@ data Seen {
 
 // Sets each bit that has an odd number of set bits at or below it.
 inline fn running_parity(bits: u64) -> u64 {
+  claim every k in 0..64 {
+    has_bit(result, k) == (has_bit(result, k - 1) != has_bit(bits, k))
+  }
+
   a = bits ^ (bits <<% 1)
   b = a ^ (a <<% 2)
   c = b ^ (b <<% 4)

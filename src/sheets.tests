@@ -32,14 +32,11 @@ fn sheet_of(text: [u8]) -> Sheet {
   sheet
 }
 
-test "it finds the plain scanner's cells, or its flaw" (seed: Int) {
-  var rng = random.new(seed)
-  text = any_text(edit rng).into_bytes()
-  least = rng.below(text.size + 9)
+fn expect_plain_cells(text: [u8], least: Size, separator: u8, width: Size) {
   block = text[..cells.row_end(text, least) else text.size]
   var sheet = sheet_of(text)
-  grid = cells.scan_table(block, ',', 3) catch flaw {
-    _ = sheet.scan(text.size, least, true, ',', 3) catch found {
+  grid = cells.scan_table(block, separator, width) catch flaw {
+    _ = sheet.scan(text.size, least, true, separator, width) catch found {
       expect found == flaw
       return
     }
@@ -47,16 +44,33 @@ test "it finds the plain scanner's cells, or its flaw" (seed: Int) {
     panic("the flaw wasn't found")
   }
 
-  expect sheet.scan(text.size, least, true, ',', 3)
+  expect sheet.scan(text.size, least, true, separator, width)
   expect sheet.rows == grid.rows.size and sheet.start(sheet.rows) == block.size
   expect sheet.has_extra_lines or block.count(byte => byte == '\n') == sheet.rows
   for index, row in grid.rows {
     expect sheet.start(index) == row.start
-    for position in 0..3 {
+    for position in 0..width {
       written = grid.written(block, row, position)
       expect sheet.written(index, position) == written
+      expect sheet.has_quotes or not written.has('"')
       expect sheet.has_escapes or cells.unquoted(written).all(byte => byte > 1 and byte != '"')
     }
+  }
+}
+
+test "it finds the plain scanner's cells, or its flaw" (seed: Int) {
+  var rng = random.new(seed)
+  separator = ",,|\t \u{0}\u{1}"[rng.below(7)]
+  text = any_text(edit rng).bytes.replace(",", [separator])
+  expect_plain_cells(text, rng.below(text.size + 9), separator, 3)
+}
+
+test "so it does for every text of five bytes, at the start and across two words" {
+  (padding, width) = ("x".repeat(each(0, 62)), each(1, 2))
+  bytes = "a,\"\r\n".bytes
+  for number in 0..5.pow(5) {
+    text = concat([padding, List.filled_by(5, at => bytes[number / 5.pow(at) % 5]), "\n"])
+    expect_plain_cells(text, text.size - 1, ',', width)
   }
 }
 
