@@ -158,7 +158,7 @@ fn rank_of_twin(id: Int) -> u64 {
 fn versions(id: Int) -> List<List<Order>> {
   due = Order { shop: "ab", id, cents: 1, note: none, at: 10 }
   (changed, newer) = (Order { ..due, cents: 2 }, Order { ..due, at: 90 })
-  [[], [due], [changed], [newer]]
+  [[], [due], [changed], [newer], [due, newer]]
 }
 
 test "a key that shares its rank with another is set aside and judged by itself" {
@@ -180,6 +180,32 @@ test "a difference that the checks miss is still found" {
   warehouse = samples.export_of("shop,id,total,note,at\na,1,2,,\na,2,1,,", declared)
   task = Task { source, warehouse, rules: declared, tuning: Tuning { check_mask: 0 } }
   expect task.compare(page => by_lines(page)).pages.flatten() == [:altered(2, 2), :missing(4)]
+}
+
+test "two rows whose fingerprints share a lane still differ" {
+  (lane, ours, theirs) =
+    each((0, 30_139, 81_050), (1, 40_661, 53_518), (2, 54_550, 151_546), (3, 115_177, 265_115))
+  declared = samples.order_rules()
+  source = samples.export_of("shop,id,total,note,at\n,,,{ours},", declared)
+  warehouse = samples.export_of("shop,id,total,note,at\n,,,{theirs},", declared)
+  outcome = Task { source, warehouse, rules: declared }.compare(page => by_lines(page))
+  expect outcome.source.checksum.lanes[lane] == outcome.warehouse.checksum.lanes[lane]
+  expect outcome.pages.flatten() == [:altered(2, 2)]
+}
+
+test "a newer row that somehow wasn't set aside stops the run, and isn't blamed" {
+  (header, row) = ("shop,id,total,note,at\n", "a,1,1,,{each("1970-01-01 00:00:01", "soon")}\n")
+  is_in_source = each(false, true)
+  samples.expect_panic("newer than the cutoff", () => {
+    declared = samples.order_rules()
+    export = samples.export_of(header + row, declared)
+    var newer = Rows(export)
+    newer.read([Spot { rank: 0, start: header.size, size: row.size, line: 2 }])
+    cutoff = Cutoff { column: 4, at: times.Instant { seconds: 0 } }
+    task = Task { source: export, warehouse: export, rules: declared, cutoff }
+    no_rows = Rows(export)
+    _ = if is_in_source { task.judge(newer, no_rows) } else { task.judge(no_rows, newer) }
+  })
 }
 
 // A slip in the narrowing changes no report, since every row is then judged. It only shows here.

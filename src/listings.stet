@@ -12,9 +12,18 @@ pub type Listing { kinds: List<Lines> }
 
 // Describes at most `max_rows` differences of each kind, and counts them all.
 pub fn Listing.of(rules: Rules, page: Page, max_rows: Size?) -> Listing {
+  claim every kind: Kind {
+    result.count(kind) == page.differences.count(one => one.kind() == kind)
+  }
+
   var kinds = List.filled(Kind.all.size, Lines {})
   writer = Writer { rules, page, names: rules.columns.map(column => escaped(column.name)) }
-  for difference in page.differences {
+  for at, difference in page.differences {
+    invariant kinds.size == Kind.all.size
+    invariant every kind: Kind {
+      kinds[Int(kind)].count == page.differences[..at].count(one => one.kind() == kind)
+    }
+
     edit lines = kinds[Int(difference.kind())]
     lines.count += 1
     if max_rows is some(most) and lines.count > most { continue }

@@ -88,6 +88,28 @@ test "each kind of difference is listed with its key and its lines" with scenari
     """))
 }
 
+test "one difference of any kind is enough to make the copies differ" with scenarios {
+  row = faithful.lines()[1]
+  (counts, replacement) = each(
+    ("1 missing, 0 doubled, 0 altered, 0 extra", ""),
+    ("0 missing, 1 doubled, 0 altered, 0 extra", "{row}\n{row}"),
+    ("0 missing, 0 doubled, 1 altered, 0 extra", "{row}!"),
+    ("0 missing, 0 doubled, 0 altered, 1 extra", "{row}\nfar {row}"),
+  )
+
+  with_tool(() => {
+    result = reconcile(faithful.replace(row, replacement), each("", "--max-rows 0"))
+    expect result.exit_code == 1 and result.stdout.starts_with("The copies differ: {counts}.")
+  })
+}
+
+test "a key that's newer only in the warehouse limits the verdict too" with scenarios {
+  with_tool(() => {
+    result = reconcile("{faithful}\nwest|4|2027-01-08|1|", "-c 2027-01-07T00:00:00Z")
+    expect result.exit_code == 0 and result.stdout.starts_with("The copies agree up to the cutoff.")
+  })
+}
+
 test "patterns come before the rows" with scenarios {
   lines = faithful.lines()
   with_tool(() => {

@@ -19,10 +19,13 @@ pub fn rows_of(export: Export) -> List<Row> {
   whole = export.input.bytes(0, export.input.stored_size)
   text = whole[min(export.body_start, whole.size)..]
   grid = cells.scan_table(text, export.dialect.separator, export.width)
+  var line = 1, counted = 0
   grid.rows.map(row => {
+    line += whole[counted..export.body_start + row.start].count(byte => byte == '\n')
+    counted = export.body_start + row.start
     written = export.positions.map(position => grid.written(text, row, position))
     Row {
-      line: 1 + whole[..export.body_start + row.start].count(byte => byte == '\n'),
+      line,
       values: written.map(cell => export.value(cell)),
       forms: List.filled_by(written.size, column => normal_form(export, written[column], column)),
     }

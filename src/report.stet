@@ -27,7 +27,14 @@ fn Report.count(self, kind: verdicts.Kind) -> Int {
   @comparison.pages.sum(section => section.listing.count(kind))
 }
 
-pub fn Report.do_agree(self) -> Bool { verdicts.Kind.all.all(kind => @count(kind) == 0) }
+pub fn Report.do_agree(self) -> Bool {
+  // One difference, of any kind and on any page, is enough to make them differ.
+  claim every page in @comparison.pages {
+    every any_kind: verdicts.Kind { not result or page.listing.count(any_kind) == 0 }
+  }
+
+  verdicts.Kind.all.all(kind => @count(kind) == 0)
+}
 
 pub fn Report.write<E>(self, add: fn([u8]) fails E) {
   add(@heading())

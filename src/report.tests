@@ -88,6 +88,7 @@ fn expect_plain_report(task: Task, max_rows: Size?) {
   report.write(bytes => text.extend(bytes))
   expect text.ends_with(plain_lists(task.rules, expected, max_rows))
   expect verdicts.Kind.all.sum(kind => report.count(kind)) == expected.differences.size
+  expect report.do_agree() == expected.differences.is_empty()
   expect report.comparison.source.checksum == plain.checksum_of(expected.source)
   expect report.comparison.warehouse.checksum == plain.checksum_of(expected.warehouse)
 
@@ -129,6 +130,26 @@ test "generated tables get the plain version's report" (
 
   task = Task { source, warehouse, rules: declared, cutoff, tuning: samples.any_tuning(edit rng) }
   expect_plain_report(task, max_rows.map(n => n % 20))
+}
+
+// The tables above are read in blocks of a few rows. These fill batches, blocks, parts and pages.
+test "a larger table gets the plain version's report, with the usual sizes" {
+  declared = samples.order_rules(each(1, 2))
+  var rng = random.new(1), orders = List<Order>(), loaded = List<Order>()
+  for id in 0..5000 {
+    order = Order { ..samples.any_order(edit rng, 1), id }
+    orders.push(order)
+    if rng.chance(0.9) { loaded.push(order) }
+    if rng.chance(0.1) {
+      loaded.push(Order { ..samples.any_order(edit rng, 1), shop: order.shop, id })
+    }
+  }
+
+  rng.shuffle(edit loaded)
+  (source, _) = samples.write(edit rng, orders, declared, declared.source)
+  (warehouse, _) = samples.write(edit rng, loaded, declared, declared.warehouse)
+  cutoff = Cutoff { column: 4, at: times.Instant { seconds: 90 * 3600 } }
+  expect_plain_report(Task { source, warehouse, rules: declared, cutoff }, none)
 }
 
 const example_rules: [u8] = embed "../example/rules.json"

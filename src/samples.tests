@@ -1,5 +1,8 @@
 // Made-up orders for the tests, and exports that spell them in every way that the rules allow.
 import random
+import runtime
+import sim
+import tasks
 import time
 import ./comparison { Tuning }
 import ./exports { Export }
@@ -118,4 +121,14 @@ pub fn write(
   }
 
   (Export.new(Input.of(text.into_bytes()), declared.columns, dialect), lines)
+}
+
+pub fn expect_panic(message: Str, work: concurrent fn()) {
+  sim.allow_panics(1)
+  tasks.isolated(() => work()) catch tasks.StopReport(_) {
+    expect runtime.last_stop() is some(stop) and stop.message.contains(message)
+    return
+  }
+
+  panic("it didn't panic")
 }

@@ -1,20 +1,5 @@
-import runtime
-import sim
-import tasks
 import ./comparison { Task }
-import ./rereading { Spot }
 import ./samples
-import ./times
-
-fn expect_panic(message: Str, work: concurrent fn()) {
-  sim.allow_panics(1)
-  tasks.isolated(() => work()) catch tasks.StopReport(_) {
-    expect runtime.last_stop() is some(stop) and stop.message.contains(message)
-    return
-  }
-
-  panic("it didn't panic")
-}
 
 const header = "shop,id,total,note,at\n"
 
@@ -38,15 +23,5 @@ test "a difference that rests on a slip of the vector code is never reported" {
 
   (ours, theirs) = each((faulty, other), (other, faulty))
   expect count_differences(ours.replace(`"`, ""), theirs.replace(`"`, "")) > 0
-  expect_panic("different forms", () => { _ = count_differences(ours, theirs) })
-}
-
-test "a row that's newer than the cutoff, or has no readable time, isn't confirmed" {
-  row = "a,1,1,,{each("1970-01-01 00:00:01", "soon")}\n"
-  expect_panic("newer than the cutoff", () => {
-    export = samples.export_of(header + row, samples.order_rules())
-    var rows = Rows(export)
-    rows.read([Spot { rank: 0, start: header.size, size: row.size, line: 2 }])
-    Witness.of(rows).confirm_is_due(0, Cutoff { column: 4, at: times.Instant { seconds: 0 } })
-  })
+  samples.expect_panic("different forms", () => { _ = count_differences(ours, theirs) })
 }
