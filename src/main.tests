@@ -152,6 +152,24 @@ test "each kind of damage to a column is described" with scenarios {
   })
 }
 
+test "so are a run of days, a cut in bytes and a time that's early" with scenarios {
+  with_tool(() => {
+    expect reconcile("shop|id|at|total|note").stdout
+      .contains("  2027-01-05 to 2027-01-06 is absent: the warehouse has none of its 4 rows\n")
+    write_file(
+      "source",
+      "id,shop,total,note,at\n1,a,1,Zoë Lee,2027-01-05\n2,a,1,Roberta,2027-01-05",
+    )
+    warehouse =
+      "id|shop|total|note|at\n1|a|1|Zoë|2027-01-04 18:15:00\n2|a|1|Robe|2027-01-04 18:15:00"
+    expect reconcile(warehouse).stdout.contains("""
+      Patterns
+        note is truncated to 4 bytes, in 2 of the 2 rows where it differs
+        at is 5:45 hours early, in 2 of the 2 rows where it differs
+      """)
+  })
+}
+
 test "--max-rows shortens the lists, but not the counts" with scenarios {
   with_tool(() => {
     report = reconcile("shop|id|at|total|note", "--max-rows 1").stdout

@@ -29,6 +29,37 @@ test "the key's columns come first, and what's left out has its default" {
   expect rules.columns[2].kind == :decimal(values.Precision { places: 2, rounding: :half_up })
 }
 
+test "each option reaches its column" {
+  wanted = values.TextRules {
+    trim: each(false, true),
+    fold_case: each(false, true),
+    nfc: each(false, true),
+  }
+
+  rounding = each(decimals.Rounding.all)
+  rules = parse(
+    orders
+      .replace(
+        `"trim": true`,
+        "\"trim\": {wanted.trim}, \"fold_case\": {wanted.fold_case}, \"nfc\": {wanted.nfc}",
+      )
+      .replace(`"places": 2`, "\"places\": 3, \"rounding\": \"{rounding.name}\"")
+  )
+
+  expect rules.columns[0].kind == :text(wanted)
+  expect rules.columns[2].kind == :decimal(values.Precision { places: 3, rounding })
+}
+
+test "the day's column may differ from the cutoff's" {
+  rules = parse(
+    orders.replace(
+      `"columns": [`,
+      `"day_column": "made", "columns": [{"name": "made", "kind": "time"},`,
+    )
+  )
+  expect rules.day_column == 2 and rules.cutoff_column == 4
+}
+
 fn expect_refusal(good: Str, bad: Str, reason: Str) {
   _ = parse(orders.replace(good, bad)) catch e {
     expect e.message.contains(reason)

@@ -17,6 +17,12 @@ const seconds_per_day = 86_400
 
 // Returns every explanation that fits two values that differ.
 pub fn explain(source: [u8]?, warehouse: [u8]?, kind: Kind) -> List<Symptom> {
+  // A value is said to be lost just if it's missing, and to be filled in only if it was missing.
+  claim result.has(:became_missing) == (warehouse is none)
+  claim if result.has(:missing_became_zero) or result.has(:missing_became_empty) {
+    source is none and warehouse is not none
+  }
+
   loaded = warehouse else return [:became_missing]
   original = source else {
     if values.normalize(loaded, kind) == [Tag.zero.byte] { return [:missing_became_zero] }
@@ -31,6 +37,18 @@ pub fn explain(source: [u8]?, warehouse: [u8]?, kind: Kind) -> List<Symptom> {
 }
 
 fn shift(original: [u8], loaded: [u8]) -> Int? {
+  // A shift is whole quarters of an hour, under a day, and is all that's between the two times.
+  claim if times.parse(original) is some(ours) and times.parse(loaded) is some(theirs) {
+    apart = theirs.start.seconds - ours.start.seconds
+    if ours.start.nanos == theirs.start.nanos
+        and apart % (15 * 60) == 0
+        and -86_400 < apart < 86_400 {
+      result is some(found) and found == apart
+    } else {
+      result is none
+    }
+  }
+
   (before, after) = ((try times.parse(original)).start, (try times.parse(loaded)).start)
   seconds = after.seconds - before.seconds
   is_zone =
@@ -55,6 +73,8 @@ fn size_of_characters(text: [u8], count: Size) -> Size {
 // A value can be shorter than its field: a cut may back up to the start of a character, and spaces
 // before it may have been trimmed. So several widths can fit.
 fn cuts(original: [u8], loaded: [u8], rules: values.TextRules) -> List<Symptom> {
+  claim every symptom in result { symptom is :cut(_, _) }
+
   var found = List<Symptom>()
   if loaded.is_empty() { return found }
 
