@@ -130,8 +130,6 @@ fn Batch.try_to_fill(edit self, sheet: Sheet, first: Size, export: Export) -> Bo
   @lay_out(sheet, first, export.columns.size)
   spec firsts = @starts[0]
   for column, position in export.positions {
-    invariant @count == old @count and export.positions.size < @starts.size
-    invariant stretches.are_separate(firsts, @limits, @count)
     invariant every done in 0..column + 1 {
       every row in 0..@count {
         firsts[row] <= @starts[done][row]
@@ -139,6 +137,7 @@ fn Batch.try_to_fill(edit self, sheet: Sheet, first: Size, export: Export) -> Bo
       }
     }
 
+    // The earlier columns stay right, since their forms lie before all that this one may write.
     invariant every done in 0..column {
       if sheet.strip(first, @count, export.positions[done]) returns earlier {
         @has_right_tags(done, earlier, export.dialect.missing)
@@ -146,14 +145,7 @@ fn Batch.try_to_fill(edit self, sheet: Sheet, first: Size, export: Export) -> Bo
     }
 
     stretches.check_room(@starts[column], @limits, @count)
-    spec before = self
     if not @write_column(sheet.strip(first, @count, position), column, export) { return false }
-
-    prove every done in 0..column {
-      every row in 0..@count {
-        @bytes.get(@starts[done][row]) == before.bytes.get(@starts[done][row])
-      }
-    }
   }
 
   true
@@ -197,7 +189,6 @@ inline fn Batch.write_column(edit self, strip: Strip, column: Size, export: Expo
   var left = strip.all() & unusual & ~missing
   spec starts = @starts[column]
   while left != 0 {
-    invariant @count == old @count and @limits == old @limits and @starts.size == old @starts.size
     invariant every other in 0..@starts.size {
       other == column + 1 or @starts[other] == (old @starts)[other]
     }

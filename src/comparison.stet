@@ -252,9 +252,6 @@ fn page_bounds(source: [Spot], warehouse: [Spot], page_rows: Size) -> List<Bound
     invariant ours <= source.size
       and theirs <= warehouse.size
       and are_end_to_end(pages, ours, theirs)
-    invariant if is_in_order(source) and is_in_order(warehouse) {
-      every page in pages { ends_between_ranks(page, source, warehouse) }
-    }
 
     last = min(
       source.get(ours + page_rows - 1)?.rank else u64.max_value(),
@@ -266,8 +263,12 @@ fn page_bounds(source: [Spot], warehouse: [Spot], page_rows: Size) -> List<Bound
       warehouse: Span { first: theirs, end: warehouse.partition_point(spot => spot.rank <= last) },
     }
 
-    prove if is_in_order(source) { is_cut_at(source, bounds.source.end, last) }
-    prove if is_in_order(warehouse) { is_cut_at(warehouse, bounds.warehouse.end, last) }
+    // Both lists are cut at the same rank.
+    prove if is_in_order(source) and is_in_order(warehouse) {
+      is_cut_at(source, bounds.source.end, last)
+        and is_cut_at(warehouse, bounds.warehouse.end, last)
+    }
+
     pages.push(bounds)
     (ours, theirs) = (bounds.source.end, bounds.warehouse.end)
   }

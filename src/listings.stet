@@ -19,7 +19,6 @@ pub fn Listing.of(rules: Rules, page: Page, max_rows: Size?) -> Listing {
   var kinds = List.filled(Kind.all.size, Lines {})
   writer = Writer { rules, page, names: rules.columns.map(column => escaped(column.name)) }
   for at, difference in page.differences {
-    invariant kinds.size == Kind.all.size
     invariant every kind: Kind {
       kinds[Int(kind)].count == page.differences[..at].count(one => one.kind() == kind)
     }

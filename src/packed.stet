@@ -46,8 +46,6 @@ inline fn limits(numbers: [u64]) -> (u64, u64) {
 
   var lows = [numbers.first() else 0; 8], highs = [numbers.first() else 0; 8]
   for start in 0..numbers.size - 7 by 8 {
-    invariant every at in 0..start { lows[at % 8] <= numbers[at] <= highs[at % 8] }
-
     eight = numbers[start..start + 8]
     for k in 0..8 {
       (lows[k], highs[k]) = (min(lows[k], eight[k]), max(highs[k], eight[k]))
@@ -84,16 +82,12 @@ pub simd fn Packed.of(numbers: [u64]) -> Packed {
   var bytes = List.filled(numbers.size * width + 8, u8(0))
   if is_rising and width > 0 {
     for at, number in numbers {
-      invariant every i in 0..at { field(bytes, width, i) == numbers[i] - lowest - i }
-
       store_field(edit bytes, width, at, number - lowest - u64(at))
     }
   } else if width == 1 {
     edit narrow = bytes[..numbers.size]
     for at, number in numbers { narrow[at] = u8.wrap(number -% lowest) }
-    prove every at in 0..numbers.size { field(bytes, 1, at) == bytes[at] } by {
-      narrow_field(bytes, at)
-    }
+    prove every at in 0..numbers.size { field(bytes, 1, at) == bytes[at] }
   } else if width > 1 {
     for at, number in numbers {
       invariant every i in 0..at { field(bytes, width, i) == numbers[i] - lowest }
@@ -125,11 +119,6 @@ proof fn rising_numbers_are_apart(numbers: [u64]) {
   claim every at, number in numbers {
     number - at <= numbers[numbers.size - 1] - (numbers.size - 1)
   }
-}
-
-proof fn narrow_field(bytes: [u8], at: Int) {
-  require 0 <= at <= bytes.size - 8
-  claim field(bytes, 1, at) == bytes[at]
 }
 
 proof fn raised_sum(numbers: [u64], bytes: [u8], lowest: u64) {
@@ -172,19 +161,14 @@ pub inline fn Packed.unpack(self, start: Size, edit numbers: [u64]) {
   for at in 0..numbers.size {
     invariant every i in 0..at { (numbers[i] & @mask) == field(@bytes, width, start + i) }
 
-    prove bytes.load_le64(at * width) == @bytes.load_le64((start + at) * width)
     numbers[at] = bytes.load_le64(at * width)
   }
 
-  spec words = numbers
   var base = @lowest + @step * u64(start)
   for at, edit number in numbers {
     invariant at == numbers.size or base == @lowest + @step * (start + at)
     invariant every i in 0..at { numbers[i] == @numbers[start + i] }
-    invariant every i in at..numbers.size { numbers[i] == words[i] }
 
-    prove @numbers[start + at] == base + (number & @mask)
-    prove at + 1 == words.size or @numbers[start + at + 1] >= base + @step
     number = base +% (number & @mask)
     base = base +% @step
   }
@@ -204,10 +188,6 @@ pub simd fn Packed.sum(self, start: Size, end: Size) -> u64 {
 
   if @highest == 0 { return 0 }
   if @width == 1 and @step == 0 {
-    prove every at in start..end { @numbers[at] == @lowest + @bytes[at] } by {
-      narrow_field(@bytes, at)
-    }
-
     proof raised_sum(@numbers[start..end], @bytes[start..end], @lowest)
     return @lowest * u64(end - start) + u64(@bytes[start..end].sum(byte => Int(byte)))
   }

@@ -126,10 +126,6 @@ inline fn rank_short_cells(
   }
 
   for row in 0..batch_rows {
-    invariant every later in row..count {
-      is_loaded(headers[later], ranks[later], forms, starts[later])
-    }
-
     invariant every done in 0..min(row, count) {
       are_short[done] == 0 or is_rank(ranks[done], forms, starts[done], ends[done])
     }
@@ -158,7 +154,6 @@ inline fn short_rank(header: u16, word: u64, count: Int) -> (Bool, u64) {
   (places, size) = (u64(header >> 8) -% 128, u64.wrap(count))
   is_short = ((header & 0xff) == Tag.positive.byte) & (size -% 1 < places) & (places <= 8)
   digits = ((word & digit_bits) <<% ((0 -% (size <<% 3)) & 63)) >> (((places -% size) <<% 3) & 63)
-  prove if is_short { digits == aligned(word, count, header / 256 - 128) }
   (is_short, number_of(digits))
 }
 

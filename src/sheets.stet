@@ -183,15 +183,6 @@ proof fn masked_word_has_bytes(text: [u8], at: Int, wanted: [u8]) {
 
   spec word = text.load_le64(at) & low_bits(8 * wanted.size)
   claim (word == wanted.load_le64_padded()) == appears_at(text, wanted, at)
-
-  spec head = wanted.load_le64_padded()
-  loaded_word_has_bytes(text, at)
-  prove every k in 0..8 {
-    byte_of(word, k) == if k < wanted.size { byte_of(text.load_le64(at), k) } else { 0 }
-  }
-
-  prove every k in 0..8 { byte_of(head, k) == (wanted.get(k) else 0) }
-  prove (word == head) == every k in 0..8 { byte_of(word, k) == byte_of(head, k) }
 }
 
 // A cell's size without its quotes, or 255 if it's at least that.

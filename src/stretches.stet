@@ -180,7 +180,6 @@ pub inline fn amend<n>(
 
   var left = mask & sheets.low_bits(count)
   while left != 0 {
-    invariant does_no_harm(forms, old forms, starts, count)
     invariant every row in count..batch_rows { not has_bit(left, row) }
 
     write_one<n>(edit forms, starts, count, masks.first_set_bit(left), write)

@@ -11,7 +11,6 @@ proof fn digits_give_whole_number(key: [u8]) {
   leading_digits_are_read(key, key.size - 3)
   zeros_follow(key, key[1] - 128 - (key.size - 3))
   leading_has_its_size(key, key[1] - 128)
-  powers_rise(key[1] - 128, most_digits)
 }
 
 proof fn leading_digits_are_read(key: [u8], count: Int) {
@@ -35,11 +34,6 @@ proof fn leading_has_its_size(key: [u8], places: Int) {
   if places > 1 { leading_has_its_size(key, places - 1) }
 }
 
-proof fn powers_rise(low: Int, high: Int) {
-  require 0 <= low <= high
-  claim 1 <= 10.power(low) <= 10.power(high)
-}
-
 proof fn numbers_compare_as_keys(a: [u8], b: [u8]) {
   require is_whole(a), is_whole(b)
   claim (whole_number(a) == whole_number(b)) == (a == b)
@@ -54,11 +48,8 @@ proof fn earlier_key_is_smaller(a: [u8], b: [u8]) {
   require is_whole(a), is_whole(b), a < b
   claim whole_number(a) < whole_number(b)
 
-  if b.size > 3 { leading_has_its_size(b, b[1] - 128) }
   if a.size > 3 and b.size > 3 {
     leading_has_its_size(a, a[1] - 128)
-    if a[1] < b[1] { powers_rise(a[1] - 128, b[1] - 129) }
-    if b[1] < a[1] { less_past(b, a, 1) }
     if a[1] == b[1] { compare_from(a, b, 0) }
   }
 }
@@ -72,12 +63,12 @@ proof fn compare_from(a: [u8], b: [u8], place: Int) {
   claim whole_number(a) < whole_number(b)
 
   if b[2 + place] < a[2 + place] {
+    // Then b would come first.
     less_past(b, a, 2 + place)
   } else if place == b.size - 3 {
     prove a == b
   } else if place == a.size - 3 {
     prove every count in place..b.size { leading(a, count) <= leading(b, count) }
-    prove leading(a, b.size - 4) <= leading(b, b.size - 4)
     stays_smaller(a, b, b.size - 3, a[1] - 128)
   } else if a[2 + place] < b[2 + place] {
     stays_smaller(a, b, place + 1, a[1] - 128)
@@ -116,10 +107,6 @@ proof fn aligned_has_digits(word: u64, count: Int, places: Int, k: Int) {
 proof fn eight_more_digits(key: [u8], end: Int, digits: u64) {
   require every k in 0..8 { byte_of(digits, k) == digit_at(key, end - 8 + k) }
   claim leading(key, end) == 100_000_000 * leading(key, end - 8) + spelled_by(digits)
-
-  prove every k in 0..8 {
-    leading(key, end - 7 + k) == 10 * leading(key, end - 8 + k) + byte_of(digits, k)
-  }
 }
 
 // The word has the key's digits from `first` on.
@@ -157,11 +144,9 @@ proof fn words_give_whole_number(key: [u8], form: [u8]) {
         + number_of(aligned(form.load_le64(places - 6), max(count - places + 8, 0), 8))
     }
 
-  loaded_word_has_bytes(form, 2)
   if places <= 8 {
     word_gives_digits(key, form.load_le64(2), 0, places)
   } else {
-    loaded_word_has_bytes(form, places - 6)
     word_gives_digits(key, form.load_le64(2), 0, places - 8)
     word_gives_digits(key, form.load_le64(places - 6), places - 8, 8)
   }
@@ -181,7 +166,6 @@ proof fn short_rank_is_right(header: u16, word: u64, forms: [u8], start: Size, e
   claim if found.0 { is_rank(found.1, forms, start, end) }
 
   if found.0 and end <= forms.size and values.is_well_formed(forms[start..end]) {
-    prove header % 256 == forms[start] and header / 256 == forms[start + 1]
     loaded_word_has_bytes(forms, start + 2)
     word_gives_digits(forms[start..end], word, 0, header / 256 - 128)
   }
