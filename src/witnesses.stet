@@ -16,14 +16,16 @@ pub fn Witness.of(rows: Rows) -> Witness {
   Witness { rows, grid }
 }
 
-fn Witness.value(self, row: Size, column: Size) -> List<u8>? {
-  export = @rows.export
-  export.value(@grid.written(@rows.text(), @grid.rows[row], export.positions[column]))
+// Calls `use` with a cell's text, or with none if its value is missing.
+inline fn Witness.with_value<T: Owned>(self, row: Size, column: Size, use: fn([u8]?) -> T) -> T {
+  written = @grid.written(@rows.text(), @grid.rows[row], @rows.export.positions[column])
+  if @rows.export.is_missing(written) { return use(none) }
+  if written.starts_with("\"") { use(cells.unquoted(written)[..]) } else { use(written) }
 }
 
 // Panics unless the form that a cell was judged by is the plain one.
 pub fn Witness.confirm_form(self, row: Size, column: Size) {
-  form = values.normalize(@value(row, column), @rows.export.columns[column].kind)
+  form = @with_value(row, column, cell => values.normalize(cell, @rows.export.columns[column].kind))
   if form != @rows.forms(row, column, column + 1) {
     panic("the two normalizers give a cell different forms")
   }
@@ -31,7 +33,7 @@ pub fn Witness.confirm_form(self, row: Size, column: Size) {
 
 // Panics if the row is newer than the cutoff, or might be.
 pub fn Witness.confirm_is_due(self, row: Size, cutoff: Cutoff) {
-  if cutoff.protects(@value(row, cutoff.column)) != false {
+  if @with_value(row, cutoff.column, cell => cutoff.protects(cell)) != false {
     panic("a row that's newer than the cutoff wasn't set aside")
   }
 }
