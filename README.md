@@ -73,42 +73,79 @@ whole report written. Without AVX-512, add about half a second.
 | The copies agree | 0.6 s | 155 MB |
 | 1,000 scattered differences | 0.7 s | 170 MB |
 | A day of 27,000 rows is absent | 0.7 s | 155 MB |
-| A name is truncated in 670,000 rows | 1.3 s | 245 MB |
+| A name is truncated in 670,000 rows | 1.4 s | 245 MB |
 
 Each export is streamed through all the cores, 64 rows and one column at a time. Only about seven
 bytes are kept for a row: its key's rank, 32 bits of its fingerprint, and its size. Narrowing works
 on those, and then just the suspect rows are read again. A key that's a whole number is its own
 rank. Any other is ranked by its first bytes and a hash, which takes a few more bytes for each row.
-A pipe can't be read twice, so it's held in memory.
+A pipe can't be read twice, so it's held in memory. Narrowing stops early where a cut doesn't halve
+the rows, so if a table of under some 30,000 rows has an outlying key, all of it may be read again.
 
 ## What's proved
-- The vector fold gives the plain sum of each lane, for any order of the fingerprints, and the sums of
-  blocks add up to that of the whole. Getting from the text to the fingerprints, and folding each row
-  just once, are only tested.
-- In the plain normalizer, a missing value differs from zero, empty text and every other value. That
-  the vector normalizer gives the same forms is only tested.
-- Given a key's rows, each row that's blamed has more copies in its own export than in the other, and
-  if the two sides differ at all, at least one row is blamed. Finding the keys and their rows, listing
-  every difference under the right kind, and printing them are only tested.
-- A time is newer than the cutoff exactly if it's later, to the nanosecond, and a bare date is if any
+Each proof is about one stage, and about calls that don't panic. That the stages add up to the right
+report is only tested.
+
+- **Checksums.** The vector fold gives the plain sum of each lane, for any order of the fingerprints,
+  and the sums of blocks add up to that of the whole. Getting from the text to the fingerprints, and
+  folding each row just once, are only tested.
+- **Missing values.** In the plain normalizer and in the vector ones, a missing value differs from
+  zero, empty text and every other value. The vector code takes a cell to be missing only if it's
+  written as one of the markers, and always then, unless it finds a quote where the cell starts.
+  Finding the cells, and that the two normalizers agree on the other values, are only tested.
+- **A key's verdict.** Given a key's rows, each row that has no equal left on the other side is blamed
+  once, and no other row is. Such rows are paired as altered while both sides have one. The rest are
+  missing if they're the source's, extra if the source has no row, and otherwise doubled. Gathering a
+  key's rows, and which source row a double is shown beside, are only tested.
+- **The report.** Given suspects in order, cutting them into pages leaves out no row and splits no
+  rank. A page counts each of its differences under its kind, and the copies don't count as agreeing
+  if any page has one. The wording and the exit code are only tested.
+- **The cutoff.** A time is newer exactly if it's later, to the nanosecond, and a bare date is if any
   moment of it is. On any day but the cutoff's own, comparing the days gives that same answer.
-  Reading times, finding their days, and setting keys aside are only tested.
+  Reading times and finding their days are only tested.
+- **Setting keys aside.** The set of newer keys gains just those that are added, and its filter never
+  overlooks one. As a batch is first read, a row is matched with that set by its key, and not just by
+  a rank that keys can share. The rows that are set aside then get blank fingerprints, and the others
+  keep theirs. The search never returns a row that's marked as set aside. Collecting the newer keys,
+  and taking out rows that were read before their key was known, are only tested.
+- **Ranks.** A key that's a whole number from 0 to under 10^18 has that number as its rank. No other
+  key has that rank, and such ranks are in their keys' order. The vector code gives the same rank for
+  any form that the plain normalizer can write. The packed lists that hold ranks and sizes give back
+  their numbers, and their sums.
+- **Files that change.** After an export's rows are first read, and each time some are read again,
+  `check_unchanged` has to pass before they're used. That it notices a change is only tested.
+- **Patterns.** A shift is found just if two times are whole quarters of an hour apart, and under a
+  day. A value is called lost just if the warehouse's is missing, and filled in only if the source's
+  was. A column's pattern has the numbers that were counted, and at least two rows, and a run of days
+  takes in no day that failed its test. The counting, those tests and truncation are only tested.
 
 ## What's checked on every run
 Each row that's reported is read from its export again, and judged by its normalized values, never by
-its fingerprint. The run stops with a panic if that row is newer than the cutoff, or was filed under
-another key. The second reading uses the same vector scanner and normalizer as the first.
+its fingerprint. Before that, the plain scanner and the plain normalizer confirm what the blame rests
+on: the key, each cell that differs, and every cell if either export repeats the key. They also read
+its time, if there's a cutoff. The run stops with a panic if they disagree with the vector code, or if
+the row is newer than the cutoff or was filed under another key.
 
 The rows that were read again have to account for the whole difference between the two checksums. If
-they don't, narrowing missed something, and every row is judged instead.
+they don't, narrowing missed something, and every row is judged instead. It's proved that this only
+happens after narrowing was tried.
+
+Before the vector code writes a column, each row's room is checked. The proof about missing values
+relies on that.
 
 ## What's only tested
-Generated tables, in random orders and spellings, are compared with a plain checksum, with a model of
-the differences and the cutoff, and with the report of a plain version of the whole comparison
-(src/plain.tests). The vector scanner, the vector normalizers, the ranks, and the cutting of a
-file among the cores are each compared with a plain version too. The plain CSV scanner, rounding and
-times are compared with the standard library's. Patterns and messages are tested by examples, and
-test/large.sh runs two million rows.
+- Generated tables, in random orders and spellings, are compared with a plain checksum, with models of
+  the differences, the cutoff and the patterns, and with the report of a plain version of the whole
+  comparison (src/plain.tests). That has its own judge, but shares the hash, and the plain scanner,
+  normalizer and test of the cutoff.
+- Narrowing is tested to find each rank that differs, and to leave only a few rows to be read again.
+- The vector scanner, the vector normalizers, and the cutting of a file among the cores are each
+  compared with a plain version. The plain CSV scanner, rounding and times are compared with the
+  standard library's.
+- Other tests use two keys that share a rank and rows that share a lane of their fingerprints, plant a
+  disagreement between the normalizers, and rewrite an export before each file operation of a run.
+- Messages and the rules file are tested by examples, and test/large.sh runs two million rows.
 
 Equal checksums are taken to mean equal rows. They're sums of a 128-bit hash that's made to catch
-accidents, so someone who crafts rows to collide could hide a difference.
+accidents, so someone who crafts rows to collide could hide a difference. And a file is taken to be
+unchanged if its size and its time are.

@@ -1,5 +1,5 @@
 #!/usr/bin/env python3
-"""Writes the load that TICKET.md describes: nights.py FOLDER [ROWS].
+"""Writes the load that README.md times: nights.py FOLDER [ROWS].
 
 It's a source, the rules, and a warehouse for each of four nights. The cutoff is 2026-12-30T00:00:00Z.
 """
