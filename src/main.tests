@@ -221,6 +221,20 @@ test "neither a newer row nor its older version is blamed" with scenarios {
   })
 }
 
+test "a cell that can't be read isn't held against a row that's set aside" with scenarios {
+  // Order 3 is newer in the source, and order 4 is newer in the warehouse.
+  warehouse = each(
+    faithful.replace("2027-01-06T10:00:00Z|5.00", "2027-01-04T10:00:00Z|n/a"),
+    "{faithful}\nwest|4|2027-01-08|n/a|",
+    "{faithful}\nwest|4|2027-01-01|n/a|\nwest|4|2027-01-08|1|",
+  )
+
+  with_tool(() => {
+    result = reconcile(warehouse, "--cutoff 2027-01-06T02:00:00Z")
+    expect result.exit_code == 0 and not result.stdout.contains("can't be read")
+  })
+}
+
 test "a cutoff that can't be applied gives an error" with scenarios {
   with_tool(() => {
     expect reconcile(faithful, "--cutoff {each("2027-01-06", "yesterday")}")
