@@ -1,4 +1,5 @@
 import random
+import ./comparison { Tuning }
 import ./cutoffs { Cutoff }
 import ./exports { Export }
 import ./inputs { Input }
@@ -150,6 +151,49 @@ test "a larger table gets the plain version's report, with the usual sizes" {
   (warehouse, _) = samples.write(edit rng, loaded, declared, declared.warehouse)
   cutoff = Cutoff { column: 4, at: times.Instant { seconds: 90 * 3600 } }
   expect_plain_report(Task { source, warehouse, rules: declared, cutoff }, none)
+}
+
+// Each row is "id,total,note,at". The rows aren't listed, since their lines may have moved.
+fn unlisted_report(source: [Text], warehouse: [Text], cutoff: Cutoff?, tuning: Tuning) -> Text {
+  declared = samples.order_rules(1)
+  both = [source, warehouse].map(lines => {
+    samples.export_of("shop,id,total,note,at\n" + lines.map(row => "a,{row}\n").join(""), declared)
+  })
+
+  var text = List<u8>()
+  Report.of(Task { source: both[0], warehouse: both[1], rules: declared, cutoff, tuning }, 0)
+    .write(bytes => text.extend(bytes))
+  text.utf8_lossy()
+}
+
+fn any_row(edit rng: random.Rng, id: Int, at: [Str]) -> Text {
+  (total, note) = (["", "0", "1", "n/a"][rng.below(4)], ["", "Ann", "Annabel"][rng.below(3)])
+  "{id},{total},{note},{at[rng.below(at.size)]}"
+}
+
+test "keys that are set aside change nothing but their count and the verdict's wording" (
+  seed: Int,
+) {
+  due = ["", "1970-01-01", "1970-01-02"]
+  var rng = random.new(seed), sides = List.filled(2, List<Text>())
+  for _ in 0..rng.below(20) {
+    (side, id) = (rng.below(2), rng.below(8))
+    sides[side].push(any_row(edit rng, id, due))
+  }
+
+  without_them = unlisted_report(sides[0], sides[1], none, Tuning {})
+  for id in 8..9 + rng.below(5) {
+    for version in 0..1 + rng.below(4) {
+      row = any_row(edit rng, id, if version == 0 { ["1970-01-03"][..] } else { due[..] })
+      sides[rng.below(2)].push(row)
+    }
+  }
+
+  for edit side in sides { rng.shuffle(edit side) }
+  cutoff = Cutoff { column: 4, at: times.Instant { seconds: 2 * 86_400 } }
+  with_them = unlisted_report(sides[0], sides[1], cutoff, samples.any_tuning(edit rng))
+  expect with_them.lines()[1..].filter(line => not line.contains("set aside"))
+    == without_them.lines()[1..]
 }
 
 const example_rules: [u8] = embed "../example/rules.json"
