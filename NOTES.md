@@ -27,7 +27,8 @@
 - An export has to stay as it is during a run, since its suspect rows are read twice. If a file's size
   or time changes while it's still needed, that's an error.
 - A decimal or a time that can't be read, such as `n/a` or ` 5`, equals only the same bytes, and the
-  report counts such cells. But with `--cutoff`, one in the cutoff's column is an error.
+  report counts such cells in the rows that it compared. But with `--cutoff`, one in the cutoff's
+  column is an error.
 - A decimal's exponent has to fit in 32 bits. A time has at most nine digits after its point, and no
   leap second.
 - Text that isn't UTF-8 is compared by its bytes, and only its ASCII letters are folded.

@@ -31,7 +31,7 @@ pub data Part {
   extra_lines: Packed,  // how many lines each row has beyond one, counted in the same way
 }
 
-// `unreadable` has, for each column, the number of cells that aren't of its kind.
+// `unreadable` has, for each column, the number of compared rows whose cell isn't of its kind.
 pub data Summary {
   checksum: Checksum = Checksum {},
   rows_set_aside: Int = 0,
@@ -299,7 +299,7 @@ simd fn Reader.add_batch(self, edit progress: Progress, newer: u64) {
 
   summary.rows_set_aside += aside.count_ones()
   for column, mask in batch.unreadable {
-    if mask != 0 { summary.unreadable[column] += mask.count_ones() }
+    if mask != 0 { summary.unreadable[column] += (mask & ~aside).count_ones() }
   }
 
   if @counts_days and @rules.day_column is some(column) {
@@ -325,6 +325,7 @@ pub fn Part.spots(self, rows: [u32]) -> List<Spot> {
 data Share {
   rows: List<u32> = [],
   checksum: Checksum = Checksum {},
+  unreadable: List<Int>,
   days: List<(DayNumber, Int)> = [],
 }
 
@@ -342,12 +343,13 @@ pub fn Reader.set_aside_known_keys(self, edit digest: Digest) {
     for row in share.rows { digest.parts[number].checks[row] = 0 }
     digest.summary.checksum.remove(share.checksum)
     digest.summary.rows_set_aside += share.rows.size
+    for column, count in share.unreadable { digest.summary.unreadable[column] -= count }
     for (day, count) in share.days { digest.days.push((day, -count)) }
   }
 }
 
 fn Reader.share_of_known_keys(self, part: Part, suspects: [u32]) -> Share {
-  var share = Share {}
+  var share = Share { unreadable: List.filled(@rules.columns.size, 0) }
   var rows = Rows(@export)
   rows.read(part.spots(suspects))
   for at, row in suspects {
@@ -355,6 +357,7 @@ fn Reader.share_of_known_keys(self, part: Part, suspects: [u32]) -> Share {
 
     share.rows.push(row)
     share.checksum.merge(checksum.fold([checksum.fingerprint(rows.form(at))]))
+    for column, edit count in share.unreadable { count += Int(rows.is_unreadable(at, column)) }
     if @counts_days and rows.day(at, @rules.day_column) is some(day) { share.days.push((day, 1)) }
   }
 

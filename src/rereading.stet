@@ -142,6 +142,10 @@ pub inline fn Rows.forms(self, row: Size, first: Size, end: Size) -> [u8] {
 
 pub inline fn Rows.form(self, row: Size) -> [u8] { @forms(row, 0, @export.columns.size) }
 
+pub inline fn Rows.is_unreadable(self, row: Size, column: Size) -> Bool {
+  @forms(row, column, column + 1)[0] == Tag.unreadable.byte
+}
+
 // Visits the columns in which a row differs, under the rules, from one of `others`.
 pub inline fn Rows.each_changed_column(
   self,
