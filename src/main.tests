@@ -125,6 +125,16 @@ test "patterns come before the rows" with scenarios {
   })
 }
 
+test "an absent day's line doesn't say that the warehouse lacks a row that it has" with scenarios {
+  row = "north|2|{each("2027-01-04T23:00:00Z", "NULL")}|NULL|"
+  with_tool(() => {
+    expect reconcile("shop|id|at|total|note\n{row}").stdout.contains(
+      "  2027-01-05 to 2027-01-06 is absent: the warehouse lacks 3 of its 4 rows, "
+        + "and has the rest with another date or none\n"
+    )
+  })
+}
+
 test "each kind of damage to a column is described" with scenarios {
   with_tool(() => {
     write_file(

@@ -43,6 +43,24 @@ test "a day is absent even if one of its rows is there in an older version" {
     == [:absent(Days { first: 5, last: 5, rows: 3 })]
 }
 
+test "a day isn't absent if the warehouse has a row from it" {
+  rows = week()
+  others: List<Text> = each(
+    ["17,1,,1970-01-02", "17,2,,1970-01-06"],                      // beside an older version
+    ["17,1,,1970-01-02", "17,2,,1970-01-03", "17,3,,1970-01-06"],  // as a row's second double
+    ["99,1,,1970-01-06"],                                          // under another key
+  )
+
+  expect patterns_in(rows, rows[..15] + others).is_empty()
+}
+
+test "nor is it if a repeated key has lost its rows from the day before" {
+  source: List<Text> = [
+    "1,1,,1970-01-01", "1,1,,1970-01-02", "2,1,,1970-01-01", "2,1,,1970-01-02", "3,1,,1970-01-01",
+  ]
+  expect patterns_in(source, ["1,2,,1970-01-02", "2,2,,1970-01-02", source[4]]).is_empty()
+}
+
 test "a day after the cutoff isn't absent" {
   rows = week()
   cutoff = Cutoff { column: 4, at: times.Instant { seconds: 5 * 86_400 } }
