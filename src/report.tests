@@ -196,6 +196,45 @@ test "keys that are set aside change nothing but their count and the verdict's w
     == without_them.lines()[1..]
 }
 
+test "what's said of an absent day is true of the two exports" (seed: Int) {
+  at = ["", "1970-01-01", "1970-01-02", "1970-01-03"]
+  var rng = random.new(seed)
+  ids = 1 + rng.below(8)
+  var source = List<Text>(), warehouse = List<Text>()
+  for _ in 0..rng.below(16) {
+    id = rng.below(ids)
+    row = any_row(edit rng, id, at)
+    if rng.chance(0.7) { source.push(row) } else { warehouse.push(row) }
+  }
+
+  for line in unlisted_report(source, warehouse, none, samples.any_tuning(edit rng)).lines() {
+    (days, some(said)) = line.trim().cut_text(" is absent: ") else continue
+    (first, last) = (days.first_bytes(10), days.last_bytes(10))
+    expect not warehouse.any(row => is_between(row, first, last))
+
+    // The first number is how many rows the warehouse is said to lack.
+    numbers = said.words().filter_map(word => word.to_int())
+    of_days = source.filter(row => is_between(row, first, last))
+    expect numbers.last() == of_days.size
+    expect 0
+      < numbers[0]
+      <= List
+        .filled_by(ids, id => {
+          (rows_with_id(source, id) - rows_with_id(warehouse, id)).clamp(
+            0,
+            rows_with_id(of_days, id),
+          )
+        })
+        .sum()
+  }
+}
+
+fn is_between(row: Str, first: Str, last: Str) -> Bool {
+  row.cut_last(',').1 is some(date) and first <= date <= last
+}
+
+fn rows_with_id(lines: [Text], id: Int) -> Int { lines.count(row => row.starts_with("{id},")) }
+
 const example_rules: [u8] = embed "../example/rules.json"
 const example_source: [u8] = embed "../example/source.csv"
 const example_warehouse: [u8] = embed "../example/warehouse.csv"
