@@ -41,9 +41,10 @@
   that's beside the right one is "doubled", and is shown with the columns that differ. If the
   source repeats a whole row, its doubles are shown beside each of those source rows in turn.
 - Each kind of difference is listed in the order of the keys, with values as the exports spell them.
-- A pattern needs at least two rows. A day is absent if each of its source rows is missing, or is in
-  the warehouse only with another day, and at least one is missing. It was loaded twice if each of
-  its source rows is doubled.
+- A pattern needs at least two rows, and is only about the rows that were compared. A day is absent if
+  the warehouse has no row from it, and at least one of its source rows is missing. The others may be
+  there with another date or none, as older versions would be, and then the report says so. A day was
+  loaded twice if each of its source rows is doubled.
 - A column gets at most one width of truncation and one shift, the ones that explain the most rows. A
   shift is whole quarters of an hour, under a day, and explains at least half of that column's
   differences.

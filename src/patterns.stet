@@ -13,13 +13,15 @@ pub data Days { first: DayNumber, last: DayNumber, rows: Int }
 // `rows` of the `changed_rows` in which the column differs have the symptom.
 pub data Damage { column: Size, symptom: Symptom, rows: Int, changed_rows: Int }
 
-pub type Pattern = absent(Days) | loaded_twice(Days) | damaged(Damage)
+// The rows of an absent day that aren't `missing` are in the warehouse with another day, or none.
+pub type Pattern = absent(Days, missing: Int) | loaded_twice(Days) | damaged(Damage)
 
-// What can be seen in one difference. A day is the source row's.
+// What can be seen in one difference. A day is the source row's, except in `loaded_on`.
 type Sign =
   | missing_on(DayNumber)
-  | moved_from(DayNumber)  // the warehouse's version is from another day
+  | moved_from(DayNumber)  // the warehouse's version is from another day, or has none
   | doubled_on(DayNumber)
+  | loaded_on(DayNumber)
   | changed(column: Size)
   | shows(column: Size, Symptom)
 
@@ -32,6 +34,11 @@ pub fn Signs.of(rules: Rules, page: Page) -> Signs {
   for at, difference in page.differences {
     if at == 0 or not doubles_same_row(page.differences[at - 1], difference) {
       signs.observe(rules, page, difference)
+    }
+
+    if difference is :doubled(_, theirs) | :altered(_, theirs) | :extra(theirs)
+        and page.warehouse.day(theirs, rules.day_column) is some(day) {
+      signs.counts.increment(:loaded_on(day))
     }
   }
 
@@ -51,17 +58,25 @@ pub fn find(
   // If a day's load never ran, its new rows are missing, and the rows that it changed are stale.
   absent = runs_of_days(source_rows_by_day, (day, rows) => {
     missing = signs.count(:missing_on(day))
-    missing > 0 and missing + signs.count(:moved_from(day)) == rows
+    missing > 0
+      and missing + signs.count(:moved_from(day)) == rows
+      and signs.count(:loaded_on(day)) == 0
   })
 
   doubled = runs_of_days(source_rows_by_day, (day, rows) => signs.count(:doubled_on(day)) == rows)
-  var found =
-    absent.map(days => Pattern.absent(days)) + doubled.map(days => Pattern.loaded_twice(days))
+  var found = absent.map(days => Pattern.absent(days, signs.missing_in(days)))
+    + doubled.map(days => Pattern.loaded_twice(days))
   for column in 0..rules.columns.size {
     for damage in signs.damage_in(column) { found.push(:damaged(damage)) }
   }
 
   found
+}
+
+fn Signs.missing_in(self, days: Days) -> Int {
+  var missing = 0
+  for day in days.first..=days.last { missing += @count(:missing_on(day)) }
+  missing
 }
 
 // Of the symptoms in one family, only the likeliest is reported. That's the one in the most rows,

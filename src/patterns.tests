@@ -25,9 +25,12 @@ fn week() -> List<Text> {
 
 test "an absent day is noticed, and consecutive ones are joined" {
   rows = week()
-  expect patterns_in(rows, rows[..3] + rows[6..]) == [:absent(Days { first: 1, last: 1, rows: 3 })]
-  expect patterns_in(rows, rows[6..9] + rows[12..])
-    == [:absent(Days { first: 0, last: 1, rows: 6 }), :absent(Days { first: 3, last: 3, rows: 3 })]
+  expect patterns_in(rows, rows[..3] + rows[6..])
+    == [:absent(Days { first: 1, last: 1, rows: 3 }, 3)]
+  expect patterns_in(rows, rows[6..9] + rows[12..]) == [
+    :absent(Days { first: 0, last: 1, rows: 6 }, 6),
+    :absent(Days { first: 3, last: 3, rows: 3 }, 3),
+  ]
 }
 
 test "a day that's only partly missing, or has one row, isn't a pattern" {
@@ -40,7 +43,7 @@ test "a day that's only partly missing, or has one row, isn't a pattern" {
 test "a day is absent even if one of its rows is there in an older version" {
   rows = week()
   expect patterns_in(rows, rows[..15] + ["17,1,,1970-01-02 00:00:07"])
-    == [:absent(Days { first: 5, last: 5, rows: 3 })]
+    == [:absent(Days { first: 5, last: 5, rows: 3 }, 2)]
 }
 
 test "a day isn't absent if the warehouse has a row from it" {
@@ -199,11 +202,12 @@ fn expected_damage(
 fn expected_patterns(loads: [Load]) -> List<Pattern> {
   absent = expected_days(loads, of_day => {
     of_day.any(load => load.copies == 0)
-      and of_day.all(load => load.copies == 0 or day_of(load.loaded) != day_of(load.original))
+      and loads.all(load => load.copies == 0 or day_of(load.loaded) != day_of(of_day[0].original))
   })
 
   doubled = expected_days(loads, of_day => of_day.all(load => load.copies > 1))
-  absent.map(days => Pattern.absent(days))
+  lost = loads.filter(load => load.copies == 0).filter_map(load => day_of(load.original))
+  absent.map(days => Pattern.absent(days, lost.count(day => days.first <= day <= days.last)))
     + doubled.map(days => Pattern.loaded_twice(days))
     + expected_damage(loads, 2, (a, b) => a.cents != b.cents)
     + expected_damage(loads, 3, (a, b) => a.note != b.note)

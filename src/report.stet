@@ -107,7 +107,13 @@ fn dates(days: Days) -> Text {
 
 fn Report.describe_pattern(self, pattern: Pattern) -> Text {
   match pattern {
-    :absent(days) => "{dates(days)} is absent: the warehouse has none of its {rows(days.rows)}"
+    :absent(days, missing) if missing == days.rows =>
+      "{dates(days)} is absent: the warehouse has none of its {rows(days.rows)}"
+    :absent(days, missing) => {
+      share = "{missing.with_commas()} of its {rows(days.rows)}"
+      "{dates(days)} is absent: the warehouse lacks {share}, "
+        + "and has the rest with another date or none"
+    }
     :loaded_twice(days) =>
       "{dates(days)} was loaded twice: each of its {rows(days.rows)} is doubled"
     :damaged(damage) => {
