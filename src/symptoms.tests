@@ -17,6 +17,18 @@ test "a cut fits each width that would give the warehouse's value" {
   expect not changed("Ann Lee", "Ann", exact).has(:cut(:characters, 4))
 }
 
+test "a cut is found even if the load also respelled the value, as its rules allow" {
+  kind = Kind.text(values.TextRules { trim: true, fold_case: true, nfc: true })
+  (original, loaded) = each(
+    (" Annabel", "Anna"),
+    ("Annabel", "Anna    "),
+    ("Zoe\u{308}lle", "Zoël"),
+    ("Maßstab", "MASS"),
+  )
+
+  expect changed(original, loaded, kind).has(:cut(:characters, 4))
+}
+
 test "other changes to a text aren't cuts" {
   expect changed("Annabel", each("", "Anne", "anna", "Annabelle"), exact).is_empty()
 }
