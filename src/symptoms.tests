@@ -1,4 +1,5 @@
 import random
+import unicode
 
 const exact = Kind.text(values.TextRules {})
 const loose = Kind.text(values.TextRules { trim: true, fold_case: true })
@@ -47,6 +48,58 @@ test "only a shift that a time zone could cause counts" {
     .is_empty()
 }
 
+// What a field of that width may keep. One of bytes may drop a character that doesn't fit whole.
+fn cut_to(text: Str, unit: Unit, width: Size) -> List<List<u8>> {
+  if unit is :bytes {
+    return [text.bytes.first_items(width), text.first_bytes(width).bytes]
+  }
+
+  [text.char_list().first_items(width).map(char => "{char}").join("").into_bytes()]
+}
+
+// Ways to write a text that are the same under the rules.
+fn spellings(text: Str, rules: values.TextRules) -> List<Text> {
+  var all: List<Text> = [text]
+  if rules.trim {
+    all += ["{text.trim()}", " {text}", "{text}{" ".repeat(20)}"]
+  }
+
+  if rules.fold_case { all += all.map(one => unicode.upper(one)) }
+  if rules.nfc {
+    all += all.flat_map(one => [unicode.nfc(one), unicode.nfd(one)])
+  }
+
+  all
+}
+
+fn any_text(edit rng: random.Rng) -> Text {
+  pieces = ["a", "B", " ", " ", "\t", "\u{0}", "é", "ß", "\u{212a}", "\u{301}"]
+  kinds = 1 + rng.below(pieces.size)
+  var text = ""
+  for _ in 0..rng.below(12) { text.add(pieces[rng.below(kinds)]) }
+  text
+}
+
+test "a cut at any width is found, however the rest is spelled" (
+  seed: Int,
+  rules: values.TextRules,
+  unit: Unit,
+) {
+  var rng = random.new(seed)
+  original = any_text(edit rng)
+  whole = values.normalize(original.bytes, :text(rules))
+  for width in 1..original.size {
+    for kept in cut_to(original, unit, width) {
+      if kept.trim().is_empty() or values.normalize(kept[..], :text(rules)) == whole { continue }
+
+      expect cuts(original, kept, rules).has(:cut(unit, width))
+      for loaded in spellings(kept.utf8() else continue, rules) {
+        expect cuts(original, loaded, rules).has(:cut(unit, width))
+      }
+    }
+  }
+}
+
 fn plain_cuts(original: [u8], loaded: [u8], rules: values.TextRules) -> List<Symptom> {
   var found = List<Symptom>()
   if loaded.is_empty() { return found }
@@ -69,10 +122,8 @@ test "cuts are those of the plain version, which normalizes every text" (
   seed: Int,
   rules: values.TextRules,
 ) {
-  var rng = random.new(seed), original = ""
-  pieces = ["a", "B", " ", " ", "\t", "\u{0}", "é", "ß", "\u{212a}", "\u{301}"]
-  kinds = 1 + rng.below(pieces.size)
-  for _ in 0..rng.below(12) { original.add(pieces[rng.below(kinds)]) }
+  var rng = random.new(seed)
+  original = any_text(edit rng)
   for size in 0..=original.size {
     cut = original.bytes[..size]
     for loaded in [
