@@ -45,6 +45,8 @@
   the warehouse has no row from it, and at least one of its source rows is missing. The others may be
   there with another date or none, as older versions would be, and then the report says so. A day was
   loaded twice if each of its source rows is doubled.
+- Text is truncated if, under its rules, the warehouse's value is a start of the source's, and isn't
+  empty. The width may be counted in either export's spelling.
 - A column gets at most one width of truncation and one shift, the ones that explain the most rows. A
   shift is whole quarters of an hour, under a day, and explains at least half of that column's
   differences.

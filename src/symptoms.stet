@@ -1,4 +1,5 @@
 // Ways in which a load commonly damages a value.
+import unicode
 import ./times
 import ./values { Kind, Tag }
 
@@ -58,53 +59,80 @@ fn shift(original: [u8], loaded: [u8]) -> Int? {
 
 fn starts_character(byte: u8) -> Bool { (byte & 0xc0) != 0x80 }
 
-// Returns the size of the first `count` characters.
-fn size_of_characters(text: [u8], count: Size) -> Size {
-  var seen = 0
-  for at, byte in text {
-    if not starts_character(byte) { continue }
-    if seen == count { return at }
-    seen += 1
-  }
-
-  text.size
+fn width_of(text: [u8], unit: Unit) -> Size {
+  if unit is :bytes { text.size } else { text.count(starts_character) }
 }
 
 // A value can be shorter than its field: a cut may back up to the start of a character, and spaces
-// before it may have been trimmed. So several widths can fit.
+// before it may have been trimmed. It may also have been respelled before the cut, or after it. So
+// several widths can fit.
 fn cuts(original: [u8], loaded: [u8], rules: values.TextRules) -> List<Symptom> {
   claim every symptom in result { symptom is :cut(_, _) }
 
+  end = end_of_cut(original, loaded, rules) else return []
+  (kept, lost) = (original[..end], original[end..])
+  unpadded = if rules.trim { loaded.trim_end() } else { loaded }
+  blanks = if rules.trim { lost.size - lost.trim_start().size } else { 0 }
+
+  // The field had room for the spaces that end the value, unless they're only padding.
+  ending = loaded[unpadded.size..]
+  least = if lost.starts_with(ending) { ending.size } else { 0 }
+
   var found = List<Symptom>()
-  if loaded.is_empty() { return found }
-
-  is_ascii = original.is_ascii() and loaded.is_ascii()
-  var tried: Size? = none, does_fit = false
   for unit in Unit.all {
-    is_bytes = is_ascii or unit is :bytes
-    width = if is_bytes { loaded.size } else { loaded.count(starts_character) }
-    end = if is_bytes { width } else { size_of_characters(original, width) }
-    if end >= original.size { continue }
+    if unit is :characters and not starts_character(lost[0]) { continue }
 
-    if tried != end {
-      (tried, does_fit) = (end, are_same(original[..end], loaded, rules))
+    var most = blanks
+    if unit is :bytes and lost.decode_char(blanks) is some((_, size)) { most += size - 1 }
+    (ours, theirs) = (width_of(kept, unit), width_of(unpadded, unit))
+    for slack in least..=most {
+      found.push(:cut(unit, ours + slack))
+      if not (least <= theirs + slack - ours <= most) { found.push(:cut(unit, theirs + slack)) }
     }
-
-    if not does_fit { continue }
-
-    var slack = if rules.trim { original.skip(end, " ") - end } else { 0 }
-    if unit is :bytes and original.decode_char(end + slack) is some((_, size)) { slack += size - 1 }
-    for wider in width..=width + slack { found.push(:cut(unit, wider)) }
   }
 
   found
 }
 
-fn are_same(a: [u8], b: [u8], rules: values.TextRules) -> Bool {
-  if not a.is_ascii() or not b.is_ascii() {
-    return values.normalize(a, :text(rules)) == values.normalize(b, :text(rules))
+// Returns the size of the shortest start of `original` that's the same as `loaded` under the rules.
+// It's none unless something was kept and something was lost.
+fn end_of_cut(original: [u8], loaded: [u8], rules: values.TextRules) -> Size? {
+  (whole, kept) = if rules.trim { (original.trim(), loaded.trim()) } else { (original, loaded) }
+  if kept.is_empty() { return none }
+
+  start = if rules.trim { original.size - original.trim_start().size } else { 0 }
+  if kept.size < whole.size and are_same(whole[..kept.size], kept, rules) {
+    return start + kept.size
   }
 
-  (left, right) = if rules.trim { (a.trim(), b.trim()) } else { (a, b) }
-  if rules.fold_case { left.equals_no_case_ascii(right) } else { left == right }
+  // Beyond ASCII, two spellings can have different sizes.
+  if not (rules.fold_case or rules.nfc) or (whole.is_ascii() and kept.is_ascii()) { return none }
+  size = try size_of_parts(try whole.utf8(), count_parts(try kept.utf8()))
+  if are_same(whole[..size], kept, rules) { start + size } else { none }
+}
+
+// Counts the characters once they're folded and taken apart, so that every spelling has as many.
+fn count_parts(text: Str) -> Size {
+  if text.is_ascii() { text.size } else { unicode.nfd(unicode.fold_full(text)).char_count() }
+}
+
+// Returns the size of the first `count` parts, or none if no character comes after them.
+fn size_of_parts(text: Str, count: Size) -> Size? {
+  var seen = 0
+  for (at, char) in unicode.char_indices(text) {
+    if seen >= count { return at }
+    seen += count_parts(text[at..at + char.utf8_size()])
+  }
+
+  none
+}
+
+// Compares two texts that have been trimmed already, if they're to be.
+fn are_same(a: [u8], b: [u8], rules: values.TextRules) -> Bool {
+  if not a.is_ascii() or not b.is_ascii() {
+    kind = Kind.text(values.TextRules { ..rules, trim: false })
+    return values.normalize(a, kind) == values.normalize(b, kind)
+  }
+
+  if rules.fold_case { a.equals_no_case_ascii(b) } else { a == b }
 }

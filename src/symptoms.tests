@@ -100,25 +100,34 @@ test "a cut at any width is found, however the rest is spelled" (
   }
 }
 
-fn plain_cuts(original: [u8], loaded: [u8], rules: values.TextRules) -> List<Symptom> {
-  var found = List<Symptom>()
-  if loaded.is_empty() { return found }
+// Tries every width, on the source's value as it is and with its start as the warehouse spells it.
+fn plain_cuts(original: Str, loaded: [u8], rules: values.TextRules) -> Set<Symptom> {
+  kind = Kind.text(rules)
+  form = values.normalize(loaded, kind)
+  ends = List
+    .filled_by(original.size + 1, end => end)
+    .filter(end => values.normalize(original.bytes[..end], kind) == form)
+  var found = Set<Symptom>()
+  if ends.is_empty() or ends.has(0) or ends.has(original.size) { return found }
 
-  form = values.normalize(loaded, :text(rules))
-  for unit in Unit.all {
-    width = if unit is :bytes { loaded.size } else { loaded.count(starts_character) }
-    end = if unit is :bytes { width } else { size_of_characters(original, width) }
-    if end >= original.size or values.normalize(original[..end], :text(rules)) != form { continue }
-
-    var slack = if rules.trim { original.skip(end, " ") - end } else { 0 }
-    if unit is :bytes and original.decode_char(end + slack) is some((_, size)) { slack += size - 1 }
-    for wider in width..=width + slack { found.push(:cut(unit, wider)) }
+  unpadded = if rules.trim { loaded.trim_end() } else { loaded }
+  (ending, lost) = (loaded[unpadded.size..], original.bytes[ends[0]..])
+  for start in [original.bytes[..ends[0]], unpadded] {
+    text = concat([start, lost]).utf8_lossy()
+    shortest = start.size + if lost.starts_with(ending) { ending.size } else { 0 }
+    for unit in Unit.all {
+      for width in 1..text.size {
+        does_fit = cut_to(text, unit, width)
+          .any(kept => kept.size >= shortest and values.normalize(kept[..], kind) == form)
+        if does_fit { found.add(:cut(unit, width)) }
+      }
+    }
   }
 
   found
 }
 
-test "cuts are those of the plain version, which normalizes every text" (
+test "cuts are those of the plain version, which tries every width" (
   seed: Int,
   rules: values.TextRules,
 ) {
@@ -126,14 +135,20 @@ test "cuts are those of the plain version, which normalizes every text" (
   original = any_text(edit rng)
   for size in 0..=original.size {
     cut = original.bytes[..size]
-    for loaded in [
-      copy cut,
+    var versions: List<List<u8>> = [
+      cut,
       cut.upper_ascii(),
-      copy cut.trim(),
+      cut.trim(),
       concat([cut, " "]),
       concat([cut, "k"]),
-    ] {
-      expect cuts(original, loaded, rules) == plain_cuts(original, loaded, rules)
+    ]
+    if cut.utf8() is some(text) {
+      versions += spellings(text, rules).map(one => copy one.bytes)
+    }
+
+    for loaded in versions {
+      (found, expected) = (cuts(original, loaded, rules), plain_cuts(original, loaded, rules))
+      expect Set.of(found) == expected and found.size == expected.size
     }
   }
 }
