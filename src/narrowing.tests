@@ -46,6 +46,18 @@ test "only the ranges that disagree are subdivided" {
   expect 2000 <= found.subdivided_rows < 2100
 }
 
+test "keys that are far apart, or bunched together, are narrowed down all the same" {
+  ids = each(
+    List.filled_by(1000, id => id - 1),
+    List.filled_by(1000, id => id % 2 * 1_000_000_000_000 + id),
+  )
+
+  rows = ids.map(id => "a,{id},1,,")
+  found = lines_found(export_of(rows, 1), export_of(rows[..998], 1), Limits {}, 1)
+  expect found.source.has(1000) and found.source.has(1001)
+  expect found.source.size + found.warehouse.size <= 8
+}
+
 test "a key that most rows share doesn't slow the search" {
   rows = List.filled_by(903, at => "a,{if at < 900 { 50 } else { at - 900 }},1,,")
   found = lines_found(export_of(rows, 1), export_of([], 1), Limits {}, 1)
