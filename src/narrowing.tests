@@ -120,7 +120,7 @@ fn part_of(rows: [Row]) -> Part {
   }
 }
 
-test "whatever the ranks are, it finds each that differs, whole, and no row that's set aside" (
+test "whatever the ranks are, it finds each that differs, whole, few others and none set aside" (
   seed: Int,
   limits: Limits,
 ) {
@@ -143,6 +143,11 @@ test "whatever the ranks are, it finds each that differs, whole, and no row that
   var suspected = Set<u64>()
   for number, rows in parts { suspected.extend(lists[number].map(at => rows[at].rank)) }
   expect suspected.has_all(differing)
+
+  // It aims for four rows in each range, by a count that may be a quarter of the true one.
+  bystanders = suspected.difference(differing)
+  expect (ours + theirs).count(row => row.check != 0 and bystanders.has(row.rank))
+    <= 16 * differing.size
   for number, rows in parts {
     expect lists[number] == List
       .filled_by(rows.size, at => u32(at))
