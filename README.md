@@ -79,8 +79,8 @@ Each export is streamed through all the cores, 64 rows and one column at a time.
 bytes are kept for a row: its key's rank, 32 bits of its fingerprint, and its size. Narrowing works
 on those, and then just the suspect rows are read again. A key that's a whole number is its own
 rank. Any other is ranked by its first bytes and a hash, which takes a few more bytes for each row.
-A pipe can't be read twice, so it's held in memory. Narrowing stops early where a cut doesn't halve
-the rows, so if a table of under some 30,000 rows has an outlying key, all of it may be read again.
+A pipe can't be read twice, so it's held in memory. So are all the rows of a key that differs, which
+takes about 2 GB if two million rows of each export share one key.
 
 ## What's proved
 Each proof is about one stage, and about calls that don't panic. That the stages add up to the right

@@ -227,6 +227,6 @@ test "only a few rows are read again for each key that differs" (seed: Int, is_b
     page => (page.source.spots.size + page.warehouse.spots.size, page.differences.size)
   ).pages
 
-  // The search aims for four rows, but it also stops if by chance a cut doesn't halve them.
+  // The search aims for four rows, by a count that may be a quarter of the true one.
   expect pages.sum(((rows, _)) => rows) <= 16 * pages.sum(((_, differences)) => differences)
 }

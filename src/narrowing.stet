@@ -235,16 +235,32 @@ pub fn search(source: [Part], warehouse: [Part], limits: Limits = Limits {}) -> 
     all.parallel_each((_, edit suspects) => suspects.narrow(ranges, false))
     rows = all.sum(suspects => suspects.count)
 
-    // If there was room for a part for each row, and that didn't help, the rows share their keys.
-    if bits < limits.most_bits and ranges.starts.size <= ranges_before and rows * 2 > rows_before {
-      break
-    }
+    // If a cut doesn't help, the rows may share their keys, or those may just be close together.
+    did_help = ranges.starts.size > ranges_before or rows * 2 <= rows_before
+    if not did_help and not has_range_with_two_ranks(all, ranges) { break }
   }
 
   all.parallel_each((_, edit suspects) => suspects.narrow(ranges, true))
   var lists = all.map(suspects => suspects.rows else panic("the rows were just listed"))
   warehouse_lists = lists.split_off(source.size)
   Found { source: lists, warehouse: warehouse_lists, subdivided_rows }
+}
+
+fn has_range_with_two_ranks(all: [Suspects], ranges: Ranges) -> Bool {
+  var latest: List<u64?> = List.filled(ranges.starts.size, none), is_found = false
+  for suspects in all {
+    suspects.sift(ranges, 0, ranges.starts.size, sieve => {
+      for at in 0..sieve.count {
+        edit offset = latest[sieve.ranges[at]]
+        is_found |= offset is some(other) and other != sieve.offsets[at]
+        offset = sieve.offsets[at]
+      }
+    })
+
+    if is_found { return true }
+  }
+
+  false
 }
 
 fn whole_range(all: [Suspects]) -> Ranges {
