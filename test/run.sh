@@ -37,6 +37,13 @@ timeout 20 sh -c 'cat same.csv > pipe' &
 expect_exit 0 "$PROGRAM" source.csv pipe --rules rules.json
 wait
 
+# One program may write to both pipes in turn, even on a machine with one core.
+mkfifo other_pipe
+{ echo id,name; seq -f '%.0f,Ann' 100000; } > long.csv
+timeout 20 sh -c 'tee pipe < long.csv > other_pipe' &
+expect_exit 0 env STET_CORES=1 timeout 15 "$PROGRAM" pipe other_pipe --rules rules.json
+wait
+
 expect_exit 2 "$PROGRAM" source.csv absent.csv --rules rules.json
 expect_text err 'no such file or folder'
 
