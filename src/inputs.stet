@@ -1,7 +1,7 @@
 // The bytes of an export. A file is read in pieces, as they're needed. A pipe can only be read
 // once, so it's held in memory.
-import cores
 import io
+import tasks
 
 type Place = memory(List<u8>) | file(io.File, io.Stat)
 
@@ -18,7 +18,7 @@ pub fn Input.of(take text: List<u8>) -> Input {
 
 // Pipes are read side by side, since one program may be writing to several.
 pub fn open_all(paths: [Path]) -> List<Input> {
-  var texts = cores.map(paths, path => if is_large_file(path) { none } else { io.read(path) })
+  var texts = tasks.map(paths, path => if is_large_file(path) { none } else { io.read(path) })
   paths.map(path => if take texts.remove(0) is some(text) {
     Input.of(text)
   } else {
