@@ -1,5 +1,9 @@
+import io
+import system { FakeDisk }
 import ./plain
 import ./values
+
+with Fs, Disk, FileInfo, FileControl = FakeDisk.new()
 
 const columns: List<Column> = [
   Column { name: "id", kind: :decimal(none) },
@@ -58,4 +62,20 @@ test "a header may be longer than the first read" {
 
   text = "id,{dialect.ignore[0]},note{each("", "\n1,2,3")}"
   expect Export.new(Input.of(text.bytes), columns, dialect).positions == [0, 2]
+}
+
+// Reads a long export that begins with `start`, and fails with an io.Error if it gets far past
+// that.
+fn read_start(start: Str, line: Str) {
+  io.save("export", start + line.repeat(30_000))
+  input = inputs.open_all(["export"]).remove(0)
+  io.open_to_write("export").resize(start.size + 8192)
+  dialect = Dialect { separator: ',', missing: [""], ignore: [], names: ["id", "note"] }
+  export = Export.new(input, columns, dialect)
+  run = runs.Run { start: export.body_start, limit: start.size, block_size: 64, is_guess: false }
+  _ = export.body().each_block(run, (_, _) => {}) catch Flaw(flaw) { fail export.unreadable(flaw) }
+}
+
+test "an inch mark in an unquoted cell is refused without reading the rest of the export" {
+  expect read_start("id,note\n1,5\" disk\n", "2,b\n") fails Unreadable { line: 2, .. }
 }
