@@ -79,3 +79,14 @@ fn read_start(start: Str, line: Str) {
 test "an inch mark in an unquoted cell is refused without reading the rest of the export" {
   expect read_start("id,note\n1,5\" disk\n", "2,b\n") fails Unreadable { line: 2, .. }
 }
+
+test "so is any stray quote or carriage return, in a row or in the header" {
+  (before, line) = (each("id,note\n1,", "id,"), each("2,b\n", "2,\"b\"\n", "2,b\r"))
+  pieces = ["a", ",", "\"", "\r", "\n"]
+  for number in 0..5.pow(3) {
+    start = before + List.filled_by(3, at => pieces[number / 5.pow(at) % 5]).join("")
+    _ = cells.scan(start + line + line, ',') catch e {
+      if e.flaw is not :unclosed_quote { expect read_start(start, line) fails Unreadable { .. } }
+    }
+  }
+}
