@@ -138,6 +138,12 @@ pub fn scan_table(text: [u8], separator: u8, width: Size) -> Grid {
   grid
 }
 
+// Fails if no more text could make this well formed. After a stray quote no row may ever seem to
+// end, so call it before reading on.
+pub fn check_unfinished(text: [u8], separator: u8) {
+  _ = scan(text, separator) catch Malformed { flaw: :unclosed_quote, .. } {}
+}
+
 const quote_or_feed = ascii_set("\"\n")
 
 simd fn count_quotes(text: [u8]) -> Size { text.count(byte => byte == '"') }

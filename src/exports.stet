@@ -24,8 +24,10 @@ pub type Export {
 pub fn Export.new(take input: Input, columns: [Column], dialect: Dialect) -> Export {
   var export = Export { input, columns, dialect }
   start = if export.input.bytes(0, 3) == byte_order_mark.bytes { byte_order_mark.size } else { 0 }
-  header = first_row(export.input, start)
-  grid = cells.scan(header, dialect.separator) catch e {
+  (header, grid) = {
+    text = first_row(export.input, start, dialect.separator)
+    (text, cells.scan(text, dialect.separator))
+  } catch cells.Malformed(e) {
     fail export.unreadable(Flaw { at: start + e.at, message: e.flaw.message })
   }
 
@@ -46,7 +48,7 @@ pub fn Export.new(take input: Input, columns: [Column], dialect: Dialect) -> Exp
   export
 }
 
-fn first_row(input: Input, start: Size) -> List<u8> {
+fn first_row(input: Input, start: Size, separator: u8) -> List<u8> {
   if start == input.stored_size { return [] }
 
   var size = 4096
@@ -54,6 +56,7 @@ fn first_row(input: Input, start: Size) -> List<u8> {
     text = input.bytes(start, size)
     if cells.row_end(text, 0) is some(end) { return text[..end] }
     if text.size < size { return text }
+    cells.check_unfinished(text, separator)
     size *= 4
   }
 }

@@ -56,12 +56,13 @@ test "a header may be longer than the first read" {
   dialect = Dialect {
     separator: ',',
     missing: [""],
-    ignore: ["x".repeat(9000)],
+    ignore: ["x".repeat(each(4087, 4088, 4089, 9000))],
     names: ["id", "note"],
   }
 
   text = "id,{dialect.ignore[0]},note{each("", "\n1,2,3")}"
-  expect Export.new(Input.of(text.bytes), columns, dialect).positions == [0, 2]
+  export = Export.new(Input.of(text.bytes), columns, dialect)
+  expect export.positions == [0, 2] and export.body_start == text.find_or_end('\n') + 1
 }
 
 // Reads a long export that begins with `start`, and fails with an io.Error if it gets far past

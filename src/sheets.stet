@@ -261,9 +261,17 @@ pub fn Sheet.scan(
 ) -> Bool {
   padded = size.round_up(64)
   @bytes[size..padded].fill(separator)
-  if @take_rows(find_marks(@bytes[..padded], separator, edit @marks), least, width) { return true }
+  seen = find_marks(@bytes[..padded], separator, edit @marks)
+  if @take_rows(seen, least, width) { return true }
 
-  end = cells.row_end(@bytes[..size], least) else if is_last { size } else { return false }
+  end = cells.row_end(@bytes[..size], least)
+    else if is_last {
+      size
+    } else {
+      if seen.has_flaws { cells.check_unfinished(@bytes[..size], separator) }
+      return false
+    }
+
   grid = cells.scan_table(@bytes[..end], separator, width)
   @marks.clear()
   for row in grid.rows {
