@@ -98,8 +98,8 @@ report is only tested.
   missing if they're the source's, extra if the source has no row, and otherwise doubled. Gathering a
   key's rows, and which source row a double is shown beside, are only tested.
 - **The report.** Given suspects in order, cutting them into pages leaves out no row and splits no
-  rank. A page counts each of its differences under its kind, and the copies don't count as agreeing
-  if any page has one. The wording and the exit code are only tested.
+  rank. A page counts each of its differences under its kind, and the copies count as agreeing just
+  if no page has one. The wording and the exit code are only tested.
 - **The cutoff.** A time is newer exactly if it's later, to the nanosecond, and a bare date is if any
   moment of it is. On any day but the cutoff's own, comparing the days gives that same answer.
   Reading times and finding their days are only tested.

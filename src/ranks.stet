@@ -253,6 +253,15 @@ pub fn KeySet.add(edit self, lists: [KeyList]) {
       == ((old @inexact_keys).has(key) or any list in lists { list.has_inexact(key) })
   }
 
+  // So `has`, by which rows are set aside, finds each listed key.
+  claim every rank: u64, key: [u8] {
+    is_listed = any list in lists {
+      list.ranks.has(rank) and (is_exact(rank) or list.has_inexact(key))
+    }
+
+    if is_listed { @has(rank, key) }
+  }
+
   before = @ranks.size
   for at, list in lists {
     invariant @ranks.size >= before
@@ -328,7 +337,8 @@ pub simd fn KeySet.likely(self, ranks: [u64; batch_rows]) -> u64 {
 pub fn KeySet.has_rank(self, rank: u64) -> Bool { @ranks.has(rank) }
 
 pub fn KeySet.has(self, rank: u64, key: [u8]) -> Bool {
-  // A rank that keys can share is never enough.
+  // The key's rank is needed, but one that keys can share is never enough.
+  claim if result { @has_rank(rank) }
   claim if result and not is_exact(rank) { @inexact_keys.has(key) }
 
   @has_rank(rank) and (is_exact(rank) or @inexact_keys.has(key))

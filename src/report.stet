@@ -33,6 +33,11 @@ pub fn Report.do_agree(self) -> Bool {
     every any_kind: verdicts.Kind { not result or page.listing.count(any_kind) == 0 }
   }
 
+  // And they never differ without one.
+  claim result or any page in @comparison.pages {
+    any any_kind: verdicts.Kind { page.listing.count(any_kind) > 0 }
+  }
+
   verdicts.Kind.all.all(kind => @count(kind) == 0)
 }
 
