@@ -40,9 +40,9 @@ prints
       order_id=6: source line 7, warehouse line 4
         discount: (missing) -> 0
 
-It exits with 0 if it finds no difference, 1 if it finds any, and 2 if it couldn't tell. `--cutoff`
-sets aside each key that has a newer row in either export, as order 8 does here. `--max-rows N`
-shortens each list. An export may be a pipe.
+It exits with 0 if it finds no difference, 1 if it finds any, and 2 if it couldn't tell. Any other
+code, such as 101 for a panic, is no verdict either. `--cutoff` sets aside each key that has a newer
+row in either export, as order 8 does here. `--max-rows N` shortens each list. An export may be a pipe.
 
 ## The rules file
 It's JSON, as in [example/rules.json](example/rules.json). Only `key` and `columns` are required.
@@ -138,6 +138,8 @@ relies on that.
   the differences, the cutoff and the patterns, and with the report of a plain version of the whole
   comparison (src/plain.tests). That has its own judge, but shares the hash, and the plain scanner,
   normalizer and test of the cutoff.
+- Keys that are set aside are tested to leave no trace in the report's summaries and patterns but their
+  count. What's said of an absent day is compared with the rows, and texts are cut at every width.
 - Narrowing is tested to find each rank that differs, and to leave only a few rows to be read again.
 - The vector scanner, the vector normalizers, and the cutting of a file among the cores are each
   compared with a plain version. The plain CSV scanner, rounding and times are compared with the
