@@ -44,6 +44,14 @@ It exits with 0 if it finds no difference, 1 if it finds any, and 2 if it couldn
 code, such as 101 for a panic, is no verdict either. `--cutoff` sets aside each key that has a newer
 row in either export, as order 8 does here. `--max-rows N` shortens each list. An export may be a pipe.
 
+## Limits
+- A wrong time in the warehouse that's after the cutoff hides that key's differences. The key is set
+  aside, and only shows in the report's count of such rows.
+- A row that was deleted from the source after the cutoff shows as extra, since nothing in the exports
+  says when it went.
+- An export that stops early, as when a pipe's writer dies, gives differences and not an error, so
+  long as its last row has all its cells.
+
 ## The rules file
 It's JSON, as in [example/rules.json](example/rules.json). Only `key` and `columns` are required.
 

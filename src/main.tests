@@ -180,6 +180,23 @@ test "so are a run of days, a cut in bytes and a time that's early" with scenari
   })
 }
 
+test "a key, a decimal or a time that was cut isn't called truncated" with scenarios {
+  (row, cut) = (
+    "North,19.95,,2027-01-05 08:00:00.25",
+    each(
+      "Nor|19.95|NULL|2027-01-05 08:00:00.25",
+      "North|19.9|NULL|2027-01-05 08:00:00.25",
+      "North|19.95|NULL|2027-01-05 08:00:00.2",
+    ),
+  )
+
+  with_tool(() => {
+    write_file("source", "id,shop,total,note,at\n1,{row}\n2,{row}")
+    result = reconcile("id|shop|total|note|at\n1|{cut}\n2|{cut}")
+    expect result.exit_code == 1 and not result.stdout.contains("Patterns")
+  })
+}
+
 test "--max-rows shortens the lists, but not the counts" with scenarios {
   with_tool(() => {
     report = reconcile("shop|id|at|total|note", "--max-rows 1").stdout
@@ -205,6 +222,15 @@ test "what can't be read gives an error, and no verdict" with scenarios {
     write_file("rules", `{"key": [], "columns": []}`)
     expect reconcile(faithful) == trouble("rules: the key needs at least one column")
     expect run_command("source warehouse").exit_code == 2
+  })
+}
+
+test "an export that stops early is taken to be whole if its last row has all its cells"
+    with scenarios {
+  with_tool(() => {
+    result = reconcile("shop|id|at|total|note\nsouth|10|2027-01-06T11:00:00Z|7.50|o")
+    expect result.exit_code == 1
+    expect result.stdout.starts_with("The copies differ: 3 missing, 0 doubled, 1 altered, 0 extra.")
   })
 }
 
