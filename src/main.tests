@@ -283,6 +283,101 @@ test "a cutoff that can't be applied gives an error" with scenarios {
   })
 }
 
+// Here a row's day is when it was created, so all its versions are from the same day.
+const payment_rules = """
+  \{
+    "key": ["id"],
+    "cutoff_column": "updated",
+    "day_column": "created",
+    "columns": [
+      \{"name": "id", "kind": "decimal"},
+      \{"name": "status", "kind": "text", "fold_case": true},
+      \{"name": "total", "kind": "decimal"},
+      \{"name": "created", "kind": "time"},
+      \{"name": "updated", "kind": "time"}
+    ]
+  }
+  """
+
+const new_1 = "1,new,10.50,2027-01-04,2027-01-04 10:00:00"
+const paid_1 = "1,paid,10.50,2027-01-04,2027-01-05 10:00:00"
+const unpaid_2 = "2,unpaid,20.75,2027-01-04,2027-01-04 11:00:00"
+const paid_2 = "2,paid,20.75,2027-01-04,2027-01-05 11:00:00"
+const new_3 = "3,new,5.25,2027-01-05,2027-01-05 12:00:00"
+
+fn reconcile_payments(ours: [Str], theirs: [Str], options: Str = "") -> CommandResult {
+  header = "id,status,total,created,updated\n"
+  write_file("rules", payment_rules)
+  write_file("source", header + ours.join("\n"))
+  reconcile(header + theirs.join("\n"), options)
+}
+
+const check_cutoff = "reconcile: nothing was compared, so check --cutoff\n"
+
+test "a run that compared nothing prints its report, and doesn't pass" with scenarios {
+  zeros = "0000000000000000-0000000000000000-0000000000000000-0000000000000000"
+  report = """
+    Nothing was compared, since every key changed after the cutoff.
+
+    The source: 0 rows compared
+      checksum {zeros}
+      3 rows set aside, whose key changed after the cutoff
+    The warehouse: 0 rows compared
+      checksum {zeros}
+
+    """
+
+  with_tool(() => {
+    expect reconcile_payments([paid_1, paid_2, new_3], [], "--cutoff 2026-01-06T02:00:00Z")
+      == CommandResult { exit_code: 2, stdout: report, stderr: check_cutoff }
+
+    in_both = report.replace("3 rows", "2 rows")
+      + "  2 rows set aside, whose key changed after the cutoff\n"
+    expect reconcile_payments([paid_1, paid_2], [unpaid_2, new_1], "--cutoff 2027-01-05T02:00:00Z")
+      == CommandResult { exit_code: 2, stdout: in_both, stderr: check_cutoff }
+  })
+}
+
+test "one compared row, of either export, is enough for a verdict" with scenarios {
+  (early, cutoff) = ("9,new,1,2027-01-03,2027-01-03 09:00:00", "-c 2027-01-05T02:00:00Z")
+  with_tool(() => {
+    expect_report(reconcile_payments([paid_1, paid_2], [new_1, early], cutoff), 1, """
+      The copies differ: 0 missing, 0 doubled, 0 altered, 1 extra.
+
+      The source: 0 rows compared
+        2 rows set aside, whose key changed after the cutoff
+      The warehouse: 1 row compared
+        1 row set aside, whose key changed after the cutoff
+
+      Extra
+        id=9: warehouse line 3
+      """)
+
+    expect reconcile_payments([paid_1, early], [new_1], cutoff).exit_code == 1
+
+    one_is_due =
+      reconcile_payments([paid_1, paid_2, new_3], [unpaid_2, paid_1], "-c 2027-01-05T10:00:00Z")
+    expect_report(one_is_due, 0, """
+      The copies agree up to the cutoff.
+
+      The source: 1 row compared
+        2 rows set aside, whose key changed after the cutoff
+      The warehouse: 1 row compared
+        1 row set aside, whose key changed after the cutoff
+      """)
+  })
+}
+
+test "two exports that have only their headers agree, with or without a cutoff" with scenarios {
+  cutoff = each("", "-c 2027-01-06T02:00:00Z")
+  with_tool(() => expect_report(reconcile_payments([], [], cutoff), 0, """
+    The copies agree.
+
+    The source: 0 rows compared
+    The warehouse: 0 rows compared
+    """))
+}
+
 // Three rows that are too long for one block. `shift` moves the last two, and keeps the size.
 fn long_export(separator: Str, totals: [Int; 3], shift: Int) -> Text {
   notes = [70_000 + shift, 70_000, 10_000 - shift].map(size => "x".repeat(size))
