@@ -62,6 +62,16 @@ fn run(options: Options) -> Bool {
 }
 
 fn main() -> u8 {
+  // Apart from --help, it only exits with 0 if it compared the exports and found them clean.
+  claim result != 0 or cli.report called or any Report.of returned outcome { outcome.is_clean() }
+
+  // Once the report is printed, what's in it decides the code.
+  claim if run returned _ {
+    every Report.of returned outcome {
+      result == if outcome.is_clean() { 0 } else if outcome.has_difference() { 1 } else { 2 }
+    }
+  }
+
   options = cli.read<Options>("reconcile") catch e { return cli.report(e) }
   do_agree = run(options) catch failure {
     message: Text = match failure {

@@ -378,6 +378,22 @@ test "two exports that have only their headers agree, with or without a cutoff" 
     """))
 }
 
+test "a run passes just if it finds no difference, and compared a row or had none" with scenarios {
+  // With this cutoff, the paid versions are newer.
+  sides: List<List<Str>> = [[], [new_1], [paid_1], [new_1, paid_1], [unpaid_2], [paid_1, unpaid_2]]
+  (ours, theirs) = (sides[each(0..sides.size)], sides[each(0..sides.size)])
+  is_paid = (ours + theirs).has(paid_1)
+  due = [ours, theirs].map(rows => rows.filter(row => not (is_paid and row.starts_with("1,"))))
+  is_blind = due.flatten().is_empty() and not (ours + theirs).is_empty()
+
+  with_tool(() => {
+    result = reconcile_payments(ours, theirs, "-c 2027-01-05T02:00:00Z")
+    expect result.exit_code == if is_blind { 2 } else if due[0] == due[1] { 0 } else { 1 }
+    expect result.stderr == if is_blind { check_cutoff } else { "" }
+    expect result.stdout.starts_with("Nothing was compared") == is_blind
+  })
+}
+
 // Three rows that are too long for one block. `shift` moves the last two, and keeps the size.
 fn long_export(separator: Str, totals: [Int; 3], shift: Int) -> Text {
   notes = [70_000 + shift, 70_000, 10_000 - shift].map(size => "x".repeat(size))

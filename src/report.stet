@@ -34,11 +34,23 @@ pub fn Report.do_agree(self) -> Bool {
   }
 
   // And they never differ without one.
-  claim result or any page in @comparison.pages {
-    any any_kind: verdicts.Kind { page.listing.count(any_kind) > 0 }
-  }
+  claim result or @has_difference()
 
   verdicts.Kind.all.all(kind => @count(kind) == 0)
+}
+
+pub spec fn Report.has_difference(self) -> Bool {
+  any page in @comparison.pages {
+    any any_kind: verdicts.Kind { page.listing.count(any_kind) > 0 }
+  }
+}
+
+// Says that no difference was found, and either a row was compared or neither export has any.
+pub spec fn Report.is_clean(self) -> Bool {
+  (ours, theirs) = (@comparison.source, @comparison.warehouse)
+  compared = ours.checksum.rows + theirs.checksum.rows
+  total = compared + ours.rows_set_aside + theirs.rows_set_aside
+  not @has_difference() and (compared > 0 or total == 0)
 }
 
 pub fn Report.write<E>(self, add: fn([u8]) fails E) {
