@@ -1,8 +1,6 @@
 # Notes
 
 ## Open questions about the spec
-- **Should a run that compared nothing pass?** If every key is set aside, as with a cutoff in the wrong
-  year, the verdict says so but the exit code is 0. It could be 2, for a job that only reads the code.
 - **Was a day "loaded twice" if its doubles are older versions?** It's reported so, though the cause may
   be a load that appends where it should replace. The pattern could ask for exact copies.
 
@@ -13,6 +11,8 @@
 4. A row that's newer than the cutoff is never blamed, and nor is its older version.
 5. No difference is passed over: we're told that the copies agree only if they do, under our rules.
 6. An export that can't be read in full gives an error, and never a verdict.
+7. A comparison exits with 0 only if no difference was found, and either a row was compared or neither
+   export has any.
 
 ## Other rules
 - A heading that the rules neither declare nor ignore is an error, and so is a rule that would do

@@ -40,9 +40,17 @@ prints
       order_id=6: source line 7, warehouse line 4
         discount: (missing) -> 0
 
-It exits with 0 if it finds no difference, 1 if it finds any, and 2 if it couldn't tell. Any other
-code, such as 101 for a panic, is no verdict either. `--cutoff` sets aside each key that has a newer
-row in either export, as order 8 does here. `--max-rows N` shortens each list. An export may be a pipe.
+`--cutoff` sets aside each key that has a newer row in either export, as order 8 does here.
+`--max-rows N` shortens each list. An export may be a pipe.
+
+| Exit code | Meaning |
+|-|-|
+| 0 | Rows were compared and no difference was found, or both exports have only their headers |
+| 1 | A difference was found |
+| 2 | It couldn't tell, because of an error, or because rows were set aside and none was compared |
+
+Any other code, such as 101 for a panic, is no verdict either. A run that set aside every row still
+prints its report, and says `reconcile: nothing was compared, so check --cutoff` on standard error.
 
 ## Limits
 - A wrong time in the warehouse that's after the cutoff hides that key's differences. The key is set
@@ -106,8 +114,12 @@ report is only tested.
   missing if they're the source's, extra if the source has no row, and otherwise doubled. Gathering a
   key's rows, and which source row a double is shown beside, are only tested.
 - **The report.** Given suspects in order, cutting them into pages leaves out no row and splits no
-  rank. A page counts each of its differences under its kind, and the copies count as agreeing just
-  if no page has one. The wording and the exit code are only tested.
+  rank. A page counts each of its differences under its kind, and the copies count as differing just
+  if some page has one. The wording is only tested.
+- **The exit code.** A comparison exits with 0 only if no page has a difference, and by the report's
+  counts either a row was compared or neither export has any. Once the report is printed, the code is
+  always 0 in that case, 1 if a page has a difference, and otherwise 2. Counting the rows, and the
+  code for an error, are only tested.
 - **The cutoff.** A time is newer exactly if it's later, to the nanosecond, and a bare date is if any
   moment of it is. On any day but the cutoff's own, comparing the days gives that same answer.
   Reading times and finding their days are only tested.

@@ -8,7 +8,7 @@ import ./comparison { BadExport, Side, Task }
 import ./cutoffs { Cutoff }
 import ./exports { Export }
 import ./inputs { Input }
-import ./report { Report }
+import ./report { Report, Verdict }
 import ./rules
 import ./times
 
@@ -49,8 +49,8 @@ fn open(side: Side, take input: Input, columns: [rules.Column], dialect: rules.D
   }
 }
 
-// Returns whether the copies agree.
-fn run(options: Options) -> Bool {
+// Compares the exports, and prints the report.
+fn run(options: Options) -> Verdict {
   declared = rules.parse(io.read(options.rules.path()))
   cutoff = read_cutoff(options.cutoff, declared)
   var opened = inputs.open_all([options.source.path(), options.warehouse.path()])
@@ -58,7 +58,7 @@ fn run(options: Options) -> Bool {
   warehouse = open(:warehouse, opened.remove(0), declared.columns, declared.warehouse)
   outcome = Report.of(Task { source, warehouse, rules: declared, cutoff }, options.max_rows)
   io.with_stdout(add => outcome.write(add))
-  outcome.do_agree()
+  outcome.verdict()
 }
 
 fn main() -> u8 {
@@ -73,7 +73,7 @@ fn main() -> u8 {
   }
 
   options = cli.read<Options>("reconcile") catch e { return cli.report(e) }
-  do_agree = run(options) catch failure {
+  verdict = run(options) catch failure {
     message: Text = match failure {
       io.Error(e) => "{e.unquoted()}"
       rules.Invalid(e) => "{options.rules.text()}: {e.message}"
@@ -87,5 +87,9 @@ fn main() -> u8 {
     return io.report(2, "reconcile: {system.unquoted_line(message)}")
   }
 
-  if do_agree { 0 } else { 1 }
+  match verdict {
+    :agree => 0
+    :differ => 1
+    :nothing_compared => io.report(2, "reconcile: nothing was compared, so check --cutoff")
+  }
 }

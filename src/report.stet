@@ -27,7 +27,7 @@ fn Report.count(self, kind: verdicts.Kind) -> Int {
   @comparison.pages.sum(section => section.listing.count(kind))
 }
 
-pub fn Report.do_agree(self) -> Bool {
+fn Report.do_agree(self) -> Bool {
   // One difference, of any kind and on any page, is enough to make them differ.
   claim every page in @comparison.pages {
     every any_kind: verdicts.Kind { not result or page.listing.count(any_kind) == 0 }
@@ -51,6 +51,22 @@ pub spec fn Report.is_clean(self) -> Bool {
   compared = ours.checksum.rows + theirs.checksum.rows
   total = compared + ours.rows_set_aside + theirs.rows_set_aside
   not @has_difference() and (compared > 0 or total == 0)
+}
+
+pub type Verdict = agree | differ | nothing_compared
+
+pub fn Report.verdict(self) -> Verdict {
+  claim (result is :agree) == @is_clean()
+  claim (result is :differ) == not @do_agree()
+
+  if not @do_agree() { return :differ }
+
+  compared = @comparison.source.checksum.rows + @comparison.warehouse.checksum.rows
+  if compared == 0 and @rows_set_aside() != 0 { :nothing_compared } else { :agree }
+}
+
+fn Report.rows_set_aside(self) -> Int {
+  @comparison.source.rows_set_aside + @comparison.warehouse.rows_set_aside
 }
 
 pub fn Report.write<E>(self, add: fn([u8]) fails E) {
@@ -82,21 +98,18 @@ fn rows(count: Int) -> Text {
 
 fn Report.heading(self) -> Text {
   summaries = @summary(:source, @comparison.source) + @summary(:warehouse, @comparison.warehouse)
-  "{@verdict()}\n\n{summaries}"
+  "{@describe_verdict()}\n\n{summaries}"
 }
 
-fn Report.verdict(self) -> Text {
-  if not @do_agree() {
-    counts = verdicts.Kind.all.map(kind => "{@count(kind).with_commas()} {kind.name}")
-    return "The copies differ: {counts.join(", ")}."
-  }
-
-  if @comparison.source.rows_set_aside + @comparison.warehouse.rows_set_aside == 0 {
-    "The copies agree."
-  } else if @comparison.source.checksum.rows == 0 {
-    "Nothing was compared, since every key changed after the cutoff."
-  } else {
-    "The copies agree up to the cutoff."
+fn Report.describe_verdict(self) -> Text {
+  match @verdict() {
+    :agree if @rows_set_aside() == 0 => "The copies agree."
+    :agree => "The copies agree up to the cutoff."
+    :differ => {
+      counts = verdicts.Kind.all.map(kind => "{@count(kind).with_commas()} {kind.name}")
+      "The copies differ: {counts.join(", ")}."
+    }
+    :nothing_compared => "Nothing was compared, since every key changed after the cutoff."
   }
 }
 
