@@ -394,6 +394,75 @@ test "a run passes just if it finds no difference, and compared a row or had non
   })
 }
 
+test "a day whose doubles are older versions wasn't loaded twice" with scenarios {
+  rows = [paid_1, paid_2, new_3]
+  with_tool(() => expect_report(reconcile_payments(rows, rows[..] + [new_1, unpaid_2]), 1, """
+    The copies differ: 0 missing, 2 doubled, 0 altered, 0 extra.
+
+    The source: 3 rows compared
+    The warehouse: 5 rows compared
+
+    Doubled
+      id=1: source line 2, warehouse line 5
+        status: "paid" -> "new"
+        updated: "2027-01-05 10:00:00" -> "2027-01-04 10:00:00"
+      id=2: source line 3, warehouse line 6
+        status: "paid" -> "unpaid"
+        updated: "2027-01-05 11:00:00" -> "2027-01-04 11:00:00"
+    """))
+}
+
+test "a row with an exact copy counts once, in any spelling and beside other versions"
+    with scenarios {
+  respelled_1 = "1,PAID,10.5,2027-01-04T00:00:00Z,2027-01-05T10:00:00Z"
+  warehouse = [new_1, paid_2, paid_1, new_3, unpaid_2, respelled_1, paid_2]
+  with_tool(() => expect_report(reconcile_payments([paid_1, paid_2, new_3], warehouse), 1, """
+    The copies differ: 0 missing, 4 doubled, 0 altered, 0 extra.
+
+    The source: 3 rows compared
+    The warehouse: 7 rows compared
+
+    Patterns
+      2027-01-04 was loaded twice: each of its 2 rows is doubled
+
+    Doubled
+      id=1: source line 2, warehouse line 2
+        status: "paid" -> "new"
+        updated: "2027-01-05 10:00:00" -> "2027-01-04 10:00:00"
+      id=1: source line 2, warehouse line 7
+      id=2: source line 3, warehouse line 8
+      id=2: source line 3, warehouse line 6
+        status: "paid" -> "unpaid"
+        updated: "2027-01-05 11:00:00" -> "2027-01-04 11:00:00"
+    """))
+}
+
+test "a day that lacks one exact copy isn't joined to a day that was loaded twice" with scenarios {
+  new_4 = "4,new,8,2027-01-05,2027-01-05 13:00:00"
+  warehouse = [paid_1, paid_1, paid_1, paid_2, unpaid_2, new_3, new_4, new_3, new_4]
+  with_tool(() => {
+    result = reconcile_payments([paid_1, paid_2, new_3, new_4], warehouse)
+    expect_report(result, 1, """
+      The copies differ: 0 missing, 5 doubled, 0 altered, 0 extra.
+
+      The source: 4 rows compared
+      The warehouse: 9 rows compared
+
+      Patterns
+        2027-01-05 was loaded twice: each of its 2 rows is doubled
+
+      Doubled
+        id=1: source line 2, warehouse line 3
+        id=1: source line 2, warehouse line 4
+        id=2: source line 3, warehouse line 6
+          status: "paid" -> "unpaid"
+          updated: "2027-01-05 11:00:00" -> "2027-01-04 11:00:00"
+        id=3: source line 4, warehouse line 9
+        id=4: source line 5, warehouse line 10
+      """)
+  })
+}
+
 // Three rows that are too long for one block. `shift` moves the last two, and keeps the size.
 fn long_export(separator: Str, totals: [Int; 3], shift: Int) -> Text {
   notes = [70_000 + shift, 70_000, 10_000 - shift].map(size => "x".repeat(size))

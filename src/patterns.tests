@@ -85,6 +85,14 @@ test "a day was loaded twice even if the source repeats one of its rows" {
   expect patterns_in(rows, rows + rows[3..5] + rows[3..4] + rows[3..4]).is_empty()
 }
 
+test "another version doesn't stand in for the second copy of a row that the source repeats" {
+  rows = week() + week()[3..4]
+  version = "3,{each(0, 2)},,1970-01-02 12:00:00"  // It sorts before the row, or after it.
+  expect patterns_in(rows, rows + rows[3..6] + [version]).is_empty()
+  expect patterns_in(rows, rows + rows[3..6] + rows[3..4] + [version])
+    == [:loaded_twice(Days { first: 1, last: 1, rows: 4 })]
+}
+
 fn with_notes(notes: [Str]) -> List<Text> {
   List.filled_by(notes.size, id => "{id},1,{notes[id]},")
 }
