@@ -1,6 +1,7 @@
 import random
 import ./cutoffs { Cutoff }
 import ./exports { Export }
+import ./plain
 import ./samples { Order }
 import ./times
 
@@ -156,7 +157,7 @@ fn day_of(order: Order) -> Int? { order.at?.floor_div(24) }
 // The model follows NOTES.md. It works on the orders, and tries every width and shift.
 fn expected_days(loads: [Load], is_pattern: fn([Load]) -> Bool) -> List<Days> {
   var runs = List<Days>(), first = -2, rows = 0
-  for day in -2..=3 {
+  for day in -2..=5 {
     of_day = loads.filter(load => day_of(load.original) == day)
     if not of_day.is_empty() and is_pattern(of_day) {
       rows += of_day.size
@@ -213,7 +214,10 @@ fn expected_patterns(loads: [Load]) -> List<Pattern> {
       and loads.all(load => load.copies == 0 or day_of(load.loaded) != day_of(of_day[0].original))
   })
 
-  doubled = expected_days(loads, of_day => of_day.all(load => load.copies > 1))
+  doubled = expected_days(loads, of_day => {
+    of_day.all(load => load.copies > 1 and load.loaded == load.original)
+  })
+
   lost = loads.filter(load => load.copies == 0).filter_map(load => day_of(load.original))
   absent.map(days => Pattern.absent(days, lost.count(day => days.first <= day <= days.last)))
     + doubled.map(days => Pattern.loaded_twice(days))
@@ -275,4 +279,68 @@ test "the patterns are the model's, however the rows are spelled, ordered and pa
   })
 
   expect find(declared, outcome.pages, outcome.source_rows_by_day) == expected_patterns(due)
+}
+
+// Changes one column that's outside the key.
+fn other_version(edit rng: random.Rng, order: Order) -> Order {
+  match rng.below(3) {
+    0 => Order { ..order, cents: if order.cents is none { 0 } else { none } }
+    1 => Order { ..order, note: if order.note is none { "" } else { none } }
+    else => Order { ..order, at: (order.at else 0) + [-24, -1, 1][rng.below(3)] }
+  }
+}
+
+// Returns a source that repeats some keys and rows, and a warehouse that has most of its rows
+// twice, among other versions of them.
+fn any_doubles(edit rng: random.Rng) -> (List<Order>, List<Order>) {
+  var orders = List<Order>(), loaded = List<Order>()
+  for _ in 0..rng.below(10) {
+    order = samples.any_order(edit rng, 4)
+    for _ in 0..1 + rng.below(2) {
+      orders.push(order)
+      loaded.grow_by(if rng.chance(0.7) { 2 } else { rng.below(4) }, order)
+      while rng.chance(0.3) { loaded.push(other_version(edit rng, order)) }
+    }
+  }
+
+  rng.shuffle(edit loaded)
+  (orders, loaded)
+}
+
+test "a day was loaded twice just if each row is listed with an exact copy, and has one to spare" (
+  seed: Int,
+  is_by_id: Bool,
+) {
+  declared = samples.order_rules(if is_by_id { 1 } else { 2 })
+  var rng = random.new(seed)
+  (orders, loaded) = any_doubles(edit rng)
+  (source, our_lines) = samples.write(edit rng, orders, declared, declared.source)
+  (warehouse, _) = samples.write(edit rng, loaded, declared, declared.warehouse)
+  cutoff = Cutoff { column: 4, at: times.Instant { seconds: (60 + rng.below(60)) * 3600 } }
+  tuning = samples.any_tuning(edit rng)
+  task = comparison.Task { source, warehouse, rules: declared, cutoff, tuning }
+  outcome = task.compare(page => Signs.of(declared, page))
+  found = find(declared, outcome.pages, outcome.source_rows_by_day)
+    .filter_map(pattern => if pattern is :loaded_twice(days) { days } else { none })
+
+  // Each compared order, with the exact copies that the plain version lists beside it.
+  listed = plain.compare(source, warehouse, declared, cutoff)
+  var due = listed.source.map(row => {
+    order = orders[our_lines.find(row.line) else panic("no row starts on that line")]
+    Load { original: order, loaded: order }
+  })
+
+  for difference in listed.differences {
+    :doubled(ours, theirs) = difference else continue
+    if listed.source[ours].forms == listed.warehouse[theirs].forms { due[ours].copies += 1 }
+  }
+
+  // Someone who removes a copy of each of those days' rows finds one, and loses no row by it.
+  for order in due.map(load => load.original) {
+    if day_of(order) is some(day) and found.any(days => days.first <= day <= days.last) {
+      expect loaded.count(one => one == order) >= 2 * orders.count(one => one == order)
+    }
+  }
+
+  expect found == expected_days(due, of_day => of_day.all(load => load.copies > 1))
 }
