@@ -1,8 +1,7 @@
 # Notes
 
 ## Open questions about the spec
-- **Was a day "loaded twice" if its doubles are older versions?** It's reported so, though the cause may
-  be a load that appends where it should replace. The pattern could ask for exact copies.
+None.
 
 ## Rules that must always hold
 1. The checksums are the ones that the plain version gives, whatever order the rows are in.
@@ -13,6 +12,8 @@
 6. An export that can't be read in full gives an error, and never a verdict.
 7. A comparison exits with 0 only if no difference was found, and either a row was compared or neither
    export has any.
+8. If a day is said to have been loaded twice, the warehouse really has a spare, equal copy of each of
+   that day's compared rows.
 
 ## Other rules
 - A heading that the rules neither declare nor ignore is an error, and so is a rule that would do
@@ -44,8 +45,10 @@
 - Each kind of difference is listed in the order of the keys, with values as the exports spell them.
 - A pattern needs at least two rows, and is only about the rows that were compared. A day is absent if
   the warehouse has no row from it, and at least one of its source rows is missing. The others may be
-  there with another date or none, as older versions would be, and then the report says so. A day was
-  loaded twice if each of its source rows is doubled.
+  there with another date or none, as older versions would be, and then the report says so.
+- A day was loaded twice only if each of its source rows is listed as doubled by an exact copy: a
+  warehouse row that equals it in every declared column, under the rules. A row that has both an exact
+  copy and other versions counts, once. A day that fails this test is no part of a run of days.
 - Text is truncated if, under its rules, the warehouse's value is a start of the source's, and isn't
   empty. The width may be counted in either export's spelling.
 - Only text outside the key is called truncated. A decimal or a time that lost digits is just altered,

@@ -159,7 +159,8 @@ relies on that.
   comparison (src/plain.tests). That has its own judge, but shares the hash, and the plain scanner,
   normalizer and test of the cutoff.
 - Keys that are set aside are tested to leave no trace in the report's summaries and patterns but their
-  count. What's said of an absent day is compared with the rows, and texts are cut at every width.
+  count. What's said of a day that's absent or was loaded twice is compared with the rows, and texts
+  are cut at every width.
 - Narrowing is tested to find each rank that differs, and to leave only a few rows to be read again.
 - The vector scanner, the vector normalizers, and the cutting of a file among the cores are each
   compared with a plain version. The plain CSV scanner, rounding and times are compared with the

@@ -20,7 +20,7 @@ pub type Pattern = absent(Days, missing: Int) | loaded_twice(Days) | damaged(Dam
 type Sign =
   | missing_on(DayNumber)
   | moved_from(DayNumber)  // the warehouse's version is from another day, or has none
-  | doubled_on(DayNumber)
+  | copied_on(DayNumber)   // the row is doubled by at least one exact copy
   | loaded_on(DayNumber)
   | changed(column: Size)
   | shows(column: Size, Symptom)
@@ -31,14 +31,17 @@ fn Signs.count(self, sign: Sign) -> Int { @counts.get(sign) else 0 }
 
 pub fn Signs.of(rules: Rules, page: Page) -> Signs {
   var signs = Signs {}
-  for at, difference in page.differences {
-    if at == 0 or not doubles_same_row(page.differences[at - 1], difference) {
-      signs.observe(rules, page, difference)
-    }
-
+  for difference in page.differences {
+    signs.observe(rules, page, difference)
     if difference is :doubled(_, theirs) | :altered(_, theirs) | :extra(theirs)
         and page.warehouse.day(theirs, rules.day_column) is some(day) {
       signs.counts.increment(:loaded_on(day))
+    }
+  }
+
+  for row in copied_rows(page) {
+    if page.source.day(row, rules.day_column) is some(day) {
+      signs.counts.increment(:copied_on(day))
     }
   }
 
@@ -63,7 +66,7 @@ pub fn find(
       and signs.count(:loaded_on(day)) == 0
   })
 
-  doubled = runs_of_days(source_rows_by_day, (day, rows) => signs.count(:doubled_on(day)) == rows)
+  doubled = runs_of_days(source_rows_by_day, (day, rows) => signs.count(:copied_on(day)) == rows)
   var found = absent.map(days => Pattern.absent(days, signs.missing_in(days)))
     + doubled.map(days => Pattern.loaded_twice(days))
   for column in 0..rules.columns.size {
@@ -122,18 +125,19 @@ fn Signs.damage_in(self, column: Size) -> List<Damage> {
   found
 }
 
-// A row that's there three times mustn't make up for one that's there once.
-fn doubles_same_row(a: Difference, b: Difference) -> Bool {
-  a is :doubled(first, _) and b is :doubled(second, _) and first == second
+// Returns the source rows that are doubled by an exact copy. It's a set, since a row that's there
+// three times mustn't make up for one that's there once.
+fn copied_rows(page: Page) -> Set<Size> {
+  Set.of(page.differences.filter_map(difference => {
+    :doubled(ours, theirs) = difference else return none
+    if page.source.form(ours) == page.warehouse.form(theirs) { ours } else { none }
+  }))
 }
 
 fn Signs.observe(edit self, rules: Rules, page: Page, difference: Difference) {
   match difference {
     :missing(row) => if page.source.day(row, rules.day_column) is some(day) {
       @counts.increment(:missing_on(day))
-    }
-    :doubled(row, _) => if page.source.day(row, rules.day_column) is some(day) {
-      @counts.increment(:doubled_on(day))
     }
     :altered(ours, theirs) => {
       if page.source.day(ours, rules.day_column) is some(day)
@@ -154,7 +158,7 @@ fn Signs.observe(edit self, rules: Rules, page: Page, difference: Difference) {
         for symptom in found { @counts.increment(:shows(column, symptom)) }
       })
     }
-    :extra(_) => {}
+    :doubled(_, _) | :extra(_) => {}
   }
 }
 
