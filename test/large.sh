@@ -74,6 +74,21 @@ grep -v checksum report | head -n 15 | diff expected -
 [ "$(grep -c '^  id=' report)" -eq 100022 ]
 grep -q '^  id=999999: source line 1000001, warehouse line' report
 
+# A cutoff in the wrong year sets every row aside, which is no pass.
+code=0
+"$PROGRAM" source.csv damaged.csv --rules rules.json --cutoff 2026-01-20T00:00:00Z > blind 2> err || code=$?
+[ "$code" -eq 2 ]
+grep -q '^  2,000,000 rows set aside' blind
+[ "$(cat err)" = 'reconcile: nothing was compared, so check --cutoff' ]
+
+# Every day was loaded twice but the 5th, where one row's double is another version.
+{ cat source.csv; sed '1d; s/^400000,"/&Old /' source.csv; } > twice.csv
+cat > expected <<'END'
+  2027-01-01 to 2027-01-04 was loaded twice: each of its 400,000 rows is doubled
+  2027-01-06 to 2027-01-20 was loaded twice: each of its 1,500,000 rows is doubled
+END
+"$PROGRAM" source.csv twice.csv --rules rules.json --max-rows 0 | grep 'loaded twice' | diff expected -
+
 # The report is the same on one core.
 STET_CORES=1 "$PROGRAM" source.csv damaged.csv --rules rules.json --cutoff 2027-01-20T00:00:00Z | cmp - report
 
