@@ -14,6 +14,11 @@ None.
    export has any.
 8. If a day is said to have been loaded twice, the warehouse really has a spare, equal copy of each of
    that day's compared rows.
+9. If a repair's `delete` rows are removed from the warehouse and its `insert` rows are added, a run
+   with the same source, rules and cutoff finds no difference.
+10. A repair never touches a key that agrees or was set aside.
+11. A repair that's refused, or can't be finished, leaves its file as it was. With `--repair`, a run
+    exits with 0 or 1 only if the repair was written.
 
 ## Other rules
 - A heading that the rules neither declare nor ignore is an error, and so is a rule that would do
@@ -57,3 +62,14 @@ None.
 - A column gets at most one width of truncation and one shift, the ones that explain the most rows. A
   shift is whole quarters of an hour, under a day, and explains at least half of that column's
   differences.
+- A repair has `repair_action` and then the declared columns, with the warehouse's headings, order and
+  separator. Its lines end with LF, and it has no byte-order mark.
+- A repair's keys are in order, and a key's lines of one action are in their export's order.
+- A repair's values have the bytes of their own export. A missing one is the warehouse's first marker.
+  Any other cell, even a heading or an action, is quoted just if it's empty, equals one of the
+  warehouse's markers, or holds the separator, a quote, CR or LF.
+- `--max-repairs` counts keys, and not lines or differences.
+- The first missing value that has no marker is the first that the repair would have written. Its
+  column is named as in the rules, and also by its heading in the warehouse if that's different.
+- The report is printed before the repair is saved, so a report that can't be printed leaves the file
+  as it was.
