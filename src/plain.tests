@@ -4,7 +4,7 @@ import ./cells
 import ./checksum { Checksum }
 import ./cutoffs { Cutoff }
 import ./exports { Export }
-import ./rules { Rules }
+import ./rules { Dialect, Rules }
 import ./values
 import ./verdicts { Difference }
 
@@ -108,4 +108,53 @@ pub fn judge(source: [Entry], warehouse: [Entry]) -> List<Difference> {
   }
 
   differences + lacking.map(((_, ours)) => Difference.missing(ours))
+}
+
+// A line of the repair, with its values in the order of the rules' columns.
+pub data Change { action: Text, values: List<List<u8>?> }
+
+// Returns the changes for each key that has a difference, in the order of the keys.
+pub fn repair(outcome: Outcome, rules: Rules) -> List<List<Change>> {
+  keys = outcome.differences.map(difference => match difference {
+    :missing(row) | :doubled(row, _) | :altered(row, _) => outcome.source[row].key(rules)
+    :extra(row) => outcome.warehouse[row].key(rules)
+  })
+
+  (ours, theirs) = (by_key(outcome.source, rules), by_key(outcome.warehouse, rules))
+  Set.of(keys).keys().sorted().map(key => {
+    changes("delete", outcome.warehouse, theirs.get(key) else [])
+      + changes("insert", outcome.source, ours.get(key) else [])
+  })
+}
+
+fn changes(action: Str, rows: [Row], entries: [Entry]) -> List<Change> {
+  entries.map(((_, number)) => Change { action, values: rows[number].values })
+}
+
+// Returns the numbers of the rules' columns, in the order that the export has them.
+pub fn columns_in_order(export: Export) -> List<Int> {
+  List.filled_by(export.width, at => at).filter_map(at => export.positions.find(at))
+}
+
+// Writes a row as the warehouse would, with a first cell that's `label`.
+pub fn repair_line(label: Str, row: [List<u8>?], warehouse: Export) -> List<u8> {
+  dialect = warehouse.dialect
+  written = columns_in_order(warehouse).map(column => match row[column] {
+    some(value) => repair_cell(value, dialect)
+    none => copy dialect.missing[0].bytes
+  })
+
+  concat([
+    repair_cell(label, dialect),
+    [dialect.separator],
+    written.join([dialect.separator]),
+    "\n",
+  ])
+}
+
+fn repair_cell(value: [u8], dialect: Dialect) -> List<u8> {
+  is_quoted = value.size == 0
+    or dialect.missing.map(marker => copy marker.bytes).has(value)
+    or [dialect.separator, '"', '\r', '\n'].any(byte => value.has(byte))
+  if is_quoted { concat(["\"", value.replace("\"", "\"\""), "\""]) } else { value }
 }

@@ -1,6 +1,9 @@
 // The repair: a CSV file that says which rows to delete from the warehouse, and which to insert.
+import ./comparison { Page }
 import ./exports { Export }
+import ./rereading { Rows, Spot }
 import ./rules { Dialect }
+import ./verdicts { Difference }
 
 pub const action_heading = "repair_action"
 
@@ -58,4 +61,90 @@ fn Format.add_cell(self, edit text: List<u8>, cell: [u8]?) -> Bool {
   }
 
   true
+}
+
+type Action = delete | insert
+
+// `row` is one of a page's rows: the warehouse's for a delete, and the source's for an insert.
+data Line { action: Action, row: Size }
+
+// On a page, each key has a rank of its own.
+fn rank_of(difference: Difference, source: [Spot], warehouse: [Spot]) -> u64 {
+  match difference {
+    :missing(row) => source[row].rank
+    :doubled(_, row) | :altered(_, row) | :extra(row) => warehouse[row].rank
+  }
+}
+
+fn differing_ranks(differences: [Difference], source: [Spot], warehouse: [Spot]) -> List<u64> {
+  var ranks = differences.map(difference => rank_of(difference, source, warehouse))
+  ranks.sort()
+  ranks.dedup()
+  ranks
+}
+
+// For each rank in turn, deletes all its warehouse rows and then inserts all its source rows.
+fn lines_for(ranks: [u64], source: [Spot], warehouse: [Spot]) -> List<Line> {
+  var lines = List<Line>()
+  for rank in ranks {
+    add_lines(edit lines, :delete, warehouse, rank)
+    add_lines(edit lines, :insert, source, rank)
+  }
+
+  lines
+}
+
+fn add_lines(edit lines: List<Line>, action: Action, spots: [Spot], rank: u64) {
+  first = spots.partition_point(spot => spot.rank < rank)
+  end = spots.partition_point(spot => spot.rank <= rank)
+  for row in first..end { lines.push(Line { action, row }) }
+}
+
+// One page's part of a repair. `unmarked` is the column of its first missing value, if the
+// warehouse has no marker to write for it.
+pub type Patch { text: List<u8> = [], unmarked: Size? = none }
+
+pub fn Patch.of(format: Format, page: Page) -> Patch {
+  (source, warehouse) = (page.source.spots, page.warehouse.spots)
+  ranks = differing_ranks(page.differences, source, warehouse)
+  var patch = Patch {}
+  for line in lines_for(ranks, source, warehouse) {
+    patch.add(format, line, if line.action is :delete { page.warehouse } else { page.source })
+  }
+
+  patch.text.shrink_to_fit()
+  patch
+}
+
+fn Patch.add(edit self, format: Format, line: Line, rows: Rows) {
+  edit text = @text
+  var unmarked = @unmarked
+  format.add_value(edit text, line.action.name)
+  for column in format.columns {
+    text.push(format.dialect.separator)
+    is_written = rows.with_value(line.row, column, cell => format.add_cell(edit text, cell))
+    if not is_written and unmarked is none { unmarked = column }
+  }
+
+  text.push('\n')
+  @unmarked = unmarked
+}
+
+pub type Refusal = no_marker(column: Size)
+
+// A repair that wasn't refused.
+pub type Repair { format: read Format, patches: List<read Patch> }
+
+// The patches are in the order of their keys.
+pub fn Repair.of(format: Format, take patches: List<read Patch>) -> Repair {
+  for patch in patches {
+    if patch.unmarked is some(column) { fail Refusal.no_marker(column) }
+  }
+
+  Repair { format, patches }
+}
+
+pub fn Repair.write<E>(self, add: fn([u8]) fails E) {
+  add(@format.header())
+  for patch in @patches { add(patch.text) }
 }

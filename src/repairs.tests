@@ -1,5 +1,13 @@
+import random
 import ./cells
+import ./comparison { Task, Tuning }
+import ./cutoffs { Cutoff }
 import ./inputs { Input }
+import ./plain
+import ./report { Report }
+import ./rules { Rules }
+import ./samples { Order }
+import ./times
 
 // A warehouse that has only its header. `dialect` is its entry in the rules file.
 fn empty_warehouse(header: Str, dialect: Str) -> Export {
@@ -64,4 +72,96 @@ test "the warehouse's rules read any cell back as it was" (value: List<u8>?) {
   text.push('\n')
   grid = cells.scan_table(text, '|', 2)
   expect grid.rows is [row] and warehouse.value(grid.written(text, row, 1)) == value
+}
+
+// Two exports, and the orders that they spell.
+data Night {
+  rules: Rules,
+  orders: List<Order>,
+  loaded: List<Order>,
+  source: Export,
+  warehouse: Export,
+  hour: Int?,  // the cutoff
+  tuning: Tuning,
+}
+
+// Keys and whole rows are repeated on both sides. With few ids, most keys have several rows.
+fn any_night(seed: Int, count: Int, ids: Int) -> Night {
+  var rng = random.new(seed), orders = List<Order>(), loaded = List<Order>()
+  var declared = samples.order_rules(1 + rng.below(2))
+  declared.warehouse.separator = "|,e0 ".bytes[rng.below(5)]
+  declared.warehouse.missing = if rng.chance(0.5) { ["NULL"] } else { ["", "ok", "NULL"] }
+  is_signed = rng.chance(0.5)
+  for _ in 0..count {
+    made = samples.any_order(edit rng, ids)
+    order = Order { ..made, id: if is_signed { made.id } else { made.id.abs() } }
+    other = Order { ..samples.any_order(edit rng, ids), shop: order.shop, id: order.id }
+    for chance in [0.9, 0.05] {
+      if rng.chance(chance) { orders.push(order) }
+    }
+
+    for chance in [0.9, 0.1] {
+      if rng.chance(chance) { loaded.push(order) }
+    }
+
+    if rng.chance(0.1) { loaded.push(other) }
+  }
+
+  if rng.chance(0.5) { orders.sort_by(order => order.id) }
+  rng.shuffle(edit loaded)
+  (source, _) = samples.write(edit rng, orders, declared, declared.source)
+  (warehouse, _) = samples.write(edit rng, loaded, declared, declared.warehouse)
+  hour: Int? = if rng.chance(0.5) { 99 - rng.below(30) } else { none }
+  Night {
+    rules: declared,
+    orders,
+    loaded,
+    source,
+    warehouse,
+    hour,
+    tuning: samples.any_tuning(edit rng),
+  }
+}
+
+fn Night.task(self) -> Task {
+  cutoff = @hour.map(hour => Cutoff { column: 4, at: times.Instant { seconds: hour * 3600 } })
+  Task { source: @source, warehouse: @warehouse, rules: @rules, cutoff, tuning: @tuning }
+}
+
+fn repair_text(task: Task) -> List<u8> {
+  var text = List<u8>()
+  Report.of(task, 0, wants_repair: true).repair().write(bytes => text.extend(bytes))
+  text
+}
+
+fn expect_plain_repair(task: Task) {
+  outcome = plain.compare(task.source, task.warehouse, task.rules, task.cutoff)
+  headings: List<List<u8>?> = task.rules.warehouse.names.map(name => some(copy name.bytes))
+  var expected = plain.repair_line("repair_action", headings, task.warehouse)
+  for change in plain.repair(outcome, task.rules).flatten() {
+    expected.append(plain.repair_line(change.action, change.values, task.warehouse))
+  }
+
+  expect repair_text(task) == expected
+}
+
+test "generated tables get the plain version's repair" (seed: Int, count: u8, ids: u8) {
+  expect_plain_repair(any_night(seed, count % 80, 1 + Int(ids)).task())
+}
+
+// These fill batches and pages. With three ids, a key has more rows than a page usually does.
+test "so does a larger table, with the usual sizes" {
+  var night = any_night(each(1, 2), 2000, each(3, 2000))
+  night.tuning = Tuning {}
+  expect_plain_repair(night.task())
+}
+
+test "a value keeps its bytes, even if it can't be read or isn't UTF-8" {
+  declared = samples.order_rules()
+  row = concat([" Zo", [0xc3], ",+01.0,n/a,\"", [0xff, 0, 1], "\"\"\",soon"])
+  text = concat(["shop,id,total,note,at\r\n", row, "\r\n"])
+  source = Export.new(Input.of(text), declared.columns, declared.source)
+  warehouse = samples.export_of("shop,id,total,note,at", declared)
+  expect repair_text(Task { source, warehouse, rules: declared })
+    == concat(["repair_action,shop,id,total,note,at\ninsert,", row, "\n"])
 }

@@ -4,23 +4,42 @@ import ./comparison { Comparison, Side, Task }
 import ./digests { Summary }
 import ./listings { Listing, escaped }
 import ./patterns { Days, Pattern, Signs }
+import ./repairs { Format, Patch, Repair }
 import ./rules { Rules }
 import ./symptoms { Symptom }
 import ./verdicts
 
 // What's kept of a page of differences, once its rows are gone.
-data Section { signs: Signs, listing: Listing }
+data Section { signs: Signs, listing: Listing, patch: Patch? }
 
-pub type Report { rules: read Rules, comparison: Comparison<Section>, max_rows: Size? }
+// It only has a `format`, and patches, if a repair is wanted.
+pub type Report {
+  rules: read Rules,
+  comparison: Comparison<Section>,
+  max_rows: Size?,
+  format: Format?,
+}
 
 // The report will list at most `max_rows` differences of each kind.
-pub fn Report.of(task: Task, max_rows: Size?) -> Report {
+pub fn Report.of(task: Task, max_rows: Size?, wants_repair: Bool = false) -> Report {
+  format: Format? = if wants_repair { Format.of(task.warehouse) } else { none }
   comparison = task.compare(page => Section {
     signs: Signs.of(task.rules, page),
     listing: Listing.of(task.rules, page, max_rows),
+    patch: format.map(wanted => Patch.of(wanted, page)),
   })
 
-  Report { rules: task.rules, comparison, max_rows }
+  Report { rules: task.rules, comparison, max_rows, format }
+}
+
+pub fn Report.repair(self) -> Repair {
+  format = @format else panic("no repair was asked for")
+  var patches = List<read Patch>()
+  for section in @comparison.pages {
+    patches.push(section.patch else panic("each page was given a patch"))
+  }
+
+  Repair.of(format, patches)
 }
 
 fn Report.count(self, kind: verdicts.Kind) -> Int {

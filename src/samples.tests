@@ -100,7 +100,13 @@ pub fn write(
   dialect: Dialect,
 ) -> (Export, List<Int>) {
   separator = "{Char(dialect.separator)}"
-  var text = ["at", "id", "note", "shop", "total"].join(separator), lines = List<Int>(), line = 2
+  headings = ["at", "id", "note", "shop", "total"].map(name => if name.contains(separator) {
+    "\"{name}\""
+  } else {
+    "{name}"
+  })
+
+  var text = headings.join(separator), lines = List<Int>(), line = 2
   for order in orders {
     written: List<Text?> = [
       if order.at is some(hours) { spell_time(edit rng, hours) } else { none },
