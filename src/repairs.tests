@@ -8,6 +8,7 @@ import ./report { Report }
 import ./rules { Rules }
 import ./samples { Order }
 import ./times
+import ./values
 
 // A warehouse that has only its header. `dialect` is its entry in the rules file.
 fn empty_warehouse(header: Str, dialect: Str) -> Export {
@@ -164,4 +165,51 @@ test "a value keeps its bytes, even if it can't be read or isn't UTF-8" {
   warehouse = samples.export_of("shop,id,total,note,at", declared)
   expect repair_text(Task { source, warehouse, rules: declared })
     == concat(["repair_action,shop,id,total,note,at\ninsert,", row, "\n"])
+}
+
+// Reads a repair under the warehouse's rules. Each row's last value is its action.
+fn read_back(repair: [u8], declared: Rules) -> List<plain.Row> {
+  columns = declared.columns + [rules.Column { name: "action", kind: :text(values.TextRules {}) }]
+  dialect = Dialect { ..declared.warehouse, names: declared.warehouse.names + ["repair_action"] }
+  plain.rows_of(Export.new(Input.of(repair), columns, dialect))
+}
+
+test "once a repair is applied, the same comparison finds no difference" (
+  seed: Int,
+  count: u8,
+  ids: u8,
+) {
+  var night = any_night(seed, count % 80, 1 + Int(ids))
+  var rows = plain.rows_of(night.warehouse).map(row => row.values), added = List<List<List<u8>?>>()
+  for line in read_back(repair_text(night.task()), night.rules) {
+    var row = copy line.values
+    if (row.pop() else none) == some(copy "delete".bytes) {
+      _ = rows.remove(rows.find(row) else panic("the warehouse doesn't have that row"))
+    } else {
+      added.push(row)
+    }
+  }
+
+  headings: List<List<u8>?> = night.rules.warehouse.names.map(name => some(copy name.bytes))
+  text = ([headings] + rows + added).flat_map(row => plain.repair_line("x", row, night.warehouse))
+  dialect = Dialect { ..night.rules.warehouse, ignore: ["x"] }
+  night.warehouse = Export.new(Input.of(text), night.rules.columns, dialect)
+  expect Report.of(night.task(), 0).verdict() is not :differ
+}
+
+// This goes by the orders themselves, and not by any version's differences.
+test "a repair never touches a key that agrees or was set aside" (seed: Int, count: u8, ids: u8) {
+  night = any_night(seed, count % 80, 1 + Int(ids))
+  width = night.rules.key_width
+  (all, rows) =
+    (night.orders + night.loaded, plain.rows_of(night.source) + plain.rows_of(night.warehouse))
+  for line in read_back(repair_text(night.task()), night.rules) {
+    at = rows.find_where(row => row.forms[..width] == line.forms[..width])
+      else panic("neither export has that key")
+    versions = all.filter(order => samples.key(order, width) == samples.key(all[at], width))
+    expect not versions.any(order => night.hour is some(hour) and order.at is some(h) and h > hour)
+    expect versions.any(version => {
+      night.orders.count(order => order == version) != night.loaded.count(order => order == version)
+    })
+  }
 }
