@@ -1,24 +1,27 @@
-// reconcile SOURCE WAREHOUSE --rules FILE [--cutoff TIME]
+// reconcile SOURCE WAREHOUSE --rules FILE [--cutoff TIME] [--repair FILE]
 //
 // Exits as diff does: with 0 if the copies agree, 1 if they differ, and 2 if it couldn't tell.
 import cli
 import io
+import json
 import system
 import ./comparison { BadExport, Side, Task }
 import ./cutoffs { Cutoff }
 import ./exports { Export }
 import ./inputs { Input }
+import ./repairs
 import ./report { Report, Verdict }
 import ./rules
 import ./times
 
 // Checks whether two CSV exports of a table have the same rows, in any order.
 data Options {
-  source: cli.File,     // the export that's taken to be right
-  warehouse: cli.File,  // the export of the copy
-  rules: cli.File,      // declares the key, the columns and how to compare them
-  cutoff: Text?,        // leave out rows that changed after this, such as 2027-01-06T02:00:00Z
-  max_rows: Size?,      // list at most N differences of each kind
+  source: cli.File,         // the export that's taken to be right
+  warehouse: cli.File,      // the export of the copy
+  rules: cli.File,          // declares the key, the columns and how to compare them
+  cutoff: Text?,            // leave out rows that changed after this, such as 2027-01-06T02:00:00Z
+  max_rows: Size?,          // list at most N differences of each kind
+  repair: cli.FileOrDash?,  // write the rows to delete and insert, or with - print only those
 }
 
 Options is cli.Cli {
@@ -27,6 +30,7 @@ Options is cli.Cli {
   rules as "-r --rules FILE"
   cutoff as "-c --cutoff TIME"
   max_rows as "-n --max-rows N"
+  repair as "--repair FILE"
 }
 
 type BadCutoff { message: Text }
@@ -49,23 +53,85 @@ fn open(side: Side, take input: Input, columns: [rules.Column], dialect: rules.D
   }
 }
 
-// Compares the exports, and prints the report.
+type NoRepair { message: Text }
+
+fn check_not_an_input(file: cli.File, options: Options) {
+  for input in [options.source, options.warehouse, options.rules] {
+    if io.is_same_file(file.path(), input.path()) {
+      fail NoRepair { message: "--repair would overwrite {input.text()}" }
+    }
+  }
+}
+
+// Refuses what can be refused before comparing.
+fn check_repair(target: cli.FileOrDash, options: Options, declared: rules.Rules) {
+  // A file that can't even be looked at still gets its report. It's checked again before it's
+  // saved.
+  if target.file() is some(file) {
+    check_not_an_input(file, options) catch io.Error(_) {}
+  }
+
+  if declared.warehouse.names.has(repairs.action_heading) {
+    fail NoRepair {
+      message: "--repair can't be used if the warehouse has a column called {repairs.action_heading}",
+    }
+  }
+}
+
+fn describe(refusal: repairs.Refusal, declared: rules.Rules) -> Text {
+  match refusal {
+    :no_marker(column) => {
+      (name, heading) = (declared.columns[column].name, declared.warehouse.names[column])
+      alias = if heading == name { "" } else { " (the warehouse's {json.quote(heading)})" }
+      "the repair has a missing value in {json.quote(name)}{alias}, but the warehouse has no marker for one"
+    }
+  }
+}
+
+fn write_repair(outcome: Report, target: cli.FileOrDash, options: Options, declared: rules.Rules) {
+  repair = outcome.repair() catch repairs.Refusal(refusal) {
+    fail NoRepair { message: describe(refusal, declared) }
+  }
+
+  {
+    if target.file() is some(file) { check_not_an_input(file, options) }
+    io.save_or_print(target.path(), add => repair.write(add))
+  } catch io.Error(e) {
+    fail NoRepair { message: "the repair can't be written: {e.unquoted()}" }
+  }
+}
+
+// Compares the exports, prints the report, and then writes any repair. That comes last, so that no
+// other error can follow it.
 fn run(options: Options) -> Verdict {
   declared = rules.parse(io.read(options.rules.path()))
   cutoff = read_cutoff(options.cutoff, declared)
+  if options.repair is some(target) { check_repair(target, options, declared) }
+
   var opened = inputs.open_all([options.source.path(), options.warehouse.path()])
   source = open(:source, opened.remove(0), declared.columns, declared.source)
   warehouse = open(:warehouse, opened.remove(0), declared.columns, declared.warehouse)
-  outcome = Report.of(Task { source, warehouse, rules: declared, cutoff }, options.max_rows)
-  io.with_stdout(add => outcome.write(add))
-  outcome.verdict()
+  prints_report = not (options.repair is some(target) and target.file() is none)
+  outcome = Report.of(
+    Task { source, warehouse, rules: declared, cutoff },
+    if prints_report { options.max_rows } else { 0 },
+    wants_repair: options.repair is not none,
+  )
+
+  if prints_report { io.with_stdout(add => outcome.write(add)) }
+  verdict = outcome.verdict()
+  if options.repair is some(target) and verdict is not :nothing_compared {
+    write_repair(outcome, target, options, declared)
+  }
+
+  verdict
 }
 
 fn main() -> u8 {
   // Apart from --help, it only exits with 0 if it compared the exports and found them clean.
   claim result != 0 or cli.report called or any Report.of returned outcome { outcome.is_clean() }
 
-  // Once the report is printed, what's in it decides the code.
+  // Once the report and any repair are written, what's in the report decides the code.
   claim if run returned _ {
     every Report.of returned outcome {
       result == if outcome.is_clean() { 0 } else if outcome.has_difference() { 1 } else { 2 }
@@ -78,6 +144,7 @@ fn main() -> u8 {
       io.Error(e) => "{e.unquoted()}"
       rules.Invalid(e) => "{options.rules.text()}: {e.message}"
       BadCutoff(e) => "--cutoff {e.message}"
+      NoRepair(e) => e.message
       BadExport(e) => {
         file = if e.side is :source { options.source } else { options.warehouse }
         "{file.text()}: line {e.reason.line}: {e.reason.message}"

@@ -1,7 +1,10 @@
 // These tests run the real main on a simulated machine.
+import file_details
 import sim
 import tasks
-import server/scenarios { CommandResult, run_command, start_command, write_file }
+import server/scenarios {
+  CommandResult, main_host, read_file, run_command, start_command, write_file,
+}
 import ./samples
 
 const source = """
@@ -29,7 +32,7 @@ fn with_tool(scene: fn()) {
 
 fn reconcile(warehouse: Str, options: Str = "") -> CommandResult {
   write_file("warehouse", warehouse)
-  run_command("source warehouse --rules rules {options}".trim())
+  compare(options)
 }
 
 // Other tests cover the checksums' values.
@@ -530,5 +533,263 @@ test "a damaged export is refused or reported, with no panic or hang" (
     theirs = Export.new(Input.of(text), declared.columns, declared.warehouse) catch _ { return }
     task = Task { source: ours, warehouse: theirs, rules: declared }
     (Report.of(task, none) catch _ { return }).write(_ => {})
+  })
+}
+
+const example_rules: [u8] = embed "../example/rules.json"
+const example_source: [u8] = embed "../example/source.csv"
+const example_warehouse: [u8] = embed "../example/warehouse.csv"
+
+fn write_tables(declared: [u8], ours: [u8], theirs: [u8]) {
+  write_file("rules", declared)
+  write_file("source", ours)
+  write_file("warehouse", theirs)
+}
+
+fn compare(options: Str) -> CommandResult {
+  run_command("source warehouse --rules rules {options}".trim())
+}
+
+test "--repair - prints the repair instead of the report, and --max-rows doesn't shorten it"
+    with scenarios {
+  repair = """
+    repair_action|updated_at|order_id|customer|total_usd|discount
+    delete|2027-01-03T17:40:00Z|2|PRIYA NATARA|250|0.1
+    insert|2027-01-03 17:40:00|2|Priya Natarajan|250|0.1
+    insert|2027-01-04 08:05:00|3|Chen Wei|8.25|NULL
+    insert|2027-01-04 13:30:00|4|Smith, John|74.00|0
+    delete|2027-01-05T10:00:00Z|5|MARIA GARCIA|12.5|NULL
+    insert|2027-01-05 10:00:00|5|Maria Garcia Lopez|12.50|NULL
+    delete|2027-01-05T11:20:00Z|6|ZOË MÜLLER|99.99|0
+    insert|2027-01-05 11:20:00|6|Zoë Müller|99.99|NULL
+    delete|2027-01-05T19:45:00Z|7|OLU ADEYEMI|41|0.050
+    delete|2027-01-05T19:45:00Z|7|OLU ADEYEMI|41|0.050
+    insert|2027-01-05 19:45:00|7|Olu Adeyemi|41.00|0.05
+
+    """
+
+  with_tool(() => {
+    write_tables(example_rules, example_source, example_warehouse)
+    expect compare("--cutoff 2027-01-06T02:00:00Z --max-rows 1 --repair -")
+      == CommandResult { exit_code: 1, stdout: repair }
+  })
+}
+
+test "a repair keeps each value's bytes, and quotes them for the warehouse" with scenarios {
+  declared = """
+    \{
+      "key": ["id"],
+      "columns": [
+        \{"name": "id", "kind": "decimal"},
+        \{"name": "note", "kind": "text", "trim": true},
+        \{"name": "total", "kind": "decimal", "places": 2}
+      ],
+      "warehouse": \{"separator": "|", "missing": ["\\\\N", "NULL"]}
+    }
+    """
+
+  ours = [
+    "\u{feff}id,note,total",
+    "1,,1.005",
+    `2,"",0`,
+    "3,NULL,",
+    `4,\N,n/a`,
+    "5,a|b,1e2",
+    `6,"say ""hi""","7"`,
+    "7,\"one\ntwo\",-0.50",
+    `8," a, b ",3`,
+    "9,same,4\r\n",
+  ].join("\r\n")
+
+  repair = """
+    repair_action|id|note|total
+    delete|1|""|\\N
+    insert|1|\\N|1.005
+    insert|2|""|0
+    insert|3|"NULL"|\\N
+    insert|4|"\\N"|n/a
+    insert|5|"a|b"|1e2
+    insert|6|"say ""hi\"\"\"|7
+    insert|7|"one
+    two"|-0.50
+    insert|8| a, b |3
+
+    """
+
+  with_tool(() => {
+    write_tables(declared, ours, "id|note|total\n9|same|4.001\n1|\"\"|NULL\n")
+    expect compare("--repair -") == CommandResult { exit_code: 1, stdout: repair }
+  })
+}
+
+const status_rules = `{"key": ["id"], "columns": [{"name": "id", "kind": "decimal"}, {"name": "status", "kind": "text"}]}`
+const old_repair = "repair_action,id,status\ndelete,3,new\n"
+const new_repair = "repair_action,id,status\ndelete,1,new\ninsert,1,paid\ninsert,2,paid\n"
+
+const status_report = """
+  The copies differ: 1 missing, 0 doubled, 1 altered, 0 extra.
+
+  The source: 3 rows compared
+    checksum 000000012889605d-00000001ffc3a0d0-000000020f4c1dcc-0000000237343128
+  The warehouse: 2 rows compared
+    checksum 00000000915bc063-0000000163f14011-000000016f0e7b58-00000001e7034569
+
+  Missing
+    id=2: source line 3
+
+  Altered
+    id=1: source line 2, warehouse line 3
+      status: "paid" -> "new"
+
+  """
+
+// Two keys differ, and the file fix has an earlier night's repair.
+fn with_statuses(scene: fn()) {
+  with_tool(() => {
+    write_tables(status_rules, "id,status\n1,paid\n2,paid\n3,new\n", "id,status\n3,new\n1,new\n")
+    write_file("fix", old_repair)
+    scene()
+  })
+}
+
+test "--repair FILE replaces or creates the file, and prints the usual report" with scenarios {
+  name = each("fix", "fresh")
+  with_statuses(() => {
+    expect compare("--repair {name}") == CommandResult { exit_code: 1, stdout: status_report }
+    expect read_file(name) == new_repair
+
+    expect run_command("source source -r rules --repair {name}")
+      == run_command("source source -r rules")
+    expect read_file(name) == "repair_action,id,status\n"
+  })
+}
+
+test "a repair can be compared as a table, but not repaired" with scenarios {
+  declared = """
+    \{
+      "key": ["id", "repair_action"],
+      "columns": [
+        \{"name": "repair_action", "kind": "text"},
+        \{"name": "id", "kind": "text"},
+        \{"name": "status", "kind": "text"}
+      ]
+    }
+    """
+
+  report = """
+    The copies agree.
+
+    The source: 3 rows compared
+      checksum 0000000074a6f838-00000001170c526f-00000001d15d9bfa-00000000f92ebcae
+    The warehouse: 3 rows compared
+      checksum 0000000074a6f838-00000001170c526f-00000001d15d9bfa-00000000f92ebcae
+
+    """
+
+  with_statuses(() => {
+    _ = compare("--repair fix")
+    write_file("rules", declared)
+    write_file("expected", new_repair)
+    expect run_command("expected fix --rules rules") == CommandResult { stdout: report }
+    expect run_command("expected fix --rules rules --repair {each("-", "other")}")
+      == trouble("--repair can't be used if the warehouse has a column called repair_action")
+    expect read_file("other") is none
+  })
+}
+
+test "repair_action may be a heading of the source, or one that's ignored" with scenarios {
+  declared = """
+    \{
+      "key": ["repair_action"],
+      "columns": [\{"name": "repair_action", "kind": "text", "warehouse_name": "step"}],
+      "warehouse": \{"ignore": ["repair_action"]}
+    }
+    """
+
+  with_tool(() => {
+    write_tables(declared, "repair_action\na\n", "repair_action,step\nx,b\n")
+    expect compare("--repair -")
+      == CommandResult { exit_code: 1, stdout: "repair_action,step\ninsert,a\ndelete,b\n" }
+  })
+}
+
+test "a repair never overwrites an export or the rules, by any name" with scenarios {
+  paths: List<Path> = ["source", "warehouse", "rules"]
+  at = each(0..3)
+  input = ["source", "warehouse", "rules"][at]
+  with_statuses(() => {
+    before = read_file(input)
+    main_host().run_function(() => {
+      file_details.make_symlink(paths[at], "soft")
+      file_details.make_hard_link(paths[at], "hard")
+    })
+
+    for name in ["{input}", "./{input}", "/here/{input}", "soft", "hard"] {
+      expect compare("--repair {name}") == trouble("--repair would overwrite {input}")
+      expect read_file(input) == before
+    }
+  })
+}
+
+// Expects the repair to be refused, both for a file and for standard output. Only the first run
+// prints the report.
+fn expect_refusal(options: Str, message: Str) {
+  write_file("fix", old_repair)
+  report = compare(options).stdout
+  expect compare("--repair fix {options}") == CommandResult { ..trouble(message), stdout: report }
+  expect read_file("fix") == old_repair
+  expect compare("--repair - {options}") == trouble(message)
+}
+
+test "a run that compared nothing, or met an error, writes no repair" with scenarios {
+  with_tool(() => {
+    write_file("warehouse", faithful)
+    expect_refusal("-c 2020-01-01T00:00:00Z", "nothing was compared, so check --cutoff")
+    write_file("warehouse", "{faithful}\nwest|4")
+    expect_refusal("", "warehouse: line 7: the row has fewer cells than the header")
+  })
+}
+
+const no_marker_rules = """
+  \{
+    "key": ["id"],
+    "columns": [
+      \{"name": "id", "kind": "decimal"},
+      \{"name": "note", "kind": "text"},
+      \{"name": "total", "kind": "decimal", "warehouse_name": "usd"}
+    ],
+    "warehouse": \{"missing": []}
+  }
+  """
+
+fn no_marker(column: Str) -> Text {
+  "the repair has a missing value in {column}, but the warehouse has no marker for one"
+}
+
+test "if the warehouse has no marker, the repair's first missing value is named" with scenarios {
+  // The keys between the first and the last fill several pages.
+  middle = List.filled_by(1000, id => "{id + 2},a,1\n").join("")
+  (first, last, column) = each(
+    ("1,,1", "9999,a,", `"note"`),
+    ("1,a,", "9999,,1", `"total" (the warehouse's "usd")`),
+    ("1,,", "9999,a,1", `"total" (the warehouse's "usd")`),
+    ("1,a,1", "9999,,1", `"note"`),
+  )
+
+  with_tool(() => {
+    write_tables(no_marker_rules, "id,note,total\n{last}\n{middle}{first}\n", "usd,id,note\n")
+    expect_refusal("", no_marker(column))
+  })
+}
+
+test "a file that can't be written is an error, after the report" with scenarios {
+  (name, reason) = each(("absent/fix", "no such file or folder"), ("locked", "access is denied"))
+
+  with_statuses(() => {
+    main_host().edit_disk(disk => { disk.denied = ["locked"] })
+    expect compare("--repair {name}") == CommandResult {
+      ..trouble("the repair can't be written: {name}: {reason}"),
+      stdout: status_report,
+    }
   })
 }
