@@ -1,4 +1,4 @@
-// reconcile SOURCE WAREHOUSE --rules FILE [--cutoff TIME] [--repair FILE]
+// reconcile SOURCE WAREHOUSE --rules FILE [--cutoff TIME] [--repair FILE [--max-repairs N]]
 //
 // Exits as diff does: with 0 if the copies agree, 1 if they differ, and 2 if it couldn't tell.
 import cli
@@ -22,6 +22,7 @@ data Options {
   cutoff: Text?,            // leave out rows that changed after this, such as 2027-01-06T02:00:00Z
   max_rows: Size?,          // list at most N differences of each kind
   repair: cli.FileOrDash?,  // write the rows to delete and insert, or with - print only those
+  max_repairs: Size?,       // refuse a repair that covers more than N keys
 }
 
 Options is cli.Cli {
@@ -31,6 +32,7 @@ Options is cli.Cli {
   cutoff as "-c --cutoff TIME"
   max_rows as "-n --max-rows N"
   repair as "--repair FILE"
+  max_repairs as "--max-repairs N"
 }
 
 type BadCutoff { message: Text }
@@ -80,6 +82,10 @@ fn check_repair(target: cli.FileOrDash, options: Options, declared: rules.Rules)
 
 fn describe(refusal: repairs.Refusal, declared: rules.Rules) -> Text {
   match refusal {
+    :too_many(keys) => {
+      count = "{keys.with_commas()} {if keys == 1 { "key" } else { "keys" }}"
+      "the repair covers {count}, which is more than --max-repairs allows"
+    }
     :no_marker(column) => {
       (name, heading) = (declared.columns[column].name, declared.warehouse.names[column])
       alias = if heading == name { "" } else { " (the warehouse's {json.quote(heading)})" }
@@ -89,7 +95,7 @@ fn describe(refusal: repairs.Refusal, declared: rules.Rules) -> Text {
 }
 
 fn write_repair(outcome: Report, target: cli.FileOrDash, options: Options, declared: rules.Rules) {
-  repair = outcome.repair() catch repairs.Refusal(refusal) {
+  repair = outcome.repair(options.max_repairs) catch repairs.Refusal(refusal) {
     fail NoRepair { message: describe(refusal, declared) }
   }
 
@@ -104,6 +110,10 @@ fn write_repair(outcome: Report, target: cli.FileOrDash, options: Options, decla
 // Compares the exports, prints the report, and then writes any repair. That comes last, so that no
 // other error can follow it.
 fn run(options: Options) -> Verdict {
+  if options.max_repairs is not none and options.repair is none {
+    fail NoRepair { message: "--max-repairs needs --repair" }
+  }
+
   declared = rules.parse(io.read(options.rules.path()))
   cutoff = read_cutoff(options.cutoff, declared)
   if options.repair is some(target) { check_repair(target, options, declared) }

@@ -733,12 +733,13 @@ test "a repair never overwrites an export or the rules, by any name" with scenar
 
 // Expects the repair to be refused, both for a file and for standard output. Only the first run
 // prints the report.
-fn expect_refusal(options: Str, message: Str) {
+fn expect_refusal(options: Str, message: Str, limit: Int? = none) {
   write_file("fix", old_repair)
   report = compare(options).stdout
-  expect compare("--repair fix {options}") == CommandResult { ..trouble(message), stdout: report }
+  all = if limit is some(most) { "--max-repairs {most} {options}" } else { "{options}" }
+  expect compare("--repair fix {all}") == CommandResult { ..trouble(message), stdout: report }
   expect read_file("fix") == old_repair
-  expect compare("--repair - {options}") == trouble(message)
+  expect compare("--repair - {all}") == trouble(message)
 }
 
 test "a run that compared nothing, or met an error, writes no repair" with scenarios {
@@ -791,5 +792,95 @@ test "a file that can't be written is an error, after the report" with scenarios
       ..trouble("the repair can't be written: {name}: {reason}"),
       stdout: status_report,
     }
+  })
+}
+
+fn too_many(keys: Str) -> Text {
+  "the repair covers {keys}, which is more than --max-repairs allows"
+}
+
+test "--max-repairs refuses a repair that covers more keys" with scenarios {
+  with_statuses(() => {
+    expect compare("--repair fix --max-repairs 1")
+      == CommandResult { ..trouble(too_many("2 keys")), stdout: status_report }
+    expect read_file("fix") == old_repair
+
+    write_file("warehouse", "id,status\n1,paid\n2,paid\n")
+    expect_refusal("", too_many("1 key"), limit: 0)
+    expect compare("--max-repairs 9") == trouble("--max-repairs needs --repair")
+  })
+}
+
+test "a key counts once, and all its rows are replaced, in their exports' order" with scenarios {
+  declared = """
+    \{
+      "key": ["sku", "shop"],
+      "columns": [
+        \{"name": "sku", "kind": "text", "fold_case": true},
+        \{"name": "shop", "kind": "decimal"},
+        \{"name": "count", "kind": "decimal"}
+      ]
+    }
+    """
+
+  repair = """
+    repair_action,count,shop,sku
+    delete,0,1,
+    insert,8,1,
+    delete,1,9,A-1
+    insert,6,9,a-1
+    delete,7,10,A-1
+    delete,5,10.0,a-1
+    insert,5,10,a-1
+    delete,4,1,B-2
+    insert,9,1,b-2
+    insert,4,1,b-2
+    delete,3,1,D-4
+
+    """
+
+  with_tool(() => {
+    write_tables(
+      declared,
+      "sku,shop,count\nb-2,1,9\nb-2,1,4\na-1,10,5\na-1,9,6\nc-3,1,2\nc-3,1,2\n,1,8\n",
+      "count,shop,sku\n7,10,A-1\n4,1,B-2\n2,1,C-3\n5,10.0,a-1\n1,9,A-1\n3,1,D-4\n2,1,c-3\n0,1,\n",
+    )
+    expect compare("--repair - --max-repairs 5") == CommandResult { exit_code: 1, stdout: repair }
+    expect_refusal("", too_many("5 keys"), limit: 4)
+  })
+}
+
+test "a key that's set aside needs neither room under the limit nor a marker" with scenarios {
+  declared = """
+    \{
+      "key": ["id"],
+      "cutoff_column": "updated",
+      "columns": [
+        \{"name": "id", "kind": "decimal"},
+        \{"name": "note", "kind": "text"},
+        \{"name": "updated", "kind": "time"}
+      ],
+      "warehouse": \{"missing": []}
+    }
+    """
+
+  with_tool(() => {
+    write_tables(
+      declared,
+      "id,note,updated\n1,a,2027-01-05\n2,,2027-01-06 07:00:00\n",
+      "id,note,updated\n2,old,2027-01-05\n1,a,2027-01-05\n",
+    )
+    expect compare("--cutoff 2027-01-06T02:00:00Z --repair - --max-repairs 0")
+      == CommandResult { stdout: "repair_action,id,note,updated\n" }
+  })
+}
+
+test "of several reasons to refuse a repair, the first is given" with scenarios {
+  with_tool(() => {
+    write_tables(no_marker_rules, "id,note,total\n1,,1\n", "id,note,usd\n")
+    expect compare("--repair absent/fix --max-repairs 0").stderr
+      == trouble(too_many("1 key")).stderr
+    expect compare("--repair absent/fix --max-repairs 1").stderr
+      == trouble(no_marker(`"note"`)).stderr
   })
 }

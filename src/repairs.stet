@@ -102,12 +102,12 @@ fn add_lines(edit lines: List<Line>, action: Action, spots: [Spot], rank: u64) {
 
 // One page's part of a repair. `unmarked` is the column of its first missing value, if the
 // warehouse has no marker to write for it.
-pub type Patch { text: List<u8> = [], unmarked: Size? = none }
+pub type Patch { keys: Size, text: List<u8> = [], unmarked: Size? = none }
 
 pub fn Patch.of(format: Format, page: Page) -> Patch {
   (source, warehouse) = (page.source.spots, page.warehouse.spots)
   ranks = differing_ranks(page.differences, source, warehouse)
-  var patch = Patch {}
+  var patch = Patch { keys: ranks.size }
   for line in lines_for(ranks, source, warehouse) {
     patch.add(format, line, if line.action is :delete { page.warehouse } else { page.source })
   }
@@ -130,13 +130,16 @@ fn Patch.add(edit self, format: Format, line: Line, rows: Rows) {
   @unmarked = unmarked
 }
 
-pub type Refusal = no_marker(column: Size)
+pub type Refusal = too_many(keys: Int) | no_marker(column: Size)
 
 // A repair that wasn't refused.
 pub type Repair { format: read Format, patches: List<read Patch> }
 
 // The patches are in the order of their keys.
-pub fn Repair.of(format: Format, take patches: List<read Patch>) -> Repair {
+pub fn Repair.of(format: Format, take patches: List<read Patch>, max_keys: Size?) -> Repair {
+  keys = patches.sum(patch => patch.keys)
+  if max_keys is some(most) and keys > most { fail Refusal.too_many(keys) }
+
   for patch in patches {
     if patch.unmarked is some(column) { fail Refusal.no_marker(column) }
   }

@@ -131,7 +131,7 @@ fn Night.task(self) -> Task {
 
 fn repair_text(task: Task) -> List<u8> {
   var text = List<u8>()
-  Report.of(task, 0, wants_repair: true).repair().write(bytes => text.extend(bytes))
+  Report.of(task, 0, wants_repair: true).repair(none).write(bytes => text.extend(bytes))
   text
 }
 
@@ -139,11 +139,17 @@ fn expect_plain_repair(task: Task) {
   outcome = plain.compare(task.source, task.warehouse, task.rules, task.cutoff)
   headings: List<List<u8>?> = task.rules.warehouse.names.map(name => some(copy name.bytes))
   var expected = plain.repair_line("repair_action", headings, task.warehouse)
-  for change in plain.repair(outcome, task.rules).flatten() {
+  keys = plain.repair(outcome, task.rules)
+  for change in keys.flatten() {
     expected.append(plain.repair_line(change.action, change.values, task.warehouse))
   }
 
   expect repair_text(task) == expected
+
+  // It's refused just if it covers more keys than the limit.
+  (report, count) = (Report.of(task, 0, wants_repair: true), keys.size)
+  _ = report.repair(count)
+  if count > 0 { expect report.repair(count - 1) fails :too_many(count) }
 }
 
 test "generated tables get the plain version's repair" (seed: Int, count: u8, ids: u8) {

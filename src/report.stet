@@ -32,14 +32,14 @@ pub fn Report.of(task: Task, max_rows: Size?, wants_repair: Bool = false) -> Rep
   Report { rules: task.rules, comparison, max_rows, format }
 }
 
-pub fn Report.repair(self) -> Repair {
+pub fn Report.repair(self, max_keys: Size?) -> Repair {
   format = @format else panic("no repair was asked for")
   var patches = List<read Patch>()
   for section in @comparison.pages {
     patches.push(section.patch else panic("each page was given a patch"))
   }
 
-  Repair.of(format, patches)
+  Repair.of(format, patches, max_keys)
 }
 
 fn Report.count(self, kind: verdicts.Kind) -> Int {
