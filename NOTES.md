@@ -1,7 +1,11 @@
 # Notes
 
 ## Open questions about the spec
-None.
+- What should a run do if the disk fails just after the repair has replaced the old file, as its
+  folder is synced? The old file can't be had back, so exiting with 2 would break rule 11. For now the
+  repair counts as written, and a line on standard error says that a power cut could undo it. If
+  the disk then fails again, so that the run can't see which repair the file has, it says that and
+  exits with 2.
 
 ## Rules that must always hold
 1. The checksums are the ones that the plain version gives, whatever order the rows are in.

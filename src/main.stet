@@ -9,6 +9,7 @@ import ./comparison { BadExport, Side, Task }
 import ./cutoffs { Cutoff }
 import ./exports { Export }
 import ./inputs { Input }
+import ./outputs
 import ./repairs
 import ./report { Report, Verdict }
 import ./rules
@@ -101,7 +102,7 @@ fn write_repair(outcome: Report, target: cli.FileOrDash, options: Options, decla
 
   {
     if target.file() is some(file) { check_not_an_input(file, options) }
-    io.save_or_print(target.path(), add => repair.write(add))
+    outputs.write(repair, target.path())
   } catch io.Error(e) {
     fail NoRepair { message: "the repair can't be written: {e.unquoted()}" }
   }
@@ -155,6 +156,7 @@ fn main() -> u8 {
       rules.Invalid(e) => "{options.rules.text()}: {e.message}"
       BadCutoff(e) => "--cutoff {e.message}"
       NoRepair(e) => e.message
+      outputs.Unsure(e) => "the repair may or may not have been saved: {e.cause.unquoted()}"
       BadExport(e) => {
         file = if e.side is :source { options.source } else { options.warehouse }
         "{file.text()}: line {e.reason.line}: {e.reason.message}"
