@@ -74,6 +74,26 @@ grep -v checksum report | head -n 15 | diff expected -
 [ "$(grep -c '^  id=' report)" -eq 100022 ]
 grep -q '^  id=999999: source line 1000001, warehouse line' report
 
+# With --repair the report is the same, and once the repair is applied the copies agree.
+repair() {
+  "$PROGRAM" source.csv damaged.csv --rules rules.json --cutoff 2027-01-20T00:00:00Z --repair "$@"
+}
+repair fix.csv --max-repairs 100022 | cmp - report
+repair - | cmp - fix.csv
+awk -F, '
+  NR == FNR { if ($1 == "delete") deletes[$2]++; next }
+  deletes[$1]-- <= 0
+' fix.csv damaged.csv > mended.csv
+sed -n 's/^insert,//p' fix.csv >> mended.csv
+"$PROGRAM" source.csv mended.csv --rules rules.json --cutoff 2027-01-20T00:00:00Z > mended
+grep -qx 'The copies agree up to the cutoff.' mended
+
+code=0
+repair - --max-repairs 100021 > refused 2> err || code=$?
+[ "$code" -eq 2 ]
+[ ! -s refused ]
+grep -q '100,022 keys' err
+
 # A cutoff in the wrong year sets every row aside, which is no pass.
 code=0
 "$PROGRAM" source.csv damaged.csv --rules rules.json --cutoff 2026-01-20T00:00:00Z > blind 2> err || code=$?
@@ -88,6 +108,11 @@ cat > expected <<'END'
   2027-01-06 to 2027-01-20 was loaded twice: each of its 1,500,000 rows is doubled
 END
 "$PROGRAM" source.csv twice.csv --rules rules.json --max-rows 0 | grep 'loaded twice' | diff expected -
+
+# Its repair deletes both copies of each row, and inserts one.
+"$PROGRAM" source.csv twice.csv --rules rules.json --repair - | cut -d, -f1,2 |
+  awk -F, 'NR > 1 && $0 != (NR % 3 == 1 ? "insert," : "delete,") int((NR - 2) / 3) { exit 1 }
+    END { if (NR != 6000001) exit 1 }'
 
 # The report is the same on one core.
 STET_CORES=1 "$PROGRAM" source.csv damaged.csv --rules rules.json --cutoff 2027-01-20T00:00:00Z | cmp - report

@@ -47,5 +47,43 @@ wait
 expect_exit 2 "$PROGRAM" source.csv absent.csv --rules rules.json
 expect_text err 'no such file or folder'
 
+# A repair is saved through a link, which stays a link, and nothing else is left in the folder.
+printf 'repair_action,id,name\ninsert,2,Bob\n' > wanted.csv
+mkdir repairs
+echo old > repairs/fix.csv
+ln -s repairs/fix.csv link.csv
+expect_exit 1 "$PROGRAM" source.csv short.csv --rules rules.json --repair link.csv
+cmp wanted.csv repairs/fix.csv
+[ -L link.csv ]
+[ "$(ls -A repairs)" = fix.csv ]
+
+# It can go to a pipe, but not to one that an export comes through.
+timeout 20 sh -c 'cat pipe > piped.csv' &
+expect_exit 1 "$PROGRAM" source.csv short.csv --rules rules.json --repair pipe
+wait
+cmp wanted.csv piped.csv
+expect_exit 2 timeout 15 "$PROGRAM" source.csv pipe --rules rules.json --repair ./pipe
+expect_text err 'would overwrite'
+
+ln short.csv hard.csv
+expect_exit 2 "$PROGRAM" source.csv short.csv --rules rules.json --repair hard.csv
+expect_text err 'would overwrite'
+
+# A file that can't be written still gets the report, and one line that says why.
+ln -s loop loop
+for name in repairs absent/fix.csv absent/../short.csv loop /dev/full; do
+  expect_exit 2 "$PROGRAM" source.csv short.csv --rules rules.json --repair $name
+  expect_text out 'id=2: source line 3'
+  expect_text err "the repair can't be written"
+  [ "$(wc -l < err)" -eq 1 ]
+done
+
+# If standard output is full, the run fails and the file is left alone.
+echo old > fix.csv
+for name in fix.csv -; do
+  expect_exit 2 sh -c '"$0" source.csv same.csv --rules rules.json --repair "$1" > /dev/full' "$PROGRAM" $name
+done
+[ "$(cat fix.csv)" = old ]
+
 expect_exit 0 "$PROGRAM" --help
 expect_text out usage
