@@ -214,7 +214,7 @@ fn Task.keys(self, export: Export, spots: [Spot]) -> List<(List<u8>, List<Size>)
 data Span { first: Size, end: Size }
 data Bounds { source: Span, warehouse: Span }
 
-spec fn is_in_order(spots: [Spot]) -> Bool {
+pub spec fn is_in_order(spots: [Spot]) -> Bool {
   every later in 0..spots.size {
     every at in 0..later { spots[at].rank <= spots[later].rank }
   }

@@ -59,6 +59,10 @@ fn open(side: Side, take input: Input, columns: [rules.Column], dialect: rules.D
 type NoRepair { message: Text }
 
 fn check_not_an_input(file: cli.File, options: Options) {
+  claim if succeeds {
+    io.is_same_file.calls.size == 3 and not io.is_same_file returned true
+  }
+
   for input in [options.source, options.warehouse, options.rules] {
     if io.is_same_file(file.path(), input.path()) {
       fail NoRepair { message: "--repair would overwrite {input.text()}" }
@@ -96,6 +100,9 @@ fn describe(refusal: repairs.Refusal, declared: rules.Rules) -> Text {
 }
 
 fn write_repair(outcome: Report, target: cli.FileOrDash, options: Options, declared: rules.Rules) {
+  // A file is only written once it's known not to be an export or the rules.
+  claim before outputs.write(_, path) { path is none or check_not_an_input returned _ }
+
   repair = outcome.repair(options.max_repairs) catch repairs.Refusal(refusal) {
     fail NoRepair { message: describe(refusal, declared) }
   }
@@ -111,6 +118,22 @@ fn write_repair(outcome: Report, target: cli.FileOrDash, options: Options, decla
 // Compares the exports, prints the report, and then writes any repair. That comes last, so that no
 // other error can follow it.
 fn run(options: Options) -> Verdict {
+  // There's no verdict that a repair should go with, unless the repair was written.
+  claim if succeeds and options.repair is not none and result is not :nothing_compared {
+    outputs.write returned _
+  }
+
+  // Once it's written, nothing else can fail. Without --repair, that holds once the report is.
+  claim if outputs.write returned _ { succeeds }
+  claim if options.repair is none and io.with_stdout returned _ { succeeds }
+
+  // Nothing is written unless it was asked for, rows were compared, and it wasn't refused.
+  claim before outputs.write(_, _) {
+    options.repair is not none
+      and Report.repair returned _
+      and last Report.verdict returned :agree | :differ
+  }
+
   if options.max_repairs is not none and options.repair is none {
     fail NoRepair { message: "--max-repairs needs --repair" }
   }
@@ -139,6 +162,8 @@ fn run(options: Options) -> Verdict {
 }
 
 fn main() -> u8 {
+  claim never uses files except [files.read, outputs.write]
+
   // Apart from --help, it only exits with 0 if it compared the exports and found them clean.
   claim result != 0 or cli.report called or any Report.of returned outcome { outcome.is_clean() }
 

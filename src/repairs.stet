@@ -1,5 +1,5 @@
 // The repair: a CSV file that says which rows to delete from the warehouse, and which to insert.
-import ./comparison { Page }
+import ./comparison { Page, is_in_order }
 import ./exports { Export }
 import ./rereading { Rows, Spot }
 import ./rules { Dialect }
@@ -54,6 +54,13 @@ fn Format.add_value(self, edit text: List<u8>, value: [u8]) {
 
 // Adds a value, or a marker if it's missing. Returns false if there's no marker to add.
 fn Format.add_cell(self, edit text: List<u8>, cell: [u8]?) -> Bool {
+  claim result == (cell is not none or not @dialect.missing.is_empty())
+
+  // What's written is one of the markers just if the value is missing. No marker has a quote.
+  claim if result and every marker in @dialect.missing { not marker.bytes.has('"') } {
+    (cell is none) == @dialect.missing.any(marker => marker.bytes == text[old text.size..])
+  }
+
   if cell is some(value) {
     @add_value(edit text, value)
   } else {
@@ -76,17 +83,48 @@ fn rank_of(difference: Difference, source: [Spot], warehouse: [Spot]) -> u64 {
   }
 }
 
+spec fn is_about(difference: Difference, rank: u64, source: [Spot], warehouse: [Spot]) -> Bool {
+  if difference is :missing(row) { return source.get(row)?.rank == rank }
+  difference is :doubled(_, row) | :altered(_, row) | :extra(row)
+    and warehouse.get(row)?.rank == rank
+}
+
 fn differing_ranks(differences: [Difference], source: [Spot], warehouse: [Spot]) -> List<u64> {
+  claim every rank: u64 {
+    result.has(rank)
+      == any difference in differences { is_about(difference, rank, source, warehouse) }
+  }
+
+  claim every at in 1..result.size { result[at - 1] < result[at] }
+
   var ranks = differences.map(difference => rank_of(difference, source, warehouse))
   ranks.sort()
   ranks.dedup()
   ranks
 }
 
+spec fn times_listed(line: Line, ranks: [u64], source: [Spot], warehouse: [Spot]) -> Int {
+  spots = if line.action is :delete { warehouse } else { source }
+  if spots.get(line.row) is some(spot) { ranks.count_of(spot.rank) } else { 0 }
+}
+
 // For each rank in turn, deletes all its warehouse rows and then inserts all its source rows.
 fn lines_for(ranks: [u64], source: [Spot], warehouse: [Spot]) -> List<Line> {
+  // A row has a line for each time that its rank is listed, so none if it isn't.
+  claim if is_in_order(source) and is_in_order(warehouse) {
+    every line: Line {
+      result.count_of(line) == times_listed(line, ranks, source, warehouse)
+    }
+  }
+
   var lines = List<Line>()
-  for rank in ranks {
+  for at, rank in ranks {
+    invariant if is_in_order(source) and is_in_order(warehouse) {
+      every line: Line {
+        lines.count_of(line) == times_listed(line, ranks[..at], source, warehouse)
+      }
+    }
+
     add_lines(edit lines, :delete, warehouse, rank)
     add_lines(edit lines, :insert, source, rank)
   }
@@ -95,9 +133,23 @@ fn lines_for(ranks: [u64], source: [Spot], warehouse: [Spot]) -> List<Line> {
 }
 
 fn add_lines(edit lines: List<Line>, action: Action, spots: [Spot], rank: u64) {
+  claim if is_in_order(spots) {
+    every line: Line {
+      is_added = line.action == action and spots.get(line.row)?.rank == rank
+      lines.count_of(line) == (old lines).count_of(line) + Int(is_added)
+    }
+  }
+
   first = spots.partition_point(spot => spot.rank < rank)
   end = spots.partition_point(spot => spot.rank <= rank)
-  for row in first..end { lines.push(Line { action, row }) }
+  for row in first..end {
+    invariant every line: Line {
+      is_added = line.action == action and first <= line.row < row
+      lines.count_of(line) == (old lines).count_of(line) + Int(is_added)
+    }
+
+    lines.push(Line { action, row })
+  }
 }
 
 // One page's part of a repair. `unmarked` is the column of its first missing value, if the
@@ -137,6 +189,9 @@ pub type Repair { format: read Format, patches: List<read Patch> }
 
 // The patches are in the order of their keys.
 pub fn Repair.of(format: Format, take patches: List<read Patch>, max_keys: Size?) -> Repair {
+  spec is_too_large = max_keys is some(limit) and (old patches).sum(patch => patch.keys) > limit
+  claim fails == (is_too_large or (old patches).any(patch => patch.unmarked is not none))
+
   keys = patches.sum(patch => patch.keys)
   if max_keys is some(most) and keys > most { fail Refusal.too_many(keys) }
 
