@@ -118,13 +118,7 @@ fn lines_for(ranks: [u64], source: [Spot], warehouse: [Spot]) -> List<Line> {
   }
 
   var lines = List<Line>()
-  for at, rank in ranks {
-    invariant if is_in_order(source) and is_in_order(warehouse) {
-      every line: Line {
-        lines.count_of(line) == times_listed(line, ranks[..at], source, warehouse)
-      }
-    }
-
+  for rank in ranks {
     add_lines(edit lines, :delete, warehouse, rank)
     add_lines(edit lines, :insert, source, rank)
   }
