@@ -4,7 +4,7 @@ Checks whether two CSV exports of a table have the same rows, in any order. It n
 your rules, folds each row's fingerprint into lane-wise sums, and subdivides only the key ranges whose
 sums disagree. It lists the rows that are missing, doubled, altered or extra. It also notices a day
 that's absent or was loaded twice, a truncated field, missing values that were filled in, values that
-were lost, and times in the wrong zone.
+were lost, and times in the wrong zone. And it can write the repair that makes the warehouse match.
 
     stet build -o tmp/reconcile
     tmp/reconcile example/source.csv example/warehouse.csv \
@@ -47,10 +47,64 @@ prints
 |-|-|
 | 0 | Rows were compared and no difference was found, or both exports have only their headers |
 | 1 | A difference was found |
-| 2 | It couldn't tell, because of an error, or because rows were set aside and none was compared |
+| 2 | It couldn't tell, because of an error, or because rows were set aside and none was compared. Or a repair was refused, or couldn't be written |
 
 Any other code, such as 101 for a panic, is no verdict either. A run that set aside every row still
 prints its report, and says `reconcile: nothing was compared, so check --cutoff` on standard error.
+
+## Repairs
+Adding `--repair fix.csv` to the command above prints the same report, and writes
+
+    repair_action|updated_at|order_id|customer|total_usd|discount
+    delete|2027-01-03T17:40:00Z|2|PRIYA NATARA|250|0.1
+    insert|2027-01-03 17:40:00|2|Priya Natarajan|250|0.1
+    insert|2027-01-04 08:05:00|3|Chen Wei|8.25|NULL
+    ...
+    delete|2027-01-05T19:45:00Z|7|OLU ADEYEMI|41|0.050
+    delete|2027-01-05T19:45:00Z|7|OLU ADEYEMI|41|0.050
+    insert|2027-01-05 19:45:00|7|Olu Adeyemi|41.00|0.05
+
+Each key that has a difference gets a `delete` line for every warehouse row that has it, and then an
+`insert` line for every source row, even those that matched. The headings, the separator and the
+marker for a missing value are the warehouse's, and each value is spelled as its own export has it.
+`--max-rows` doesn't shorten a repair, and `--repair -` prints it instead of the report.
+
+To apply it, load it into a staging table, delete by key, and then insert. With PostgreSQL's psql:
+
+```sql
+BEGIN;
+SET LOCAL TIME ZONE 'UTC';  -- as reconcile reads a time that has no offset
+CREATE TEMP TABLE repair (
+  repair_action text, updated_at timestamptz, order_id bigint,
+  customer text, total_usd numeric, discount numeric
+);
+\copy repair FROM 'fix.csv' WITH (FORMAT csv, HEADER, DELIMITER '|', NULL 'NULL')
+DELETE FROM orders WHERE EXISTS (
+  SELECT 1 FROM repair WHERE repair_action = 'delete' AND repair.order_id = orders.order_id
+);
+INSERT INTO orders (updated_at, order_id, customer, total_usd, discount)
+  SELECT updated_at, order_id, customer, total_usd, discount
+  FROM repair WHERE repair_action = 'insert';
+COMMIT;
+```
+
+- Compare every column of the key, with `IS NOT DISTINCT FROM` in place of `=` if it can be missing.
+  The database mustn't take keys for equal that your rules tell apart, as some collations would.
+- Apply a repair once, and before the warehouse's next load. Ignored columns get their defaults.
+- Only apply it if the exit code was 0 or 1. Otherwise the file may be an earlier night's.
+
+A source that stopped halfway would get half the warehouse deleted, so in a nightly job, give
+`--max-repairs N`. It refuses a repair that covers more than N keys. In each of these cases the run
+exits with 2, says why, and leaves the file as it was. With `-`, it prints nothing.
+
+| Refused | Because |
+|-|-|
+| Before comparing | The file is an export or the rules, a declared column's heading in the warehouse is `repair_action`, or `--max-repairs` is given without `--repair` |
+| After the report | Nothing was compared, the repair covers too many keys, it has a missing value and the warehouse has no marker, or the file can't be written |
+
+A regular file is replaced whole or not at all. If the disk fails just after it's replaced, the
+repair counts as written, with a warning that a power cut could undo it. If the run can't even see
+which repair the file then has, it says so and exits with 2.
 
 ## Limits
 - A wrong time in the warehouse that's after the cutoff hides that key's differences. The key is set
@@ -98,6 +152,21 @@ rank. Any other is ranked by its first bytes and a hash, which takes a few more 
 A pipe can't be read twice, so it's held in memory. So are all the rows of a key that differs, which
 takes about 2 GB if two million rows of each export share one key.
 
+A repair is held in memory until it's known not to be refused, so it adds about its own size. These
+times are from a slower machine with four cores, and include syncing the file to the disk.
+
+| Night | Without `--repair` | With it | The repair |
+|-|-|-|-|
+| The copies agree | 1.1 s, 155 MB | 1.1 s, 155 MB | The header |
+| 1,000 scattered differences | 1.1 s, 165 MB | 1.1 s, 165 MB | 240 KB |
+| A day of 27,000 rows is absent | 1.0 s, 155 MB | 1.0 s, 155 MB | 3 MB |
+| A name is truncated in 670,000 rows | 2.0 s, 245 MB | 2.3 s, 430 MB | 170 MB |
+| The source stops halfway | 2.8 s, 1.1 GB | 3.8 s, 1.7 GB | 615 MB |
+| The whole table was loaded twice | 20 s, 4.3 GB | 28 s, 7.9 GB | 3.6 GB |
+
+The last two are the first night, with the source cut to five million rows, and with the warehouse's
+rows added to it again.
+
 ## What's proved
 Each proof is about one stage, and about calls that don't panic. That the stages add up to the right
 report is only tested.
@@ -117,9 +186,20 @@ report is only tested.
   rank. A page counts each of its differences under its kind, and the copies count as differing just
   if some page has one. The wording is only tested.
 - **The exit code.** A comparison exits with 0 only if no page has a difference, and by the report's
-  counts either a row was compared or neither export has any. Once the report is printed, the code is
-  always 0 in that case, 1 if a page has a difference, and otherwise 2. Counting the rows, and the
-  code for an error, are only tested.
+  counts either a row was compared or neither export has any. Once the report and any repair are
+  written, the code is always 0 in that case, 1 if a page has a difference, and otherwise 2. Counting
+  the rows, and the code for an error, are only tested.
+- **A repair's rows.** The ranks that a page repairs are just those of its differences, each once and
+  in order. Given rows in order, each row with such a rank gets one line, a delete if it's the
+  warehouse's and an insert if it's the source's, and no other row gets any. A cell is written as one
+  of the warehouse's markers just if its value is missing. That each key has a rank of its own, the
+  order of the lines, and the rest of their text are only tested.
+- **Writing a repair.** It's refused just if the pages' counts of keys add up to more than the limit,
+  or a page noted a missing value that has no marker. Nothing is saved without `--repair`, if nothing
+  was compared, or if it was refused, nor to a file until it has passed the check for being an input.
+  With `--repair`, the copies are only found to agree or differ if the write succeeded, and no error
+  comes after that. The pages' counts and notes, which files that check compares, and what a failed
+  write leaves are only tested.
 - **The cutoff.** A time is newer exactly if it's later, to the nanosecond, and a bare date is if any
   moment of it is. On any day but the cutoff's own, comparing the days gives that same answer.
   Reading times and finding their days are only tested.
@@ -144,7 +224,8 @@ Each row that's reported is read from its export again, and judged by its normal
 its fingerprint. Before that, the plain scanner and the plain normalizer confirm what the blame rests
 on: the key, each cell that differs, and every cell if either export repeats the key. They also read
 its time, if there's a cutoff. The run stops with a panic if they disagree with the vector code, or if
-the row is newer than the cutoff or was filed under another key.
+the row is newer than the cutoff or was filed under another key. A repair's rows are among those that
+were checked in this way.
 
 The rows that were read again have to account for the whole difference between the two checksums. If
 they don't, narrowing missed something, and every row is judged instead. It's proved that this only
@@ -161,6 +242,9 @@ relies on that.
 - Keys that are set aside are tested to leave no trace in the report's summaries and patterns but their
   count. What's said of a day that's absent or was loaded twice is compared with the rows, and texts
   are cut at every width.
+- Repairs of generated tables are compared with a plain version's, and applied, after which no
+  difference may be found. None may touch a key that agrees or was set aside. A simulation kills the
+  run, cuts the power and fails the disk as a repair is saved.
 - Narrowing is tested to find each rank that differs, and to leave only a few rows to be read again.
 - The vector scanner, the vector normalizers, and the cutting of a file among the cores are each
   compared with a plain version. The plain CSV scanner, rounding and times are compared with the
