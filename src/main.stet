@@ -100,9 +100,6 @@ fn describe(refusal: repairs.Refusal, declared: rules.Rules) -> Text {
 }
 
 fn write_repair(outcome: Report, target: cli.FileOrDash, options: Options, declared: rules.Rules) {
-  // A file is only written once it's known not to be an export or the rules.
-  claim before outputs.write(_, path) { path is none or check_not_an_input returned _ }
-
   repair = outcome.repair(options.max_repairs) catch repairs.Refusal(refusal) {
     fail NoRepair { message: describe(refusal, declared) }
   }
@@ -134,6 +131,9 @@ fn run(options: Options) -> Verdict {
       and last Report.verdict returned :agree | :differ
   }
 
+  // A file is only written once it's known not to be an export or the rules.
+  claim before outputs.write(_, path) { path is none or check_not_an_input returned _ }
+
   if options.max_repairs is not none and options.repair is none {
     fail NoRepair { message: "--max-repairs needs --repair" }
   }
@@ -162,7 +162,9 @@ fn run(options: Options) -> Verdict {
 }
 
 fn main() -> u8 {
+  // The claims on run cover every change to a file.
   claim never uses files except [files.read, outputs.write]
+  claim never uses outputs.write except [run]
 
   // Apart from --help, it only exits with 0 if it compared the exports and found them clean.
   claim result != 0 or cli.report called or any Report.of returned outcome { outcome.is_clean() }
