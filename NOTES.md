@@ -1,11 +1,7 @@
 # Notes
 
 ## Open questions about the spec
-- What should a run do if the disk fails just after the repair has replaced the old file, as its
-  folder is synced? The old file can't be had back, so exiting with 2 would break rule 11. For now the
-  repair counts as written, and a line on standard error says that a power cut could undo it. If
-  the disk then fails again, so that the run can't see which repair the file has, it says that and
-  exits with 2.
+None.
 
 ## Rules that must always hold
 1. The checksums are the ones that the plain version gives, whatever order the rows are in.
@@ -22,7 +18,10 @@
    with the same source, rules and cutoff finds no difference.
 10. A repair never touches a key that agrees or was set aside.
 11. A repair that's refused, or can't be finished, leaves its file as it was. With `--repair`, a run
-    exits with 0 or 1 only if the repair was written.
+    exits with 0 or 1 only if the repair was written. It counts as written once it has replaced the
+    file, even if the disk then fails as the folder is synced, and a line on standard error then says
+    that a power cut could undo it. If the disk fails again, so that the run can't see which repair the
+    file has, it says that and exits with 2.
 
 ## Other rules
 - A heading that the rules neither declare nor ignore is an error, and so is a rule that would do
