@@ -1,7 +1,13 @@
 # Notes
 
 ## Open questions about the spec
-None.
+- Is it right that `--since` still compares the old rows of a key whose recent rows differ? The ticket
+  leaves out every old row, but for such a key that would break rules 3 and 10. A row whose other
+  version is old would be called missing or extra, and its repair would double the key or delete it
+  for good. So for now that key is judged and repaired whole, and all its rows count as compared.
+- Should `--since` also compare the old rows of a key whose recent rows agree? For now they're left
+  out, as the ticket says. So if a load adds a row's new version and fails to remove the old one, only
+  a run without `--since` shows it.
 
 ## Rules that must always hold
 1. The checksums are the ones that the plain version gives, whatever order the rows are in.
@@ -9,19 +15,23 @@ None.
 3. Every difference that's reported is really there in the rows of the two exports.
 4. A row that's newer than the cutoff is never blamed, and nor is its older version.
 5. No difference is passed over: we're told that the copies agree only if they do, under our rules.
+   The same goes for the recent rows, if old ones were left out.
 6. An export that can't be read in full gives an error, and never a verdict.
 7. A comparison exits with 0 only if no difference was found, and either a row was compared or neither
    export has any.
 8. If a day is said to have been loaded twice, the warehouse really has a spare, equal copy of each of
    that day's compared rows.
 9. If a repair's `delete` rows are removed from the warehouse and its `insert` rows are added, a run
-   with the same source, rules and cutoff finds no difference.
+   with the same source, rules, cutoff and `--since` finds no difference.
 10. A repair never touches a key that agrees or was set aside.
 11. A repair that's refused, or can't be finished, leaves its file as it was. With `--repair`, a run
     exits with 0 or 1 only if the repair was written. It counts as written once it has replaced the
     file, even if the disk then fails as the folder is synced, and a line on standard error then says
     that a power cut could undo it. If the disk fails again, so that the run can't see which repair the
     file has, it says that and exits with 2.
+12. Each row of an export is counted once: as compared, set aside or left out.
+13. A `--since` that's before every row changes nothing in the report or the repair.
+14. A run without `--since` pays nothing for it, in speed or memory.
 
 ## Other rules
 - A heading that the rules neither declare nor ignore is an error, and so is a rule that would do
@@ -33,8 +43,8 @@ None.
   is taken to be unchanged.
 - An export whose last row has all its cells is taken to be whole.
 - A decimal or a time that can't be read, such as `n/a` or ` 5`, equals only the same bytes, and the
-  report counts such cells in the rows that it compared. But with `--cutoff`, one in the cutoff's
-  column is an error.
+  report counts such cells in the rows that it compared. But with `--cutoff` or `--since`, one in the
+  cutoff's column is an error.
 - A decimal's exponent has to fit in 32 bits. A time has at most nine digits after its point, and no
   leap second.
 - `trim` removes spaces, tabs, line feeds, carriage returns and form feeds, but not vertical tabs.
@@ -44,7 +54,10 @@ None.
 - A warehouse row whose key the source lacks is "extra", even if it was deleted after the cutoff.
 - A bare date equals its midnight. For the cutoff it counts as its last moment, since the row may be
   that new. `--cutoff` itself needs a time of day, and a row at exactly that time is compared.
-- The checksums cover the rows that were compared, and not those that were set aside.
+- An old row whose key is set aside counts as set aside, and not as left out.
+- If nothing was compared and any row was left out, the run says to check `--since`, even if other rows
+  were set aside. If neither option can be used, the error names `--since`.
+- The checksums cover the rows that were compared, and not those that were set aside or left out.
 - A key may have missing values, and the source may repeat one. Equal rows are matched first, the
   rest are paired as altered, and those left over are missing, doubled or extra. So a stale version
   that's beside the right one is "doubled", and is shown with the columns that differ. If the
