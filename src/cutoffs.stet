@@ -1,4 +1,5 @@
-// The agreed cutoff, after which the warehouse isn't expected to have caught up.
+// The agreed cutoff, after which the warehouse isn't expected to have caught up, and the time
+// before which rows are too old to be checked.
 import time { DayNumber }
 import ./times { Instant, Time }
 
@@ -8,6 +9,13 @@ pub data Cutoff { column: Size, at: Instant }
 const last_second_of_day = 86_399
 const last_nano = 999_999_999
 
+fn last_moment(time: Time) -> Instant {
+  if not time.is_whole_day { return time.start }
+  Instant { seconds: time.start.seconds + last_second_of_day, nanos: last_nano }
+}
+
+pub fn is_earlier(a: Instant, b: Instant) -> Bool { (a.seconds, a.nanos) < (b.seconds, b.nanos) }
+
 // A date with no time counts as newer if any moment of that day is, since the row may be.
 pub fn Cutoff.is_before(self, time: Time) -> Bool {
   claim if not time.is_whole_day { result == (nanos_of(time.start) > nanos_of(@at)) }
@@ -15,9 +23,7 @@ pub fn Cutoff.is_before(self, time: Time) -> Bool {
     result == ((time.start.seconds + 86_400) * 1_000_000_000 - 1 > nanos_of(@at))
   }
 
-  seconds = time.start.seconds + if time.is_whole_day { last_second_of_day } else { 0 }
-  nanos = if time.is_whole_day { last_nano } else { time.start.nanos }
-  seconds > @at.seconds or (seconds == @at.seconds and nanos > @at.nanos)
+  is_earlier(@at, last_moment(time))
 }
 
 // Every time from a later day is newer, and none from an earlier one is, so only the cells from
@@ -40,6 +46,29 @@ pub fn Cutoff.protects(self, cell: [u8]?) -> Bool? {
   @is_before(try times.parse(written))
 }
 
+// Rows that last changed before `at` are old. `column` is the same as a cutoff's.
+pub data Since { column: Size, at: Instant }
+
+// A date with no time is only old if all of that day is.
+pub fn Since.is_after(self, time: Time) -> Bool {
+  claim if not time.is_whole_day { result == (nanos_of(time.start) < nanos_of(@at)) }
+  claim if time.is_whole_day {
+    result == ((time.start.seconds + 86_400) * 1_000_000_000 <= nanos_of(@at))
+  }
+
+  is_earlier(last_moment(time), @at)
+}
+
+// Every time from an earlier day is old, and none from a later one is.
+pub fn Since.day(self) -> Int { @at.seconds.floor_div(86_400) }
+
+// Says whether a row with this cell in the column is old, or returns none if the cell can't be
+// read. A row with a missing time isn't old.
+pub fn Since.is_old(self, cell: [u8]?) -> Bool? {
+  written = cell else return false
+  @is_after(try times.parse(written))
+}
+
 test "a row at the cutoff itself isn't newer, and a day that has any later moment is" {
   cutoff = Cutoff { column: 0, at: (try times.parse("2027-01-06 02:00:00")).start }
   for text in ["2027-01-06 02:00:00", "2027-01-06 03:00:00+01", "2027-01-05", "0001-01-01"] {
@@ -56,4 +85,22 @@ test "a row at the cutoff itself isn't newer, and a day that has any later momen
   }
 
   expect cutoff.protects(none) == false and cutoff.protects("soon".bytes) is none
+}
+
+test "a row at --since itself isn't old, and nor is a day that has any later moment" {
+  since = Since { column: 0, at: (try times.parse("2027-01-03 12:00:00")).start }
+  for text in ["2027-01-03 12:00:00", "2027-01-02 23:00:00-13", "2027-01-03", "9999-12-31"] {
+    expect since.is_old(text.bytes) == false
+  }
+
+  for text in [
+    "2027-01-03 11:59:59.999999999",
+    "2027-01-03 12:30:00+01",
+    "2027-01-02",
+    "0001-01-01",
+  ] {
+    expect since.is_old(text.bytes) == true
+  }
+
+  expect since.is_old(none) == false and since.is_old("soon".bytes) is none
 }
