@@ -3,7 +3,7 @@ import cores
 import parallel
 import time { DayNumber }
 import ./checksum { Checksum }
-import ./cutoffs { Cutoff }
+import ./cutoffs { Cutoff, Since }
 import ./digests { Digest, Reader, Summary }
 import ./exports { Export }
 import ./narrowing
@@ -46,6 +46,7 @@ pub data Task {
   warehouse: read Export,
   rules: read Rules,
   cutoff: Cutoff? = none,
+  since: Since? = none,
   tuning: Tuning = Tuning {},
 }
 
@@ -111,6 +112,7 @@ fn Task.reader(self, side: Side, newer: KeySet) -> Reader {
     export: if side is :source { @source } else { @warehouse },
     rules: @rules,
     cutoff: @cutoff,
+    since: @since,
     newer,
     counts_days: side is :source,
     check_mask: @tuning.check_mask,

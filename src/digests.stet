@@ -4,9 +4,9 @@ import cores
 import masks
 import parallel
 import time { DayNumber }
-import ./batches { Batch }
+import ./batches { Batch, no_day }
 import ./checksum { Checksum, Fingerprint }
-import ./cutoffs { Cutoff }
+import ./cutoffs { Cutoff, Since }
 import ./day_counts { DayCounts }
 import ./exports { Export }
 import ./inputs
@@ -21,20 +21,29 @@ import ./sheets { Sheet, batch_rows, for_each_row }
 pub const usual_part_rows = 4088
 
 // What's kept of some consecutive rows. A row's check is 32 bits of its fingerprint, and is 0 only
-// if the row is set aside.
+// if the row is set aside or left out.
 pub data Part {
   ranks: Packed,
   checks: List<u32>,
   start: Size,
   sizes: Packed,  // in bytes, with any blank lines after the row
   first_line: Size,
-  extra_lines: Packed,  // how many lines each row has beyond one, counted in the same way
+  extra_lines: Packed,        // how many lines each row has beyond one, counted in the same way
+  left_out: List<Bool> = [],  // for each row, or empty without --since
+}
+
+type Standing = compared | set_aside | left_out
+
+inline fn Part.standing(self, row: Int) -> Standing {
+  if @checks.get(row) != 0 { return :compared }
+  if @left_out.get(row) == true { :left_out } else { :set_aside }
 }
 
 // `unreadable` has, for each column, the number of compared rows whose cell isn't of its kind.
 pub data Summary {
   checksum: Checksum = Checksum {},
   rows_set_aside: Int = 0,
+  rows_left_out: Int = 0,
   unreadable: List<Int>,
 }
 
@@ -46,14 +55,15 @@ pub data Reader {
   export: read Export,
   rules: read Rules,
   cutoff: Cutoff?,
+  since: Since? = none,
   newer: read KeySet,
   counts_days: Bool = false,
   check_mask: u32 = u32.max_value(),
   part_rows: Size where it > 0 = usual_part_rows,
 }
 
-// Sets aside the rows that are newer than the cutoff or have one of the known keys. Also returns
-// the other keys that it found newer rows for.
+// Sets aside the rows that are newer than the cutoff or have one of the known keys, and leaves out
+// the others that are old. Also returns the other keys that it found newer rows for.
 pub fn Reader.digest(self, sizes: runs.Sizes) -> (Digest, List<KeyList>) {
   // There's no digest unless the file was found to be unchanged once its rows had been read.
   claim if succeeds { runs.Body.map returned _ }
@@ -91,6 +101,7 @@ fn Reader.empty_summary(self) -> Summary {
 fn Summary.merge(edit self, other: Summary) {
   @checksum.merge(other.checksum)
   @rows_set_aside += other.rows_set_aside
+  @rows_left_out += other.rows_left_out
   for column, count in other.unreadable { @unreadable[column] += count }
 }
 
@@ -111,6 +122,7 @@ type Progress {
   days: DayCounts = DayCounts(),
   ranks: List<u64> = [],
   checks: List<u32> = [],
+  left_out: List<Bool> = [],
   start: Size,
   sizes: List<u64> = [],
   extra_lines: List<u64> = [],
@@ -130,7 +142,8 @@ fn Reader.read_run(self, body: runs.Body, run: Run) -> (Reading, Size) {
     progress.add_sizes(sheet)
     for first in 0..sheet.rows by batch_rows {
       progress.batch.fill(sheet, first, @export)
-      @add_batch(edit progress, @newer_rows(progress.batch, sheet, first, at))
+      newer = @newer_rows(progress.batch, sheet, first, at)
+      @add_batch(edit progress, newer, @old_rows(progress.batch, sheet, first, at))
     }
 
     while progress.ranks.size > @part_rows { progress.end_part(@part_rows) }
@@ -180,10 +193,12 @@ fn Progress.end_part(edit self, count: Size) {
     sizes: Packed.of(@sizes[..count]),
     first_line: @reading.lines,
     extra_lines,
+    left_out: copy @left_out.first_items(count),
   }
 
   @start += Int(part.sizes.sum(0, count))
   @reading.lines += count + Int(part.extra_lines.sum(0, count))
+  @left_out.remove_range(0, part.left_out.size)
   @reading.parts.push(part)
   @ranks.remove_range(0, count)
   @checks.remove_range(0, count)
@@ -198,16 +213,34 @@ simd fn Reader.newer_rows(self, batch: Batch, sheet: Sheet, first: Size, at: Siz
   unsure = masks.bitmask_x64(row => days[row] == cutoff_day) | batch.unreadable[cutoff.column]
   for_each_row(sheets.low_bits(batch.count) & unsure, row => {
     cell = @export.value(sheet.written(first + row, @export.positions[cutoff.column]))
-    is_newer = cutoff.protects(cell) else {
-      name = @export.dialect.names[cutoff.column]
-      message = "{name} isn't a time, so the row can't be compared with the cutoff"
-      fail Flaw { at: at + sheet.start(first + row), message }
-    }
-
+    is_newer = cutoff.protects(cell)
+      else fail @not_a_time(at + sheet.start(first + row), cutoff.column, "the cutoff")
     newer |= u64(Int(is_newer)) << row
   })
 
   newer
+}
+
+// Returns a mask of the batch's rows that are older than --since.
+simd fn Reader.old_rows(self, batch: Batch, sheet: Sheet, first: Size, at: Size) -> u64 {
+  since = @since else return 0
+  (days, since_day) = (batch.days[since.column], i32(since.day()))
+  var older =
+    sheets.low_bits(batch.count) & masks.bitmask_x64(row => no_day < days[row] < since_day)
+  unsure = masks.bitmask_x64(row => days[row] == since_day) | batch.unreadable[since.column]
+  for_each_row(sheets.low_bits(batch.count) & unsure, row => {
+    cell = @export.value(sheet.written(first + row, @export.positions[since.column]))
+    is_old = since.is_old(cell)
+      else fail @not_a_time(at + sheet.start(first + row), since.column, "--since")
+    older |= u64(Int(is_old)) << row
+  })
+
+  older
+}
+
+fn Reader.not_a_time(self, at: Size, column: Size, limit: Str) -> Flaw {
+  name = @export.dialect.names[column]
+  Flaw { at, message: "{name} isn't a time, so the row can't be compared with {limit}" }
 }
 
 // Returns a mask of the rows that have one of the keys. `found` has their ranks.
@@ -238,7 +271,7 @@ inline fn rows_with_keys(
   known
 }
 
-// Returns the rows' checks, and blanks the fingerprints of those that are set aside.
+// Returns the rows' checks, and blanks the fingerprints of those that are set aside or left out.
 inline fn checks_of(
   edit fingerprints: [Fingerprint; batch_rows],
   aside: u64,
@@ -268,7 +301,7 @@ inline fn checks_of(
   checks
 }
 
-simd fn Reader.add_batch(self, edit progress: Progress, newer: u64) {
+simd fn Reader.add_batch(self, edit progress: Progress, newer: u64, older: u64) {
   // Each row that's newer is marked as set aside.
   claim progress.checks.size == old progress.checks.size + progress.batch.count
   claim every at in 0..progress.batch.count {
@@ -288,23 +321,32 @@ simd fn Reader.add_batch(self, edit progress: Progress, newer: u64) {
   edit fingerprints = progress.fingerprints
   batch.find_fingerprints(edit fingerprints)
   aside = newer | known
-  checks = checks_of(edit fingerprints, aside, @check_mask)
+  (left_out, skipped) = (older & ~aside, older | aside)
+  checks = checks_of(edit fingerprints, skipped, @check_mask)
   progress.checks.extend(checks[..count])
+  if @since is not none { progress.left_out.extend(flags_of(left_out)[..count]) }
 
   edit summary = reading.summary
   summary.checksum.merge(Checksum {
     ..checksum.fold(fingerprints[..count]),
-    rows: count - aside.count_ones(),
+    rows: count - aside.count_ones() - left_out.count_ones(),
   })
 
   summary.rows_set_aside += aside.count_ones()
+  summary.rows_left_out += left_out.count_ones()
   for column, mask in batch.unreadable {
-    if mask != 0 { summary.unreadable[column] += (mask & ~aside).count_ones() }
+    if mask != 0 { summary.unreadable[column] += (mask & ~skipped).count_ones() }
   }
 
   if @counts_days and @rules.day_column is some(column) {
-    progress.days.add(batch.days[column], all & ~aside)
+    progress.days.add(batch.days[column], all & ~skipped)
   }
+}
+
+inline fn flags_of(mask: u64) -> [Bool; batch_rows] {
+  var flags = [false; batch_rows]
+  for row in 0..batch_rows { flags[row] = ((mask >> row) & 1) == 1 }
+  flags
 }
 
 // Returns where some of the part's rows are. They have to be in order.
@@ -321,7 +363,7 @@ pub fn Part.spots(self, rows: [u32]) -> List<Spot> {
   spots
 }
 
-// What some rows of a part had added to their digest.
+// What some rows of a part add to their digest, if they're compared.
 data Share {
   rows: List<u32> = [],
   checksum: Checksum = Checksum {},
@@ -332,28 +374,37 @@ data Share {
 // Sets aside the rows whose keys turned out, after they were read, to have a newer row. Leaving out
 // only the newer rows would get their older versions blamed.
 pub fn Reader.set_aside_known_keys(self, edit digest: Digest) {
-  likely = parallel.map(digest.parts, part => rows_with_ranks(part, @newer))
-  numbers =
-    List.filled_by(likely.size, number => number).filter(number => not likely[number].is_empty())
-  shares = cores.map(
-    numbers,
-    number => (number, @share_of_known_keys(digest.parts[number], likely[number])),
-  )
-  for (number, share) in shares {
+  for (number, share) in @shares(digest.parts, @newer, :compared) {
     for row in share.rows { digest.parts[number].checks[row] = 0 }
     digest.summary.checksum.remove(share.checksum)
     digest.summary.rows_set_aside += share.rows.size
     for column, count in share.unreadable { digest.summary.unreadable[column] -= count }
     for (day, count) in share.days { digest.days.push((day, -count)) }
   }
+
+  if digest.summary.rows_left_out == 0 { return }
+
+  for (number, share) in @shares(digest.parts, @newer, :left_out) {
+    for row in share.rows { digest.parts[number].left_out[row] = false }
+    digest.summary.rows_left_out -= share.rows.size
+    digest.summary.rows_set_aside += share.rows.size
+  }
 }
 
-fn Reader.share_of_known_keys(self, part: Part, suspects: [u32]) -> Share {
+// Finds the rows that have this standing and one of the keys. Each share has its part's number.
+fn Reader.shares(self, parts: [Part], keys: KeySet, standing: Standing) -> List<(Int, Share)> {
+  likely = parallel.map(parts, part => rows_with_ranks(part, keys, standing))
+  numbers =
+    List.filled_by(likely.size, number => number).filter(number => not likely[number].is_empty())
+  cores.map(numbers, number => (number, @share_of_keys(parts[number], likely[number], keys)))
+}
+
+fn Reader.share_of_keys(self, part: Part, suspects: [u32], keys: KeySet) -> Share {
   var share = Share { unreadable: List.filled(@rules.columns.size, 0) }
   var rows = Rows(@export)
   rows.read(part.spots(suspects))
   for at, row in suspects {
-    if not @newer.has(rows.spots[at].rank, rows.forms(at, 0, @rules.key_width)) { continue }
+    if not keys.has(rows.spots[at].rank, rows.forms(at, 0, @rules.key_width)) { continue }
 
     share.rows.push(row)
     share.checksum.merge(checksum.fold([checksum.fingerprint(rows.form(at))]))
@@ -364,20 +415,20 @@ fn Reader.share_of_known_keys(self, part: Part, suspects: [u32]) -> Share {
   share
 }
 
-spec fn Part.may_have_key(self, row: Int, keys: KeySet) -> Bool {
-  @checks.get(row) != 0 and @ranks.numbers.get(row) is some(rank) and keys.has_rank(rank)
+spec fn Part.may_have_key(self, row: Int, keys: KeySet, standing: Standing) -> Bool {
+  @standing(row) == standing and @ranks.numbers.get(row) is some(rank) and keys.has_rank(rank)
 }
 
-simd fn rows_with_ranks(part: Part, keys: KeySet) -> List<u32> {
-  // It finds each row that has one of the keys' ranks and is still compared, and no other.
+simd fn rows_with_ranks(part: Part, keys: KeySet, standing: Standing) -> List<u32> {
+  // It finds each row that has one of the keys' ranks and this standing, and no other.
   claim every at: u32 {
-    result.has(at) == (at < part.ranks.size and part.may_have_key(at, keys))
+    result.has(at) == (at < part.ranks.size and part.may_have_key(at, keys, standing))
   }
 
   var rows = List<u32>(), found = [u64(0); batch_rows]
   for first in 0..part.ranks.size by batch_rows {
     invariant every at: u32 {
-      rows.has(at) == (at < min(first, part.ranks.size) and part.may_have_key(at, keys))
+      rows.has(at) == (at < min(first, part.ranks.size) and part.may_have_key(at, keys, standing))
     }
 
     count = min(part.ranks.size - first, batch_rows)
@@ -387,11 +438,16 @@ simd fn rows_with_ranks(part: Part, keys: KeySet) -> List<u32> {
       invariant every later in count..batch_rows { not has_bit(left, later) }
       invariant every at: u32 {
         rows.has(at)
-          == (at < first + count and not has_bit(left, at - first) and part.may_have_key(at, keys))
+          == (at < first + count
+            and not has_bit(left, at - first)
+            and part.may_have_key(at, keys, standing))
       }
 
       row = masks.first_set_bit(left)
-      if part.checks[first + row] != 0 and keys.has_rank(found[row]) { rows.push(u32(first + row)) }
+      if part.standing(first + row) == standing and keys.has_rank(found[row]) {
+        rows.push(u32(first + row))
+      }
+
       left = masks.clear_first_set_bit(left)
     }
   }

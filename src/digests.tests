@@ -1,6 +1,7 @@
 import csv
 import random
 import ./samples
+import ./times
 import ./values
 
 // The plain version: the library's CSV reader, a cell at a time, and ordinary sums. It's for an
@@ -65,4 +66,36 @@ test "cells that aren't of their column's kind are counted" {
 test "a flaw is given its line, whichever block it's in" {
   rows = "a,1,,\"x\ny\",\na,2,,,\n{each("a,3,,", "a,3,,b\"c,", "a,3,,\"b,")}\na,4,,,\n"
   expect digest_of(rows, each(1..40)) fails exports.Unreadable { line: 5, .. }
+}
+
+test "old rows are only counted, and an old row of a newer key counts as set aside" (
+  seed: Int,
+  count: u8,
+) {
+  rules = samples.order_rules()
+  var rng = random.new(seed), orders = List<samples.Order>(), newer = KeySet()
+  for _ in 0..count { orders.push(samples.any_order(edit rng, 20)) }
+  (export, _) = samples.write(edit rng, orders, rules, rules.source)
+  (first, last) = (rng.below(70), 70 + rng.below(30))
+  reader = Reader {
+    export,
+    rules,
+    cutoff: Cutoff { column: 4, at: times.Instant { seconds: last * 3600 } },
+    since: samples.since(first),
+    newer: KeySet(),
+    part_rows: 1 + rng.below(100),
+  }
+
+  var (digest, keys) = reader.digest(runs.Sizes { block: 1 + rng.below(8000), blocks_per_run: 3 })
+  newer.add(keys)
+  Reader { ..reader, newer }.set_aside_known_keys(edit digest)
+
+  newer_keys =
+    orders.filter(order => order.at is some(at) and at > last).map(order => samples.key(order, 2))
+  due = orders.filter(order => not newer_keys.has(samples.key(order, 2)))
+  recent = due.filter(order => not order.is_old(first))
+  expect digest.summary.rows_set_aside == orders.size - due.size
+  expect digest.summary.rows_left_out == due.size - recent.size
+  expect digest.summary.checksum
+    == plain_checksum(samples.write(edit rng, recent, rules, rules.source).0, rules)
 }

@@ -5,11 +5,13 @@ import sim
 import tasks
 import time
 import ./comparison { Tuning }
+import ./cutoffs { Since }
 import ./exports { Export }
 import ./inputs { Input }
 import ./narrowing
 import ./rules { Dialect, Rules }
 import ./runs
+import ./times
 
 pub const rules_text = """
   \{
@@ -54,6 +56,14 @@ pub fn any_tuning(edit rng: random.Rng) -> Tuning {
 
 // `at` counts hours from the start of 1970.
 pub data Order { shop: Text, id: Int, cents: Int?, note: Text?, at: Int? }
+
+pub fn since(hour: Int) -> Since {
+  Since { column: 4, at: times.Instant { seconds: hour * 3600 } }
+}
+
+pub fn Order.is_old(self, since_hour: Int?) -> Bool {
+  since_hour is some(first) and @at is some(hour) and hour < first
+}
 
 // Some of the keys differ only after their first eight or sixteen bytes.
 const shops: List<Text> = ["", "a", "north", "north side market 1", "north side market 2", "école"]
