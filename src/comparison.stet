@@ -62,36 +62,48 @@ pub fn Task.compare<T: Copy + Owned>(self, inspect: concurrent fn(Page) -> T) ->
     if comparison.source.checksum == comparison.warehouse.checksum { return comparison }
 
     comparison.source_rows_by_day = ours.rows_by_day()
-    var (source, warehouse) = @suspects(ours, theirs, is_narrowed)
-    @put_in_order(edit source, edit warehouse)
-    bounds = page_bounds(source.spots, warehouse.spots, @tuning.page_rows)
-    judged = cores.map(bounds.chunks(pages_per_job).list(), job => {
-      var source_rows = Rows(@source), warehouse_rows = Rows(@warehouse)
-      job.map(spans => {
-        source.read(spans.source, edit source_rows)
-        warehouse.read(spans.warehouse, edit warehouse_rows)
-        (
-          inspect(@judge(source_rows, warehouse_rows)),
-          source_rows.checksum(),
-          warehouse_rows.checksum(),
-        )
-      })
-    })
-
-    var source_rest = copy comparison.source.checksum
-    var warehouse_rest = copy comparison.warehouse.checksum
-    for job in take judged {
-      for (made, source_share, warehouse_share) in take job {
-        comparison.pages.push(made)
-        source_rest.remove(source_share)
-        warehouse_rest.remove(warehouse_share)
-      }
-    }
-
-    if source_rest == warehouse_rest { return comparison }
+    (source, warehouse) = @suspects(ours, theirs, is_narrowed)
+    comparison.pages = @judge_pages(source, warehouse, inspect) else continue
+    return comparison
   }
 
   panic("the rows don't add up to their checksums")
+}
+
+// Returns what `inspect` makes of each page, or none if the suspects don't account for the whole
+// difference between the checksums.
+fn Task.judge_pages<T: Copy + Owned>(
+  self,
+  take source: Suspects,
+  take warehouse: Suspects,
+  inspect: concurrent fn(Page) -> T,
+) -> List<T>? {
+  @put_in_order(edit source, edit warehouse)
+  bounds = page_bounds(source.spots, warehouse.spots, @tuning.page_rows)
+  judged = cores.map(bounds.chunks(pages_per_job).list(), job => {
+    var source_rows = Rows(@source), warehouse_rows = Rows(@warehouse)
+    job.map(spans => {
+      source.read(spans.source, edit source_rows)
+      warehouse.read(spans.warehouse, edit warehouse_rows)
+      (
+        inspect(@judge(source_rows, warehouse_rows)),
+        source_rows.checksum(),
+        warehouse_rows.checksum(),
+      )
+    })
+  })
+
+  var pages = List<T>()
+  var source_rest = copy source.whole, warehouse_rest = copy warehouse.whole
+  for job in take judged {
+    for (made, source_share, warehouse_share) in take job {
+      pages.push(made)
+      source_rest.remove(source_share)
+      warehouse_rest.remove(warehouse_share)
+    }
+  }
+
+  if source_rest == warehouse_rest { pages } else { none }
 }
 
 // Sets aside every row, on both sides, whose key has a row that's newer than the cutoff on either.
@@ -127,7 +139,8 @@ fn Task.digest(self, side: Side, newer: KeySet) -> (Digest, List<KeyList>) {
 }
 
 // The rows of one export that have to be judged. Without a stash, they're in the export's order.
-type Suspects { spots: List<Spot>, stash: Stash? = none }
+// `whole` is the checksum of all the rows that are compared.
+type Suspects { spots: List<Spot>, whole: Checksum, stash: Stash? = none }
 
 // Takes the digests, so that their memory is free before any row is read again.
 fn Task.suspects(
@@ -154,7 +167,7 @@ fn suspects_in(take digest: Digest, rows: [List<u32>]) -> Suspects {
     share.copy_from(digest.parts[number].spots(rows[number]))
   })
 
-  Suspects { spots }
+  Suspects { spots, whole: digest.summary.checksum }
 }
 
 fn Suspects.read(self, span: Span, edit rows: Rows) {
