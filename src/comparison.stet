@@ -57,7 +57,9 @@ pub fn Task.compare<T: Copy + Owned>(self, inspect: concurrent fn(Page) -> T) ->
   // Narrowing goes by 32 bits of each fingerprint, so about one difference in four billion escapes
   // it. The whole checksums show that, and then every row is judged.
   for is_narrowed in [true, false] {
-    (ours, theirs) = @digests()
+    var (ours, theirs) = @digests()
+    if not @take_back_old_rows(edit ours, edit theirs, is_narrowed) { continue }
+
     var comparison = Comparison<T> { source: ours.summary, warehouse: theirs.summary }
     if comparison.source.checksum == comparison.warehouse.checksum { return comparison }
 
@@ -119,6 +121,43 @@ fn Task.digests(self) -> (Digest, Digest) {
   (ours, theirs)
 }
 
+// If a key's recent rows differ, its old ones have to be compared too. Otherwise a row whose other
+// version is old would be called missing or extra, and the repair would double or lose its key.
+// Returns false if narrowing missed a difference.
+fn Task.take_back_old_rows(
+  self,
+  edit ours: Digest,
+  edit theirs: Digest,
+  is_narrowed: Bool,
+) -> Bool {
+  left_out = ours.summary.rows_left_out + theirs.summary.rows_left_out
+  if left_out == 0 or ours.summary.checksum == theirs.summary.checksum { return true }
+
+  found = @search(ours, theirs, is_narrowed)
+  (source, warehouse) = (suspects_in(ours, found.source), suspects_in(theirs, found.warehouse))
+  var keys = KeySet()
+  keys.add(@judge_pages(source, warehouse, page => @differing_keys(page)) else return false)
+  @reader(:source, KeySet()).take_back(edit ours, keys)
+  @reader(:warehouse, KeySet()).take_back(edit theirs, keys)
+  true
+}
+
+fn Task.differing_keys(self, page: Page) -> KeyList {
+  var keys = KeyList()
+  for difference in page.differences {
+    rows = if difference is :missing(_) { page.source } else { page.warehouse }
+    row = match difference {
+      :missing(at) | :doubled(_, at) | :altered(_, at) | :extra(at) => at
+    }
+
+    // The page's own ranks may not be the digests'.
+    key = rows.forms(row, 0, @rules.key_width)
+    keys.push(ranks.plain_rank(key), key)
+  }
+
+  keys
+}
+
 fn Task.reader(self, side: Side, newer: KeySet) -> Reader {
   Reader {
     export: if side is :source { @source } else { @warehouse },
@@ -149,17 +188,21 @@ fn Task.suspects(
   take theirs: Digest,
   is_narrowed: Bool,
 ) -> (Suspects, Suspects) {
-  found = if is_narrowed {
+  found = @search(ours, theirs, is_narrowed)
+  source = suspects_in(ours, found.source)
+  drop(ours)
+  (source, suspects_in(theirs, found.warehouse))
+}
+
+fn Task.search(self, ours: Digest, theirs: Digest, is_narrowed: Bool) -> narrowing.Found {
+  if is_narrowed {
     narrowing.search(ours.parts, theirs.parts, @tuning.limits)
   } else {
     narrowing.everything(ours.parts, theirs.parts)
   }
-
-  source = suspects_in(ours, found.source)
-  (source, suspects_in(theirs, found.warehouse))
 }
 
-fn suspects_in(take digest: Digest, rows: [List<u32>]) -> Suspects {
+fn suspects_in(digest: Digest, rows: [List<u32>]) -> Suspects {
   var spots = List.filled(rows.sum(list => list.size), Spot { rank: 0, start: 0, size: 0, line: 0 })
   var bounds: List<Int> = [0]
   for number, some_rows in rows { bounds.push(bounds[number] + some_rows.size) }

@@ -92,8 +92,23 @@ fn by_lines(page: Page) -> List<Difference> {
   })
 }
 
-// `hour` is the cutoff, and `width` is the key's.
-fn expect_model(edit rng: random.Rng, orders: [Order], loaded: [Order], hour: Int?, width: Size) {
+// Keeps the orders that are recent, or whose key's recent orders aren't the same as the others'.
+fn not_left_out(orders: [Order], others: [Order], since: Int?, width: Size) -> List<Order> {
+  differing = (without(orders, others) + without(others, orders))
+    .filter(order => not order.is_old(since))
+    .map(order => key(order, width))
+  orders.filter(order => not order.is_old(since) or differing.has(key(order, width)))
+}
+
+// `hour` is the cutoff, `since` is an hour too, and `width` is the key's.
+fn expect_model(
+  edit rng: random.Rng,
+  orders: [Order],
+  loaded: [Order],
+  hour: Int?,
+  width: Size,
+  since: Int? = none,
+) {
   declared = samples.order_rules(width)
   source = write(edit rng, orders, declared, declared.source)
   warehouse = write(edit rng, loaded, declared, declared.warehouse)
@@ -104,6 +119,7 @@ fn expect_model(edit rng: random.Rng, orders: [Order], loaded: [Order], hour: In
     warehouse: warehouse.export,
     rules: declared,
     cutoff,
+    since: since.map(h => samples.since(h)),
     tuning,
   }.compare(page => by_lines(page))
 
@@ -123,12 +139,17 @@ fn expect_model(edit rng: random.Rng, orders: [Order], loaded: [Order], hour: In
     .map(order => key(order, width))
   due = orders.filter(order => not newer_keys.has(key(order, width)))
   due_loaded = loaded.filter(order => not newer_keys.has(key(order, width)))
-  expect kinds == expected_kinds(due, due_loaded, width)
+  ours = not_left_out(due, due_loaded, since, width)
+  theirs = not_left_out(due_loaded, due, since, width)
+  expect kinds == expected_kinds(ours, theirs, width)
   expect outcome.source.rows_set_aside == orders.size - due.size
   expect outcome.warehouse.rows_set_aside == loaded.size - due_loaded.size
+  expect outcome.source.rows_left_out == due.size - ours.size
+  expect outcome.warehouse.rows_left_out == due_loaded.size - theirs.size
+  expect (outcome.source.checksum.rows, outcome.warehouse.checksum.rows) == (ours.size, theirs.size)
 
-  mended = without(due_loaded, surplus) + lacking
-  expect mended.size == due.size and without(due, mended).is_empty()
+  mended = without(theirs, surplus) + lacking
+  expect mended.size == ours.size and without(ours, mended).is_empty()
 }
 
 test "the differences are the model's, and mending the rows that are named mends the copy" (
@@ -143,6 +164,8 @@ test "the differences are the model's, and mending the rows that are named mends
   loaded = damaged(edit rng, orders, damage)
   hour = cutoff_hour.map(n => 99 - Int(n % 100))
   expect_model(edit rng, orders, loaded, hour, if is_by_id { 1 } else { 2 })
+  since = rng.below(1 + (hour else 99))
+  expect_model(edit rng, orders, loaded, hour, if is_by_id { 1 } else { 2 }, since)
 }
 
 // In the shop "ab", these ids have the same rank. If the hash changes, a search of the first few
@@ -174,12 +197,38 @@ test "a key that shares its rank with another is set aside and judged by itself"
   }
 }
 
+test "nor does it get its old rows back because the other differs" {
+  var rng = random.new(1)
+  (firsts, seconds) = (versions(twins[0]), versions(twins[1]))
+  (ours, theirs) = (firsts[each(0..firsts.size)], firsts[each(0..firsts.size)])
+  for more_of_ours in seconds {
+    for more_of_theirs in seconds {
+      expect_model(edit rng, ours + more_of_ours, more_of_theirs + theirs, none, 2, since: 50)
+    }
+  }
+}
+
 test "a difference that the checks miss is still found" {
   declared = samples.order_rules(1)
   source = samples.export_of("shop,id,total,note,at\na,1,1,,\na,2,1,,\na,3,1,,", declared)
   warehouse = samples.export_of("shop,id,total,note,at\na,1,2,,\na,2,1,,", declared)
   task = Task { source, warehouse, rules: declared, tuning: Tuning { check_mask: 0 } }
   expect task.compare(page => by_lines(page)).pages.flatten() == [:altered(2, 2), :missing(4)]
+}
+
+test "and its key still gets its old rows back" {
+  declared = samples.order_rules(1)
+  source = samples.export_of("shop,id,total,note,at\na,1,1,,\na,1,1,,1970-01-01", declared)
+  warehouse = samples.export_of("shop,id,total,note,at\na,1,2,,\na,2,1,,1970-01-01", declared)
+  task = Task {
+    source,
+    warehouse,
+    rules: declared,
+    since: samples.since(24),
+    tuning: Tuning { check_mask: 0 },
+  }
+
+  expect task.compare(page => by_lines(page)).pages.flatten() == [:altered(2, 2), :missing(3)]
 }
 
 test "two rows whose fingerprints share a lane still differ" {

@@ -271,6 +271,10 @@ inline fn rows_with_keys(
   known
 }
 
+inline fn check_of(fingerprint: Fingerprint, mask: u32) -> u32 {
+  max(fingerprint.lanes[0] & mask, 1)
+}
+
 // Returns the rows' checks, and blanks the fingerprints of those that are set aside or left out.
 inline fn checks_of(
   edit fingerprints: [Fingerprint; batch_rows],
@@ -284,7 +288,7 @@ inline fn checks_of(
   }
 
   var checks = [u32(0); batch_rows], left = aside
-  for row in 0..batch_rows { checks[row] = max(fingerprints[row].lanes[0] & mask, 1) }
+  for row in 0..batch_rows { checks[row] = check_of(fingerprints[row], mask) }
   while left != 0 {
     invariant every at in 0..batch_rows {
       is_done = has_bit(aside, at) and not has_bit(left, at)
@@ -366,6 +370,7 @@ pub fn Part.spots(self, rows: [u32]) -> List<Spot> {
 // What some rows of a part add to their digest, if they're compared.
 data Share {
   rows: List<u32> = [],
+  checks: List<u32> = [],  // only for rows that are left out, which have none in the part
   checksum: Checksum = Checksum {},
   unreadable: List<Int>,
   days: List<(DayNumber, Int)> = [],
@@ -391,6 +396,21 @@ pub fn Reader.set_aside_known_keys(self, edit digest: Digest) {
   }
 }
 
+// Makes the rows that were left out count as compared, if they have one of the keys.
+pub fn Reader.take_back(self, edit digest: Digest, keys: KeySet) {
+  for (number, share) in @shares(digest.parts, keys, :left_out) {
+    edit part = digest.parts[number]
+    for at, row in share.rows {
+      (part.checks[row], part.left_out[row]) = (share.checks[at], false)
+    }
+
+    digest.summary.checksum.merge(share.checksum)
+    digest.summary.rows_left_out -= share.rows.size
+    for column, count in share.unreadable { digest.summary.unreadable[column] += count }
+    digest.days.extend(share.days)
+  }
+}
+
 // Finds the rows that have this standing and one of the keys. Each share has its part's number.
 fn Reader.shares(self, parts: [Part], keys: KeySet, standing: Standing) -> List<(Int, Share)> {
   likely = parallel.map(parts, part => rows_with_ranks(part, keys, standing))
@@ -407,7 +427,9 @@ fn Reader.share_of_keys(self, part: Part, suspects: [u32], keys: KeySet) -> Shar
     if not keys.has(rows.spots[at].rank, rows.forms(at, 0, @rules.key_width)) { continue }
 
     share.rows.push(row)
-    share.checksum.merge(checksum.fold([checksum.fingerprint(rows.form(at))]))
+    fingerprint = checksum.fingerprint(rows.form(at))
+    share.checksum.merge(checksum.fold([fingerprint]))
+    if part.standing(row) is :left_out { share.checks.push(check_of(fingerprint, @check_mask)) }
     for column, edit count in share.unreadable { count += Int(rows.is_unreadable(at, column)) }
     if @counts_days and rows.day(at, @rules.day_column) is some(day) { share.days.push((day, 1)) }
   }

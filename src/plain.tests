@@ -2,7 +2,7 @@
 // both exports in memory, normalizes a cell at a time, and judges every key.
 import ./cells
 import ./checksum { Checksum }
-import ./cutoffs { Cutoff }
+import ./cutoffs { Cutoff, Since }
 import ./exports { Export }
 import ./rules { Dialect, Rules }
 import ./values
@@ -46,7 +46,13 @@ pub fn checksum_of(rows: [Row]) -> Checksum {
 // The rows that are compared, and their differences, which refer to them by their positions.
 pub data Outcome { source: List<Row>, warehouse: List<Row>, differences: List<Difference> }
 
-pub fn compare(source: Export, warehouse: Export, rules: Rules, cutoff: Cutoff?) -> Outcome {
+pub fn compare(
+  source: Export,
+  warehouse: Export,
+  rules: Rules,
+  cutoff: Cutoff?,
+  since: Since? = none,
+) -> Outcome {
   var ours = rows_of(source), theirs = rows_of(warehouse), newer = Set<List<u8>>()
   for row in ours + theirs {
     if cutoff is some(agreed) and agreed.protects(row.values[agreed.column]) == true {
@@ -56,6 +62,7 @@ pub fn compare(source: Export, warehouse: Export, rules: Rules, cutoff: Cutoff?)
 
   ours.retain(row => not newer.has(row.key(rules)))
   theirs.retain(row => not newer.has(row.key(rules)))
+  if since is some(start) { leave_out_old_rows(edit ours, edit theirs, rules, start) }
   (our_keys, their_keys) = (by_key(ours, rules), by_key(theirs, rules))
   differences = Set.of(our_keys.keys() + their_keys.keys()).keys().sorted().flat_map(key => {
     judge((our_keys.get(key) else []).sorted(), (their_keys.get(key) else []).sorted())
@@ -63,6 +70,26 @@ pub fn compare(source: Export, warehouse: Export, rules: Rules, cutoff: Cutoff?)
 
   Outcome { source: ours, warehouse: theirs, differences }
 }
+
+// A key keeps its old rows only if its recent ones differ.
+fn leave_out_old_rows(edit ours: List<Row>, edit theirs: List<Row>, rules: Rules, since: Since) {
+  var surplus = Map<(List<u8>, List<u8>), Int>()
+  for at, row in ours + theirs {
+    if row.is_old(since) { continue }
+    surplus.get_or_insert((row.key(rules), row.forms.flatten()), 0) += if at < ours.size {
+      1
+    } else {
+      -1
+    }
+  }
+
+  surplus.retain((_, count) => count != 0)
+  differing = Set.of(surplus.keys().map(((key, _)) => copy key))
+  ours.retain(row => not row.is_old(since) or differing.has(row.key(rules)))
+  theirs.retain(row => not row.is_old(since) or differing.has(row.key(rules)))
+}
+
+fn Row.is_old(self, since: Since) -> Bool { since.is_old(@values[since.column]) == true }
 
 fn Row.key(self, rules: Rules) -> List<u8> { @forms[..rules.key_width].flatten() }
 

@@ -1,6 +1,6 @@
 import random
 import ./comparison { Tuning }
-import ./cutoffs { Cutoff }
+import ./cutoffs { Cutoff, Since }
 import ./exports { Export }
 import ./inputs { Input }
 import ./plain { Outcome, Row }
@@ -83,7 +83,7 @@ fn plain_lists(rules: Rules, outcome: Outcome, max_rows: Size?) -> Text {
 }
 
 fn expect_plain_report(task: Task, max_rows: Size?) {
-  expected = plain.compare(task.source, task.warehouse, task.rules, task.cutoff)
+  expected = plain.compare(task.source, task.warehouse, task.rules, task.cutoff, task.since)
   report = Report.of(task, max_rows)
   var text = List<u8>()
   report.write(bytes => text.extend(bytes))
@@ -131,6 +131,8 @@ test "generated tables get the plain version's report" (
 
   task = Task { source, warehouse, rules: declared, cutoff, tuning: samples.any_tuning(edit rng) }
   expect_plain_report(task, max_rows.map(n => n % 20))
+  since = samples.since(rng.below(100 - (cutoff_hour else 0) % 100))
+  expect_plain_report(Task { ..task, since }, none)
 }
 
 // The tables above are read in blocks of a few rows. These fill batches, blocks, parts and pages.
@@ -150,7 +152,8 @@ test "a larger table gets the plain version's report, with the usual sizes" {
   (source, _) = samples.write(edit rng, orders, declared, declared.source)
   (warehouse, _) = samples.write(edit rng, loaded, declared, declared.warehouse)
   cutoff = Cutoff { column: 4, at: times.Instant { seconds: 90 * 3600 } }
-  expect_plain_report(Task { source, warehouse, rules: declared, cutoff }, none)
+  since: Since? = each(none, samples.since(50))
+  expect_plain_report(Task { source, warehouse, rules: declared, cutoff, since }, none)
 }
 
 // Each row is "id,total,note,at". The rows aren't listed, since their lines may have moved.
