@@ -1,4 +1,5 @@
-// reconcile SOURCE WAREHOUSE --rules FILE [--cutoff TIME] [--repair FILE [--max-repairs N]]
+// reconcile SOURCE WAREHOUSE --rules FILE [--cutoff TIME] [--since TIME]
+//   [--repair FILE [--max-repairs N]]
 //
 // Exits as diff does: with 0 if the copies agree, 1 if they differ, and 2 if it couldn't tell.
 import cli
@@ -6,7 +7,7 @@ import io
 import json
 import system
 import ./comparison { BadExport, Side, Task }
-import ./cutoffs { Cutoff }
+import ./cutoffs { Cutoff, Since }
 import ./exports { Export }
 import ./inputs { Input }
 import ./outputs
@@ -21,6 +22,7 @@ data Options {
   warehouse: cli.File,      // the export of the copy
   rules: cli.File,          // declares the key, the columns and how to compare them
   cutoff: Text?,            // leave out rows that changed after this, such as 2027-01-06T02:00:00Z
+  since: Text?,             // leave out rows that last changed before this
   max_rows: Size?,          // list at most N differences of each kind
   repair: cli.FileOrDash?,  // write the rows to delete and insert, or with - print only those
   max_repairs: Size?,       // refuse a repair that covers more than N keys
@@ -31,23 +33,34 @@ Options is cli.Cli {
   warehouse as "WAREHOUSE"
   rules as "-r --rules FILE"
   cutoff as "-c --cutoff TIME"
+  since as "--since TIME"
   max_rows as "-n --max-rows N"
   repair as "--repair FILE"
   max_repairs as "--max-repairs N"
 }
 
-type BadCutoff { message: Text }
+type BadTime { message: Text }
 
-// A bare date is refused, since it could mean either end of that day.
-fn read_cutoff(option: Text?, declared: rules.Rules) -> Cutoff? {
+// Returns the cutoff's column and the option's time. A bare date is refused, since it could mean
+// either end of that day.
+fn read_time(name: Str, option: Text?, declared: rules.Rules) -> (Size, times.Instant)? {
   text = try option
   column = declared.cutoff_column
-    else fail BadCutoff { message: "needs a cutoff_column in the rules" }
-  if times.parse(text) is some(time) and not time.is_whole_day {
-    return Cutoff { column, at: time.start }
+    else fail BadTime { message: "{name} needs a cutoff_column in the rules" }
+  if times.parse(text) is some(time) and not time.is_whole_day { return (column, time.start) }
+
+  fail BadTime { message: "{name} needs a date and a time, such as 2027-01-06T02:00:00Z" }
+}
+
+fn read_period(options: Options, declared: rules.Rules) -> (Since?, Cutoff?) {
+  since = read_time("--since", options.since, declared).map(((column, at)) => Since { column, at })
+  cutoff =
+    read_time("--cutoff", options.cutoff, declared).map(((column, at)) => Cutoff { column, at })
+  if since is some(start) and cutoff is some(end) and cutoffs.is_earlier(end.at, start.at) {
+    fail BadTime { message: "--since can't be later than --cutoff" }
   }
 
-  fail BadCutoff { message: "needs a date and a time, such as 2027-01-06T02:00:00Z" }
+  (since, cutoff)
 }
 
 fn open(side: Side, take input: Input, columns: [rules.Column], dialect: rules.Dialect) -> Export {
@@ -116,7 +129,7 @@ fn write_repair(outcome: Report, target: cli.FileOrDash, options: Options, decla
 // other error can follow it.
 fn run(options: Options) -> Verdict {
   // There's no verdict that a repair should go with, unless the repair was written.
-  claim if succeeds and options.repair is not none and result is not :nothing_compared {
+  claim if succeeds and options.repair is not none and result is not :nothing_compared(_) {
     outputs.write returned _
   }
 
@@ -139,7 +152,7 @@ fn run(options: Options) -> Verdict {
   }
 
   declared = rules.parse(io.read(options.rules.path()))
-  cutoff = read_cutoff(options.cutoff, declared)
+  (since, cutoff) = read_period(options, declared)
   if options.repair is some(target) { check_repair(target, options, declared) }
 
   var opened = inputs.open_all([options.source.path(), options.warehouse.path()])
@@ -147,14 +160,14 @@ fn run(options: Options) -> Verdict {
   warehouse = open(:warehouse, opened.remove(0), declared.columns, declared.warehouse)
   prints_report = not (options.repair is some(target) and target.file() is none)
   outcome = Report.of(
-    Task { source, warehouse, rules: declared, cutoff },
+    Task { source, warehouse, rules: declared, cutoff, since },
     if prints_report { options.max_rows } else { 0 },
     wants_repair: options.repair is not none,
   )
 
   if prints_report { io.with_stdout(add => outcome.write(add)) }
   verdict = outcome.verdict()
-  if options.repair is some(target) and verdict is not :nothing_compared {
+  if options.repair is some(target) and verdict is not :nothing_compared(_) {
     write_repair(outcome, target, options, declared)
   }
 
@@ -181,7 +194,7 @@ fn main() -> u8 {
     message: Text = match failure {
       io.Error(e) => "{e.unquoted()}"
       rules.Invalid(e) => "{options.rules.text()}: {e.message}"
-      BadCutoff(e) => "--cutoff {e.message}"
+      BadTime(e) => e.message
       NoRepair(e) => e.message
       outputs.Unsure(e) => "the repair may or may not have been saved: {e.cause.unquoted()}"
       BadExport(e) => {
@@ -196,6 +209,7 @@ fn main() -> u8 {
   match verdict {
     :agree => 0
     :differ => 1
-    :nothing_compared => io.report(2, "reconcile: nothing was compared, so check --cutoff")
+    :nothing_compared(:cutoff) => io.report(2, "reconcile: nothing was compared, so check --cutoff")
+    :nothing_compared(:since) => io.report(2, "reconcile: nothing was compared, so check --since")
   }
 }

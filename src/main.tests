@@ -975,3 +975,229 @@ test "two runs that save to one file at once leave the whole repair of one" with
     expect read_file("fix") == new_repair or read_file("fix") == "repair_action,id,status\n"
   })
 }
+
+const total_rules = """
+  \{
+    "key": ["id"],
+    "cutoff_column": "updated",
+    "columns": [
+      \{"name": "id", "kind": "decimal"},
+      \{"name": "total", "kind": "decimal"},
+      \{"name": "updated", "kind": "time"}
+    ]
+  }
+  """
+
+fn with_totals(ours: Str, theirs: Str, scene: fn()) {
+  with_tool(() => {
+    write_tables(total_rules, "id,total,updated\n{ours}", "id,total,updated\n{theirs}")
+    scene()
+  })
+}
+
+const this_year = "--since 2027-01-01T00:00:00Z"
+
+const two_years = """
+  1,10,2026-03-01 09:00:00
+  2,20,2026-06-01 09:00:00
+  3,30,2027-01-02 09:00:00
+  4,40,2027-01-03 09:00:00
+  """
+
+const wrong_last_year = """
+  4,40.0,2027-01-03T09:00:00Z
+  1,n/a,2026-03-01T09:00:00Z
+  3,30,2027-01-02T09:00:00Z
+  """
+
+test "--since leaves out the old rows, and their differences" with scenarios {
+  report = """
+    The recent rows agree.
+
+    The source: 2 rows compared
+      checksum 00000000818b6696-00000000b8cce6b4-00000000b30e7d9c-000000012178f5f3
+      2 rows left out, older than --since
+    The warehouse: 2 rows compared
+      checksum 00000000818b6696-00000000b8cce6b4-00000000b30e7d9c-000000012178f5f3
+      1 row left out, older than --since
+
+    """
+
+  with_totals(two_years, wrong_last_year, () => {
+    expect compare(this_year) == CommandResult { stdout: report }
+  })
+}
+
+const check_since = "nothing was compared, so check --since"
+
+test "a run that left out rows and compared none doesn't pass, or write a repair" with scenarios {
+  report = """
+    Nothing was compared.
+
+    The source: 0 rows compared
+      checksum 0000000000000000-0000000000000000-0000000000000000-0000000000000000
+      4 rows left out, older than --since
+    The warehouse: 0 rows compared
+      checksum 0000000000000000-0000000000000000-0000000000000000-0000000000000000
+      3 rows left out, older than --since
+
+    """
+
+  with_totals(two_years, wrong_last_year, () => {
+    since = "--since '2027-01-04 00:00:00'"
+    expect compare(since) == CommandResult { ..trouble(check_since), stdout: report }
+    expect_refusal(since, check_since)
+
+    // Here order 4 is set aside, and the rest are left out.
+    both = "--since 2027-01-03T00:00:00Z --cutoff 2027-01-03T00:00:00Z"
+    expect compare(both).stdout.starts_with("Nothing was compared.\n")
+    expect_refusal(both, check_since)
+  })
+}
+
+test "a --since that can't be applied gives an error" with scenarios {
+  cutoff = "--cutoff 2027-01-06T02:00:00Z"
+  with_totals(two_years, wrong_last_year, () => {
+    for time in ["2027-01-06T02:00:01Z", "2027-01-06T01:00:00.000000001-01"] {
+      expect compare("--since {time} {cutoff}") == trouble("--since can't be later than --cutoff")
+    }
+
+    for time in ["2027-01-01", "yesterday"] {
+      expect compare("--since {time}")
+        == trouble("--since needs a date and a time, such as 2027-01-06T02:00:00Z")
+    }
+
+    expect reconcile("id,total,updated\n1,10,\n2,20,soon", this_year) == trouble(
+      "warehouse: line 3: updated isn't a time, so the row can't be compared with --since"
+    )
+
+    write_file("rules", total_rules.replace("cutoff_column", "day_column"))
+    for more in ["", cutoff] {
+      expect compare("{this_year} {more}") == trouble("--since needs a cutoff_column in the rules")
+    }
+  })
+}
+
+test "the checksums, patterns and repair cover the recent rows" with scenarios {
+  ours = """
+    1,10,2026-03-01 09:00:00
+    2,20,2026-03-01 10:00:00
+    3,30,2027-01-02 09:00:00
+    4,40,2027-01-04 09:00:00
+    5,50,2027-01-04 10:00:00
+    6,60,2027-01-05 09:00:00
+    """
+
+  theirs = """
+    6,60,2027-01-05 09:00:00
+    9,90,2026-05-01 09:00:00
+    3,n/a,2027-01-02 09:00:00
+    """
+
+  report = """
+    The copies differ: 2 missing, 0 doubled, 1 altered, 0 extra.
+
+    The source: 4 rows compared
+      checksum 000000023869b89a-000000010a60ba4f-000000020826ae38-00000001d737e17b
+      2 rows left out, older than --since
+    The warehouse: 2 rows compared
+      checksum 0000000188c2721e-00000000fab05e78-0000000120371a0e-00000000e757e585
+      1 row left out, older than --since
+      total can't be read in 1 row, and is taken as it's written
+
+    Patterns
+      2027-01-04 is absent: the warehouse has none of its 2 rows
+
+    Missing
+      id=4: source line 5
+      id=5: source line 6
+
+    Altered
+      id=3: source line 4, warehouse line 4
+        total: 30 -> "n/a"
+
+    """
+
+  repair = """
+    repair_action,id,total,updated
+    delete,3,n/a,2027-01-02 09:00:00
+    insert,3,30,2027-01-02 09:00:00
+    insert,4,40,2027-01-04 09:00:00
+    insert,5,50,2027-01-04 10:00:00
+
+    """
+
+  with_totals(ours, theirs, () => {
+    expect compare(this_year) == CommandResult { exit_code: 1, stdout: report }
+    expect compare("{this_year} --repair - --max-repairs 3")
+      == CommandResult { exit_code: 1, stdout: repair }
+  })
+}
+
+test "a row isn't old at --since itself, with that day's date, or with no time" with scenarios {
+  ours = """
+    1,1,2027-01-03 11:59:59.999999999
+    2,2,2027-01-03 12:00:00
+    3,3,2027-01-03
+    4,4,2027-01-02
+    5,5,
+    6,6,2027-01-03 12:30:00+01:00
+    """
+
+  report = """
+    The copies differ: 3 missing, 0 doubled, 0 altered, 0 extra.
+
+    The source: 3 rows compared
+      checksum 0000000093962b88-00000001ad45a8ce-000000022d4d7efd-00000000d378616d
+      3 rows left out, older than --since
+    The warehouse: 0 rows compared
+      checksum 0000000000000000-0000000000000000-0000000000000000-0000000000000000
+
+    Patterns
+      2027-01-03 is absent: the warehouse has none of its 2 rows
+
+    Missing
+      id=2: source line 3
+      id=3: source line 4
+      id=5: source line 6
+
+    """
+
+  with_totals(ours, "", () => {
+    expect compare("--since 2027-01-03T13:00:00+01:00")
+      == CommandResult { exit_code: 1, stdout: report }
+  })
+}
+
+test "--since and --cutoff each count their own rows" with scenarios {
+  ours = """
+    1,10,2026-03-01 09:00:00
+    2,20,2027-01-05 09:00:00
+    3,35,2027-01-06 07:00:00
+    """
+
+  theirs = """
+    3,30,2027-01-04 09:00:00
+    2,20,2027-01-05 09:00:00
+    1,10,2026-03-01 09:00:00
+    1,10,2026-03-01 09:00:00
+    """
+
+  report = """
+    The recent rows agree up to the cutoff.
+
+    The source: 1 row compared
+      checksum 0000000048f927af-00000000cac3cd79-00000000aeb4acab-00000000d5674a21
+      1 row set aside, whose key changed after the cutoff
+      1 row left out, older than --since
+    The warehouse: 1 row compared
+      checksum 0000000048f927af-00000000cac3cd79-00000000aeb4acab-00000000d5674a21
+      1 row set aside, whose key changed after the cutoff
+      2 rows left out, older than --since
+
+    """
+
+  with_totals(ours, theirs, () => {
+    expect compare("{this_year} --cutoff 2027-01-06T02:00:00Z") == CommandResult { stdout: report }
+  })
+}

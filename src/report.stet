@@ -68,11 +68,18 @@ pub spec fn Report.has_difference(self) -> Bool {
 pub spec fn Report.is_clean(self) -> Bool {
   (ours, theirs) = (@comparison.source, @comparison.warehouse)
   compared = ours.checksum.rows + theirs.checksum.rows
-  total = compared + ours.rows_set_aside + theirs.rows_set_aside
+  total = compared
+    + ours.rows_set_aside
+    + theirs.rows_set_aside
+    + ours.rows_left_out
+    + theirs.rows_left_out
   not @has_difference() and (compared > 0 or total == 0)
 }
 
-pub type Verdict = agree | differ | nothing_compared
+// The option that's to be checked if nothing was compared.
+pub type Cause = cutoff | since
+
+pub type Verdict = agree | differ | nothing_compared(Cause)
 
 pub fn Report.verdict(self) -> Verdict {
   claim (result is :agree) == @is_clean()
@@ -81,7 +88,13 @@ pub fn Report.verdict(self) -> Verdict {
   if not @do_agree() { return :differ }
 
   compared = @comparison.source.checksum.rows + @comparison.warehouse.checksum.rows
-  if compared == 0 and @rows_set_aside() != 0 { :nothing_compared } else { :agree }
+  if compared > 0 or @rows_set_aside() + @rows_left_out() == 0 { return :agree }
+
+  :nothing_compared(if @rows_left_out() > 0 { :since } else { :cutoff })
+}
+
+fn Report.rows_left_out(self) -> Int {
+  @comparison.source.rows_left_out + @comparison.warehouse.rows_left_out
 }
 
 fn Report.rows_set_aside(self) -> Int {
@@ -122,13 +135,16 @@ fn Report.heading(self) -> Text {
 
 fn Report.describe_verdict(self) -> Text {
   match @verdict() {
-    :agree if @rows_set_aside() == 0 => "The copies agree."
-    :agree => "The copies agree up to the cutoff."
+    :agree => {
+      subject = if @rows_left_out() > 0 { "The recent rows" } else { "The copies" }
+      "{subject} agree{if @rows_set_aside() > 0 { " up to the cutoff" } else { "" }}."
+    }
     :differ => {
       counts = verdicts.Kind.all.map(kind => "{@count(kind).with_commas()} {kind.name}")
       "The copies differ: {counts.join(", ")}."
     }
-    :nothing_compared => "Nothing was compared, since every key changed after the cutoff."
+    :nothing_compared(:cutoff) => "Nothing was compared, since every key changed after the cutoff."
+    :nothing_compared(:since) => "Nothing was compared."
   }
 }
 
@@ -137,6 +153,10 @@ fn Report.summary(self, side: Side, summary: Summary) -> Text {
   text.add("  checksum {summary.checksum.hex()}\n")
   if summary.rows_set_aside > 0 {
     text.add("  {rows(summary.rows_set_aside)} set aside, whose key changed after the cutoff\n")
+  }
+
+  if summary.rows_left_out > 0 {
+    text.add("  {rows(summary.rows_left_out)} left out, older than --since\n")
   }
 
   for column, count in summary.unreadable {
