@@ -1201,3 +1201,54 @@ test "--since and --cutoff each count their own rows" with scenarios {
     expect compare("{this_year} --cutoff 2027-01-06T02:00:00Z") == CommandResult { stdout: report }
   })
 }
+
+test "a row whose other version is old is altered, and its repair replaces it" with scenarios {
+  (stale, recent) = ("1,10,2026-03-01", "1,15,2027-01-02")
+  (ours, theirs) = each((recent, stale), (stale, recent), (stale, "1,10,"))
+  with_totals(ours, theirs, () => {
+    expect compare(this_year) == compare("")
+    expect compare(this_year).stdout.contains("0 missing, 0 doubled, 1 altered, 0 extra")
+    expect compare("{this_year} --repair -").stdout
+      == "repair_action,id,total,updated\ndelete,{theirs}\ninsert,{ours}\n"
+  })
+}
+
+test "a repair that's applied by key puts that key's old rows back" with scenarios {
+  with_totals("1,10,2026-03-01\n1,15,2027-01-02", "1,10,2026-03-01\n1,99,2027-01-02", () => {
+    expect compare("{this_year} --repair -").stdout.lines()[1..] == [
+      "delete,1,10,2026-03-01",
+      "delete,1,99,2027-01-02",
+      "insert,1,10,2026-03-01",
+      "insert,1,15,2027-01-02",
+    ]
+  })
+}
+
+test "a bare date still equals its midnight, though only the midnight is old" with scenarios {
+  (date, midnight) = ("1,10,2027-01-03", "1,10,2027-01-03 00:00:00")
+  (ours, theirs) = each((date, midnight), (midnight, date))
+  with_totals(ours, theirs, () => {
+    result = compare("--since 2027-01-03T12:00:00Z")
+    expect result.exit_code == 0 and result == compare("")
+  })
+}
+
+test "a key's old rows stay left out if its recent ones agree" with scenarios {
+  with_totals("1,15,2027-01-02", "1,10,2026-03-01\n1,15,2027-01-02", () => {
+    expect_report(compare(this_year), 0, """
+      The recent rows agree.
+
+      The source: 1 row compared
+      The warehouse: 1 row compared
+        1 row left out, older than --since
+      """)
+  })
+}
+
+test "an old row whose key is newer in either export is set aside, as without --since"
+    with scenarios {
+  (stale, newer) = ("1,10,2026-03-01", "1,15,2027-01-07")
+  (ours, theirs) = each((newer, stale), (stale, newer))
+  cutoff = "--cutoff 2027-01-06T02:00:00Z"
+  with_totals(ours, theirs, () => { expect compare("{this_year} {cutoff}") == compare(cutoff) })
+}

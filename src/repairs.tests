@@ -82,7 +82,8 @@ data Night {
   loaded: List<Order>,
   source: Export,
   warehouse: Export,
-  hour: Int?,  // the cutoff
+  hour: Int?,          // the cutoff
+  since: Int? = none,  // an hour too
   tuning: Tuning,
 }
 
@@ -126,7 +127,17 @@ fn any_night(seed: Int, count: Int, ids: Int) -> Night {
 
 fn Night.task(self) -> Task {
   cutoff = @hour.map(hour => Cutoff { column: 4, at: times.Instant { seconds: hour * 3600 } })
-  Task { source: @source, warehouse: @warehouse, rules: @rules, cutoff, tuning: @tuning }
+  since = @since.map(hour => samples.since(hour))
+  Task { source: @source, warehouse: @warehouse, rules: @rules, cutoff, since, tuning: @tuning }
+}
+
+// The same night without --since, and with it.
+fn any_nights(seed: Int, count: u8, ids: u8) -> List<Night> {
+  List.filled_by(2, at => {
+    var night = any_night(seed, count % 80, 1 + Int(ids))
+    if at == 1 { night.since = seed.floor_mod(1 + (night.hour else 99)) }
+    night
+  })
 }
 
 fn repair_text(task: Task) -> List<u8> {
@@ -136,7 +147,7 @@ fn repair_text(task: Task) -> List<u8> {
 }
 
 fn expect_plain_repair(task: Task) {
-  outcome = plain.compare(task.source, task.warehouse, task.rules, task.cutoff)
+  outcome = plain.compare(task.source, task.warehouse, task.rules, task.cutoff, task.since)
   headings: List<List<u8>?> = task.rules.warehouse.names.map(name => some(copy name.bytes))
   var expected = plain.repair_line("repair_action", headings, task.warehouse)
   keys = plain.repair(outcome, task.rules)
@@ -153,7 +164,7 @@ fn expect_plain_repair(task: Task) {
 }
 
 test "generated tables get the plain version's repair" (seed: Int, count: u8, ids: u8) {
-  expect_plain_repair(any_night(seed, count % 80, 1 + Int(ids)).task())
+  for night in any_nights(seed, count, ids) { expect_plain_repair(night.task()) }
 }
 
 // These fill batches and pages. With three ids, a key has more rows than a page usually does.
@@ -185,7 +196,10 @@ test "once a repair is applied, the same comparison finds no difference" (
   count: u8,
   ids: u8,
 ) {
-  var night = any_night(seed, count % 80, 1 + Int(ids))
+  for night in take any_nights(seed, count, ids) { expect_mended(night) }
+}
+
+fn expect_mended(take night: Night) {
   var rows = plain.rows_of(night.warehouse).map(row => row.values), added = List<List<List<u8>?>>()
   for line in read_back(repair_text(night.task()), night.rules) {
     var row = copy line.values
@@ -205,7 +219,10 @@ test "once a repair is applied, the same comparison finds no difference" (
 
 // This goes by the orders themselves, and not by any version's differences.
 test "a repair never touches a key that agrees or was set aside" (seed: Int, count: u8, ids: u8) {
-  night = any_night(seed, count % 80, 1 + Int(ids))
+  for night in any_nights(seed, count, ids) { expect_only_differing_keys(night) }
+}
+
+fn expect_only_differing_keys(night: Night) {
   width = night.rules.key_width
   (all, rows) =
     (night.orders + night.loaded, plain.rows_of(night.source) + plain.rows_of(night.warehouse))
@@ -218,4 +235,46 @@ test "a repair never touches a key that agrees or was set aside" (seed: Int, cou
       night.orders.count(order => order == version) != night.loaded.count(order => order == version)
     })
   }
+}
+
+fn report_text(task: Task) -> Text {
+  var text = List<u8>()
+  Report.of(task, none).write(bytes => text.extend(bytes))
+  text.utf8_lossy()
+}
+
+// Returns the first line of each difference, with the title that it's under.
+fn blamed(task: Task) -> List<Text> {
+  var title = "", found = List<Text>()
+  for line in report_text(task).lines() {
+    if not line.starts_with(" ") { title = line }
+    if line.contains(" line ") { found.push("{title}{line}") }
+  }
+
+  found
+}
+
+test "--since blames and repairs a key just as a whole run does, or not at all" (
+  seed: Int,
+  count: u8,
+  ids: u8,
+) {
+  nights = any_nights(seed, count, ids)
+  (whole, recent) = (nights[0].task(), nights[1].task())
+  all_blamed = blamed(whole)
+  expect blamed(recent).all(line => all_blamed.has(line))
+
+  width = whole.rules.key_width
+  lines = read_back(repair_text(recent), whole.rules)
+  keys = lines.map(line => copy line.forms[..width])
+  of_those_keys =
+    read_back(repair_text(whole), whole.rules).filter(line => keys.has(line.forms[..width]))
+  expect lines.map(line => line.values) == of_those_keys.map(line => line.values)
+}
+
+test "a --since that's before every row changes nothing" (seed: Int, count: u8, ids: u8) {
+  night = any_night(seed, count % 80, 1 + Int(ids))
+  early = Task { ..night.task(), since: samples.since(-seed.floor_mod(30)) }
+  expect report_text(early) == report_text(night.task())
+  expect repair_text(early) == repair_text(night.task())
 }
