@@ -80,11 +80,14 @@ repair() {
 }
 repair fix.csv --max-repairs 100022 | cmp - report
 repair - | cmp - fix.csv
-awk -F, '
-  NR == FNR { if ($1 == "delete") deletes[$2]++; next }
-  deletes[$1]-- <= 0
-' fix.csv damaged.csv > mended.csv
-sed -n 's/^insert,//p' fix.csv >> mended.csv
+apply_repair() {
+  awk -F, '
+    NR == FNR { if ($1 == "delete") deletes[$2]++; next }
+    deletes[$1]-- <= 0
+  ' fix.csv damaged.csv > mended.csv
+  sed -n 's/^insert,//p' fix.csv >> mended.csv
+}
+apply_repair
 "$PROGRAM" source.csv mended.csv --rules rules.json --cutoff 2027-01-20T00:00:00Z > mended
 grep -qx 'The copies agree up to the cutoff.' mended
 
@@ -128,3 +131,26 @@ sed 's/"id", "kind": "decimal"/"id", "kind": "text"/' rules.json > text.json
 "$PROGRAM" source.csv damaged.csv --rules text.json --cutoff 2027-01-20T00:00:00Z |
   sed 's/^  id="\([0-9]*\)"/  id=\1/' | grep -v checksum | sort > by_text
 grep -v checksum report | sort | cmp - by_text
+
+# With --since, only the last day is checked. The warehouse has old versions of all its rows.
+recent() { "$PROGRAM" source.csv "$@" --since 2027-01-20T00:00:00Z; }
+cat > expected <<'END'
+The copies differ: 0 missing, 0 doubled, 100,000 altered, 0 extra.
+
+The source: 100,000 rows compared
+  1,900,000 rows left out, older than --since
+The warehouse: 100,000 rows compared
+  1,800,000 rows left out, older than --since
+END
+for rules in text.json rules.json; do
+  code=0
+  recent damaged.csv --rules $rules --repair fix.csv > lately || code=$?
+  [ "$code" -eq 1 ]
+  grep -v checksum lately | head -n 6 | diff expected -
+done
+
+# Its repair mends that day, and leaves each older difference as it was.
+apply_repair
+recent mended.csv --rules rules.json > mended
+grep -qx 'The recent rows agree.' mended
+[ "$("$PROGRAM" source.csv mended.csv --rules rules.json --max-rows 0 | head -n 1)" = "$(head -n 1 report)" ]
