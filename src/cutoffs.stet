@@ -14,7 +14,11 @@ fn last_moment(time: Time) -> Instant {
   Instant { seconds: time.start.seconds + last_second_of_day, nanos: last_nano }
 }
 
-pub fn is_earlier(a: Instant, b: Instant) -> Bool { (a.seconds, a.nanos) < (b.seconds, b.nanos) }
+pub fn is_earlier(a: Instant, b: Instant) -> Bool {
+  claim result == (nanos_of(a) < nanos_of(b))
+
+  (a.seconds, a.nanos) < (b.seconds, b.nanos)
+}
 
 // A date with no time counts as newer if any moment of that day is, since the row may be.
 pub fn Cutoff.is_before(self, time: Time) -> Bool {
@@ -32,9 +36,12 @@ pub fn Cutoff.day(self) -> Int { @at.seconds.floor_div(86_400) }
 
 claim every cutoff: Cutoff, time: Time {
   day = time.start.seconds.floor_div(86_400)
-  is_possible =
-    DayNumber.of(day) is not none and (not time.is_whole_day or time.start.seconds % 86_400 == 0)
-  if is_possible and day != cutoff.day() { cutoff.is_before(time) == (day > cutoff.day()) }
+  if is_possible(time) and day != cutoff.day() { cutoff.is_before(time) == (day > cutoff.day()) }
+}
+
+spec fn is_possible(time: Time) -> Bool {
+  DayNumber.of(time.start.seconds.floor_div(86_400)) is not none
+    and (not time.is_whole_day or time.start.seconds % 86_400 == 0)
 }
 
 spec fn nanos_of(instant: Instant) -> Int { instant.seconds * 1_000_000_000 + instant.nanos }
@@ -61,6 +68,24 @@ pub fn Since.is_after(self, time: Time) -> Bool {
 
 // Every time from an earlier day is old, and none from a later one is.
 pub fn Since.day(self) -> Int { @at.seconds.floor_div(86_400) }
+
+claim every since: Since, time: Time {
+  day = time.start.seconds.floor_div(86_400)
+  if is_possible(time) and day != since.day() { since.is_after(time) == (day < since.day()) }
+}
+
+// A row is never old if it may have changed at --since or later.
+claim every since: Since, time: Time, moment: Instant {
+  may_be_then = if time.is_whole_day {
+    0 <= moment.seconds - time.start.seconds < 86_400
+  } else {
+    moment == time.start
+  }
+
+  if is_possible(time) and may_be_then and nanos_of(moment) >= nanos_of(since.at) {
+    not since.is_after(time)
+  }
+}
 
 // Says whether a row with this cell in the column is old, or returns none if the cell can't be
 // read. A row with a missing time isn't old.

@@ -47,6 +47,8 @@ pub data Summary {
   unreadable: List<Int>,
 }
 
+spec fn Summary.total(self) -> Int { @checksum.rows + @rows_set_aside + @rows_left_out }
+
 // `days` has counts of the rows that are compared. A day may be listed several times.
 pub data Digest { summary: Summary, parts: List<Part> = [], days: List<(DayNumber, Int)> = [] }
 
@@ -99,6 +101,8 @@ fn Reader.empty_summary(self) -> Summary {
 }
 
 fn Summary.merge(edit self, other: Summary) {
+  claim @total() == (old self).total() + other.total()
+
   @checksum.merge(other.checksum)
   @rows_set_aside += other.rows_set_aside
   @rows_left_out += other.rows_left_out
@@ -312,6 +316,15 @@ simd fn Reader.add_batch(self, edit progress: Progress, newer: u64, older: u64) 
     if has_bit(newer, at) { progress.checks[old progress.checks.size + at] == 0 }
   }
 
+  // Nor is an old row compared.
+  claim every at in 0..progress.batch.count {
+    if has_bit(older, at) { progress.checks[old progress.checks.size + at] == 0 }
+  }
+
+  // The counts gain one for each row.
+  claim progress.reading.summary.total()
+    == (old progress.reading.summary).total() + progress.batch.count
+
   edit reading = progress.reading
   batch = progress.batch
   (count, key_width, all) = (batch.count, @rules.key_width, sheets.low_bits(batch.count))
@@ -368,17 +381,21 @@ pub fn Part.spots(self, rows: [u32]) -> List<Spot> {
 }
 
 // What some rows of a part add to their digest, if they're compared.
-data Share {
+type Share {
   rows: List<u32> = [],
   checks: List<u32> = [],  // only for rows that are left out, which have none in the part
   checksum: Checksum = Checksum {},
   unreadable: List<Int>,
   days: List<(DayNumber, Int)> = [],
 }
+  claim @checksum.rows == @rows.size
 
 // Sets aside the rows whose keys turned out, after they were read, to have a newer row. Leaving out
 // only the newer rows would get their older versions blamed.
 pub fn Reader.set_aside_known_keys(self, edit digest: Digest) {
+  // Rows only move from one count to another.
+  claim digest.summary.total() == (old digest.summary).total()
+
   for (number, share) in @shares(digest.parts, @newer, :compared) {
     for row in share.rows { digest.parts[number].checks[row] = 0 }
     digest.summary.checksum.remove(share.checksum)
@@ -398,6 +415,9 @@ pub fn Reader.set_aside_known_keys(self, edit digest: Digest) {
 
 // Makes the rows that were left out count as compared, if they have one of the keys.
 pub fn Reader.take_back(self, edit digest: Digest, keys: KeySet) {
+  claim digest.summary.total() == (old digest.summary).total()
+  claim digest.summary.rows_set_aside == old digest.summary.rows_set_aside
+
   for (number, share) in @shares(digest.parts, keys, :left_out) {
     edit part = digest.parts[number]
     for at, row in share.rows {
