@@ -31,7 +31,7 @@
     file has, it says that and exits with 2.
 12. Each row of an export is counted once: as compared, set aside or left out.
 13. A `--since` that's before every row changes nothing in the report or the repair.
-14. A run without `--since` pays nothing for it, in speed or memory.
+14. The option has no effect on the output, speed or memory of a run without `--since`.
 
 ## Other rules
 - A heading that the rules neither declare nor ignore is an error, and so is a rule that would do

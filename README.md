@@ -47,13 +47,38 @@ prints
 |-|-|
 | 0 | Rows were compared and no difference was found, or both exports have only their headers |
 | 1 | A difference was found |
-| 2 | It couldn't tell, because of an error, or because rows were set aside and none was compared. Or a repair was refused, or couldn't be written |
+| 2 | It couldn't tell, because of an error, or because rows were set aside or left out, and none was compared. Or a repair was refused, or couldn't be written |
 
 Any other code, such as 101 for a panic, is no verdict either. A run that set aside every row still
 prints its report, and says `reconcile: nothing was compared, so check --cutoff` on standard error.
+If rows were left out and none was compared, it says `check --since` instead.
+
+## Checking only what changed lately
+`--since TIME` leaves out the old rows, whose `cutoff_column` is before TIME. Adding
+`--since 2027-01-05T00:00:00Z` to the command above leaves out orders 1 to 4, and the report begins
+
+    The copies differ: 0 missing, 1 doubled, 2 altered, 0 extra.
+
+    The source: 3 rows compared
+      checksum 00000000d0cf180d-000000026b5e8ab5-000000012f1cf6ef-00000000cbc731b0
+      1 row set aside, whose key changed after the cutoff
+      4 rows left out, older than --since
+    The warehouse: 4 rows compared
+      checksum 000000022edaedb3-0000000296586ad1-00000001f241bb09-0000000130f61ef5
+      1 row set aside, whose key changed after the cutoff
+      2 rows left out, older than --since
+
+If rows were left out and the rest agree, it begins `The recent rows agree`, and the exit code is 0.
+
+- TIME is written as the cutoff is, and can't be later than it. It works with or without `--cutoff`
+  and `--repair`.
+- A row at exactly TIME isn't old, nor is one whose time is missing. A bare date is old only if its
+  whole day is. A time that can't be read is an error.
+- If a key's recent rows differ, its old rows are compared too. So a row that changed this week, and
+  is stale in the warehouse, is altered and not missing, and its repair deletes the stale version.
 
 ## Repairs
-Adding `--repair fix.csv` to the command above prints the same report, and writes
+Adding `--repair fix.csv` to the first command prints the same report, and writes
 
     repair_action|updated_at|order_id|customer|total_usd|discount
     delete|2027-01-03T17:40:00Z|2|PRIYA NATARA|250|0.1
@@ -111,6 +136,9 @@ which repair the file then has, it says so and exits with 2.
   aside, and only shows in the report's count of such rows.
 - A row that was deleted from the source after the cutoff shows as extra, since nothing in the exports
   says when it went.
+- With `--since`, an old version that a load left beside the right one isn't noticed, since that key's
+  recent rows agree. And patterns are only about the rows that were compared, so a day can be called
+  absent though the warehouse has old rows from it.
 - An export that stops early, as when a pipe's writer dies, gives differences and not an error, so
   long as its last row has all its cells.
 
@@ -121,7 +149,7 @@ It's JSON, as in [example/rules.json](example/rules.json). Only `key` and `colum
 |-|-|
 | `key` | The names of the columns that identify a row |
 | `columns` | Each column's `name` and `kind`, and its `warehouse_name` if that's different |
-| `cutoff_column` | The time at which a row last changed, which `--cutoff` needs |
+| `cutoff_column` | The time at which a row last changed, which `--cutoff` and `--since` need |
 | `day_column` | The time that says which day a row belongs to, in UTC. By default it's `cutoff_column` |
 | `source`, `warehouse` | How that export is written: its `separator` (`","`), the unquoted cells that mean a value is `missing` (`[""]`), and the columns to `ignore` |
 
@@ -167,6 +195,11 @@ times are from a slower machine with four cores, and include syncing the file to
 The last two are the first night, with the source cut to five million rows, and with the warehouse's
 rows added to it again.
 
+`--since` still reads every row, and keeps one more byte for each. Checking the last week of those four
+nights takes 0.6 to 0.7 s and about 180 MB. If it leaves rows out, the keys that differ are judged twice:
+first to find them, and then with their old rows. So if nearly every row is recent and differs, a run
+takes about twice as long.
+
 ## What's proved
 Each proof is about one stage, and about calls that don't panic. That the stages add up to the right
 report is only tested.
@@ -187,8 +220,11 @@ report is only tested.
   if some page has one. The wording is only tested.
 - **The exit code.** A comparison exits with 0 only if no page has a difference, and by the report's
   counts either a row was compared or neither export has any. Once the report and any repair are
-  written, the code is always 0 in that case, 1 if a page has a difference, and otherwise 2. Counting
-  the rows, and the code for an error, are only tested.
+  written, the code is always 0 in that case, 1 if a page has a difference, and otherwise 2. The code
+  for an error is only tested.
+- **Counting rows.** The counts of rows that are compared, set aside and left out together gain one for
+  each row of a batch. Merging counts, setting keys aside later and taking old rows back all keep that
+  total. That each row is read once, and goes in the right count, is only tested.
 - **A repair's rows.** The ranks that a page repairs are just those of its differences, each once and
   in order. Given rows in order, each row with such a rank gets one line, a delete if it's the
   warehouse's and an insert if it's the source's, and no other row gets any. A cell is written as one
@@ -203,10 +239,13 @@ report is only tested.
 - **The cutoff.** A time is newer exactly if it's later, to the nanosecond, and a bare date is if any
   moment of it is. On any day but the cutoff's own, comparing the days gives that same answer.
   Reading times and finding their days are only tested.
+- **`--since`.** A time is old exactly if it's earlier, to the nanosecond, and a bare date is if all of
+  it is. On any other day than TIME's, comparing the days gives that same answer. Picking out a batch's
+  old rows, and finding the keys that get theirs back, are only tested.
 - **Setting keys aside.** The set of newer keys gains just those that are added, and its filter never
   overlooks one. As a batch is first read, a row is matched with that set by its key, and not just by
-  a rank that keys can share. The rows that are set aside then get blank fingerprints, and the others
-  keep theirs. The search never returns a row that's marked as set aside. Collecting the newer keys,
+  a rank that keys can share. The rows that are set aside or left out then get blank fingerprints, and
+  the others keep theirs. The search never returns a row that's so marked. Collecting the newer keys,
   and taking out rows that were read before their key was known, are only tested.
 - **Ranks.** A key that's a whole number from 0 to under 10^18 has that number as its rank. No other
   key has that rank, and such ranks are in their keys' order. The vector code gives the same rank for
@@ -238,13 +277,16 @@ relies on that.
 - Generated tables, in random orders and spellings, are compared with a plain checksum, with models of
   the differences, the cutoff and the patterns, and with the report of a plain version of the whole
   comparison (src/plain.tests). That has its own judge, but shares the hash, and the plain scanner,
-  normalizer and test of the cutoff.
+  normalizer and tests of whether a time is newer or old.
 - Keys that are set aside are tested to leave no trace in the report's summaries and patterns but their
   count. What's said of a day that's absent or was loaded twice is compared with the rows, and texts
   are cut at every width.
 - Repairs of generated tables are compared with a plain version's, and applied, after which no
   difference may be found. None may touch a key that agrees or was set aside. A simulation kills the
   run, cuts the power and fails the disk as a repair is saved.
+- With `--since`, generated tables are compared with the model's differences and counts, and the plain
+  version's report and repair. Each key has to be blamed and repaired as in a run without it, or not at
+  all, and a TIME that's before every row has to change nothing.
 - Narrowing is tested to find each rank that differs, and to leave only a few rows to be read again.
 - The vector scanner, the vector normalizers, and the cutting of a file among the cores are each
   compared with a plain version. The plain CSV scanner, rounding and times are compared with the
