@@ -201,62 +201,59 @@ first to find them, and then with their old rows. So if nearly every row is rece
 takes about twice as long.
 
 ## What's proved
-Each proof is about one stage, and about calls that don't panic. That the stages add up to the right
-report is only tested.
+Each proof is about one step of a run. It takes that step's input as given, and says nothing if the run
+panics. That each step gets the right input, and that its answer is rightly used, are only tested. So
+it isn't proved that every difference is found. Reading the CSV, its numbers and its times, sorting
+rows by key, and the text of the report and the repair are also only tested.
 
-- **Checksums.** The vector fold gives the plain sum of each lane, for any order of the fingerprints,
-  and the sums of blocks add up to that of the whole. Getting from the text to the fingerprints, and
-  folding each row just once, are only tested.
-- **Missing values.** In the plain normalizer and in the vector ones, a missing value differs from
-  zero, empty text and every other value. The vector code takes a cell to be missing only if it's
-  written as one of the markers, and always then, unless it finds a quote where the cell starts.
-  Finding the cells, and that the two normalizers agree on the other values, are only tested.
-- **A key's verdict.** Given a key's rows, each row that has no equal left on the other side is blamed
-  once, and no other row is. Such rows are paired as altered while both sides have one. The rest are
-  missing if they're the source's, extra if the source has no row, and otherwise doubled. Gathering a
-  key's rows, and which source row a double is shown beside, are only tested.
-- **The report.** Given suspects in order, cutting them into pages leaves out no row and splits no
-  rank. A page counts each of its differences under its kind, and the copies count as differing just
-  if some page has one. The wording is only tested.
-- **The exit code.** A comparison exits with 0 only if no page has a difference, and by the report's
-  counts either a row was compared or neither export has any. Once the report and any repair are
-  written, the code is always 0 in that case, 1 if a page has a difference, and otherwise 2. The code
-  for an error is only tested.
-- **Counting rows.** The counts of rows that are compared, set aside and left out together gain one for
-  each row of a batch. Merging counts, setting keys aside later and taking old rows back all keep that
-  total. That each row is read once, and goes in the right count, is only tested.
-- **A repair's rows.** The ranks that a page repairs are just those of its differences, each once and
-  in order. Given rows in order, each row with such a rank gets one line, a delete if it's the
-  warehouse's and an insert if it's the source's, and no other row gets any. A cell is written as one
-  of the warehouse's markers just if its value is missing. That each key has a rank of its own, the
-  order of the lines, and the rest of their text are only tested.
-- **Writing a repair.** It's refused just if the pages' counts of keys add up to more than the limit,
-  or a page noted a missing value that has no marker. Nothing is saved without `--repair`, if nothing
-  was compared, or if it was refused, nor to a file until it has passed the check for being an input.
-  With `--repair`, the copies are only found to agree or differ if the write succeeded, and no error
-  comes after that. The pages' counts and notes, which files that check compares, and what a failed
-  write leaves are only tested.
-- **The cutoff.** A time is newer exactly if it's later, to the nanosecond, and a bare date is if any
-  moment of it is. On any day but the cutoff's own, comparing the days gives that same answer.
-  Reading times and finding their days are only tested.
-- **`--since`.** A time is old exactly if it's earlier, to the nanosecond, and a bare date is if all of
-  it is. On any other day than TIME's, comparing the days gives that same answer. Picking out a batch's
-  old rows, and finding the keys that get theirs back, are only tested.
-- **Setting keys aside.** The set of newer keys gains just those that are added, and its filter never
-  overlooks one. As a batch is first read, a row is matched with that set by its key, and not just by
-  a rank that keys can share. The rows that are set aside or left out then get blank fingerprints, and
-  the others keep theirs. The search never returns a row that's so marked. Collecting the newer keys,
-  and taking out rows that were read before their key was known, are only tested.
-- **Ranks.** A key that's a whole number from 0 to under 10^18 has that number as its rank. No other
-  key has that rank, and such ranks are in their keys' order. The vector code gives the same rank for
-  any form that the plain normalizer can write. The packed lists that hold ranks and sizes give back
-  their numbers, and their sums.
-- **Files that change.** After an export's rows are first read, and each time some are read again,
-  `check_unchanged` has to pass before they're used. That it notices a change is only tested.
-- **Patterns.** A shift is found just if two times are whole quarters of an hour apart, and under a
-  day. A value is called lost just if the warehouse's is missing, and filled in only if the source's
-  was. A column's pattern has the numbers that were counted, and at least two rows, and a run of days
-  takes in no day that failed its test. The counting, those tests and truncation are only tested.
+- **Checksums.** Adding the rows' fingerprints with vectors gives the same sums as adding them plainly,
+  in any order, and however they're split into blocks. Making the fingerprints is only tested.
+- **Missing values.** Once normalized, a missing value differs from zero, empty text and every other
+  value. A cell is missing only if it's written as one of its export's markers, and an unquoted marker
+  always is.
+- **A key's differences.** Among one key's rows, each row that has no equal left in the other export is
+  blamed once, and no other row is. Such rows are paired as altered while both exports have one. The
+  rest are missing if they're the source's, extra if the source lacks the key, and otherwise doubled.
+  Which source row a double is shown beside is only tested.
+- **The verdict.** The sorted suspect rows are judged in groups, which leave out no row and split no
+  key. Each group counts its differences by kind, and the copies are said to differ exactly when one
+  of those counts isn't 0.
+- **The exit code.** A comparison exits with 0 only if no difference was found, and either some row was
+  counted as compared or no row was counted at all. If there's no error, the code is always 0 in that
+  case, 1 if a difference was found, and otherwise 2. That an error gives 2, as a refused or failed
+  repair should, is only tested.
+- **Counting rows.** Each row that's read adds one to the total of rows compared, set aside and left
+  out, and moving rows between those counts keeps the total. That each row is read once, and goes in
+  the right count, is only tested.
+- **`--cutoff` and `--since`.** A time is newer exactly when it's after the cutoff, and old exactly when
+  it's before `--since`, to the nanosecond. A bare date is newer if any of it is, and old if all of it
+  is. Picking out the rows that have such times is only tested.
+- **Rows that aren't blamed.** A row that's picked out as newer or old is marked, and narrowing never
+  makes a marked row a suspect. The set of keys that have newer rows never loses one. It's only tested
+  that those keys' older rows are set aside too, that no other row is, and that a key gets its old rows
+  back if its recent ones differ.
+- **Telling keys apart.** Narrowing files each key under a number. A key that's one `decimal` column,
+  with a whole value from 0 to under 10^18, is filed under that value, and no other key is. Keeping
+  other keys apart when they share a number is only tested.
+- **A repair's rows.** For each key that has a difference, the repair's plan has one delete for each
+  warehouse row and one insert for each source row. It has nothing for any other key. A cell is written
+  as one of the warehouse's markers exactly when its value is missing. Fetching each line's values, and
+  putting the deletes first, are only tested.
+- **Refusing a repair.** A check refuses a repair exactly when it's given more keys than its limit, or
+  is told of a missing value that has no marker. That it's given `--max-repairs`, the right count and
+  each such value is only tested.
+- **Saving a repair.** No file is changed unless `--repair` was given, the verdict is that the copies
+  agree or differ, and the repair passed that check and the one against overwriting an input. Such a run
+  ends in an error unless the code that saves the repair reports success, and no error comes after that.
+  It's only tested that success means the repair was saved, that a failure leaves the file as it was,
+  and that the right files are checked for overwriting.
+- **Files that change.** Each time rows are read from an export, it's checked for changes before they're
+  used. That the check notices a change is only tested.
+- **Patterns.** Two times count as shifted exactly when they're whole quarters of an hour apart, and
+  under a day. A value counts as lost exactly when the warehouse's is missing, and as filled in only if
+  the source's was. A column's pattern has the numbers that were counted, and at least two rows. A range
+  of days has only days that were each found to be absent, or loaded twice. Finding those days, the
+  counting and truncation are only tested.
 
 ## What's checked on every run
 Each row that's reported is read from its export again, and judged by its normalized values, never by
@@ -264,7 +261,7 @@ its fingerprint. Before that, the plain scanner and the plain normalizer confirm
 on: the key, each cell that differs, and every cell if either export repeats the key. They also read
 its time, if there's a cutoff. The run stops with a panic if they disagree with the vector code, or if
 the row is newer than the cutoff or was filed under another key. A repair's rows are among those that
-were checked in this way.
+were checked in this way, but their other cells aren't checked again.
 
 The rows that were read again have to account for the whole difference between the two checksums. If
 they don't, narrowing missed something, and every row is judged instead. It's proved that this only
