@@ -1252,3 +1252,108 @@ test "an old row whose key is newer in either export is set aside, as without --
   cutoff = "--cutoff 2027-01-06T02:00:00Z"
   with_totals(ours, theirs, () => { expect compare("{this_year} {cutoff}") == compare(cutoff) })
 }
+
+const version_rules = """
+  \{
+    "key": ["id"],
+    "cutoff_column": "updated",
+    "day_column": "created",
+    "columns": [
+      \{"name": "id", "kind": "decimal"},
+      \{"name": "status", "kind": "text"},
+      \{"name": "created", "kind": "time"},
+      \{"name": "updated", "kind": "time"}
+    ]
+  }
+  """
+
+fn with_versions(ours: Str, theirs: Str, scene: fn()) {
+  header = "id,status,created,updated\n"
+  with_tool(() => {
+    write_tables(version_rules, header + ours, header + theirs)
+    scene()
+  })
+}
+
+test "--since finds an old version that a load left beside the new one" with scenarios {
+  ours = """
+    1,shipped,2026-06-01,2027-01-05 10:00:00
+    2,paid,2026-07-01,2026-07-01 09:00:00
+    3,new,2026-08-01,2026-08-01 09:00:00
+    3,paid,2026-08-01,2027-01-04 09:00:00
+    4,paid,2026-09-01,2027-01-06 07:00:00
+
+    """
+
+  theirs = """
+    3,paid,2026-08-01,2027-01-04 09:00:00
+    1,new,2026-06-01,2026-06-01 09:00:00
+    1,shipped,2026-06-01,2027-01-05 10:00:00
+    2,new,2026-07-01,2026-07-01 09:00:00
+    3,new,2026-08-01,2026-08-01 09:00:00
+    4,new,2026-09-01,2026-09-01 09:00:00
+
+    """
+
+  report = """
+    The copies differ: 0 missing, 1 doubled, 0 altered, 0 extra.
+
+    The source: 3 rows compared
+      checksum 00000000b7213f34-00000001db282e53-000000018d49b1aa-00000001bf9b5702
+      1 row set aside, whose key changed after the cutoff
+      1 row left out, older than --since
+    The warehouse: 4 rows compared
+      checksum 00000001a75c0092-0000000214ddb635-0000000198a170ee-0000000247b1fe63
+      1 row set aside, whose key changed after the cutoff
+      1 row left out, older than --since
+
+    Doubled
+      id=1: source line 2, warehouse line 3
+        status: "shipped" -> "new"
+        updated: "2027-01-05 10:00:00" -> "2026-06-01 09:00:00"
+
+    """
+
+  with_versions(ours, theirs, () => {
+    expect compare("{this_year} --cutoff 2027-01-06T02:00:00Z")
+      == CommandResult { exit_code: 1, stdout: report }
+  })
+}
+
+test "--since repairs a key whose recent rows agree, if its old ones don't" with scenarios {
+  ours = """
+    1,shipped,2026-06-01,2027-01-05
+    2,paid,2026-07-01,2026-07-01
+    3,new,2026-08-01,2026-08-01
+    3,paid,2026-08-01,2027-01-04
+    5,paid,2026-10-01,
+
+    """
+
+  theirs = """
+    5,paid,2026-10-01,
+    5,new,2026-10-01,2026-10-01
+    3,paid,2026-08-01,2027-01-04
+    1,new,2026-06-01,2026-06-01
+    1,shipped,2026-06-01,2027-01-05
+
+    """
+
+  repair = """
+    repair_action,id,status,created,updated
+    delete,1,new,2026-06-01,2026-06-01
+    delete,1,shipped,2026-06-01,2027-01-05
+    insert,1,shipped,2026-06-01,2027-01-05
+    delete,3,paid,2026-08-01,2027-01-04
+    insert,3,new,2026-08-01,2026-08-01
+    insert,3,paid,2026-08-01,2027-01-04
+    delete,5,paid,2026-10-01,
+    delete,5,new,2026-10-01,2026-10-01
+    insert,5,paid,2026-10-01,
+
+    """
+
+  with_versions(ours, theirs, () => {
+    expect compare("{this_year} --repair -") == CommandResult { exit_code: 1, stdout: repair }
+  })
+}
