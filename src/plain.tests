@@ -91,7 +91,7 @@ fn leave_out_old_rows(edit ours: List<Row>, edit theirs: List<Row>, rules: Rules
 
 fn Row.is_old(self, since: Since) -> Bool { since.is_old(@values[since.column]) == true }
 
-fn Row.key(self, rules: Rules) -> List<u8> { @forms[..rules.key_width].flatten() }
+pub fn Row.key(self, rules: Rules) -> List<u8> { @forms[..rules.key_width].flatten() }
 
 // A row's form and its position.
 pub type Entry = (List<u8>, Size)

@@ -243,32 +243,53 @@ fn report_text(task: Task) -> Text {
   text.utf8_lossy()
 }
 
-// Returns the first line of each difference, with the title that it's under.
-fn blamed(task: Task) -> List<Text> {
-  var title = "", found = List<Text>()
+// Returns the first line of each difference, with the title that it's under, and its key.
+fn blamed(task: Task) -> List<(Text, Key)> {
+  (ours, theirs) = (plain.rows_of(task.source), plain.rows_of(task.warehouse))
+  var title = "", found = List<(Text, Key)>()
   for line in report_text(task).lines() {
     if not line.starts_with(" ") { title = line }
-    if line.contains(" line ") { found.push("{title}{line}") }
+    (before, some(after)) = line.cut_text(" line ") else continue
+    rows = if before.ends_with("source") { ours[..] } else { theirs[..] }
+    row = rows.first_where(one => after.cut(',').0 == "{one.line}") else panic("no such line")
+    found.push(("{title}{line}", row.key(task.rules)))
   }
 
   found
 }
 
-test "--since blames and repairs a key just as a whole run does, or not at all" (
+type Key = List<u8>
+
+// The keys that have a row that isn't old, in either export.
+fn Night.recent_keys(self) -> Set<Key> {
+  var keys = Set<Key>()
+  orders = @orders + @loaded
+  for at, row in plain.rows_of(@source) + plain.rows_of(@warehouse) {
+    if not orders[at].is_old(@since) { keys.add(row.key(@rules)) }
+  }
+
+  keys
+}
+
+test "--since blames and repairs each key that has a recent row as a whole run does, and no other" (
   seed: Int,
   count: u8,
   ids: u8,
 ) {
-  nights = any_nights(seed, count, ids)
-  (whole, recent) = (nights[0].task(), nights[1].task())
-  all_blamed = blamed(whole)
-  expect blamed(recent).all(line => all_blamed.has(line))
+  expect_whole_keys(any_nights(seed, count, ids)[1])
 
-  width = whole.rules.key_width
+  // Here most keys have a few versions, and most versions are old.
+  expect_whole_keys(Night { ..any_night(seed, 60, 8), since: 65 })
+}
+
+fn expect_whole_keys(night: Night) {
+  (recent, keys) = (night.task(), night.recent_keys())
+  whole = Task { ..recent, since: none }
+  expect blamed(recent) == blamed(whole).filter(((_, key)) => keys.has(key))
+
   lines = read_back(repair_text(recent), whole.rules)
-  keys = lines.map(line => copy line.forms[..width])
   of_those_keys =
-    read_back(repair_text(whole), whole.rules).filter(line => keys.has(line.forms[..width]))
+    read_back(repair_text(whole), whole.rules).filter(line => keys.has(line.key(whole.rules)))
   expect lines.map(line => line.values) == of_those_keys.map(line => line.values)
 }
 
