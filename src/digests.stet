@@ -11,7 +11,7 @@ import ./day_counts { DayCounts }
 import ./exports { Export }
 import ./inputs
 import ./packed { Packed }
-import ./ranks { KeyList, KeySet }
+import ./ranks { KeyList, KeySet, RankFilter }
 import ./rereading { Rows, Spot }
 import ./rules { Rules }
 import ./runs { Flaw, Run }
@@ -461,35 +461,45 @@ spec fn Part.may_have_key(self, row: Int, keys: KeySet, standing: Standing) -> B
   @standing(row) == standing and @ranks.numbers.get(row) is some(rank) and keys.has_rank(rank)
 }
 
-simd fn rows_with_ranks(part: Part, keys: KeySet, standing: Standing) -> List<u32> {
+fn rows_with_ranks(part: Part, keys: KeySet, standing: Standing) -> List<u32> {
   // It finds each row that has one of the keys' ranks and this standing, and no other.
   claim every at: u32 {
     result.has(at) == (at < part.ranks.size and part.may_have_key(at, keys, standing))
   }
 
+  passing_rows(part, keys.filter, standing).filter(row => keys.has_rank(part.ranks.at(row)))
+}
+
+spec fn Part.passes(self, row: Int, filter: RankFilter, standing: Standing) -> Bool {
+  @standing(row) == standing and @ranks.numbers.get(row) is some(rank) and filter.passes(rank)
+}
+
+// Returns the rows that have this standing, and whose ranks pass the filter.
+simd fn passing_rows(part: Part, filter: RankFilter, standing: Standing) -> List<u32> {
+  claim every at: u32 {
+    if part.passes(at, filter, standing) { result.has(at) }
+  }
+
+  claim every at in result { at < part.ranks.size and part.standing(at) == standing }
+
   var rows = List<u32>(), found = [u64(0); batch_rows]
   for first in 0..part.ranks.size by batch_rows {
     invariant every at: u32 {
-      rows.has(at) == (at < min(first, part.ranks.size) and part.may_have_key(at, keys, standing))
+      if at < first and part.passes(at, filter, standing) { rows.has(at) }
     }
 
     count = min(part.ranks.size - first, batch_rows)
     part.ranks.unpack(first, edit found[..count])
-    var left = sheets.low_bits(count) & keys.likely(found)
+    var left = sheets.low_bits(count) & filter.passing(found)
     while left != 0 {
       invariant every later in count..batch_rows { not has_bit(left, later) }
       invariant every at: u32 {
-        rows.has(at)
-          == (at < first + count
-            and not has_bit(left, at - first)
-            and part.may_have_key(at, keys, standing))
+        is_done = at < first + count and not has_bit(left, at - first)
+        if is_done and part.passes(at, filter, standing) { rows.has(at) }
       }
 
       row = masks.first_set_bit(left)
-      if part.standing(first + row) == standing and keys.has_rank(found[row]) {
-        rows.push(u32(first + row))
-      }
-
+      if part.standing(first + row) == standing { rows.push(u32(first + row)) }
       left = masks.clear_first_set_bit(left)
     }
   }

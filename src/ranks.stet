@@ -219,24 +219,75 @@ pub fn KeyList.push(edit self, rank: u64, key: [u8]) {
 
 type Shift = Int where 0 < it < 64
 
-// A set of keys. Each rank also sets three bits in one word of a filter, which rules out all but a
-// few in a thousand of the other ranks.
-pub type KeySet {
-  filter: List<u64> = [0, 0],
-  shift: Shift = 63,
-  ranks: Set<u64> = Set(),
-  inexact_keys: Set<List<u8>> = Set(),
-}
-  // The filter never rules out a rank that's in the set.
-  claim every rank in @ranks { passes(@filter, @shift, rank) }
+// Each rank that's added sets three bits in one word. That rules out all but a few in a thousand of
+// the other ranks.
+pub type RankFilter { words: List<u64>, shift: Shift }
 
-spec fn passes(filter: [u64], shift: Shift, rank: u64) -> Bool {
-  filter.get(scrambled(rank) >> shift) is some(word) and has_all(word, three_bits(scrambled(rank)))
+pub spec fn RankFilter.passes(self, rank: u64) -> Bool {
+  @words.get(scrambled(rank) >> @shift) is some(word) and has_all(word, three_bits(scrambled(rank)))
 }
 
 spec fn has_all(word: u64, bits: u64) -> Bool { (bits & ~word) == 0 }
 
-const keys_per_word = 4
+const ranks_per_word = 4
+
+// It has room for `count` ranks.
+pub fn RankFilter.new(count: Size) -> RankFilter {
+  bits = max((count / ranks_per_word).bit_width(), 1)
+  RankFilter { words: List.filled(1 << bits, 0), shift: 64 - bits }
+}
+
+pub inline fn RankFilter.add(edit self, rank: u64) {
+  // It never rules out a rank that was added.
+  claim @passes(rank)
+  claim every other: u64 {
+    if (old self).passes(other) { @passes(other) }
+  }
+
+  (word, bits) = (scrambled(rank) >> @shift, three_bits(scrambled(rank)))
+  prove every wanted: u64 {
+    if @words.get(word) is some(had) and (wanted == bits or has_all(had, wanted)) {
+      has_all(had | bits, wanted)
+    }
+  } by {
+    setting_keeps_bits(@words.get(word) else 0, bits, wanted)
+  }
+
+  @words[word] |= bits
+}
+
+inline fn scrambled(rank: u64) -> u64 { (rank ^ (rank >> 32)) *% 0x9e37_79b9_7f4a_7c15 }
+
+inline fn three_bits(hash: u64) -> u64 {
+  (u64(1) << ((hash >> 20) & 63))
+    | (u64(1) << ((hash >> 26) & 63))
+    | (u64(1) << ((hash >> 32) & 63))
+}
+
+// Returns a mask of the ranks that pass.
+pub simd fn RankFilter.passing(self, ranks: [u64; batch_rows]) -> u64 {
+  claim every row in 0..batch_rows {
+    if @passes(ranks[row]) { has_bit(result, row) }
+  }
+
+  var words = [u64(0); batch_rows], wanted = [u64(0); batch_rows]
+  for row in 0..batch_rows {
+    (words[row], wanted[row]) = (scrambled(ranks[row]) >> @shift, three_bits(scrambled(ranks[row])))
+  }
+
+  for row in 0..batch_rows { words[row] = @words[words[row]] }
+  var lacking = [u8(0); batch_rows]
+  for row in 0..batch_rows { lacking[row] = u8((wanted[row] & ~words[row]).count_ones()) }
+  masks.bitmask_x64(row => lacking[row] == 0)
+}
+
+pub type KeySet {
+  pub readonly filter: RankFilter = RankFilter(0),
+  ranks: Set<u64> = Set(),
+  inexact_keys: Set<List<u8>> = Set(),
+}
+  // The filter never rules out a rank that's in the set.
+  claim every rank in @ranks { @filter.passes(rank) }
 
 pub fn KeySet.new() -> KeySet { KeySet {} }
 
@@ -282,55 +333,29 @@ pub fn KeySet.add(edit self, lists: [KeyList]) {
 
   if @ranks.size == before { return }
 
-  @shift = 64 - max((@ranks.size / keys_per_word).bit_width(), 1)
-  @filter = filter_of(@ranks, @shift)
+  @filter = filter_of(@ranks)
 }
 
-fn filter_of(ranks: Set<u64>, shift: Shift) -> List<u64> {
-  claim every rank in ranks { passes(result, shift, rank) }
+fn filter_of(ranks: Set<u64>) -> RankFilter {
+  claim every rank in ranks { result.passes(rank) }
 
-  var filter = List.filled(1 << (64 - shift), u64(0))
+  var filter = RankFilter(ranks.size)
   for rank in ranks {
-    invariant every done in ranks { _rest.has(done) or passes(filter, shift, done) }
+    invariant every done in ranks { _rest.has(done) or filter.passes(done) }
 
-    (word, bits) = (scrambled(rank) >> shift, three_bits(scrambled(rank)))
-    prove every wanted: u64 {
-      if wanted == bits or has_all(filter[word], wanted) { has_all(filter[word] | bits, wanted) }
-    } by {
-      setting_keeps_bits(filter[word], bits, wanted)
-    }
-
-    filter[word] |= bits
+    filter.add(rank)
   }
 
   filter
 }
 
-inline fn scrambled(rank: u64) -> u64 { (rank ^ (rank >> 32)) *% 0x9e37_79b9_7f4a_7c15 }
-
-inline fn three_bits(hash: u64) -> u64 {
-  (u64(1) << ((hash >> 20) & 63))
-    | (u64(1) << ((hash >> 26) & 63))
-    | (u64(1) << ((hash >> 32) & 63))
-}
-
 // Returns a mask that has every one of the ranks that's in the set, and seldom any other.
-pub simd fn KeySet.likely(self, ranks: [u64; batch_rows]) -> u64 {
+pub inline fn KeySet.likely(self, ranks: [u64; batch_rows]) -> u64 {
   claim every row in 0..batch_rows {
     if @has_rank(ranks[row]) { has_bit(result, row) }
   }
 
-  if @ranks.size == 0 { return 0 }
-
-  var words = [u64(0); batch_rows], wanted = [u64(0); batch_rows]
-  for row in 0..batch_rows {
-    (words[row], wanted[row]) = (scrambled(ranks[row]) >> @shift, three_bits(scrambled(ranks[row])))
-  }
-
-  for row in 0..batch_rows { words[row] = @filter[words[row]] }
-  var lacking = [u8(0); batch_rows]
-  for row in 0..batch_rows { lacking[row] = u8((wanted[row] & ~words[row]).count_ones()) }
-  masks.bitmask_x64(row => lacking[row] == 0)
+  if @ranks.size == 0 { 0 } else { @filter.passing(ranks) }
 }
 
 // Says whether one of the keys has this rank.
