@@ -1,13 +1,7 @@
 # Notes
 
 ## Open questions about the spec
-- Is it right that `--since` still compares the old rows of a key whose recent rows differ? The ticket
-  leaves out every old row, but for such a key that would break rules 3 and 10. A row whose other
-  version is old would be called missing or extra, and its repair would double the key or delete it
-  for good. So for now that key is judged and repaired whole, and all its rows count as compared.
-- Should `--since` also compare the old rows of a key whose recent rows agree? For now they're left
-  out, as the ticket says. So if a load adds a row's new version and fails to remove the old one, only
-  a run without `--since` shows it.
+None.
 
 ## Rules that must always hold
 1. The checksums are the ones that the plain version gives, whatever order the rows are in.
@@ -15,7 +9,7 @@
 3. Every difference that's reported is really there in the rows of the two exports.
 4. A row that's newer than the cutoff is never blamed, and nor is its older version.
 5. No difference is passed over: we're told that the copies agree only if they do, under our rules.
-   The same goes for the recent rows, if old ones were left out.
+   The same goes for the keys that have a recent row, if others were left out.
 6. An export that can't be read in full gives an error, and never a verdict.
 7. A comparison exits with 0 only if no difference was found, and either a row was compared or neither
    export has any.
@@ -32,6 +26,7 @@
 12. Each row of an export is counted once: as compared, set aside or left out.
 13. A `--since` that's before every row changes nothing in the report or the repair.
 14. The option has no effect on the output, speed or memory of a run without `--since`.
+15. With `--since`, a key that has any recent row is blamed and repaired just as without it.
 
 ## Other rules
 - A heading that the rules neither declare nor ignore is an error, and so is a rule that would do

@@ -54,8 +54,9 @@ prints its report, and says `reconcile: nothing was compared, so check --cutoff`
 If rows were left out and none was compared, it says `check --since` instead.
 
 ## Checking only what changed lately
-`--since TIME` leaves out the old rows, whose `cutoff_column` is before TIME. Adding
-`--since 2027-01-05T00:00:00Z` to the command above leaves out orders 1 to 4, and the report begins
+With `--since TIME`, a row is old if its `cutoff_column` is before TIME. A key's rows are left out if
+all of them, in both exports, are old. Adding `--since 2027-01-05T00:00:00Z` to the command above leaves
+out orders 1 to 4, and the report begins
 
     The copies differ: 0 missing, 1 doubled, 2 altered, 0 extra.
 
@@ -74,8 +75,9 @@ If rows were left out and the rest agree, it begins `The recent rows agree`, and
   and `--repair`.
 - A row at exactly TIME isn't old, nor is one whose time is missing. A bare date is old only if its
   whole day is. A time that can't be read is an error.
-- If a key's recent rows differ, its old rows are compared too. So a row that changed this week, and
-  is stale in the warehouse, is altered and not missing, and its repair deletes the stale version.
+- Unless it's set aside, a key that has any recent row is compared, counted, summed and repaired whole.
+  So a row that changed this week is altered if the warehouse has only its old version, and doubled if
+  it has both.
 
 ## Repairs
 Adding `--repair fix.csv` to the first command prints the same report, and writes
@@ -136,9 +138,10 @@ which repair the file then has, it says so and exits with 2.
   aside, and only shows in the report's count of such rows.
 - A row that was deleted from the source after the cutoff shows as extra, since nothing in the exports
   says when it went.
-- With `--since`, an old version that a load left beside the right one isn't noticed, since that key's
-  recent rows agree. And patterns are only about the rows that were compared, so a day can be called
-  absent though the warehouse has old rows from it.
+- `--since` can't see a failed delete of an old row, or a dropped row that has an old time, unless
+  that key also has a recent row. So run without `--since` regularly too.
+- With `--since`, patterns are only about the rows that were compared, so a day can be called absent
+  though the warehouse has old rows from it.
 - An export that stops early, as when a pipe's writer dies, gives differences and not an error, so
   long as its last row has all its cells.
 
@@ -196,9 +199,9 @@ The last two are the first night, with the source cut to five million rows, and 
 rows added to it again.
 
 `--since` still reads every row, and keeps one more byte for each. Checking the last week of those four
-nights takes 0.6 to 0.7 s and about 180 MB. If it leaves rows out, the keys that differ are judged twice:
-first to find them, and then with their old rows. So if nearly every row is recent and differs, a run
-takes about twice as long.
+nights takes about 0.1 s more than a whole run whose copies agree, and about 180 MB. If half the rows are
+recent, it takes about 0.4 s more, and 240 MB. A key that has both old and recent rows has them read
+again, even if it agrees.
 
 ## What's proved
 Each proof is about one step of a run. It takes that step's input as given, and says nothing if the run
@@ -231,7 +234,7 @@ rows by key, and the text of the report and the repair are also only tested.
 - **Rows that aren't blamed.** A row that's picked out as newer or old is marked, and narrowing never
   makes a marked row a suspect. The set of keys that have newer rows never loses one. It's only tested
   that those keys' older rows are set aside too, that no other row is, and that a key gets its old rows
-  back if its recent ones differ.
+  back if it has a recent one.
 - **Telling keys apart.** Narrowing files each key under a number. A key that's one `decimal` column,
   with a whole value from 0 to under 10^18, is filed under that value, and no other key is. Keeping
   other keys apart when they share a number is only tested.
@@ -282,8 +285,8 @@ relies on that.
   difference may be found. None may touch a key that agrees or was set aside. A simulation kills the
   run, cuts the power and fails the disk as a repair is saved.
 - With `--since`, generated tables are compared with the model's differences and counts, and the plain
-  version's report and repair. Each key has to be blamed and repaired as in a run without it, or not at
-  all, and a TIME that's before every row has to change nothing.
+  version's report and repair. Each key that has a recent row has to be blamed and repaired as in a run
+  without it, and no other key may be. A TIME that's before every row has to change nothing.
 - Narrowing is tested to find each rank that differs, and to leave only a few rows to be read again.
 - The vector scanner, the vector normalizers, and the cutting of a file among the cores are each
   compared with a plain version. The plain CSV scanner, rounding and times are compared with the

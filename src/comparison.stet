@@ -57,9 +57,7 @@ pub fn Task.compare<T: Copy + Owned>(self, inspect: concurrent fn(Page) -> T) ->
   // Narrowing goes by 32 bits of each fingerprint, so about one difference in four billion escapes
   // it. The whole checksums show that, and then every row is judged.
   for is_narrowed in [true, false] {
-    var (ours, theirs) = @digests()
-    if not @take_back_old_rows(edit ours, edit theirs, is_narrowed) { continue }
-
+    (ours, theirs) = @digests()
     var comparison = Comparison<T> { source: ours.summary, warehouse: theirs.summary }
     if comparison.source.checksum == comparison.warehouse.checksum { return comparison }
 
@@ -109,6 +107,7 @@ fn Task.judge_pages<T: Copy + Owned>(
 }
 
 // Sets aside every row, on both sides, whose key has a row that's newer than the cutoff on either.
+// Of the other keys, it leaves out those whose rows are all old.
 fn Task.digests(self) -> (Digest, Digest) {
   var newer = KeySet()
   var (ours, source_keys) = @digest(:source, newer)
@@ -118,44 +117,22 @@ fn Task.digests(self) -> (Digest, Digest) {
   newer.add(warehouse_keys)
   if newer.size() > 0 { @reader(:source, newer).set_aside_known_keys(edit ours) }
   if newer.size() > known { @reader(:warehouse, newer).set_aside_known_keys(edit theirs) }
+  @take_back_old_rows(edit ours, edit theirs)
   (ours, theirs)
 }
 
-// If a key's recent rows differ, its old ones have to be compared too. Otherwise a row whose other
-// version is old would be called missing or extra, and the repair would double or lose its key.
-// Returns false if narrowing missed a difference.
-fn Task.take_back_old_rows(
-  self,
-  edit ours: Digest,
-  edit theirs: Digest,
-  is_narrowed: Bool,
-) -> Bool {
-  left_out = ours.summary.rows_left_out + theirs.summary.rows_left_out
-  if left_out == 0 or ours.summary.checksum == theirs.summary.checksum { return true }
+// A digest leaves out every old row, since a recent row with the same key may not have been read
+// yet. Such a key has to be compared whole, so this takes its old rows back.
+fn Task.take_back_old_rows(self, edit ours: Digest, edit theirs: Digest) {
+  if ours.summary.rows_left_out + theirs.summary.rows_left_out == 0 { return }
 
-  found = @search(ours, theirs, is_narrowed)
-  (source, warehouse) = (suspects_in(ours, found.source), suspects_in(theirs, found.warehouse))
   var keys = KeySet()
-  keys.add(@judge_pages(source, warehouse, page => @differing_keys(page)) else return false)
-  @reader(:source, KeySet()).take_back(edit ours, keys)
-  @reader(:warehouse, KeySet()).take_back(edit theirs, keys)
-  true
-}
-
-fn Task.differing_keys(self, page: Page) -> KeyList {
-  var keys = KeyList()
-  for difference in page.differences {
-    rows = if difference is :missing(_) { page.source } else { page.warehouse }
-    row = match difference {
-      :missing(at) | :doubled(_, at) | :altered(_, at) | :extra(at) => at
-    }
-
-    // The page's own ranks may not be the digests'.
-    key = rows.forms(row, 0, @rules.key_width)
-    keys.push(ranks.plain_rank(key), key)
-  }
-
-  keys
+  no_keys = KeySet()
+  (source, warehouse) = (@reader(:source, no_keys), @reader(:warehouse, no_keys))
+  mixed = digests.mixed_ranks(ours, theirs)
+  keys.add(source.compared_keys(ours, mixed) + warehouse.compared_keys(theirs, mixed))
+  source.take_back(edit ours, keys)
+  warehouse.take_back(edit theirs, keys)
 }
 
 fn Task.reader(self, side: Side, newer: KeySet) -> Reader {

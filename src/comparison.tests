@@ -92,12 +92,11 @@ fn by_lines(page: Page) -> List<Difference> {
   })
 }
 
-// Keeps the orders that are recent, or whose key's recent orders aren't the same as the others'.
+// Keeps the orders whose key has a recent order, among these or the others.
 fn not_left_out(orders: [Order], others: [Order], since: Int?, width: Size) -> List<Order> {
-  differing = (without(orders, others) + without(others, orders))
-    .filter(order => not order.is_old(since))
-    .map(order => key(order, width))
-  orders.filter(order => not order.is_old(since) or differing.has(key(order, width)))
+  recent =
+    (orders + others).filter(order => not order.is_old(since)).map(order => key(order, width))
+  orders.filter(order => recent.has(key(order, width)))
 }
 
 // `hour` is the cutoff, `since` is an hour too, and `width` is the key's.
@@ -197,7 +196,7 @@ test "a key that shares its rank with another is set aside and judged by itself"
   }
 }
 
-test "nor does it get its old rows back because the other differs" {
+test "nor does it get its old rows back because the other has a recent one" {
   var rng = random.new(1)
   (firsts, seconds) = (versions(twins[0]), versions(twins[1]))
   (ours, theirs) = (firsts[each(0..firsts.size)], firsts[each(0..firsts.size)])

@@ -413,6 +413,53 @@ pub fn Reader.set_aside_known_keys(self, edit digest: Digest) {
   }
 }
 
+// Returns a filter that passes each rank that has both a compared row and one that's left out, in
+// the same digest or not. It passes few others.
+pub fn mixed_ranks(ours: Digest, theirs: Digest) -> RankFilter {
+  // A filter is built on one core, so the first is of whichever rows are fewer.
+  are_most_left_out = ours.summary.rows_left_out + theirs.summary.rows_left_out
+    > ours.summary.checksum.rows + theirs.summary.checksum.rows
+  (fewer, more) = if are_most_left_out {
+    (Standing.compared, Standing.left_out)
+  } else {
+    (Standing.left_out, Standing.compared)
+  }
+
+  filter_of_rows(ours, theirs, filter_of_rows(ours, theirs, RankFilter.full(), fewer), more)
+}
+
+// Returns a filter of the ranks of the rows that have this standing and pass `wanted`.
+fn filter_of_rows(
+  ours: Digest,
+  theirs: Digest,
+  wanted: RankFilter,
+  standing: Standing,
+) -> RankFilter {
+  our_rows = parallel.map(ours.parts, part => passing_rows(part, wanted, standing))
+  their_rows = parallel.map(theirs.parts, part => passing_rows(part, wanted, standing))
+  var filter = RankFilter(our_rows.sum(rows => rows.size) + their_rows.sum(rows => rows.size))
+  add_ranks(edit filter, ours.parts, our_rows)
+  add_ranks(edit filter, theirs.parts, their_rows)
+  filter
+}
+
+fn add_ranks(edit filter: RankFilter, parts: [Part], rows: [List<u32>]) {
+  for number, part in parts {
+    for row in rows[number] { filter.add(part.ranks.at(row)) }
+  }
+}
+
+// Reads the keys of the compared rows whose ranks pass the filter.
+pub fn Reader.compared_keys(self, digest: Digest, filter: RankFilter) -> List<KeyList> {
+  cores.map(digest.parts, part => {
+    var keys = KeyList(), rows = Rows(@export)
+    spots = part.spots(passing_rows(part, filter, :compared))
+    if not spots.is_empty() { rows.read(spots) }
+    for at, spot in spots { keys.push(spot.rank, rows.forms(at, 0, @rules.key_width)) }
+    keys
+  })
+}
+
 // Makes the rows that were left out count as compared, if they have one of the keys.
 pub fn Reader.take_back(self, edit digest: Digest, keys: KeySet) {
   claim digest.summary.total() == (old digest.summary).total()

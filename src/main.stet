@@ -22,7 +22,7 @@ data Options {
   warehouse: cli.File,      // the export of the copy
   rules: cli.File,          // declares the key, the columns and how to compare them
   cutoff: Text?,            // leave out rows that changed after this, such as 2027-01-06T02:00:00Z
-  since: Text?,             // leave out rows that last changed before this
+  since: Text?,             // leave out keys whose rows all last changed before this
   max_rows: Size?,          // list at most N differences of each kind
   repair: cli.FileOrDash?,  // write the rows to delete and insert, or with - print only those
   max_repairs: Size?,       // refuse a repair that covers more than N keys

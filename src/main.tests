@@ -1233,15 +1233,12 @@ test "a bare date still equals its midnight, though only the midnight is old" wi
   })
 }
 
-test "a key's old rows stay left out if its recent ones agree" with scenarios {
-  with_totals("1,15,2027-01-02", "1,10,2026-03-01\n1,15,2027-01-02", () => {
-    expect_report(compare(this_year), 0, """
-      The recent rows agree.
-
-      The source: 1 row compared
-      The warehouse: 1 row compared
-        1 row left out, older than --since
-      """)
+test "a key's old rows are compared and counted even if its recent ones agree" with scenarios {
+  (recent, both) = ("1,15,2027-01-02", "1,10,2026-03-01\n1,15,2027-01-02")
+  (ours, theirs, code) = each((recent, both, 1), (both, recent, 1), (both, both, 0))
+  with_totals(ours, theirs, () => {
+    result = compare(this_year)
+    expect result.exit_code == code and result == compare("")
   })
 }
 

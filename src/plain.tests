@@ -71,22 +71,11 @@ pub fn compare(
   Outcome { source: ours, warehouse: theirs, differences }
 }
 
-// A key keeps its old rows only if its recent ones differ.
+// A key's rows are left out only if all of them, in both exports, are old.
 fn leave_out_old_rows(edit ours: List<Row>, edit theirs: List<Row>, rules: Rules, since: Since) {
-  var surplus = Map<(List<u8>, List<u8>), Int>()
-  for at, row in ours + theirs {
-    if row.is_old(since) { continue }
-    surplus.get_or_insert((row.key(rules), row.forms.flatten()), 0) += if at < ours.size {
-      1
-    } else {
-      -1
-    }
-  }
-
-  surplus.retain((_, count) => count != 0)
-  differing = Set.of(surplus.keys().map(((key, _)) => copy key))
-  ours.retain(row => not row.is_old(since) or differing.has(row.key(rules)))
-  theirs.retain(row => not row.is_old(since) or differing.has(row.key(rules)))
+  recent = Set.of((ours + theirs).filter(row => not row.is_old(since)).map(row => row.key(rules)))
+  ours.retain(row => recent.has(row.key(rules)))
+  theirs.retain(row => recent.has(row.key(rules)))
 }
 
 fn Row.is_old(self, since: Since) -> Bool { since.is_old(@values[since.column]) == true }

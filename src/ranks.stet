@@ -237,6 +237,11 @@ pub fn RankFilter.new(count: Size) -> RankFilter {
   RankFilter { words: List.filled(1 << bits, 0), shift: 64 - bits }
 }
 
+// It rules out no rank.
+pub fn RankFilter.full() -> RankFilter {
+  RankFilter { words: List.filled(2, u64.max_value()), shift: 63 }
+}
+
 pub inline fn RankFilter.add(edit self, rank: u64) {
   // It never rules out a rank that was added.
   claim @passes(rank)

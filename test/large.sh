@@ -154,3 +154,10 @@ apply_repair
 recent mended.csv --rules rules.json > mended
 grep -qx 'The recent rows agree.' mended
 [ "$("$PROGRAM" source.csv mended.csv --rules rules.json --max-rows 0 | head -n 1)" = "$(head -n 1 report)" ]
+
+# A load left in the old version of one in ten of that day's rows.
+{ cat source.csv; sed -n 's/^\(19....0,.*\)2027-01-20/\12026-06-01/p' source.csv; } > left_in.csv
+for rules in text.json rules.json; do
+  recent left_in.csv --rules $rules --max-rows 0 |
+    grep -qx 'The copies differ: 0 missing, 10,000 doubled, 0 altered, 0 extra.'
+done
