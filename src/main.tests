@@ -875,6 +875,46 @@ test "a key that's set aside needs neither room under the limit nor a marker" wi
   })
 }
 
+const name_rules = `{"key": ["id"], "columns": [{"name": "id", "kind": "decimal"}, {"name": "name", "kind": "text"}]}`
+
+fn incomplete(side: Str, file: Str) -> Text {
+  "the repair is refused: the {side} export {file} may be incomplete, since it doesn't end with a line feed"
+}
+
+test "a source that's cut off gets its report, but no repair" with scenarios {
+  report = """
+    The copies differ: 0 missing, 0 doubled, 1 altered, 1 extra.
+
+    The source: 2 rows compared
+      checksum 000000014bc85ccd-00000001249c6440-0000000168c4bc3d-00000000f0b14b3f
+    The warehouse: 3 rows compared
+      checksum 00000000fd6a7dce-00000001e27373cd-0000000282c5e306-0000000159856736
+
+    Altered
+      id=2: source line 3, warehouse line 3
+        name: "Bo" -> "Bobby"
+
+    Extra
+      id=3: warehouse line 4
+
+    """
+
+  with_tool(() => {
+    write_tables(name_rules, "id,name\n1,Ann\n2,Bo", "id,name\n1,Ann\n2,Bobby\n3,Cy\n")
+    expect compare("") == CommandResult { exit_code: 1, stdout: report }
+    expect_refusal("", incomplete("source", "source"), limit: 100)
+  })
+}
+
+test "so does a warehouse, and that's said before the repair is found too large" with scenarios {
+  with_tool(() => {
+    write_tables(name_rules, "id,name\n1,Ann\n2,Bobby\n3,Cy\n", "id,name\n1,Ann\n2,Bobby")
+    expect_refusal("", incomplete("warehouse", "warehouse"), limit: 0)
+    expect run_command("warehouse source -r rules --repair -")
+      == trouble(incomplete("source", "warehouse"))
+  })
+}
+
 test "of several reasons to refuse a repair, the first is given" with scenarios {
   with_tool(() => {
     write_tables(no_marker_rules, "id,note,total\n1,,1\n", "id,note,usd\n")
