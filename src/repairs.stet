@@ -181,6 +181,9 @@ pub type Refusal = too_many(keys: Int) | no_marker(column: Size)
 // A repair that wasn't refused.
 pub type Repair { format: read Format, patches: List<read Patch> }
 
+// Says that it has nothing but its header.
+pub spec fn Repair.is_empty(self) -> Bool { every patch in @patches { patch.text.is_empty() } }
+
 // The patches are in the order of their keys.
 pub fn Repair.of(format: Format, take patches: List<read Patch>, max_keys: Size?) -> Repair {
   spec is_too_large = max_keys is some(limit) and (old patches).sum(patch => patch.keys) > limit
