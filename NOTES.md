@@ -27,6 +27,7 @@ None.
 13. A `--since` that's before every row changes nothing in the report or the repair.
 14. The option has no effect on the output, speed or memory of a run without `--since`.
 15. With `--since`, a key that has any recent row is blamed and repaired just as without it.
+16. No repair changes a row if either export stops within a line.
 
 ## Other rules
 - A heading that the rules neither declare nor ignore is an error, and so is a rule that would do
@@ -36,7 +37,8 @@ None.
 - An export has to stay as it is during a run, since its suspect rows are read twice. If a file's size
   or time changes while it's still needed, that's an error. A file whose size and time are unchanged
   is taken to be unchanged.
-- An export whose last row has all its cells is taken to be whole.
+- For the report, an export whose last row has all its cells is taken to be whole. A repair also needs
+  its last line feed, even if that line is the header or ends with CR.
 - A decimal or a time that can't be read, such as `n/a` or ` 5`, equals only the same bytes, and the
   report counts such cells in the rows that it compared. But with `--cutoff` or `--since`, one in the
   cutoff's column is an error.

@@ -127,7 +127,7 @@ exits with 2, says why, and leaves the file as it was. With `-`, it prints nothi
 | Refused | Because |
 |-|-|
 | Before comparing | The file is an export or the rules, a declared column's heading in the warehouse is `repair_action`, or `--max-repairs` is given without `--repair` |
-| After the report | Nothing was compared, the repair covers too many keys, it has a missing value and the warehouse has no marker, or the file can't be written |
+| After the report | Nothing was compared, an export doesn't end with a line feed and the repair covers any key, it covers too many keys, it has a missing value and the warehouse has no marker, or the file can't be written |
 
 A regular file is replaced whole or not at all. If the disk fails just after it's replaced, the
 repair counts as written, with a warning that a power cut could undo it. If the run can't even see
@@ -143,7 +143,8 @@ which repair the file then has, it says so and exits with 2.
 - With `--since`, patterns are only about the rows that were compared, so a day can be called absent
   though the warehouse has old rows from it.
 - An export that stops early, as when a pipe's writer dies, gives differences and not an error, so
-  long as its last row has all its cells.
+  long as its last row has all its cells. If it stops within a line, its repair is refused. For an
+  export that's cut just after a line feed, `--max-repairs` is the only guard.
 
 ## The rules file
 It's JSON, as in [example/rules.json](example/rules.json). Only `key` and `columns` are required.
@@ -242,9 +243,12 @@ rows by key, and the text of the report and the repair are also only tested.
   warehouse row and one insert for each source row. It has nothing for any other key. A cell is written
   as one of the warehouse's markers exactly when its value is missing. Fetching each line's values, and
   putting the deletes first, are only tested.
-- **Refusing a repair.** A check refuses a repair exactly when it's given more keys than its limit, or
-  is told of a missing value that has no marker. That it's given `--max-repairs`, the right count and
-  each such value is only tested.
+- **Refusing a repair.** A check refuses a repair exactly when it's given any key and told of an export
+  that's cut off, is given more keys than its limit, or is told of a missing value that has no marker.
+  That it's given `--max-repairs`, the right count and each such value is only tested.
+- **Exports that are cut off.** If either export was found to lack its last line feed, no repair is
+  written but an empty one. Finding that is proved for bytes that are held in memory, as a pipe's are,
+  and only tested for a large file.
 - **Saving a repair.** No file is changed unless `--repair` was given, the verdict is that the copies
   agree or differ, and the repair passed that check and the one against overwriting an input. Such a run
   ends in an error unless the code that saves the repair reports success, and no error comes after that.
@@ -283,7 +287,7 @@ relies on that.
   are cut at every width.
 - Repairs of generated tables are compared with a plain version's, and applied, after which no
   difference may be found. None may touch a key that agrees or was set aside. A simulation kills the
-  run, cuts the power and fails the disk as a repair is saved.
+  run, cuts the power and fails the disk as a repair is saved. Exports are also cut off at any byte.
 - With `--since`, generated tables are compared with the model's differences and counts, and the plain
   version's report and repair. Each key that has a recent row has to be blamed and repaired as in a run
   without it, and no other key may be. A TIME that's before every row has to change nothing.

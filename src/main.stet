@@ -39,6 +39,10 @@ Options is cli.Cli {
   max_repairs as "--max-repairs N"
 }
 
+fn Options.export(self, side: Side) -> cli.File {
+  if side is :source { @source } else { @warehouse }
+}
+
 type BadTime { message: Text }
 
 // Returns the cutoff's column and the option's time. A bare date is refused, since it could mean
@@ -98,8 +102,12 @@ fn check_repair(target: cli.FileOrDash, options: Options, declared: rules.Rules)
   }
 }
 
-fn describe(refusal: repairs.Refusal, declared: rules.Rules) -> Text {
+fn describe(refusal: repairs.Refusal, options: Options, declared: rules.Rules) -> Text {
   match refusal {
+    :incomplete(side) => {
+      export = "the {side.name} export {options.export(side).text()}"
+      "the repair is refused: {export} may be incomplete, since it doesn't end with a line feed"
+    }
     :too_many(keys) => {
       count = "{keys.with_commas()} {if keys == 1 { "key" } else { "keys" }}"
       "the repair covers {count}, which is more than --max-repairs allows"
@@ -114,7 +122,7 @@ fn describe(refusal: repairs.Refusal, declared: rules.Rules) -> Text {
 
 fn write_repair(outcome: Report, target: cli.FileOrDash, options: Options, declared: rules.Rules) {
   repair = outcome.repair(options.max_repairs) catch repairs.Refusal(refusal) {
-    fail NoRepair { message: describe(refusal, declared) }
+    fail NoRepair { message: describe(refusal, options, declared) }
   }
 
   {
@@ -202,10 +210,7 @@ fn main() -> u8 {
       BadTime(e) => e.message
       NoRepair(e) => e.message
       outputs.Unsure(e) => "the repair may or may not have been saved: {e.cause.unquoted()}"
-      BadExport(e) => {
-        file = if e.side is :source { options.source } else { options.warehouse }
-        "{file.text()}: line {e.reason.line}: {e.reason.message}"
-      }
+      BadExport(e) => "{options.export(e.side).text()}: line {e.reason.line}: {e.reason.message}"
     }
 
     return io.report(2, "reconcile: {system.unquoted_line(message)}")

@@ -1063,7 +1063,7 @@ const total_rules = """
 
 fn with_totals(ours: Str, theirs: Str, scene: fn()) {
   with_tool(() => {
-    write_tables(total_rules, "id,total,updated\n{ours}", "id,total,updated\n{theirs}")
+    write_tables(total_rules, "id,total,updated\n{ours}\n", "id,total,updated\n{theirs}\n")
     scene()
   })
 }

@@ -1,5 +1,5 @@
 // The repair: a CSV file that says which rows to delete from the warehouse, and which to insert.
-import ./comparison { Page, is_in_order }
+import ./comparison { Page, Side, is_in_order }
 import ./exports { Export }
 import ./rereading { Rows, Spot }
 import ./rules { Dialect }
@@ -149,6 +149,7 @@ fn add_lines(edit lines: List<Line>, action: Action, spots: [Spot], rank: u64) {
 // One page's part of a repair. `unmarked` is the column of its first missing value, if the
 // warehouse has no marker to write for it.
 pub type Patch { keys: Size, text: List<u8> = [], unmarked: Size? = none }
+  claim @keys > 0 or @text.is_empty()
 
 pub fn Patch.of(format: Format, page: Page) -> Patch {
   (source, warehouse) = (page.source.spots, page.warehouse.spots)
@@ -163,6 +164,8 @@ pub fn Patch.of(format: Format, page: Page) -> Patch {
 }
 
 fn Patch.add(edit self, format: Format, line: Line, rows: Rows) {
+  proved require @keys > 0
+
   edit text = @text
   var unmarked = @unmarked
   format.add_value(edit text, line.action.name)
@@ -176,20 +179,31 @@ fn Patch.add(edit self, format: Format, line: Line, rows: Rows) {
   @unmarked = unmarked
 }
 
-pub type Refusal = too_many(keys: Int) | no_marker(column: Size)
+pub type Refusal = incomplete(Side) | too_many(keys: Int) | no_marker(column: Size)
 
 // A repair that wasn't refused.
 pub type Repair { format: read Format, patches: List<read Patch> }
 
 // Says that it has nothing but its header.
-pub spec fn Repair.is_empty(self) -> Bool { every patch in @patches { patch.text.is_empty() } }
+pub spec fn Repair.is_empty(self) -> Bool {
+  every patch in @patches { patch.text.is_empty() }
+}
 
-// The patches are in the order of their keys.
-pub fn Repair.of(format: Format, take patches: List<read Patch>, max_keys: Size?) -> Repair {
+// The patches are in the order of their keys. `cut_off` is an export that stops within a line.
+pub fn Repair.of(
+  format: Format,
+  take patches: List<read Patch>,
+  cut_off: Side?,
+  max_keys: Size?,
+) -> Repair {
+  spec is_unsafe = cut_off is not none and (old patches).any(patch => patch.keys > 0)
   spec is_too_large = max_keys is some(limit) and (old patches).sum(patch => patch.keys) > limit
-  claim fails == (is_too_large or (old patches).any(patch => patch.unmarked is not none))
+  claim fails
+    == (is_unsafe or is_too_large or (old patches).any(patch => patch.unmarked is not none))
+  claim if succeeds { cut_off is none or result.is_empty() }
 
   keys = patches.sum(patch => patch.keys)
+  if cut_off is some(side) and keys > 0 { fail Refusal.incomplete(side) }
   if max_keys is some(most) and keys > most { fail Refusal.too_many(keys) }
 
   for patch in patches {

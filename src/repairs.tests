@@ -111,8 +111,8 @@ fn any_night(seed: Int, count: Int, ids: Int) -> Night {
 
   if rng.chance(0.5) { orders.sort_by(order => order.id) }
   rng.shuffle(edit loaded)
-  (source, _) = samples.write(edit rng, orders, declared, declared.source)
-  (warehouse, _) = samples.write(edit rng, loaded, declared, declared.warehouse)
+  (source, _) = samples.write(edit rng, orders, declared, declared.source, ending: "\n")
+  (warehouse, _) = samples.write(edit rng, loaded, declared, declared.warehouse, ending: "\r\n")
   hour: Int? = if rng.chance(0.5) { 99 - rng.below(30) } else { none }
   Night {
     rules: declared,
@@ -179,7 +179,7 @@ test "a value keeps its bytes, even if it can't be read or isn't UTF-8" {
   row = concat([" Zo", [0xc3], ",+01.0,n/a,\"", [0xff, 0, 1], "\"\"\",soon"])
   text = concat(["shop,id,total,note,at\r\n", row, "\r\n"])
   source = Export.new(Input.of(text), declared.columns, declared.source)
-  warehouse = samples.export_of("shop,id,total,note,at", declared)
+  warehouse = samples.export_of("shop,id,total,note,at\n", declared)
   expect repair_text(Task { source, warehouse, rules: declared })
     == concat(["repair_action,shop,id,total,note,at\ninsert,", row, "\n"])
 }

@@ -102,12 +102,13 @@ fn spell_cell(edit rng: random.Rng, value: Text?, dialect: Dialect) -> Text {
   if needs_quotes or rng.chance(0.2) { "\"{text.replace("\"", "\"\"")}\"" } else { text }
 }
 
-// Returns the export, and the line on which each order starts.
+// Returns the export, and the line on which each order starts. `ending` follows its last line.
 pub fn write(
   edit rng: random.Rng,
   orders: [Order],
   declared: Rules,
   dialect: Dialect,
+  ending: Str = "",
 ) -> (Export, List<Int>) {
   separator = "{Char(dialect.separator)}"
   headings = ["at", "id", "note", "shop", "total"].map(name => if name.contains(separator) {
@@ -136,6 +137,7 @@ pub fn write(
     line += 1 + row.sum(cell => cell.count("\n"))
   }
 
+  text.add(ending)
   (Export.new(Input.of(text.into_bytes()), declared.columns, dialect), lines)
 }
 

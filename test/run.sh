@@ -65,6 +65,17 @@ cmp wanted.csv piped.csv
 expect_exit 2 timeout 15 "$PROGRAM" source.csv pipe --rules rules.json --repair ./pipe
 expect_text err 'would overwrite'
 
+# An export that's cut off gets no repair, whether it's a pipe or a file that's read in pieces.
+head -c -2 long.csv > cut.csv
+timeout 20 sh -c 'cat cut.csv > pipe' &
+for name in pipe cut.csv; do
+  expect_exit 2 "$PROGRAM" $name long.csv --rules rules.json --repair piped.csv
+  expect_text out '1 altered'
+  expect_text err "the source export $name may be incomplete"
+  cmp wanted.csv piped.csv
+done
+wait
+
 ln short.csv hard.csv
 expect_exit 2 "$PROGRAM" source.csv short.csv --rules rules.json --repair hard.csv
 expect_text err 'would overwrite'
