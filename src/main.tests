@@ -1427,3 +1427,116 @@ test "--since repairs a key whose recent rows agree, if its old ones don't" with
     expect compare("{this_year} --repair -") == CommandResult { exit_code: 1, stdout: repair }
   })
 }
+
+test "a day isn't absent, or loaded twice, if --since left out the warehouse's row from it"
+    with scenarios {
+  ours = """
+    1,paid,2026-06-01,2026-06-01
+    2,paid,2026-06-01,2027-01-05
+    3,paid,2026-06-01,2027-01-05
+    4,paid,2026-06-02,2026-06-02
+    5,paid,2026-06-02,2027-01-05
+    6,paid,2026-06-02,2027-01-05
+    7,paid,2026-07-01,2026-07-01
+    8,paid,2026-07-01,2027-01-05
+    9,paid,2026-07-01,2027-01-05
+
+    """
+
+  theirs = """
+    1,paid,2026-06-01,2026-06-01
+    7,paid,2026-07-01,2026-07-01
+    8,paid,2026-07-01,2027-01-05
+    9,paid,2026-07-01,2027-01-05
+    8,paid,2026-07-01,2027-01-05
+    9,paid,2026-07-01,2027-01-05
+
+    """
+
+  report = """
+    The copies differ: 4 missing, 2 doubled, 0 altered, 0 extra.
+
+    The source: 6 rows compared
+      checksum 00000003eb7a4c74-000000029da6bf23-00000002ed65c568-0000000316d79d9d
+      3 rows left out, older than --since
+    The warehouse: 4 rows compared
+      checksum 00000002ba207600-000000017db81570-00000001f37610b8-00000001891d6d54
+      2 rows left out, older than --since
+
+    Patterns
+      2026-06-02 is absent: the warehouse has none of its 2 rows
+
+    Missing
+      id=2: source line 3
+      id=3: source line 4
+      id=5: source line 6
+      id=6: source line 7
+
+    Doubled
+      id=8: source line 9, warehouse line 6
+      id=9: source line 10, warehouse line 7
+
+    """
+
+  with_versions(ours, theirs, () => {
+    expect compare(this_year) == CommandResult { exit_code: 1, stdout: report }
+  })
+}
+
+test "a warehouse row that's set aside keeps its day from being absent, but not loaded twice"
+    with scenarios {
+  ours = """
+    1,paid,2027-01-02,2027-01-07
+    2,new,2027-01-02,2027-01-02
+    3,new,2027-01-02,2027-01-02
+    4,paid,2027-01-03,2027-01-07
+    5,new,2027-01-03,2027-01-03
+    6,new,2027-01-03,2027-01-03
+    7,paid,2027-01-05,2027-01-07
+    8,new,2027-01-05,2027-01-05
+    9,new,2027-01-05,2027-01-05
+
+    """
+
+  theirs = """
+    1,new,2027-01-02,2027-01-02
+    7,new,2027-01-05,2027-01-05
+    8,new,2027-01-05,2027-01-05
+    9,new,2027-01-05,2027-01-05
+    7,new,2027-01-05,2027-01-05
+    8,new,2027-01-05,2027-01-05
+    9,new,2027-01-05,2027-01-05
+
+    """
+
+  report = """
+    The copies differ: 4 missing, 2 doubled, 0 altered, 0 extra.
+
+    The source: 6 rows compared
+      checksum 0000000364331617-000000027ab3c8a7-00000003ab2f76a2-0000000239472c0a
+      3 rows set aside, whose key changed after the cutoff
+    The warehouse: 4 rows compared
+      checksum 000000021c0de4b0-00000001b856f2e2-000000021fdebab0-00000002588735c8
+      3 rows set aside, whose key changed after the cutoff
+
+    Patterns
+      2027-01-03 is absent: the warehouse has none of its 2 rows
+      2027-01-05 was loaded twice: each of its 2 rows is doubled
+
+    Missing
+      id=2: source line 3
+      id=3: source line 4
+      id=5: source line 6
+      id=6: source line 7
+
+    Doubled
+      id=8: source line 9, warehouse line 7
+      id=9: source line 10, warehouse line 8
+
+    """
+
+  with_versions(ours, theirs, () => {
+    expect compare("--cutoff 2027-01-06T02:00:00Z")
+      == CommandResult { exit_code: 1, stdout: report }
+  })
+}
