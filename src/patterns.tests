@@ -1,5 +1,5 @@
 import random
-import ./cutoffs { Cutoff }
+import ./cutoffs { Cutoff, Since }
 import ./exports { Export }
 import ./plain
 import ./samples { Order }
@@ -343,4 +343,88 @@ test "a day was loaded twice just if each row is listed with an exact copy, and 
   }
 
   expect found == expected_days(due, of_day => of_day.all(load => load.copies > 1))
+}
+
+// A row that belongs to one day, and last changed on another.
+data Version { id: Int, created: Int?, updated: Int }
+
+const version_rules = """
+  \{
+    "key": ["id"],
+    "cutoff_column": "updated",
+    "day_column": "created",
+    "columns": [
+      \{"name": "id", "kind": "decimal"},
+      \{"name": "created", "kind": "time"},
+      \{"name": "updated", "kind": "time"}
+    ]
+  }
+  """
+
+fn start_of(day: Int) -> times.Instant { times.Instant { seconds: day * 86_400 } }
+
+fn export_of_versions(versions: [Version], declared: Rules) -> Export {
+  rows = versions.map(row => {
+    created = if row.created is some(day) { "1970-01-0{day + 1}" } else { "" }
+    "{row.id},{created},1970-01-0{row.updated + 1} 12:00:00\n"
+  })
+
+  samples.export_of("id,created,updated\n" + rows.join(""), declared)
+}
+
+// Rows that changed on day 5 are old, and those from day 7 are newer than the cutoff.
+fn any_version(edit rng: random.Rng, id: Int) -> Version {
+  created: Int? = if rng.chance(0.1) { none } else { rng.below(5) }
+  Version { id, created, updated: [5, 6, 6, 6, 7][rng.below(5)] }
+}
+
+// The warehouse has lost or doubled most days, and has a few other versions.
+fn any_versions(edit rng: random.Rng) -> (List<Version>, List<Version>) {
+  var ours = List<Version>(), theirs = List<Version>(), copies = List<Int>()
+  for _ in 0..5 { copies.push([0, 0, 1, 2, 2][rng.below(5)]) }
+  for id in -4..12 {
+    row = any_version(edit rng, id)
+    if rng.chance(0.9) { ours.push(row) }
+    theirs.grow_by(if rng.chance(0.9) { copies[row.created else 0] } else { rng.below(2) }, row)
+    if rng.chance(0.2) { theirs.push(any_version(edit rng, id)) }
+  }
+
+  rng.shuffle(edit theirs)
+  (ours, theirs)
+}
+
+test "what's said of a day is true of all its rows, even those that aren't compared" (seed: Int) {
+  var rng = random.new(seed)
+  for _ in 0..10 { expect_true_days(edit rng) }
+}
+
+fn expect_true_days(edit rng: random.Rng) {
+  declared = rules.parse(version_rules)
+  (ours, theirs) = any_versions(edit rng)
+  (source, warehouse) = (export_of_versions(ours, declared), export_of_versions(theirs, declared))
+  since: Since? = if rng.chance(0.7) { Since { column: 2, at: start_of(6) } } else { none }
+  cutoff: Cutoff? = if rng.chance(0.7) { Cutoff { column: 2, at: start_of(7) } } else { none }
+  tuning = samples.any_tuning(edit rng)
+  task = comparison.Task { source, warehouse, rules: declared, cutoff, since, tuning }
+  outcome = task.compare(page => Signs.of(declared, page))
+
+  all = ours + theirs
+  aside =
+    all.filter(row => cutoff is not none and all.any(one => one.id == row.id and one.updated == 7))
+  left_out =
+    all.filter(row => since is not none and all.all(one => one.id != row.id or one.updated == 5))
+  compared = ours.filter(row => not aside.has(row) and not left_out.has(row))
+  var counts = Map<DayNumber, Int>()
+  for row in compared { counts.increment(row.created else continue) }
+
+  lost = compared.filter(row => theirs.all(one => one.id != row.id)).filter_map(row => row.created)
+  absent = runs_of_days(counts, (day, _) => lost.has(day) and theirs.all(row => row.created != day))
+  doubled = runs_of_days(counts, (day, _) => {
+    left_out.all(row => row.created != day)
+      and compared.all(row => row.created != day or theirs.count(one => one == row) > 1)
+  })
+
+  expect find(declared, outcome.pages, outcome.source_rows_by_day)
+    == absent.map(days => Pattern.absent(days, lost.count(day => days.first <= day <= days.last)))
+      + doubled.map(days => Pattern.loaded_twice(days))
 }
