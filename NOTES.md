@@ -28,6 +28,7 @@ None.
 14. The option has no effect on the output, speed or memory of a run without `--since`.
 15. With `--since`, a key that has any recent row is blamed and repaired just as without it.
 16. No repair changes a row if either export stops within a line.
+17. If a day is called absent, the warehouse has no row from it.
 
 ## Other rules
 - A heading that the rules neither declare nor ignore is an error, and so is a rule that would do
@@ -61,12 +62,15 @@ None.
   source repeats a whole row, its doubles are shown beside each of those source rows in turn.
 - The unmatched rows of a repeated key are paired in the order of their values, and not by likeness.
 - Each kind of difference is listed in the order of the keys, with values as the exports spell them.
-- A pattern needs at least two rows, and is only about the rows that were compared. A day is absent if
-  the warehouse has no row from it, and at least one of its source rows is missing. The others may be
-  there with another date or none, as older versions would be, and then the report says so.
-- A day was loaded twice only if each of its source rows is listed as doubled by an exact copy: a
-  warehouse row that equals it in every declared column, under the rules. A row that has both an exact
-  copy and other versions counts, once. A day that fails this test is no part of a run of days.
+- A pattern needs at least two rows, and its numbers count the rows that were compared. A day is absent
+  if the warehouse has no row from it, not even one that's set aside or left out, and at least one of its
+  source rows is missing. The others may be there with another date or none, as older versions would be,
+  and then the report says so.
+- A day was loaded twice only if each of its compared source rows is listed as doubled by an exact copy:
+  a warehouse row that equals it in every declared column, under the rules. A row that has both an exact
+  copy and other versions counts, once. Neither export may have a row from that day that's left out, but
+  rows that are set aside don't matter.
+- A run of days has only days that are each absent, or were each loaded twice.
 - Text is truncated if, under its rules, the warehouse's value is a start of the source's, and isn't
   empty. The width may be counted in either export's spelling.
 - Only text outside the key is called truncated. A decimal or a time that lost digits is just altered,

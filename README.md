@@ -78,6 +78,8 @@ If rows were left out and the rest agree, it begins `The recent rows agree`, and
 - Unless it's set aside, a key that has any recent row is compared, counted, summed and repaired whole.
   So a row that changed this week is altered if the warehouse has only its old version, and doubled if
   it has both.
+- A day isn't called absent if the warehouse has any row from it, even one that's left out or set aside.
+  Nor is it called loaded twice if either export has a row from it that's left out.
 
 ## Repairs
 Adding `--repair fix.csv` to the first command prints the same report, and writes
@@ -140,8 +142,6 @@ which repair the file then has, it says so and exits with 2.
   says when it went.
 - `--since` can't see a failed delete of an old row, or a dropped row that has an old time, unless
   that key also has a recent row. So run without `--since` regularly too.
-- With `--since`, patterns are only about the rows that were compared, so a day can be called absent
-  though the warehouse has old rows from it.
 - An export that stops early, as when a pipe's writer dies, gives differences and not an error, so
   long as its last row has all its cells. If it stops within a line, its repair is refused. For an
   export that's cut just after a line feed, `--max-repairs` is the only guard.
@@ -283,8 +283,8 @@ relies on that.
   comparison (src/plain.tests). That has its own judge, but shares the hash, and the plain scanner,
   normalizer and tests of whether a time is newer or old.
 - Keys that are set aside are tested to leave no trace in the report's summaries and patterns but their
-  count. What's said of a day that's absent or was loaded twice is compared with the rows, and texts
-  are cut at every width.
+  count, and the days that they keep from being absent. What's said of a day that's absent or was loaded
+  twice is compared with all its rows, under `--cutoff` and `--since` too. Texts are cut at every width.
 - Repairs of generated tables are compared with a plain version's, and applied, after which no
   difference may be found. None may touch a key that agrees or was set aside. A simulation kills the
   run, cuts the power and fails the disk as a repair is saved. Exports are also cut off at any byte.

@@ -33,12 +33,20 @@ const pages_per_job = 16
 // The differences in one range of keys, in the keys' order. They refer to rows by their numbers.
 pub data Page { source: read Rows, warehouse: read Rows, differences: List<Difference> }
 
+// How many rows each day has, of the kinds that patterns depend on. A day with none isn't listed.
+pub data RowsByDay {
+  source_compared: Map<DayNumber, Int> = Map(),
+  source_left_out: Map<DayNumber, Int> = Map(),
+  warehouse_set_aside: Map<DayNumber, Int> = Map(),
+  warehouse_left_out: Map<DayNumber, Int> = Map(),
+}
+
 // `pages` has what the caller made of each page, in order.
 pub data Comparison<T> {
   source: Summary,
   warehouse: Summary,
   pages: List<T> = [],
-  source_rows_by_day: Map<DayNumber, Int> = Map(),  // only counted if there are differences
+  days: RowsByDay = RowsByDay {},  // only counted if there are differences
 }
 
 pub data Task {
@@ -61,7 +69,13 @@ pub fn Task.compare<T: Copy + Owned>(self, inspect: concurrent fn(Page) -> T) ->
     var comparison = Comparison<T> { source: ours.summary, warehouse: theirs.summary }
     if comparison.source.checksum == comparison.warehouse.checksum { return comparison }
 
-    comparison.source_rows_by_day = ours.rows_by_day()
+    comparison.days = RowsByDay {
+      source_compared: ours.rows_by_day(:compared),
+      source_left_out: ours.rows_by_day(:left_out),
+      warehouse_set_aside: theirs.rows_by_day(:set_aside),
+      warehouse_left_out: theirs.rows_by_day(:left_out),
+    }
+
     (source, warehouse) = @suspects(ours, theirs, is_narrowed)
     comparison.pages = @judge_pages(source, warehouse, inspect) else continue
     return comparison
@@ -142,7 +156,7 @@ fn Task.reader(self, side: Side, newer: KeySet) -> Reader {
     cutoff: @cutoff,
     since: @since,
     newer,
-    counts_days: side is :source,
+    counts_days_of: if side is :source { [:compared, :left_out] } else { [:set_aside, :left_out] },
     check_mask: @tuning.check_mask,
     part_rows: @tuning.part_rows,
   }

@@ -32,7 +32,7 @@ pub data Part {
   left_out: List<Bool> = [],  // for each row, or empty without --since
 }
 
-type Standing = compared | set_aside | left_out
+pub type Standing = compared | set_aside | left_out
 
 inline fn Part.standing(self, row: Int) -> Standing {
   if @checks.get(row) != 0 { return :compared }
@@ -49,8 +49,10 @@ pub data Summary {
 
 spec fn Summary.total(self) -> Int { @checksum.rows + @rows_set_aside + @rows_left_out }
 
-// `days` has counts of the rows that are compared. A day may be listed several times.
-pub data Digest { summary: Summary, parts: List<Part> = [], days: List<(DayNumber, Int)> = [] }
+// A day may have several of these, and `rows` is negative for those that have lost the standing.
+pub data DayCount { standing: Standing, day: DayNumber, rows: Int }
+
+pub data Digest { summary: Summary, parts: List<Part> = [], days: List<DayCount> = [] }
 
 // `newer` has the keys that are already known to have a row that's newer than the cutoff.
 pub data Reader {
@@ -59,7 +61,7 @@ pub data Reader {
   cutoff: Cutoff?,
   since: Since? = none,
   newer: read KeySet,
-  counts_days: Bool = false,
+  counts_days_of: List<Standing> = [],
   check_mask: u32 = u32.max_value(),
   part_rows: Size where it > 0 = usual_part_rows,
 }
@@ -113,7 +115,7 @@ fn Summary.merge(edit self, other: Summary) {
 data Reading {
   parts: List<Part> = [],
   summary: Summary,
-  days: List<(DayNumber, Int)> = [],
+  days: List<DayCount> = [],
   keys: KeyList = KeyList(),
   lines: Size = 0,
 }
@@ -123,7 +125,7 @@ data Reading {
 type Progress {
   reading: Reading,
   batch: Batch,
-  days: DayCounts = DayCounts(),
+  days: List<DayCounts>,  // for each standing whose days are counted
   ranks: List<u64> = [],
   checks: List<u32> = [],
   left_out: List<Bool> = [],
@@ -139,6 +141,7 @@ fn Reader.read_run(self, body: runs.Body, run: Run) -> (Reading, Size) {
   var progress = Progress {
     reading: Reading { summary: @empty_summary() },
     batch: Batch(@rules.columns.size),
+    days: @counts_days_of.map(_ => DayCounts()),
     start: run.start,
   }
 
@@ -154,7 +157,12 @@ fn Reader.read_run(self, body: runs.Body, run: Run) -> (Reading, Size) {
   })
 
   if not progress.ranks.is_empty() { progress.end_part(progress.ranks.size) }
-  progress.reading.days = progress.days.list()
+  for at, standing in @counts_days_of {
+    for (day, rows) in progress.days[at].list() {
+      progress.reading.days.push(DayCount { standing, day, rows })
+    }
+  }
+
   (take progress.reading, end)
 }
 
@@ -355,8 +363,16 @@ simd fn Reader.add_batch(self, edit progress: Progress, newer: u64, older: u64) 
     if mask != 0 { summary.unreadable[column] += (mask & ~skipped).count_ones() }
   }
 
-  if @counts_days and @rules.day_column is some(column) {
-    progress.days.add(batch.days[column], all & ~skipped)
+  if @rules.day_column is some(column) {
+    for at, standing in @counts_days_of {
+      rows = match standing {
+        :compared => all & ~skipped
+        :set_aside => aside
+        :left_out => left_out
+      }
+
+      if rows != 0 { progress.days[at].add(batch.days[column], rows) }
+    }
   }
 }
 
@@ -386,7 +402,7 @@ type Share {
   checks: List<u32> = [],  // only for rows that are left out, which have none in the part
   checksum: Checksum = Checksum {},
   unreadable: List<Int>,
-  days: List<(DayNumber, Int)> = [],
+  days: Map<DayNumber, Int> = Map(),
 }
   claim @checksum.rows == @rows.size
 
@@ -401,7 +417,7 @@ pub fn Reader.set_aside_known_keys(self, edit digest: Digest) {
     digest.summary.checksum.remove(share.checksum)
     digest.summary.rows_set_aside += share.rows.size
     for column, count in share.unreadable { digest.summary.unreadable[column] -= count }
-    for (day, count) in share.days { digest.days.push((day, -count)) }
+    @move_days(edit digest.days, share, :compared, :set_aside)
   }
 
   if digest.summary.rows_left_out == 0 { return }
@@ -410,6 +426,7 @@ pub fn Reader.set_aside_known_keys(self, edit digest: Digest) {
     for row in share.rows { digest.parts[number].left_out[row] = false }
     digest.summary.rows_left_out -= share.rows.size
     digest.summary.rows_set_aside += share.rows.size
+    @move_days(edit digest.days, share, :left_out, :set_aside)
   }
 }
 
@@ -474,7 +491,20 @@ pub fn Reader.take_back(self, edit digest: Digest, keys: KeySet) {
     digest.summary.checksum.merge(share.checksum)
     digest.summary.rows_left_out -= share.rows.size
     for column, count in share.unreadable { digest.summary.unreadable[column] += count }
-    digest.days.extend(share.days)
+    @move_days(edit digest.days, share, :left_out, :compared)
+  }
+}
+
+fn Reader.move_days(
+  self,
+  edit days: List<DayCount>,
+  share: Share,
+  before: Standing,
+  after: Standing,
+) {
+  for (standing, sign) in [(before, -1), (after, 1)] {
+    if not @counts_days_of.has(standing) { continue }
+    for day, rows in share.days { days.push(DayCount { standing, day, rows: sign * rows }) }
   }
 }
 
@@ -498,7 +528,7 @@ fn Reader.share_of_keys(self, part: Part, suspects: [u32], keys: KeySet) -> Shar
     share.checksum.merge(checksum.fold([fingerprint]))
     if part.standing(row) is :left_out { share.checks.push(check_of(fingerprint, @check_mask)) }
     for column, edit count in share.unreadable { count += Int(rows.is_unreadable(at, column)) }
-    if @counts_days and rows.day(at, @rules.day_column) is some(day) { share.days.push((day, 1)) }
+    if rows.day(at, @rules.day_column) is some(day) { share.days.increment(day) }
   }
 
   share
@@ -554,9 +584,13 @@ simd fn passing_rows(part: Part, filter: RankFilter, standing: Standing) -> List
   rows
 }
 
-pub fn Digest.rows_by_day(self) -> Map<DayNumber, Int> {
+// The digest's reader has to have counted the days of that standing.
+pub fn Digest.rows_by_day(self, standing: Standing) -> Map<DayNumber, Int> {
   var counts = Map<DayNumber, Int>()
-  for (day, count) in @days { counts.get_or_insert(day, 0) += count }
+  for count in @days {
+    if count.standing == standing { counts.get_or_insert(count.day, 0) += count.rows }
+  }
+
   counts.retain((_, count) => count > 0)
   counts
 }

@@ -11,7 +11,7 @@ fn patterns_in(source: [Text], warehouse: [Text], cutoff: Cutoff? = none) -> Lis
   (ours, theirs) = (export_of(source, declared), export_of(warehouse, declared))
   task = comparison.Task { source: ours, warehouse: theirs, rules: declared, cutoff }
   outcome = task.compare(page => Signs.of(declared, page))
-  find(declared, outcome.pages, outcome.source_rows_by_day)
+  find(declared, outcome.pages, outcome.days)
 }
 
 fn export_of(rows: [Text], declared: Rules) -> Export {
@@ -278,7 +278,7 @@ test "the patterns are the model's, however the rows are spelled, ordered and pa
     (load.original.at else 0) <= hour and (load.copies == 0 or (load.loaded.at else 0) <= hour)
   })
 
-  expect find(declared, outcome.pages, outcome.source_rows_by_day) == expected_patterns(due)
+  expect find(declared, outcome.pages, outcome.days) == expected_patterns(due)
 }
 
 // Changes one column that's outside the key.
@@ -320,7 +320,7 @@ test "a day was loaded twice just if each row is listed with an exact copy, and 
   tuning = samples.any_tuning(edit rng)
   task = comparison.Task { source, warehouse, rules: declared, cutoff, tuning }
   outcome = task.compare(page => Signs.of(declared, page))
-  found = find(declared, outcome.pages, outcome.source_rows_by_day)
+  found = find(declared, outcome.pages, outcome.days)
     .filter_map(pattern => if pattern is :loaded_twice(days) { days } else { none })
 
   // Each compared order, with the exact copies that the plain version lists beside it.
@@ -424,7 +424,7 @@ fn expect_true_days(edit rng: random.Rng) {
       and compared.all(row => row.created != day or theirs.count(one => one == row) > 1)
   })
 
-  expect find(declared, outcome.pages, outcome.source_rows_by_day)
+  expect find(declared, outcome.pages, outcome.days)
     == absent.map(days => Pattern.absent(days, lost.count(day => days.first <= day <= days.last)))
       + doubled.map(days => Pattern.loaded_twice(days))
 }

@@ -117,7 +117,7 @@ fn Report.rows_set_aside(self) -> Int {
 pub fn Report.write<E>(self, add: fn([u8]) fails E) {
   add(@heading())
   signs = @comparison.pages.map(section => section.signs)
-  found = patterns.find(@rules, signs, @comparison.source_rows_by_day)
+  found = patterns.find(@rules, signs, @comparison.days)
   if not found.is_empty() { add("\nPatterns\n") }
   for pattern in found { add("  {@describe_pattern(pattern)}\n") }
 

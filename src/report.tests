@@ -99,7 +99,7 @@ fn expect_plain_report(task: Task, max_rows: Size?) {
     days.increment((times.parse(cell) else continue).day())
   }
 
-  expect report.comparison.source_rows_by_day == days
+  expect report.comparison.days.source_compared == days
 }
 
 test "generated tables get the plain version's report" (
@@ -174,7 +174,7 @@ fn any_row(edit rng: random.Rng, id: Int, at: [Str]) -> Text {
   "{id},{total},{note},{at[rng.below(at.size)]}"
 }
 
-test "keys that are set aside change nothing but their count and the verdict's wording" (
+test "keys that are set aside change only their count, the verdict's wording and the absent days" (
   seed: Int,
 ) {
   due = ["", "1970-01-01", "1970-01-02"]
@@ -195,8 +195,27 @@ test "keys that are set aside change nothing but their count and the verdict's w
   for edit side in sides { rng.shuffle(edit side) }
   cutoff = Cutoff { column: 4, at: times.Instant { seconds: 2 * 86_400 } }
   with_them = unlisted_report(sides[0], sides[1], cutoff, samples.any_tuning(edit rng))
-  expect with_them.lines()[1..].filter(line => not line.contains("set aside"))
-    == without_them.lines()[1..]
+  var found = with_them.lines()[1..].filter(line => not line.contains("set aside"))
+  var expected = copy without_them.lines()[1..]
+
+  // If the warehouse has gained a row from an absent day, patterns.tests checks which days are
+  // left.
+  if expected.any(line => is_absent_day(line) and sides[1].any(row => is_named_in(line, row))) {
+    (found, expected) = (without_absent_days(found), without_absent_days(expected))
+  }
+
+  expect found == expected
+}
+
+fn is_absent_day(line: Str) -> Bool { line.contains(" is absent: ") }
+
+fn is_named_in(line: Str, row: Str) -> Bool {
+  row.cut_last(',').1 is some(date) and not date.is_empty() and line.contains(date)
+}
+
+// The heading goes too, since there may be no other pattern.
+fn without_absent_days(lines: [Str]) -> List<Str> {
+  lines.filter(line => not is_absent_day(line) and line != "Patterns" and not line.is_empty())
 }
 
 test "what's said of an absent day is true of the two exports" (seed: Int) {
