@@ -183,6 +183,16 @@ test "so are a run of days, a cut in bytes and a time that's early" with scenari
   })
 }
 
+test "each byte of Latin-1 text is a character" with scenarios {
+  latin_1 = ["id,name\n1,£100 voucher\n2,£250 voucher\n", "id,name\n1,£100 vou\n2,£250 vou\n"].map(
+    text => text.bytes.replace("£", [0xa3])
+  )
+  with_tool(() => {
+    write_tables(name_rules, latin_1[0], latin_1[1])
+    expect compare("").stdout.contains("name is truncated to 8 characters, in 2 of the 2 rows")
+  })
+}
+
 test "a key, a decimal or a time that was cut isn't called truncated" with scenarios {
   (row, cut) = (
     "North,19.95,,2027-01-05 08:00:00.25",
