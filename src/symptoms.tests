@@ -152,3 +152,26 @@ test "cuts are those of the plain version, which tries every width" (
     }
   }
 }
+
+fn as_ascii(text: [u8]) -> List<u8> {
+  text.map(byte => if byte < 0x80 { byte } else { u8('x') })
+}
+
+test "text that isn't UTF-8 is cut at the same widths as ASCII of its size" (
+  seed: Int,
+  rules: values.TextRules,
+) {
+  // Some runs of these would be UTF-8 by themselves.
+  bytes: List<u8> = ['a', 'B', ' ', 0xa3, 0xa9, 0xc3, 0xe9]
+  var rng = random.new(seed), original = List<u8>()
+  while original.size < 8 or original.utf8() is not none {
+    original.push(bytes[rng.below(bytes.size)])
+  }
+
+  for width in 0..=original.size {
+    kept = original[..width]
+    for loaded in [copy kept, kept.upper_ascii(), concat([kept, " "])] {
+      expect cuts(original, loaded, rules) == cuts(as_ascii(original), as_ascii(loaded), rules)
+    }
+  }
+}
