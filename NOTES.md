@@ -72,7 +72,8 @@ None.
   rows that are set aside don't matter.
 - A run of days has only days that are each absent, or were each loaded twice.
 - Text is truncated if, under its rules, the warehouse's value is a start of the source's, and isn't
-  empty. The width may be counted in either export's spelling.
+  empty. The width may be counted in either export's spelling. If the source's value isn't UTF-8, each
+  byte of either value is one character.
 - Only text outside the key is called truncated. A decimal or a time that lost digits is just altered,
   and a key that was cut gives missing and extra rows.
 - A missing value that became all spaces counts toward "empty instead of missing".

@@ -78,13 +78,19 @@ fn cuts(original: [u8], loaded: [u8], rules: values.TextRules) -> List<Symptom> 
   ending = loaded[unpadded.size..]
   least = if lost.starts_with(ending) { ending.size } else { 0 }
 
+  // Unless the source's value is UTF-8, each byte of either value is a character.
+  is_utf8 = original.utf8() is not none
   var found = List<Symptom>()
   for unit in Unit.all {
-    if unit is :characters and not starts_character(lost[0]) { continue }
+    counted = if is_utf8 { unit } else { Unit.bytes }
+    if counted is :characters and not starts_character(lost[0]) { continue }
 
     var most = blanks
-    if unit is :bytes and lost.decode_char(blanks) is some((_, size)) { most += size - 1 }
-    (ours, theirs) = (width_of(kept, unit), width_of(unpadded, unit))
+    if unit is :bytes and is_utf8 and lost.decode_char(blanks) is some((_, size)) {
+      most += size - 1
+    }
+
+    (ours, theirs) = (width_of(kept, counted), width_of(unpadded, counted))
     for slack in least..=most {
       found.push(:cut(unit, ours + slack))
       if not (least <= theirs + slack - ours <= most) { found.push(:cut(unit, theirs + slack)) }
