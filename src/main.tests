@@ -193,6 +193,63 @@ test "each byte of Latin-1 text is a character" with scenarios {
   })
 }
 
+fn compare_names(ours: Str, theirs: Str, options: Str = "") -> CommandResult {
+  declared = name_rules.replace(`"text"`, `"text", "fold_case": true, "nfc": true`)
+  write_tables(declared, "id,name\n{ours}", "id,name\n{theirs}")
+  compare(options)
+}
+
+test "a cut inside a letter that folds to several has the warehouse's width" with scenarios {
+  report = """
+    The copies differ: 0 missing, 0 doubled, 2 altered, 0 extra.
+
+    The source: 2 rows compared
+      checksum 000000014aa54bc7-00000000cf9ef67f-0000000160d5fa75-00000000ffa0e5fe
+    The warehouse: 2 rows compared
+      checksum 000000012e3b5320-00000001d5a1e32c-00000000b93ce21b-00000000c99d7af8
+
+    Patterns
+      name is truncated to 10 characters, in 2 of the 2 rows where it differs
+
+    Altered
+      id=1: source line 2, warehouse line 2
+        name: "Hauptstraße 5" -> "HAUPTSTRAS"
+      id=2: source line 3, warehouse line 3
+        name: "Schulstraße 9" -> "SCHULSTRAS"
+
+    """
+
+  with_tool(() => {
+    expect compare_names("1,Hauptstraße 5\n2,Schulstraße 9\n", "1,HAUPTSTRAS\n2,SCHULSTRAS\n")
+      == CommandResult { exit_code: 1, stdout: report }
+  })
+}
+
+test "a width in bytes fits if the next letter would overflow it once its accents are joined"
+    with scenarios {
+  ours = "1,Rene\u{301}e\n2,Jose\u{301} Luis\n3,Mari\u{301}a\n4,Bobby\n5,Carla\n"
+  report = """
+    The copies differ: 0 missing, 0 doubled, 5 altered, 0 extra.
+
+    The source: 5 rows compared
+      checksum 0000000247923f04-00000002fe531b8c-000000013fd3d8ac-000000036b9fcf82
+    The warehouse: 5 rows compared
+      checksum 00000002f6749329-000000039bfb3e8b-000000019b323979-000000030c211ac5
+
+    Patterns
+      name is truncated to 4 bytes, in 5 of the 5 rows where it differs
+
+    Altered
+      (5 rows not listed)
+
+    """
+
+  with_tool(() => {
+    expect compare_names(ours, "1,Ren\n2,Jos\n3,Mar\n4,Bobb\n5,Carl\n", "--max-rows 0")
+      == CommandResult { exit_code: 1, stdout: report }
+  })
+}
+
 test "a key, a decimal or a time that was cut isn't called truncated" with scenarios {
   (row, cut) = (
     "North,19.95,,2027-01-05 08:00:00.25",
