@@ -100,6 +100,35 @@ test "a cut at any width is found, however the rest is spelled" (
   }
 }
 
+test "a cut at any width is found if the load respelled the text before it cut it" (
+  seed: Int,
+  rules: values.TextRules,
+  unit: Unit,
+) {
+  letters = ["a", " ", "ß", "ﬃ", "և", "é", "e\u{301}", "e\u{323}\u{302}", "q\u{301}"]
+  var rng = random.new(seed), original = ""
+  for _ in 0..1 + rng.below(8) { original.add(letters[rng.below(letters.size)]) }
+
+  var respelled: List<Text> = [original]
+  if rules.fold_case {
+    respelled += [unicode.upper(original), unicode.fold_full(original)]
+  }
+
+  if rules.nfc { respelled += respelled.map(text => unicode.nfc(text)) }
+  whole = values.normalize(original.bytes, :text(rules))
+  for text in respelled {
+    for width in 1..text.size {
+      // Text that isn't UTF-8 is compared by its bytes, so these cuts keep characters whole.
+      loaded = cut_to(text, unit, width).pop() else panic("there's always a way to cut")
+      if loaded.trim().is_empty() or values.normalize(loaded[..], :text(rules)) == whole {
+        continue
+      }
+
+      expect cuts(original, loaded, rules).has(:cut(unit, width))
+    }
+  }
+}
+
 // Tries every width, on the source's value as it is and with its start as the warehouse spells it.
 fn plain_cuts(original: Str, loaded: [u8], rules: values.TextRules) -> Set<Symptom> {
   kind = Kind.text(rules)
