@@ -74,6 +74,10 @@ None.
 - Text is truncated if, under its rules, the warehouse's value is a start of the source's, and isn't
   empty. The width may be counted in either export's spelling. If the source's value isn't UTF-8, each
   byte of either value is one character.
+- With `fold_case`, a cut inside a letter that folds to several, such as ß, counts at the warehouse's
+  width. Any other letter that only lost its joined accent, as é does in becoming e, wasn't cut.
+- A width in bytes fits if the next character would have overflowed it. With `nfc`, it also fits if that
+  character would have once Unicode's NFC had joined its accents to it.
 - Only text outside the key is called truncated. A decimal or a time that lost digits is just altered,
   and a key that was cut gives missing and extra rows.
 - A missing value that became all spaces counts toward "empty instead of missing".

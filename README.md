@@ -284,7 +284,8 @@ relies on that.
   normalizer and tests of whether a time is newer or old.
 - Keys that are set aside are tested to leave no trace in the report's summaries and patterns but their
   count, and the days that they keep from being absent. What's said of a day that's absent or was loaded
-  twice is compared with all its rows, under `--cutoff` and `--since` too. Texts are cut at every width.
+  twice is compared with all its rows, under `--cutoff` and `--since` too. Texts are cut at every width,
+  before and after they're respelled, and so are texts that aren't UTF-8.
 - Repairs of generated tables are compared with a plain version's, and applied, after which no
   difference may be found. None may touch a key that agrees or was set aside. A simulation kills the
   run, cuts the power and fails the disk as a repair is saved. Exports are also cut off at any byte.

@@ -34,6 +34,23 @@ test "other changes to a text aren't cuts" {
   expect changed("Annabel", each("", "Anne", "anna", "Annabelle"), exact).is_empty()
 }
 
+test "a letter is only cut in two, or joined to its accent, as the rules allow" {
+  folded = Kind.text(values.TextRules { fold_case: true })
+  joined = Kind.text(values.TextRules { nfc: true })
+  expect changed("Süß", "SÜS", folded) == [:cut(:characters, 3), :cut(:bytes, 4)]
+  expect changed("Süß", "Süs", joined).is_empty()
+  expect changed("Rene\u{301}e", "Ren", joined).has(:cut(:bytes, 4))
+  expect not changed("Rene\u{301}e", "Ren", folded).has(:cut(:bytes, 4))
+  expect changed("José", "Jose", Kind.text(values.TextRules { fold_case: true, nfc: true }))
+    .is_empty()
+}
+
+test "an accent is joined to the rest of a letter that was cut in two" {
+  kind = Kind.text(values.TextRules { fold_case: true, nfc: true })
+  expect changed("aß\u{301}", "AS", kind)
+    == [:cut(:characters, 2), :cut(:bytes, 2), :cut(:bytes, 3)]
+}
+
 test "missing values that were filled in, and values that were dropped" {
   expect explain(none, "0.00".bytes, :decimal(none)) == [:missing_became_zero]
   expect explain(none, "".bytes, exact) == [:missing_became_empty]
@@ -129,22 +146,36 @@ test "a cut at any width is found if the load respelled the text before it cut i
   }
 }
 
+// The sizes of the starts of `text` that have this normal form.
+fn ends_with_form(text: Str, form: [u8], kind: Kind) -> List<Int> {
+  List
+    .filled_by(text.size + 1, end => end)
+    .filter(end => values.normalize(text.bytes[..end], kind) == form)
+}
+
 // Tries every width, on the source's value as it is and with its start as the warehouse spells it.
+// If it has no such start until it's folded, there's only the warehouse's spelling.
 fn plain_cuts(original: Str, loaded: [u8], rules: values.TextRules) -> Set<Symptom> {
   kind = Kind.text(rules)
   form = values.normalize(loaded, kind)
-  ends = List
-    .filled_by(original.size + 1, end => end)
-    .filter(end => values.normalize(original.bytes[..end], kind) == form)
+  must_fold = rules.fold_case
+    and loaded.utf8() is not none
+    and ends_with_form(original, form, kind).is_empty()
+  whole: Text = if must_fold { unicode.fold_full(original) } else { original }
+  ends = ends_with_form(whole, form, kind)
   var found = Set<Symptom>()
-  if ends.is_empty() or ends.has(0) or ends.has(original.size) { return found }
+  if ends.is_empty() or ends.has(0) or ends.has(whole.size) { return found }
 
   unpadded = if rules.trim { loaded.trim_end() } else { loaded }
-  (ending, lost) = (loaded[unpadded.size..], original.bytes[ends[0]..])
-  for start in [original.bytes[..ends[0]], unpadded] {
-    text = concat([start, lost]).utf8_lossy()
+  (ending, lost) = (loaded[unpadded.size..], whole.bytes[ends[0]..])
+  for start in [if must_fold { unpadded } else { whole.bytes[..ends[0]] }, unpadded] {
     shortest = start.size + if lost.starts_with(ending) { ending.size } else { 0 }
-    for unit in Unit.all {
+    var ways = Unit.all.map(unit => (unit, concat([start, lost]).utf8_lossy()))
+    if rules.nfc and lost.utf8() is some(rest) {
+      ways.push((:bytes, concat([start, unicode.nfc(rest)]).utf8_lossy()))
+    }
+
+    for (unit, text) in ways {
       for width in 1..text.size {
         does_fit = cut_to(text, unit, width)
           .any(kept => kept.size >= shortest and values.normalize(kept[..], kind) == form)
@@ -170,6 +201,7 @@ test "cuts are those of the plain version, which tries every width" (
       cut.trim(),
       concat([cut, " "]),
       concat([cut, "k"]),
+      concat([cut, "S"]),
     ]
     if cut.utf8() is some(text) {
       versions += spellings(text, rules).map(one => copy one.bytes)
