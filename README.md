@@ -200,9 +200,9 @@ The last two are the first night, with the source cut to five million rows, and 
 rows added to it again.
 
 `--since` still reads every row, and keeps one more byte for each. Checking the last week of those four
-nights takes about 0.1 s more than a whole run whose copies agree, and about 180 MB. If half the rows are
-recent, it takes about 0.4 s more, and 240 MB. A key that has both old and recent rows has them read
-again, even if it agrees.
+nights takes 0.1 to 0.2 s more than a whole run whose copies agree, and about 180 MB. If half the rows
+are recent, it takes about 0.4 s more, and 240 MB. A key that has both old and recent rows has them read
+again, even if it agrees. If all ten million keys are stale in the warehouse, a run takes 9 s and 2.4 GB.
 
 ## What's proved
 Each proof is about one step of a run. It takes that step's input as given, and says nothing if the run
