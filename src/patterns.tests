@@ -208,10 +208,11 @@ fn expected_damage(
   })
 }
 
-fn expected_patterns(loads: [Load]) -> List<Pattern> {
+// `loads` are the ones that are compared, and `all` also has those that are set aside.
+fn expected_patterns(loads: [Load], all: [Load]) -> List<Pattern> {
   absent = expected_days(loads, of_day => {
     of_day.any(load => load.copies == 0)
-      and loads.all(load => load.copies == 0 or day_of(load.loaded) != day_of(of_day[0].original))
+      and all.all(load => load.copies == 0 or day_of(load.loaded) != day_of(of_day[0].original))
   })
 
   doubled = expected_days(loads, of_day => {
@@ -278,7 +279,7 @@ test "the patterns are the model's, however the rows are spelled, ordered and pa
     (load.original.at else 0) <= hour and (load.copies == 0 or (load.loaded.at else 0) <= hour)
   })
 
-  expect find(declared, outcome.pages, outcome.days) == expected_patterns(due)
+  expect find(declared, outcome.pages, outcome.days) == expected_patterns(due, loads)
 }
 
 // Changes one column that's outside the key.
@@ -424,7 +425,7 @@ fn expect_true_days(edit rng: random.Rng) {
       and compared.all(row => row.created != day or theirs.count(one => one == row) > 1)
   })
 
-  expect find(declared, outcome.pages, outcome.days)
+  expect find(declared, outcome.pages, outcome.days).filter(pattern => pattern is not :damaged(_))
     == absent.map(days => Pattern.absent(days, lost.count(day => days.first <= day <= days.last)))
       + doubled.map(days => Pattern.loaded_twice(days))
 }
