@@ -982,35 +982,20 @@ test "so does a warehouse, and that's said before the repair is found too large"
   })
 }
 
-test "wherever an export stops within a line, no repair changes a row" (
-  our_size: u8,
-  their_size: u8,
-) with scenarios {
+test "wherever an export stops within a line, no repair changes a row" with scenarios {
+  declared = `{"key": ["name"], "columns": [{"name": "name", "kind": "text"}]}`
   whole = "name\r\nAnn\n\"B\nob\"\r\nCy\n"
-  (ours, theirs) =
-    (whole[..whole.size - our_size % whole.size], whole[..whole.size - their_size % whole.size])
+  (ours, theirs) = (whole[..each(1..=whole.size)], whole[..each(1..=whole.size)])
+  are_whole = ours.ends_with("\n") and theirs.ends_with("\n")
+  side = if ours.ends_with("\n") { "warehouse" } else { "source" }
   with_tool(() => {
-    for (first, second) in [(ours, theirs), (ours, whole[..]), (whole[..], theirs), (ours, ours)] {
-      write_tables(
-        `{"key": ["name"], "columns": [{"name": "name", "kind": "text"}]}`,
-        first,
-        second,
-      )
-      (usual, result) = (compare(""), compare("--repair -"))
-      cut = if not first.ends_with("\n") {
-        "source"
-      } else if not second.ends_with("\n") {
-        "warehouse"
-      } else {
-        ""
-      }
-
-      match usual.exit_code {
-        0 => expect result == CommandResult { stdout: "repair_action,name\n" }
-        1 if cut.is_empty() => expect result.exit_code == 1 and result.stdout.lines().size > 1
-        1 => expect result == trouble(incomplete(cut, cut))
-        else => expect result == usual
-      }
+    write_tables(declared, ours, theirs)
+    (usual, result) = (compare(""), compare("--repair -"))
+    match usual.exit_code {
+      0 => expect result == CommandResult { stdout: "repair_action,name\n" }
+      1 if are_whole => expect result.exit_code == 1 and result.stdout.lines().size > 1
+      1 => expect result == trouble(incomplete(side, side))
+      else => expect result == usual
     }
   })
 }
