@@ -25,15 +25,45 @@ const faithful = """
   north|1|2027-01-05T08:00:00Z|19.899999999|NULL
   """
 
+// The machine starts with the files rules, source and warehouse, which are two copies that agree.
 fn with_tool(scene: fn()) {
-  files = [("rules", samples.rules_text), ("source", source)]
+  files = [("rules", samples.rules_text), ("source", source), ("warehouse", faithful)]
   scenarios.run(main, autostart: false, files: files.map(x => (x.0, x.1.bytes)), scene)
 }
 
-fn reconcile(warehouse: Str, options: Str = "") -> CommandResult {
+fn write_inputs(declared: [u8], ours: [u8], theirs: [u8]) {
+  write_file("rules", declared)
+  write_file("source", ours)
+  write_file("warehouse", theirs)
+}
+
+// A table whose two exports have the same header.
+data Table { rules: Text, header: Text }
+
+fn Table.write(self, ours: [Str], theirs: [Str]) {
+  write_inputs(@rules, @export(ours), @export(theirs))
+}
+
+fn Table.export(self, rows: [Str]) -> Text { "{@header}\n" + rows.map(row => "{row}\n").join("") }
+
+const names = Table {
+  header: "id,name",
+  rules: `{"key": ["id"], "columns": [{"name": "id", "kind": "decimal"}, {"name": "name", "kind": "text"}]}`,
+}
+
+const versions = Table { header: samples.version_header, rules: samples.version_rules_text }
+
+fn compare(options: Str = "") -> CommandResult {
+  run_command("source warehouse --rules rules {options}".trim())
+}
+
+// Replaces the warehouse's export first.
+fn compare_to(warehouse: Str, options: Str = "") -> CommandResult {
   write_file("warehouse", warehouse)
   compare(options)
 }
+
+const old_repair = "repair_action,id,status\ndelete,3,new\n"
 
 // Other tests cover the checksums' values.
 fn expect_report(result: CommandResult, exit_code: Int, report: Str) {
@@ -42,9 +72,24 @@ fn expect_report(result: CommandResult, exit_code: Int, report: Str) {
   expect result.exit_code == exit_code and result.stderr == ""
 }
 
+fn trouble(message: Str) -> CommandResult {
+  CommandResult { exit_code: 2, stderr: "reconcile: {message}\n" }
+}
+
+// Expects the repair to be refused, both for a file and for standard output. Only the first run
+// prints the report.
+fn expect_refusal(options: Str, message: Str, limit: Int? = none) {
+  write_file("fix", old_repair)
+  report = compare(options).stdout
+  all = if limit is some(most) { "--max-repairs {most} {options}" } else { "{options}" }
+  expect compare("--repair fix {all}") == CommandResult { ..trouble(message), stdout: report }
+  expect read_file("fix") == old_repair
+  expect compare("--repair - {all}") == trouble(message)
+}
+
 test "copies that differ only in order and spelling agree" with scenarios {
   with_tool(() => {
-    result = reconcile(faithful)
+    result = compare()
     expect_report(result, 0, """
       The copies agree.
 
@@ -66,7 +111,7 @@ test "each kind of difference is listed with its key and its lines" with scenari
     north|1|2027-01-05T08:00:00Z|19.90|
     """
 
-  with_tool(() => expect_report(reconcile(warehouse), 1, """
+  with_tool(() => expect_report(compare_to(warehouse), 1, """
     The copies differ: 1 missing, 1 doubled, 2 altered, 1 extra.
 
     The source: 4 rows compared
@@ -101,14 +146,14 @@ test "one difference of any kind is enough to make the copies differ" with scena
   )
 
   with_tool(() => {
-    result = reconcile(faithful.replace(row, replacement), each("", "--max-rows 0"))
+    result = compare_to(faithful.replace(row, replacement), each("", "--max-rows 0"))
     expect result.exit_code == 1 and result.stdout.starts_with("The copies differ: {counts}.")
   })
 }
 
 test "a key that's newer only in the warehouse limits the verdict too" with scenarios {
   with_tool(() => {
-    result = reconcile("{faithful}\nwest|4|2027-01-08|1|", "-c 2027-01-07T00:00:00Z")
+    result = compare_to("{faithful}\nwest|4|2027-01-08|1|", "-c 2027-01-07T00:00:00Z")
     expect result.exit_code == 0 and result.stdout.starts_with("The copies agree up to the cutoff.")
   })
 }
@@ -116,7 +161,7 @@ test "a key that's newer only in the warehouse limits the verdict too" with scen
 test "patterns come before the rows" with scenarios {
   lines = faithful.lines()
   with_tool(() => {
-    report = reconcile([lines[0], lines[2], lines[5], lines[2], lines[5]].join("\n")).stdout
+    report = compare_to([lines[0], lines[2], lines[5], lines[2], lines[5]].join("\n")).stdout
     expect report.contains("""
 
       Patterns
@@ -131,7 +176,7 @@ test "patterns come before the rows" with scenarios {
 test "an absent day's line doesn't say that the warehouse lacks a row that it has" with scenarios {
   row = "north|2|{each("2027-01-04T23:00:00Z", "NULL")}|NULL|"
   with_tool(() => {
-    expect reconcile("shop|id|at|total|note\n{row}").stdout.contains(
+    expect compare_to("shop|id|at|total|note\n{row}").stdout.contains(
       "  2027-01-05 to 2027-01-06 is absent: the warehouse lacks 3 of its 4 rows, "
         + "and has the rest with another date or none\n"
     )
@@ -152,7 +197,7 @@ test "each kind of damage to a column is described" with scenarios {
       4|a|NULL||NULL
       """
 
-    expect reconcile(warehouse).stdout.contains("""
+    expect compare_to(warehouse).stdout.contains("""
       Patterns
         total is zero instead of missing, in 2 of the 4 rows where it differs
         total has lost its value, in 2 of the 4 rows where it differs
@@ -167,7 +212,7 @@ test "each kind of damage to a column is described" with scenarios {
 
 test "so are a run of days, a cut in bytes and a time that's early" with scenarios {
   with_tool(() => {
-    expect reconcile("shop|id|at|total|note").stdout
+    expect compare_to("shop|id|at|total|note").stdout
       .contains("  2027-01-05 to 2027-01-06 is absent: the warehouse has none of its 4 rows\n")
     write_file(
       "source",
@@ -175,7 +220,7 @@ test "so are a run of days, a cut in bytes and a time that's early" with scenari
     )
     warehouse =
       "id|shop|total|note|at\n1|a|1|Zoë|2027-01-04 18:15:00\n2|a|1|Robe|2027-01-04 18:15:00"
-    expect reconcile(warehouse).stdout.contains("""
+    expect compare_to(warehouse).stdout.contains("""
       Patterns
         note is truncated to 4 bytes, in 2 of the 2 rows where it differs
         at is 5:45 hours early, in 2 of the 2 rows where it differs
@@ -188,15 +233,14 @@ test "each byte of Latin-1 text is a character" with scenarios {
     text => text.bytes.replace("£", [0xa3])
   )
   with_tool(() => {
-    write_tables(name_rules, latin_1[0], latin_1[1])
-    expect compare("").stdout.contains("name is truncated to 8 characters, in 2 of the 2 rows")
+    write_inputs(names.rules, latin_1[0], latin_1[1])
+    expect compare().stdout.contains("name is truncated to 8 characters, in 2 of the 2 rows")
   })
 }
 
-fn compare_names(ours: Str, theirs: Str, options: Str = "") -> CommandResult {
-  declared = name_rules.replace(`"text"`, `"text", "fold_case": true, "nfc": true`)
-  write_tables(declared, "id,name\n{ours}", "id,name\n{theirs}")
-  compare(options)
+const loose_names = Table {
+  ..names,
+  rules: names.rules.replace(`"text"`, `"text", "fold_case": true, "nfc": true`),
 }
 
 test "a cut inside a letter that folds to several has the warehouse's width" with scenarios {
@@ -220,14 +264,14 @@ test "a cut inside a letter that folds to several has the warehouse's width" wit
     """
 
   with_tool(() => {
-    expect compare_names("1,Hauptstraße 5\n2,Schulstraße 9\n", "1,HAUPTSTRAS\n2,SCHULSTRAS\n")
-      == CommandResult { exit_code: 1, stdout: report }
+    loose_names.write(["1,Hauptstraße 5", "2,Schulstraße 9"], ["1,HAUPTSTRAS", "2,SCHULSTRAS"])
+    expect compare() == CommandResult { exit_code: 1, stdout: report }
   })
 }
 
 test "a width in bytes fits if the next letter would overflow it once its accents are joined"
     with scenarios {
-  ours = "1,Rene\u{301}e\n2,Jose\u{301} Luis\n3,Mari\u{301}a\n4,Bobby\n5,Carla\n"
+  ours = ["1,Rene\u{301}e", "2,Jose\u{301} Luis", "3,Mari\u{301}a", "4,Bobby", "5,Carla"]
   report = """
     The copies differ: 0 missing, 0 doubled, 5 altered, 0 extra.
 
@@ -245,8 +289,8 @@ test "a width in bytes fits if the next letter would overflow it once its accent
     """
 
   with_tool(() => {
-    expect compare_names(ours, "1,Ren\n2,Jos\n3,Mar\n4,Bobb\n5,Carl\n", "--max-rows 0")
-      == CommandResult { exit_code: 1, stdout: report }
+    loose_names.write(ours, ["1,Ren", "2,Jos", "3,Mar", "4,Bobb", "5,Carl"])
+    expect compare("--max-rows 0") == CommandResult { exit_code: 1, stdout: report }
   })
 }
 
@@ -262,14 +306,14 @@ test "a key, a decimal or a time that was cut isn't called truncated" with scena
 
   with_tool(() => {
     write_file("source", "id,shop,total,note,at\n1,{row}\n2,{row}")
-    result = reconcile("id|shop|total|note|at\n1|{cut}\n2|{cut}")
+    result = compare_to("id|shop|total|note|at\n1|{cut}\n2|{cut}")
     expect result.exit_code == 1 and not result.stdout.contains("Patterns")
   })
 }
 
 test "--max-rows shortens the lists, but not the counts" with scenarios {
   with_tool(() => {
-    report = reconcile("shop|id|at|total|note", "--max-rows 1").stdout
+    report = compare_to("shop|id|at|total|note", "--max-rows 1").stdout
     expect report.starts_with("The copies differ: 4 missing,")
     expect report.ends_with(
       "Missing\n  shop=\"North\" id=1: source line 2\n  (3 rows not listed)\n"
@@ -277,20 +321,16 @@ test "--max-rows shortens the lists, but not the counts" with scenarios {
   })
 }
 
-fn trouble(message: Str) -> CommandResult {
-  CommandResult { exit_code: 2, stderr: "reconcile: {message}\n" }
-}
-
 test "what can't be read gives an error, and no verdict" with scenarios {
   with_tool(() => {
     expect run_command("source absent -r rules") == trouble("absent: no such file or folder")
-    expect reconcile("") == trouble("warehouse: line 1: there's no header")
-    expect reconcile("{faithful}\nwest|4")
+    expect compare_to("") == trouble("warehouse: line 1: there's no header")
+    expect compare_to("{faithful}\nwest|4")
       == trouble("warehouse: line 7: the row has fewer cells than the header")
     write_file("source", "{source}\n5,\"West")
-    expect reconcile(faithful) == trouble("source: line 7: a quoted cell is never closed")
+    expect compare() == trouble("source: line 7: a quoted cell is never closed")
     write_file("rules", `{"key": [], "columns": []}`)
-    expect reconcile(faithful) == trouble("rules: the key needs at least one column")
+    expect compare() == trouble("rules: the key needs at least one column")
     expect run_command("source warehouse").exit_code == 2
   })
 }
@@ -298,7 +338,7 @@ test "what can't be read gives an error, and no verdict" with scenarios {
 test "an export that stops early is taken to be whole if its last row has all its cells"
     with scenarios {
   with_tool(() => {
-    result = reconcile("shop|id|at|total|note\nsouth|10|2027-01-06T11:00:00Z|7.50|o")
+    result = compare_to("shop|id|at|total|note\nsouth|10|2027-01-06T11:00:00Z|7.50|o")
     expect result.exit_code == 1
     expect result.stdout.starts_with("The copies differ: 3 missing, 0 doubled, 1 altered, 0 extra.")
   })
@@ -311,7 +351,7 @@ test "neither a newer row nor its older version is blamed" with scenarios {
     .replace("south|10|2027-01-06T12:00:00+01:00|7.50|ok\n", "")
 
   with_tool(() => {
-    expect_report(reconcile(stale, "--cutoff 2027-01-06T02:00:00Z"), 0, """
+    expect_report(compare_to(stale, "--cutoff 2027-01-06T02:00:00Z"), 0, """
       The copies agree up to the cutoff.
 
       The source: 2 rows compared
@@ -320,10 +360,10 @@ test "neither a newer row nor its older version is blamed" with scenarios {
         1 row set aside, whose key changed after the cutoff
       """)
 
-    expect reconcile(stale, "-c 2027-01-06T10:00:00Z").stdout
+    expect compare_to(stale, "-c 2027-01-06T10:00:00Z").stdout
       .contains("0 missing, 0 doubled, 1 altered")
-    expect reconcile(stale, "-c 2020-01-01T00:00:00Z").stdout.starts_with("Nothing was compared")
-    expect reconcile(stale).stdout.contains("1 missing, 0 doubled, 1 altered")
+    expect compare_to(stale, "-c 2020-01-01T00:00:00Z").stdout.starts_with("Nothing was compared")
+    expect compare_to(stale).stdout.contains("1 missing, 0 doubled, 1 altered")
   })
 }
 
@@ -336,51 +376,28 @@ test "a cell that can't be read isn't held against a row that's set aside" with 
   )
 
   with_tool(() => {
-    result = reconcile(warehouse, "--cutoff 2027-01-06T02:00:00Z")
+    result = compare_to(warehouse, "--cutoff 2027-01-06T02:00:00Z")
     expect result.exit_code == 0 and not result.stdout.contains("can't be read")
   })
 }
 
 test "a cutoff that can't be applied gives an error" with scenarios {
   with_tool(() => {
-    expect reconcile(faithful, "--cutoff {each("2027-01-06", "yesterday")}")
+    expect compare("--cutoff {each("2027-01-06", "yesterday")}")
       == trouble("--cutoff needs a date and a time, such as 2027-01-06T02:00:00Z")
-    expect reconcile("{faithful}\nwest|4|soon|1|", "--cutoff 2027-01-06T02:00:00Z")
+    expect compare_to("{faithful}\nwest|4|soon|1|", "--cutoff 2027-01-06T02:00:00Z")
       == trouble("warehouse: line 7: at isn't a time, so the row can't be compared with the cutoff")
     write_file("rules", samples.rules_text.replace("cutoff_column", "day_column"))
-    expect reconcile(faithful, "--cutoff 2027-01-06T02:00:00Z")
+    expect compare("--cutoff 2027-01-06T02:00:00Z")
       == trouble("--cutoff needs a cutoff_column in the rules")
   })
 }
 
-// Here a row's day is when it was created, so all its versions are from the same day.
-const payment_rules = """
-  \{
-    "key": ["id"],
-    "cutoff_column": "updated",
-    "day_column": "created",
-    "columns": [
-      \{"name": "id", "kind": "decimal"},
-      \{"name": "status", "kind": "text", "fold_case": true},
-      \{"name": "total", "kind": "decimal"},
-      \{"name": "created", "kind": "time"},
-      \{"name": "updated", "kind": "time"}
-    ]
-  }
-  """
-
-const new_1 = "1,new,10.50,2027-01-04,2027-01-04 10:00:00"
-const paid_1 = "1,paid,10.50,2027-01-04,2027-01-05 10:00:00"
-const unpaid_2 = "2,unpaid,20.75,2027-01-04,2027-01-04 11:00:00"
-const paid_2 = "2,paid,20.75,2027-01-04,2027-01-05 11:00:00"
-const new_3 = "3,new,5.25,2027-01-05,2027-01-05 12:00:00"
-
-fn reconcile_payments(ours: [Str], theirs: [Str], options: Str = "") -> CommandResult {
-  header = "id,status,total,created,updated\n"
-  write_file("rules", payment_rules)
-  write_file("source", header + ours.join("\n"))
-  reconcile(header + theirs.join("\n"), options)
-}
+const new_1 = "1,new,2027-01-04,2027-01-04 10:00:00"
+const paid_1 = "1,paid,2027-01-04,2027-01-05 10:00:00"
+const unpaid_2 = "2,unpaid,2027-01-04,2027-01-04 11:00:00"
+const paid_2 = "2,paid,2027-01-04,2027-01-05 11:00:00"
+const new_3 = "3,new,2027-01-05,2027-01-05 12:00:00"
 
 const check_cutoff = "reconcile: nothing was compared, so check --cutoff\n"
 
@@ -398,20 +415,23 @@ test "a run that compared nothing prints its report, and doesn't pass" with scen
     """
 
   with_tool(() => {
-    expect reconcile_payments([paid_1, paid_2, new_3], [], "--cutoff 2026-01-06T02:00:00Z")
+    versions.write([paid_1, paid_2, new_3], [])
+    expect compare("--cutoff 2026-01-06T02:00:00Z")
       == CommandResult { exit_code: 2, stdout: report, stderr: check_cutoff }
 
     in_both = report.replace("3 rows", "2 rows")
       + "  2 rows set aside, whose key changed after the cutoff\n"
-    expect reconcile_payments([paid_1, paid_2], [unpaid_2, new_1], "--cutoff 2027-01-05T02:00:00Z")
+    versions.write([paid_1, paid_2], [unpaid_2, new_1])
+    expect compare("--cutoff 2027-01-05T02:00:00Z")
       == CommandResult { exit_code: 2, stdout: in_both, stderr: check_cutoff }
   })
 }
 
 test "one compared row, of either export, is enough for a verdict" with scenarios {
-  (early, cutoff) = ("9,new,1,2027-01-03,2027-01-03 09:00:00", "-c 2027-01-05T02:00:00Z")
+  (early, cutoff) = ("9,new,2027-01-03,2027-01-03 09:00:00", "-c 2027-01-05T02:00:00Z")
   with_tool(() => {
-    expect_report(reconcile_payments([paid_1, paid_2], [new_1, early], cutoff), 1, """
+    versions.write([paid_1, paid_2], [new_1, early])
+    expect_report(compare(cutoff), 1, """
       The copies differ: 0 missing, 0 doubled, 0 altered, 1 extra.
 
       The source: 0 rows compared
@@ -423,11 +443,11 @@ test "one compared row, of either export, is enough for a verdict" with scenario
         id=9: warehouse line 3
       """)
 
-    expect reconcile_payments([paid_1, early], [new_1], cutoff).exit_code == 1
+    versions.write([paid_1, early], [new_1])
+    expect compare(cutoff).exit_code == 1
 
-    one_is_due =
-      reconcile_payments([paid_1, paid_2, new_3], [unpaid_2, paid_1], "-c 2027-01-05T10:00:00Z")
-    expect_report(one_is_due, 0, """
+    versions.write([paid_1, paid_2, new_3], [unpaid_2, paid_1])
+    expect_report(compare("-c 2027-01-05T10:00:00Z"), 0, """
       The copies agree up to the cutoff.
 
       The source: 1 row compared
@@ -440,12 +460,15 @@ test "one compared row, of either export, is enough for a verdict" with scenario
 
 test "two exports that have only their headers agree, with or without a cutoff" with scenarios {
   cutoff = each("", "-c 2027-01-06T02:00:00Z")
-  with_tool(() => expect_report(reconcile_payments([], [], cutoff), 0, """
-    The copies agree.
+  with_tool(() => {
+    versions.write([], [])
+    expect_report(compare(cutoff), 0, """
+      The copies agree.
 
-    The source: 0 rows compared
-    The warehouse: 0 rows compared
-    """))
+      The source: 0 rows compared
+      The warehouse: 0 rows compared
+      """)
+  })
 }
 
 test "a run passes just if it finds no difference, and compared a row or had none" with scenarios {
@@ -457,7 +480,8 @@ test "a run passes just if it finds no difference, and compared a row or had non
   is_blind = due.flatten().is_empty() and not (ours + theirs).is_empty()
 
   with_tool(() => {
-    result = reconcile_payments(ours, theirs, "-c 2027-01-05T02:00:00Z")
+    versions.write(ours, theirs)
+    result = compare("-c 2027-01-05T02:00:00Z")
     expect result.exit_code == if is_blind { 2 } else if due[0] == due[1] { 0 } else { 1 }
     expect result.stderr == if is_blind { check_cutoff } else { "" }
     expect result.stdout.starts_with("Nothing was compared") == is_blind
@@ -466,53 +490,59 @@ test "a run passes just if it finds no difference, and compared a row or had non
 
 test "a day whose doubles are older versions wasn't loaded twice" with scenarios {
   rows = [paid_1, paid_2, new_3]
-  with_tool(() => expect_report(reconcile_payments(rows, rows[..] + [new_1, unpaid_2]), 1, """
-    The copies differ: 0 missing, 2 doubled, 0 altered, 0 extra.
+  with_tool(() => {
+    versions.write(rows, rows[..] + [new_1, unpaid_2])
+    expect_report(compare(), 1, """
+      The copies differ: 0 missing, 2 doubled, 0 altered, 0 extra.
 
-    The source: 3 rows compared
-    The warehouse: 5 rows compared
+      The source: 3 rows compared
+      The warehouse: 5 rows compared
 
-    Doubled
-      id=1: source line 2, warehouse line 5
-        status: "paid" -> "new"
-        updated: "2027-01-05 10:00:00" -> "2027-01-04 10:00:00"
-      id=2: source line 3, warehouse line 6
-        status: "paid" -> "unpaid"
-        updated: "2027-01-05 11:00:00" -> "2027-01-04 11:00:00"
-    """))
+      Doubled
+        id=1: source line 2, warehouse line 5
+          status: "paid" -> "new"
+          updated: "2027-01-05 10:00:00" -> "2027-01-04 10:00:00"
+        id=2: source line 3, warehouse line 6
+          status: "paid" -> "unpaid"
+          updated: "2027-01-05 11:00:00" -> "2027-01-04 11:00:00"
+      """)
+  })
 }
 
 test "a row with an exact copy counts once, in any spelling and beside other versions"
     with scenarios {
-  respelled_1 = "1,PAID,10.5,2027-01-04T00:00:00Z,2027-01-05T10:00:00Z"
+  respelled_1 = "1.0,PAID,2027-01-04T00:00:00Z,2027-01-05T10:00:00Z"
   warehouse = [new_1, paid_2, paid_1, new_3, unpaid_2, respelled_1, paid_2]
-  with_tool(() => expect_report(reconcile_payments([paid_1, paid_2, new_3], warehouse), 1, """
-    The copies differ: 0 missing, 4 doubled, 0 altered, 0 extra.
+  with_tool(() => {
+    versions.write([paid_1, paid_2, new_3], warehouse)
+    expect_report(compare(), 1, """
+      The copies differ: 0 missing, 4 doubled, 0 altered, 0 extra.
 
-    The source: 3 rows compared
-    The warehouse: 7 rows compared
+      The source: 3 rows compared
+      The warehouse: 7 rows compared
 
-    Patterns
-      2027-01-04 was loaded twice: each of its 2 rows is doubled
+      Patterns
+        2027-01-04 was loaded twice: each of its 2 rows is doubled
 
-    Doubled
-      id=1: source line 2, warehouse line 2
-        status: "paid" -> "new"
-        updated: "2027-01-05 10:00:00" -> "2027-01-04 10:00:00"
-      id=1: source line 2, warehouse line 7
-      id=2: source line 3, warehouse line 8
-      id=2: source line 3, warehouse line 6
-        status: "paid" -> "unpaid"
-        updated: "2027-01-05 11:00:00" -> "2027-01-04 11:00:00"
-    """))
+      Doubled
+        id=1: source line 2, warehouse line 2
+          status: "paid" -> "new"
+          updated: "2027-01-05 10:00:00" -> "2027-01-04 10:00:00"
+        id=1: source line 2, warehouse line 7
+        id=2: source line 3, warehouse line 8
+        id=2: source line 3, warehouse line 6
+          status: "paid" -> "unpaid"
+          updated: "2027-01-05 11:00:00" -> "2027-01-04 11:00:00"
+      """)
+  })
 }
 
 test "a day that lacks one exact copy isn't joined to a day that was loaded twice" with scenarios {
-  new_4 = "4,new,8,2027-01-05,2027-01-05 13:00:00"
+  new_4 = "4,new,2027-01-05,2027-01-05 13:00:00"
   warehouse = [paid_1, paid_1, paid_1, paid_2, unpaid_2, new_3, new_4, new_3, new_4]
   with_tool(() => {
-    result = reconcile_payments([paid_1, paid_2, new_3, new_4], warehouse)
-    expect_report(result, 1, """
+    versions.write([paid_1, paid_2, new_3, new_4], warehouse)
+    expect_report(compare(), 1, """
       The copies differ: 0 missing, 5 doubled, 0 altered, 0 extra.
 
       The source: 4 rows compared
@@ -534,9 +564,9 @@ test "a day that lacks one exact copy isn't joined to a day that was loaded twic
 }
 
 // Three rows that are too long for one block. `shift` moves the last two, and keeps the size.
-fn long_export(separator: Str, totals: [Int; 3], shift: Int) -> Text {
+fn long_export(separator: Str, amounts: [Int; 3], shift: Int) -> Text {
   notes = [70_000 + shift, 70_000, 10_000 - shift].map(size => "x".repeat(size))
-  rows = List.filled_by(3, id => "{id},a,{totals[id]},{notes[id]},2027-01-05\n")
+  rows = List.filled_by(3, id => "{id},a,{amounts[id]},{notes[id]},2027-01-05\n")
   "id,shop,total,note,at\n{rows.join("")}".replace(",", separator)
 }
 
@@ -554,7 +584,7 @@ test "an export that's rewritten during a run gets an error or one version's rep
     var allowed: List<CommandResult> = [refusal], refusals = 0
     for version in [first, second] {
       write_file(name, version)
-      allowed.push(run_command("source warehouse -r rules"))
+      allowed.push(compare())
     }
 
     for operation in 1..1000 {
@@ -562,7 +592,7 @@ test "an export that's rewritten during a run gets an error or one version's rep
       (result, rewrite) = sim.pause_at_file_operation(
         operation,
         1m,
-        () => run_command("source warehouse -r rules"),
+        () => compare(),
         _ => {
           _ = tasks.sleep(1s)
           write_file(name, second)
@@ -580,7 +610,6 @@ test "an export that's rewritten during a run gets an error or one version's rep
 
 test "a reader that goes away ends the tool with 141" with scenarios {
   with_tool(() => {
-    write_file("warehouse", faithful)
     process = start_command("source warehouse -r rules")
     process.close_output()
     expect process.wait_for_exit(1m) == 141
@@ -607,16 +636,6 @@ const example_rules: [u8] = embed "../example/rules.json"
 const example_source: [u8] = embed "../example/source.csv"
 const example_warehouse: [u8] = embed "../example/warehouse.csv"
 
-fn write_tables(declared: [u8], ours: [u8], theirs: [u8]) {
-  write_file("rules", declared)
-  write_file("source", ours)
-  write_file("warehouse", theirs)
-}
-
-fn compare(options: Str) -> CommandResult {
-  run_command("source warehouse --rules rules {options}".trim())
-}
-
 test "--repair - prints the repair instead of the report, and --max-rows doesn't shorten it"
     with scenarios {
   repair = """
@@ -636,7 +655,7 @@ test "--repair - prints the repair instead of the report, and --max-rows doesn't
     """
 
   with_tool(() => {
-    write_tables(example_rules, example_source, example_warehouse)
+    write_inputs(example_rules, example_source, example_warehouse)
     expect compare("--cutoff 2027-01-06T02:00:00Z --max-rows 1 --repair -")
       == CommandResult { exit_code: 1, stdout: repair }
   })
@@ -684,13 +703,11 @@ test "a repair keeps each value's bytes, and quotes them for the warehouse" with
     """
 
   with_tool(() => {
-    write_tables(declared, ours, "id|note|total\n9|same|4.001\n1|\"\"|NULL\n")
+    write_inputs(declared, ours, "id|note|total\n9|same|4.001\n1|\"\"|NULL\n")
     expect compare("--repair -") == CommandResult { exit_code: 1, stdout: repair }
   })
 }
 
-const status_rules = `{"key": ["id"], "columns": [{"name": "id", "kind": "decimal"}, {"name": "status", "kind": "text"}]}`
-const old_repair = "repair_action,id,status\ndelete,3,new\n"
 const new_repair = "repair_action,id,status\ndelete,1,new\ninsert,1,paid\ninsert,2,paid\n"
 
 const status_report = """
@@ -710,10 +727,12 @@ const status_report = """
 
   """
 
+const statuses = Table { header: "id,status", rules: names.rules.replace(`: "name"`, `: "status"`) }
+
 // Two keys differ, and the file fix has an earlier night's repair.
 fn with_statuses(scene: fn()) {
   with_tool(() => {
-    write_tables(status_rules, "id,status\n1,paid\n2,paid\n3,new\n", "id,status\n3,new\n1,new\n")
+    statuses.write(["1,paid", "2,paid", "3,new"], ["3,new", "1,new"])
     write_file("fix", old_repair)
     scene()
   })
@@ -774,7 +793,7 @@ test "repair_action may be a heading of the source, or one that's ignored" with 
     """
 
   with_tool(() => {
-    write_tables(declared, "repair_action\na\n", "repair_action,step\nx,b\n")
+    write_inputs(declared, "repair_action\na\n", "repair_action,step\nx,b\n")
     expect compare("--repair -")
       == CommandResult { exit_code: 1, stdout: "repair_action,step\ninsert,a\ndelete,b\n" }
   })
@@ -798,20 +817,8 @@ test "a repair never overwrites an export or the rules, by any name" with scenar
   })
 }
 
-// Expects the repair to be refused, both for a file and for standard output. Only the first run
-// prints the report.
-fn expect_refusal(options: Str, message: Str, limit: Int? = none) {
-  write_file("fix", old_repair)
-  report = compare(options).stdout
-  all = if limit is some(most) { "--max-repairs {most} {options}" } else { "{options}" }
-  expect compare("--repair fix {all}") == CommandResult { ..trouble(message), stdout: report }
-  expect read_file("fix") == old_repair
-  expect compare("--repair - {all}") == trouble(message)
-}
-
 test "a run that compared nothing, or met an error, writes no repair" with scenarios {
   with_tool(() => {
-    write_file("warehouse", faithful)
     expect_refusal("-c 2020-01-01T00:00:00Z", "nothing was compared, so check --cutoff")
     write_file("warehouse", "{faithful}\nwest|4")
     expect_refusal("", "warehouse: line 7: the row has fewer cells than the header")
@@ -845,7 +852,7 @@ test "if the warehouse has no marker, the repair's first missing value is named"
   )
 
   with_tool(() => {
-    write_tables(no_marker_rules, "id,note,total\n{last}\n{middle}{first}\n", "usd,id,note\n")
+    write_inputs(no_marker_rules, "id,note,total\n{last}\n{middle}{first}\n", "usd,id,note\n")
     expect_refusal("", no_marker(column))
   })
 }
@@ -907,7 +914,7 @@ test "a key counts once, and all its rows are replaced, in their exports' order"
     """
 
   with_tool(() => {
-    write_tables(
+    write_inputs(
       declared,
       "sku,shop,count\nb-2,1,9\nb-2,1,4\na-1,10,5\na-1,9,6\nc-3,1,2\nc-3,1,2\n,1,8\n",
       "count,shop,sku\n7,10,A-1\n4,1,B-2\n2,1,C-3\n5,10.0,a-1\n1,9,A-1\n3,1,D-4\n2,1,c-3\n0,1,\n",
@@ -932,7 +939,7 @@ test "a key that's set aside needs neither room under the limit nor a marker" wi
     """
 
   with_tool(() => {
-    write_tables(
+    write_inputs(
       declared,
       "id,note,updated\n1,a,2027-01-05\n2,,2027-01-06 07:00:00\n",
       "id,note,updated\n2,old,2027-01-05\n1,a,2027-01-05\n",
@@ -941,8 +948,6 @@ test "a key that's set aside needs neither room under the limit nor a marker" wi
       == CommandResult { stdout: "repair_action,id,note,updated\n" }
   })
 }
-
-const name_rules = `{"key": ["id"], "columns": [{"name": "id", "kind": "decimal"}, {"name": "name", "kind": "text"}]}`
 
 fn incomplete(side: Str, file: Str) -> Text {
   "the repair is refused: the {side} export {file} may be incomplete, since it doesn't end with a line feed"
@@ -967,15 +972,15 @@ test "a source that's cut off gets its report, but no repair" with scenarios {
     """
 
   with_tool(() => {
-    write_tables(name_rules, "id,name\n1,Ann\n2,Bo", "id,name\n1,Ann\n2,Bobby\n3,Cy\n")
-    expect compare("") == CommandResult { exit_code: 1, stdout: report }
+    write_inputs(names.rules, "id,name\n1,Ann\n2,Bo", "id,name\n1,Ann\n2,Bobby\n3,Cy\n")
+    expect compare() == CommandResult { exit_code: 1, stdout: report }
     expect_refusal("", incomplete("source", "source"), limit: 100)
   })
 }
 
 test "so does a warehouse, and that's said before the repair is found too large" with scenarios {
   with_tool(() => {
-    write_tables(name_rules, "id,name\n1,Ann\n2,Bobby\n3,Cy\n", "id,name\n1,Ann\n2,Bobby")
+    write_inputs(names.rules, "id,name\n1,Ann\n2,Bobby\n3,Cy\n", "id,name\n1,Ann\n2,Bobby")
     expect_refusal("", incomplete("warehouse", "warehouse"), limit: 0)
     expect run_command("warehouse source -r rules --repair -")
       == trouble(incomplete("source", "warehouse"))
@@ -989,8 +994,8 @@ test "wherever an export stops within a line, no repair changes a row" with scen
   are_whole = ours.ends_with("\n") and theirs.ends_with("\n")
   side = if ours.ends_with("\n") { "warehouse" } else { "source" }
   with_tool(() => {
-    write_tables(declared, ours, theirs)
-    (usual, result) = (compare(""), compare("--repair -"))
+    write_inputs(declared, ours, theirs)
+    (usual, result) = (compare(), compare("--repair -"))
     match usual.exit_code {
       0 => expect result == CommandResult { stdout: "repair_action,name\n" }
       1 if are_whole => expect result.exit_code == 1 and result.stdout.lines().size > 1
@@ -1002,7 +1007,7 @@ test "wherever an export stops within a line, no repair changes a row" with scen
 
 test "of several reasons to refuse a repair, the first is given" with scenarios {
   with_tool(() => {
-    write_tables(no_marker_rules, "id,note,total\n1,,1\n", "id,note,usd\n")
+    write_inputs(no_marker_rules, "id,note,total\n1,,1\n", "id,note,usd\n")
     expect compare("--repair absent/fix --max-repairs 0").stderr
       == trouble(too_many("1 key")).stderr
     expect compare("--repair absent/fix --max-repairs 1").stderr
@@ -1101,23 +1106,19 @@ test "two runs that save to one file at once leave the whole repair of one" with
   })
 }
 
-const total_rules = """
-  \{
-    "key": ["id"],
-    "cutoff_column": "updated",
-    "columns": [
-      \{"name": "id", "kind": "decimal"},
-      \{"name": "total", "kind": "decimal"},
-      \{"name": "updated", "kind": "time"}
-    ]
-  }
-  """
-
-fn with_totals(ours: Str, theirs: Str, scene: fn()) {
-  with_tool(() => {
-    write_tables(total_rules, "id,total,updated\n{ours}\n", "id,total,updated\n{theirs}\n")
-    scene()
-  })
+const totals = Table {
+  header: "id,total,updated",
+  rules: """
+    \{
+      "key": ["id"],
+      "cutoff_column": "updated",
+      "columns": [
+        \{"name": "id", "kind": "decimal"},
+        \{"name": "total", "kind": "decimal"},
+        \{"name": "updated", "kind": "time"}
+      ]
+    }
+    """,
 }
 
 const this_year = "--since 2027-01-01T00:00:00Z"
@@ -1148,7 +1149,8 @@ test "--since leaves out the old rows, and their differences" with scenarios {
 
     """
 
-  with_totals(two_years, wrong_last_year, () => {
+  with_tool(() => {
+    totals.write(two_years.lines(), wrong_last_year.lines())
     expect compare(this_year) == CommandResult { stdout: report }
   })
 }
@@ -1168,7 +1170,8 @@ test "a run that left out rows and compared none doesn't pass, or write a repair
 
     """
 
-  with_totals(two_years, wrong_last_year, () => {
+  with_tool(() => {
+    totals.write(two_years.lines(), wrong_last_year.lines())
     since = "--since '2027-01-04 00:00:00'"
     expect compare(since) == CommandResult { ..trouble(check_since), stdout: report }
     expect_refusal(since, check_since)
@@ -1182,7 +1185,8 @@ test "a run that left out rows and compared none doesn't pass, or write a repair
 
 test "a --since that can't be applied gives an error" with scenarios {
   cutoff = "--cutoff 2027-01-06T02:00:00Z"
-  with_totals(two_years, wrong_last_year, () => {
+  with_tool(() => {
+    totals.write(two_years.lines(), wrong_last_year.lines())
     for time in ["2027-01-06T02:00:01Z", "2027-01-06T01:00:00.000000001-01"] {
       expect compare("--since {time} {cutoff}") == trouble("--since can't be later than --cutoff")
     }
@@ -1192,11 +1196,11 @@ test "a --since that can't be applied gives an error" with scenarios {
         == trouble("--since needs a date and a time, such as 2027-01-06T02:00:00Z")
     }
 
-    expect reconcile("id,total,updated\n1,10,\n2,20,soon", this_year) == trouble(
+    expect compare_to("id,total,updated\n1,10,\n2,20,soon", this_year) == trouble(
       "warehouse: line 3: updated isn't a time, so the row can't be compared with --since"
     )
 
-    write_file("rules", total_rules.replace("cutoff_column", "day_column"))
+    write_file("rules", totals.rules.replace("cutoff_column", "day_column"))
     for more in ["", cutoff] {
       expect compare("{this_year} {more}") == trouble("--since needs a cutoff_column in the rules")
     }
@@ -1252,7 +1256,8 @@ test "the checksums, patterns and repair cover the recent rows" with scenarios {
 
     """
 
-  with_totals(ours, theirs, () => {
+  with_tool(() => {
+    totals.write(ours.lines(), theirs.lines())
     expect compare(this_year) == CommandResult { exit_code: 1, stdout: report }
     expect compare("{this_year} --repair - --max-repairs 3")
       == CommandResult { exit_code: 1, stdout: repair }
@@ -1288,7 +1293,8 @@ test "a row isn't old at --since itself, with that day's date, or with no time" 
 
     """
 
-  with_totals(ours, "", () => {
+  with_tool(() => {
+    totals.write(ours.lines(), [""])
     expect compare("--since 2027-01-03T13:00:00+01:00")
       == CommandResult { exit_code: 1, stdout: report }
   })
@@ -1322,7 +1328,8 @@ test "--since and --cutoff each count their own rows" with scenarios {
 
     """
 
-  with_totals(ours, theirs, () => {
+  with_tool(() => {
+    totals.write(ours.lines(), theirs.lines())
     expect compare("{this_year} --cutoff 2027-01-06T02:00:00Z") == CommandResult { stdout: report }
   })
 }
@@ -1330,8 +1337,9 @@ test "--since and --cutoff each count their own rows" with scenarios {
 test "a row whose other version is old is altered, and its repair replaces it" with scenarios {
   (stale, recent) = ("1,10,2026-03-01", "1,15,2027-01-02")
   (ours, theirs) = each((recent, stale), (stale, recent), (stale, "1,10,"))
-  with_totals(ours, theirs, () => {
-    expect compare(this_year) == compare("")
+  with_tool(() => {
+    totals.write(ours.lines(), theirs.lines())
+    expect compare(this_year) == compare()
     expect compare(this_year).stdout.contains("0 missing, 0 doubled, 1 altered, 0 extra")
     expect compare("{this_year} --repair -").stdout
       == "repair_action,id,total,updated\ndelete,{theirs}\ninsert,{ours}\n"
@@ -1339,7 +1347,8 @@ test "a row whose other version is old is altered, and its repair replaces it" w
 }
 
 test "a repair that's applied by key puts that key's old rows back" with scenarios {
-  with_totals("1,10,2026-03-01\n1,15,2027-01-02", "1,10,2026-03-01\n1,99,2027-01-02", () => {
+  with_tool(() => {
+    totals.write(["1,10,2026-03-01", "1,15,2027-01-02"], ["1,10,2026-03-01", "1,99,2027-01-02"])
     expect compare("{this_year} --repair -").stdout.lines()[1..] == [
       "delete,1,10,2026-03-01",
       "delete,1,99,2027-01-02",
@@ -1352,18 +1361,20 @@ test "a repair that's applied by key puts that key's old rows back" with scenari
 test "a bare date still equals its midnight, though only the midnight is old" with scenarios {
   (date, midnight) = ("1,10,2027-01-03", "1,10,2027-01-03 00:00:00")
   (ours, theirs) = each((date, midnight), (midnight, date))
-  with_totals(ours, theirs, () => {
+  with_tool(() => {
+    totals.write(ours.lines(), theirs.lines())
     result = compare("--since 2027-01-03T12:00:00Z")
-    expect result.exit_code == 0 and result == compare("")
+    expect result.exit_code == 0 and result == compare()
   })
 }
 
 test "a key's old rows are compared and counted even if its recent ones agree" with scenarios {
   (recent, both) = ("1,15,2027-01-02", "1,10,2026-03-01\n1,15,2027-01-02")
   (ours, theirs, code) = each((recent, both, 1), (both, recent, 1), (both, both, 0))
-  with_totals(ours, theirs, () => {
+  with_tool(() => {
+    totals.write(ours.lines(), theirs.lines())
     result = compare(this_year)
-    expect result.exit_code == code and result == compare("")
+    expect result.exit_code == code and result == compare()
   })
 }
 
@@ -1372,28 +1383,9 @@ test "an old row whose key is newer in either export is set aside, as without --
   (stale, newer) = ("1,10,2026-03-01", "1,15,2027-01-07")
   (ours, theirs) = each((newer, stale), (stale, newer))
   cutoff = "--cutoff 2027-01-06T02:00:00Z"
-  with_totals(ours, theirs, () => { expect compare("{this_year} {cutoff}") == compare(cutoff) })
-}
-
-const version_rules = """
-  \{
-    "key": ["id"],
-    "cutoff_column": "updated",
-    "day_column": "created",
-    "columns": [
-      \{"name": "id", "kind": "decimal"},
-      \{"name": "status", "kind": "text"},
-      \{"name": "created", "kind": "time"},
-      \{"name": "updated", "kind": "time"}
-    ]
-  }
-  """
-
-fn with_versions(ours: Str, theirs: Str, scene: fn()) {
-  header = "id,status,created,updated\n"
   with_tool(() => {
-    write_tables(version_rules, header + ours, header + theirs)
-    scene()
+    totals.write(ours.lines(), theirs.lines())
+    expect compare("{this_year} {cutoff}") == compare(cutoff)
   })
 }
 
@@ -1404,7 +1396,6 @@ test "--since finds an old version that a load left beside the new one" with sce
     3,new,2026-08-01,2026-08-01 09:00:00
     3,paid,2026-08-01,2027-01-04 09:00:00
     4,paid,2026-09-01,2027-01-06 07:00:00
-
     """
 
   theirs = """
@@ -1414,7 +1405,6 @@ test "--since finds an old version that a load left beside the new one" with sce
     2,new,2026-07-01,2026-07-01 09:00:00
     3,new,2026-08-01,2026-08-01 09:00:00
     4,new,2026-09-01,2026-09-01 09:00:00
-
     """
 
   report = """
@@ -1436,7 +1426,8 @@ test "--since finds an old version that a load left beside the new one" with sce
 
     """
 
-  with_versions(ours, theirs, () => {
+  with_tool(() => {
+    versions.write(ours.lines(), theirs.lines())
     expect compare("{this_year} --cutoff 2027-01-06T02:00:00Z")
       == CommandResult { exit_code: 1, stdout: report }
   })
@@ -1449,7 +1440,6 @@ test "--since repairs a key whose recent rows agree, if its old ones don't" with
     3,new,2026-08-01,2026-08-01
     3,paid,2026-08-01,2027-01-04
     5,paid,2026-10-01,
-
     """
 
   theirs = """
@@ -1458,7 +1448,6 @@ test "--since repairs a key whose recent rows agree, if its old ones don't" with
     3,paid,2026-08-01,2027-01-04
     1,new,2026-06-01,2026-06-01
     1,shipped,2026-06-01,2027-01-05
-
     """
 
   repair = """
@@ -1475,7 +1464,8 @@ test "--since repairs a key whose recent rows agree, if its old ones don't" with
 
     """
 
-  with_versions(ours, theirs, () => {
+  with_tool(() => {
+    versions.write(ours.lines(), theirs.lines())
     expect compare("{this_year} --repair -") == CommandResult { exit_code: 1, stdout: repair }
   })
 }
@@ -1492,7 +1482,6 @@ test "a day isn't absent, or loaded twice, if --since left out the warehouse's r
     7,paid,2026-07-01,2026-07-01
     8,paid,2026-07-01,2027-01-05
     9,paid,2026-07-01,2027-01-05
-
     """
 
   theirs = """
@@ -1502,7 +1491,6 @@ test "a day isn't absent, or loaded twice, if --since left out the warehouse's r
     9,paid,2026-07-01,2027-01-05
     8,paid,2026-07-01,2027-01-05
     9,paid,2026-07-01,2027-01-05
-
     """
 
   report = """
@@ -1530,7 +1518,8 @@ test "a day isn't absent, or loaded twice, if --since left out the warehouse's r
 
     """
 
-  with_versions(ours, theirs, () => {
+  with_tool(() => {
+    versions.write(ours.lines(), theirs.lines())
     expect compare(this_year) == CommandResult { exit_code: 1, stdout: report }
   })
 }
@@ -1547,7 +1536,6 @@ test "a warehouse row that's set aside keeps its day from being absent, but not 
     7,paid,2027-01-05,2027-01-07
     8,new,2027-01-05,2027-01-05
     9,new,2027-01-05,2027-01-05
-
     """
 
   theirs = """
@@ -1558,7 +1546,6 @@ test "a warehouse row that's set aside keeps its day from being absent, but not 
     7,new,2027-01-05,2027-01-05
     8,new,2027-01-05,2027-01-05
     9,new,2027-01-05,2027-01-05
-
     """
 
   report = """
@@ -1587,7 +1574,8 @@ test "a warehouse row that's set aside keeps its day from being absent, but not 
 
     """
 
-  with_versions(ours, theirs, () => {
+  with_tool(() => {
+    versions.write(ours.lines(), theirs.lines())
     expect compare("--cutoff 2027-01-06T02:00:00Z")
       == CommandResult { exit_code: 1, stdout: report }
   })

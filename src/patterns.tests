@@ -349,28 +349,15 @@ test "a day was loaded twice just if each row is listed with an exact copy, and 
 // A row that belongs to one day, and last changed on another.
 data Version { id: Int, created: Int?, updated: Int }
 
-const version_rules = """
-  \{
-    "key": ["id"],
-    "cutoff_column": "updated",
-    "day_column": "created",
-    "columns": [
-      \{"name": "id", "kind": "decimal"},
-      \{"name": "created", "kind": "time"},
-      \{"name": "updated", "kind": "time"}
-    ]
-  }
-  """
-
 fn start_of(day: Int) -> times.Instant { times.Instant { seconds: day * 86_400 } }
 
 fn export_of_versions(versions: [Version], declared: Rules) -> Export {
   rows = versions.map(row => {
     created = if row.created is some(day) { "1970-01-0{day + 1}" } else { "" }
-    "{row.id},{created},1970-01-0{row.updated + 1} 12:00:00\n"
+    "{row.id},new,{created},1970-01-0{row.updated + 1} 12:00:00\n"
   })
 
-  samples.export_of("id,created,updated\n" + rows.join(""), declared)
+  samples.export_of("{samples.version_header}\n" + rows.join(""), declared)
 }
 
 // Rows that changed on day 5 are old, and those from day 7 are newer than the cutoff.
@@ -400,11 +387,11 @@ test "what's said of a day is true of all its rows, even those that aren't compa
 }
 
 fn expect_true_days(edit rng: random.Rng) {
-  declared = rules.parse(version_rules)
+  declared = rules.parse(samples.version_rules_text)
   (ours, theirs) = any_versions(edit rng)
   (source, warehouse) = (export_of_versions(ours, declared), export_of_versions(theirs, declared))
-  since: Since? = if rng.chance(0.7) { Since { column: 2, at: start_of(6) } } else { none }
-  cutoff: Cutoff? = if rng.chance(0.7) { Cutoff { column: 2, at: start_of(7) } } else { none }
+  since: Since? = if rng.chance(0.7) { Since { column: 3, at: start_of(6) } } else { none }
+  cutoff: Cutoff? = if rng.chance(0.7) { Cutoff { column: 3, at: start_of(7) } } else { none }
   tuning = samples.any_tuning(edit rng)
   task = comparison.Task { source, warehouse, rules: declared, cutoff, since, tuning }
   outcome = task.compare(page => Signs.of(declared, page))

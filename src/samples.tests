@@ -34,6 +34,23 @@ pub fn order_rules(key_width: Size = 2) -> Rules {
   rules.parse(text) catch e { panic("{e.message}") }
 }
 
+// Here a row's day is when it was created, so all its versions are from the same day.
+pub const version_rules_text = """
+  \{
+    "key": ["id"],
+    "cutoff_column": "updated",
+    "day_column": "created",
+    "columns": [
+      \{"name": "id", "kind": "decimal"},
+      \{"name": "status", "kind": "text", "fold_case": true},
+      \{"name": "created", "kind": "time"},
+      \{"name": "updated", "kind": "time"}
+    ]
+  }
+  """
+
+pub const version_header = "id,status,created,updated"
+
 pub fn key(order: Order, key_width: Size) -> (Text, Int) {
   (if key_width == 1 { "" } else { order.shop }, order.id)
 }
