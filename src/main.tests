@@ -1,4 +1,5 @@
-// These tests run the real main on a simulated machine.
+// These tests run the real main on a simulated machine. This file has their helpers, and the tests
+// of what can go wrong in any run. Those in command/ have a file for each topic.
 import file_details
 import sim
 import tasks
@@ -16,7 +17,7 @@ const source = """
   10,South,7.5,ok,2027-01-06 11:00:00
   """
 
-const faithful = """
+pub const faithful = """
   shop|id|at|total|note
   south|10|2027-01-06T12:00:00+01:00|7.50|ok
   north |2|2027-01-05T09:00:00Z|NULL|
@@ -26,129 +27,65 @@ const faithful = """
   """
 
 // The machine starts with the files rules, source and warehouse, which are two copies that agree.
-fn with_tool(scene: fn()) {
+pub fn with_tool(scene: fn()) {
   files = [("rules", samples.rules_text), ("source", source), ("warehouse", faithful)]
   scenarios.run(main, autostart: false, files: files.map(x => (x.0, x.1.bytes)), scene)
 }
 
-fn write_inputs(declared: [u8], ours: [u8], theirs: [u8]) {
+pub fn write_inputs(declared: [u8], ours: [u8], theirs: [u8]) {
   write_file("rules", declared)
   write_file("source", ours)
   write_file("warehouse", theirs)
 }
 
 // A table whose two exports have the same header.
-data Table { rules: Text, header: Text }
+pub data Table { rules: Text, header: Text }
 
-fn Table.write(self, ours: [Str], theirs: [Str]) {
+pub fn Table.write(self, ours: [Str], theirs: [Str]) {
   write_inputs(@rules, @export(ours), @export(theirs))
 }
 
 fn Table.export(self, rows: [Str]) -> Text { "{@header}\n" + rows.map(row => "{row}\n").join("") }
 
-const names = Table {
+pub const names = Table {
   header: "id,name",
   rules: `{"key": ["id"], "columns": [{"name": "id", "kind": "decimal"}, {"name": "name", "kind": "text"}]}`,
 }
 
-const versions = Table { header: samples.version_header, rules: samples.version_rules_text }
+pub const versions = Table { header: samples.version_header, rules: samples.version_rules_text }
 
-fn compare(options: Str = "") -> CommandResult {
+pub fn compare(options: Str = "") -> CommandResult {
   run_command("source warehouse --rules rules {options}".trim())
 }
 
 // Replaces the warehouse's export first.
-fn compare_to(warehouse: Str, options: Str = "") -> CommandResult {
+pub fn compare_to(warehouse: Str, options: Str = "") -> CommandResult {
   write_file("warehouse", warehouse)
   compare(options)
 }
 
-const old_repair = "repair_action,id,status\ndelete,3,new\n"
+pub const old_repair = "repair_action,id,status\ndelete,3,new\n"
 
 // Other tests cover the checksums' values.
-fn expect_report(result: CommandResult, exit_code: Int, report: Str) {
+pub fn expect_report(result: CommandResult, exit_code: Int, report: Str) {
   expect result.stdout.lines().filter(line => not line.starts_with("  checksum ")).join("\n")
     == report
   expect result.exit_code == exit_code and result.stderr == ""
 }
 
-fn trouble(message: Str) -> CommandResult {
+pub fn trouble(message: Str) -> CommandResult {
   CommandResult { exit_code: 2, stderr: "reconcile: {message}\n" }
 }
 
 // Expects the repair to be refused, both for a file and for standard output. Only the first run
 // prints the report.
-fn expect_refusal(options: Str, message: Str, limit: Int? = none) {
+pub fn expect_refusal(options: Str, message: Str, limit: Int? = none) {
   write_file("fix", old_repair)
   report = compare(options).stdout
   all = if limit is some(most) { "--max-repairs {most} {options}" } else { "{options}" }
   expect compare("--repair fix {all}") == CommandResult { ..trouble(message), stdout: report }
   expect read_file("fix") == old_repair
   expect compare("--repair - {all}") == trouble(message)
-}
-
-test "copies that differ only in order and spelling agree" with scenarios {
-  with_tool(() => {
-    result = compare()
-    expect_report(result, 0, """
-      The copies agree.
-
-      The source: 4 rows compared
-      The warehouse: 4 rows compared
-      """)
-
-    expect result.stdout.lines()[3] == result.stdout.lines()[5]
-  })
-}
-
-test "each kind of difference is listed with its key and its lines" with scenarios {
-  warehouse = """
-    shop|id|at|total|note
-    west|4|2027-01-06|n/a|
-    south|10|2027-01-06T11:00:00Z|7.50|ok
-    north|2|2027-01-05T09:00:00Z|0|NULL
-    south|10|2027-01-06T11:00:00Z|7.50|ok
-    north|1|2027-01-05T08:00:00Z|19.90|
-    """
-
-  with_tool(() => expect_report(compare_to(warehouse), 1, """
-    The copies differ: 1 missing, 1 doubled, 2 altered, 1 extra.
-
-    The source: 4 rows compared
-    The warehouse: 5 rows compared
-      total can't be read in 1 row, and is taken as it's written
-
-    Missing
-      shop="South" id=3: source line 4
-
-    Doubled
-      shop="South" id=10: source line 6, warehouse line 5
-
-    Altered
-      shop="North" id=1: source line 2, warehouse line 6
-        note: (missing) -> ""
-      shop="North" id=2: source line 3, warehouse line 4
-        total: (missing) -> 0
-        note: "" -> (missing)
-
-    Extra
-      shop="west" id=4: warehouse line 2
-    """))
-}
-
-test "one difference of any kind is enough to make the copies differ" with scenarios {
-  row = faithful.lines()[1]
-  (counts, replacement) = each(
-    ("1 missing, 0 doubled, 0 altered, 0 extra", ""),
-    ("0 missing, 1 doubled, 0 altered, 0 extra", "{row}\n{row}"),
-    ("0 missing, 0 doubled, 1 altered, 0 extra", "{row}!"),
-    ("0 missing, 0 doubled, 0 altered, 1 extra", "{row}\nfar {row}"),
-  )
-
-  with_tool(() => {
-    result = compare_to(faithful.replace(row, replacement), each("", "--max-rows 0"))
-    expect result.exit_code == 1 and result.stdout.starts_with("The copies differ: {counts}.")
-  })
 }
 
 test "a key that's newer only in the warehouse limits the verdict too" with scenarios {
@@ -179,144 +116,6 @@ test "an absent day's line doesn't say that the warehouse lacks a row that it ha
     expect compare_to("shop|id|at|total|note\n{row}").stdout.contains(
       "  2027-01-05 to 2027-01-06 is absent: the warehouse lacks 3 of its 4 rows, "
         + "and has the rest with another date or none\n"
-    )
-  })
-}
-
-test "each kind of damage to a column is described" with scenarios {
-  with_tool(() => {
-    write_file(
-      "source",
-      "id,shop,total,note,at\n1,a,,Annabel,2027-01-05\n2,a,,Roberta,2027-01-05\n3,a,1,,\n4,a,2,,",
-    )
-    warehouse = """
-      id|shop|total|note|at
-      1|a|0|Anna|2027-01-05 05:30:00
-      2|a|0|Robe|2027-01-05 05:30:00
-      3|a|NULL||NULL
-      4|a|NULL||NULL
-      """
-
-    expect compare_to(warehouse).stdout.contains("""
-      Patterns
-        total is zero instead of missing, in 2 of the 4 rows where it differs
-        total has lost its value, in 2 of the 4 rows where it differs
-        note is truncated to 4 characters, in 2 of the 4 rows where it differs
-        note is empty instead of missing, in 2 of the 4 rows where it differs
-        at is 5:30 hours late, in 2 of the 2 rows where it differs
-
-      Altered
-      """)
-  })
-}
-
-test "so are a run of days, a cut in bytes and a time that's early" with scenarios {
-  with_tool(() => {
-    expect compare_to("shop|id|at|total|note").stdout
-      .contains("  2027-01-05 to 2027-01-06 is absent: the warehouse has none of its 4 rows\n")
-    write_file(
-      "source",
-      "id,shop,total,note,at\n1,a,1,Zoë Lee,2027-01-05\n2,a,1,Roberta,2027-01-05",
-    )
-    warehouse =
-      "id|shop|total|note|at\n1|a|1|Zoë|2027-01-04 18:15:00\n2|a|1|Robe|2027-01-04 18:15:00"
-    expect compare_to(warehouse).stdout.contains("""
-      Patterns
-        note is truncated to 4 bytes, in 2 of the 2 rows where it differs
-        at is 5:45 hours early, in 2 of the 2 rows where it differs
-      """)
-  })
-}
-
-test "each byte of Latin-1 text is a character" with scenarios {
-  latin_1 = ["id,name\n1,£100 voucher\n2,£250 voucher\n", "id,name\n1,£100 vou\n2,£250 vou\n"].map(
-    text => text.bytes.replace("£", [0xa3])
-  )
-  with_tool(() => {
-    write_inputs(names.rules, latin_1[0], latin_1[1])
-    expect compare().stdout.contains("name is truncated to 8 characters, in 2 of the 2 rows")
-  })
-}
-
-const loose_names = Table {
-  ..names,
-  rules: names.rules.replace(`"text"`, `"text", "fold_case": true, "nfc": true`),
-}
-
-test "a cut inside a letter that folds to several has the warehouse's width" with scenarios {
-  report = """
-    The copies differ: 0 missing, 0 doubled, 2 altered, 0 extra.
-
-    The source: 2 rows compared
-      checksum 000000014aa54bc7-00000000cf9ef67f-0000000160d5fa75-00000000ffa0e5fe
-    The warehouse: 2 rows compared
-      checksum 000000012e3b5320-00000001d5a1e32c-00000000b93ce21b-00000000c99d7af8
-
-    Patterns
-      name is truncated to 10 characters, in 2 of the 2 rows where it differs
-
-    Altered
-      id=1: source line 2, warehouse line 2
-        name: "Hauptstraße 5" -> "HAUPTSTRAS"
-      id=2: source line 3, warehouse line 3
-        name: "Schulstraße 9" -> "SCHULSTRAS"
-
-    """
-
-  with_tool(() => {
-    loose_names.write(["1,Hauptstraße 5", "2,Schulstraße 9"], ["1,HAUPTSTRAS", "2,SCHULSTRAS"])
-    expect compare() == CommandResult { exit_code: 1, stdout: report }
-  })
-}
-
-test "a width in bytes fits if the next letter would overflow it once its accents are joined"
-    with scenarios {
-  ours = ["1,Rene\u{301}e", "2,Jose\u{301} Luis", "3,Mari\u{301}a", "4,Bobby", "5,Carla"]
-  report = """
-    The copies differ: 0 missing, 0 doubled, 5 altered, 0 extra.
-
-    The source: 5 rows compared
-      checksum 0000000247923f04-00000002fe531b8c-000000013fd3d8ac-000000036b9fcf82
-    The warehouse: 5 rows compared
-      checksum 00000002f6749329-000000039bfb3e8b-000000019b323979-000000030c211ac5
-
-    Patterns
-      name is truncated to 4 bytes, in 5 of the 5 rows where it differs
-
-    Altered
-      (5 rows not listed)
-
-    """
-
-  with_tool(() => {
-    loose_names.write(ours, ["1,Ren", "2,Jos", "3,Mar", "4,Bobb", "5,Carl"])
-    expect compare("--max-rows 0") == CommandResult { exit_code: 1, stdout: report }
-  })
-}
-
-test "a key, a decimal or a time that was cut isn't called truncated" with scenarios {
-  (row, cut) = (
-    "North,19.95,,2027-01-05 08:00:00.25",
-    each(
-      "Nor|19.95|NULL|2027-01-05 08:00:00.25",
-      "North|19.9|NULL|2027-01-05 08:00:00.25",
-      "North|19.95|NULL|2027-01-05 08:00:00.2",
-    ),
-  )
-
-  with_tool(() => {
-    write_file("source", "id,shop,total,note,at\n1,{row}\n2,{row}")
-    result = compare_to("id|shop|total|note|at\n1|{cut}\n2|{cut}")
-    expect result.exit_code == 1 and not result.stdout.contains("Patterns")
-  })
-}
-
-test "--max-rows shortens the lists, but not the counts" with scenarios {
-  with_tool(() => {
-    report = compare_to("shop|id|at|total|note", "--max-rows 1").stdout
-    expect report.starts_with("The copies differ: 4 missing,")
-    expect report.ends_with(
-      "Missing\n  shop=\"North\" id=1: source line 2\n  (3 rows not listed)\n"
     )
   })
 }
