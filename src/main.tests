@@ -54,6 +54,14 @@ pub const names = Table {
 
 pub const versions = Table { header: samples.version_header, rules: samples.version_rules_text }
 
+pub const new_1 = "1,new,2027-01-04,2027-01-04 10:00:00"
+pub const paid_1 = "1,paid,2027-01-04,2027-01-05 10:00:00"
+pub const unpaid_2 = "2,unpaid,2027-01-04,2027-01-04 11:00:00"
+pub const paid_2 = "2,paid,2027-01-04,2027-01-05 11:00:00"
+pub const new_3 = "3,new,2027-01-05,2027-01-05 12:00:00"
+
+pub const this_year = "--since 2027-01-01T00:00:00Z"
+
 pub fn compare(options: Str = "") -> CommandResult {
   run_command("source warehouse --rules rules {options}".trim())
 }
@@ -88,38 +96,6 @@ pub fn expect_refusal(options: Str, message: Str, limit: Int? = none) {
   expect compare("--repair - {all}") == trouble(message)
 }
 
-test "a key that's newer only in the warehouse limits the verdict too" with scenarios {
-  with_tool(() => {
-    result = compare_to("{faithful}\nwest|4|2027-01-08|1|", "-c 2027-01-07T00:00:00Z")
-    expect result.exit_code == 0 and result.stdout.starts_with("The copies agree up to the cutoff.")
-  })
-}
-
-test "patterns come before the rows" with scenarios {
-  lines = faithful.lines()
-  with_tool(() => {
-    report = compare_to([lines[0], lines[2], lines[5], lines[2], lines[5]].join("\n")).stdout
-    expect report.contains("""
-
-      Patterns
-        2027-01-06 is absent: the warehouse has none of its 2 rows
-        2027-01-05 was loaded twice: each of its 2 rows is doubled
-
-      Missing
-      """)
-  })
-}
-
-test "an absent day's line doesn't say that the warehouse lacks a row that it has" with scenarios {
-  row = "north|2|{each("2027-01-04T23:00:00Z", "NULL")}|NULL|"
-  with_tool(() => {
-    expect compare_to("shop|id|at|total|note\n{row}").stdout.contains(
-      "  2027-01-05 to 2027-01-06 is absent: the warehouse lacks 3 of its 4 rows, "
-        + "and has the rest with another date or none\n"
-    )
-  })
-}
-
 test "what can't be read gives an error, and no verdict" with scenarios {
   with_tool(() => {
     expect run_command("source absent -r rules") == trouble("absent: no such file or folder")
@@ -140,225 +116,6 @@ test "an export that stops early is taken to be whole if its last row has all it
     result = compare_to("shop|id|at|total|note\nsouth|10|2027-01-06T11:00:00Z|7.50|o")
     expect result.exit_code == 1
     expect result.stdout.starts_with("The copies differ: 3 missing, 0 doubled, 1 altered, 0 extra.")
-  })
-}
-
-test "neither a newer row nor its older version is blamed" with scenarios {
-  // Since the load, order 3 has been changed, and order 10 has been placed.
-  stale = faithful
-    .replace("2027-01-06T10:00:00Z|5.00", "2027-01-04T10:00:00Z|4.00")
-    .replace("south|10|2027-01-06T12:00:00+01:00|7.50|ok\n", "")
-
-  with_tool(() => {
-    expect_report(compare_to(stale, "--cutoff 2027-01-06T02:00:00Z"), 0, """
-      The copies agree up to the cutoff.
-
-      The source: 2 rows compared
-        2 rows set aside, whose key changed after the cutoff
-      The warehouse: 2 rows compared
-        1 row set aside, whose key changed after the cutoff
-      """)
-
-    expect compare_to(stale, "-c 2027-01-06T10:00:00Z").stdout
-      .contains("0 missing, 0 doubled, 1 altered")
-    expect compare_to(stale, "-c 2020-01-01T00:00:00Z").stdout.starts_with("Nothing was compared")
-    expect compare_to(stale).stdout.contains("1 missing, 0 doubled, 1 altered")
-  })
-}
-
-test "a cell that can't be read isn't held against a row that's set aside" with scenarios {
-  // Order 3 is newer in the source, and order 4 is newer in the warehouse.
-  warehouse = each(
-    faithful.replace("2027-01-06T10:00:00Z|5.00", "2027-01-04T10:00:00Z|n/a"),
-    "{faithful}\nwest|4|2027-01-08|n/a|",
-    "{faithful}\nwest|4|2027-01-01|n/a|\nwest|4|2027-01-08|1|",
-  )
-
-  with_tool(() => {
-    result = compare_to(warehouse, "--cutoff 2027-01-06T02:00:00Z")
-    expect result.exit_code == 0 and not result.stdout.contains("can't be read")
-  })
-}
-
-test "a cutoff that can't be applied gives an error" with scenarios {
-  with_tool(() => {
-    expect compare("--cutoff {each("2027-01-06", "yesterday")}")
-      == trouble("--cutoff needs a date and a time, such as 2027-01-06T02:00:00Z")
-    expect compare_to("{faithful}\nwest|4|soon|1|", "--cutoff 2027-01-06T02:00:00Z")
-      == trouble("warehouse: line 7: at isn't a time, so the row can't be compared with the cutoff")
-    write_file("rules", samples.rules_text.replace("cutoff_column", "day_column"))
-    expect compare("--cutoff 2027-01-06T02:00:00Z")
-      == trouble("--cutoff needs a cutoff_column in the rules")
-  })
-}
-
-const new_1 = "1,new,2027-01-04,2027-01-04 10:00:00"
-const paid_1 = "1,paid,2027-01-04,2027-01-05 10:00:00"
-const unpaid_2 = "2,unpaid,2027-01-04,2027-01-04 11:00:00"
-const paid_2 = "2,paid,2027-01-04,2027-01-05 11:00:00"
-const new_3 = "3,new,2027-01-05,2027-01-05 12:00:00"
-
-const check_cutoff = "reconcile: nothing was compared, so check --cutoff\n"
-
-test "a run that compared nothing prints its report, and doesn't pass" with scenarios {
-  zeros = "0000000000000000-0000000000000000-0000000000000000-0000000000000000"
-  report = """
-    Nothing was compared, since every key changed after the cutoff.
-
-    The source: 0 rows compared
-      checksum {zeros}
-      3 rows set aside, whose key changed after the cutoff
-    The warehouse: 0 rows compared
-      checksum {zeros}
-
-    """
-
-  with_tool(() => {
-    versions.write([paid_1, paid_2, new_3], [])
-    expect compare("--cutoff 2026-01-06T02:00:00Z")
-      == CommandResult { exit_code: 2, stdout: report, stderr: check_cutoff }
-
-    in_both = report.replace("3 rows", "2 rows")
-      + "  2 rows set aside, whose key changed after the cutoff\n"
-    versions.write([paid_1, paid_2], [unpaid_2, new_1])
-    expect compare("--cutoff 2027-01-05T02:00:00Z")
-      == CommandResult { exit_code: 2, stdout: in_both, stderr: check_cutoff }
-  })
-}
-
-test "one compared row, of either export, is enough for a verdict" with scenarios {
-  (early, cutoff) = ("9,new,2027-01-03,2027-01-03 09:00:00", "-c 2027-01-05T02:00:00Z")
-  with_tool(() => {
-    versions.write([paid_1, paid_2], [new_1, early])
-    expect_report(compare(cutoff), 1, """
-      The copies differ: 0 missing, 0 doubled, 0 altered, 1 extra.
-
-      The source: 0 rows compared
-        2 rows set aside, whose key changed after the cutoff
-      The warehouse: 1 row compared
-        1 row set aside, whose key changed after the cutoff
-
-      Extra
-        id=9: warehouse line 3
-      """)
-
-    versions.write([paid_1, early], [new_1])
-    expect compare(cutoff).exit_code == 1
-
-    versions.write([paid_1, paid_2, new_3], [unpaid_2, paid_1])
-    expect_report(compare("-c 2027-01-05T10:00:00Z"), 0, """
-      The copies agree up to the cutoff.
-
-      The source: 1 row compared
-        2 rows set aside, whose key changed after the cutoff
-      The warehouse: 1 row compared
-        1 row set aside, whose key changed after the cutoff
-      """)
-  })
-}
-
-test "two exports that have only their headers agree, with or without a cutoff" with scenarios {
-  cutoff = each("", "-c 2027-01-06T02:00:00Z")
-  with_tool(() => {
-    versions.write([], [])
-    expect_report(compare(cutoff), 0, """
-      The copies agree.
-
-      The source: 0 rows compared
-      The warehouse: 0 rows compared
-      """)
-  })
-}
-
-test "a run passes just if it finds no difference, and compared a row or had none" with scenarios {
-  // With this cutoff, the paid versions are newer.
-  sides: List<List<Str>> = [[], [new_1], [paid_1], [new_1, paid_1], [unpaid_2], [paid_1, unpaid_2]]
-  (ours, theirs) = (sides[each(0..sides.size)], sides[each(0..sides.size)])
-  is_paid = (ours + theirs).has(paid_1)
-  due = [ours, theirs].map(rows => rows.filter(row => not (is_paid and row.starts_with("1,"))))
-  is_blind = due.flatten().is_empty() and not (ours + theirs).is_empty()
-
-  with_tool(() => {
-    versions.write(ours, theirs)
-    result = compare("-c 2027-01-05T02:00:00Z")
-    expect result.exit_code == if is_blind { 2 } else if due[0] == due[1] { 0 } else { 1 }
-    expect result.stderr == if is_blind { check_cutoff } else { "" }
-    expect result.stdout.starts_with("Nothing was compared") == is_blind
-  })
-}
-
-test "a day whose doubles are older versions wasn't loaded twice" with scenarios {
-  rows = [paid_1, paid_2, new_3]
-  with_tool(() => {
-    versions.write(rows, rows[..] + [new_1, unpaid_2])
-    expect_report(compare(), 1, """
-      The copies differ: 0 missing, 2 doubled, 0 altered, 0 extra.
-
-      The source: 3 rows compared
-      The warehouse: 5 rows compared
-
-      Doubled
-        id=1: source line 2, warehouse line 5
-          status: "paid" -> "new"
-          updated: "2027-01-05 10:00:00" -> "2027-01-04 10:00:00"
-        id=2: source line 3, warehouse line 6
-          status: "paid" -> "unpaid"
-          updated: "2027-01-05 11:00:00" -> "2027-01-04 11:00:00"
-      """)
-  })
-}
-
-test "a row with an exact copy counts once, in any spelling and beside other versions"
-    with scenarios {
-  respelled_1 = "1.0,PAID,2027-01-04T00:00:00Z,2027-01-05T10:00:00Z"
-  warehouse = [new_1, paid_2, paid_1, new_3, unpaid_2, respelled_1, paid_2]
-  with_tool(() => {
-    versions.write([paid_1, paid_2, new_3], warehouse)
-    expect_report(compare(), 1, """
-      The copies differ: 0 missing, 4 doubled, 0 altered, 0 extra.
-
-      The source: 3 rows compared
-      The warehouse: 7 rows compared
-
-      Patterns
-        2027-01-04 was loaded twice: each of its 2 rows is doubled
-
-      Doubled
-        id=1: source line 2, warehouse line 2
-          status: "paid" -> "new"
-          updated: "2027-01-05 10:00:00" -> "2027-01-04 10:00:00"
-        id=1: source line 2, warehouse line 7
-        id=2: source line 3, warehouse line 8
-        id=2: source line 3, warehouse line 6
-          status: "paid" -> "unpaid"
-          updated: "2027-01-05 11:00:00" -> "2027-01-04 11:00:00"
-      """)
-  })
-}
-
-test "a day that lacks one exact copy isn't joined to a day that was loaded twice" with scenarios {
-  new_4 = "4,new,2027-01-05,2027-01-05 13:00:00"
-  warehouse = [paid_1, paid_1, paid_1, paid_2, unpaid_2, new_3, new_4, new_3, new_4]
-  with_tool(() => {
-    versions.write([paid_1, paid_2, new_3, new_4], warehouse)
-    expect_report(compare(), 1, """
-      The copies differ: 0 missing, 5 doubled, 0 altered, 0 extra.
-
-      The source: 4 rows compared
-      The warehouse: 9 rows compared
-
-      Patterns
-        2027-01-05 was loaded twice: each of its 2 rows is doubled
-
-      Doubled
-        id=1: source line 2, warehouse line 3
-        id=1: source line 2, warehouse line 4
-        id=2: source line 3, warehouse line 6
-          status: "paid" -> "unpaid"
-          updated: "2027-01-05 11:00:00" -> "2027-01-04 11:00:00"
-        id=3: source line 4, warehouse line 9
-        id=4: source line 5, warehouse line 10
-      """)
   })
 }
 
@@ -920,8 +677,6 @@ const totals = Table {
     """,
 }
 
-const this_year = "--since 2027-01-01T00:00:00Z"
-
 const two_years = """
   1,10,2026-03-01 09:00:00
   2,20,2026-06-01 09:00:00
@@ -1266,116 +1021,5 @@ test "--since repairs a key whose recent rows agree, if its old ones don't" with
   with_tool(() => {
     versions.write(ours.lines(), theirs.lines())
     expect compare("{this_year} --repair -") == CommandResult { exit_code: 1, stdout: repair }
-  })
-}
-
-test "a day isn't absent, or loaded twice, if --since left out the warehouse's row from it"
-    with scenarios {
-  ours = """
-    1,paid,2026-06-01,2026-06-01
-    2,paid,2026-06-01,2027-01-05
-    3,paid,2026-06-01,2027-01-05
-    4,paid,2026-06-02,2026-06-02
-    5,paid,2026-06-02,2027-01-05
-    6,paid,2026-06-02,2027-01-05
-    7,paid,2026-07-01,2026-07-01
-    8,paid,2026-07-01,2027-01-05
-    9,paid,2026-07-01,2027-01-05
-    """
-
-  theirs = """
-    1,paid,2026-06-01,2026-06-01
-    7,paid,2026-07-01,2026-07-01
-    8,paid,2026-07-01,2027-01-05
-    9,paid,2026-07-01,2027-01-05
-    8,paid,2026-07-01,2027-01-05
-    9,paid,2026-07-01,2027-01-05
-    """
-
-  report = """
-    The copies differ: 4 missing, 2 doubled, 0 altered, 0 extra.
-
-    The source: 6 rows compared
-      checksum 00000003eb7a4c74-000000029da6bf23-00000002ed65c568-0000000316d79d9d
-      3 rows left out, older than --since
-    The warehouse: 4 rows compared
-      checksum 00000002ba207600-000000017db81570-00000001f37610b8-00000001891d6d54
-      2 rows left out, older than --since
-
-    Patterns
-      2026-06-02 is absent: the warehouse has none of its 2 rows
-
-    Missing
-      id=2: source line 3
-      id=3: source line 4
-      id=5: source line 6
-      id=6: source line 7
-
-    Doubled
-      id=8: source line 9, warehouse line 6
-      id=9: source line 10, warehouse line 7
-
-    """
-
-  with_tool(() => {
-    versions.write(ours.lines(), theirs.lines())
-    expect compare(this_year) == CommandResult { exit_code: 1, stdout: report }
-  })
-}
-
-test "a warehouse row that's set aside keeps its day from being absent, but not loaded twice"
-    with scenarios {
-  ours = """
-    1,paid,2027-01-02,2027-01-07
-    2,new,2027-01-02,2027-01-02
-    3,new,2027-01-02,2027-01-02
-    4,paid,2027-01-03,2027-01-07
-    5,new,2027-01-03,2027-01-03
-    6,new,2027-01-03,2027-01-03
-    7,paid,2027-01-05,2027-01-07
-    8,new,2027-01-05,2027-01-05
-    9,new,2027-01-05,2027-01-05
-    """
-
-  theirs = """
-    1,new,2027-01-02,2027-01-02
-    7,new,2027-01-05,2027-01-05
-    8,new,2027-01-05,2027-01-05
-    9,new,2027-01-05,2027-01-05
-    7,new,2027-01-05,2027-01-05
-    8,new,2027-01-05,2027-01-05
-    9,new,2027-01-05,2027-01-05
-    """
-
-  report = """
-    The copies differ: 4 missing, 2 doubled, 0 altered, 0 extra.
-
-    The source: 6 rows compared
-      checksum 0000000364331617-000000027ab3c8a7-00000003ab2f76a2-0000000239472c0a
-      3 rows set aside, whose key changed after the cutoff
-    The warehouse: 4 rows compared
-      checksum 000000021c0de4b0-00000001b856f2e2-000000021fdebab0-00000002588735c8
-      3 rows set aside, whose key changed after the cutoff
-
-    Patterns
-      2027-01-03 is absent: the warehouse has none of its 2 rows
-      2027-01-05 was loaded twice: each of its 2 rows is doubled
-
-    Missing
-      id=2: source line 3
-      id=3: source line 4
-      id=5: source line 6
-      id=6: source line 7
-
-    Doubled
-      id=8: source line 9, warehouse line 7
-      id=9: source line 10, warehouse line 8
-
-    """
-
-  with_tool(() => {
-    versions.write(ours.lines(), theirs.lines())
-    expect compare("--cutoff 2027-01-06T02:00:00Z")
-      == CommandResult { exit_code: 1, stdout: report }
   })
 }
