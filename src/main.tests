@@ -1,6 +1,5 @@
 // These tests run the real main on a simulated machine. This file has their helpers, and the tests
 // of what can go wrong in any run. Those in command/ have a file for each topic.
-import file_details
 import sim
 import tasks
 import server/scenarios {
@@ -73,6 +72,35 @@ pub fn compare_to(warehouse: Str, options: Str = "") -> CommandResult {
 }
 
 pub const old_repair = "repair_action,id,status\ndelete,3,new\n"
+pub const new_repair = "repair_action,id,status\ndelete,1,new\ninsert,1,paid\ninsert,2,paid\n"
+
+pub const status_report = """
+  The copies differ: 1 missing, 0 doubled, 1 altered, 0 extra.
+
+  The source: 3 rows compared
+    checksum 000000012889605d-00000001ffc3a0d0-000000020f4c1dcc-0000000237343128
+  The warehouse: 2 rows compared
+    checksum 00000000915bc063-0000000163f14011-000000016f0e7b58-00000001e7034569
+
+  Missing
+    id=2: source line 3
+
+  Altered
+    id=1: source line 2, warehouse line 3
+      status: "paid" -> "new"
+
+  """
+
+const statuses = Table { header: "id,status", rules: names.rules.replace(`: "name"`, `: "status"`) }
+
+// Two keys differ, and the file fix has an earlier night's repair.
+pub fn with_statuses(scene: fn()) {
+  with_tool(() => {
+    statuses.write(["1,paid", "2,paid", "3,new"], ["3,new", "1,new"])
+    write_file("fix", old_repair)
+    scene()
+  })
+}
 
 // Other tests cover the checksums' values.
 pub fn expect_report(result: CommandResult, exit_code: Int, report: Str) {
@@ -188,112 +216,6 @@ test "a damaged export is refused or reported, with no panic or hang" (
   })
 }
 
-const example_rules: [u8] = embed "../example/rules.json"
-const example_source: [u8] = embed "../example/source.csv"
-const example_warehouse: [u8] = embed "../example/warehouse.csv"
-
-test "--repair - prints the repair instead of the report, and --max-rows doesn't shorten it"
-    with scenarios {
-  repair = """
-    repair_action|updated_at|order_id|customer|total_usd|discount
-    delete|2027-01-03T17:40:00Z|2|PRIYA NATARA|250|0.1
-    insert|2027-01-03 17:40:00|2|Priya Natarajan|250|0.1
-    insert|2027-01-04 08:05:00|3|Chen Wei|8.25|NULL
-    insert|2027-01-04 13:30:00|4|Smith, John|74.00|0
-    delete|2027-01-05T10:00:00Z|5|MARIA GARCIA|12.5|NULL
-    insert|2027-01-05 10:00:00|5|Maria Garcia Lopez|12.50|NULL
-    delete|2027-01-05T11:20:00Z|6|ZOË MÜLLER|99.99|0
-    insert|2027-01-05 11:20:00|6|Zoë Müller|99.99|NULL
-    delete|2027-01-05T19:45:00Z|7|OLU ADEYEMI|41|0.050
-    delete|2027-01-05T19:45:00Z|7|OLU ADEYEMI|41|0.050
-    insert|2027-01-05 19:45:00|7|Olu Adeyemi|41.00|0.05
-
-    """
-
-  with_tool(() => {
-    write_inputs(example_rules, example_source, example_warehouse)
-    expect compare("--cutoff 2027-01-06T02:00:00Z --max-rows 1 --repair -")
-      == CommandResult { exit_code: 1, stdout: repair }
-  })
-}
-
-test "a repair keeps each value's bytes, and quotes them for the warehouse" with scenarios {
-  declared = """
-    \{
-      "key": ["id"],
-      "columns": [
-        \{"name": "id", "kind": "decimal"},
-        \{"name": "note", "kind": "text", "trim": true},
-        \{"name": "total", "kind": "decimal", "places": 2}
-      ],
-      "warehouse": \{"separator": "|", "missing": ["\\\\N", "NULL"]}
-    }
-    """
-
-  ours = [
-    "\u{feff}id,note,total",
-    "1,,1.005",
-    `2,"",0`,
-    "3,NULL,",
-    `4,\N,n/a`,
-    "5,a|b,1e2",
-    `6,"say ""hi""","7"`,
-    "7,\"one\ntwo\",-0.50",
-    `8," a, b ",3`,
-    "9,same,4\r\n",
-  ].join("\r\n")
-
-  repair = """
-    repair_action|id|note|total
-    delete|1|""|\\N
-    insert|1|\\N|1.005
-    insert|2|""|0
-    insert|3|"NULL"|\\N
-    insert|4|"\\N"|n/a
-    insert|5|"a|b"|1e2
-    insert|6|"say ""hi\"\"\"|7
-    insert|7|"one
-    two"|-0.50
-    insert|8| a, b |3
-
-    """
-
-  with_tool(() => {
-    write_inputs(declared, ours, "id|note|total\n9|same|4.001\n1|\"\"|NULL\n")
-    expect compare("--repair -") == CommandResult { exit_code: 1, stdout: repair }
-  })
-}
-
-const new_repair = "repair_action,id,status\ndelete,1,new\ninsert,1,paid\ninsert,2,paid\n"
-
-const status_report = """
-  The copies differ: 1 missing, 0 doubled, 1 altered, 0 extra.
-
-  The source: 3 rows compared
-    checksum 000000012889605d-00000001ffc3a0d0-000000020f4c1dcc-0000000237343128
-  The warehouse: 2 rows compared
-    checksum 00000000915bc063-0000000163f14011-000000016f0e7b58-00000001e7034569
-
-  Missing
-    id=2: source line 3
-
-  Altered
-    id=1: source line 2, warehouse line 3
-      status: "paid" -> "new"
-
-  """
-
-const statuses = Table { header: "id,status", rules: names.rules.replace(`: "name"`, `: "status"`) }
-
-// Two keys differ, and the file fix has an earlier night's repair.
-fn with_statuses(scene: fn()) {
-  with_tool(() => {
-    statuses.write(["1,paid", "2,paid", "3,new"], ["3,new", "1,new"])
-    write_file("fix", old_repair)
-    scene()
-  })
-}
-
 test "--repair FILE replaces or creates the file, and prints the usual report" with scenarios {
   name = each("fix", "fresh")
   with_statuses(() => {
@@ -306,113 +228,6 @@ test "--repair FILE replaces or creates the file, and prints the usual report" w
   })
 }
 
-test "a repair can be compared as a table, but not repaired" with scenarios {
-  declared = """
-    \{
-      "key": ["id", "repair_action"],
-      "columns": [
-        \{"name": "repair_action", "kind": "text"},
-        \{"name": "id", "kind": "text"},
-        \{"name": "status", "kind": "text"}
-      ]
-    }
-    """
-
-  report = """
-    The copies agree.
-
-    The source: 3 rows compared
-      checksum 0000000074a6f838-00000001170c526f-00000001d15d9bfa-00000000f92ebcae
-    The warehouse: 3 rows compared
-      checksum 0000000074a6f838-00000001170c526f-00000001d15d9bfa-00000000f92ebcae
-
-    """
-
-  with_statuses(() => {
-    _ = compare("--repair fix")
-    write_file("rules", declared)
-    write_file("expected", new_repair)
-    expect run_command("expected fix --rules rules") == CommandResult { stdout: report }
-    expect run_command("expected fix --rules rules --repair {each("-", "other")}")
-      == trouble("--repair can't be used if the warehouse has a column called repair_action")
-    expect read_file("other") is none
-  })
-}
-
-test "repair_action may be a heading of the source, or one that's ignored" with scenarios {
-  declared = """
-    \{
-      "key": ["repair_action"],
-      "columns": [\{"name": "repair_action", "kind": "text", "warehouse_name": "step"}],
-      "warehouse": \{"ignore": ["repair_action"]}
-    }
-    """
-
-  with_tool(() => {
-    write_inputs(declared, "repair_action\na\n", "repair_action,step\nx,b\n")
-    expect compare("--repair -")
-      == CommandResult { exit_code: 1, stdout: "repair_action,step\ninsert,a\ndelete,b\n" }
-  })
-}
-
-test "a repair never overwrites an export or the rules, by any name" with scenarios {
-  paths: List<Path> = ["source", "warehouse", "rules"]
-  at = each(0..3)
-  input = ["source", "warehouse", "rules"][at]
-  with_statuses(() => {
-    before = read_file(input)
-    main_host().run_function(() => {
-      file_details.make_symlink(paths[at], "soft")
-      file_details.make_hard_link(paths[at], "hard")
-    })
-
-    for name in ["{input}", "./{input}", "/here/{input}", "soft", "hard"] {
-      expect compare("--repair {name}") == trouble("--repair would overwrite {input}")
-      expect read_file(input) == before
-    }
-  })
-}
-
-test "a run that compared nothing, or met an error, writes no repair" with scenarios {
-  with_tool(() => {
-    expect_refusal("-c 2020-01-01T00:00:00Z", "nothing was compared, so check --cutoff")
-    write_file("warehouse", "{faithful}\nwest|4")
-    expect_refusal("", "warehouse: line 7: the row has fewer cells than the header")
-  })
-}
-
-const no_marker_rules = """
-  \{
-    "key": ["id"],
-    "columns": [
-      \{"name": "id", "kind": "decimal"},
-      \{"name": "note", "kind": "text"},
-      \{"name": "total", "kind": "decimal", "warehouse_name": "usd"}
-    ],
-    "warehouse": \{"missing": []}
-  }
-  """
-
-fn no_marker(column: Str) -> Text {
-  "the repair has a missing value in {column}, but the warehouse has no marker for one"
-}
-
-test "if the warehouse has no marker, the repair's first missing value is named" with scenarios {
-  // The keys between the first and the last fill several pages.
-  middle = List.filled_by(1000, id => "{id + 2},a,1\n").join("")
-  (first, last, column) = each(
-    ("1,,1", "9999,a,", `"note"`),
-    ("1,a,", "9999,,1", `"total" (the warehouse's "usd")`),
-    ("1,,", "9999,a,1", `"total" (the warehouse's "usd")`),
-    ("1,a,1", "9999,,1", `"note"`),
-  )
-
-  with_tool(() => {
-    write_inputs(no_marker_rules, "id,note,total\n{last}\n{middle}{first}\n", "usd,id,note\n")
-    expect_refusal("", no_marker(column))
-  })
-}
-
 test "a file that can't be written is an error, after the report" with scenarios {
   (name, reason) = each(("absent/fix", "no such file or folder"), ("locked", "access is denied"))
 
@@ -422,152 +237,6 @@ test "a file that can't be written is an error, after the report" with scenarios
       ..trouble("the repair can't be written: {name}: {reason}"),
       stdout: status_report,
     }
-  })
-}
-
-fn too_many(keys: Str) -> Text {
-  "the repair covers {keys}, which is more than --max-repairs allows"
-}
-
-test "--max-repairs refuses a repair that covers more keys" with scenarios {
-  with_statuses(() => {
-    expect compare("--repair fix --max-repairs 1")
-      == CommandResult { ..trouble(too_many("2 keys")), stdout: status_report }
-    expect read_file("fix") == old_repair
-
-    write_file("warehouse", "id,status\n1,paid\n2,paid\n")
-    expect_refusal("", too_many("1 key"), limit: 0)
-    expect compare("--max-repairs 9") == trouble("--max-repairs needs --repair")
-  })
-}
-
-test "a key counts once, and all its rows are replaced, in their exports' order" with scenarios {
-  declared = """
-    \{
-      "key": ["sku", "shop"],
-      "columns": [
-        \{"name": "sku", "kind": "text", "fold_case": true},
-        \{"name": "shop", "kind": "decimal"},
-        \{"name": "count", "kind": "decimal"}
-      ]
-    }
-    """
-
-  repair = """
-    repair_action,count,shop,sku
-    delete,0,1,
-    insert,8,1,
-    delete,1,9,A-1
-    insert,6,9,a-1
-    delete,7,10,A-1
-    delete,5,10.0,a-1
-    insert,5,10,a-1
-    delete,4,1,B-2
-    insert,9,1,b-2
-    insert,4,1,b-2
-    delete,3,1,D-4
-
-    """
-
-  with_tool(() => {
-    write_inputs(
-      declared,
-      "sku,shop,count\nb-2,1,9\nb-2,1,4\na-1,10,5\na-1,9,6\nc-3,1,2\nc-3,1,2\n,1,8\n",
-      "count,shop,sku\n7,10,A-1\n4,1,B-2\n2,1,C-3\n5,10.0,a-1\n1,9,A-1\n3,1,D-4\n2,1,c-3\n0,1,\n",
-    )
-    expect compare("--repair - --max-repairs 5") == CommandResult { exit_code: 1, stdout: repair }
-    expect_refusal("", too_many("5 keys"), limit: 4)
-  })
-}
-
-test "a key that's set aside needs neither room under the limit nor a marker" with scenarios {
-  declared = """
-    \{
-      "key": ["id"],
-      "cutoff_column": "updated",
-      "columns": [
-        \{"name": "id", "kind": "decimal"},
-        \{"name": "note", "kind": "text"},
-        \{"name": "updated", "kind": "time"}
-      ],
-      "warehouse": \{"missing": []}
-    }
-    """
-
-  with_tool(() => {
-    write_inputs(
-      declared,
-      "id,note,updated\n1,a,2027-01-05\n2,,2027-01-06 07:00:00\n",
-      "id,note,updated\n2,old,2027-01-05\n1,a,2027-01-05\n",
-    )
-    expect compare("--cutoff 2027-01-06T02:00:00Z --repair - --max-repairs 0")
-      == CommandResult { stdout: "repair_action,id,note,updated\n" }
-  })
-}
-
-fn incomplete(side: Str, file: Str) -> Text {
-  "the repair is refused: the {side} export {file} may be incomplete, since it doesn't end with a line feed"
-}
-
-test "a source that's cut off gets its report, but no repair" with scenarios {
-  report = """
-    The copies differ: 0 missing, 0 doubled, 1 altered, 1 extra.
-
-    The source: 2 rows compared
-      checksum 000000014bc85ccd-00000001249c6440-0000000168c4bc3d-00000000f0b14b3f
-    The warehouse: 3 rows compared
-      checksum 00000000fd6a7dce-00000001e27373cd-0000000282c5e306-0000000159856736
-
-    Altered
-      id=2: source line 3, warehouse line 3
-        name: "Bo" -> "Bobby"
-
-    Extra
-      id=3: warehouse line 4
-
-    """
-
-  with_tool(() => {
-    write_inputs(names.rules, "id,name\n1,Ann\n2,Bo", "id,name\n1,Ann\n2,Bobby\n3,Cy\n")
-    expect compare() == CommandResult { exit_code: 1, stdout: report }
-    expect_refusal("", incomplete("source", "source"), limit: 100)
-  })
-}
-
-test "so does a warehouse, and that's said before the repair is found too large" with scenarios {
-  with_tool(() => {
-    write_inputs(names.rules, "id,name\n1,Ann\n2,Bobby\n3,Cy\n", "id,name\n1,Ann\n2,Bobby")
-    expect_refusal("", incomplete("warehouse", "warehouse"), limit: 0)
-    expect run_command("warehouse source -r rules --repair -")
-      == trouble(incomplete("source", "warehouse"))
-  })
-}
-
-test "wherever an export stops within a line, no repair changes a row" with scenarios {
-  declared = `{"key": ["name"], "columns": [{"name": "name", "kind": "text"}]}`
-  whole = "name\r\nAnn\n\"B\nob\"\r\nCy\n"
-  (ours, theirs) = (whole[..each(1..=whole.size)], whole[..each(1..=whole.size)])
-  are_whole = ours.ends_with("\n") and theirs.ends_with("\n")
-  side = if ours.ends_with("\n") { "warehouse" } else { "source" }
-  with_tool(() => {
-    write_inputs(declared, ours, theirs)
-    (usual, result) = (compare(), compare("--repair -"))
-    match usual.exit_code {
-      0 => expect result == CommandResult { stdout: "repair_action,name\n" }
-      1 if are_whole => expect result.exit_code == 1 and result.stdout.lines().size > 1
-      1 => expect result == trouble(incomplete(side, side))
-      else => expect result == usual
-    }
-  })
-}
-
-test "of several reasons to refuse a repair, the first is given" with scenarios {
-  with_tool(() => {
-    write_inputs(no_marker_rules, "id,note,total\n1,,1\n", "id,note,usd\n")
-    expect compare("--repair absent/fix --max-repairs 0").stderr
-      == trouble(too_many("1 key")).stderr
-    expect compare("--repair absent/fix --max-repairs 1").stderr
-      == trouble(no_marker(`"note"`)).stderr
   })
 }
 
