@@ -76,7 +76,7 @@ test "texts get the plain version's forms" (seed: Int, rules: TextRules) {
   expect_plain_forms(edit rng, cells, :text(rules))
 }
 
-test "texts about as long as a vector, and forms that outgrow their cells" {
+test "texts about as long as a vector, or that outgrow their cells, get the plain version's forms" {
   var rng = random.new(1), cells = List<List<u8>>()
   for size in 60..68 {
     for end in ["", " ", "É", "\"", "\t"] { cells.push(concat(["X".repeat(size), end])) }
@@ -127,7 +127,7 @@ test "decimals get the plain version's forms" (
   expect_plain_forms(edit rng, cells, kind)
 }
 
-test "decimals about as long as a vector" {
+test "decimals about as long as a vector get the plain version's forms" {
   var rng = random.new(1), cells = List<List<u8>>()
   for size in 14..=17 {
     for digits in ["7".repeat(size), "0".repeat(size - 1) + "7", "7" + "0".repeat(size - 1)] {
@@ -169,7 +169,7 @@ test "times get the plain version's forms" (seed: Int) {
   expect_plain_forms(edit rng, cells, :time)
 }
 
-test "the ends of months and of the calendar, and each byte of a time changed" {
+test "times at the end of a month or the calendar, or with a byte changed, get the plain forms" {
   var rng = random.new(1), cells: List<List<u8>> = ["1970-01-01 00:00:00".bytes]
   for year in ["0000", "0001", "1900", "2000", "2023", "2024", "2100", "9999"] {
     for month in 1..=12 {

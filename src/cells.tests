@@ -10,7 +10,7 @@ fn rows_of(text: Str, width: Size) -> List<List<Text>> {
   cells_of(text, scan_table(text, ',', width))
 }
 
-test "quotes, line endings and blank lines, at every alignment" {
+test "quotes, line endings and blank lines are read at every alignment" {
   padding = "x".repeat(each(0..130))
   rows = rows_of("{padding},\"a,\"\"b\"\"\r\n\"\r\n\r\n\n\"\",c{each("", "\n", "\r\n")}", 2)
   expect rows.map(row => row.join("|")).join("/") == "{padding}|a,\"b\"\r\n/|c"
@@ -50,7 +50,10 @@ table Piece | text: Str {
   stray     | "\rz"
 }
 
-test "it accepts and splits what the library's reader does" (pieces: List<Piece>, padding: u8) {
+test "the plain scanner accepts and splits what the library's reader does" (
+  pieces: List<Piece>,
+  padding: u8,
+) {
   text = "x".repeat(padding % 64) + pieces.map(piece => piece.text).join("")
   var reader = csv.reader_with_blank_lines(text, ',')
   expected = reader.read_all() catch _ {

@@ -196,7 +196,7 @@ test "a key that shares its rank with another is set aside and judged by itself"
   }
 }
 
-test "nor does it get its old rows back because the other has a recent one" {
+test "a key doesn't get its old rows back because another of its rank has a recent one" {
   var rng = random.new(1)
   (firsts, seconds) = (versions(twins[0]), versions(twins[1]))
   (ours, theirs) = (firsts[each(0..firsts.size)], firsts[each(0..firsts.size)])
@@ -215,7 +215,7 @@ test "a difference that the checks miss is still found" {
   expect task.compare(page => by_lines(page)).pages.flatten() == [:altered(2, 2), :missing(4)]
 }
 
-test "and its key still gets its old rows back" {
+test "a key gets its old rows back even if the checks miss its difference" {
   declared = samples.order_rules(1)
   source = samples.export_of("shop,id,total,note,at\na,1,1,,\na,1,1,,1970-01-01", declared)
   warehouse = samples.export_of("shop,id,total,note,at\na,1,2,,\na,2,1,,1970-01-01", declared)

@@ -41,7 +41,7 @@ pub fn DayCounts.list(self) -> List<(DayNumber, Int)> {
   counts.filter_map(slot => (try DayNumber.of(slot.day), slot.count))
 }
 
-test "it counts each day of the rows in the mask" (offsets: List<i8?>, mask: u64) {
+test "each row in the mask is counted on its day" (offsets: List<i8?>, mask: u64) {
   var counts = DayCounts(), days = [no_day; batch_rows], expected = Map<DayNumber, Int>()
   for row, offset in offsets.first_items(batch_rows) {
     day = (offset else continue) * Int(slot_count / 4)

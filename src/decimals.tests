@@ -14,13 +14,13 @@ test "digits beyond what a float holds still count" {
     != parse("12345678901234567890123456789012345678.02")
 }
 
-test "anything else isn't a number" {
+test "text that isn't spelled as a decimal isn't a number" {
   text =
     each("", "-", ".", "e5", "1e", "1e1.5", "1.2.3", "--1", " 1", "1,000", "NaN", "1e9999999999")
   expect parse(text) is none
 }
 
-test "ties, carries and numbers that vanish" {
+test "rounding handles ties, carries and numbers that vanish" {
   expect rounded("2.345", 2, :half_up) == parse("2.35")
   expect rounded("-2.345", 2, :half_up) == parse("-2.35")
   expect rounded("2.345", 2, :half_even) == parse("2.34")

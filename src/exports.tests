@@ -81,7 +81,7 @@ test "an inch mark in an unquoted cell is refused without reading the rest of th
   expect read_start("id,note\n1,5\" disk\n", "2,b\n") fails Unreadable { line: 2, .. }
 }
 
-test "so is any stray quote or carriage return, in a row or in the header" {
+test "a stray quote or carriage return, in a row or the header, is refused without reading the rest" {
   (before, line) = (each("id,note\n1,", "id,"), each("2,b\n", "2,\"b\"\n", "2,b\r"))
   pieces = ["a", ",", "\"", "\r", "\n"]
   for number in 0..5.pow(3) {

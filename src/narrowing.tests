@@ -68,7 +68,7 @@ test "a key that most rows share doesn't slow the search" {
   expect hashed.source.size == 903 and hashed.subdivided_rows <= 2 * 903
 }
 
-test "it finds all the rows of each key whose rows differ, and whole keys only" (
+test "the search finds all the rows of each key whose rows differ, and whole keys only" (
   seed: Int,
   count: u8,
   limits: Limits,
@@ -120,7 +120,7 @@ fn part_of(rows: [Row]) -> Part {
   }
 }
 
-test "whatever the ranks are, it finds each that differs, whole, few others and none set aside" (
+test "the search finds each rank that differs, whole, few others, and no row that isn't compared" (
   seed: Int,
   limits: Limits,
 ) {

@@ -197,7 +197,7 @@ pub simd fn Packed.sum(self, start: Size, end: Size) -> u64 {
   total
 }
 
-test "it gives back its numbers, and their sums" (
+test "a Packed gives back its numbers, and their sums" (
   base: u32,
   steps: List<u64>,
   shift: u8,

@@ -58,7 +58,7 @@ test "a day isn't absent if the warehouse has a row from it" {
   expect patterns_in(rows, rows[..15] + others).is_empty()
 }
 
-test "nor is it if a repeated key has lost its rows from the day before" {
+test "a day isn't absent if a repeated key has lost its rows from the day before" {
   source: List<Text> = [
     "1,1,,1970-01-01", "1,1,,1970-01-02", "2,1,,1970-01-01", "2,1,,1970-01-02", "3,1,,1970-01-01",
   ]

@@ -168,7 +168,7 @@ test "generated tables get the plain version's repair" (seed: Int, count: u8, id
 }
 
 // These fill batches and pages. With three ids, a key has more rows than a page usually does.
-test "so does a larger table, with the usual sizes" {
+test "a larger table gets the plain version's repair, with the usual sizes" {
   var night = any_night(each(1, 2), 2000, each(3, 2000))
   night.tuning = Tuning {}
   expect_plain_repair(night.task())

@@ -58,14 +58,14 @@ fn expect_plain_cells(text: [u8], least: Size, separator: u8, width: Size) {
   }
 }
 
-test "it finds the plain scanner's cells, or its flaw" (seed: Int) {
+test "a sheet has the plain scanner's cells, or its flaw" (seed: Int) {
   var rng = random.new(seed)
   separator = ",,|\t \u{0}\u{1}"[rng.below(7)]
   text = any_text(edit rng).bytes.replace(",", [separator])
   expect_plain_cells(text, rng.below(text.size + 9), separator, 3)
 }
 
-test "so it does for every text of five bytes, at the start and across two words" {
+test "every text of five bytes gets the plain scanner's cells, at the start and across two words" {
   (padding, width) = ("x".repeat(each(0, 62)), each(1, 2))
   bytes = "a,\"\r\n".bytes
   for number in 0..5.pow(5) {

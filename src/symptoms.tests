@@ -30,7 +30,7 @@ test "a cut is found even if the load also respelled the value, as its rules all
   expect changed(original, loaded, kind).has(:cut(:characters, 4))
 }
 
-test "other changes to a text aren't cuts" {
+test "a text that's emptied, misspelled, recased or lengthened wasn't cut" {
   expect changed("Annabel", each("", "Anne", "anna", "Annabelle"), exact).is_empty()
 }
 
@@ -51,7 +51,7 @@ test "an accent is joined to the rest of a letter that was cut in two" {
     == [:cut(:characters, 2), :cut(:bytes, 2), :cut(:bytes, 3)]
 }
 
-test "missing values that were filled in, and values that were dropped" {
+test "missing values that were filled in are noticed, and so are values that were dropped" {
   expect explain(none, "0.00".bytes, :decimal(none)) == [:missing_became_zero]
   expect explain(none, "".bytes, exact) == [:missing_became_empty]
   expect explain("".bytes, none, exact) == [:became_missing]

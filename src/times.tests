@@ -12,7 +12,7 @@ test "every spelling of an instant is the same instant" {
   expect time.Date.from_day_number((try parse(text)).day()) == try time.Date.of(2027, 1, 6)
 }
 
-test "anything else isn't a time" {
+test "text that isn't spelled as a real date or time isn't a time" {
   text = each(
     "",
     "2027-02-29",

@@ -29,7 +29,7 @@ test "each kind of damage to a column is described" with scenarios {
   })
 }
 
-test "so are a run of days, a cut in bytes and a time that's early" with scenarios {
+test "a run of days, a cut in bytes and a time that's early are each described" with scenarios {
   with_tool(() => {
     expect compare_to("shop|id|at|total|note").stdout
       .contains("  2027-01-05 to 2027-01-06 is absent: the warehouse has none of its 4 rows\n")

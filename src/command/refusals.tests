@@ -109,7 +109,7 @@ fn incomplete(side: Str, file: Str) -> Text {
   "the repair is refused: the {side} export {file} may be incomplete, since it doesn't end with a line feed"
 }
 
-test "a source that's cut off gets its report, but no repair" with scenarios {
+test "an incomplete source gets its report, but no repair" with scenarios {
   report = """
     The copies differ: 0 missing, 0 doubled, 1 altered, 1 extra.
 
@@ -134,7 +134,8 @@ test "a source that's cut off gets its report, but no repair" with scenarios {
   })
 }
 
-test "so does a warehouse, and that's said before the repair is found too large" with scenarios {
+test "an incomplete warehouse gets no repair, and that's said before it's found too large"
+    with scenarios {
   with_tool(() => {
     write_inputs(names.rules, "id,name\n1,Ann\n2,Bobby\n3,Cy\n", "id,name\n1,Ann\n2,Bobby")
     expect_refusal("", incomplete("warehouse", "warehouse"), limit: 0)

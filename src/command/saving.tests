@@ -45,7 +45,7 @@ test "a save that fails once the file is replaced counts as written, with a warn
   })
 }
 
-test "one that fails sooner is an error, even if the file already had the same repair"
+test "a save that fails before it replaces the file is an error, even if that had the same repair"
     with scenarios {
   (fault, before) = (each(scenarios.DiskFault.error, :full), each(old_repair, new_repair))
   with_statuses(() => {
