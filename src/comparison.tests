@@ -1,6 +1,5 @@
 import random
 import ./samples { Order, key }
-import ./times
 import ./values
 
 type Damage = lose | double | change | change_copy | invent
@@ -112,7 +111,7 @@ fn expect_model(
   source = write(edit rng, orders, declared, declared.source)
   warehouse = write(edit rng, loaded, declared, declared.warehouse)
   tuning = samples.any_tuning(edit rng)
-  cutoff = hour.map(h => Cutoff { column: 4, at: times.Instant { seconds: h * 3600 } })
+  cutoff = hour.map(h => samples.cutoff(h))
   outcome = Task {
     source: source.export,
     warehouse: warehouse.export,
@@ -209,16 +208,16 @@ test "a key doesn't get its old rows back because another of its rank has a rece
 
 test "a difference that the checks miss is still found" {
   declared = samples.order_rules(1)
-  source = samples.export_of("shop,id,total,note,at\na,1,1,,\na,2,1,,\na,3,1,,", declared)
-  warehouse = samples.export_of("shop,id,total,note,at\na,1,2,,\na,2,1,,", declared)
+  source = samples.export_of(["a,1,1,,", "a,2,1,,", "a,3,1,,"], declared)
+  warehouse = samples.export_of(["a,1,2,,", "a,2,1,,"], declared)
   task = Task { source, warehouse, rules: declared, tuning: Tuning { check_mask: 0 } }
   expect task.compare(page => by_lines(page)).pages.flatten() == [:altered(2, 2), :missing(4)]
 }
 
 test "a key gets its old rows back even if the checks miss its difference" {
   declared = samples.order_rules(1)
-  source = samples.export_of("shop,id,total,note,at\na,1,1,,\na,1,1,,1970-01-01", declared)
-  warehouse = samples.export_of("shop,id,total,note,at\na,1,2,,\na,2,1,,1970-01-01", declared)
+  source = samples.export_of(["a,1,1,,", "a,1,1,,1970-01-01"], declared)
+  warehouse = samples.export_of(["a,1,2,,", "a,2,1,,1970-01-01"], declared)
   task = Task {
     source,
     warehouse,
@@ -234,22 +233,22 @@ test "two rows whose fingerprints share a lane still differ" {
   (lane, ours, theirs) =
     each((0, 30_139, 81_050), (1, 40_661, 53_518), (2, 54_550, 151_546), (3, 115_177, 265_115))
   declared = samples.order_rules()
-  source = samples.export_of("shop,id,total,note,at\n,,,{ours},", declared)
-  warehouse = samples.export_of("shop,id,total,note,at\n,,,{theirs},", declared)
+  source = samples.export_of([",,,{ours},"], declared)
+  warehouse = samples.export_of([",,,{theirs},"], declared)
   outcome = Task { source, warehouse, rules: declared }.compare(page => by_lines(page))
   expect outcome.source.checksum.lanes[lane] == outcome.warehouse.checksum.lanes[lane]
   expect outcome.pages.flatten() == [:altered(2, 2)]
 }
 
 test "a newer row that somehow wasn't set aside stops the run, and isn't blamed" {
-  (header, row) = ("shop,id,total,note,at\n", "a,1,1,,{each("1970-01-01 00:00:01", "soon")}\n")
+  row = "a,1,1,,{each("1970-01-01 00:00:01", "soon")}"
   is_in_source = each(false, true)
   samples.expect_panic("newer than the cutoff", () => {
     declared = samples.order_rules()
-    export = samples.export_of(header + row, declared)
+    export = samples.export_of([row], declared)
     var newer = Rows(export)
-    newer.read([Spot { rank: 0, start: header.size, size: row.size, line: 2 }])
-    cutoff = Cutoff { column: 4, at: times.Instant { seconds: 0 } }
+    newer.read([Spot { rank: 0, start: samples.header.size, size: row.size + 1, line: 2 }])
+    cutoff = samples.cutoff(0)
     task = Task { source: export, warehouse: export, rules: declared, cutoff }
     no_rows = Rows(export)
     _ = if is_in_source { task.judge(newer, no_rows) } else { task.judge(no_rows, newer) }
@@ -269,7 +268,7 @@ test "only a few rows are read again for each key that differs" (seed: Int, is_b
 
   (source, _) = samples.write(edit rng, orders, declared, declared.source)
   (warehouse, _) = samples.write(edit rng, loaded, declared, declared.warehouse)
-  cutoff = Cutoff { column: 4, at: times.Instant { seconds: 80 * 3600 } }
+  cutoff = samples.cutoff(80)
   tuning = Tuning { ..samples.any_tuning(edit rng), check_mask: u32.max_value() }
   pages = Task { source, warehouse, rules: declared, cutoff, tuning }.compare(
     page => (page.source.spots.size + page.warehouse.spots.size, page.differences.size)

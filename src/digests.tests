@@ -1,7 +1,6 @@
 import csv
 import random
 import ./samples
-import ./times
 import ./values
 
 // The plain version: the library's CSV reader, a cell at a time, and ordinary sums. It's for an
@@ -49,22 +48,27 @@ fn summary_of(export: Export, block_size: Size) -> Summary {
   reader.digest(runs.Sizes { block: block_size, blocks_per_run: 3 }).0.summary
 }
 
-fn digest_of(rows: Str, block_size: Size = 1 << 17) -> Summary {
-  summary_of(samples.export_of("shop,id,total,note,at\n{rows}", samples.order_rules()), block_size)
+fn digest_of(rows: [Text], block_size: Size = 1 << 17) -> Summary {
+  summary_of(samples.export_of(rows, samples.order_rules()), block_size)
 }
 
 test "moving a value to another row or column changes the checksum" {
-  expect digest_of("a,1,5,,\na,2,6,,\n").checksum != digest_of("a,1,6,,\na,2,5,,\n").checksum
-  expect digest_of("a,1,23,,\n").checksum != digest_of("a,12,3,,\n").checksum
+  expect digest_of(["a,1,5,,", "a,2,6,,"]).checksum != digest_of(["a,1,6,,", "a,2,5,,"]).checksum
+  expect digest_of(["a,1,23,,"]).checksum != digest_of(["a,12,3,,"]).checksum
 }
 
 test "cells that aren't of their column's kind are counted" {
-  digest = digest_of("a,1,n/a,,\na,2,\"\",,never\na,3,,,\n", each(1, 1000))
+  digest = digest_of(["a,1,n/a,,", "a,2,\"\",,never", "a,3,,,"], each(1, 1000))
   expect digest.unreadable == [0, 0, 2, 0, 1]
 }
 
 test "a flaw is given its line, whichever block it's in" {
-  rows = "a,1,,\"x\ny\",\na,2,,,\n{each("a,3,,", "a,3,,b\"c,", "a,3,,\"b,")}\na,4,,,\n"
+  rows: List<Text> = [
+    "a,1,,\"x\ny\",",
+    "a,2,,,",
+    each("a,3,,", "a,3,,b\"c,", "a,3,,\"b,"),
+    "a,4,,,",
+  ]
   expect digest_of(rows, each(1..40)) fails exports.Unreadable { line: 5, .. }
 }
 
@@ -80,7 +84,7 @@ test "old rows are only counted, and an old row of a newer key counts as set asi
   reader = Reader {
     export,
     rules,
-    cutoff: Cutoff { column: 4, at: times.Instant { seconds: last * 3600 } },
+    cutoff: samples.cutoff(last),
     since: samples.since(first),
     newer: KeySet(),
     part_rows: 1 + rng.below(100),

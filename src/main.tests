@@ -207,7 +207,7 @@ test "a damaged export is refused or reported, with no panic or hang" (
   if new_byte is some(byte) { text[at] = byte } else { text.truncate(at) }
   _ = tasks.isolated(limits: tasks.Limits { cpu: :total(5s), memory: 1 << 28 }, () => {
     declared = samples.order_rules()
-    ours = samples.export_of(source, declared)
+    ours = samples.read_source(source, declared)
     theirs = Export.new(Input.of(text), declared.columns, declared.warehouse) catch _ { return }
     task = Task { source: ours, warehouse: theirs, rules: declared }
     (Report.of(task, none) catch _ { return }).write(_ => {})

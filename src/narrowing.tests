@@ -3,14 +3,15 @@ import ./digests { Reader }
 import ./exports { Export }
 import ./packed { Packed }
 import ./ranks { KeySet }
+import ./rules { Rules }
 import ./runs
-import ./samples { Order }
+import ./samples { Order, export_of }
 
 // The lines of the rows that were found.
 data Lines { source: List<Size>, warehouse: List<Size>, subdivided_rows: Int }
 
-fn lines_found(source: Export, warehouse: Export, limits: Limits, key_width: Size = 2) -> Lines {
-  (ours, theirs) = (parts_of(source, key_width), parts_of(warehouse, key_width))
+fn lines_found(source: Export, warehouse: Export, limits: Limits, declared: Rules) -> Lines {
+  (ours, theirs) = (parts_of(source, declared), parts_of(warehouse, declared))
   found = search(ours, theirs, limits)
   Lines {
     source: lines_of(ours, found.source),
@@ -19,8 +20,8 @@ fn lines_found(source: Export, warehouse: Export, limits: Limits, key_width: Siz
   }
 }
 
-fn parts_of(export: Export, key_width: Size) -> List<Part> {
-  reader = Reader { export, rules: samples.order_rules(key_width), cutoff: none, newer: KeySet() }
+fn parts_of(export: Export, declared: Rules) -> List<Part> {
+  reader = Reader { export, rules: declared, cutoff: none, newer: KeySet() }
   reader.digest(runs.Sizes { block: 300, blocks_per_run: 20 }).0.parts
 }
 
@@ -28,19 +29,15 @@ fn lines_of(parts: [Part], rows: [List<u32>]) -> List<Size> {
   List.filled_by(parts.size, at => parts[at].spots(rows[at]).map(spot => spot.line)).flatten()
 }
 
-fn export_of(rows: [Text], key_width: Size = 2) -> Export {
-  samples.export_of("shop,id,total,note,at\n{rows.join("\n")}", samples.order_rules(key_width))
-}
-
 test "only the ranges that disagree are subdivided" {
   shop = each("a", "a shop whose name is longer than a rank")
-  width = each(1, 2)
+  declared = samples.order_rules(each(1, 2))
   rows = List.filled_by(1000, id => "{shop},{id},1,,")
   var changed = rows.reversed()
   changed[300] = "{shop},699,2,,"
 
   limits = Limits { most_bits: 6, small_table: each(0, 1000) }
-  found = lines_found(export_of(rows, width), export_of(changed, width), limits, width)
+  found = lines_found(export_of(rows, declared), export_of(changed, declared), limits, declared)
   expect found.source.has(701) and found.warehouse.has(302)
   expect found.source.size + found.warehouse.size <= 4
   expect 2000 <= found.subdivided_rows < 2100
@@ -53,18 +50,20 @@ test "keys that are far apart, or bunched together, are narrowed down all the sa
   )
 
   rows = ids.map(id => "a,{id},1,,")
-  found = lines_found(export_of(rows, 1), export_of(rows[..998], 1), Limits {}, 1)
+  by_id = samples.order_rules(1)
+  found = lines_found(export_of(rows, by_id), export_of(rows[..998], by_id), Limits {}, by_id)
   expect found.source.has(1000) and found.source.has(1001)
   expect found.source.size + found.warehouse.size <= 8
 }
 
 test "a key that most rows share doesn't slow the search" {
   rows = List.filled_by(903, at => "a,{if at < 900 { 50 } else { at - 900 }},1,,")
-  found = lines_found(export_of(rows, 1), export_of([], 1), Limits {}, 1)
+  (by_id, by_shop) = (samples.order_rules(1), samples.order_rules(2))
+  found = lines_found(export_of(rows, by_id), export_of([], by_id), Limits {}, by_id)
   expect found.source.size == 903 and found.subdivided_rows < 1000
 
   // Hashed ranks take a second round, to see that cutting again doesn't help.
-  hashed = lines_found(export_of(rows), export_of([]), Limits {})
+  hashed = lines_found(export_of(rows, by_shop), export_of([], by_shop), Limits {}, by_shop)
   expect hashed.source.size == 903 and hashed.subdivided_rows <= 2 * 903
 }
 
@@ -75,13 +74,14 @@ test "the search finds all the rows of each key whose rows differ, and whole key
   is_by_id: Bool,
 ) {
   width = if is_by_id { 1 } else { 2 }
-  rules = samples.order_rules(width)
+  declared = samples.order_rules(width)
   var rng = random.new(seed), shared = List<Order>(), lost = List<Order>()
   for _ in 0..count % 60 { shared.push(samples.any_order(edit rng, 30)) }
   for _ in 0..=rng.below(8) { lost.push(samples.any_order(edit rng, 30)) }
-  (source, source_lines) = samples.write(edit rng, lost + shared, rules, rules.source)
-  (warehouse, warehouse_lines) = samples.write(edit rng, shared.reversed(), rules, rules.warehouse)
-  found = lines_found(source, warehouse, limits, width)
+  (source, source_lines) = samples.write(edit rng, lost + shared, declared, declared.source)
+  (warehouse, warehouse_lines) =
+    samples.write(edit rng, shared.reversed(), declared, declared.warehouse)
+  found = lines_found(source, warehouse, limits, declared)
 
   ours = (lost + shared).map(order => samples.key(order, width))
   theirs = shared.reversed().map(order => samples.key(order, width))

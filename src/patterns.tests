@@ -8,15 +8,11 @@ import ./times
 // Each row is "id,total,note,at".
 fn patterns_in(source: [Text], warehouse: [Text], cutoff: Cutoff? = none) -> List<Pattern> {
   declared = samples.order_rules()
-  (ours, theirs) = (export_of(source, declared), export_of(warehouse, declared))
+  ours = samples.export_of(samples.in_one_shop(source), declared)
+  theirs = samples.export_of(samples.in_one_shop(warehouse), declared)
   task = comparison.Task { source: ours, warehouse: theirs, rules: declared, cutoff }
   outcome = task.compare(page => Signs.of(declared, page))
   find(declared, outcome.pages, outcome.days)
-}
-
-fn export_of(rows: [Text], declared: Rules) -> Export {
-  text = "shop,id,total,note,at\n" + rows.map(row => "a,{row}\n").join("")
-  samples.export_of(text, declared)
 }
 
 // Three rows for each of the days 0 to 5, so that the ids 3 to 5 are those of day 1.
@@ -67,7 +63,7 @@ test "a day isn't absent if a repeated key has lost its rows from the day before
 
 test "a day after the cutoff isn't absent" {
   rows = week()
-  cutoff = Cutoff { column: 4, at: times.Instant { seconds: 5 * 86_400 } }
+  cutoff = samples.cutoff(5 * 24)
   expect patterns_in(rows, rows[..15], cutoff).is_empty()
 }
 
@@ -266,7 +262,7 @@ test "the patterns are the model's, however the rows are spelled, ordered and pa
   (warehouse, _) = samples.write(edit rng, loaded, declared, declared.warehouse)
 
   hour = 30 + rng.below(100)
-  cutoff = Cutoff { column: 4, at: times.Instant { seconds: hour * 3600 } }
+  cutoff = samples.cutoff(hour)
   outcome = comparison.Task {
     source,
     warehouse,
@@ -317,7 +313,7 @@ test "a day was loaded twice just if each row is listed with an exact copy, and 
   (orders, loaded) = any_doubles(edit rng)
   (source, our_lines) = samples.write(edit rng, orders, declared, declared.source)
   (warehouse, _) = samples.write(edit rng, loaded, declared, declared.warehouse)
-  cutoff = Cutoff { column: 4, at: times.Instant { seconds: (60 + rng.below(60)) * 3600 } }
+  cutoff = samples.cutoff(60 + rng.below(60))
   tuning = samples.any_tuning(edit rng)
   task = comparison.Task { source, warehouse, rules: declared, cutoff, tuning }
   outcome = task.compare(page => Signs.of(declared, page))
@@ -357,7 +353,7 @@ fn export_of_versions(versions: [Version], declared: Rules) -> Export {
     "{row.id},new,{created},1970-01-0{row.updated + 1} 12:00:00\n"
   })
 
-  samples.export_of("{samples.version_header}\n" + rows.join(""), declared)
+  samples.read_source("{samples.version_header}\n" + rows.join(""), declared)
 }
 
 // Rows that changed on day 5 are old, and those from day 7 are newer than the cutoff.

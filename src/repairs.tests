@@ -1,13 +1,11 @@
 import random
 import ./cells
 import ./comparison { Task, Tuning }
-import ./cutoffs { Cutoff }
 import ./inputs { Input }
 import ./plain
 import ./report { Report }
 import ./rules { Rules }
 import ./samples { Order }
-import ./times
 import ./values
 
 // A warehouse that has only its header. `dialect` is its entry in the rules file.
@@ -126,7 +124,7 @@ fn any_night(seed: Int, count: Int, ids: Int) -> Night {
 }
 
 fn Night.task(self) -> Task {
-  cutoff = @hour.map(hour => Cutoff { column: 4, at: times.Instant { seconds: hour * 3600 } })
+  cutoff = @hour.map(hour => samples.cutoff(hour))
   since = @since.map(hour => samples.since(hour))
   Task { source: @source, warehouse: @warehouse, rules: @rules, cutoff, since, tuning: @tuning }
 }
@@ -177,11 +175,10 @@ test "a larger table gets the plain version's repair, with the usual sizes" {
 test "a value keeps its bytes, even if it can't be read or isn't UTF-8" {
   declared = samples.order_rules()
   row = concat([" Zo", [0xc3], ",+01.0,n/a,\"", [0xff, 0, 1], "\"\"\",soon"])
-  text = concat(["shop,id,total,note,at\r\n", row, "\r\n"])
-  source = Export.new(Input.of(text), declared.columns, declared.source)
-  warehouse = samples.export_of("shop,id,total,note,at\n", declared)
+  source = samples.read_source(concat([samples.header.trim(), "\r\n", row, "\r\n"]), declared)
+  warehouse = samples.export_of([], declared)
   expect repair_text(Task { source, warehouse, rules: declared })
-    == concat(["repair_action,shop,id,total,note,at\ninsert,", row, "\n"])
+    == concat(["repair_action,{samples.header}insert,", row, "\n"])
 }
 
 // Reads a repair under the warehouse's rules. Each row's last value is its action.

@@ -124,11 +124,7 @@ test "generated tables get the plain version's report" (
   rng.shuffle(edit loaded)
   (source, _) = samples.write(edit rng, orders, declared, declared.source)
   (warehouse, _) = samples.write(edit rng, loaded, declared, declared.warehouse)
-  cutoff = cutoff_hour.map(n => Cutoff {
-    column: 4,
-    at: times.Instant { seconds: (99 - Int(n % 100)) * 3600 },
-  })
-
+  cutoff = cutoff_hour.map(n => samples.cutoff(99 - Int(n % 100)))
   task = Task { source, warehouse, rules: declared, cutoff, tuning: samples.any_tuning(edit rng) }
   expect_plain_report(task, max_rows.map(n => n % 20))
   since = samples.since(rng.below(100 - (cutoff_hour else 0) % 100))
@@ -151,7 +147,7 @@ test "a larger table gets the plain version's report, with the usual sizes" {
   rng.shuffle(edit loaded)
   (source, _) = samples.write(edit rng, orders, declared, declared.source)
   (warehouse, _) = samples.write(edit rng, loaded, declared, declared.warehouse)
-  cutoff = Cutoff { column: 4, at: times.Instant { seconds: 90 * 3600 } }
+  cutoff = samples.cutoff(90)
   since: Since? = each(none, samples.since(50))
   expect_plain_report(Task { source, warehouse, rules: declared, cutoff, since }, none)
 }
@@ -159,10 +155,7 @@ test "a larger table gets the plain version's report, with the usual sizes" {
 // Each row is "id,total,note,at". The rows aren't listed, since their lines may have moved.
 fn unlisted_report(source: [Text], warehouse: [Text], cutoff: Cutoff?, tuning: Tuning) -> Text {
   declared = samples.order_rules(1)
-  both = [source, warehouse].map(lines => {
-    samples.export_of("shop,id,total,note,at\n" + lines.map(row => "a,{row}\n").join(""), declared)
-  })
-
+  both = [source, warehouse].map(lines => samples.export_of(samples.in_one_shop(lines), declared))
   var text = List<u8>()
   Report.of(Task { source: both[0], warehouse: both[1], rules: declared, cutoff, tuning }, 0)
     .write(bytes => text.extend(bytes))
@@ -193,7 +186,7 @@ test "keys that are set aside change only their count, the verdict's wording and
   }
 
   for edit side in sides { rng.shuffle(edit side) }
-  cutoff = Cutoff { column: 4, at: times.Instant { seconds: 2 * 86_400 } }
+  cutoff = samples.cutoff(2 * 24)
   with_them = unlisted_report(sides[0], sides[1], cutoff, samples.any_tuning(edit rng))
   var found = with_them.lines()[1..].filter(line => not line.contains("set aside"))
   var expected = copy without_them.lines()[1..]
@@ -263,7 +256,7 @@ const example_warehouse: [u8] = embed "../example/warehouse.csv"
 
 test "the example gets the plain version's report, and the checksums that README.md shows" {
   declared = rules.parse(example_rules)
-  source = Export.new(Input.of(example_source), declared.columns, declared.source)
+  source = samples.read_source(example_source, declared)
   warehouse = Export.new(Input.of(example_warehouse), declared.columns, declared.warehouse)
   task = Task {
     source,

@@ -5,7 +5,7 @@ import sim
 import tasks
 import time
 import ./comparison { Tuning }
-import ./cutoffs { Since }
+import ./cutoffs { Cutoff, Since }
 import ./exports { Export }
 import ./inputs { Input }
 import ./narrowing
@@ -55,10 +55,20 @@ pub fn key(order: Order, key_width: Size) -> (Text, Int) {
   (if key_width == 1 { "" } else { order.shop }, order.id)
 }
 
-// The text is spelled as the source is.
-pub fn export_of(text: Str, declared: Rules) -> Export {
-  Export.new(Input.of(text.bytes), declared.columns, declared.source)
+pub const header = "shop,id,total,note,at\n"
+
+// The text is spelled as the source is, and starts with its header.
+pub fn read_source(text: [u8], declared: Rules) -> Export {
+  Export.new(Input.of(text), declared.columns, declared.source)
 }
+
+// Each row has the cells of `header`, spelled as the source's are.
+pub fn export_of(rows: [Text], declared: Rules) -> Export {
+  read_source(header + rows.map(row => "{row}\n").join(""), declared)
+}
+
+// Gives a shop to rows that are "id,total,note,at".
+pub fn in_one_shop(rows: [Text]) -> List<Text> { rows.map(row => "a,{row}") }
 
 // Small sizes, which make a small table take every path.
 pub fn any_tuning(edit rng: random.Rng) -> Tuning {
@@ -74,9 +84,11 @@ pub fn any_tuning(edit rng: random.Rng) -> Tuning {
 // `at` counts hours from the start of 1970.
 pub data Order { shop: Text, id: Int, cents: Int?, note: Text?, at: Int? }
 
-pub fn since(hour: Int) -> Since {
-  Since { column: 4, at: times.Instant { seconds: hour * 3600 } }
-}
+fn at_hour(hour: Int) -> times.Instant { times.Instant { seconds: hour * 3600 } }
+
+pub fn cutoff(hour: Int) -> Cutoff { Cutoff { column: 4, at: at_hour(hour) } }
+
+pub fn since(hour: Int) -> Since { Since { column: 4, at: at_hour(hour) } }
 
 pub fn Order.is_old(self, since_hour: Int?) -> Bool {
   since_hour is some(first) and @at is some(hour) and hour < first

@@ -1,15 +1,13 @@
 import ./comparison { Task }
 import ./samples
 
-const header = "shop,id,total,note,at\n"
-
 // This plants a slip. No rules file may have a marker in quotes, and the vector code overlooks one
 // where the plain code doesn't, so the two disagree about the cell "slip".
 fn count_differences(ours: Str, theirs: Str) -> Int {
   var declared = samples.order_rules()
   declared.source.missing.push(`"slip"`)
-  source = samples.export_of(header + ours.replace(" ", "\n"), declared)
-  warehouse = samples.export_of(header + theirs.replace(" ", "\n"), declared)
+  source = samples.export_of(ours.words().map(row => "{row}"), declared)
+  warehouse = samples.export_of(theirs.words().map(row => "{row}"), declared)
   Task { source, warehouse, rules: declared }.compare(page => page.differences.size).pages.sum()
 }
 
