@@ -136,6 +136,14 @@ test "what can't be read gives an error, and no verdict" with scenarios {
   })
 }
 
+test "a column that the rules don't mention gives an error, and no verdict" with scenarios {
+  with_tool(() => {
+    names.write(["1,Ann"], [])
+    expect compare_to("id,name,region\n1,Ann,EU\n")
+      == trouble(`warehouse: line 1: the rules neither declare nor ignore the column "region"`)
+  })
+}
+
 test "an export that stops early is taken to be whole if its last row has all its cells"
     with scenarios {
   with_tool(() => {

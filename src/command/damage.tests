@@ -129,3 +129,107 @@ test "a key, a decimal or a time that was cut isn't called truncated" with scena
     expect result.exit_code == 1 and not result.stdout.contains("Patterns")
   })
 }
+
+test "patterns count the rows that --max-rows doesn't list" with scenarios {
+  declared = """
+    \{
+      "key": ["id"],
+      "columns": [
+        \{"name": "id", "kind": "decimal"},
+        \{"name": "fee", "kind": "decimal"},
+        \{"name": "note", "kind": "text"},
+        \{"name": "at", "kind": "time"}
+      ],
+      "warehouse": \{"missing": ["NULL"]}
+    }
+    """
+
+  ours = """
+    id,fee,note,at
+    1,,,2027-01-05 08:00:00
+    2,,,2027-01-05 23:00:00
+    3,4,a,2027-01-05 09:00:00
+    4,5,b,2027-01-05 10:00:00
+    """
+
+  theirs = """
+    id,fee,note,at
+    1,0.00,,2027-01-05 13:30:00
+    2,0,  ,2027-01-06 04:30:00
+    3,NULL,a,2027-01-05 10:00:00+01:00
+    4,NULL,b,2027-01-05 10:00:01
+    """
+
+  report = """
+    The copies differ: 0 missing, 0 doubled, 4 altered, 0 extra.
+
+    The source: 4 rows compared
+      checksum 00000001c10ab8b6-00000002ba626a85-00000002a799a188-00000002846374a3
+    The warehouse: 4 rows compared
+      checksum 000000017a47f3d4-00000000e7ef6e74-0000000229e34aa3-00000001cd5ad79a
+
+    Patterns
+      fee is zero instead of missing, in 2 of the 4 rows where it differs
+      fee has lost its value, in 2 of the 4 rows where it differs
+      note is empty instead of missing, in 2 of the 2 rows where it differs
+      at is 5:30 hours late, in 2 of the 3 rows where it differs
+
+    Altered
+      id=1: source line 2, warehouse line 2
+        fee: (missing) -> 0.00
+        note: (missing) -> ""
+        at: "2027-01-05 08:00:00" -> "2027-01-05 13:30:00"
+      id=2: source line 3, warehouse line 3
+        fee: (missing) -> 0
+        note: (missing) -> "  "
+        at: "2027-01-05 23:00:00" -> "2027-01-06 04:30:00"
+      (2 rows not listed)
+
+    """
+
+  with_tool(() => {
+    write_inputs(declared, "{ours}\n", "{theirs}\n")
+    expect compare("--max-rows 2") == CommandResult { exit_code: 1, stdout: report }
+  })
+}
+
+test "a cut is found through quotes, padding and another separator" with scenarios {
+  declared = """
+    \{
+      "key": ["id"],
+      "columns": [
+        \{"name": "id", "kind": "decimal"},
+        \{"name": "name", "kind": "text", "trim": true, "warehouse_name": "full_name"}
+      ],
+      "warehouse": \{"separator": "\\t", "ignore": ["batch"]}
+    }
+    """
+
+  ours = "\u{feff}id,name\r\n1,Ann Lee\r\n\r\n2,\"Jo\n\"\"Bo\"\" Ek\"\r\n3,Roberta\r\n4,Eve\r\n"
+  theirs = "batch\tfull_name\tid\n7\tRobe  \t3\n7\t\"Jo\n\"\"\"\t2\n7\tAnn\t1\n7\t Eve \t4\n"
+  report = """
+    The copies differ: 0 missing, 0 doubled, 3 altered, 0 extra.
+
+    The source: 4 rows compared
+      checksum 00000000f06ad1c3-000000020e9d6900-000000024158cdba-00000001185d4b54
+    The warehouse: 4 rows compared
+      checksum 00000001b99a4374-00000001d62eb2a5-000000027db1b631-000000018d93192e
+
+    Patterns
+      name is truncated to 4 characters, in 3 of the 3 rows where it differs
+
+    Altered
+      id=1: source line 2, warehouse line 5
+        name: "Ann Lee" -> "Ann"
+      id=2: source line 4, warehouse line 3
+        name: "Jo\\n\\"Bo\\" Ek" -> "Jo\\n\\""
+      id=3: source line 6, warehouse line 2
+        name: "Roberta" -> "Robe  "
+
+    """
+
+  with_tool(() => {
+    write_inputs(declared, ours, theirs)
+    expect compare() == CommandResult { exit_code: 1, stdout: report }
+  })
+}

@@ -2,7 +2,7 @@
 import server/scenarios { CommandResult }
 import /src/main {
   compare, compare_to, expect_report, faithful, new_1, new_3, paid_1, paid_2, this_year, unpaid_2,
-  versions, with_tool,
+  versions, with_tool, write_inputs,
 }
 
 test "patterns come before the rows" with scenarios {
@@ -213,5 +213,60 @@ test "a warehouse row that's set aside keeps its day from being absent, but not 
     versions.write(ours.lines(), theirs.lines())
     expect compare("--cutoff 2027-01-06T02:00:00Z")
       == CommandResult { exit_code: 1, stdout: report }
+  })
+}
+
+test "a row with an offset is missing from its day in UTC" with scenarios {
+  declared = """
+    \{
+      "key": ["id"],
+      "cutoff_column": "updated",
+      "columns": [
+        \{"name": "id", "kind": "decimal"},
+        \{"name": "updated", "kind": "time"}
+      ]
+    }
+    """
+
+  ours = """
+    id,updated
+    1,2027-01-02
+    2,2027-01-03
+    3,2027-01-04T23:30:00-01:00
+    4,2027-01-04
+    5,2027-01-04
+    """
+
+  theirs = """
+    id,updated
+    5,2026-12-20
+    1,2027-01-02 00:00:00
+    """
+
+  report = """
+    The copies differ: 3 missing, 0 doubled, 1 altered, 0 extra.
+
+    The source: 5 rows compared
+      checksum 000000025748422d-0000000203c71001-000000026154330b-000000024e27e6c4
+    The warehouse: 2 rows compared
+      checksum 0000000128c4c07d-000000002e53baac-0000000089503494-000000007b2256f2
+
+    Patterns
+      2027-01-03 to 2027-01-05 is absent: the warehouse lacks 3 of its 4 rows, and has the rest with another date or none
+
+    Missing
+      id=2: source line 3
+      id=3: source line 4
+      id=4: source line 5
+
+    Altered
+      id=5: source line 6, warehouse line 2
+        updated: 2027-01-04 -> 2026-12-20
+
+    """
+
+  with_tool(() => {
+    write_inputs(declared, "{ours}\n", "{theirs}\n")
+    expect compare() == CommandResult { exit_code: 1, stdout: report }
   })
 }

@@ -64,6 +64,15 @@ test "if the warehouse has no marker, the repair's first missing value is named"
   })
 }
 
+test "a missing value with no marker is refused even if it's the repair's only line"
+    with scenarios {
+  with_tool(() => {
+    names.write(["1,Ann", "2,"], ["1,Ann"])
+    write_file("rules", names.rules.replace(`}]}`, `}], "warehouse": {"missing": []}}`))
+    expect_refusal("", no_marker(`"name"`))
+  })
+}
+
 pub fn too_many(keys: Str) -> Text {
   "the repair covers {keys}, which is more than --max-repairs allows"
 }

@@ -1,6 +1,6 @@
 // The verdict, and the lists of differences.
-import server/scenarios
-import /src/main { compare, compare_to, expect_report, faithful, with_tool }
+import server/scenarios { CommandResult }
+import /src/main { compare, compare_to, expect_report, faithful, with_tool, write_inputs }
 
 test "copies that differ only in order and spelling agree" with scenarios {
   with_tool(() => {
@@ -73,5 +73,56 @@ test "--max-rows shortens the lists, but not the counts" with scenarios {
     expect report.ends_with(
       "Missing\n  shop=\"North\" id=1: source line 2\n  (3 rows not listed)\n"
     )
+  })
+}
+
+test "each column is rounded in its own way before it's compared" with scenarios {
+  declared = """
+    \{
+      "key": ["id"],
+      "columns": [
+        \{"name": "id", "kind": "decimal"},
+        \{"name": "up", "kind": "decimal", "places": 2},
+        \{"name": "even", "kind": "decimal", "places": 2, "rounding": "half_even"},
+        \{"name": "down", "kind": "decimal", "places": 2, "rounding": "down"}
+      ]
+    }
+    """
+
+  ours = """
+    id,up,even,down
+    1,2.675,2.665,2.679
+    2,-0.005,-0.005,-0.009
+    3,9.995,9.995,9.999
+    4,1.005,1.005,1.005
+    """
+
+  theirs = """
+    id,up,even,down
+    4,1.00,1.01,1.01
+    3e0,1e1,10,9.99
+    +02,-.01,0,0
+    1.0,268e-2,2.66,2.67
+    """
+
+  report = """
+    The copies differ: 0 missing, 0 doubled, 1 altered, 0 extra.
+
+    The source: 4 rows compared
+      checksum 00000001d093e983-000000025ffe3d5e-0000000282f53364-00000001f64860e3
+    The warehouse: 4 rows compared
+      checksum 000000029aad2c83-00000002d505c48e-000000020eb4e905-0000000289533323
+
+    Altered
+      id=4: source line 5, warehouse line 2
+        up: 1.005 -> 1.00
+        even: 1.005 -> 1.01
+        down: 1.005 -> 1.01
+
+    """
+
+  with_tool(() => {
+    write_inputs(declared, "{ours}\n", "{theirs}\n")
+    expect compare() == CommandResult { exit_code: 1, stdout: report }
   })
 }

@@ -1,7 +1,7 @@
 // --since, by itself and with --cutoff or --repair.
 import server/scenarios { CommandResult, write_file }
 import /src/main {
-  Table, compare, compare_to, expect_refusal, this_year, trouble, versions, with_tool,
+  Table, compare, compare_to, expect_refusal, this_year, trouble, versions, with_tool, write_inputs,
 }
 
 const totals = Table {
@@ -363,5 +363,73 @@ test "--since repairs a key whose recent rows agree, if its old ones don't" with
   with_tool(() => {
     versions.write(ours.lines(), theirs.lines())
     expect compare("{this_year} --repair -") == CommandResult { exit_code: 1, stdout: repair }
+  })
+}
+
+test "a cell that can't be read is counted only if its row ends up compared" with scenarios {
+  declared = """
+    \{
+      "key": ["sku"],
+      "cutoff_column": "updated",
+      "columns": [
+        \{"name": "sku", "kind": "text", "fold_case": true},
+        \{"name": "count", "kind": "decimal"},
+        \{"name": "updated", "kind": "time"}
+      ]
+    }
+    """
+
+  ours = """
+    sku,count,updated
+    a-1,n/a,2026-05-01
+    a-1,2,2027-01-03
+    b-2,n/a,2026-05-01
+    c-3,n/a,2027-01-03
+    d-4,n/a,2026-05-01
+    e-5,5,2026-05-01
+    """
+
+  theirs = """
+    sku,count,updated
+    E-5,6,
+    C-3,3,2027-01-07
+    B-2,2,2027-01-06
+    A-1,2,2027-01-03
+    A-1,n/a,2026-05-01
+    """
+
+  report = """
+    The copies differ: 0 missing, 0 doubled, 1 altered, 0 extra.
+
+    The source: 3 rows compared
+      checksum 00000002101ebbe6-00000001a80b9a8d-00000001224d3259-000000028d20e320
+      2 rows set aside, whose key changed after the cutoff
+      1 row left out, older than --since
+      count can't be read in 1 row, and is taken as it's written
+    The warehouse: 3 rows compared
+      checksum 000000027750dc3a-00000002502cf3a6-000000009512428e-0000000293f2fbd9
+      2 rows set aside, whose key changed after the cutoff
+      count can't be read in 1 row, and is taken as it's written
+
+    Altered
+      sku="e-5": source line 7, warehouse line 2
+        count: 5 -> 6
+        updated: 2026-05-01 -> (missing)
+
+    """
+
+  with_tool(() => {
+    write_inputs(declared, "{ours}\n", "{theirs}\n")
+    expect compare("--since 2027-01-01T00:00:00Z --cutoff 2027-01-06T02:00:00Z")
+      == CommandResult { exit_code: 1, stdout: report }
+  })
+}
+
+test "a date that doesn't exist can't be compared with --since" with scenarios {
+  with_tool(() => {
+    totals.write(["1,10,2027-01-03"], ["1,10,2027-01-03", "2,20,2027-02-30"])
+    expect compare(this_year) == trouble(
+      "warehouse: line 3: updated isn't a time, so the row can't be compared with --since"
+    )
   })
 }
