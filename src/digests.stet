@@ -16,28 +16,22 @@ import ./rereading { Rows, Spot }
 import ./rules { Rules }
 import ./runs { Flaw, Run }
 import ./sheets { Sheet, batch_rows, for_each_row }
+import ./standings { Check, Standing, check_of, standing_of }
 
 // With the padding of a Packed, this many rows just fill the sizes that memory is handed out in.
 pub const usual_part_rows = 4088
 
-// What's kept of some consecutive rows. A row's check is 32 bits of its fingerprint, and is 0 only
-// if the row is set aside or left out.
+// What's kept of some consecutive rows.
 pub data Part {
   ranks: Packed,
-  checks: List<u32>,
+  checks: List<Check>,
   start: Size,
   sizes: Packed,  // in bytes, with any blank lines after the row
   first_line: Size,
-  extra_lines: Packed,        // how many lines each row has beyond one, counted in the same way
-  left_out: List<Bool> = [],  // for each row, or empty without --since
+  extra_lines: Packed,  // how many lines each row has beyond one, counted in the same way
 }
 
-pub type Standing = compared | set_aside | left_out
-
-inline fn Part.standing(self, row: Int) -> Standing {
-  if @checks.get(row) != 0 { return :compared }
-  if @left_out.get(row) == true { :left_out } else { :set_aside }
-}
+pub inline fn Part.standing(self, row: Int) -> Standing { standing_of(@checks[row]) }
 
 // `unreadable` has, for each column, the number of compared rows whose cell isn't of its kind.
 pub data Summary {
@@ -127,8 +121,7 @@ type Progress {
   batch: Batch,
   days: List<DayCounts>,  // for each standing whose days are counted
   ranks: List<u64> = [],
-  checks: List<u32> = [],
-  left_out: List<Bool> = [],
+  checks: List<Check> = [],
   start: Size,
   sizes: List<u64> = [],
   extra_lines: List<u64> = [],
@@ -205,12 +198,10 @@ fn Progress.end_part(edit self, count: Size) {
     sizes: Packed.of(@sizes[..count]),
     first_line: @reading.lines,
     extra_lines,
-    left_out: copy @left_out.first_items(count),
   }
 
   @start += Int(part.sizes.sum(0, count))
   @reading.lines += count + Int(part.extra_lines.sum(0, count))
-  @left_out.remove_range(0, part.left_out.size)
   @reading.parts.push(part)
   @ranks.remove_range(0, count)
   @checks.remove_range(0, count)
@@ -283,34 +274,34 @@ inline fn rows_with_keys(
   known
 }
 
-inline fn check_of(fingerprint: Fingerprint, mask: u32) -> u32 {
-  max(fingerprint.lanes[0] & mask, 1)
-}
-
 // Returns the rows' checks, and blanks the fingerprints of those that are set aside or left out.
 inline fn checks_of(
   edit fingerprints: [Fingerprint; batch_rows],
-  aside: u64,
+  set_aside: u64,
+  left_out: u64,
   mask: u32,
-) -> [u32; batch_rows] {
+) -> [Check; batch_rows] {
+  spec skipped = set_aside | left_out
+
   // Those rows count for nothing in the checksum or the narrowing, and no other row is lost.
   claim every at in 0..batch_rows {
-    (result[at] == 0) == has_bit(aside, at)
-      and fingerprints[at] == if has_bit(aside, at) { blank } else { (old fingerprints)[at] }
+    (standing_of(result[at]) is not :compared) == has_bit(skipped, at)
+      and fingerprints[at] == if has_bit(skipped, at) { blank } else { (old fingerprints)[at] }
   }
 
-  var checks = [u32(0); batch_rows], left = aside
-  for row in 0..batch_rows { checks[row] = check_of(fingerprints[row], mask) }
+  var checks = [Check(0); batch_rows], left = set_aside | left_out
+  for row in 0..batch_rows { checks[row] = check_of(:compared, fingerprints[row], mask) }
   while left != 0 {
     invariant every at in 0..batch_rows {
-      is_done = has_bit(aside, at) and not has_bit(left, at)
-      (has_bit(aside, at) or not has_bit(left, at))
-        and (checks[at] == 0) == is_done
+      is_done = has_bit(skipped, at) and not has_bit(left, at)
+      (has_bit(skipped, at) or not has_bit(left, at))
+        and (standing_of(checks[at]) is not :compared) == is_done
         and fingerprints[at] == if is_done { blank } else { (old fingerprints)[at] }
     }
 
     row = masks.first_set_bit(left)
-    (fingerprints[row], checks[row]) = (blank, 0)
+    standing: Standing = if ((set_aside >> row) & 1) == 1 { :set_aside } else { :left_out }
+    (fingerprints[row], checks[row]) = (blank, check_of(standing, blank, mask))
     left = masks.clear_first_set_bit(left)
   }
 
@@ -318,15 +309,19 @@ inline fn checks_of(
 }
 
 simd fn Reader.add_batch(self, edit progress: Progress, newer: u64, older: u64) {
-  // Each row that's newer is marked as set aside.
+  // No row that's newer is compared.
   claim progress.checks.size == old progress.checks.size + progress.batch.count
   claim every at in 0..progress.batch.count {
-    if has_bit(newer, at) { progress.checks[old progress.checks.size + at] == 0 }
+    if has_bit(newer, at) {
+      standing_of(progress.checks[old progress.checks.size + at]) is not :compared
+    }
   }
 
   // Nor is an old row compared.
   claim every at in 0..progress.batch.count {
-    if has_bit(older, at) { progress.checks[old progress.checks.size + at] == 0 }
+    if has_bit(older, at) {
+      standing_of(progress.checks[old progress.checks.size + at]) is not :compared
+    }
   }
 
   // The counts gain one for each row.
@@ -345,19 +340,18 @@ simd fn Reader.add_batch(self, edit progress: Progress, newer: u64, older: u64) 
 
   edit fingerprints = progress.fingerprints
   batch.find_fingerprints(edit fingerprints)
-  aside = newer | known
-  (left_out, skipped) = (older & ~aside, older | aside)
-  checks = checks_of(edit fingerprints, skipped, @check_mask)
+  set_aside = newer | known
+  (left_out, skipped) = (older & ~set_aside, older | set_aside)
+  checks = checks_of(edit fingerprints, set_aside, left_out, @check_mask)
   progress.checks.extend(checks[..count])
-  if @since is not none { progress.left_out.extend(flags_of(left_out)[..count]) }
 
   edit summary = reading.summary
   summary.checksum.merge(Checksum {
     ..checksum.fold(fingerprints[..count]),
-    rows: count - aside.count_ones() - left_out.count_ones(),
+    rows: count - set_aside.count_ones() - left_out.count_ones(),
   })
 
-  summary.rows_set_aside += aside.count_ones()
+  summary.rows_set_aside += set_aside.count_ones()
   summary.rows_left_out += left_out.count_ones()
   for column, mask in batch.unreadable {
     if mask != 0 { summary.unreadable[column] += (mask & ~skipped).count_ones() }
@@ -367,19 +361,13 @@ simd fn Reader.add_batch(self, edit progress: Progress, newer: u64, older: u64) 
     for at, standing in @counts_days_of {
       rows = match standing {
         :compared => all & ~skipped
-        :set_aside => aside
+        :set_aside => set_aside
         :left_out => left_out
       }
 
       if rows != 0 { progress.days[at].add(batch.days[column], rows) }
     }
   }
-}
-
-inline fn flags_of(mask: u64) -> [Bool; batch_rows] {
-  var flags = [false; batch_rows]
-  for row in 0..batch_rows { flags[row] = ((mask >> row) & 1) == 1 }
-  flags
 }
 
 // Returns where some of the part's rows are. They have to be in order.
@@ -399,7 +387,7 @@ pub fn Part.spots(self, rows: [u32]) -> List<Spot> {
 // What some rows of a part add to their digest, if they're compared.
 type Share {
   rows: List<u32> = [],
-  checks: List<u32> = [],  // only for rows that are left out, which have none in the part
+  checks: List<Check> = [],  // only for rows that are left out, which have none in the part
   checksum: Checksum = Checksum {},
   unreadable: List<Int>,
   days: Map<DayNumber, Int> = Map(),
@@ -413,7 +401,10 @@ pub fn Reader.set_aside_known_keys(self, edit digest: Digest) {
   claim digest.summary.total() == (old digest.summary).total()
 
   for (number, share) in @shares(digest.parts, @newer, :compared) {
-    for row in share.rows { digest.parts[number].checks[row] = 0 }
+    for row in share.rows {
+      digest.parts[number].checks[row] = check_of(:set_aside, blank, 0)
+    }
+
     digest.summary.checksum.remove(share.checksum)
     digest.summary.rows_set_aside += share.rows.size
     for column, count in share.unreadable { digest.summary.unreadable[column] -= count }
@@ -423,7 +414,10 @@ pub fn Reader.set_aside_known_keys(self, edit digest: Digest) {
   if digest.summary.rows_left_out == 0 { return }
 
   for (number, share) in @shares(digest.parts, @newer, :left_out) {
-    for row in share.rows { digest.parts[number].left_out[row] = false }
+    for row in share.rows {
+      digest.parts[number].checks[row] = check_of(:set_aside, blank, 0)
+    }
+
     digest.summary.rows_left_out -= share.rows.size
     digest.summary.rows_set_aside += share.rows.size
     @move_days(edit digest.days, share, :left_out, :set_aside)
@@ -484,9 +478,7 @@ pub fn Reader.take_back(self, edit digest: Digest, keys: KeySet) {
 
   for (number, share) in @shares(digest.parts, keys, :left_out) {
     edit part = digest.parts[number]
-    for at, row in share.rows {
-      (part.checks[row], part.left_out[row]) = (share.checks[at], false)
-    }
+    for at, row in share.rows { part.checks[row] = share.checks[at] }
 
     digest.summary.checksum.merge(share.checksum)
     digest.summary.rows_left_out -= share.rows.size
@@ -526,7 +518,10 @@ fn Reader.share_of_keys(self, part: Part, suspects: [u32], keys: KeySet) -> Shar
     share.rows.push(row)
     fingerprint = checksum.fingerprint(rows.form(at))
     share.checksum.merge(checksum.fold([fingerprint]))
-    if part.standing(row) is :left_out { share.checks.push(check_of(fingerprint, @check_mask)) }
+    if part.standing(row) is :left_out {
+      share.checks.push(check_of(:compared, fingerprint, @check_mask))
+    }
+
     for column, edit count in share.unreadable { count += Int(rows.is_unreadable(at, column)) }
     if rows.day(at, @rules.day_column) is some(day) { share.days.increment(day) }
   }
@@ -534,8 +529,12 @@ fn Reader.share_of_keys(self, part: Part, suspects: [u32], keys: KeySet) -> Shar
   share
 }
 
+spec fn Part.has_standing(self, row: Int, standing: Standing) -> Bool {
+  @checks.get(row) is some(check) and standing_of(check) == standing
+}
+
 spec fn Part.may_have_key(self, row: Int, keys: KeySet, standing: Standing) -> Bool {
-  @standing(row) == standing and @ranks.numbers.get(row) is some(rank) and keys.has_rank(rank)
+  @has_standing(row, standing) and @ranks.numbers.get(row) is some(rank) and keys.has_rank(rank)
 }
 
 fn rows_with_ranks(part: Part, keys: KeySet, standing: Standing) -> List<u32> {
@@ -548,7 +547,7 @@ fn rows_with_ranks(part: Part, keys: KeySet, standing: Standing) -> List<u32> {
 }
 
 spec fn Part.passes(self, row: Int, filter: RankFilter, standing: Standing) -> Bool {
-  @standing(row) == standing and @ranks.numbers.get(row) is some(rank) and filter.passes(rank)
+  @has_standing(row, standing) and @ranks.numbers.get(row) is some(rank) and filter.passes(rank)
 }
 
 // Returns the rows that have this standing, and whose ranks pass the filter.
@@ -557,7 +556,7 @@ simd fn passing_rows(part: Part, filter: RankFilter, standing: Standing) -> List
     if part.passes(at, filter, standing) { result.has(at) }
   }
 
-  claim every at in result { at < part.ranks.size and part.standing(at) == standing }
+  claim every at in result { at < part.ranks.size and part.has_standing(at, standing) }
 
   var rows = List<u32>(), found = [u64(0); batch_rows]
   for first in 0..part.ranks.size by batch_rows {

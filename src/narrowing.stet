@@ -5,6 +5,7 @@ import masks
 import parallel
 import ./digests { Part }
 import ./sheets
+import ./standings { standing_of, weight_of }
 
 // These only affect speed. Tests make them small, so that small tables take every path.
 pub data Limits {
@@ -108,9 +109,11 @@ simd fn nonzero_mask(sums: [u32]) -> u64 {
 type Suspects { part: read Part, is_source: Bool, rows: List<u32>? = none, count: Size }
   claim if @rows is some(rows) { are_compared(@part, rows) }
 
-// Says that the part has these rows, and none of them is set aside.
+// Says that the part has these rows, and none of them is set aside or left out.
 spec fn are_compared(part: Part, rows: [u32]) -> Bool {
-  every row in rows { row < part.checks.size and part.checks[row] != 0 }
+  every row in rows {
+    row < part.checks.size and standing_of(part.checks[row]) is :compared
+  }
 }
 
 // Visits the suspects that are in the ranges from `first` up to `end`, some at a time.
@@ -156,7 +159,7 @@ simd fn Suspects.add_checks(self, ranges: Ranges, bits: Bits, first: Size, edit 
     }
 
     for at in 0..sieve.count {
-      sums[parts[at]] = sums[parts[at]] +% checks[sieve.rows[at]] *% sign
+      sums[parts[at]] = sums[parts[at]] +% weight_of(checks[sieve.rows[at]]) *% sign
     }
   })
 }
@@ -184,8 +187,8 @@ fn sums_of_parts(all: [Suspects], ranges: Ranges, bits: Int, limits: Limits) -> 
 
 const sample_size = 16
 
-// Drops the rows that aren't in the ranges, or are set aside. Unless `must_list`, it only estimates
-// how many are left if a sample says that it's more than a quarter.
+// Drops the rows that aren't in the ranges, or aren't compared. Unless `must_list`, it only
+// estimates how many are left if a sample says that it's more than a quarter.
 simd fn Suspects.narrow(edit self, ranges: Ranges, must_list: Bool) {
   size = @part.ranks.size
   if @rows is none and not must_list and size > 0 {
@@ -202,7 +205,7 @@ simd fn Suspects.narrow(edit self, ranges: Ranges, must_list: Bool) {
   var rows = List<u32>()
   @sift(ranges, 0, ranges.starts.size, sieve => {
     for row in sieve.rows[..sieve.count] {
-      if @part.checks[row] != 0 { rows.push(row) }
+      if @part.standing(row) is :compared { rows.push(row) }
     }
   })
 
@@ -217,7 +220,7 @@ pub data Found { source: List<List<u32>>, warehouse: List<List<u32>>, subdivided
 // Finds the rows of each rank whose checks have different sums in the two exports. It stops when it
 // would be quicker to read the rows than to cut again, so it may find some others too.
 pub fn search(source: [Part], warehouse: [Part], limits: Limits = Limits {}) -> Found {
-  // It never finds a row that's set aside.
+  // It never finds a row that's set aside or left out.
   claim result.source.size == source.size and result.warehouse.size == warehouse.size
   claim every at, found in result.source { are_compared(source[at], found) }
   claim every at, found in result.warehouse { are_compared(warehouse[at], found) }
@@ -270,7 +273,7 @@ fn whole_range(all: [Suspects]) -> Ranges {
   Ranges { lowest, starts: [lowest], shift: (highest - lowest).bit_width() }
 }
 
-// Finds every row that isn't set aside.
+// Finds every row that's compared.
 pub fn everything(source: [Part], warehouse: [Part]) -> Found {
   Found { source: source.map(compared_rows), warehouse: warehouse.map(compared_rows) }
 }
@@ -278,8 +281,8 @@ pub fn everything(source: [Part], warehouse: [Part]) -> Found {
 fn compared_rows(part: Part) -> List<u32> {
   claim are_compared(part, result)
   claim every row, check in part.checks {
-    check == 0 or any found in result { found == row }
+    standing_of(check) is not :compared or any found in result { found == row }
   }
 
-  List.filled_by(part.checks.size, row => u32(row)).filter(row => part.checks[row] != 0)
+  List.filled_by(part.checks.size, row => u32(row)).filter(row => part.standing(row) is :compared)
 }

@@ -1,4 +1,5 @@
 import random
+import ./checksum { Fingerprint }
 import ./digests { Reader }
 import ./exports { Export }
 import ./packed { Packed }
@@ -6,6 +7,7 @@ import ./ranks { KeySet }
 import ./rules { Rules }
 import ./runs
 import ./samples { Order, export_of }
+import ./standings { Standing }
 
 // The lines of the rows that were found.
 data Lines { source: List<Size>, warehouse: List<Size>, subdivided_rows: Int }
@@ -94,7 +96,9 @@ test "the search finds all the rows of each key whose rows differ, and whole key
 }
 
 // What a digest keeps of a row.
-data Row { rank: u64, check: u32 }
+data Row { rank: u64, check: standings.Check }
+
+fn Row.is_compared(self) -> Bool { standing_of(@check) is :compared }
 
 // The ranks are in clusters of any width, which may be at either end of the whole range.
 fn any_rows(edit rng: random.Rng, count: Size) -> List<Row> {
@@ -103,7 +107,9 @@ fn any_rows(edit rng: random.Rng, count: Size) -> List<Row> {
   var rows = List<Row>()
   for _ in 0..count {
     rank = centers[rng.below(centers.size)] ^ (rng.next() & spread)
-    rows.push(Row { rank, check: if rng.chance(0.1) { 0 } else { u32.wrap(rng.next()) } })
+    standing = if rng.chance(0.1) { Standing.all[1 + rng.below(2)] } else { Standing.compared }
+    fingerprint = Fingerprint { lanes: [u32.wrap(rng.next()); 4] }
+    rows.push(Row { rank, check: standings.check_of(standing, fingerprint, u32.max_value()) })
   }
 
   rows
@@ -131,7 +137,7 @@ test "the search finds each rank that differs, whole, few others, and no row tha
   for row in ours {
     copies = if rng.chance(damage) { 2 * rng.below(2) } else { 1 }
     theirs.grow_by(copies, row)
-    if copies != 1 and row.check != 0 { differing.add(row.rank) }
+    if copies != 1 and row.is_compared() { differing.add(row.rank) }
   }
 
   if rng.chance(0.5) { ours.sort_by(row => row.rank) }
@@ -146,11 +152,11 @@ test "the search finds each rank that differs, whole, few others, and no row tha
 
   // It aims for four rows in each range, by a count that may be a quarter of the true one.
   bystanders = suspected.difference(differing)
-  expect (ours + theirs).count(row => row.check != 0 and bystanders.has(row.rank))
+  expect (ours + theirs).count(row => row.is_compared() and bystanders.has(row.rank))
     <= 16 * differing.size
   for number, rows in parts {
     expect lists[number] == List
       .filled_by(rows.size, at => u32(at))
-      .filter(at => rows[at].check != 0 and suspected.has(rows[at].rank))
+      .filter(at => rows[at].is_compared() and suspected.has(rows[at].rank))
   }
 }
