@@ -1,9 +1,9 @@
 // Compares two exports: by checksum first, and then row by row for the keys that disagree.
 import cores
 import parallel
-import time { DayNumber }
 import ./checksum { Checksum }
 import ./cutoffs { Cutoff, Since }
+import ./day_counts { DayCounts }
 import ./digests { Digest, Reader, Summary }
 import ./exports { Export }
 import ./narrowing
@@ -14,9 +14,7 @@ import ./runs
 import ./verdicts { Difference }
 import ./witnesses { Witness }
 
-pub type Side = source | warehouse
-
-pub data BadExport { side: Side, reason: exports.Unreadable }
+pub data BadExport { side: exports.Side, reason: exports.Unreadable }
 
 // These only affect speed. Tests make them small, so that small tables take every path.
 pub data Tuning {
@@ -33,21 +31,8 @@ const pages_per_job = 16
 // The differences in one range of keys, in the keys' order. They refer to rows by their numbers.
 pub data Page { source: read Rows, warehouse: read Rows, differences: List<Difference> }
 
-// How many rows each day has, of the kinds that patterns depend on. A day with none isn't listed.
-pub data RowsByDay {
-  source_compared: Map<DayNumber, Int> = Map(),
-  source_left_out: Map<DayNumber, Int> = Map(),
-  warehouse_set_aside: Map<DayNumber, Int> = Map(),
-  warehouse_left_out: Map<DayNumber, Int> = Map(),
-}
-
 // `pages` has what the caller made of each page, in order.
-pub data Comparison<T> {
-  source: Summary,
-  warehouse: Summary,
-  pages: List<T> = [],
-  days: RowsByDay = RowsByDay {},  // only counted if there are differences
-}
+pub data Comparison<T> { source: Summary, warehouse: Summary, pages: List<T> = [], days: DayCounts }
 
 pub data Task {
   source: read Export,
@@ -66,15 +51,14 @@ pub fn Task.compare<T: Copy + Owned>(self, inspect: concurrent fn(Page) -> T) ->
   // it. The whole checksums show that, and then every row is judged.
   for is_narrowed in [true, false] {
     (ours, theirs) = @digests()
-    var comparison = Comparison<T> { source: ours.summary, warehouse: theirs.summary }
-    if comparison.source.checksum == comparison.warehouse.checksum { return comparison }
-
-    comparison.days = RowsByDay {
-      source_compared: ours.rows_by_day(:compared),
-      source_left_out: ours.rows_by_day(:left_out),
-      warehouse_set_aside: theirs.rows_by_day(:set_aside),
-      warehouse_left_out: theirs.rows_by_day(:left_out),
+    var comparison = Comparison<T> {
+      source: ours.summary,
+      warehouse: theirs.summary,
+      days: ours.days,
     }
+
+    comparison.days.merge(theirs.days)
+    if comparison.source.checksum == comparison.warehouse.checksum { return comparison }
 
     (source, warehouse) = @suspects(ours, theirs, is_narrowed)
     comparison.pages = @judge_pages(source, warehouse, inspect) else continue
@@ -149,20 +133,20 @@ fn Task.take_back_old_rows(self, edit ours: Digest, edit theirs: Digest) {
   warehouse.take_back(edit theirs, keys)
 }
 
-fn Task.reader(self, side: Side, newer: KeySet) -> Reader {
+fn Task.reader(self, side: exports.Side, newer: KeySet) -> Reader {
   Reader {
+    side,
     export: if side is :source { @source } else { @warehouse },
     rules: @rules,
     cutoff: @cutoff,
     since: @since,
     newer,
-    counts_days_of: if side is :source { [:compared, :left_out] } else { [:set_aside, :left_out] },
     check_mask: @tuning.check_mask,
     part_rows: @tuning.part_rows,
   }
 }
 
-fn Task.digest(self, side: Side, newer: KeySet) -> (Digest, List<KeyList>) {
+fn Task.digest(self, side: exports.Side, newer: KeySet) -> (Digest, List<KeyList>) {
   @reader(side, newer).digest(@tuning.sizes) catch exports.Unreadable(reason) {
     fail BadExport { side, reason }
   }

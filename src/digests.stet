@@ -8,7 +8,7 @@ import ./batches { Batch, no_day }
 import ./checksum { Checksum, Fingerprint }
 import ./cutoffs { Cutoff, Since }
 import ./day_counts { DayCounts }
-import ./exports { Export }
+import ./exports { Export, Side }
 import ./inputs
 import ./packed { Packed }
 import ./ranks { KeyList, KeySet, RankFilter }
@@ -43,19 +43,21 @@ pub data Summary {
 
 spec fn Summary.total(self) -> Int { @checksum.rows + @rows_set_aside + @rows_left_out }
 
-// A day may have several of these, and `rows` is negative for those that have lost the standing.
-pub data DayCount { standing: Standing, day: DayNumber, rows: Int }
-
-pub data Digest { summary: Summary, parts: List<Part> = [], days: List<DayCount> = [] }
+pub data Digest {
+  side: Side,
+  summary: Summary,
+  parts: List<Part> = [],
+  days: DayCounts = DayCounts(),
+}
 
 // `newer` has the keys that are already known to have a row that's newer than the cutoff.
 pub data Reader {
+  side: Side,
   export: read Export,
   rules: read Rules,
   cutoff: Cutoff?,
   since: Since? = none,
   newer: read KeySet,
-  counts_days_of: List<Standing> = [],
   check_mask: u32 = u32.max_value(),
   part_rows: Size where it > 0 = usual_part_rows,
 }
@@ -75,7 +77,7 @@ pub fn Reader.digest(self, sizes: runs.Sizes) -> (Digest, List<KeyList>) {
   }
 
   @export.input.check_unchanged()
-  var digest = Digest { summary: @empty_summary() }, newer = List<KeyList>()
+  var digest = Digest { side: @side, summary: @empty_summary() }, newer = List<KeyList>()
   var line = @export.input.line_at(body.start)
   for reading in take readings {
     Reading { parts, summary, days, keys, lines } = take reading
@@ -84,7 +86,7 @@ pub fn Reader.digest(self, sizes: runs.Sizes) -> (Digest, List<KeyList>) {
     }
 
     digest.summary.merge(summary)
-    digest.days.append(days)
+    digest.days.merge(days)
     newer.push(keys)
     line += lines
   }
@@ -109,7 +111,7 @@ fn Summary.merge(edit self, other: Summary) {
 data Reading {
   parts: List<Part> = [],
   summary: Summary,
-  days: List<DayCount> = [],
+  days: DayCounts = DayCounts(),
   keys: KeyList = KeyList(),
   lines: Size = 0,
 }
@@ -119,7 +121,6 @@ data Reading {
 type Progress {
   reading: Reading,
   batch: Batch,
-  days: List<DayCounts>,  // for each standing whose days are counted
   ranks: List<u64> = [],
   checks: List<Check> = [],
   start: Size,
@@ -134,7 +135,6 @@ fn Reader.read_run(self, body: runs.Body, run: Run) -> (Reading, Size) {
   var progress = Progress {
     reading: Reading { summary: @empty_summary() },
     batch: Batch(@rules.columns.size),
-    days: @counts_days_of.map(_ => DayCounts()),
     start: run.start,
   }
 
@@ -150,12 +150,7 @@ fn Reader.read_run(self, body: runs.Body, run: Run) -> (Reading, Size) {
   })
 
   if not progress.ranks.is_empty() { progress.end_part(progress.ranks.size) }
-  for at, standing in @counts_days_of {
-    for (day, rows) in progress.days[at].list() {
-      progress.reading.days.push(DayCount { standing, day, rows })
-    }
-  }
-
+  progress.reading.days.shrink()
   (take progress.reading, end)
 }
 
@@ -358,15 +353,9 @@ simd fn Reader.add_batch(self, edit progress: Progress, newer: u64, older: u64) 
   }
 
   if @rules.day_column is some(column) {
-    for at, standing in @counts_days_of {
-      rows = match standing {
-        :compared => all & ~skipped
-        :set_aside => set_aside
-        :left_out => left_out
-      }
-
-      if rows != 0 { progress.days[at].add(batch.days[column], rows) }
-    }
+    reading.days.add(@side, :compared, batch.days[column], all & ~skipped)
+    reading.days.add(@side, :set_aside, batch.days[column], set_aside)
+    reading.days.add(@side, :left_out, batch.days[column], left_out)
   }
 }
 
@@ -408,7 +397,7 @@ pub fn Reader.set_aside_known_keys(self, edit digest: Digest) {
     digest.summary.checksum.remove(share.checksum)
     digest.summary.rows_set_aside += share.rows.size
     for column, count in share.unreadable { digest.summary.unreadable[column] -= count }
-    @move_days(edit digest.days, share, :compared, :set_aside)
+    digest.days.move(digest.side, share.days, :compared, :set_aside)
   }
 
   if digest.summary.rows_left_out == 0 { return }
@@ -420,7 +409,7 @@ pub fn Reader.set_aside_known_keys(self, edit digest: Digest) {
 
     digest.summary.rows_left_out -= share.rows.size
     digest.summary.rows_set_aside += share.rows.size
-    @move_days(edit digest.days, share, :left_out, :set_aside)
+    digest.days.move(digest.side, share.days, :left_out, :set_aside)
   }
 }
 
@@ -483,20 +472,7 @@ pub fn Reader.take_back(self, edit digest: Digest, keys: KeySet) {
     digest.summary.checksum.merge(share.checksum)
     digest.summary.rows_left_out -= share.rows.size
     for column, count in share.unreadable { digest.summary.unreadable[column] += count }
-    @move_days(edit digest.days, share, :left_out, :compared)
-  }
-}
-
-fn Reader.move_days(
-  self,
-  edit days: List<DayCount>,
-  share: Share,
-  before: Standing,
-  after: Standing,
-) {
-  for (standing, sign) in [(before, -1), (after, 1)] {
-    if not @counts_days_of.has(standing) { continue }
-    for day, rows in share.days { days.push(DayCount { standing, day, rows: sign * rows }) }
+    digest.days.move(digest.side, share.days, :left_out, :compared)
   }
 }
 
@@ -581,15 +557,4 @@ simd fn passing_rows(part: Part, filter: RankFilter, standing: Standing) -> List
   }
 
   rows
-}
-
-// The digest's reader has to have counted the days of that standing.
-pub fn Digest.rows_by_day(self, standing: Standing) -> Map<DayNumber, Int> {
-  var counts = Map<DayNumber, Int>()
-  for count in @days {
-    if count.standing == standing { counts.get_or_insert(count.day, 0) += count.rows }
-  }
-
-  counts.retain((_, count) => count > 0)
-  counts
 }

@@ -44,7 +44,14 @@ test "the checksum is the plain one, in any order, spelling and size of block" (
 }
 
 fn summary_of(export: Export, block_size: Size) -> Summary {
-  reader = Reader { export, rules: samples.order_rules(), cutoff: none, newer: KeySet() }
+  reader = Reader {
+    side: :source,
+    export,
+    rules: samples.order_rules(),
+    cutoff: none,
+    newer: KeySet(),
+  }
+
   reader.digest(runs.Sizes { block: block_size, blocks_per_run: 3 }).0.summary
 }
 
@@ -82,6 +89,7 @@ test "old rows are only counted, and an old row of a newer key counts as set asi
   (export, _) = samples.write(edit rng, orders, rules, rules.source)
   (first, last) = (rng.below(70), 70 + rng.below(30))
   reader = Reader {
+    side: :source,
     export,
     rules,
     cutoff: samples.cutoff(last),

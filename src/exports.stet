@@ -90,3 +90,5 @@ pub fn Export.value(self, written: [u8]) -> List<u8>? {
 
   if @is_missing(written) { none } else { cells.unquoted(written) }
 }
+
+pub type Side = source | warehouse

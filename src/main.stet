@@ -6,7 +6,7 @@ import cli
 import io
 import json
 import system
-import ./comparison { BadExport, Side, Task }
+import ./comparison { BadExport, Task }
 import ./cutoffs { Cutoff, Since }
 import ./exports { Export }
 import ./inputs { Input }
@@ -39,7 +39,7 @@ Options is cli.Cli {
   max_repairs as "--max-repairs N"
 }
 
-fn Options.export(self, side: Side) -> cli.File {
+fn Options.export(self, side: exports.Side) -> cli.File {
   if side is :source { @source } else { @warehouse }
 }
 
@@ -67,7 +67,12 @@ fn read_period(options: Options, declared: rules.Rules) -> (Since?, Cutoff?) {
   (since, cutoff)
 }
 
-fn open(side: Side, take input: Input, columns: [rules.Column], dialect: rules.Dialect) -> Export {
+fn open(
+  side: exports.Side,
+  take input: Input,
+  columns: [rules.Column],
+  dialect: rules.Dialect,
+) -> Export {
   Export.new(input, columns, dialect) catch exports.Unreadable(reason) {
     fail BadExport { side, reason }
   }

@@ -1,6 +1,7 @@
 // Looks for one cause behind many differences. Each pattern is counted from the actual rows.
 import time { DayNumber }
-import ./comparison { Page, RowsByDay }
+import ./comparison { Page }
+import ./day_counts { DayCounts }
 import ./rules { Rules }
 import ./symptoms { Symptom }
 import ./verdicts { Difference }
@@ -48,14 +49,14 @@ pub fn Signs.of(rules: Rules, page: Page) -> Signs {
   signs
 }
 
-pub fn find(rules: Rules, pages: [Signs], by_day: RowsByDay) -> List<Pattern> {
+pub fn find(rules: Rules, pages: [Signs], counts: DayCounts) -> List<Pattern> {
   var signs = Signs {}
   for page in pages {
     for sign, count in page.counts { signs.counts.get_or_insert(sign, 0) += count }
   }
 
-  var found = signs.absent_days(by_day).map(days => Pattern.absent(days, signs.missing_in(days)))
-    + signs.days_loaded_twice(by_day).map(days => Pattern.loaded_twice(days))
+  var found = signs.absent_days(counts).map(days => Pattern.absent(days, signs.missing_in(days)))
+    + signs.days_loaded_twice(counts).map(days => Pattern.loaded_twice(days))
   for column in 0..rules.columns.size {
     for damage in signs.damage_in(column) { found.push(:damaged(damage)) }
   }
@@ -64,23 +65,25 @@ pub fn find(rules: Rules, pages: [Signs], by_day: RowsByDay) -> List<Pattern> {
 }
 
 // If a day's load never ran, its new rows are missing, and the rows that it changed are stale.
-fn Signs.absent_days(self, by_day: RowsByDay) -> List<Days> {
-  runs_of_days(by_day.source_compared, (day, rows) => {
+fn Signs.absent_days(self, counts: DayCounts) -> List<Days> {
+  set_aside = counts.rows_by_day(:warehouse_set_aside)
+  left_out = counts.rows_by_day(:warehouse_left_out)
+  runs_of_days(counts.rows_by_day(:source_compared), (day, rows) => {
     missing = @count(:missing_on(day))
     missing > 0
       and missing + @count(:moved_from(day)) == rows
       and @count(:loaded_on(day)) == 0
-      and not by_day.warehouse_set_aside.has(day)
-      and not by_day.warehouse_left_out.has(day)
+      and not set_aside.has(day)
+      and not left_out.has(day)
   })
 }
 
 // Nothing is known about the copies of a row that's left out.
-fn Signs.days_loaded_twice(self, by_day: RowsByDay) -> List<Days> {
-  runs_of_days(by_day.source_compared, (day, rows) => {
-    @count(:copied_on(day)) == rows
-      and not by_day.source_left_out.has(day)
-      and not by_day.warehouse_left_out.has(day)
+fn Signs.days_loaded_twice(self, counts: DayCounts) -> List<Days> {
+  ours_left_out = counts.rows_by_day(:source_left_out)
+  theirs_left_out = counts.rows_by_day(:warehouse_left_out)
+  runs_of_days(counts.rows_by_day(:source_compared), (day, rows) => {
+    @count(:copied_on(day)) == rows and not ours_left_out.has(day) and not theirs_left_out.has(day)
   })
 }
 

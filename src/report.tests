@@ -42,7 +42,7 @@ fn plain_cell(rules: Rules, row: Row, column: Size) -> Text {
   if is_bare { plain_escaped(value) } else { "\"{plain_escaped(value)}\"" }
 }
 
-fn plain_place(rules: Rules, row: Row, side: Side) -> Text {
+fn plain_place(rules: Rules, row: Row, side: exports.Side) -> Text {
   key = List.filled_by(
     rules.key_width,
     at => "{rules.columns[at].name}={plain_cell(rules, row, at)}",
@@ -94,12 +94,12 @@ fn expect_plain_report(task: Task, max_rows: Size?) {
   expect report.comparison.warehouse.checksum == plain.checksum_of(expected.warehouse)
 
   var days = Map<time.DayNumber, Int>()
-  for row in if report.do_agree() { [] } else { expected.source } {
+  for row in expected.source {
     cell = row.values[task.rules.day_column else continue] else continue
     days.increment((times.parse(cell) else continue).day())
   }
 
-  expect report.comparison.days.source_compared == days
+  expect report.comparison.days.rows_by_day(:source_compared) == days
 }
 
 test "generated tables get the plain version's report" (
