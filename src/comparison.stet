@@ -5,13 +5,14 @@ import ./checksum { Checksum }
 import ./cutoffs { Cutoff, Since }
 import ./day_counts { DayCounts }
 import ./digests { Digest, Reader, Summary }
-import ./exports { Export }
+import ./exports { Export, Side }
 import ./narrowing
 import ./ranks { KeyList, KeySet }
 import ./rereading { Rows, Spot, Stash }
 import ./rules { Rules }
 import ./runs
 import ./verdicts { Difference }
+import ./whole_keys { Mover }
 import ./witnesses { Witness }
 
 pub data BadExport { side: exports.Side, reason: exports.Unreadable }
@@ -113,30 +114,22 @@ fn Task.digests(self) -> (Digest, Digest) {
   var (theirs, warehouse_keys) = @digest(:warehouse, newer)
   known = newer.size()
   newer.add(warehouse_keys)
-  if newer.size() > 0 { @reader(:source, newer).set_aside_known_keys(edit ours) }
-  if newer.size() > known { @reader(:warehouse, newer).set_aside_known_keys(edit theirs) }
-  @take_back_old_rows(edit ours, edit theirs)
+
+  (source, warehouse) = (@mover(:source), @mover(:warehouse))
+  if newer.size() > 0 { source.set_aside(edit ours, newer) }
+  if newer.size() > known { warehouse.set_aside(edit theirs, newer) }
+  whole_keys.take_back_old_rows(source, edit ours, warehouse, edit theirs)
   (ours, theirs)
 }
 
-// A digest leaves out every old row, since a recent row with the same key may not have been read
-// yet. Such a key has to be compared whole, so this takes its old rows back.
-fn Task.take_back_old_rows(self, edit ours: Digest, edit theirs: Digest) {
-  if ours.summary.rows_left_out + theirs.summary.rows_left_out == 0 { return }
-
-  var keys = KeySet()
-  no_keys = KeySet()
-  (source, warehouse) = (@reader(:source, no_keys), @reader(:warehouse, no_keys))
-  mixed = digests.mixed_ranks(ours, theirs)
-  keys.add(source.compared_keys(ours, mixed) + warehouse.compared_keys(theirs, mixed))
-  source.take_back(edit ours, keys)
-  warehouse.take_back(edit theirs, keys)
+fn Task.export(self, side: Side) -> read Export {
+  if side is :source { @source } else { @warehouse }
 }
 
-fn Task.reader(self, side: exports.Side, newer: KeySet) -> Reader {
-  Reader {
+fn Task.digest(self, side: Side, newer: KeySet) -> (Digest, List<KeyList>) {
+  reader = Reader {
     side,
-    export: if side is :source { @source } else { @warehouse },
+    export: @export(side),
     rules: @rules,
     cutoff: @cutoff,
     since: @since,
@@ -144,12 +137,12 @@ fn Task.reader(self, side: exports.Side, newer: KeySet) -> Reader {
     check_mask: @tuning.check_mask,
     part_rows: @tuning.part_rows,
   }
+
+  reader.digest(@tuning.sizes) catch exports.Unreadable(reason) { fail BadExport { side, reason } }
 }
 
-fn Task.digest(self, side: exports.Side, newer: KeySet) -> (Digest, List<KeyList>) {
-  @reader(side, newer).digest(@tuning.sizes) catch exports.Unreadable(reason) {
-    fail BadExport { side, reason }
-  }
+fn Task.mover(self, side: Side) -> Mover {
+  Mover { export: @export(side), rules: @rules, check_mask: @tuning.check_mask }
 }
 
 // The rows of one export that have to be judged. Without a stash, they're in the export's order.

@@ -1,9 +1,6 @@
 // Reduces an export to its checksum, and to a few bytes for each row, with which a mismatch can be
 // narrowed down and the row found again.
-import cores
 import masks
-import parallel
-import time { DayNumber }
 import ./batches { Batch, no_day }
 import ./checksum { Checksum, Fingerprint }
 import ./cutoffs { Cutoff, Since }
@@ -12,7 +9,7 @@ import ./exports { Export, Side }
 import ./inputs
 import ./packed { Packed }
 import ./ranks { KeyList, KeySet, RankFilter }
-import ./rereading { Rows, Spot }
+import ./rereading { Spot }
 import ./rules { Rules }
 import ./runs { Flaw, Run }
 import ./sheets { Sheet, batch_rows, for_each_row }
@@ -41,7 +38,30 @@ pub data Summary {
   unreadable: List<Int>,
 }
 
-spec fn Summary.total(self) -> Int { @checksum.rows + @rows_set_aside + @rows_left_out }
+pub spec fn Summary.total(self) -> Int { @checksum.rows + @rows_set_aside + @rows_left_out }
+
+pub fn Summary.new(columns: Size) -> Summary { Summary { unreadable: List.filled(columns, 0) } }
+
+pub fn Summary.merge(edit self, other: Summary) {
+  claim @total() == (old self).total() + other.total()
+  claim @rows_set_aside == old @rows_set_aside + other.rows_set_aside
+
+  @checksum.merge(other.checksum)
+  @rows_set_aside += other.rows_set_aside
+  @rows_left_out += other.rows_left_out
+  for column, count in other.unreadable { @unreadable[column] += count }
+}
+
+// Undoes a merge.
+pub fn Summary.remove(edit self, other: Summary) {
+  claim @total() == (old self).total() - other.total()
+  claim @rows_set_aside == old @rows_set_aside - other.rows_set_aside
+
+  @checksum.remove(other.checksum)
+  @rows_set_aside -= other.rows_set_aside
+  @rows_left_out -= other.rows_left_out
+  for column, count in other.unreadable { @unreadable[column] -= count }
+}
 
 pub data Digest {
   side: Side,
@@ -77,7 +97,8 @@ pub fn Reader.digest(self, sizes: runs.Sizes) -> (Digest, List<KeyList>) {
   }
 
   @export.input.check_unchanged()
-  var digest = Digest { side: @side, summary: @empty_summary() }, newer = List<KeyList>()
+  var digest = Digest { side: @side, summary: Summary(@rules.columns.size) }
+  var newer = List<KeyList>()
   var line = @export.input.line_at(body.start)
   for reading in take readings {
     Reading { parts, summary, days, keys, lines } = take reading
@@ -92,19 +113,6 @@ pub fn Reader.digest(self, sizes: runs.Sizes) -> (Digest, List<KeyList>) {
   }
 
   (digest, newer)
-}
-
-fn Reader.empty_summary(self) -> Summary {
-  Summary { unreadable: List.filled(@rules.columns.size, 0) }
-}
-
-fn Summary.merge(edit self, other: Summary) {
-  claim @total() == (old self).total() + other.total()
-
-  @checksum.merge(other.checksum)
-  @rows_set_aside += other.rows_set_aside
-  @rows_left_out += other.rows_left_out
-  for column, count in other.unreadable { @unreadable[column] += count }
 }
 
 // What a run's rows come to. Its parts count their lines from the start of the run.
@@ -133,7 +141,7 @@ const blank = Fingerprint { lanes: [0; checksum.lane_count] }
 
 fn Reader.read_run(self, body: runs.Body, run: Run) -> (Reading, Size) {
   var progress = Progress {
-    reading: Reading { summary: @empty_summary() },
+    reading: Reading { summary: Summary(@rules.columns.size) },
     batch: Batch(@rules.columns.size),
     start: run.start,
   }
@@ -373,138 +381,6 @@ pub fn Part.spots(self, rows: [u32]) -> List<Spot> {
   spots
 }
 
-// What some rows of a part add to their digest, if they're compared.
-type Share {
-  rows: List<u32> = [],
-  checks: List<Check> = [],  // only for rows that are left out, which have none in the part
-  checksum: Checksum = Checksum {},
-  unreadable: List<Int>,
-  days: Map<DayNumber, Int> = Map(),
-}
-  claim @checksum.rows == @rows.size
-
-// Sets aside the rows whose keys turned out, after they were read, to have a newer row. Leaving out
-// only the newer rows would get their older versions blamed.
-pub fn Reader.set_aside_known_keys(self, edit digest: Digest) {
-  // Rows only move from one count to another.
-  claim digest.summary.total() == (old digest.summary).total()
-
-  for (number, share) in @shares(digest.parts, @newer, :compared) {
-    for row in share.rows {
-      digest.parts[number].checks[row] = check_of(:set_aside, blank, 0)
-    }
-
-    digest.summary.checksum.remove(share.checksum)
-    digest.summary.rows_set_aside += share.rows.size
-    for column, count in share.unreadable { digest.summary.unreadable[column] -= count }
-    digest.days.move(digest.side, share.days, :compared, :set_aside)
-  }
-
-  if digest.summary.rows_left_out == 0 { return }
-
-  for (number, share) in @shares(digest.parts, @newer, :left_out) {
-    for row in share.rows {
-      digest.parts[number].checks[row] = check_of(:set_aside, blank, 0)
-    }
-
-    digest.summary.rows_left_out -= share.rows.size
-    digest.summary.rows_set_aside += share.rows.size
-    digest.days.move(digest.side, share.days, :left_out, :set_aside)
-  }
-}
-
-// Returns a filter that passes each rank that has both a compared row and one that's left out, in
-// the same digest or not. It passes few others.
-pub fn mixed_ranks(ours: Digest, theirs: Digest) -> RankFilter {
-  // A filter is built on one core, so the first is of whichever rows are fewer.
-  are_most_left_out = ours.summary.rows_left_out + theirs.summary.rows_left_out
-    > ours.summary.checksum.rows + theirs.summary.checksum.rows
-  (fewer, more) = if are_most_left_out {
-    (Standing.compared, Standing.left_out)
-  } else {
-    (Standing.left_out, Standing.compared)
-  }
-
-  filter_of_rows(ours, theirs, filter_of_rows(ours, theirs, RankFilter.full(), fewer), more)
-}
-
-// Returns a filter of the ranks of the rows that have this standing and pass `wanted`.
-fn filter_of_rows(
-  ours: Digest,
-  theirs: Digest,
-  wanted: RankFilter,
-  standing: Standing,
-) -> RankFilter {
-  our_rows = parallel.map(ours.parts, part => passing_rows(part, wanted, standing))
-  their_rows = parallel.map(theirs.parts, part => passing_rows(part, wanted, standing))
-  var filter = RankFilter(our_rows.sum(rows => rows.size) + their_rows.sum(rows => rows.size))
-  add_ranks(edit filter, ours.parts, our_rows)
-  add_ranks(edit filter, theirs.parts, their_rows)
-  filter
-}
-
-fn add_ranks(edit filter: RankFilter, parts: [Part], rows: [List<u32>]) {
-  for number, part in parts {
-    for row in rows[number] { filter.add(part.ranks.at(row)) }
-  }
-}
-
-// Reads the keys of the compared rows whose ranks pass the filter.
-pub fn Reader.compared_keys(self, digest: Digest, filter: RankFilter) -> List<KeyList> {
-  cores.map(digest.parts, part => {
-    var keys = KeyList(), rows = Rows(@export)
-    spots = part.spots(passing_rows(part, filter, :compared))
-    if not spots.is_empty() { rows.read(spots) }
-    for at, spot in spots { keys.push(spot.rank, rows.forms(at, 0, @rules.key_width)) }
-    keys
-  })
-}
-
-// Makes the rows that were left out count as compared, if they have one of the keys.
-pub fn Reader.take_back(self, edit digest: Digest, keys: KeySet) {
-  claim digest.summary.total() == (old digest.summary).total()
-  claim digest.summary.rows_set_aside == old digest.summary.rows_set_aside
-
-  for (number, share) in @shares(digest.parts, keys, :left_out) {
-    edit part = digest.parts[number]
-    for at, row in share.rows { part.checks[row] = share.checks[at] }
-
-    digest.summary.checksum.merge(share.checksum)
-    digest.summary.rows_left_out -= share.rows.size
-    for column, count in share.unreadable { digest.summary.unreadable[column] += count }
-    digest.days.move(digest.side, share.days, :left_out, :compared)
-  }
-}
-
-// Finds the rows that have this standing and one of the keys. Each share has its part's number.
-fn Reader.shares(self, parts: [Part], keys: KeySet, standing: Standing) -> List<(Int, Share)> {
-  likely = parallel.map(parts, part => rows_with_ranks(part, keys, standing))
-  numbers =
-    List.filled_by(likely.size, number => number).filter(number => not likely[number].is_empty())
-  cores.map(numbers, number => (number, @share_of_keys(parts[number], likely[number], keys)))
-}
-
-fn Reader.share_of_keys(self, part: Part, suspects: [u32], keys: KeySet) -> Share {
-  var share = Share { unreadable: List.filled(@rules.columns.size, 0) }
-  var rows = Rows(@export)
-  rows.read(part.spots(suspects))
-  for at, row in suspects {
-    if not keys.has(rows.spots[at].rank, rows.forms(at, 0, @rules.key_width)) { continue }
-
-    share.rows.push(row)
-    fingerprint = checksum.fingerprint(rows.form(at))
-    share.checksum.merge(checksum.fold([fingerprint]))
-    if part.standing(row) is :left_out {
-      share.checks.push(check_of(:compared, fingerprint, @check_mask))
-    }
-
-    for column, edit count in share.unreadable { count += Int(rows.is_unreadable(at, column)) }
-    if rows.day(at, @rules.day_column) is some(day) { share.days.increment(day) }
-  }
-
-  share
-}
-
 spec fn Part.has_standing(self, row: Int, standing: Standing) -> Bool {
   @checks.get(row) is some(check) and standing_of(check) == standing
 }
@@ -513,13 +389,13 @@ spec fn Part.may_have_key(self, row: Int, keys: KeySet, standing: Standing) -> B
   @has_standing(row, standing) and @ranks.numbers.get(row) is some(rank) and keys.has_rank(rank)
 }
 
-fn rows_with_ranks(part: Part, keys: KeySet, standing: Standing) -> List<u32> {
+pub fn Part.rows_with_ranks(self, keys: KeySet, standing: Standing) -> List<u32> {
   // It finds each row that has one of the keys' ranks and this standing, and no other.
   claim every at: u32 {
-    result.has(at) == (at < part.ranks.size and part.may_have_key(at, keys, standing))
+    result.has(at) == (at < @ranks.size and @may_have_key(at, keys, standing))
   }
 
-  passing_rows(part, keys.filter, standing).filter(row => keys.has_rank(part.ranks.at(row)))
+  @passing_rows(keys.filter, standing).filter(row => keys.has_rank(@ranks.at(row)))
 }
 
 spec fn Part.passes(self, row: Int, filter: RankFilter, standing: Standing) -> Bool {
@@ -527,31 +403,31 @@ spec fn Part.passes(self, row: Int, filter: RankFilter, standing: Standing) -> B
 }
 
 // Returns the rows that have this standing, and whose ranks pass the filter.
-simd fn passing_rows(part: Part, filter: RankFilter, standing: Standing) -> List<u32> {
+pub simd fn Part.passing_rows(self, filter: RankFilter, standing: Standing) -> List<u32> {
   claim every at: u32 {
-    if part.passes(at, filter, standing) { result.has(at) }
+    if @passes(at, filter, standing) { result.has(at) }
   }
 
-  claim every at in result { at < part.ranks.size and part.has_standing(at, standing) }
+  claim every at in result { at < @ranks.size and @has_standing(at, standing) }
 
   var rows = List<u32>(), found = [u64(0); batch_rows]
-  for first in 0..part.ranks.size by batch_rows {
+  for first in 0..@ranks.size by batch_rows {
     invariant every at: u32 {
-      if at < first and part.passes(at, filter, standing) { rows.has(at) }
+      if at < first and @passes(at, filter, standing) { rows.has(at) }
     }
 
-    count = min(part.ranks.size - first, batch_rows)
-    part.ranks.unpack(first, edit found[..count])
+    count = min(@ranks.size - first, batch_rows)
+    @ranks.unpack(first, edit found[..count])
     var left = sheets.low_bits(count) & filter.passing(found)
     while left != 0 {
       invariant every later in count..batch_rows { not has_bit(left, later) }
       invariant every at: u32 {
         is_done = at < first + count and not has_bit(left, at - first)
-        if is_done and part.passes(at, filter, standing) { rows.has(at) }
+        if is_done and @passes(at, filter, standing) { rows.has(at) }
       }
 
       row = masks.first_set_bit(left)
-      if part.standing(first + row) == standing { rows.push(u32(first + row)) }
+      if @standing(first + row) == standing { rows.push(u32(first + row)) }
       left = masks.clear_first_set_bit(left)
     }
   }

@@ -2,6 +2,7 @@ import csv
 import random
 import ./samples
 import ./values
+import ./whole_keys { Mover }
 
 // The plain version: the library's CSV reader, a cell at a time, and ordinary sums. It's for an
 // export whose missing values are empty cells.
@@ -100,7 +101,7 @@ test "old rows are only counted, and an old row of a newer key counts as set asi
 
   var (digest, keys) = reader.digest(runs.Sizes { block: 1 + rng.below(8000), blocks_per_run: 3 })
   newer.add(keys)
-  Reader { ..reader, newer }.set_aside_known_keys(edit digest)
+  Mover { export, rules }.set_aside(edit digest, newer)
 
   newer_keys =
     orders.filter(order => order.at is some(at) and at > last).map(order => samples.key(order, 2))
