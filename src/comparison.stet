@@ -4,10 +4,11 @@ import parallel
 import ./checksum { Checksum }
 import ./cutoffs { Cutoff, Since }
 import ./day_counts { DayCounts }
-import ./digests { Digest, Reader, Summary }
+import ./digests { Digest, Summary }
 import ./exports { Export, Side }
 import ./narrowing
 import ./ranks { KeyList, KeySet }
+import ./readers { Reader }
 import ./rereading { Rows, Spot, Stash }
 import ./rules { Rules }
 import ./runs
@@ -15,14 +16,14 @@ import ./verdicts { Difference }
 import ./whole_keys { Mover }
 import ./witnesses { Witness }
 
-pub data BadExport { side: exports.Side, reason: exports.Unreadable }
+pub data BadExport { side: Side, reason: exports.Unreadable }
 
 // These only affect speed. Tests make them small, so that small tables take every path.
 pub data Tuning {
   sizes: runs.Sizes = runs.Sizes {},
   limits: narrowing.Limits = narrowing.Limits {},
   check_mask: u32 = u32.max_value(),
-  part_rows: Size where it > 0 = digests.usual_part_rows,
+  part_rows: Size where it > 0 = readers.usual_part_rows,
   page_rows: Size where it > 0 = 256,  // about how many rows of an export are judged together
 }
 

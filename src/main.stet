@@ -8,7 +8,7 @@ import json
 import system
 import ./comparison { BadExport, Task }
 import ./cutoffs { Cutoff, Since }
-import ./exports { Export }
+import ./exports { Export, Side }
 import ./inputs { Input }
 import ./outputs
 import ./repairs
@@ -39,7 +39,7 @@ Options is cli.Cli {
   max_repairs as "--max-repairs N"
 }
 
-fn Options.export(self, side: exports.Side) -> cli.File {
+fn Options.export(self, side: Side) -> cli.File {
   if side is :source { @source } else { @warehouse }
 }
 
@@ -67,12 +67,7 @@ fn read_period(options: Options, declared: rules.Rules) -> (Since?, Cutoff?) {
   (since, cutoff)
 }
 
-fn open(
-  side: exports.Side,
-  take input: Input,
-  columns: [rules.Column],
-  dialect: rules.Dialect,
-) -> Export {
+fn open(side: Side, take input: Input, columns: [rules.Column], dialect: rules.Dialect) -> Export {
   Export.new(input, columns, dialect) catch exports.Unreadable(reason) {
     fail BadExport { side, reason }
   }

@@ -1,9 +1,9 @@
 import random
 import ./checksum { Fingerprint }
-import ./digests { Reader }
 import ./exports { Export }
 import ./packed { Packed }
 import ./ranks { KeySet }
+import ./readers { Reader }
 import ./rules { Rules }
 import ./runs
 import ./samples { Order, export_of }

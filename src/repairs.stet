@@ -1,6 +1,6 @@
 // The repair: a CSV file that says which rows to delete from the warehouse, and which to insert.
 import ./comparison { Page, is_in_order }
-import ./exports { Export }
+import ./exports { Export, Side }
 import ./rereading { Rows, Spot }
 import ./rules { Dialect }
 import ./verdicts { Difference }
@@ -179,7 +179,7 @@ fn Patch.add(edit self, format: Format, line: Line, rows: Rows) {
   @unmarked = unmarked
 }
 
-pub type Refusal = incomplete(exports.Side) | too_many(keys: Int) | no_marker(column: Size)
+pub type Refusal = incomplete(Side) | too_many(keys: Int) | no_marker(column: Size)
 
 // A repair that wasn't refused.
 pub type Repair { format: read Format, patches: List<read Patch> }
@@ -193,7 +193,7 @@ pub spec fn Repair.is_empty(self) -> Bool {
 pub fn Repair.of(
   format: Format,
   take patches: List<read Patch>,
-  cut_off: exports.Side?,
+  cut_off: Side?,
   max_keys: Size?,
 ) -> Repair {
   spec is_unsafe = cut_off is not none and (old patches).any(patch => patch.keys > 0)

@@ -2,13 +2,13 @@
 import time
 import ./comparison { Comparison, Task }
 import ./digests { Summary }
+import ./exports { Side }
 import ./listings { Listing, escaped }
 import ./patterns { Days, Pattern, Signs }
 import ./repairs { Format, Patch, Repair }
 import ./rules { Rules }
 import ./symptoms { Symptom }
 import ./verdicts
-import ./exports
 
 // What's kept of a page of differences, once its rows are gone.
 data Section { signs: Signs, listing: Listing, patch: Patch? }
@@ -19,7 +19,7 @@ pub type Report {
   comparison: Comparison<Section>,
   max_rows: Size?,
   format: Format?,
-  pub readonly cut_off: exports.Side?,  // the first export that stops within a line
+  pub readonly cut_off: Side?,  // the first export that stops within a line
 }
 
 // The report will list at most `max_rows` differences of each kind.
@@ -39,7 +39,7 @@ pub fn Report.of(task: Task, max_rows: Size?, wants_repair: Bool = false) -> Rep
   Report { rules: task.rules, comparison, max_rows, format, cut_off: first_cut_off(task) }
 }
 
-fn first_cut_off(task: Task) -> exports.Side? {
+fn first_cut_off(task: Task) -> Side? {
   if task.source.input.stops_within_line() { return :source }
   if task.warehouse.input.stops_within_line() { :warehouse } else { none }
 }
@@ -162,7 +162,7 @@ fn Report.describe_verdict(self) -> Text {
   }
 }
 
-fn Report.summary(self, side: exports.Side, summary: Summary) -> Text {
+fn Report.summary(self, side: Side, summary: Summary) -> Text {
   var text = "The {side.name}: {rows(summary.checksum.rows)} compared\n"
   text.add("  checksum {summary.checksum.hex()}\n")
   if summary.rows_set_aside > 0 {

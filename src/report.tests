@@ -42,7 +42,7 @@ fn plain_cell(rules: Rules, row: Row, column: Size) -> Text {
   if is_bare { plain_escaped(value) } else { "\"{plain_escaped(value)}\"" }
 }
 
-fn plain_place(rules: Rules, row: Row, side: exports.Side) -> Text {
+fn plain_place(rules: Rules, row: Row, side: Side) -> Text {
   key = List.filled_by(
     rules.key_width,
     at => "{rules.columns[at].name}={plain_cell(rules, row, at)}",
