@@ -2,11 +2,11 @@
 import cores
 import parallel
 import ./checksum { Checksum }
-import ./cutoffs { Cutoff, Since }
 import ./day_counts { DayCounts }
 import ./digests { Digest, Summary }
 import ./exports { Export, Side }
 import ./narrowing
+import ./periods { Period }
 import ./ranks { KeyList, KeySet }
 import ./readers { Reader }
 import ./rereading { Rows, Spot, Stash }
@@ -40,8 +40,7 @@ pub data Task {
   source: read Export,
   warehouse: read Export,
   rules: read Rules,
-  cutoff: Cutoff? = none,
-  since: Since? = none,
+  period: Period? = none,
   tuning: Tuning = Tuning {},
 }
 
@@ -132,8 +131,7 @@ fn Task.digest(self, side: Side, newer: KeySet) -> (Digest, List<KeyList>) {
     side,
     export: @export(side),
     rules: @rules,
-    cutoff: @cutoff,
-    since: @since,
+    period: @period,
     newer,
     check_mask: @tuning.check_mask,
     part_rows: @tuning.part_rows,
@@ -379,7 +377,7 @@ fn Task.confirm(
 // Checks the rows' times, and their first `width` columns.
 fn Task.confirm_rows(self, witness: Witness, rows: [verdicts.Row], width: Size) {
   for row in rows {
-    if @cutoff is some(cutoff) { witness.confirm_is_due(row.number, cutoff) }
+    if @period is some(period) { witness.confirm_is_due(row.number, period) }
     for column in 0..width { witness.confirm_form(row.number, column) }
   }
 }

@@ -111,13 +111,12 @@ fn expect_model(
   source = write(edit rng, orders, declared, declared.source)
   warehouse = write(edit rng, loaded, declared, declared.warehouse)
   tuning = samples.any_tuning(edit rng)
-  cutoff = hour.map(h => samples.cutoff(h))
+  period = samples.period(declared, since, cutoff: hour)
   outcome = Task {
     source: source.export,
     warehouse: warehouse.export,
     rules: declared,
-    cutoff,
-    since: since.map(h => samples.since(h)),
+    period,
     tuning,
   }.compare(page => by_lines(page))
 
@@ -222,7 +221,7 @@ test "a key gets its old rows back even if the checks miss its difference" {
     source,
     warehouse,
     rules: declared,
-    since: samples.since(24),
+    period: samples.period(declared, since: 24),
     tuning: Tuning { check_mask: 0 },
   }
 
@@ -248,8 +247,8 @@ test "a newer row that somehow wasn't set aside stops the run, and isn't blamed"
     export = samples.export_of([row], declared)
     var newer = Rows(export)
     newer.read([Spot { rank: 0, start: samples.header.size, size: row.size + 1, line: 2 }])
-    cutoff = samples.cutoff(0)
-    task = Task { source: export, warehouse: export, rules: declared, cutoff }
+    period = samples.period(declared, cutoff: 0)
+    task = Task { source: export, warehouse: export, rules: declared, period }
     no_rows = Rows(export)
     _ = if is_in_source { task.judge(newer, no_rows) } else { task.judge(no_rows, newer) }
   })
@@ -268,9 +267,9 @@ test "only a few rows are read again for each key that differs" (seed: Int, is_b
 
   (source, _) = samples.write(edit rng, orders, declared, declared.source)
   (warehouse, _) = samples.write(edit rng, loaded, declared, declared.warehouse)
-  cutoff = samples.cutoff(80)
+  period = samples.period(declared, cutoff: 80)
   tuning = Tuning { ..samples.any_tuning(edit rng), check_mask: u32.max_value() }
-  pages = Task { source, warehouse, rules: declared, cutoff, tuning }.compare(
+  pages = Task { source, warehouse, rules: declared, period, tuning }.compare(
     page => (page.source.spots.size + page.warehouse.spots.size, page.differences.size)
   ).pages
 

@@ -7,10 +7,10 @@ import io
 import json
 import system
 import ./comparison { BadExport, Task }
-import ./cutoffs { Cutoff, Since }
 import ./exports { Export, Side }
 import ./inputs { Input }
 import ./outputs
+import ./periods { Period }
 import ./repairs
 import ./report { Report, Verdict }
 import ./rules
@@ -45,26 +45,25 @@ fn Options.export(self, side: Side) -> cli.File {
 
 type BadTime { message: Text }
 
-// Returns the cutoff's column and the option's time. A bare date is refused, since it could mean
-// either end of that day.
-fn read_time(name: Str, option: Text?, declared: rules.Rules) -> (Size, times.Instant)? {
-  text = try option
-  column = declared.cutoff_column
-    else fail BadTime { message: "{name} needs a cutoff_column in the rules" }
-  if times.parse(text) is some(time) and not time.is_whole_day { return (column, time.start) }
+// A bare date is refused, since it could mean either end of that day.
+fn read_time(name: Str, option: Text?) -> times.Instant? {
+  if times.parse(try option) is some(time) and not time.is_whole_day { return time.start }
 
   fail BadTime { message: "{name} needs a date and a time, such as 2027-01-06T02:00:00Z" }
 }
 
-fn read_period(options: Options, declared: rules.Rules) -> (Since?, Cutoff?) {
-  since = read_time("--since", options.since, declared).map(((column, at)) => Since { column, at })
-  cutoff =
-    read_time("--cutoff", options.cutoff, declared).map(((column, at)) => Cutoff { column, at })
-  if since is some(start) and cutoff is some(end) and cutoffs.is_earlier(end.at, start.at) {
+fn read_period(options: Options, declared: rules.Rules) -> Period? {
+  if options.since is none and options.cutoff is none { return none }
+
+  name = if options.since is none { "--cutoff" } else { "--since" }
+  column = declared.cutoff_column
+    else fail BadTime { message: "{name} needs a cutoff_column in the rules" }
+  (since, cutoff) = (read_time("--since", options.since), read_time("--cutoff", options.cutoff))
+  if since is some(start) and cutoff is some(end) and periods.is_earlier(end, start) {
     fail BadTime { message: "--since can't be later than --cutoff" }
   }
 
-  (since, cutoff)
+  Period { column, since, cutoff }
 }
 
 fn open(side: Side, take input: Input, columns: [rules.Column], dialect: rules.Dialect) -> Export {
@@ -165,7 +164,7 @@ fn run(options: Options) -> Verdict {
   }
 
   declared = rules.parse(io.read(options.rules.path()))
-  (since, cutoff) = read_period(options, declared)
+  period = read_period(options, declared)
   if options.repair is some(target) { check_repair(target, options, declared) }
 
   var opened = inputs.open_all([options.source.path(), options.warehouse.path()])
@@ -173,7 +172,7 @@ fn run(options: Options) -> Verdict {
   warehouse = open(:warehouse, opened.remove(0), declared.columns, declared.warehouse)
   prints_report = not (options.repair is some(target) and target.file() is none)
   outcome = Report.of(
-    Task { source, warehouse, rules: declared, cutoff, since },
+    Task { source, warehouse, rules: declared, period },
     if prints_report { options.max_rows } else { 0 },
     wants_repair: options.repair is not none,
   )

@@ -23,7 +23,7 @@ fn lines_found(source: Export, warehouse: Export, limits: Limits, declared: Rule
 }
 
 fn parts_of(export: Export, declared: Rules) -> List<Part> {
-  reader = Reader { side: :source, export, rules: declared, cutoff: none, newer: KeySet() }
+  reader = Reader { side: :source, export, rules: declared, newer: KeySet() }
   reader.digest(runs.Sizes { block: 300, blocks_per_run: 20 }).0.parts
 }
 

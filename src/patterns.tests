@@ -1,16 +1,15 @@
 import random
-import ./cutoffs { Cutoff, Since }
 import ./exports { Export }
 import ./plain
 import ./samples { Order }
-import ./times
 
-// Each row is "id,total,note,at".
-fn patterns_in(source: [Text], warehouse: [Text], cutoff: Cutoff? = none) -> List<Pattern> {
+// Each row is "id,total,note,at", and the cutoff is an hour.
+fn patterns_in(source: [Text], warehouse: [Text], cutoff: Int? = none) -> List<Pattern> {
   declared = samples.order_rules()
   ours = samples.export_of(samples.in_one_shop(source), declared)
   theirs = samples.export_of(samples.in_one_shop(warehouse), declared)
-  task = comparison.Task { source: ours, warehouse: theirs, rules: declared, cutoff }
+  period = samples.period(declared, cutoff: cutoff)
+  task = comparison.Task { source: ours, warehouse: theirs, rules: declared, period }
   outcome = task.compare(page => Signs.of(declared, page))
   find(declared, outcome.pages, outcome.days)
 }
@@ -63,8 +62,7 @@ test "a day isn't absent if a repeated key has lost its rows from the day before
 
 test "a day after the cutoff isn't absent" {
   rows = week()
-  cutoff = samples.cutoff(5 * 24)
-  expect patterns_in(rows, rows[..15], cutoff).is_empty()
+  expect patterns_in(rows, rows[..15], cutoff: 5 * 24).is_empty()
 }
 
 test "a day was loaded twice only if each of its rows is doubled" {
@@ -262,12 +260,12 @@ test "the patterns are the model's, however the rows are spelled, ordered and pa
   (warehouse, _) = samples.write(edit rng, loaded, declared, declared.warehouse)
 
   hour = 30 + rng.below(100)
-  cutoff = samples.cutoff(hour)
+  period = samples.period(declared, cutoff: hour)
   outcome = comparison.Task {
     source,
     warehouse,
     rules: declared,
-    cutoff,
+    period,
     tuning: samples.any_tuning(edit rng),
   }.compare(page => Signs.of(declared, page))
 
@@ -313,15 +311,15 @@ test "a day was loaded twice just if each row is listed with an exact copy, and 
   (orders, loaded) = any_doubles(edit rng)
   (source, our_lines) = samples.write(edit rng, orders, declared, declared.source)
   (warehouse, _) = samples.write(edit rng, loaded, declared, declared.warehouse)
-  cutoff = samples.cutoff(60 + rng.below(60))
+  period = samples.period(declared, cutoff: 60 + rng.below(60))
   tuning = samples.any_tuning(edit rng)
-  task = comparison.Task { source, warehouse, rules: declared, cutoff, tuning }
+  task = comparison.Task { source, warehouse, rules: declared, period, tuning }
   outcome = task.compare(page => Signs.of(declared, page))
   found = find(declared, outcome.pages, outcome.days)
     .filter_map(pattern => if pattern is :loaded_twice(days) { days } else { none })
 
   // Each compared order, with the exact copies that the plain version lists beside it.
-  listed = plain.compare(source, warehouse, declared, cutoff)
+  listed = plain.compare(source, warehouse, declared, period)
   var due = listed.source.map(row => {
     order = orders[our_lines.find(row.line) else panic("no row starts on that line")]
     Load { original: order, loaded: order }
@@ -344,8 +342,6 @@ test "a day was loaded twice just if each row is listed with an exact copy, and 
 
 // A row that belongs to one day, and last changed on another.
 data Version { id: Int, created: Int?, updated: Int }
-
-fn start_of(day: Int) -> times.Instant { times.Instant { seconds: day * 86_400 } }
 
 fn export_of_versions(versions: [Version], declared: Rules) -> Export {
   rows = versions.map(row => {
@@ -386,10 +382,11 @@ fn expect_true_days(edit rng: random.Rng) {
   declared = rules.parse(samples.version_rules_text)
   (ours, theirs) = any_versions(edit rng)
   (source, warehouse) = (export_of_versions(ours, declared), export_of_versions(theirs, declared))
-  since: Since? = if rng.chance(0.7) { Since { column: 3, at: start_of(6) } } else { none }
-  cutoff: Cutoff? = if rng.chance(0.7) { Cutoff { column: 3, at: start_of(7) } } else { none }
+  since: Int? = if rng.chance(0.7) { 6 * 24 } else { none }
+  cutoff: Int? = if rng.chance(0.7) { 7 * 24 } else { none }
+  period = samples.period(declared, since, cutoff)
   tuning = samples.any_tuning(edit rng)
-  task = comparison.Task { source, warehouse, rules: declared, cutoff, since, tuning }
+  task = comparison.Task { source, warehouse, rules: declared, period, tuning }
   outcome = task.compare(page => Signs.of(declared, page))
 
   all = ours + theirs

@@ -2,8 +2,8 @@
 // both exports in memory, normalizes a cell at a time, and judges every key.
 import ./cells
 import ./checksum { Checksum }
-import ./cutoffs { Cutoff, Since }
 import ./exports { Export }
+import ./periods { Age, Period }
 import ./rules { Dialect, Rules }
 import ./values
 import ./verdicts { Difference }
@@ -46,23 +46,15 @@ pub fn checksum_of(rows: [Row]) -> Checksum {
 // The rows that are compared, and their differences, which refer to them by their positions.
 pub data Outcome { source: List<Row>, warehouse: List<Row>, differences: List<Difference> }
 
-pub fn compare(
-  source: Export,
-  warehouse: Export,
-  rules: Rules,
-  cutoff: Cutoff?,
-  since: Since? = none,
-) -> Outcome {
+pub fn compare(source: Export, warehouse: Export, rules: Rules, period: Period?) -> Outcome {
   var ours = rows_of(source), theirs = rows_of(warehouse), newer = Set<List<u8>>()
   for row in ours + theirs {
-    if cutoff is some(agreed) and agreed.protects(row.values[agreed.column]) == true {
-      newer.add(row.key(rules))
-    }
+    if row.age(period) == :newer { newer.add(row.key(rules)) }
   }
 
   ours.retain(row => not newer.has(row.key(rules)))
   theirs.retain(row => not newer.has(row.key(rules)))
-  if since is some(start) { leave_out_old_rows(edit ours, edit theirs, rules, start) }
+  leave_out_old_rows(edit ours, edit theirs, rules, period)
   (our_keys, their_keys) = (by_key(ours, rules), by_key(theirs, rules))
   differences = Set.of(our_keys.keys() + their_keys.keys()).keys().sorted().flat_map(key => {
     judge((our_keys.get(key) else []).sorted(), (their_keys.get(key) else []).sorted())
@@ -72,13 +64,16 @@ pub fn compare(
 }
 
 // A key's rows are left out only if all of them, in both exports, are old.
-fn leave_out_old_rows(edit ours: List<Row>, edit theirs: List<Row>, rules: Rules, since: Since) {
-  recent = Set.of((ours + theirs).filter(row => not row.is_old(since)).map(row => row.key(rules)))
+fn leave_out_old_rows(edit ours: List<Row>, edit theirs: List<Row>, rules: Rules, period: Period?) {
+  recent =
+    Set.of((ours + theirs).filter(row => row.age(period) != :older).map(row => row.key(rules)))
   ours.retain(row => recent.has(row.key(rules)))
   theirs.retain(row => recent.has(row.key(rules)))
 }
 
-fn Row.is_old(self, since: Since) -> Bool { since.is_old(@values[since.column]) == true }
+fn Row.age(self, period: Period?) -> Age? {
+  if period is some(known) { known.age_of(@values[known.column]) } else { :within }
+}
 
 pub fn Row.key(self, rules: Rules) -> List<u8> { @forms[..rules.key_width].flatten() }
 

@@ -2,12 +2,12 @@
 import masks
 import ./batches { Batch, no_day }
 import ./checksum { Checksum, Fingerprint }
-import ./cutoffs { Cutoff, Since }
 import ./day_counts { DayCounts }
 import ./digests { Digest, Part, Summary }
 import ./exports { Export, Side }
 import ./inputs
 import ./packed { Packed }
+import ./periods { Period }
 import ./ranks { KeyList, KeySet }
 import ./rules { Rules }
 import ./runs { Flaw, Run }
@@ -22,8 +22,7 @@ pub data Reader {
   side: Side,
   export: read Export,
   rules: read Rules,
-  cutoff: Cutoff?,
-  since: Since? = none,
+  period: Period? = none,
   newer: read KeySet,
   check_mask: u32 = u32.max_value(),
   part_rows: Size where it > 0 = usual_part_rows,
@@ -97,8 +96,8 @@ fn Reader.read_run(self, body: runs.Body, run: Run) -> (Reading, Size) {
     progress.add_sizes(sheet)
     for first in 0..sheet.rows by batch_rows {
       progress.batch.fill(sheet, first, @export)
-      newer = @newer_rows(progress.batch, sheet, first, at)
-      @add_batch(edit progress, newer, @old_rows(progress.batch, sheet, first, at))
+      (older, newer) = @rows_outside_period(progress.batch, sheet, first, at)
+      @add_batch(edit progress, older, newer)
     }
 
     while progress.ranks.size > @part_rows { progress.end_part(@part_rows) }
@@ -158,41 +157,36 @@ fn Progress.end_part(edit self, count: Size) {
   @sizes.remove_range(0, count)
 }
 
-// Returns a mask of the batch's rows that are newer than the cutoff.
-simd fn Reader.newer_rows(self, batch: Batch, sheet: Sheet, first: Size, at: Size) -> u64 {
-  cutoff = @cutoff else return 0
-  (days, cutoff_day) = (batch.days[cutoff.column], i32(cutoff.day()))
-  var newer = sheets.low_bits(batch.count) & masks.bitmask_x64(row => days[row] > cutoff_day)
-  unsure = masks.bitmask_x64(row => days[row] == cutoff_day) | batch.unreadable[cutoff.column]
-  for_each_row(sheets.low_bits(batch.count) & unsure, row => {
-    cell = @export.value(sheet.written(first + row, @export.positions[cutoff.column]))
-    is_newer = cutoff.protects(cell)
-      else fail @not_a_time(at + sheet.start(first + row), cutoff.column, "the cutoff")
-    newer |= u64(Int(is_newer)) << row
+// Returns masks of the batch's rows that are older than --since, and newer than the cutoff.
+simd fn Reader.rows_outside_period(
+  self,
+  batch: Batch,
+  sheet: Sheet,
+  first: Size,
+  at: Size,
+) -> (u64, u64) {
+  period = @period else return (0, 0)
+  (days, all) = (batch.days[period.column], sheets.low_bits(batch.count))
+
+  // Where the period has no end, it gets a day that no row has.
+  first_day = if period.since is some(since) { i32(since.day()) } else { no_day + 1 }
+  last_day = if period.cutoff is some(cutoff) { i32(cutoff.day()) } else { i32.max_value() }
+  var older = all & masks.bitmask_x64(row => no_day < days[row] < first_day)
+  var newer = all & masks.bitmask_x64(row => days[row] > last_day)
+  unsure = masks.bitmask_x64(row => (days[row] == first_day) | (days[row] == last_day))
+  for_each_row(all & (unsure | batch.unreadable[period.column]), row => {
+    cell = @export.value(sheet.written(first + row, @export.positions[period.column]))
+    age = period.age_of(cell) else fail @not_a_time(at + sheet.start(first + row), period)
+    older |= u64(Int(age is :older)) << row
+    newer |= u64(Int(age is :newer)) << row
   })
 
-  newer
+  (older, newer)
 }
 
-// Returns a mask of the batch's rows that are older than --since.
-simd fn Reader.old_rows(self, batch: Batch, sheet: Sheet, first: Size, at: Size) -> u64 {
-  since = @since else return 0
-  (days, since_day) = (batch.days[since.column], i32(since.day()))
-  var older =
-    sheets.low_bits(batch.count) & masks.bitmask_x64(row => no_day < days[row] < since_day)
-  unsure = masks.bitmask_x64(row => days[row] == since_day) | batch.unreadable[since.column]
-  for_each_row(sheets.low_bits(batch.count) & unsure, row => {
-    cell = @export.value(sheet.written(first + row, @export.positions[since.column]))
-    is_old = since.is_old(cell)
-      else fail @not_a_time(at + sheet.start(first + row), since.column, "--since")
-    older |= u64(Int(is_old)) << row
-  })
-
-  older
-}
-
-fn Reader.not_a_time(self, at: Size, column: Size, limit: Str) -> Flaw {
-  name = @export.dialect.names[column]
+fn Reader.not_a_time(self, at: Size, period: Period) -> Flaw {
+  name = @export.dialect.names[period.column]
+  limit = if period.cutoff is none { "--since" } else { "the cutoff" }
   Flaw { at, message: "{name} isn't a time, so the row can't be compared with {limit}" }
 }
 
@@ -258,7 +252,7 @@ inline fn checks_of(
   checks
 }
 
-simd fn Reader.add_batch(self, edit progress: Progress, newer: u64, older: u64) {
+simd fn Reader.add_batch(self, edit progress: Progress, older: u64, newer: u64) {
   // No row that's newer is compared.
   claim progress.checks.size == old progress.checks.size + progress.batch.count
   claim every at in 0..progress.batch.count {
@@ -267,7 +261,7 @@ simd fn Reader.add_batch(self, edit progress: Progress, newer: u64, older: u64) 
     }
   }
 
-  // Nor is an old row compared.
+  // Nor is one that's older.
   claim every at in 0..progress.batch.count {
     if has_bit(older, at) {
       standing_of(progress.checks[old progress.checks.size + at]) is not :compared

@@ -45,13 +45,7 @@ test "the checksum is the plain one, in any order, spelling and size of block" (
 }
 
 fn summary_of(export: Export, block_size: Size) -> Summary {
-  reader = Reader {
-    side: :source,
-    export,
-    rules: samples.order_rules(),
-    cutoff: none,
-    newer: KeySet(),
-  }
+  reader = Reader { side: :source, export, rules: samples.order_rules(), newer: KeySet() }
 
   reader.digest(runs.Sizes { block: block_size, blocks_per_run: 3 }).0.summary
 }
@@ -93,8 +87,7 @@ test "old rows are only counted, and an old row of a newer key counts as set asi
     side: :source,
     export,
     rules,
-    cutoff: samples.cutoff(last),
-    since: samples.since(first),
+    period: samples.period(rules, since: first, cutoff: last),
     newer: KeySet(),
     part_rows: 1 + rng.below(100),
   }

@@ -124,9 +124,8 @@ fn any_night(seed: Int, count: Int, ids: Int) -> Night {
 }
 
 fn Night.task(self) -> Task {
-  cutoff = @hour.map(hour => samples.cutoff(hour))
-  since = @since.map(hour => samples.since(hour))
-  Task { source: @source, warehouse: @warehouse, rules: @rules, cutoff, since, tuning: @tuning }
+  period = samples.period(@rules, @since, cutoff: @hour)
+  Task { source: @source, warehouse: @warehouse, rules: @rules, period, tuning: @tuning }
 }
 
 // The same night without --since, and with it.
@@ -145,7 +144,7 @@ fn repair_text(task: Task) -> List<u8> {
 }
 
 fn expect_plain_repair(task: Task) {
-  outcome = plain.compare(task.source, task.warehouse, task.rules, task.cutoff, task.since)
+  outcome = plain.compare(task.source, task.warehouse, task.rules, task.period)
   headings: List<List<u8>?> = task.rules.warehouse.names.map(name => some(copy name.bytes))
   var expected = plain.repair_line("repair_action", headings, task.warehouse)
   keys = plain.repair(outcome, task.rules)
@@ -281,7 +280,7 @@ test "--since blames and repairs each key that has a recent row as a whole run d
 
 fn expect_whole_keys(night: Night) {
   (recent, keys) = (night.task(), night.recent_keys())
-  whole = Task { ..recent, since: none }
+  whole = Task { ..recent, period: samples.period(night.rules, cutoff: night.hour) }
   expect blamed(recent) == blamed(whole).filter(((_, key)) => keys.has(key))
 
   lines = read_back(repair_text(recent), whole.rules)
@@ -292,7 +291,8 @@ fn expect_whole_keys(night: Night) {
 
 test "a --since that's before every row changes nothing" (seed: Int, count: u8, ids: u8) {
   night = any_night(seed, count % 80, 1 + Int(ids))
-  early = Task { ..night.task(), since: samples.since(-seed.floor_mod(30)) }
+  period = samples.period(night.rules, since: -seed.floor_mod(30), cutoff: night.hour)
+  early = Task { ..night.task(), period }
   expect report_text(early) == report_text(night.task())
   expect repair_text(early) == repair_text(night.task())
 }

@@ -1,8 +1,8 @@
 import random
 import ./comparison { Tuning }
-import ./cutoffs { Cutoff, Since }
 import ./exports { Export }
 import ./inputs { Input }
+import ./periods { Period }
 import ./plain { Outcome, Row }
 import ./samples { Order }
 import ./times
@@ -83,7 +83,7 @@ fn plain_lists(rules: Rules, outcome: Outcome, max_rows: Size?) -> Text {
 }
 
 fn expect_plain_report(task: Task, max_rows: Size?) {
-  expected = plain.compare(task.source, task.warehouse, task.rules, task.cutoff, task.since)
+  expected = plain.compare(task.source, task.warehouse, task.rules, task.period)
   report = Report.of(task, max_rows)
   var text = List<u8>()
   report.write(bytes => text.extend(bytes))
@@ -124,11 +124,12 @@ test "generated tables get the plain version's report" (
   rng.shuffle(edit loaded)
   (source, _) = samples.write(edit rng, orders, declared, declared.source)
   (warehouse, _) = samples.write(edit rng, loaded, declared, declared.warehouse)
-  cutoff = cutoff_hour.map(n => samples.cutoff(99 - Int(n % 100)))
-  task = Task { source, warehouse, rules: declared, cutoff, tuning: samples.any_tuning(edit rng) }
+  cutoff = cutoff_hour.map(n => 99 - Int(n % 100))
+  period = samples.period(declared, cutoff: cutoff)
+  task = Task { source, warehouse, rules: declared, period, tuning: samples.any_tuning(edit rng) }
   expect_plain_report(task, max_rows.map(n => n % 20))
-  since = samples.since(rng.below(100 - (cutoff_hour else 0) % 100))
-  expect_plain_report(Task { ..task, since }, none)
+  since = rng.below(1 + (cutoff else 99))
+  expect_plain_report(Task { ..task, period: samples.period(declared, since, cutoff) }, none)
 }
 
 // The tables above are read in blocks of a few rows. These fill batches, blocks, parts and pages.
@@ -147,17 +148,18 @@ test "a larger table gets the plain version's report, with the usual sizes" {
   rng.shuffle(edit loaded)
   (source, _) = samples.write(edit rng, orders, declared, declared.source)
   (warehouse, _) = samples.write(edit rng, loaded, declared, declared.warehouse)
-  cutoff = samples.cutoff(90)
-  since: Since? = each(none, samples.since(50))
-  expect_plain_report(Task { source, warehouse, rules: declared, cutoff, since }, none)
+  period = samples.period(declared, since: each(none, 50), cutoff: 90)
+  expect_plain_report(Task { source, warehouse, rules: declared, period }, none)
 }
 
-// Each row is "id,total,note,at". The rows aren't listed, since their lines may have moved.
-fn unlisted_report(source: [Text], warehouse: [Text], cutoff: Cutoff?, tuning: Tuning) -> Text {
+// Each row is "id,total,note,at", and the cutoff is an hour. The rows aren't listed, since their
+// lines may have moved.
+fn unlisted_report(source: [Text], warehouse: [Text], cutoff: Int?, tuning: Tuning) -> Text {
   declared = samples.order_rules(1)
+  period = samples.period(declared, cutoff: cutoff)
   both = [source, warehouse].map(lines => samples.export_of(samples.in_one_shop(lines), declared))
   var text = List<u8>()
-  Report.of(Task { source: both[0], warehouse: both[1], rules: declared, cutoff, tuning }, 0)
+  Report.of(Task { source: both[0], warehouse: both[1], rules: declared, period, tuning }, 0)
     .write(bytes => text.extend(bytes))
   text.utf8_lossy()
 }
@@ -186,8 +188,7 @@ test "keys that are set aside change only their count, the verdict's wording and
   }
 
   for edit side in sides { rng.shuffle(edit side) }
-  cutoff = samples.cutoff(2 * 24)
-  with_them = unlisted_report(sides[0], sides[1], cutoff, samples.any_tuning(edit rng))
+  with_them = unlisted_report(sides[0], sides[1], 2 * 24, samples.any_tuning(edit rng))
   var found = with_them.lines()[1..].filter(line => not line.contains("set aside"))
   var expected = copy without_them.lines()[1..]
 
@@ -262,7 +263,7 @@ test "the example gets the plain version's report, and the checksums that README
     source,
     warehouse,
     rules: declared,
-    cutoff: Cutoff { column: 4, at: (try times.parse("2027-01-06T02:00:00Z")).start },
+    period: Period { column: 4, cutoff: (try times.parse("2027-01-06T02:00:00Z")).start },
   }
 
   expect_plain_report(task, none)

@@ -5,10 +5,10 @@ import sim
 import tasks
 import time
 import ./comparison { Tuning }
-import ./cutoffs { Cutoff, Since }
 import ./exports { Export }
 import ./inputs { Input }
 import ./narrowing
+import ./periods { Period }
 import ./rules { Dialect, Rules }
 import ./runs
 import ./times
@@ -84,11 +84,16 @@ pub fn any_tuning(edit rng: random.Rng) -> Tuning {
 // `at` counts hours from the start of 1970.
 pub data Order { shop: Text, id: Int, cents: Int?, note: Text?, at: Int? }
 
-fn at_hour(hour: Int) -> times.Instant { times.Instant { seconds: hour * 3600 } }
+// Both times count hours, as an order's does.
+pub fn period(declared: Rules, since: Int? = none, cutoff: Int? = none) -> Period? {
+  if since is none and cutoff is none { return none }
 
-pub fn cutoff(hour: Int) -> Cutoff { Cutoff { column: 4, at: at_hour(hour) } }
-
-pub fn since(hour: Int) -> Since { Since { column: 4, at: at_hour(hour) } }
+  Period {
+    column: declared.cutoff_column else panic("the samples' rules have one"),
+    since: since.map(hour => times.Instant { seconds: hour * 3600 }),
+    cutoff: cutoff.map(hour => times.Instant { seconds: hour * 3600 }),
+  }
+}
 
 pub fn Order.is_old(self, since_hour: Int?) -> Bool {
   since_hour is some(first) and @at is some(hour) and hour < first

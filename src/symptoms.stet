@@ -1,6 +1,6 @@
 // Ways in which a load commonly damages a value.
 import unicode
-import ./times
+import ./times { seconds_per_day }
 import ./values { Kind, Tag }
 
 pub type Unit = characters | bytes
@@ -14,7 +14,6 @@ pub type Symptom =
 
 // Time zones are whole quarters of an hour apart, and less than a day.
 const zone_step = 900
-const seconds_per_day = 86_400
 
 // Returns every explanation that fits two values that differ.
 pub fn explain(source: [u8]?, warehouse: [u8]?, kind: Kind) -> List<Symptom> {

@@ -4,10 +4,8 @@ import masks
 import time { DayNumber }
 import ./sheets { ShortSizes, Strip, batch_rows, for_each_row, for_rows }
 import ./stretches { has_values }
-import ./times
+import ./times { seconds_per_day }
 import ./values { Tag }
-
-const seconds_per_day = 86_400
 
 // The sizes of 2027-01-06 and 2027-01-06 14:30:00.
 const date_size = 10

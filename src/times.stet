@@ -9,7 +9,7 @@ pub data Instant { seconds: Int, nanos: Nanos = 0 }
 // A date with no time of day is `is_whole_day`, and starts at midnight.
 pub data Time { start: Instant, is_whole_day: Bool }
 
-const seconds_per_day = 86_400
+pub const seconds_per_day = 86_400
 const digit_set = ascii_set("0123456789")
 
 fn two_digits(text: [u8], at: Size, most: Int) -> Int? {
@@ -68,4 +68,6 @@ pub fn parse(text: [u8]) -> Time? {
 }
 
 // The day in UTC.
-pub fn Time.day(self) -> time.DayNumber { @start.seconds.floor_div(seconds_per_day) }
+pub fn Instant.day(self) -> Int { @seconds.floor_div(seconds_per_day) }
+
+pub fn Time.day(self) -> time.DayNumber { @start.day() }

@@ -1,7 +1,7 @@
 // Reads rows a second way, with the plain scanner and the plain normalizer, so that a slip in the
 // vector code can't get a row blamed.
 import ./cells { Grid }
-import ./cutoffs { Cutoff }
+import ./periods { Period }
 import ./rereading { Rows }
 import ./values
 
@@ -32,8 +32,10 @@ pub fn Witness.confirm_form(self, row: Size, column: Size) {
 }
 
 // Panics if the row is newer than the cutoff, or might be.
-pub fn Witness.confirm_is_due(self, row: Size, cutoff: Cutoff) {
-  if @with_value(row, cutoff.column, cell => cutoff.protects(cell)) != false {
+pub fn Witness.confirm_is_due(self, row: Size, period: Period) {
+  if period.cutoff is none { return }
+
+  if @with_value(row, period.column, cell => period.age_of(cell)) is none | some(:newer) {
     panic("a row that's newer than the cutoff wasn't set aside")
   }
 }
