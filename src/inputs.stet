@@ -12,7 +12,7 @@ pub type Input { place: Place, pub readonly size: Size, pub readonly stored_size
 const small_size = 1 << 16
 
 pub fn Input.of(take text: List<u8>) -> Input {
-  claim result.stops_within_line() == ((old text).last() is some(byte) and byte != '\n')
+  claim result.is_incomplete() == ((old text).last() is some(byte) and byte != '\n')
 
   size = text.size + Int(not text.is_empty() and not text.ends_with("\n"))
   Input { size, stored_size: text.size, place: :memory(text) }
@@ -39,7 +39,8 @@ fn open_file(path: Path) -> Input {
   Input { size: stat.size + Int(last != "\n"), stored_size: stat.size, place: :file(file, stat) }
 }
 
-pub fn Input.stops_within_line(self) -> Bool { @size > @stored_size }
+// An input that lacks its last line feed may have stopped early.
+pub fn Input.is_incomplete(self) -> Bool { @size > @stored_size }
 
 // Fills `into` with the bytes from `at` on.
 pub fn Input.read(self, at: Size, edit into: [u8]) {

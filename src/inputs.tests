@@ -8,7 +8,7 @@ test "a last line is given its line feed, in memory or in a file" {
   input = open_all(["export"]).remove(0)
   expect input.bytes(0, 1 << 20) == (text.trim() + "\n").bytes
   expect input.line_at(input.size - 1) == input.size / 4 + 1
-  expect input.stops_within_line() == text.ends_with("d")
+  expect input.is_incomplete() == text.ends_with("d")
   input.check_unchanged()
 }
 

@@ -154,9 +154,9 @@ fn run(options: Options) -> Verdict {
   // A file is only written once it's known not to be an export or the rules.
   claim before outputs.write(_, path) { path is none or check_not_an_input returned _ }
 
-  // No repair changes a row if either export stops within a line.
+  // No repair changes a row if either export is incomplete.
   claim before outputs.write(repair, _) {
-    repair.is_empty() or every open returned export { not export.input.stops_within_line() }
+    repair.is_empty() or every open returned export { not export.input.is_incomplete() }
   }
 
   if options.max_repairs is not none and options.repair is none {

@@ -189,21 +189,22 @@ pub spec fn Repair.is_empty(self) -> Bool {
   every patch in @patches { patch.text.is_empty() }
 }
 
-// The patches are in the order of their keys. `cut_off` is an export that stops within a line.
+// The patches are in the order of their keys. `incomplete` is an export that lacks its last line
+// feed.
 pub fn Repair.of(
   format: Format,
   take patches: List<read Patch>,
-  cut_off: Side?,
+  incomplete: Side?,
   max_keys: Size?,
 ) -> Repair {
-  spec is_unsafe = cut_off is not none and (old patches).any(patch => patch.keys > 0)
+  spec is_unsafe = incomplete is not none and (old patches).any(patch => patch.keys > 0)
   spec is_too_large = max_keys is some(limit) and (old patches).sum(patch => patch.keys) > limit
   claim fails
     == (is_unsafe or is_too_large or (old patches).any(patch => patch.unmarked is not none))
-  claim if succeeds { cut_off is none or result.is_empty() }
+  claim if succeeds { incomplete is none or result.is_empty() }
 
   keys = patches.sum(patch => patch.keys)
-  if cut_off is some(side) and keys > 0 { fail Refusal.incomplete(side) }
+  if incomplete is some(side) and keys > 0 { fail Refusal.incomplete(side) }
   if max_keys is some(most) and keys > most { fail Refusal.too_many(keys) }
 
   for patch in patches {

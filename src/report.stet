@@ -19,14 +19,14 @@ pub type Report {
   comparison: Comparison<Section>,
   max_rows: Size?,
   format: Format?,
-  pub readonly cut_off: Side?,  // the first export that stops within a line
+  pub readonly incomplete: Side?,  // the first export that lacks its last line feed
 }
 
 // The report will list at most `max_rows` differences of each kind.
 pub fn Report.of(task: Task, max_rows: Size?, wants_repair: Bool = false) -> Report {
   claim if succeeds {
-    (result.cut_off is not none)
-      == (task.source.input.stops_within_line() or task.warehouse.input.stops_within_line())
+    (result.incomplete is not none)
+      == (task.source.input.is_incomplete() or task.warehouse.input.is_incomplete())
   }
 
   format: Format? = if wants_repair { Format.of(task.warehouse) } else { none }
@@ -36,16 +36,16 @@ pub fn Report.of(task: Task, max_rows: Size?, wants_repair: Bool = false) -> Rep
     patch: format.map(wanted => Patch.of(wanted, page)),
   })
 
-  Report { rules: task.rules, comparison, max_rows, format, cut_off: first_cut_off(task) }
+  Report { rules: task.rules, comparison, max_rows, format, incomplete: first_incomplete(task) }
 }
 
-fn first_cut_off(task: Task) -> Side? {
-  if task.source.input.stops_within_line() { return :source }
-  if task.warehouse.input.stops_within_line() { :warehouse } else { none }
+fn first_incomplete(task: Task) -> Side? {
+  if task.source.input.is_incomplete() { return :source }
+  if task.warehouse.input.is_incomplete() { :warehouse } else { none }
 }
 
 pub fn Report.repair(self, max_keys: Size?) -> Repair {
-  claim if succeeds { @cut_off is none or result.is_empty() }
+  claim if succeeds { @incomplete is none or result.is_empty() }
 
   format = @format else panic("no repair was asked for")
   var patches = List<read Patch>()
@@ -53,7 +53,7 @@ pub fn Report.repair(self, max_keys: Size?) -> Repair {
     patches.push(section.patch else panic("each page was given a patch"))
   }
 
-  Repair.of(format, patches, @cut_off, max_keys)
+  Repair.of(format, patches, @incomplete, max_keys)
 }
 
 fn Report.count(self, kind: verdicts.Kind) -> Int {

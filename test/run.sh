@@ -65,7 +65,7 @@ cmp wanted.csv piped.csv
 expect_exit 2 timeout 15 "$PROGRAM" source.csv pipe --rules rules.json --repair ./pipe
 expect_text err 'would overwrite'
 
-# An export that's cut off gets no repair, whether it's a pipe or a file that's read in pieces.
+# An incomplete export gets no repair, whether it's a pipe or a file that's read in pieces.
 head -c -2 long.csv > cut.csv
 timeout 20 sh -c 'cat cut.csv > pipe' &
 for name in pipe cut.csv; do

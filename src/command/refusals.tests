@@ -153,7 +153,7 @@ test "an incomplete warehouse gets no repair, and that's said before it's found 
   })
 }
 
-test "wherever an export stops within a line, no repair changes a row" with scenarios {
+test "wherever an incomplete export stops, no repair changes a row" with scenarios {
   declared = `{"key": ["name"], "columns": [{"name": "name", "kind": "text"}]}`
   whole = "name\r\nAnn\n\"B\nob\"\r\nCy\n"
   (ours, theirs) = (whole[..each(1..=whole.size)], whole[..each(1..=whole.size)])
