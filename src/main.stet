@@ -11,7 +11,7 @@ import ./exports { Export, Side }
 import ./inputs { Input }
 import ./outputs
 import ./periods { Period }
-import ./repairs
+import ./repairs { Draft }
 import ./report { Report, Verdict }
 import ./rules
 import ./times
@@ -119,8 +119,8 @@ fn describe(refusal: repairs.Refusal, options: Options, declared: rules.Rules) -
   }
 }
 
-fn write_repair(outcome: Report, target: cli.FileOrDash, options: Options, declared: rules.Rules) {
-  repair = outcome.repair(options.max_repairs) catch repairs.Refusal(refusal) {
+fn write_repair(draft: Draft, target: cli.FileOrDash, options: Options, declared: rules.Rules) {
+  repair = draft.approve(options.max_repairs) catch repairs.Refusal(refusal) {
     fail NoRepair { message: describe(refusal, options, declared) }
   }
 
@@ -147,7 +147,7 @@ fn run(options: Options) -> Verdict {
   // Nothing is written unless it was asked for, rows were compared, and it wasn't refused.
   claim before outputs.write(_, _) {
     options.repair is not none
-      and Report.repair returned _
+      and Draft.approve returned _
       and last Report.verdict returned :agree | :differ
   }
 
@@ -170,19 +170,19 @@ fn run(options: Options) -> Verdict {
   var opened = inputs.open_all([options.source.path(), options.warehouse.path()])
   source = open(:source, opened.remove(0), declared.columns, declared.source)
   warehouse = open(:warehouse, opened.remove(0), declared.columns, declared.warehouse)
-  prints_report = not (options.repair is some(target) and target.file() is none)
-  outcome = Report.of(
-    Task { source, warehouse, rules: declared, period },
-    if prints_report { options.max_rows } else { 0 },
-    wants_repair: options.repair is not none,
-  )
-
-  if prints_report { io.with_stdout(add => outcome.write(add)) }
-  verdict = outcome.verdict()
-  if options.repair is some(target) and verdict is not :nothing_compared(_) {
-    write_repair(outcome, target, options, declared)
+  task = Task { source, warehouse, rules: declared, period }
+  target = options.repair else {
+    outcome = Report.of(task, options.max_rows)
+    io.with_stdout(add => outcome.write(add))
+    return outcome.verdict()
   }
 
+  prints_report = target.file() is not none
+  (outcome, draft) =
+    repairs.report_and_draft(task, if prints_report { options.max_rows } else { 0 })
+  if prints_report { io.with_stdout(add => outcome.write(add)) }
+  verdict = outcome.verdict()
+  if verdict is not :nothing_compared(_) { write_repair(draft, target, options, declared) }
   verdict
 }
 
@@ -192,11 +192,11 @@ fn main() -> u8 {
   claim never uses outputs.write except [run]
 
   // Apart from --help, it only exits with 0 if it compared the exports and found them clean.
-  claim result != 0 or cli.report called or any Report.of returned outcome { outcome.is_clean() }
+  claim result != 0 or cli.report called or any Report.new returned outcome { outcome.is_clean() }
 
   // Once the report and any repair are written, what's in the report decides the code.
   claim if run returned _ {
-    every Report.of returned outcome {
+    every Report.new returned outcome {
       result == if outcome.is_clean() { 0 } else if outcome.has_difference() { 1 } else { 2 }
     }
   }

@@ -1,6 +1,7 @@
 // The repair: a CSV file that says which rows to delete from the warehouse, and which to insert.
-import ./comparison { Page, is_in_order }
+import ./comparison { Page, Task, is_in_order }
 import ./exports { Export, Side }
+import ./report { Report }
 import ./rereading { Rows, Spot }
 import ./rules { Dialect }
 import ./verdicts { Difference }
@@ -9,9 +10,9 @@ pub const action_heading = "repair_action"
 
 // `columns` has the numbers of the rules' columns, in the warehouse's order. `special` has the
 // bytes that get a cell quoted.
-pub type Format { dialect: Dialect, columns: List<Size>, special: AsciiSet }
+type Format { dialect: Dialect, columns: List<Size>, special: AsciiSet }
 
-pub fn Format.of(warehouse: Export) -> Format {
+fn Format.of(warehouse: Export) -> Format {
   separator = warehouse.dialect.separator
   Format {
     dialect: warehouse.dialect,
@@ -148,10 +149,10 @@ fn add_lines(edit lines: List<Line>, action: Action, spots: [Spot], rank: u64) {
 
 // One page's part of a repair. `unmarked` is the column of its first missing value, if the
 // warehouse has no marker to write for it.
-pub type Patch { keys: Size, text: List<u8> = [], unmarked: Size? = none }
+type Patch { keys: Size, text: List<u8> = [], unmarked: Size? = none }
   claim @keys > 0 or @text.is_empty()
 
-pub fn Patch.of(format: Format, page: Page) -> Patch {
+fn Patch.of(format: Format, page: Page) -> Patch {
   (source, warehouse) = (page.source.spots, page.warehouse.spots)
   ranks = differing_ranks(page.differences, source, warehouse)
   var patch = Patch { keys: ranks.size }
@@ -179,42 +180,58 @@ fn Patch.add(edit self, format: Format, line: Line, rows: Rows) {
   @unmarked = unmarked
 }
 
+// A repair that may yet be refused. Its patches are in the order of their keys.
+pub type Draft {
+  format: Format,
+  patches: List<Patch>,
+  pub readonly incomplete: Side?,  // the first export that lacks its last line feed
+}
+
+// Compares the exports once, for both the report and the repair.
+pub fn report_and_draft(task: Task, max_rows: Size?) -> (Report, Draft) {
+  claim if succeeds {
+    (result.1.incomplete is not none)
+      == (task.source.input.is_incomplete() or task.warehouse.input.is_incomplete())
+  }
+
+  format = Format.of(task.warehouse)
+  (outcome, patches) = Report.with_pages(task, max_rows, page => Patch.of(format, page))
+  (outcome, Draft { format, patches, incomplete: first_incomplete(task) })
+}
+
+fn first_incomplete(task: Task) -> Side? {
+  if task.source.input.is_incomplete() { return :source }
+  if task.warehouse.input.is_incomplete() { :warehouse } else { none }
+}
+
 pub type Refusal = incomplete(Side) | too_many(keys: Int) | no_marker(column: Size)
 
-// A repair that wasn't refused.
-pub type Repair { format: read Format, patches: List<read Patch> }
+// A draft that wasn't refused.
+pub type Repair { draft: read Draft }
 
 // Says that it has nothing but its header.
 pub spec fn Repair.is_empty(self) -> Bool {
-  every patch in @patches { patch.text.is_empty() }
+  every patch in @draft.patches { patch.text.is_empty() }
 }
 
-// The patches are in the order of their keys. `incomplete` is an export that lacks its last line
-// feed.
-pub fn Repair.of(
-  format: Format,
-  take patches: List<read Patch>,
-  incomplete: Side?,
-  max_keys: Size?,
-) -> Repair {
-  spec is_unsafe = incomplete is not none and (old patches).any(patch => patch.keys > 0)
-  spec is_too_large = max_keys is some(limit) and (old patches).sum(patch => patch.keys) > limit
-  claim fails
-    == (is_unsafe or is_too_large or (old patches).any(patch => patch.unmarked is not none))
-  claim if succeeds { incomplete is none or result.is_empty() }
+pub fn Draft.approve(self, max_keys: Size?) -> Repair {
+  spec is_unsafe = @incomplete is not none and @patches.any(patch => patch.keys > 0)
+  spec is_too_large = max_keys is some(limit) and @patches.sum(patch => patch.keys) > limit
+  claim fails == (is_unsafe or is_too_large or @patches.any(patch => patch.unmarked is not none))
+  claim if succeeds { @incomplete is none or result.is_empty() }
 
-  keys = patches.sum(patch => patch.keys)
-  if incomplete is some(side) and keys > 0 { fail Refusal.incomplete(side) }
+  keys = @patches.sum(patch => patch.keys)
+  if @incomplete is some(side) and keys > 0 { fail Refusal.incomplete(side) }
   if max_keys is some(most) and keys > most { fail Refusal.too_many(keys) }
 
-  for patch in patches {
+  for patch in @patches {
     if patch.unmarked is some(column) { fail Refusal.no_marker(column) }
   }
 
-  Repair { format, patches }
+  Repair { draft: self }
 }
 
 pub fn Repair.write<E>(self, add: fn([u8]) fails E) {
-  add(@format.header())
-  for patch in @patches { add(patch.text) }
+  add(@draft.format.header())
+  for patch in @draft.patches { add(patch.text) }
 }

@@ -1,9 +1,8 @@
 import random
 import ./cells
-import ./comparison { Task, Tuning }
+import ./comparison { Tuning }
 import ./inputs { Input }
 import ./plain
-import ./report { Report }
 import ./rules { Rules }
 import ./samples { Order }
 import ./values
@@ -139,7 +138,8 @@ fn any_nights(seed: Int, count: u8, ids: u8) -> List<Night> {
 
 fn repair_text(task: Task) -> List<u8> {
   var text = List<u8>()
-  Report.of(task, 0, wants_repair: true).repair(none).write(bytes => text.extend(bytes))
+  (_, draft) = report_and_draft(task, 0)
+  draft.approve(none).write(bytes => text.extend(bytes))
   text
 }
 
@@ -155,9 +155,9 @@ fn expect_plain_repair(task: Task) {
   expect repair_text(task) == expected
 
   // It's refused just if it covers more keys than the limit.
-  (report, count) = (Report.of(task, 0, wants_repair: true), keys.size)
-  _ = report.repair(count)
-  if count > 0 { expect report.repair(count - 1) fails :too_many(count) }
+  (draft, count) = (report_and_draft(task, 0).1, keys.size)
+  _ = draft.approve(count)
+  if count > 0 { expect draft.approve(count - 1) fails :too_many(count) }
 }
 
 test "generated tables get the plain version's repair" (seed: Int, count: u8, ids: u8) {

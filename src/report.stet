@@ -1,59 +1,49 @@
 // Writes the report: the verdict, the checksums, any patterns, and then each difference.
 import time
-import ./comparison { Comparison, Task }
+import ./comparison { Comparison, Page, Task }
 import ./digests { Summary }
 import ./exports { Side }
 import ./listings { Listing, escaped }
 import ./patterns { Days, Pattern, Signs }
-import ./repairs { Format, Patch, Repair }
 import ./rules { Rules }
 import ./symptoms { Symptom }
 import ./verdicts
 
 // What's kept of a page of differences, once its rows are gone.
-data Section { signs: Signs, listing: Listing, patch: Patch? }
+data Section { signs: Signs, listing: Listing }
 
-// It only has a `format`, and patches, if a repair is wanted.
-pub type Report {
-  rules: read Rules,
-  comparison: Comparison<Section>,
+fn Section.of(rules: Rules, page: Page, max_rows: Size?) -> Section {
+  Section { signs: Signs.of(rules, page), listing: Listing.of(rules, page, max_rows) }
+}
+
+pub type Report { rules: read Rules, comparison: Comparison<Section>, max_rows: Size? }
+
+// Every report is made here, which main's claims about the exit code rely on.
+fn Report.new(rules: Rules, take comparison: Comparison<Section>, max_rows: Size?) -> Report {
+  Report { rules, comparison, max_rows }
+}
+
+// Compares the exports. The report will list at most `max_rows` differences of each kind.
+pub fn Report.of(task: Task, max_rows: Size?) -> Report {
+  Report(task.rules, task.compare(page => Section.of(task.rules, page, max_rows)), max_rows)
+}
+
+// Like `Report.of`, but also returns what `inspect` makes of each page, while its rows are at hand.
+pub fn Report.with_pages<T: Copy + Owned>(
+  task: Task,
   max_rows: Size?,
-  format: Format?,
-  pub readonly incomplete: Side?,  // the first export that lacks its last line feed
-}
+  inspect: concurrent fn(Page) -> T,
+) -> (Report, List<T>) {
+  Comparison { source, warehouse, days, pages } =
+    take task.compare(page => (Section.of(task.rules, page, max_rows), inspect(page)))
 
-// The report will list at most `max_rows` differences of each kind.
-pub fn Report.of(task: Task, max_rows: Size?, wants_repair: Bool = false) -> Report {
-  claim if succeeds {
-    (result.incomplete is not none)
-      == (task.source.input.is_incomplete() or task.warehouse.input.is_incomplete())
+  var comparison = Comparison<Section> { source, warehouse, days }, made = List<T>()
+  for (section, other) in take pages {
+    comparison.pages.push(section)
+    made.push(other)
   }
 
-  format: Format? = if wants_repair { Format.of(task.warehouse) } else { none }
-  comparison = task.compare(page => Section {
-    signs: Signs.of(task.rules, page),
-    listing: Listing.of(task.rules, page, max_rows),
-    patch: format.map(wanted => Patch.of(wanted, page)),
-  })
-
-  Report { rules: task.rules, comparison, max_rows, format, incomplete: first_incomplete(task) }
-}
-
-fn first_incomplete(task: Task) -> Side? {
-  if task.source.input.is_incomplete() { return :source }
-  if task.warehouse.input.is_incomplete() { :warehouse } else { none }
-}
-
-pub fn Report.repair(self, max_keys: Size?) -> Repair {
-  claim if succeeds { @incomplete is none or result.is_empty() }
-
-  format = @format else panic("no repair was asked for")
-  var patches = List<read Patch>()
-  for section in @comparison.pages {
-    patches.push(section.patch else panic("each page was given a patch"))
-  }
-
-  Repair.of(format, patches, @incomplete, max_keys)
+  (Report(task.rules, comparison, max_rows), made)
 }
 
 fn Report.count(self, kind: verdicts.Kind) -> Int {
