@@ -2,6 +2,7 @@ import random
 import ./exports { Export }
 import ./plain
 import ./samples { Order }
+import ./truncation
 
 // Each row is "id,total,note,at", and the cutoff is an hour.
 fn patterns_in(source: [Text], warehouse: [Text], cutoff: Int? = none) -> List<Pattern> {
@@ -187,7 +188,7 @@ fn expected_damage(
 ) -> List<Pattern> {
   changed = loads.filter(load => load.copies > 0 and differs(load.original, load.loaded))
   families: List<List<Symptom>> = [
-    symptoms.Unit.all.flat_map(unit => List.filled_by(12, at => Symptom.cut(unit, at + 1))),
+    truncation.Unit.all.flat_map(unit => List.filled_by(12, at => Symptom.cut(unit, at + 1))),
     [:missing_became_zero],
     [:missing_became_empty],
     [:became_missing],
