@@ -1,4 +1,8 @@
-// Finds the cells of CSV text (RFC 4180), 64 bytes at a time and without copying them.
+// The plain scanner, which finds the cells of CSV text (RFC 4180) without copying them.
+//
+// It checks the faster scanner in sheets.stet: a witness reads each blamed row again with it, and
+// the tests compare the two. So they share no scanning code, or one slip would be in both. It also
+// reads the header, and any text that the faster one can't take.
 import masks
 
 pub table Flaw   | message: Str {
@@ -42,7 +46,8 @@ pub fn unquoted(written: [u8]) -> List<u8> {
 // others are the top bits of the masks with those names.
 type Carry { in_quotes: u64 = 0, ends: u64 = 1, closes: u64 = 0, returns: u64 = 0 }
 
-// Sets each bit that has an odd number of set bits at or below it.
+// Sets each bit that has an odd number of set bits at or below it. sheets.stet has its own
+// version, on purpose.
 inline fn running_parity(bits: u64) -> u64 {
   claim every k in 0..64 {
     has_bit(result, k) == (has_bit(result, k - 1) != has_bit(bits, k))

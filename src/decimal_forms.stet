@@ -1,7 +1,7 @@
 // Writes the normal forms of a strip of decimals. Each cell of up to 16 bytes is reduced to masks
 // with a bit for each byte, so that 32 cells at once can be checked, trimmed and rounded.
 import masks
-import ./sheets { ShortSizes, Strip, batch_rows, for_each_row, for_rows }
+import ./sheets { ShortSizes, Strip, batch_rows }
 import ./stretches { ValueTag, has_values }
 import ./values { Precision, Tag }
 

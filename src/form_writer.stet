@@ -1,5 +1,8 @@
-// Writes the same normal forms as `values.normalize`, but with vectors and without allocating.
-// Each shortcut takes the usual spellings, and leaves any other to the plain version.
+// The fallback for a Batch, whose vector code takes a whole column at a time, and only in its usual
+// spellings. This writes each of the other cells, unless it's missing.
+//
+// It gives the same normal forms as `values.normalize`. Its own shortcuts do that without
+// allocating, and leave any cell that they can't take to that plain version.
 import masks
 import ./cells
 import ./decimals
@@ -20,12 +23,6 @@ pub inline fn FormWriter.clear(edit self) { @size = 0 }
 
 inline fn FormWriter.make_room(edit self, count: Size) {
   if @size + count + margin > @bytes.size { @bytes.grow_to(2 * (@size + count + margin), 0) }
-}
-
-pub inline fn FormWriter.add_missing(edit self) {
-  @make_room(1)
-  @bytes[@size] = Tag.missing.byte
-  @size += 1
 }
 
 // Adds the cell that's written at `text[start..end]`. Returns its time, if its column has times.

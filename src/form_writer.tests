@@ -9,8 +9,7 @@ fn expect_plain_form(cell: [u8], kind: Kind) {
     for after in [concat([",", "9.\"".repeat(30)]), concat(["\n", "0".repeat(90)]), []] {
       time = writer.add(concat(["x,", written, after]), 2, 2 + written.size, kind)
       expect time == if kind is :time { times.parse(cell) } else { none }
-      writer.add_missing()
-      expected.append(form + values.normalize(none, kind))
+      expected.extend(form)
     }
   }
 

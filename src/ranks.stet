@@ -5,7 +5,7 @@
 import masks
 import ./checksum
 import ./decimals
-import ./sheets { RowCount, batch_rows, for_each_row }
+import ./sheets { RowCount, batch_rows }
 import ./values { Tag }
 
 part proofs/ranks

@@ -321,7 +321,8 @@ data Seen {
   has_quoted_feeds: Bool,
 }
 
-// Sets each bit that has an odd number of set bits at or below it.
+// Sets each bit that has an odd number of set bits at or below it. cells.stet has its own version,
+// since that scanner checks this one.
 inline fn running_parity(bits: u64) -> u64 {
   claim every k in 0..64 {
     has_bit(result, k) == (has_bit(result, k - 1) != has_bit(bits, k))

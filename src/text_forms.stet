@@ -1,6 +1,6 @@
 // Writes the normal forms of a strip of text cells, with one vector for each.
 import masks { Lane64 }
-import ./sheets { ShortSizes, Strip, batch_rows, for_rows, low_bits }
+import ./sheets { ShortSizes, Strip, batch_rows, low_bits }
 import ./stretches { has_values }
 import ./values { Tag, TextRules }
 

@@ -2,7 +2,7 @@
 // day are checked and added up four bytes at a time.
 import masks
 import time { DayNumber }
-import ./sheets { ShortSizes, Strip, batch_rows, for_each_row, for_rows }
+import ./sheets { ShortSizes, Strip, batch_rows }
 import ./stretches { has_values }
 import ./times { seconds_per_day }
 import ./values { Tag }
