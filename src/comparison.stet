@@ -51,14 +51,14 @@ pub fn Task.compare<T: Copy + Owned>(self, inspect: concurrent fn(Page) -> T) ->
   // Narrowing goes by 32 bits of each fingerprint, so about one difference in four billion escapes
   // it. The whole checksums show that, and then every row is judged.
   for is_narrowed in [true, false] {
-    (ours, theirs) = @digests()
+    var (ours, theirs) = @digests()
     var comparison = Comparison<T> {
       source: ours.summary,
       warehouse: theirs.summary,
-      days: ours.days,
+      days: replace(edit ours.days, DayCounts()),
     }
 
-    comparison.days.merge(theirs.days)
+    comparison.days.merge(replace(edit theirs.days, DayCounts()))
     if comparison.source.checksum == comparison.warehouse.checksum { return comparison }
 
     (source, warehouse) = @suspects(ours, theirs, is_narrowed)

@@ -55,8 +55,10 @@ pub fn find(rules: Rules, pages: [Signs], counts: DayCounts) -> List<Pattern> {
     for sign, count in page.counts { signs.counts.get_or_insert(sign, 0) += count }
   }
 
-  var found = signs.absent_days(counts).map(days => Pattern.absent(days, signs.missing_in(days)))
-    + signs.days_loaded_twice(counts).map(days => Pattern.loaded_twice(days))
+  // Copies that agree have no pattern, and adding up the days of a large table takes time.
+  if signs.counts.is_empty() { return [] }
+
+  var found = signs.patterns_of_days(counts)
   for column in 0..rules.columns.size {
     for damage in signs.damage_in(column) { found.push(:damaged(damage)) }
   }
@@ -64,27 +66,31 @@ pub fn find(rules: Rules, pages: [Signs], counts: DayCounts) -> List<Pattern> {
   found
 }
 
-// If a day's load never ran, its new rows are missing, and the rows that it changed are stale.
-fn Signs.absent_days(self, counts: DayCounts) -> List<Days> {
-  set_aside = counts.rows_by_day(:warehouse_set_aside)
-  left_out = counts.rows_by_day(:warehouse_left_out)
-  runs_of_days(counts.rows_by_day(:source_compared), (day, rows) => {
+fn Signs.patterns_of_days(self, counts: DayCounts) -> List<Pattern> {
+  compared = counts.rows_by_day(:source_compared)
+  source_left_out = counts.rows_by_day(:source_left_out)
+  warehouse_set_aside = counts.rows_by_day(:warehouse_set_aside)
+  warehouse_left_out = counts.rows_by_day(:warehouse_left_out)
+
+  // If a day's load never ran, its new rows are missing, and the rows that it changed are stale.
+  absent = runs_of_days(compared, (day, rows) => {
     missing = @count(:missing_on(day))
     missing > 0
       and missing + @count(:moved_from(day)) == rows
       and @count(:loaded_on(day)) == 0
-      and not set_aside.has(day)
-      and not left_out.has(day)
+      and not warehouse_set_aside.has(day)
+      and not warehouse_left_out.has(day)
   })
-}
 
-// Nothing is known about the copies of a row that's left out.
-fn Signs.days_loaded_twice(self, counts: DayCounts) -> List<Days> {
-  ours_left_out = counts.rows_by_day(:source_left_out)
-  theirs_left_out = counts.rows_by_day(:warehouse_left_out)
-  runs_of_days(counts.rows_by_day(:source_compared), (day, rows) => {
-    @count(:copied_on(day)) == rows and not ours_left_out.has(day) and not theirs_left_out.has(day)
+  // Nothing is known about the copies of a row that's left out.
+  loaded_twice = runs_of_days(compared, (day, rows) => {
+    @count(:copied_on(day)) == rows
+      and not source_left_out.has(day)
+      and not warehouse_left_out.has(day)
   })
+
+  absent.map(days => Pattern.absent(days, @missing_in(days)))
+    + loaded_twice.map(days => Pattern.loaded_twice(days))
 }
 
 fn Signs.missing_in(self, days: Days) -> Int {

@@ -2,7 +2,7 @@
 import masks
 import ./batches { Batch, no_day }
 import ./checksum { Checksum, Fingerprint }
-import ./day_counts { DayCounts }
+import ./day_counts { DayCounter, DayCounts }
 import ./digests { Digest, Part, Summary }
 import ./exports { Export, Side }
 import ./inputs
@@ -75,6 +75,7 @@ data Reading {
 type Progress {
   reading: Reading,
   batch: Batch,
+  days: DayCounter,
   ranks: List<u64> = [],
   checks: List<Check> = [],
   start: Size,
@@ -89,6 +90,7 @@ fn Reader.read_run(self, body: runs.Body, run: Run) -> (Reading, Size) {
   var progress = Progress {
     reading: Reading { summary: Summary(@rules.columns.size) },
     batch: Batch(@rules.columns.size),
+    days: DayCounter(@side),
     start: run.start,
   }
 
@@ -104,7 +106,7 @@ fn Reader.read_run(self, body: runs.Body, run: Run) -> (Reading, Size) {
   })
 
   if not progress.ranks.is_empty() { progress.end_part(progress.ranks.size) }
-  progress.reading.days.shrink()
+  progress.reading.days = progress.days.counts()
   (take progress.reading, end)
 }
 
@@ -302,8 +304,8 @@ simd fn Reader.add_batch(self, edit progress: Progress, older: u64, newer: u64) 
   }
 
   if @rules.day_column is some(column) {
-    reading.days.add(@side, :compared, batch.days[column], all & ~skipped)
-    reading.days.add(@side, :set_aside, batch.days[column], set_aside)
-    reading.days.add(@side, :left_out, batch.days[column], left_out)
+    progress.days.add(:compared, batch.days[column], all & ~skipped)
+    progress.days.add(:set_aside, batch.days[column], set_aside)
+    progress.days.add(:left_out, batch.days[column], left_out)
   }
 }
