@@ -37,7 +37,9 @@ pub fn explain(source: [u8]?, warehouse: [u8]?, kind: Kind) -> List<Symptom> {
 fn cuts(original: [u8], loaded: [u8], rules: values.TextRules) -> List<Symptom> {
   claim every symptom in result { symptom is :cut(_, _) }
 
-  truncation.widths(original, loaded, rules).map(((unit, width)) => Symptom.cut(unit, width))
+  var found = List<Symptom>()
+  truncation.each_width(original, loaded, rules, (unit, width) => found.push(:cut(unit, width)))
+  found
 }
 
 fn shift(original: [u8], loaded: [u8]) -> Int? {

@@ -4,39 +4,36 @@ import ./values { Kind, TextRules }
 
 pub type Unit = characters | bytes
 
-// Returns each width of a field that would have cut `original` down to `loaded`, once.
+// Visits each width of a field that would have cut `original` down to `loaded`, once.
 //
 // A value can be shorter than its field: a cut may back up to the start of a character, and spaces
 // before it may have been trimmed. It may also have been respelled before the cut, or after it. So
 // several widths can fit.
-pub fn widths(original: [u8], loaded: [u8], rules: TextRules) -> List<(Unit, Size)> {
+pub inline fn each_width(original: [u8], loaded: [u8], rules: TextRules, visit: fn(Unit, Size)) {
   (source, warehouse) = (Value.of(original, rules), Value.of(loaded, rules))
-  if warehouse.text.is_empty() { return [] }
+  if warehouse.text.is_empty() { return }
 
   cut = cut_between_letters(source, warehouse, rules)
     else cut_inside_letter(source, warehouse, rules)
-    else return []
+    else return
 
   // Unless the source's value is UTF-8, each byte of either value is a character.
   is_utf8 = source.text.utf8() is not none
-  var found = List<(Unit, Size)>()
   for unit in Unit.all {
     counted = if is_utf8 { unit } else { Unit.bytes }
-    if counted is :characters and not starts_character(cut.lost[0]) { continue }
+    if counted is :characters and cut.splits_character { continue }
 
-    // The field had room for what was kept, in either spelling, and may have had some to spare.
+    // The field had room for what was kept, in either spelling. It may have had some to spare, but
+    // not enough for the next letter.
     (ours, theirs) = (cut.kept.width(counted), warehouse.width(counted))
-    least_spare = cut.spaces_kept(warehouse)
-    most_spare = cut.spaces_after(rules)
-      + if unit is :bytes and is_utf8 { cut.bytes_left_empty(rules) } else { 0 }
-    for width in ours + least_spare..=ours + most_spare { found.push((unit, width)) }
+    next_letter = if unit is :bytes and is_utf8 { cut.next_letter_size } else { 1 }
+    (least_spare, most_spare) = (cut.spaces_kept, cut.spaces_after + next_letter - 1)
+    for width in ours + least_spare..=ours + most_spare { visit(unit, width) }
     for width in theirs + least_spare..=theirs + most_spare {
       is_listed = ours + least_spare <= width <= ours + most_spare
-      if not is_listed { found.push((unit, width)) }
+      if not is_listed { visit(unit, width) }
     }
   }
-
-  found
 }
 
 // A cell's text, apart from the whitespace around it that the rules trim, if they do.
@@ -57,21 +54,26 @@ fn Value.width(self, unit: Unit) -> Size {
 
 fn starts_character(byte: u8) -> Bool { (byte & 0xc0) != 0x80 }
 
-// The source's value, on each side of a cut. Something was kept, and something was lost.
-data Cut { kept: Value, lost: List<u8> }
-
-// Counts the spaces that end the warehouse's value, if they're the source's and not just padding.
-fn Cut.spaces_kept(self, warehouse: Value) -> Size {
-  if @lost.starts_with(warehouse.padding) { warehouse.padding.size } else { 0 }
+// Where the source's value was cut. Something was kept, and something was lost.
+data Cut {
+  kept: Value,
+  splits_character: Bool,
+  spaces_after: Size,      // just after the cut, which the field may have held until a trim
+  spaces_kept: Size,       // those of them that the warehouse's value still ends with
+  next_letter_size: Size,  // in bytes, of the letter after those spaces
 }
 
-// Counts the spaces just after the cut, which the field may have held before they were trimmed.
-fn Cut.spaces_after(self, rules: TextRules) -> Size { Value.of(@lost, rules).indent }
+fn Cut.new(kept: Value, lost: [u8], warehouse: Value, rules: TextRules) -> Cut {
+  from kept
 
-// Returns the most bytes that may have been left empty because the next letter didn't fit in them.
-fn Cut.bytes_left_empty(self, rules: TextRules) -> Size {
-  rest = @lost[@spaces_after(rules)..]
-  (size_of_first_letter(rest, rules) else return 0) - 1
+  rest = if rules.trim { lost.trim_start() } else { lost }
+  Cut {
+    kept,
+    splits_character: not starts_character(lost[0]),
+    spaces_after: lost.size - rest.size,
+    spaces_kept: if lost.starts_with(warehouse.padding) { warehouse.padding.size } else { 0 },
+    next_letter_size: size_of_first_letter(rest, rules) else 1,  // A stray byte stands by itself.
+  }
 }
 
 // If the rules let a load join the letter's accents to it, this is the larger of its two sizes.
@@ -96,7 +98,7 @@ fn cut_between_letters(source: Value, warehouse: Value, rules: TextRules) -> Cut
     if not are_same(whole[..end], kept, rules) { return none }
   }
 
-  Cut { kept: Value { indent: source.indent, text: whole[..end] }, lost: whole[end..] }
+  Cut(Value { indent: source.indent, text: whole[..end] }, whole[end..], warehouse, rules)
 }
 
 // Finds a cut inside a letter that folds to several, as ß does. The source has no spelling for part
@@ -112,7 +114,7 @@ fn cut_inside_letter(source: Value, warehouse: Value, rules: TextRules) -> Cut? 
   letter = unicode.fold_full(whole[start..end])
   for (at, _) in unicode.char_indices(letter) {
     if at > 0 and are_same(whole[..start] + letter[..at], kept, rules) {
-      return Cut { kept: warehouse, lost: concat([letter[at..], whole[end..]]) }
+      return Cut(warehouse, letter[at..] + whole[end..], warehouse, rules)
     }
   }
 

@@ -1,6 +1,12 @@
 // These tests generate their texts. symptoms.tests has examples.
 import random
 
+fn widths(original: [u8], loaded: [u8], rules: TextRules) -> List<(Unit, Size)> {
+  var found = List<(Unit, Size)>()
+  each_width(original, loaded, rules, (unit, width) => found.push((unit, width)))
+  found
+}
+
 // What a field of that width may keep. One of bytes may drop a character that doesn't fit whole.
 fn cut_to(text: Str, unit: Unit, width: Size) -> List<List<u8>> {
   if unit is :bytes {
