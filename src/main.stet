@@ -135,6 +135,13 @@ fn write_repair(draft: Draft, target: cli.FileOrDash, options: Options, declared
 // Compares the exports, prints the report, and then writes any repair. That comes last, so that no
 // other error can follow it.
 fn run(options: Options) -> Verdict {
+  // The verdict is the report's.
+  claim if succeeds {
+    every Report.new returned outcome {
+      (result is :agree) == outcome.is_clean() and (result is :differ) == outcome.has_difference()
+    }
+  }
+
   // There's no verdict that a repair should go with, unless the repair was written.
   claim if succeeds and options.repair is not none and result is not :nothing_compared(_) {
     outputs.write returned _
